@@ -1,0 +1,47 @@
+// Where a sketch's points fall on the slanted paper. These positions count steps of the pen, and
+// say nothing about real distances.
+import ./compass { Direction }
+import ./sketch { Sketch }
+
+pub data Position { east: Int = 0, north: Int = 0, up: Int = 0 }
+
+pub fn Position.moved(self, direction: Direction) -> Position {
+  by = if direction.is_forward() { 1 } else { -1 }
+  match direction.axis {
+    :east_west => Position { ..self, east: @east + by }
+    :north_south => Position { ..self, north: @north + by }
+    :vertical => Position { ..self, up: @up + by }
+  }
+}
+
+// A dot of the paper. Many positions fall on each one.
+pub data Spot { right: Int, down: Int }
+
+// North runs up to the right, and east runs down to the right.
+pub fn Position.spot(self) -> Spot {
+  Spot { right: @east + @north, down: @east - @north - 2 * @up }
+}
+
+// Returns each point's position, or none unless the steps make one connected drawing.
+pub fn positions(sketch: Sketch) -> List<Position>? {
+  var found = List<Position?>.filled(sketch.point_count, none), waiting: List<Size> = [0]
+  found[0] = Position {}
+  while waiting.pop() is some(point) {
+    here = found[point] else panic("a point is placed before it's queued")
+    for direction in sketch.exits(point) {
+      next = sketch.neighbor(point, direction) else panic("an exit leads to a neighbor")
+      if found[next] is none {
+        found[next] = here.moved(direction)
+        waiting.push(next)
+      }
+    }
+  }
+
+  var placed = List<Position>()
+  for position in found { placed.push(try position) }
+  if sketch.steps.any(step => placed[step.low].moved(step.axis.forward) != placed[step.high]) {
+    return none
+  }
+
+  placed
+}

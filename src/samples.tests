@@ -1,0 +1,14 @@
+// Helpers that several files of tests share.
+import ./compass { Direction }
+import ./sketch { Sketch }
+
+// Returns the sketch that these keys draw, starting from point 0.
+pub fn draw(keys: Str) -> Sketch {
+  var sketch = Sketch.new(), pen: Size = 0
+  for key in keys.chars {
+    direction = Direction.all.first_where(way => way.key == key) else panic("unknown key")
+    pen = sketch.steer(pen, direction)
+  }
+
+  sketch
+}

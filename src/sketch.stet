@@ -1,0 +1,58 @@
+// What the technician has drawn.
+//
+// A sketch is a set of points, numbered in the order they were drawn, and the steps of pipe between
+// them. It holds no positions, so nothing here can tell that two lines cross, let alone join them.
+import ./compass { Axis, Direction }
+
+// One square's worth of pipe on the paper. `high` is the point that's further east, north or up.
+pub data Step { low: Size, high: Size, axis: Axis }
+
+pub fn Step.new(from: Size, to: Size, direction: Direction) -> Step {
+  (low, high) = if direction.is_forward() { (from, to) } else { (to, from) }
+  Step { low, high, axis: direction.axis }
+}
+
+// Returns the way that this step leaves `point`, or none if it doesn't touch it.
+fn Step.exit_from(self, point: Size) -> Direction? {
+  if point == @low { return @axis.forward }
+  if point == @high { @axis.forward.opposite } else { none }
+}
+
+fn Step.other_end(self, point: Size) -> Size {
+  if point == @low { @high } else { @low }
+}
+
+pub type Sketch { pub readonly point_count: Size = 1, pub readonly steps: List<Step> = [] }
+  claim @point_count > 0
+  claim every step in @steps { step.low < @point_count and step.high < @point_count }
+
+pub fn Sketch.new() -> Sketch { Sketch {} }
+
+// Returns the directions in which pipe leaves a point.
+pub fn Sketch.exits(self, point: Size) -> List<Direction> {
+  @steps.filter_map(step => step.exit_from(point))
+}
+
+pub fn Sketch.neighbor(self, point: Size, direction: Direction) -> Size? {
+  step = try @steps.first_where(step => step.exit_from(point) == direction)
+  step.other_end(point)
+}
+
+// Moves a pen one step, and returns where it ends up. It follows the pipe if there's one that way,
+// and otherwise draws one.
+pub fn Sketch.steer(edit self, pen: Size, direction: Direction) -> Size {
+  require pen < @point_count
+
+  // Whatever else is on the paper, new pipe ends at a new point, which no other pipe touches.
+  claim match (old self).neighbor(pen, direction) {
+    some(next) => result == next and self == old self
+    none => @steps == old @steps + [Step.new(pen, result, direction)]
+      and every step in old @steps { step.low != result and step.high != result }
+  }
+
+  if @neighbor(pen, direction) is some(next) { return next }
+  added = @point_count
+  @point_count += 1
+  @steps.push(Step.new(pen, added, direction))
+  added
+}

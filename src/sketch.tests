@@ -1,0 +1,12 @@
+import ./samples { draw }
+
+test "the pen follows pipe that's there, and draws where there's none" {
+  var sketch = draw("ee")
+  expect sketch.steer(2, :west) == 1 and sketch.point_count == 3
+  expect sketch.steer(1, :up) == 3 and sketch.exits(1) == [:west, :east, :up]
+}
+
+test "a pen that comes round to its start isn't joined to it" {
+  sketch = draw("enws")
+  expect sketch.exits(0) == [:east] and sketch.exits(4) == [:north]
+}
