@@ -6,6 +6,11 @@ import ./sketch { Sketch }
 pub fn draw(keys: Str) -> Sketch {
   var sketch = Sketch.new(), pen: Size = 0
   for key in keys.chars {
+    if key == 'v' {
+      sketch.toggle_valve(pen)
+      continue
+    }
+
     direction = Direction.all.first_where(way => way.key == key) else panic("unknown key")
     pen = sketch.steer(pen, direction)
   }

@@ -22,7 +22,11 @@ fn Step.other_end(self, point: Size) -> Size {
   if point == @low { @high } else { @low }
 }
 
-pub type Sketch { pub readonly point_count: Size = 1, pub readonly steps: List<Step> = [] }
+pub type Sketch {
+  pub readonly point_count: Size = 1,
+  pub readonly steps: List<Step> = [],
+  pub readonly valves: List<Size> = [],
+}
   claim @point_count > 0
   claim every step in @steps { step.low < @point_count and step.high < @point_count }
 
@@ -55,4 +59,8 @@ pub fn Sketch.steer(edit self, pen: Size, direction: Direction) -> Size {
   @point_count += 1
   @steps.push(Step.new(pen, added, direction))
   added
+}
+
+pub fn Sketch.toggle_valve(edit self, point: Size) {
+  if @valves.has(point) { @valves.retain(valve => valve != point) } else { @valves.push(point) }
 }
