@@ -17,9 +17,13 @@ pub spec fn all_hold(count: Int, gaps: [Gap], places: [Int]) -> Bool {
   places.size == count and every gap in gaps { holds(gap, places) }
 }
 
+// An offset is a sum of lengths, so it's far from an Int's limits. Saying so leaves room to nudge
+// it.
+pub type Offset = Int where Int.min_value() < it < Int.max_value()
+
 // Points whose distances from each other are known share one of them as an anchor, and each has its
 // offset from that anchor.
-pub type Levels { pub readonly anchors: List<Size>, pub readonly offsets: List<Int> }
+pub type Levels { pub readonly anchors: List<Size>, pub readonly offsets: List<Offset> }
   claim @anchors.size == @offsets.size
   claim every anchor in @anchors {
     anchor < @anchors.size and @anchors[anchor] == anchor and @offsets[anchor] == 0

@@ -1,6 +1,6 @@
 // Helpers that several files of tests share.
 import ./compass { Direction }
-import ./sketch { Sketch }
+import ./sketch { Measurement, Sketch }
 
 // Returns the sketch that these keys draw, starting from point 0.
 pub fn draw(keys: Str) -> Sketch {
@@ -13,6 +13,16 @@ pub fn draw(keys: Str) -> Sketch {
 
     direction = Direction.all.first_where(way => way.key == key) else panic("unknown key")
     pen = sketch.steer(pen, direction)
+  }
+
+  sketch
+}
+
+// Returns a drawing with measurements, each as (from, to, direction, millimeters).
+pub fn measured(keys: Str, tape: [(Size, Size, Direction, u32)]) -> Sketch {
+  var sketch = draw(keys)
+  for (from, to, direction, millimeters) in tape {
+    sketch.measure(Measurement.new(from, to, direction, millimeters * 10))
   }
 
   sketch

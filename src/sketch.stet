@@ -1,8 +1,9 @@
-// What the technician has drawn.
+// What the technician has drawn and measured.
 //
 // A sketch is a set of points, numbered in the order they were drawn, and the steps of pipe between
 // them. It holds no positions, so nothing here can tell that two lines cross, let alone join them.
 import ./compass { Axis, Direction }
+import ./length { Length }
 
 // One square's worth of pipe on the paper. `high` is the point that's further east, north or up.
 pub data Step { low: Size, high: Size, axis: Axis }
@@ -22,13 +23,30 @@ fn Step.other_end(self, point: Size) -> Size {
   if point == @low { @high } else { @low }
 }
 
+// Says that `high` is `length` further east, north or up than `low`. The two points needn't be in
+// line.
+pub data Measurement { low: Size, high: Size, axis: Axis, length: Length }
+
+pub fn Measurement.new(from: Size, to: Size, direction: Direction, length: Length) -> Measurement {
+  Step { low, high, axis } = Step.new(from, to, direction)
+  Measurement { low, high, axis, length }
+}
+
+pub fn Measurement.touches(self, point: Size) -> Bool { @low == point or @high == point }
+
+pub fn Measurement.is_between(self, one: Size, other: Size) -> Bool {
+  @touches(one) and @touches(other)
+}
+
 pub type Sketch {
   pub readonly point_count: Size = 1,
   pub readonly steps: List<Step> = [],
   pub readonly valves: List<Size> = [],
+  pub readonly measurements: List<Measurement> = [],
 }
   claim @point_count > 0
   claim every step in @steps { step.low < @point_count and step.high < @point_count }
+  claim every taken in @measurements { taken.low < @point_count and taken.high < @point_count }
 
 pub fn Sketch.new() -> Sketch { Sketch {} }
 
@@ -63,4 +81,20 @@ pub fn Sketch.steer(edit self, pen: Size, direction: Direction) -> Size {
 
 pub fn Sketch.toggle_valve(edit self, point: Size) {
   if @valves.has(point) { @valves.retain(valve => valve != point) } else { @valves.push(point) }
+}
+
+// Records a measurement, in place of any earlier one of the same distance.
+pub fn Sketch.measure(edit self, new: Measurement) {
+  require new.low < @point_count, new.high < @point_count, new.low != new.high
+
+  claim @measurements.has(new) and @steps == old @steps
+  claim every earlier in old @measurements {
+    @measurements.has(earlier)
+      or (earlier.axis == new.axis and earlier.is_between(new.low, new.high))
+  }
+
+  @measurements.retain(
+    earlier => earlier.axis != new.axis or not earlier.is_between(new.low, new.high)
+  )
+  @measurements.push(new)
 }
