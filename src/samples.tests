@@ -1,6 +1,13 @@
 // Helpers that several files of tests share.
 import ./compass { Direction }
 import ./sketch { Measurement, Sketch }
+import ./stock { Allowances, Stock }
+
+// No two of these figures are alike, so a test notices if the wrong one is used.
+pub const odd_stock = Stock {
+  pipe: :copper_22,
+  allowances: Allowances { elbow: 110, tee_run: 130, tee_branch: 170, valve: 230, socket: 150 },
+}
 
 // Returns the sketch that these keys draw, starting from point 0.
 pub fn draw(keys: Str) -> Sketch {
