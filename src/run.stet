@@ -1,10 +1,14 @@
 // Reads a sketch as a run of pipe, with fittings and the straight pieces between them.
 import ./compass { Axis }
 import ./fittings { Fitting, Joint }
-import ./sketch { Sketch }
+import ./sketch { Measurement, Sketch }
 
 // A straight stretch of pipe. `high` is the end that's further east, north or up.
 pub data Span { low: Size, high: Size, axis: Axis }
+
+pub fn Span.is_measured_by(self, taken: Measurement) -> Bool {
+  self == Span { low: taken.low, high: taken.high, axis: taken.axis }
+}
 
 pub data Run {
   joints: List<Joint>,  // There's one for each point of the sketch.
@@ -24,23 +28,34 @@ pub fn Run.of(sketch: Sketch) -> Run {
     joints.push(joint)
   }
 
-  Run { pieces: spans_between(sketch, joints.map(joint => joint != :straight)), joints }
+  Run { pieces: pieces_between(sketch, joints), joints }
 }
 
-// Divides the pipe at the points that are stops. Pipe has to run straight through every other one.
-fn spans_between(sketch: Sketch, is_stop: [Bool]) -> List<Span> {
-  var spans = List<Span>()
+fn pieces_between(sketch: Sketch, joints: [Joint]) -> List<Span> {
+  var pieces = List<Span>()
   for step in sketch.steps {
-    if not is_stop[step.low] { continue }
+    if joints[step.low] == :straight { continue }
     var high = step.high
-    while not is_stop[high] {
-      high = sketch.neighbor(high, step.axis.forward) else panic("pipe runs through this point")
-    }
-
-    spans.push(Span { low: step.low, high, axis: step.axis })
+    while joints[high] == :straight { high = next_along(sketch, high, step.axis) }
+    pieces.push(Span { low: step.low, high, axis: step.axis })
   }
 
-  spans
+  pieces
+}
+
+fn next_along(sketch: Sketch, point: Size, axis: Axis) -> Size {
+  sketch.neighbor(point, axis.forward) else panic("pipe runs through this point")
+}
+
+// Returns every point that the span passes through, from its low end to its high end.
+pub fn Span.points(self, sketch: Sketch) -> List<Size> {
+  var points: List<Size> = [@low], point = @low
+  while point != @high {
+    point = next_along(sketch, point, @axis)
+    points.push(point)
+  }
+
+  points
 }
 
 pub fn Run.count(self, fitting: Fitting) -> Size {

@@ -1,5 +1,6 @@
 // Helpers that several files of tests share.
 import ./compass { Direction }
+import ./plan { Job, Plan }
 import ./sketch { Measurement, Sketch }
 import ./stock { Allowances, Stock }
 
@@ -34,3 +35,5 @@ pub fn measured(keys: Str, tape: [(Size, Size, Direction, u32)]) -> Sketch {
 
   sketch
 }
+
+pub fn plan_of(sketch: Sketch) -> Plan { Plan.of(Job { sketch, stock: odd_stock }) }

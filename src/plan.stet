@@ -1,0 +1,131 @@
+// All that follows from a job: its fittings, its dimensions and its cuts.
+//
+// Every job that's shown or printed comes through `Plan.of`, which refuses one that can't be built.
+import ./cuts { Piece }
+import ./grid { Position }
+import ./length { Unit }
+import ./levels
+import ./run { Run, Span }
+import ./sketch { Measurement, Sketch }
+import ./stock { Stock }
+import ./survey { Survey }
+
+pub data Job { sketch: Sketch, stock: Stock }
+
+pub fn Job.new() -> Job {
+  Job { sketch: Sketch.new(), stock: Stock.typical(:copper_22) }
+}
+
+pub type Reading = measured(Int) | deduced(Int) | missing
+
+// A distance that's written on the sketch. It's a whole piece, unless a measurement ends partway
+// along that piece. `piece` is a position in the plan's pieces.
+pub data Dimension { span: Span, points: List<Size>, reading: Reading, piece: Size }
+
+pub type Plan {
+  pub readonly job: Job,
+  pub readonly positions: List<Position>,
+  pub readonly run: Run,
+  pub readonly pieces: List<Piece>,
+  pub readonly dimensions: List<Dimension>,
+  // Ends, fittings and the points that were measured from have letters.
+  pub readonly letters: Map<Size, Text>,
+}
+
+pub type Refusal =
+  | not_one_run
+  | valve_off_straight
+  | no_such_fitting
+  | conflict(levels.Conflict)
+  | no_room
+
+pub fn Refusal.message(self, unit: Unit) -> Text {
+  match self {
+    :not_one_run => "The pipes wouldn't make one connected run."
+    :valve_off_straight => "A valve needs straight pipe, so it can't share a point with a turn."
+    :no_such_fitting => "No elbow or tee has that shape. Branch off a step further along."
+    :conflict(found) => "That doesn't add up: the other measurements make it {unit.with_symbol(found.implied)}, not {unit.with_symbol(found.stated)}."
+    :no_room => "That doesn't add up: it leaves no length for one of the pipes."
+  }
+}
+
+pub fn Plan.of(job: Job) -> Plan fails Refusal {
+  sketch = job.sketch
+  run = Run.of(sketch) catch reason {
+    fail if reason == :for_valve { Refusal.valve_off_straight } else { Refusal.no_such_fitting }
+  }
+
+  positions = grid.positions(sketch) else fail Refusal.not_one_run
+  known = Survey.of(sketch) catch conflict { fail Refusal.conflict(conflict) }
+  parts = run.pieces.map(piece => parts_of(piece, sketch))
+  if not known.has_room_for(parts.flat_map(spans => spans)) { fail Refusal.no_room }
+
+  var dimensions = List<Dimension>()
+  for at, piece in run.pieces {
+    for span in spans_to_show(piece, parts[at], known) {
+      reading = reading_of(span, known)
+      dimensions.push(Dimension { span, points: span.points(sketch), reading, piece: at })
+    }
+  }
+
+  pieces = cuts.cut_list(run, known, job.stock)
+  Plan { job, positions, pieces, dimensions, letters: letters_for(sketch, run), run }
+}
+
+// Divides a piece wherever a measurement along its axis ends.
+fn parts_of(piece: Span, sketch: Sketch) -> List<Span> {
+  var parts = List<Span>(), low = piece.low
+  for point in piece.points(sketch)[1..] {
+    is_measured =
+      sketch.measurements.any(taken => taken.axis == piece.axis and taken.touches(point))
+    if is_measured or point == piece.high {
+      parts.push(Span { low, high: point, axis: piece.axis })
+      low = point
+    }
+  }
+
+  parts
+}
+
+// A piece whose length is known needs no questions about its parts.
+fn spans_to_show(piece: Span, parts: [Span], known: Survey) -> List<Span> {
+  has_unknown_part = parts.any(part => known.length_of(part) is none)
+  if has_unknown_part and known.length_of(piece) is not none { [piece] } else { parts }
+}
+
+fn reading_of(span: Span, known: Survey) -> Reading {
+  length = known.length_of(span) else return :missing
+  was_typed = known.sketch.measurements.any(taken => span.is_measured_by(taken))
+  if was_typed { :measured(length) } else { :deduced(length) }
+}
+
+fn letters_for(sketch: Sketch, run: Run) -> Map<Size, Text> {
+  var letters = Map<Size, Text>()
+  for point, joint in run.joints {
+    if joint != :straight or sketch.measurements.any(taken => taken.touches(point)) {
+      letters[point] = letter(letters.size)
+    }
+  }
+
+  letters
+}
+
+// After Z come AA, AB and so on.
+fn letter(number: Size) -> Text {
+  last = "{Char(u8('A' + number % 26))}"
+  if number < 26 { last } else { letter(number / 26 - 1) + last }
+}
+
+pub fn Plan.unit(self) -> Unit { @job.stock.pipe.unit }
+
+// Returns the dimensions that have to be asked for.
+pub fn Plan.questions(self) -> List<Dimension> {
+  @dimensions.filter(dimension => dimension.reading == :missing)
+}
+
+// Returns the measurements that aren't written beside a pipe, such as those that span several.
+pub fn Plan.other_measurements(self) -> List<Measurement> {
+  @job.sketch.measurements.filter(
+    taken => not @dimensions.any(shown => shown.span.is_measured_by(taken))
+  )
+}
