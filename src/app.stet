@@ -1,9 +1,57 @@
 // The state of the interface, and what the user can do to it.
 import ./compass { Direction }
+import ./plan { Dimension, Job, Plan }
 import ./sketch { Sketch }
 
-pub type App { pub readonly sketch: Sketch, pub readonly pen: Size = 0 }
+// `heading` is the way that the pen was going when it got here.
+pub data Pen { point: Size = 0, heading: Direction? = none }
 
-pub fn App.new() -> App { App { sketch: Sketch.new() } }
+pub type Notice = news(Text) | refusal(Text)
 
-pub fn App.steer(edit self, direction: Direction) { @pen = @sketch.steer(@pen, direction) }
+pub type App {
+  pub readonly plan: Frozen<Plan>,
+  pub readonly pen: Pen = Pen {},
+  pub notice: Notice? = none,
+}
+
+pub fn App.new(take plan: Plan) -> App { App { plan: Frozen.of(plan) } }
+
+// Returns the dimension that the pen is on. At a fitting, it's the one that the pen came along.
+pub fn App.selected(self) -> read Dimension? {
+  sketch = @plan.job.sketch
+  if @pen.heading is some(heading)
+      and sketch.neighbor(@pen.point, heading.opposite) is some(behind) {
+    return @plan.dimensions.first_where(
+      shown => shown.points.has(@pen.point) and shown.points.has(behind)
+    )
+  }
+
+  @plan.dimensions.first_where(shown => shown.points.has(@pen.point))
+}
+
+pub fn App.steer(edit self, direction: Direction) {
+  var sketch = @plan.job.sketch
+  pen = Pen { point: sketch.steer(@pen.point, direction), heading: direction }
+  if sketch == @plan.job.sketch { @pen = pen } else { _ = @redraw(sketch, pen) }
+}
+
+pub fn App.toggle_valve(edit self) {
+  var sketch = @plan.job.sketch
+  sketch.toggle_valve(@pen.point)
+  _ = @redraw(sketch, copy @pen)
+}
+
+fn App.redraw(edit self, take sketch: Sketch, pen: Pen) -> Bool {
+  @change(Job { sketch, stock: @plan.job.stock }, pen)
+}
+
+// Every change to the job comes through here. One that can't be built is refused, with the reason.
+fn App.change(edit self, job: Job, pen: Pen) -> Bool {
+  next = Plan.of(job) catch refusal {
+    @notice = :refusal(refusal.message(job.stock.pipe.unit))
+    return false
+  }
+
+  (@plan, @pen) = (Frozen.of(next), pen)
+  true
+}

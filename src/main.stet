@@ -7,6 +7,7 @@ import screen_io { ScreenIo }
 import terminal
 import extra/term_ui as ui
 import ./app { App }
+import ./plan { Job, Plan }
 import ./view
 
 // Sketches a pipe run, and works out the length to cut for each piece.
@@ -30,7 +31,7 @@ fn run_on_screen(edit app: App) -> ui.Ending {
 
 fn main() -> u8 {
   _ = cli.read<Options>("pipesketch") catch e { return cli.report(e) }
-  var app = App.new()
+  var app = App.new(Plan.of(Job.new()) catch _ { panic("an empty job is valid") })
   ending = run_on_screen(edit app) catch e {
     return io.report(1, "pipesketch: can't use the terminal: {e}")
   }
