@@ -4,9 +4,13 @@ import ./app { App }
 import ./picture { Ink, Picture, Place, step_columns, step_rows }
 
 pub table style_of(ink: Ink) -> Style {
-  :pipe     => Style {}
-  :selected => Style { color: :cyan, bold: true }
-  :symbol   => Style { bold: true }
+  :pipe              => Style {}
+  :selected          => Style { color: :cyan, bold: true }
+  :symbol or :letter => Style { bold: true }
+  :measured          => Style { color: :green, bold: true }
+  :deduced           => Style { color: :green }
+  :missing           => Style { color: :yellow, bold: true }
+  :too_short         => Style { color: :red, bold: true }
 }
 
 const pen_style = Style { color: :cyan, bold: true, reverse: true }

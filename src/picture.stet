@@ -3,11 +3,10 @@
 // Pipes are made of braille patterns, which divide a character's cell into 2 by 4 square dots.
 import ./fittings { Joint }
 import ./grid { Spot }
-import ./plan { Plan }
-import ./sketch { Step }
+import ./plan { Dimension, Plan }
 
 // A step east or north covers this many cells, and a step up covers twice the rows.
-pub const step_columns = 6
+pub const step_columns = 8
 pub const step_rows = 2
 
 // Pipe stops this many dots short of another that it passes behind.
@@ -16,14 +15,24 @@ const crossing_gap = 5
 const braille_blank = 0x2800
 const braille_bits: [[u8; 2]; 4] = [[0x01, 0x08], [0x02, 0x10], [0x04, 0x20], [0x40, 0x80]]
 
-pub type Ink = pipe | selected | symbol
+pub type Ink = pipe | selected | symbol | letter | measured | deduced | missing | too_short
 
 pub data Place { column: Int, row: Int }
+
+fn Place.right(self, cells: Int) -> Place { Place { ..self, column: @column + cells } }
+
 pub data Cell { glyph: Char, ink: Ink }
 
-pub type Picture { pub readonly cells: Map<Place, Cell> = Map(), zoom: Int }
+pub type Picture {
+  pub readonly cells: Map<Place, Cell> = Map(),
+  // This is true if a label was left out, because it would have covered something.
+  pub readonly is_crowded: Bool = false,
+  zoom: Int,
+  // The cells that hold nothing but one dimension's pipe, with its position in the plan.
+  owners: Map<Place, Size> = Map(),
+}
 
-// Steps that have both ends in `selected` are highlighted.
+// Pipe between the `selected` points is highlighted.
 pub fn Picture.of(plan: Plan, selected: [Size] = [], zoom: Int = 1) -> Picture {
   var picture = Picture { zoom }
   in_front = points_in_front(plan)
@@ -31,10 +40,12 @@ pub fn Picture.of(plan: Plan, selected: [Size] = [], zoom: Int = 1) -> Picture {
   for point, _ in plan.letters {
     if in_front.has(point) {
       glyph = symbol(plan.run.joints[point])
-      picture.cells[picture.place_of(plan, point)] = Cell { glyph, ink: :symbol }
+      picture.put(picture.place_of(plan, point), Cell { glyph, ink: :symbol })
     }
   }
 
+  for at in 0..plan.dimensions.size { picture.label_dimension(plan, at) }
+  for point, letter in plan.letters { picture.label_point(picture.place_of(plan, point), letter) }
   picture
 }
 
@@ -65,13 +76,23 @@ fn prominence(plan: Plan, point: Size) -> (Bool, Int) {
   (plan.letters.has(point), plan.positions[point].up)
 }
 
+fn Picture.put(edit self, place: Place, cell: Cell) {
+  @cells[place] = cell
+  _ = @owners.swap_remove(place)
+}
+
 fn Picture.draw_pipes(edit self, plan: Plan, in_front: Set<Size>, selected: Set<Size>) {
   var patterns = Map<Place, u8>(), highlighted = Set<Place>()
-  for step in plan.job.sketch.steps {
-    for (x, y) in @dots_of(plan, step, in_front) {
-      place = Place { column: x.floor_div(2), row: y.floor_div(4) }
-      patterns.get_or_insert(place, 0) |= braille_bits[y.floor_mod(4)][x.floor_mod(2)]
-      if selected.has(step.low) and selected.has(step.high) { highlighted.add(place) }
+  for at, dimension in plan.dimensions {
+    for step in 1..dimension.points.size {
+      (low, high) = (dimension.points[step - 1], dimension.points[step])
+      for (x, y) in @dots_between(plan, low, high, in_front) {
+        place = Place { column: x.floor_div(2), row: y.floor_div(4) }
+        if not patterns.has(place) { @owners[place] = at }
+        if @owners.get(place) != at { _ = @owners.swap_remove(place) }
+        patterns.get_or_insert(place, 0) |= braille_bits[y.floor_mod(4)][x.floor_mod(2)]
+        if selected.has(low) and selected.has(high) { highlighted.add(place) }
+      }
     }
   }
 
@@ -82,12 +103,18 @@ fn Picture.draw_pipes(edit self, plan: Plan, in_front: Set<Size>, selected: Set<
 }
 
 // Returns the dots of a line that's two dots thick.
-fn Picture.dots_of(self, plan: Plan, step: Step, in_front: Set<Size>) -> List<(Int, Int)> {
-  (from, to) = (@place_of(plan, step.low), @place_of(plan, step.high))
+fn Picture.dots_between(
+  self,
+  plan: Plan,
+  low: Size,
+  high: Size,
+  in_front: Set<Size>,
+) -> List<(Int, Int)> {
+  (from, to) = (@place_of(plan, low), @place_of(plan, high))
   (across, down) = ((to.column - from.column) * 2, (to.row - from.row) * 4)
   length = max(across.abs(), down.abs())
-  first = if in_front.has(step.low) { 0 } else { crossing_gap }
-  last = if in_front.has(step.high) { length } else { length - crossing_gap }
+  first = if in_front.has(low) { 0 } else { crossing_gap }
+  last = if in_front.has(high) { length } else { length - crossing_gap }
 
   var dots = List<(Int, Int)>()
   for along in first..=last {
@@ -97,6 +124,62 @@ fn Picture.dots_of(self, plan: Plan, step: Step, in_front: Set<Size>) -> List<(I
   }
 
   dots
+}
+
+fn Picture.label_point(edit self, at: Place, letter: Str) {
+  (left, right) = (-1 - letter.size, 2)
+  offsets = [(0, -1), (0, 1), (left, 0), (right, 0), (right, 1), (left, 1), (right, -1), (left, -1)]
+  starts = offsets.map(((across, down)) => Place { column: at.column + across, row: at.row + down })
+  @label(letter, :letter, starts, owner: none)
+}
+
+// The number is written across its own pipe, so it can't be taken for another's. It goes as near to
+// the middle as there's room, and never on a row where the pen could hide a digit.
+fn Picture.label_dimension(edit self, plan: Plan, at: Size) {
+  dimension = plan.dimensions[at]
+  (text, ink): (Text, Ink) = match dimension.reading {
+    :measured(length) => (plan.unit().format(length), :measured)
+    :deduced(length) => ("({plan.unit().format(length)})", :deduced)
+    :missing => ("?", :missing)
+  }
+
+  (from, to) = (@place_of(plan, dimension.span.low), @place_of(plan, dimension.span.high))
+  rows = (to.row - from.row).abs()
+  rows_per_step = rows / (dimension.points.size - 1)
+  var starts = List<Place>()
+  for along in List.filled_by(rows, i => i).sorted_by(i => (2 * i - rows).abs()) {
+    if along % rows_per_step == 0 { continue }
+    column = from.column + (to.column - from.column) * along / rows
+    row = from.row + (to.row - from.row) * along / rows
+    for before in List.filled_by(text.size, i => i).sorted_by(i => (2 * i + 1 - text.size).abs()) {
+      starts.push(Place { column: column - before, row })
+    }
+  }
+
+  is_too_short = plan.pieces[dimension.piece].cut is :too_short(_, _)
+  @label(text, if is_too_short { :too_short } else { ink }, starts, owner: at)
+}
+
+// Writes ASCII text at the first start where it fits.
+fn Picture.label(edit self, text: Str, ink: Ink, starts: [Place], owner: Size?) {
+  start = starts.first_where(place => @has_room(place, text.size, owner)) else {
+    @is_crowded = true
+    return
+  }
+
+  for across, byte in text.bytes { @put(start.right(across), Cell { glyph: Char(byte), ink }) }
+}
+
+// A label may cover only its owner's pipe. It may not touch another, or they'd read as one number.
+fn Picture.has_room(self, start: Place, width: Int, owner: Size?) -> Bool {
+  for across in 0..width {
+    place = start.right(across)
+    if @cells.has(place) and (owner is none or @owners.get(place) != owner) { return false }
+  }
+
+  [start.right(-1), start.right(width)].all(
+    place => @cells.get(place)?.ink is none | some(:pipe | :selected | :symbol)
+  )
 }
 
 // Returns the top left and bottom right cells.

@@ -1,15 +1,29 @@
-import ./samples { draw, plan_of }
+import ./samples { draw, measured, plan_of }
 
 fn text_of(keys: Str) -> Text { Picture.of(plan_of(draw(keys))).text() }
 
 test "a line that passes behind another is broken, and has no fitting there" {
   expect text_of("eenwss") == """
-    ○⣄        ⢀⣤●⣄
-     ⠈⠛⢦⣄   ⢠⠞⠋  ⠈⠛⢦⣄
-        ⠈⠛⢦⣄        ⢈⣿●
-     ⢀⣤⠞   ⠈⠛⢦⣄  ⢀⣤⠞⠋
-    ○⠋        ⠈⠛●⠋
+    A               D
+    ○⣄⡀           ⣀⣤●⣄⡀
+     ⠈⠙⠳?⣄⡀   ⢀⣤⠶⠛⠉  ⠈⠙⠳?⣄⡀ C
+         ⠈⠙⠳⢦⣄⡈          ⠈⣙⣷●
+    E ⣀⣤?⠛   ⠈⠙⠳⢦⣄⡀ B ⣀⣤?⠛⠉
+    ○⠛⠉          ⠈⠙⠳●⠛⠉
     """
 }
 
-test "up is up the page, and a valve has its own symbol" { expect text_of("uv") == "⋈\n⣿\n⣿\n⣿\n○" }
+test "up is up the page, and a valve has its own symbol" {
+  expect text_of("uv") == "B\n⋈\n⣿\n?\n⣿\n○\nA"
+}
+
+test "a deduced distance is in parentheses" {
+  text = Picture.of(plan_of(measured("eve", [(0, 2, :east, 2000), (0, 1, :east, 450)]))).text()
+  expect text.contains("⠙450⡀") and text.contains("(1550)")
+}
+
+test "a label that would cover another pipe is left out, until the picture is enlarged" {
+  crowded = plan_of(measured("ueu", [(1, 2, :east, 123_456_789)]))
+  expect Picture.of(crowded).is_crowded and not Picture.of(crowded).text().contains("345")
+  expect Picture.of(crowded, zoom: 2).text().contains("123456789")
+}

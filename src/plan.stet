@@ -129,3 +129,8 @@ pub fn Plan.other_measurements(self) -> List<Measurement> {
     taken => not @dimensions.any(shown => shown.span.is_measured_by(taken))
   )
 }
+
+// Names a piece or a dimension by its ends, as in A-B.
+pub fn Plan.name_of(self, span: Span) -> Text {
+  "{@letters[min(span.low, span.high)]}-{@letters[max(span.low, span.high)]}"
+}

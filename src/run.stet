@@ -61,3 +61,10 @@ pub fn Span.points(self, sketch: Sketch) -> List<Size> {
 pub fn Run.count(self, fitting: Fitting) -> Size {
   @joints.count(joint => joint.fitting() == fitting)
 }
+
+// Returns a phrase such as "2 elbows" for each kind of fitting that the run needs.
+pub fn Run.fittings_needed(self) -> List<Text> {
+  Fitting.all
+    .filter(fitting => @count(fitting) > 0)
+    .map(fitting => @count(fitting).with_noun(fitting.singular, fitting.plural))
+}

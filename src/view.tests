@@ -1,4 +1,5 @@
 // A Session runs the view with no terminal.
+import ./cuts { Cut }
 import ./samples { draw, plan_of }
 
 fn press(edit state: App, keys: Str, size: (Int, Int) = (80, 24)) -> Text {
@@ -32,4 +33,42 @@ test "a step that no fitting allows is refused, and the reason lasts until the n
 
 test "a sketch that's larger than the screen follows the pen" {
   expect screen_after(each("u", "n", "w").repeat(30) + "v").contains("⋈")
+}
+
+fn cuts_after(keys: Str) -> List<Cut> { after(keys).plan.pieces.map(piece => piece.cut) }
+
+test "a typed distance goes to the pipe that the pen came along" {
+  expect cuts_after("u500\ree1200\r") == [:ready(5000, 4890), :ready(12_000, 11_890)]
+  expect cuts_after("uewd500\r") == [:ready(5000, 4890), :unmeasured]
+}
+
+test "a distance that's typed partway along a pipe is for all of it" {
+  expect cuts_after("eeew900\r") == [:ready(9000, 9000)]
+}
+
+test "typing again corrects a distance" {
+  expect cuts_after("e500\r6000\x7f\r") == [:ready(6000, 6000)]
+}
+
+test "a distance that can't be read stays on the screen, to be corrected" {
+  expect after("e1,5\r").mode == :typing("1,5") and cuts_after("e1,5\r") == [:unmeasured]
+  expect screen_after("e1,5\r").contains("such as 1200 or 87.5")
+  expect after("e12\x1be").plan.job.sketch == draw("ee")
+}
+
+test "there's nothing to measure on blank paper" {
+  expect screen_after("5").contains("Draw a pipe first")
+}
+
+test "each missing distance is asked for, and Tab goes to it" {
+  expect screen_after("uen").contains("How far is C-D, center to center?")
+  expect screen_after("uen300\r").contains("How far is A-B? Tab goes there.")
+  expect screen_after("uen\t\t").contains("How far is B-C, center to center?")
+  expect screen_after("uen300\r\t400\r\t500\r").contains("Every distance is known.")
+}
+
+test "the cut list is beside the sketch" {
+  screen = screen_after("u500\re30\rd")
+  expect screen.contains("A-B") and screen.contains("489") and screen.contains("too short")
+  expect screen.contains("2 elbows")
 }

@@ -31,7 +31,7 @@ fn main() {
   var screen = tui.Pane.new(80, 24, 0)
   wait_for(terminal, edit screen, "○")
   terminal.add("e".bytes)
-  wait_for(terminal, edit screen, "⠛")
+  wait_for(terminal, edit screen, "How far is A-B")
   terminal.add("q".bytes)
 
   // Read to the end, since it can't end while the terminal's buffer is full.
