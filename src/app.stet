@@ -1,14 +1,18 @@
 // The state of the interface, and what the user can do to it.
 import ./compass { Direction }
+import ./length { Length }
 import ./plan { Dimension, Job, Plan }
 import ./sketch { Measurement, Sketch }
 
-// `heading` is the way that the pen was going when it got here.
-pub data Pen { point: Size = 0, heading: Direction? = none }
+pub data Pen {
+  point: Size = 0,
+  heading: Direction? = none,  // This is the way it was going when it got here.
+  mark: Size? = none,          // This is where the end of the tape is hooked.
+}
 
 pub type Notice = news(Text) | refusal(Text)
 
-pub type Mode = drawing | typing(Text)
+pub type Mode = drawing | typing(Text) | asking_which_way(Length)
 
 pub type App {
   pub readonly plan: Frozen<Plan>,
@@ -34,7 +38,7 @@ pub fn App.selected(self) -> read Dimension? {
 
 pub fn App.steer(edit self, direction: Direction) {
   var sketch = @plan.job.sketch
-  pen = Pen { point: sketch.steer(@pen.point, direction), heading: direction }
+  pen = Pen { ..@pen, point: sketch.steer(@pen.point, direction), heading: direction }
   if sketch == @plan.job.sketch { @pen = pen } else { _ = @redraw(sketch, pen) }
 }
 
@@ -47,10 +51,22 @@ pub fn App.toggle_valve(edit self) {
 fn App.tell(edit self, take news: Text) { @notice = :news(news) }
 fn App.refuse(edit self, take reason: Text) { @notice = :refusal(reason) }
 
+pub fn App.toggle_mark(edit self) {
+  @pen.mark = if @pen.mark == @pen.point { none } else { @pen.point }
+}
+
+pub fn App.clear_mark(edit self) { @pen.mark = none }
+
+// Returns the mark, once the pen has left it.
+pub fn App.distant_mark(self) -> Size? {
+  if @pen.mark == @pen.point { none } else { @pen.mark }
+}
+
 // Returns the two points that a typed distance would lie between.
 pub fn App.ends(self) -> (Size, Size)? {
+  if @distant_mark() is some(mark) { return (mark, @pen.point) }
   span = (try @selected()).span
-  (span.low, span.high)
+  (min(span.low, span.high), max(span.low, span.high))
 }
 
 pub fn App.start_typing(edit self, digit: Char) {
@@ -64,30 +80,49 @@ pub fn App.start_typing(edit self, digit: Char) {
 pub fn App.enter_distance(edit self, typed: Str) {
   unit = @plan.unit()
   length = unit.parse(typed) else return @refuse("Type a distance such as {unit.examples}.")
-  span = (@selected() else panic("typing starts on a pipe")).span
-  @measure(Measurement { low: span.low, high: span.high, axis: span.axis, length })
+  (from, to) = @ends() else panic("typing starts with something to measure")
+
+  // Between points that aren't in line, the picture can't even say which of them is the higher.
+  match @plan.job.sketch.straight_line(from, to) {
+    some((direction, _)) => @measure(direction, length)
+    none => @mode = :asking_which_way(length)
+  }
 }
 
-fn App.measure(edit self, taken: Measurement) {
+pub fn App.measure(edit self, direction: Direction, length: Length) {
+  (from, to) = @ends() else panic("typing starts with something to measure")
   var sketch = @plan.job.sketch
-  sketch.measure(taken)
-  _ = @redraw(sketch, copy @pen)
+  sketch.measure(Measurement.new(from, to, direction, length))
+  _ = @redraw(sketch, Pen { ..@pen, mark: none })
   @mode = :drawing
+}
+
+pub fn App.erase_measurements(edit self) {
+  var sketch = @plan.job.sketch
+  if @ends() is some((from, to)) { sketch.erase_measurements(from, to) }
+  erased = @plan.job.sketch.measurements.size - sketch.measurements.size
+  if erased == 0 {
+    return @refuse("Nothing was typed for this distance. Press t to go to one that was.")
+  }
+
+  if @redraw(sketch, Pen { ..@pen, mark: none }) {
+    @tell("Erased {erased.with_noun("measurement", "measurements")}.")
+  }
+}
+
+// Puts the mark and the pen at the ends of the next measurement, to retype or erase it.
+pub fn App.next_measurement(edit self) {
+  var pairs = List<(Size, Size)>()
+  for taken in @plan.job.sketch.measurements { pairs.push_unique((taken.low, taken.high)) }
+  current = @pen.mark.map(mark => (mark, @pen.point))
+  (mark, point) = item_after(pairs, current) else return @tell("Nothing has been measured yet.")
+  @pen = Pen { point, mark }
 }
 
 // Moves the pen to the next distance that has to be asked for.
 pub fn App.next_question(edit self) {
-  current = @selected()?.span
-  questions = @plan.questions()
-  if questions.is_empty() { return @tell("No distance is missing.") }
-
-  next = if questions.find_where(question => question.span == current) is some(at) {
-    at + 1
-  } else {
-    0
-  }
-
-  span = questions[next % questions.size].span
+  questions = @plan.questions().map(question => question.span)
+  span = item_after(questions, @selected()?.span) else return @tell("No distance is missing.")
   @pen = Pen { point: span.high, heading: span.axis.forward }
 }
 
@@ -104,4 +139,11 @@ fn App.change(edit self, job: Job, pen: Pen) -> Bool {
 
   (@plan, @pen) = (Frozen.of(next), pen)
   true
+}
+
+// Goes round to the first item after the last, or if `current` isn't one of them.
+fn item_after<T: Equal + Copy>(items: [T], current: T?) -> T? {
+  if items.is_empty() { return none }
+  if current is some(item) and items.find(item) is some(at) { return items[(at + 1) % items.size] }
+  items[0]
 }

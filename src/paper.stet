@@ -2,6 +2,7 @@
 import extra/tui { Frame, Style }
 import ./app { App }
 import ./picture { Ink, Picture, Place, step_columns, step_rows }
+import ./plan { Plan }
 
 pub table style_of(ink: Ink) -> Style {
   :pipe              => Style {}
@@ -14,9 +15,10 @@ pub table style_of(ink: Ink) -> Style {
 }
 
 const pen_style = Style { color: :cyan, bold: true, reverse: true }
+const mark_style = Style { color: :magenta, bold: true, reverse: true }
 
 pub fn paint(edit frame: Frame, state: App) {
-  drawn = Picture.of(state.plan, selected: state.selected()?.points else [])
+  drawn = Picture.of(state.plan, selected: highlighted_points(state))
   pen = drawn.place_of(state.plan, state.pen.point)
   (first, last) = drawn.corners()
   corner = Place {
@@ -35,8 +37,33 @@ pub fn paint(edit frame: Frame, state: App) {
     }
   }
 
-  glyph = picture.symbol(state.plan.run.joints[state.pen.point])
-  frame.put(pen.column - corner.column, pen.row - corner.row, "{glyph}", pen_style)
+  if state.pen.mark is some(mark) {
+    paint_point(edit frame, state.plan, mark, drawn, corner, mark_style)
+  }
+
+  if state.pen.mark != state.pen.point {
+    paint_point(edit frame, state.plan, state.pen.point, drawn, corner, pen_style)
+  }
+}
+
+fn paint_point(
+  edit frame: Frame,
+  plan: Plan,
+  point: Size,
+  drawn: Picture,
+  corner: Place,
+  style: Style,
+) {
+  place = drawn.place_of(plan, point)
+  glyph = picture.symbol(plan.run.joints[point])
+  frame.put(place.column - corner.column, place.row - corner.row, "{glyph}", style)
+}
+
+// Returns the pipe that a typed distance would go to.
+fn highlighted_points(state: App) -> List<Size> {
+  (from, to) = state.ends() else return []
+  (_, points) = state.plan.job.sketch.straight_line(from, to) else return []
+  points
 }
 
 // Returns the first cell to show. A drawing that fits is centered, and a larger one follows the

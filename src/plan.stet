@@ -134,3 +134,8 @@ pub fn Plan.other_measurements(self) -> List<Measurement> {
 pub fn Plan.name_of(self, span: Span) -> Text {
   "{@letters[min(span.low, span.high)]}-{@letters[max(span.low, span.high)]}"
 }
+
+pub fn Plan.describe(self, taken: Measurement) -> Text {
+  distance = @unit().format(taken.length)
+  "{@letters[taken.low]} to {@letters[taken.high]}: {distance} {taken.axis.forward.name}"
+}

@@ -7,6 +7,7 @@ import ./paper { style_of }
 import ./plan { Plan }
 
 const width = 30
+const measurement_rows = 4
 
 pub fn show(state: App) {
   plan = state.plan
@@ -21,6 +22,7 @@ pub fn show(state: App) {
       }
     })
 
+    other_measurements(state)
     ui.text(plan.run.fittings_needed().join(", "))
     ui.separator()
     compass()
@@ -41,6 +43,20 @@ fn piece_line(plan: Plan, piece: Piece, is_selected: Bool) {
 
 fn columns(name: Str, centers: Str, cut: Str) -> Text {
   "{name.pad_end(5)} {centers.pad_start(10)} {cut.pad_start(11)}"
+}
+
+// Shows the newest few, or scrolls back to the one that the mark and the pen are on.
+fn other_measurements(state: App) {
+  others = state.plan.other_measurements()
+  ends = state.ends()
+  selected = others.find_where(taken => ends is some((from, to)) and taken.is_between(from, to))
+  first = min(selected else others.size, max(others.size - measurement_rows, 0))
+  for at in first..min(first + measurement_rows, others.size) {
+    ui.label(state.plan.describe(others[at]), style: Style {
+      ..style_of(:measured),
+      reverse: selected == at,
+    })
+  }
 }
 
 fn compass() {

@@ -98,3 +98,21 @@ pub fn Sketch.measure(edit self, new: Measurement) {
   )
   @measurements.push(new)
 }
+
+pub fn Sketch.erase_measurements(edit self, one: Size, other: Size) {
+  @measurements.retain(taken => not taken.is_between(one, other))
+}
+
+// Returns the way to `to` and the points on the way, if pipe runs straight there from `from`.
+pub fn Sketch.straight_line(self, from: Size, to: Size) -> (Direction, List<Size>)? {
+  for direction in @exits(from) {
+    var points: List<Size> = [from], point = from
+    while @neighbor(point, direction) is some(next) {
+      point = next
+      points.push(point)
+      if point == to { return (direction, points) }
+    }
+  }
+
+  none
+}

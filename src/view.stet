@@ -3,6 +3,7 @@ import extra/term_ui as ui
 import extra/tui { Key, Style }
 import ./app { App }
 import ./compass { Direction }
+import ./length { Length }
 import ./paper
 import ./sidebar
 
@@ -22,15 +23,31 @@ pub fn show(edit state: App) {
   match copy state.mode {
     :drawing => {
       ui.label(invitation(state), style: Style { bold: true })
-      ui.label("n s e w u d draw · v valve · Tab next ? · q quit", style: Style { dim: true })
+      ui.label("n s e w u d draw · v valve · m mark · Tab next ? · q quit", style: Style {
+        dim: true,
+      })
+
       drawing_keys(edit state)
     }
     :typing(typed) => distance_entry(edit state, typed)
+    :asking_which_way(length) => direction_entry(edit state, length)
   }
+}
+
+// Names the two points that a typed distance would lie between.
+fn end_names(state: App) -> (Text, Text) {
+  (from, to) = state.ends() else panic("there's something to measure")
+  (state.plan.letters.get(from) else "the mark", state.plan.letters.get(to) else "the pen")
 }
 
 // Says what the program needs next.
 fn invitation(state: App) -> Text {
+  if state.pen.mark == state.pen.point { return "Steer to the other end of the measurement." }
+  if state.distant_mark() is not none {
+    (from, to) = end_names(state)
+    return "From {from} to {to}: type the distance, or x to erase it. Esc lifts the mark."
+  }
+
   dimension = state.selected() else return "Steer the pen with n, s, e, w, u and d."
   name = state.plan.name_of(dimension.span)
   if dimension.reading == :missing { return "How far is {name}, center to center? Type it." }
@@ -42,12 +59,9 @@ fn invitation(state: App) -> Text {
 }
 
 fn distance_entry(edit state: App, typed: Str) {
-  dimension = state.selected() else panic("typing starts on a pipe")
-  symbol = state.plan.unit().symbol
-  ui.label(
-    "{state.plan.name_of(dimension.span)}, center to center: {typed}▏{symbol}",
-    style: Style { bold: true },
-  )
+  (from, to) = end_names(state)
+  entry = "{typed}▏{state.plan.unit().symbol}"
+  ui.label("From {from} to {to}, center to center: {entry}", style: Style { bold: true })
   if ui.is_pressed(:enter, help: "set") { state.enter_distance(typed) }
   if ui.is_pressed(:escape, help: "cancel") { state.mode = :drawing }
   ui.key_help()
@@ -76,6 +90,22 @@ fn notice_line(state: App) {
   }
 }
 
+fn direction_entry(edit state: App, length: Length) {
+  (from, to) = end_names(state)
+  distance = state.plan.unit().with_symbol(length)
+  ui.label("From {from} to {to} is {distance} which way?", style: Style { bold: true })
+  for direction in Direction.all {
+    if is_steered(direction) { state.measure(direction, length) }
+  }
+
+  if ui.is_pressed(:escape, help: "cancel") { state.mode = :drawing }
+  ui.key_help()
+}
+
+fn is_steered(direction: Direction) -> Bool {
+  ui.is_pressed(:char(direction.key), help: direction.name) or ui.is_pressed(arrow_key(direction))
+}
+
 table arrow_key(direction: Direction) -> Key {
   :north => :page_up
   :south => :page_down
@@ -87,15 +117,17 @@ table arrow_key(direction: Direction) -> Key {
 
 fn drawing_keys(edit state: App) {
   for direction in Direction.all {
-    if ui.is_pressed(:char(direction.key)) or ui.is_pressed(arrow_key(direction)) {
-      state.steer(direction)
-    }
+    if is_steered(direction) { state.steer(direction) }
   }
 
   for digit in "0123456789".chars {
     if ui.is_pressed(:char(digit)) { state.start_typing(digit) }
   }
 
+  if ui.is_pressed(:char('m')) { state.toggle_mark() }
+  if ui.is_pressed(:escape) { state.clear_mark() }
+  if ui.is_pressed(:char('x')) { state.erase_measurements() }
+  if ui.is_pressed(:char('t')) { state.next_measurement() }
   if ui.is_pressed(:tab) { state.next_question() }
   if ui.is_pressed(:char('v')) { state.toggle_valve() }
   if ui.is_pressed(:char('q')) { ui.quit() }

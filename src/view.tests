@@ -72,3 +72,35 @@ test "the cut list is beside the sketch" {
   expect screen.contains("A-B") and screen.contains("489") and screen.contains("too short")
   expect screen.contains("2 elbows")
 }
+
+test "a distance from the mark spans several pieces, and the last is deduced" {
+  expect cuts_after("meve1000\rw300\r") == [:ready(7000, 6770), :ready(3000, 2770)]
+  expect screen_after("meve1000\rw300\r").contains("(700)")
+  expect screen_after("meve1000\r").contains("A to C: 1000 east")
+}
+
+test "between points that aren't in line, the direction is asked for and not read off the sketch" {
+  expect screen_after("muuued120\r").contains("From A to D is 120 mm which way?")
+
+  // D is drawn above A, but it's measured to be below.
+  expect cuts_after("muuued120\rd\t500\r")[2] == :ready(6200, 6090)
+}
+
+test "a tee that's put into a measured pipe keeps the overall distance" {
+  expect cuts_after("ee1000\rwu\t400\r") == [:ready(4000, 3870), :ready(6000, 5870), :unmeasured]
+}
+
+test "a distance that contradicts the others is refused, and they're kept" {
+  keys = "meve1000\rw300\rw"
+  expect screen_after(keys + "650\r").contains("make it 700 mm, not 650 mm")
+  expect after(keys + "650\r").plan.job == after(keys).plan.job
+  expect screen_after("meve1000\rw1000\r").contains("leaves no length")
+}
+
+test "t goes through the measurements, and x erases one" {
+  keys = "meve1000\rw300\r"
+  expect cuts_after(keys + each("tx", "tttx")) == [:unmeasured, :ready(3000, 2770)]
+  expect cuts_after(keys + each("ttx", "x")) == [:unmeasured, :unmeasured]
+  expect cuts_after(keys + "t1100\r")[0] == :ready(8000, 7770)
+  expect screen_after(keys + "wx").contains("Nothing was typed")
+}
