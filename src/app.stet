@@ -40,6 +40,33 @@ pub fn App.steer(edit self, direction: Direction) {
   var sketch = @plan.job.sketch
   pen = Pen { ..@pen, point: sketch.steer(@pen.point, direction), heading: direction }
   if sketch == @plan.job.sketch { @pen = pen } else { _ = @redraw(sketch, pen) }
+
+  if @pen != pen or @plan.crossings_at(pen.point).is_empty() { return }
+  @tell(
+    if @joinable_points().is_empty() {
+      "This only crosses another line in the picture. They aren't joined."
+    } else {
+      "This meets another line, but they aren't joined unless you press j."
+    }
+  )
+}
+
+// Returns the points that the pen has been steered back to in all three directions.
+fn App.joinable_points(self) -> List<Size> {
+  positions = @plan.positions
+  @plan.crossings_at(@pen.point).filter(other => positions[other] == positions[@pen.point])
+}
+
+pub fn App.join(edit self) {
+  match @joinable_points() {
+    [] => @refuse("To join a pipe, steer to it in all three directions. Crossing it isn't enough.")
+    [other] => {
+      var sketch = @plan.job.sketch
+      point = sketch.join(@pen.point, other)
+      if @redraw(sketch, Pen { point, heading: @pen.heading }) { @tell("Joined.") }
+    }
+    else => @refuse("Several pipes pass here. Steer to a point where there's only one.")
+  }
 }
 
 pub fn App.toggle_valve(edit self) {

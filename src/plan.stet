@@ -139,3 +139,13 @@ pub fn Plan.describe(self, taken: Measurement) -> Text {
   distance = @unit().format(taken.length)
   "{@letters[taken.low]} to {@letters[taken.high]}: {distance} {taken.axis.forward.name}"
 }
+
+// Returns the other points that are drawn on the same dot of the paper.
+pub fn Plan.crossings_at(self, point: Size) -> List<Size> {
+  var others = List<Size>()
+  for other, position in @positions {
+    if other != point and position.spot() == @positions[point].spot() { others.push(other) }
+  }
+
+  others
+}

@@ -79,6 +79,42 @@ pub fn Sketch.steer(edit self, pen: Size, direction: Direction) -> Size {
   added
 }
 
+// Makes two points into one, and returns its number. This is the only way to close a loop.
+pub fn Sketch.join(edit self, point: Size, other: Size) -> Size {
+  require point < @point_count, other < @point_count, point != other
+
+  // A distance of zero between them is now trivially true. Any other is kept, and is a conflict.
+  @measurements.retain(taken => taken.length > 0 or not taken.is_between(point, other))
+  (kept, gone) = (min(point, other), max(point, other))
+  @remove_point(gone, heir: kept)
+  kept
+}
+
+// Gives whatever is at a point to `heir`, and closes the gap in the numbers.
+fn Sketch.remove_point(edit self, gone: Size, heir: Size) {
+  require gone < @point_count, heir < @point_count, gone != heir
+
+  self = Sketch {
+    point_count: @point_count - 1,
+    steps: @steps.map(step => Step {
+      ..step,
+      low: renumber(step.low, gone, heir),
+      high: renumber(step.high, gone, heir),
+    }),
+    valves: @valves.map(valve => renumber(valve, gone, heir)),
+    measurements: @measurements.map(taken => Measurement {
+      ..taken,
+      low: renumber(taken.low, gone, heir),
+      high: renumber(taken.high, gone, heir),
+    }),
+  }
+}
+
+fn renumber(point: Size, gone: Size, heir: Size) -> Size {
+  kept = if point == gone { heir } else { point }
+  if kept > gone { kept - 1 } else { kept }
+}
+
 pub fn Sketch.toggle_valve(edit self, point: Size) {
   if @valves.has(point) { @valves.retain(valve => valve != point) } else { @valves.push(point) }
 }

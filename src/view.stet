@@ -23,7 +23,7 @@ pub fn show(edit state: App) {
   match copy state.mode {
     :drawing => {
       ui.label(invitation(state), style: Style { bold: true })
-      ui.label("n s e w u d draw · v valve · m mark · Tab next ? · q quit", style: Style {
+      ui.label("n s e w u d draw · v valve · j join · m mark · Tab next ? · q quit", style: Style {
         dim: true,
       })
 
@@ -129,6 +129,7 @@ fn drawing_keys(edit state: App) {
   if ui.is_pressed(:char('x')) { state.erase_measurements() }
   if ui.is_pressed(:char('t')) { state.next_measurement() }
   if ui.is_pressed(:tab) { state.next_question() }
+  if ui.is_pressed(:char('j')) { state.join() }
   if ui.is_pressed(:char('v')) { state.toggle_valve() }
   if ui.is_pressed(:char('q')) { ui.quit() }
 }

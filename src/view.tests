@@ -104,3 +104,34 @@ test "t goes through the measurements, and x erases one" {
   expect cuts_after(keys + "t1100\r")[0] == :ready(8000, 7770)
   expect screen_after(keys + "wx").contains("Nothing was typed")
 }
+
+fn fittings_after(keys: Str) -> List<Text> { after(keys).plan.run.fittings_needed() }
+
+test "a bypass is joined with j, and its far sides are deduced" {
+  keys = "e200\re300\rve400\re200\rwu250\rwwd"
+  expect fittings_after(keys) == ["2 elbows", "1 tee", "1 valve"]
+  expect screen_after(keys).contains("aren't joined unless you press j")
+  expect fittings_after(keys + "j") == ["2 elbows", "2 tees", "1 valve"]
+  expect cuts_after(keys + "j")[4..] == [:ready(2500, 2220), :ready(7000, 6780), :ready(2500, 2220)]
+}
+
+test "lines that meet only in the picture can't be joined" {
+  expect screen_after("eus").contains("only crosses another line")
+  expect after("eusj").plan.job.sketch == draw("eus")
+}
+
+test "a loop whose sides don't match can't be closed" {
+  keys = "e500\rnw501\rs"
+  expect screen_after(keys + "j").contains("doesn't add up")
+  expect after(keys + "j").plan.job == after(keys).plan.job
+}
+
+test "ends that were measured apart can't be joined, but level ones can" {
+  expect fittings_after("menws40\rej") == ["3 elbows"]
+  expect fittings_after("menws0\rej") == ["4 elbows"]
+}
+
+test "a join needs a fitting of that shape, and one pipe to join" {
+  expect screen_after("eenwssnj").contains("No elbow or tee")
+  expect screen_after("enwsenwsj").contains("Several pipes")
+}
