@@ -14,20 +14,29 @@ pub type Notice = news(Text) | refusal(Text)
 
 pub type Mode = drawing | typing(Text) | asking_which_way(Length)
 
+type Snapshot { job: Frozen<Job>, pen: Pen }
+
 pub type App {
   pub readonly plan: Frozen<Plan>,
   pub readonly pen: Pen = Pen {},
   pub mode: Mode = :drawing,
   pub notice: Notice? = none,
+  past: List<Snapshot> = [],
+  future: List<Snapshot> = [],
 }
 
 pub fn App.new(take plan: Plan) -> App { App { plan: Frozen.of(plan) } }
 
+// Returns the neighbor that the pen came from. At an end, there's only one that it could be.
+fn App.point_behind(self) -> Size? {
+  sketch = @plan.job.sketch
+  back = if sketch.exits(@pen.point) is [only] { only } else { (try @pen.heading).opposite }
+  sketch.neighbor(@pen.point, back)
+}
+
 // Returns the dimension that the pen is on. At a fitting, it's the one that the pen came along.
 pub fn App.selected(self) -> read Dimension? {
-  sketch = @plan.job.sketch
-  if @pen.heading is some(heading)
-      and sketch.neighbor(@pen.point, heading.opposite) is some(behind) {
+  if @point_behind() is some(behind) {
     return @plan.dimensions.first_where(
       shown => shown.points.has(@pen.point) and shown.points.has(behind)
     )
@@ -67,6 +76,28 @@ pub fn App.join(edit self) {
     }
     else => @refuse("Several pipes pass here. Steer to a point where there's only one.")
   }
+}
+
+pub fn App.erase_step(edit self) {
+  behind = @point_behind() else return @refuse("Steer along the pipe that you want to erase.")
+  var sketch = @plan.job.sketch
+  pen = Pen { point: sketch.erase_step(@pen.point, behind) }
+  lost = @plan.job.sketch.measurements.size - sketch.measurements.size
+  if @redraw(sketch, pen) and lost > 0 {
+    @tell("That also erased {lost.with_noun("measurement", "measurements")}. z undoes it.")
+  }
+}
+
+// Makes room on the paper. Every pipe alongside this one is stretched too, so loops stay closed.
+pub fn App.stretch(edit self) {
+  span = @selected()?.span else return @refuse("Draw a pipe first.")
+  positions = @plan.positions
+  level = positions[span.low].along(span.axis)
+  var sketch = @plan.job.sketch
+  sketch.split_steps(
+    step => step.axis == span.axis and positions[step.low].along(span.axis) == level
+  )
+  _ = @redraw(sketch, copy @pen)
 }
 
 pub fn App.toggle_valve(edit self) {
@@ -164,8 +195,32 @@ fn App.change(edit self, job: Job, pen: Pen) -> Bool {
     return false
   }
 
+  if job != @plan.job {
+    @past.push(@snapshot())
+    @future.clear()
+  }
+
   (@plan, @pen) = (Frozen.of(next), pen)
   true
+}
+
+pub fn App.undo(edit self) {
+  earlier = @past.pop() else return @tell("There's nothing to undo.")
+  @future.push(@snapshot())
+  @restore(earlier)
+}
+
+pub fn App.redo(edit self) {
+  later = @future.pop() else return @tell("There's nothing to redo.")
+  @past.push(@snapshot())
+  @restore(later)
+}
+
+fn App.snapshot(self) -> Snapshot { Snapshot { job: Frozen.of(@plan.job), pen: @pen } }
+
+fn App.restore(edit self, snapshot: Snapshot) {
+  @plan = Frozen.of(Plan.of(snapshot.job) catch _ { panic("this job was accepted before") })
+  @pen = snapshot.pen
 }
 
 // Goes round to the first item after the last, or if `current` isn't one of them.

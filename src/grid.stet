@@ -1,6 +1,6 @@
 // Where a sketch's points fall on the slanted paper. These positions count steps of the pen, and
 // say nothing about real distances.
-import ./compass { Direction }
+import ./compass { Axis, Direction }
 import ./sketch { Sketch }
 
 pub data Position { east: Int = 0, north: Int = 0, up: Int = 0 }
@@ -11,6 +11,14 @@ pub fn Position.moved(self, direction: Direction) -> Position {
     :east_west => Position { ..self, east: @east + by }
     :north_south => Position { ..self, north: @north + by }
     :vertical => Position { ..self, up: @up + by }
+  }
+}
+
+pub fn Position.along(self, axis: Axis) -> Int {
+  match axis {
+    :east_west => @east
+    :north_south => @north
+    :vertical => @up
   }
 }
 

@@ -90,6 +90,38 @@ pub fn Sketch.join(edit self, point: Size, other: Size) -> Size {
   kept
 }
 
+// Removes the step between two neighbors. An end that's left without pipe goes too, with its valve
+// and its measurements. Returns the number of `to`, or else of `from` if `to` has gone.
+pub fn Sketch.erase_step(edit self, from: Size, to: Size) -> Size {
+  require from < @point_count, to < @point_count, from != to
+
+  @steps.retain(step => step.exit_from(from) is none or step.other_end(from) != to)
+  (gone, kept) = if @exits(from).is_empty() {
+    (from, to)
+  } else if @exits(to).is_empty() {
+    (to, from)
+  } else {
+    return to
+  }
+
+  @valves.retain(valve => valve != gone)
+  @measurements.retain(taken => not taken.touches(gone))
+  @remove_point(gone, heir: kept)
+  renumber(kept, gone, kept)
+}
+
+// Draws each of the chosen steps as two. No real distance changes.
+pub fn Sketch.split_steps(edit self, is_chosen: fn(Step) -> Bool) {
+  for at in 0..@steps.size {
+    step = @steps[at]
+    if not is_chosen(step) { continue }
+    middle = @point_count
+    @point_count += 1
+    @steps[at].high = middle
+    @steps.push(Step { ..step, low: middle })
+  }
+}
+
 // Gives whatever is at a point to `heir`, and closes the gap in the numbers.
 fn Sketch.remove_point(edit self, gone: Size, heir: Size) {
   require gone < @point_count, heir < @point_count, gone != heir

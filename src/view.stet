@@ -23,9 +23,10 @@ pub fn show(edit state: App) {
   match copy state.mode {
     :drawing => {
       ui.label(invitation(state), style: Style { bold: true })
-      ui.label("n s e w u d draw · v valve · j join · m mark · Tab next ? · q quit", style: Style {
-        dim: true,
-      })
+      ui.label(
+        "n s e w u d draw · v valve · j join · m mark · Tab next · z undo · q quit",
+        style: Style { dim: true },
+      )
 
       drawing_keys(edit state)
     }
@@ -130,6 +131,10 @@ fn drawing_keys(edit state: App) {
   if ui.is_pressed(:char('t')) { state.next_measurement() }
   if ui.is_pressed(:tab) { state.next_question() }
   if ui.is_pressed(:char('j')) { state.join() }
+  if ui.is_pressed(:backspace) { state.erase_step() }
+  if ui.is_pressed(:char('+')) { state.stretch() }
+  if ui.is_pressed(:char('z')) { state.undo() }
+  if ui.is_pressed(:char('y')) { state.redo() }
   if ui.is_pressed(:char('v')) { state.toggle_valve() }
   if ui.is_pressed(:char('q')) { ui.quit() }
 }

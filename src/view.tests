@@ -135,3 +135,33 @@ test "a join needs a fitting of that shape, and one pipe to join" {
   expect screen_after("eenwssnj").contains("No elbow or tee")
   expect screen_after("enwsenwsj").contains("Several pipes")
 }
+
+test "Backspace erases the step that the pen came along" {
+  expect after("euuv\x7f\x7f").plan.job.sketch == draw("e")
+  expect after("e\x7f\x7f").plan.job.sketch == draw("")
+  expect after("euw\x7fdw\x7f").plan.job.sketch == draw("u")
+  expect fittings_after("enwsj\x7f") == ["2 elbows"]
+}
+
+test "erasing says when a measurement goes too, and leaves the others on their pipes" {
+  expect screen_after("e500\r\x7f").contains("also erased 1 measurement")
+  expect cuts_after("e100\ru200\rn300\rsdw\x7f") == [:ready(2000, 1890), :ready(3000, 2890)]
+}
+
+test "erasing can't split the run in two" {
+  expect after("eeeww\x7f").plan.job.sketch == draw("eee")
+  expect screen_after("eeeww\x7f").contains("one connected run")
+}
+
+test "stretching makes room for a valve, and changes no distance" {
+  keys = "e500\rn300\rwsj"
+  expect after(keys + "+").plan.pieces == after(keys).plan.pieces
+  expect fittings_after(keys + "+nv") == ["4 elbows", "1 valve"]
+}
+
+test "undo and redo go through the changes, and skip moves and refusals" {
+  expect after("e500\rvnwezz").plan.job == after("e").plan.job
+  expect after("e500\ruzzyy").plan.job == after("e500\ru").plan.job
+  expect after("euzny").plan.job.sketch == draw("en")
+  expect screen_after("z").contains("nothing to undo")
+}
