@@ -12,7 +12,7 @@ pub data Pen {
 
 pub type Notice = news(Text) | refusal(Text)
 
-pub type Mode = drawing | typing(Text) | asking_which_way(Length)
+pub type Mode = drawing | typing(Text) | asking_which_way(Length) | reading(Text)
 
 type Snapshot { job: Frozen<Job>, pen: Pen }
 

@@ -149,3 +149,14 @@ pub fn Plan.crossings_at(self, point: Size) -> List<Size> {
 
   others
 }
+
+pub fn Plan.has_crossings(self) -> Bool {
+  Set.of(@positions.map(position => position.spot())).size < @positions.size
+}
+
+// Explains why a piece is too short, if it is.
+pub fn Plan.shortfall(self, piece: Piece) -> Text? {
+  :too_short(_, least) = piece.cut else return none
+  needed = @unit().with_symbol(least)
+  "{@name_of(piece.span)} is too short for its fittings, which need {needed} between centers."
+}

@@ -13,6 +13,24 @@ pub data Allowances {
   socket: Length,
 }
 
+pub table Figure | title: Str {
+  elbow          | "elbow"
+  tee_run        | "tee run"
+  tee_branch     | "tee branch"
+  valve          | "valve"
+  socket         | "socket depth"
+}
+
+pub fn Allowances.get(self, figure: Figure) -> edit Length {
+  match figure {
+    :elbow => @elbow
+    :tee_run => @tee_run
+    :tee_branch => @tee_branch
+    :valve => @valve
+    :socket => @socket
+  }
+}
+
 pub table Pipe         | title: Str              | unit: Unit {
   copper_15            | "15 mm copper"          | :millimeters
   copper_22            | "22 mm copper"          | :millimeters

@@ -5,7 +5,33 @@ import ./app { App }
 import ./compass { Direction }
 import ./length { Length }
 import ./paper
+import ./sheet
 import ./sidebar
+
+const key_summary =
+  "nsewud draw · 0-9 distance · v valve · Tab next · z undo · q print · ? all keys"
+
+const help = """
+  DRAW
+    n s e w u d  steer north, south, east, west, up or down (also PgUp, PgDn and
+                 the arrows). The pen follows pipe, or draws it if there's none
+    v            add or remove a valve
+    j            join the pipe that the pen has come back to
+    +            stretch the pipe on the paper, to make room
+    Backspace    erase the step that the pen came along
+    z, y         undo, redo
+
+  MEASURE
+    0-9, Enter   type the highlighted distance, between centers
+    m            mark this point, steer to any other, and type the distance
+    Tab          go to the next distance that's missing
+    t            go to the next distance that you typed
+    x            erase the distance that you typed here
+
+  FINISH
+    p            look at the sheet
+    q            print the sheet and quit
+  """
 
 // This runs again after every key, so it changes the state only inside a handler.
 pub fn show(edit state: App) {
@@ -14,25 +40,40 @@ pub fn show(edit state: App) {
     false
   })
 
+  match copy state.mode {
+    :drawing => {
+      workspace(state)
+      ui.label(invitation(state), style: Style { bold: true })
+      ui.label(key_summary, style: Style { dim: true })
+      drawing_keys(edit state)
+    }
+    :typing(typed) => {
+      workspace(state)
+      distance_entry(edit state, typed)
+    }
+    :asking_which_way(length) => {
+      workspace(state)
+      direction_entry(edit state, length)
+    }
+    :reading(page) => page_reader(edit state, page)
+  }
+}
+
+fn workspace(state: App) {
   ui.row(height: :fill, () => {
     ui.canvas((edit frame) => paper.paint(edit frame, state))
     sidebar.show(state)
   })
 
   notice_line(state)
-  match copy state.mode {
-    :drawing => {
-      ui.label(invitation(state), style: Style { bold: true })
-      ui.label(
-        "n s e w u d draw · v valve · j join · m mark · Tab next · z undo · q quit",
-        style: Style { dim: true },
-      )
+}
 
-      drawing_keys(edit state)
-    }
-    :typing(typed) => distance_entry(edit state, typed)
-    :asking_which_way(length) => direction_entry(edit state, length)
-  }
+fn page_reader(edit state: App, page: Str) {
+  lines = page.lines()
+  ui.scroll_list("page", lines.size, at => ui.label(lines[at]))
+  if ui.is_pressed(:escape, help: "back to the sketch") { state.mode = :drawing }
+  if ui.is_pressed(:char('q'), help: "print and quit") { ui.quit() }
+  ui.key_help()
 }
 
 // Names the two points that a typed distance would lie between.
@@ -56,7 +97,11 @@ fn invitation(state: App) -> Text {
     return "How far is {state.plan.name_of(question.span)}? Tab goes there."
   }
 
-  "Every distance is known."
+  for piece in state.plan.pieces {
+    if state.plan.shortfall(piece) is some(reason) { return reason }
+  }
+
+  "Every distance is known. p shows the sheet, and q prints it."
 }
 
 fn distance_entry(edit state: App, typed: Str) {
@@ -136,5 +181,7 @@ fn drawing_keys(edit state: App) {
   if ui.is_pressed(:char('z')) { state.undo() }
   if ui.is_pressed(:char('y')) { state.redo() }
   if ui.is_pressed(:char('v')) { state.toggle_valve() }
+  if ui.is_pressed(:char('p')) { state.mode = :reading(sheet.text(state.plan)) }
+  if ui.is_pressed(:char('?')) { state.mode = :reading(help) }
   if ui.is_pressed(:char('q')) { ui.quit() }
 }

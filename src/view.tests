@@ -165,3 +165,12 @@ test "undo and redo go through the changes, and skip moves and refusals" {
   expect after("euzny").plan.job.sketch == draw("en")
   expect screen_after("z").contains("nothing to undo")
 }
+
+test "the sheet and the keys can be read on the screen" {
+  expect screen_after("e500\rp").contains("CUT LIST") and screen_after("?").contains("undo, redo")
+  expect after("p\x1be").plan.job.sketch == draw("e")
+}
+
+test "a piece that's too short is explained" {
+  expect screen_after("u500\re30\rd500\r").contains("B-C is too short")
+}

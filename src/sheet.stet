@@ -1,0 +1,115 @@
+// The printed sheet: a dimensioned sketch, a cut list and the fittings to fetch.
+import unicode
+import ./cuts { Piece }
+import ./picture { Picture }
+import ./plan { Plan }
+import ./stock { Figure }
+
+const max_zoom = 3
+
+pub fn text(plan: Plan) -> Text {
+  if plan.pieces.is_empty() { return "Nothing has been drawn.\n" }
+
+  sections = [
+    "PIPE SKETCH: {plan.job.stock.pipe.title}. Lengths in {plan.unit().name}. Not to scale.",
+    section("NOT READY", problems(plan)),
+    drawing(plan),
+    section("ALSO MEASURED", plan.other_measurements().map(taken => plan.describe(taken))),
+    section("CUT LIST", cut_list(plan)),
+    section("FROM THE VAN", supplies(plan)),
+    section("ALLOWANCES USED (check them against your fittings)", allowances(plan)),
+  ]
+
+  sections.filter(part => not part.is_empty()).join("\n\n") + "\n"
+}
+
+fn section(title: Str, lines: [Text]) -> Text {
+  if lines.is_empty() { "" } else { "{title}\n  {lines.join("\n  ")}" }
+}
+
+fn problems(plan: Plan) -> List<Text> {
+  var lines = plan.questions().map(question => "Measure {plan.name_of(question.span)}.")
+  for piece in plan.pieces {
+    if plan.shortfall(piece) is some(reason) { lines.push(reason) }
+  }
+
+  lines
+}
+
+fn drawing(plan: Plan) -> Text {
+  drawn = uncrowded_picture(plan)
+  var lines: List<Text> = [
+    drawn.text(),
+    "",
+    "North is up and to the right, and east is down and to the right.",
+    "● elbow or tee   ⋈ valve   ○ open end   + measured to here   ( ) deduced",
+  ]
+
+  if plan.has_crossings() {
+    lines.push("A line that's broken passes behind the other, and isn't joined to it.")
+  }
+
+  if drawn.is_crowded {
+    lines.push("Some labels didn't fit. The cut list has every piece.")
+  }
+
+  lines.join("\n")
+}
+
+// No zoom separates pipes that are drawn on top of each other, so then the smallest will do.
+fn uncrowded_picture(plan: Plan) -> Picture {
+  for zoom in 1..=max_zoom {
+    drawn = Picture.of(plan, zoom: zoom)
+    if not drawn.is_crowded { return drawn }
+  }
+
+  Picture.of(plan)
+}
+
+fn cut_list(plan: Plan) -> List<Text> {
+  var rows: List<List<Text>> = [["Piece", "Runs", "Centers", "Less", "Less", "CUT"]]
+  for piece in plan.pieces { rows.push(cut_row(plan, piece)) }
+  unicode.format_table(rows, [:left, :left, :right, :left, :left, :right])
+    .lines()
+    .map(line => "{line}")
+}
+
+// The row reads from the piece's first letter to its second.
+fn cut_row(plan: Plan, piece: Piece) -> List<Text> {
+  (unit, span) = (plan.unit(), piece.span)
+  (centers, cut): (Text, Text) = match piece.cut {
+    :unmeasured => ("?", "?")
+    :too_short(distance, _) => (unit.format(distance), "too short")
+    :ready(distance, length) => (unit.format(distance), unit.format(length))
+  }
+
+  low = deduction(plan, span.low, piece.low_allowance)
+  high = deduction(plan, span.high, piece.high_allowance)
+  if span.low < span.high {
+    [plan.name_of(span), span.axis.forward.name, centers, low, high, cut]
+  } else {
+    [plan.name_of(span), span.axis.forward.opposite.name, centers, high, low, cut]
+  }
+}
+
+fn deduction(plan: Plan, point: Size, allowance: Int) -> Text {
+  "{plan.unit().format(allowance)} {plan.run.joints[point].fitting()?.singular else "open"}"
+}
+
+fn supplies(plan: Plan) -> List<Text> {
+  lengths =
+    plan.pieces.filter_map(piece => if piece.cut is :ready(_, length) { length } else { none })
+  pipe = "{plan.unit().with_symbol(lengths.sum())} of {plan.job.stock.pipe.title} pipe"
+  caveat = if lengths.size == plan.pieces.size {
+    "plus waste"
+  } else {
+    "plus the pieces that aren't ready"
+  }
+
+  plan.run.fittings_needed() + ["{pipe}, {caveat}"]
+}
+
+fn allowances(plan: Plan) -> List<Text> {
+  figures = plan.job.stock.allowances
+  [Figure.all.map(figure => "{figure.title} {plan.unit().format(figures.get(figure))}").join(", ")]
+}
