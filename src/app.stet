@@ -3,6 +3,7 @@ import ./compass { Direction }
 import ./length { Length }
 import ./plan { Dimension, Job, Plan }
 import ./sketch { Measurement, Sketch }
+import ./stock { Figure, Pipe, Stock }
 
 pub data Pen {
   point: Size = 0,
@@ -12,7 +13,12 @@ pub data Pen {
 
 pub type Notice = news(Text) | refusal(Text)
 
-pub type Mode = drawing | typing(Text) | asking_which_way(Length) | reading(Text)
+pub type Mode =
+  | drawing
+  | typing(Text)
+  | asking_which_way(Length)
+  | editing_stock(Figure, Text)
+  | reading(Text)
 
 type Snapshot { job: Frozen<Job>, pen: Pen }
 
@@ -135,9 +141,15 @@ pub fn App.start_typing(edit self, digit: Char) {
   @mode = :typing("{digit}")
 }
 
-pub fn App.enter_distance(edit self, typed: Str) {
+fn App.read_length(edit self, typed: Str) -> Length? {
   unit = @plan.unit()
-  length = unit.parse(typed) else return @refuse("Type a distance such as {unit.examples}.")
+  length = unit.parse(typed)
+  if length is none { @refuse("Type a distance such as {unit.examples}.") }
+  length
+}
+
+pub fn App.enter_distance(edit self, typed: Str) {
+  length = @read_length(typed) else return
   (from, to) = @ends() else panic("typing starts with something to measure")
 
   // Between points that aren't in line, the picture can't even say which of them is the higher.
@@ -182,6 +194,29 @@ pub fn App.next_question(edit self) {
   questions = @plan.questions().map(question => question.span)
   span = item_after(questions, @selected()?.span) else return @tell("No distance is missing.")
   @pen = Pen { point: span.high, heading: span.axis.forward }
+}
+
+// Changes to the next or the previous kind of pipe. Converting measurements would round them, so
+// once there are any, pipes in the other unit are skipped.
+pub fn App.cycle_pipe(edit self, by: Int) {
+  is_measured = not @plan.job.sketch.measurements.is_empty()
+  offered = Pipe.all.filter(pipe => not is_measured or pipe.unit == @plan.unit())
+  at = offered.find(@plan.job.stock.pipe) else panic("the current pipe is in the current unit")
+  @restock(Stock.typical(offered[(at + by).floor_mod(offered.size)]))
+  if is_measured {
+    @tell("This job is measured in {@plan.unit().name}, so it keeps to those pipes.")
+  }
+}
+
+pub fn App.enter_allowance(edit self, figure: Figure, typed: Str) {
+  var stock = copy @plan.job.stock
+  stock.allowances.get(figure) = @read_length(typed) else return
+  @restock(stock)
+  @mode = :editing_stock(figure, "")
+}
+
+fn App.restock(edit self, stock: Stock) {
+  _ = @change(Job { sketch: @plan.job.sketch, stock }, copy @pen)
 }
 
 fn App.redraw(edit self, take sketch: Sketch, pen: Pen) -> Bool {

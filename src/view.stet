@@ -7,6 +7,8 @@ import ./length { Length }
 import ./paper
 import ./sheet
 import ./sidebar
+import ./stock_dialog
+import ./typing
 
 const key_summary =
   "nsewud draw · 0-9 distance · v valve · Tab next · z undo · q print · ? all keys"
@@ -29,6 +31,7 @@ const help = """
     x            erase the distance that you typed here
 
   FINISH
+    f            choose the pipe, millimeters or inches, and the allowances
     p            look at the sheet
     q            print the sheet and quit
   """
@@ -54,6 +57,10 @@ pub fn show(edit state: App) {
     :asking_which_way(length) => {
       workspace(state)
       direction_entry(edit state, length)
+    }
+    :editing_stock(figure, typed) => {
+      workspace(state)
+      stock_dialog.show(edit state, figure, typed)
     }
     :reading(page) => page_reader(edit state, page)
   }
@@ -90,7 +97,8 @@ fn invitation(state: App) -> Text {
     return "From {from} to {to}: type the distance, or x to erase it. Esc lifts the mark."
   }
 
-  dimension = state.selected() else return "Steer the pen with n, s, e, w, u and d."
+  dimension = state.selected()
+    else return "Choose the pipe with f, or steer the pen with n, s, e, w, u and d."
   name = state.plan.name_of(dimension.span)
   if dimension.reading == :missing { return "How far is {name}, center to center? Type it." }
   if state.plan.questions().first() is some(question) {
@@ -112,20 +120,9 @@ fn distance_entry(edit state: App, typed: Str) {
   if ui.is_pressed(:escape, help: "cancel") { state.mode = :drawing }
   ui.key_help()
 
-  // Every character is kept, so that a slip such as 1,5 is refused and isn't read as 15.
-  ui.intercept_keys(event => {
-    match event {
-      :key(:char(glyph), :plain) => state.mode = :typing("{typed}{glyph}")
-      :key(:backspace, _) => {
-        var shorter = copy typed
-        _ = shorter.pop()
-        state.mode = if shorter.is_empty() { :drawing } else { :typing(shorter) }
-      }
-      else => return false
-    }
-
-    true
-  })
+  if typing.edited(typed) is some(text) {
+    state.mode = if text.is_empty() { :drawing } else { :typing(text) }
+  }
 }
 
 fn notice_line(state: App) {
@@ -181,6 +178,7 @@ fn drawing_keys(edit state: App) {
   if ui.is_pressed(:char('z')) { state.undo() }
   if ui.is_pressed(:char('y')) { state.redo() }
   if ui.is_pressed(:char('v')) { state.toggle_valve() }
+  if ui.is_pressed(:char('f')) { state.mode = :editing_stock(:elbow, "") }
   if ui.is_pressed(:char('p')) { state.mode = :reading(sheet.text(state.plan)) }
   if ui.is_pressed(:char('?')) { state.mode = :reading(help) }
   if ui.is_pressed(:char('q')) { ui.quit() }

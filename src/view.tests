@@ -174,3 +174,21 @@ test "the sheet and the keys can be read on the screen" {
 test "a piece that's too short is explained" {
   expect screen_after("u500\re30\rd500\r").contains("B-C is too short")
 }
+
+const left = "\x1b[D"
+const right = "\x1b[C"
+const down = "\x1b[B"
+
+test "a changed allowance changes the cuts" {
+  expect cuts_after("u500\revf14.5\r\r")[0] == :ready(5000, 4855)
+  expect cuts_after("e500\rvf{down.repeat(3)}40\r\x1b") == [:ready(5000, 4600)]
+  expect after("f1x\r").plan.job == blank().plan.job
+}
+
+test "a job in inches is cut to the sixteenth" {
+  expect screen_after("f{left.repeat(3)}\ru2' 6 1/2\re").contains("30 1/2      29 3/4")
+}
+
+test "a measured job never changes its unit" {
+  expect after("e500\rf" + each(left, right).repeat(each(1..10))).plan.unit() == :millimeters
+}

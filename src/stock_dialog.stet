@@ -1,0 +1,53 @@
+// The dialog for choosing the pipe and correcting its fittings' allowances.
+import extra/term_ui as ui
+import extra/tui { Style }
+import ./app { App }
+import ./stock { Figure }
+import ./typing
+
+pub fn show(edit state: App, selected: Figure, typed: Str) {
+  ui.dialog("stock", "Pipe and fittings", width: :fixed(62), () => {
+    ui.label("◂ {state.plan.job.stock.pipe.title} ▸", style: Style { bold: true }, align: :center)
+    ui.label("")
+    for figure in Figure.all {
+      figure_line(state, figure, if figure == selected { typed } else { none })
+    }
+
+    ui.label("")
+    ui.text(explanation, style: Style { dim: true })
+    ui.label("←→ pipe · ↑↓ figure · 0-9, Enter change it · Esc back")
+
+    if ui.is_pressed(:left) { state.cycle_pipe(-1) }
+    if ui.is_pressed(:right) { state.cycle_pipe(1) }
+    if ui.is_pressed(:up) { state.mode = :editing_stock(figure_beside(selected, -1), "") }
+    if ui.is_pressed(:down) { state.mode = :editing_stock(figure_beside(selected, 1), "") }
+    if ui.is_pressed(:escape) { state.mode = :drawing }
+    if ui.is_pressed(:enter) {
+      if typed.is_empty() { state.mode = :drawing } else { state.enter_allowance(selected, typed) }
+    }
+
+    if typing.edited(typed) is some(text) { state.mode = :editing_stock(selected, text) }
+  })
+}
+
+const explanation = "An allowance runs from a fitting's center to the end of a pipe that's fully home. Each pipe starts with typical figures, so check them against your own fittings."
+
+// `typed` is none unless this is the selected line.
+fn figure_line(state: App, figure: Figure, typed: Str?) {
+  unit = state.plan.unit()
+  value = if typed is some(text) and not text.is_empty() {
+    "{text}▏"
+  } else {
+    unit.format(state.plan.job.stock.allowances.get(figure))
+  }
+
+  ui.label(
+    "{figure.title.pad_end(14)}{value.pad_start(10)} {unit.symbol}",
+    style: Style { reverse: typed is not none },
+    align: :center,
+  )
+}
+
+fn figure_beside(figure: Figure, by: Int) -> Figure {
+  Figure.all[(Int(figure) + by).floor_mod(Figure.all.size)]
+}
