@@ -31,7 +31,10 @@ pub type App {
   future: List<Snapshot> = [],
 }
 
-pub fn App.new(take plan: Plan) -> App { App { plan: Frozen.of(plan) } }
+// The pen starts at the newest point.
+pub fn App.new(take plan: Plan) -> App {
+  App { pen: Pen { point: plan.job.sketch.point_count - 1 }, plan: Frozen.of(plan) }
+}
 
 // Returns the neighbor that the pen came from. At an end, there's only one that it could be.
 fn App.point_behind(self) -> Size? {

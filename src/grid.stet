@@ -32,12 +32,20 @@ pub fn Position.spot(self) -> Spot {
 
 // Returns each point's position, or none unless the steps make one connected drawing.
 pub fn positions(sketch: Sketch) -> List<Position>? {
+  // A damaged file could claim any number of points.
+  if sketch.point_count > sketch.steps.size + 1 { return none }
+
+  var neighbors = List<List<(Size, Direction)>>.filled(sketch.point_count, [])
+  for step in sketch.steps {
+    neighbors[step.low].push((step.high, step.axis.forward))
+    neighbors[step.high].push((step.low, step.axis.forward.opposite))
+  }
+
   var found = List<Position?>.filled(sketch.point_count, none), waiting: List<Size> = [0]
   found[0] = Position {}
   while waiting.pop() is some(point) {
     here = found[point] else panic("a point is placed before it's queued")
-    for direction in sketch.exits(point) {
-      next = sketch.neighbor(point, direction) else panic("an exit leads to a neighbor")
+    for (next, direction) in neighbors[point] {
       if found[next] is none {
         found[next] = here.moved(direction)
         waiting.push(next)

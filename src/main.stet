@@ -1,4 +1,4 @@
-// pipesketch
+// pipesketch [--print] [FILE]
 //
 // Draws a pipe run on slanted grid paper, and works out the length to cut for each piece.
 import cli
@@ -7,46 +7,92 @@ import screen_io { ScreenIo }
 import terminal
 import extra/term_ui as ui
 import ./app { App }
-import ./plan { Job, Plan }
+import ./job_file { JobFile }
+import ./plan { Plan }
 import ./sheet
 import ./view
 
-// Sketches a pipe run, and works out the length to cut for each piece.
-data Options is cli.Cli {}
+// Sketches a pipe run, and prints the length to cut for each piece when you quit. With a FILE, the
+// job is read from it and saved as it changes.
+data Options {
+  file: cli.File?,
+  print: Bool,  // print the sheet for FILE, without opening the screen
+} where file is not none or not print, "--print needs a FILE"
+
+Options is cli.Cli { file as "FILE" }
 
 // How long the program has to finish after a signal such as SIGTERM.
 const time_to_stop = 5s
+const save_delay = 200ms
 
 // With Alt off, a quick Esc and a letter are two keys.
 const screen_options = ui.Options { uses_mouse: false, uses_alt: false }
 
+type State { app: App, file: JobFile? }
+
+// Drawing goes on after a failure, and the save is tried again.
+fn autosave(edit state: State) {
+  edit file = state.file else return
+  if not file.holds(state.app.plan.job) and ui.every("save", save_delay) {
+    file.save(state.app.plan.job) catch e { state.app.notice = :refusal("Careful: {e.message}") }
+  }
+}
+
 // Takes over the terminal, runs the view until it ends, and then puts the terminal back.
-fn run_on_screen(edit app: App) -> ui.Ending {
+fn run_on_screen(edit state: State) -> ui.Ending {
   // The screen goes to the terminal even if the sheet is going to a printer or a file.
-  (ending, received) = terminal.take_over_output(
-    () => terminal.full_screen(time_to_stop, screen => with ScreenIo = screen.io() {
-      ui.run(edit app, screen_options, (edit draft, edit provider) => with ui.View = edit provider {
-        view.show(edit draft)
-      })
+  (ending, received) = terminal.take_over_output(() => {
+    terminal.full_screen(time_to_stop, screen => with ScreenIo = screen.io() {
+      ui.run(
+        edit state,
+        screen_options,
+        (edit draft, edit provider) => with ui.View = edit provider {
+          view.show(edit draft.app)
+          autosave(edit draft)
+        },
+      )
     })
-  )
+  })
 
   // If a signal stopped the program, it exits by that signal once main has returned.
   if received is some(signal) { Signals.exit_with_signal(signal) }
   ending
 }
 
-fn main() -> u8 {
-  _ = cli.read<Options>("pipesketch") catch e { return cli.report(e) }
-  var app = App.new(Plan.of(Job.new()) catch _ { panic("an empty job is valid") })
-  ending = run_on_screen(edit app) catch e {
-    return io.report(1, "pipesketch: can't use the terminal: {e}")
-  }
-
-  if ending == :interrupted { return 130 }  // as a shell reports Ctrl-C
-  io.write_stdout(sheet.text(app.plan)) catch e {
+fn print_sheet(drawn: Plan) -> u8 {
+  io.write_stdout(sheet.text(drawn)) catch e {
     return io.report(1, "pipesketch: can't print the sheet: {e}")
   }
 
   0
+}
+
+fn sketch_and_print(take state: State) -> u8 {
+  ending = run_on_screen(edit state) catch e {
+    return io.report(1, "pipesketch: can't use the terminal: {e}")
+  }
+
+  if edit state.file is some(file) {
+    file.save(state.app.plan.job) catch e {
+      // The sheet is now the only record of the measurements.
+      _ = print_sheet(state.app.plan)
+      return io.report(1, "pipesketch: {e.message}")
+    }
+  }
+
+  match ending {
+    :quit => print_sheet(state.app.plan)
+    :interrupted => 130  // as a shell reports Ctrl-C
+  }
+}
+
+fn main() -> u8 {
+  options = cli.read<Options>("pipesketch") catch e { return cli.report(e) }
+  name = options.file else return sketch_and_print(State { app: App.new(Plan.blank()), file: none })
+  (file, found) = job_file.open(name.path()) catch e {
+    return io.report(1, "pipesketch: {e.message}")
+  }
+
+  if not options.print { return sketch_and_print(State { app: App.new(found), file }) }
+  if file.exists() { print_sheet(found) } else { io.report(1, "pipesketch: {name}: no such file") }
 }

@@ -1,9 +1,14 @@
 // These tests run the real main on a fake terminal. Time is simulated, so waiting takes no time.
+import json
 import sockets { FakeSignals }
-import system { FakeEnv, FakeLog, FakeStdin, FakeStdout }
+import system { FakeDisk, FakeEnv, FakeLog, FakeStdin, FakeStdout }
+import tasks
 import unix { FakeTerminal }
+import ./cuts { Cut }
+import ./samples { measured, plan_of }
 
 with Env = FakeEnv.new(),
+  Fs, Disk, FileInfo, FileControl = FakeDisk.new(),
   Log = FakeLog.new(),
   Signals = FakeSignals.new(),
   Stdin = FakeStdin { input: [], stays_open: true },
@@ -35,4 +40,85 @@ test "the terminal is put back after SIGTERM" {
 test "it says so if there's no terminal" {
   Terminal.attached = false
   expect main() == 1 and Log.lines.any(line => line.contains("can't use the terminal"))
+}
+
+fn saved_cuts() -> List<Cut> { job_file.open("job.json").1.pieces.map(piece => piece.cut) }
+fn logged(words: Str) -> Bool { Log.lines.any(line => line.contains(words)) }
+
+test "a job is saved however the program ends, and carries on from there" {
+  run_as_written()
+  Env.arguments = ["job.json"]
+  Stdin.after(1s, "u500\r\x03")
+  expect main() == 130 and saved_cuts() == [:ready(5000, 5000)]
+
+  Stdin.after(1s, "e300\rq")
+  expect main() == 0 and saved_cuts() == [:ready(5000, 4880), :ready(3000, 2880)]
+}
+
+test "a change is saved while the screen is still open" {
+  run_as_written()
+  Env.arguments = ["job.json"]
+  Stdin.after(1s, "u500\r")
+  Stdin.after(3s, "q")
+  _ = tasks.all(
+    () => { expect main() == 0 },
+    () => {
+      _ = tasks.sleep(2s)
+      expect saved_cuts() == [:ready(5000, 5000)]
+    },
+  )
+}
+
+test "what another program saves meanwhile isn't overwritten" {
+  run_as_written()
+  Env.arguments = ["job.json"]
+  Stdin.after(2s, "u500\r")
+  Stdin.after(3s, "q")
+  _ = tasks.all(
+    () => { expect main() == 1 },
+    () => {
+      _ = tasks.sleep(1s)
+      io.save("job.json", "theirs")
+    },
+  )
+
+  expect io.read_text("job.json") == "theirs" and logged("another program changed")
+}
+
+test "a job that can't be saved is still printed" {
+  run_as_written()
+  Env.arguments = ["job.json"]
+  Fs.free_bytes = 0
+  Stdin.after(1s, "u500\r")
+  Stdin.after(2s, "\x03")
+  expect main() == 1 and logged("wasn't saved")
+  expect Stdout.out.contains("Careful") and Stdout.out.contains("CUT LIST")
+}
+
+test "--print needs a job, and no terminal" {
+  Terminal.attached = false
+  Env.arguments = ["--print"]
+  expect main() == 2
+  Env.arguments = ["--print", "job.json"]
+  expect main() == 1 and logged("no such file")
+
+  io.save("job.json", json.encode(plan_of(measured("u", [(0, 1, :up, 500)])).job))
+  expect main() == 0 and Stdout.out.contains("500 mm of 22 mm copper pipe")
+}
+
+test "a damaged job is refused, and left as it is" {
+  good = json.encode(plan_of(measured("eve", [(0, 1, :east, 500)])).job)
+  (from, to) = each(
+    ("sketch", "skunk"),
+    (`"point_count":3`, `"point_count":0`),
+    (`"point_count":3`, `"point_count":99999999999999`),
+    (`"valves":[1]`, `"valves":[3]`),
+    (`"low":1,"high":2`, `"low":1,"high":1`),
+    (`"low":1,"high":2`, `"low":1,"high":7`),
+    (`"length":5000`, `"length":0`),
+  )
+  damaged = good.replace(from, to)
+  io.save("job.json", damaged)
+  Env.arguments = ["job.json"]
+  expect main() == 1 and logged("that file") and io.read_text("job.json") == damaged
 }

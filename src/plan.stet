@@ -1,6 +1,7 @@
 // All that follows from a job: its fittings, its dimensions and its cuts.
 //
 // Every job that's shown or printed comes through `Plan.of`, which refuses one that can't be built.
+import json { Json }
 import ./cuts { Piece }
 import ./grid { Position }
 import ./length { Unit }
@@ -11,6 +12,8 @@ import ./stock { Stock }
 import ./survey { Survey }
 
 pub data Job { sketch: Sketch, stock: Stock }
+
+pub Job is Json { is_saved = true }
 
 pub fn Job.new() -> Job {
   Job { sketch: Sketch.new(), stock: Stock.typical(:copper_22) }
@@ -51,11 +54,11 @@ pub fn Refusal.message(self, unit: Unit) -> Text {
 
 pub fn Plan.of(job: Job) -> Plan fails Refusal {
   sketch = job.sketch
+  positions = grid.positions(sketch) else fail Refusal.not_one_run
   run = Run.of(sketch) catch reason {
     fail if reason == :for_valve { Refusal.valve_off_straight } else { Refusal.no_such_fitting }
   }
 
-  positions = grid.positions(sketch) else fail Refusal.not_one_run
   known = Survey.of(sketch) catch conflict { fail Refusal.conflict(conflict) }
   parts = run.pieces.map(piece => parts_of(piece, sketch))
   if not known.has_room_for(parts.flat_map(spans => spans)) { fail Refusal.no_room }
@@ -70,6 +73,10 @@ pub fn Plan.of(job: Job) -> Plan fails Refusal {
 
   pieces = cuts.cut_list(run, known, job.stock)
   Plan { job, positions, pieces, dimensions, letters: letters_for(sketch, run), run }
+}
+
+pub fn Plan.blank() -> Plan {
+  Plan.of(Job.new()) catch _ { panic("a new job is valid") }
 }
 
 // Divides a piece wherever a measurement along its axis ends.

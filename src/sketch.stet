@@ -2,6 +2,7 @@
 //
 // A sketch is a set of points, numbered in the order they were drawn, and the steps of pipe between
 // them. It holds no positions, so nothing here can tell that two lines cross, let alone join them.
+import json { Json }
 import ./compass { Axis, Direction }
 import ./length { Length }
 
@@ -47,6 +48,9 @@ pub type Sketch {
   claim @point_count > 0
   claim every step in @steps { step.low < @point_count and step.high < @point_count }
   claim every taken in @measurements { taken.low < @point_count and taken.high < @point_count }
+  claim every valve in @valves { valve < @point_count }
+
+pub Sketch is Json
 
 pub fn Sketch.new() -> Sketch { Sketch {} }
 
@@ -148,6 +152,8 @@ fn renumber(point: Size, gone: Size, heir: Size) -> Size {
 }
 
 pub fn Sketch.toggle_valve(edit self, point: Size) {
+  require point < @point_count
+
   if @valves.has(point) { @valves.retain(valve => valve != point) } else { @valves.push(point) }
 }
 
