@@ -9,7 +9,7 @@ import ./levels
 import ./run { Run, Span }
 import ./sketch { Measurement, Sketch }
 import ./stock { Stock }
-import ./survey { Survey }
+import ./survey { Survey, determines }
 
 pub data Job { sketch: Sketch, stock: Stock }
 
@@ -34,6 +34,25 @@ pub type Plan {
   // Ends, fittings and the points that were measured from have letters.
   pub readonly letters: Map<Size, Text>,
 }
+  // Each cut plus its two allowances is the distance that the job's measurements determine.
+  claim every piece in @pieces {
+    if piece.cut is :ready(centers, length) {
+      determines(@job.sketch, piece.span, centers)
+        and length + piece.low_allowance + piece.high_allowance == centers
+    }
+  }
+
+  claim every dimension in @dimensions {
+    is_true_to(dimension.reading, dimension.span, @job.sketch)
+  }
+
+// A number is shown only if the measurements determine it, and is asked for only if they don't.
+spec fn is_true_to(reading: Reading, span: Span, sketch: Sketch) -> Bool {
+  match reading {
+    :measured(length) | :deduced(length) => determines(sketch, span, length)
+    :missing => every length: Int { not determines(sketch, span, length) }
+  }
+}
 
 pub type Refusal =
   | not_one_run
@@ -53,6 +72,8 @@ pub fn Refusal.message(self, unit: Unit) -> Text {
 }
 
 pub fn Plan.of(job: Job) -> Plan fails Refusal {
+  claim if succeeds { result.job == job }
+
   sketch = job.sketch
   positions = grid.positions(sketch) else fail Refusal.not_one_run
   run = Run.of(sketch) catch reason {
@@ -101,6 +122,8 @@ fn spans_to_show(piece: Span, parts: [Span], known: Survey) -> List<Span> {
 }
 
 fn reading_of(span: Span, known: Survey) -> Reading {
+  claim is_true_to(result, span, known.sketch)
+
   length = known.length_of(span) else return :missing
   was_typed = known.sketch.measurements.any(taken => span.is_measured_by(taken))
   if was_typed { :measured(length) } else { :deduced(length) }
