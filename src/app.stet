@@ -18,7 +18,7 @@ pub type Mode =
   | typing(Text)
   | asking_which_way(Length)
   | editing_stock(Figure, Text)
-  | reading(Text)
+  | reading(page: Text, first_column: Size)
 
 type Snapshot { job: Frozen<Job>, pen: Pen }
 

@@ -30,7 +30,10 @@ pub fn paint(edit frame: Frame, state: App) {
     for column in 0..frame.columns {
       place = Place { column: corner.column + column, row: corner.row + row }
       if drawn.cells.get(place) is some(cell) {
-        frame.put(column, row, "{cell.glyph}", style_of(cell.ink))
+        // A number that the edge cuts short mustn't look like a smaller one.
+        is_cut = (column == 0 and drawn.continues_label(place, -1))
+          or (column == frame.columns - 1 and drawn.continues_label(place, 1))
+        frame.put(column, row, if is_cut { "…" } else { "{cell.glyph}" }, style_of(cell.ink))
       } else if is_grid_dot(place) {
         frame.put(column, row, "·", Style { dim: true })
       }

@@ -177,9 +177,16 @@ fn Picture.has_room(self, start: Place, width: Int, owner: Size?) -> Bool {
     if @cells.has(place) and (owner is none or @owners.get(place) != owner) { return false }
   }
 
-  [start.right(-1), start.right(width)].all(
-    place => @cells.get(place)?.ink is none | some(:pipe | :selected | :symbol)
-  )
+  not @has_label(start.right(-1)) and not @has_label(start.right(width))
+}
+
+fn Picture.has_label(self, place: Place) -> Bool {
+  @cells.get(place) is some(cell) and cell.ink is not (:pipe | :selected | :symbol)
+}
+
+// Returns whether a label at this place goes on into the next cell to its left (-1) or right (1).
+pub fn Picture.continues_label(self, place: Place, side: Int) -> Bool {
+  @has_label(place) and @has_label(place.right(side))
 }
 
 // Returns the top left and bottom right cells.

@@ -10,6 +10,8 @@ import ./sidebar
 import ./stock_dialog
 import ./typing
 
+const sideways_step = 16
+
 const key_summary =
   "nsewud draw · 0-9 distance · v valve · Tab next · z undo · q print · ? all keys"
 
@@ -62,7 +64,7 @@ pub fn show(edit state: App) {
       workspace(state)
       stock_dialog.show(edit state, figure, typed)
     }
-    :reading(page) => page_reader(edit state, page)
+    :reading(page, first_column) => page_reader(edit state, page, first_column)
   }
 }
 
@@ -75,9 +77,17 @@ fn workspace(state: App) {
   notice_line(state)
 }
 
-fn page_reader(edit state: App, page: Str) {
+fn page_reader(edit state: App, page: Str, first_column: Size) {
   lines = page.lines()
-  ui.scroll_list("page", lines.size, at => ui.label(lines[at]))
+  ui.scroll_list("page", lines.size, at => ui.label(lines[at], first_column: first_column))
+  if ui.is_pressed(:left) {
+    state.mode = :reading(page, max(first_column - sideways_step, 0))
+  }
+
+  if ui.is_pressed(:right, help: "scroll") {
+    state.mode = :reading(page, first_column + sideways_step)
+  }
+
   if ui.is_pressed(:escape, help: "back to the sketch") { state.mode = :drawing }
   if ui.is_pressed(:char('q'), help: "print and quit") { ui.quit() }
   ui.key_help()
@@ -179,7 +189,7 @@ fn drawing_keys(edit state: App) {
   if ui.is_pressed(:char('y')) { state.redo() }
   if ui.is_pressed(:char('v')) { state.toggle_valve() }
   if ui.is_pressed(:char('f')) { state.mode = :editing_stock(:elbow, "") }
-  if ui.is_pressed(:char('p')) { state.mode = :reading(sheet.text(state.plan)) }
-  if ui.is_pressed(:char('?')) { state.mode = :reading(help) }
+  if ui.is_pressed(:char('p')) { state.mode = :reading(sheet.text(state.plan), 0) }
+  if ui.is_pressed(:char('?')) { state.mode = :reading(help, 0) }
   if ui.is_pressed(:char('q')) { ui.quit() }
 }

@@ -192,3 +192,16 @@ test "a job in inches is cut to the sixteenth" {
 test "a measured job never changes its unit" {
   expect after("e500\rf" + each(left, right).repeat(each(1..10))).plan.unit() == :millimeters
 }
+
+test "a number is never shown with some of its digits off the screen" {
+  screen = screen_after(each("e98765\reeeeee", "w98765\rwwwwww"), size: (each(70..100), 40))
+  for line in screen.lines() {
+    (paper_part, _) = line.cut_text("│")
+    expect paper_part.contains("98765") or paper_part.contains("…") or not paper_part.has('7')
+  }
+}
+
+test "a wide sheet scrolls sideways" {
+  keys = "n".repeat(12) + "vp"
+  expect not screen_after(keys).contains("⋈") and screen_after(keys + right + right).contains("⋈")
+}
