@@ -3,7 +3,8 @@
 ## Open questions about the spec
 - **How much room does each fitting take?** The spec gives no figures, and makers differ. The program starts from typical ones, lets her change them, and prints the ones it used. Someone should check the built-in figures against the fittings in the van.
 - **Millimeters or inches?** Both are offered. The choice of pipe decides, and a job has one kind of pipe.
-- **What does "prints" mean?** Here it's plain text on standard output, which can be sent to a printer.
+- **What does "prints" mean?** Here it's plain text on standard output, which can be sent to a printer. The sketch is made of braille patterns, so the printer needs a font that has them.
+- **Should a job be kept?** The spec doesn't say. It's saved only if a file is named.
 
 ## Rules that must always hold
 1. My cut lengths plus the fittings' allowances come to exactly what I measured.
@@ -12,3 +13,20 @@
 4. Measurements that can't all be true are refused, and never averaged or dropped.
 5. I'm never told to cut a piece that's too short to go into its fittings.
 6. The fittings on the list are the ones that the run needs.
+
+## Other rules
+- An open end has no allowance, so its distance is measured to the end of the pipe.
+- Only elbows, equal tees and straight valves are used. A cross, a three-way corner or a valve on a turn is refused.
+- A job is one connected run, so erasing a step that would split it is refused.
+- `j` joins only where the pen has come back to a pipe in all three directions, and only if the measurements allow it.
+- The program doesn't check whether unjoined pipes would hit each other, and adds no couplings to long pieces.
+- A distance between points that aren't on one straight pipe is along one axis, and its direction is asked for. A distance of 0 says that they're level.
+- Typing a distance again replaces it. One that contradicts the others, or leaves a drawn pipe no length, is refused.
+- A measurement stays at the points where it was taken. Pipe that's drawn on past one needs its own distance, and the old end is shown as `+`.
+- Erasing an end erases the measurements to it, and says so.
+- Lengths are exact to a tenth of a millimeter or a sixteenth of an inch. Anything finer is refused and not rounded, and so is anything over 4,294,967,295 of those.
+- A piece that's too short is kept in the sketch and flagged. A sheet with a missing distance or such a piece still prints, headed NOT READY.
+- Choosing another pipe resets the allowances. Once a job has measurements, its unit can't change.
+- Letters follow the order in which points were drawn, so they can shift when a fitting is added or removed.
+- Ctrl-C prints nothing and exits with 130, but a job that has a file is saved. Undo doesn't reach back past the start of a session.
+- A file that's damaged, or that another program changed meanwhile, is never overwritten. If the last save fails, the sheet is printed and the exit code is 1.
