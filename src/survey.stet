@@ -83,8 +83,10 @@ pub fn Survey.length_of(self, span: Span) -> Int? {
   known = @along(span.axis)
   found = known.distance(span.low, span.high)
 
-  // These are the places that rule out every other length.
+  // The offsets are one way that the points could lie, which rules out every length but theirs.
   prove admits(@sketch, span.axis, known.offsets)
+
+  // With no answer, there's a second way, which rules that length out too.
   prove if found is none { admits(@sketch, span.axis, known.nudged(span.high)) }
   found
 }
