@@ -54,6 +54,46 @@ pub Sketch is Json
 
 pub fn Sketch.new() -> Sketch { Sketch {} }
 
+spec fn connects(step: Step, one: Size, other: Size) -> Bool {
+  (step.low == one and step.high == other) or (step.low == other and step.high == one)
+}
+
+spec fn links(taken: Measurement, one: Size, other: Size) -> Bool {
+  (taken.low == one and taken.high == other) or (taken.low == other and taken.high == one)
+}
+
+spec fn is_bare(point: Size, steps: [Step]) -> Bool {
+  every step in steps { step.low != point and step.high != point }
+}
+
+// A point's number once `gone` has been merged into `heir`.
+spec fn number_after(point: Int, gone: Int, heir: Int) -> Int {
+  if point < gone { return point }
+  if point > gone { return point - 1 }
+  if heir < gone { heir } else { heir - 1 }
+}
+
+// Says that this has just the steps, valves and measurements of `earlier`, each at the same points
+// under their new numbers.
+spec fn Sketch.is_renumbered(self, earlier: Sketch, gone: Int, heir: Int) -> Bool {
+  @point_count == earlier.point_count - 1
+    and @steps.size == earlier.steps.size
+    and @valves.size == earlier.valves.size
+    and @measurements.size == earlier.measurements.size
+    and every at, step in earlier.steps {
+      @steps[at].low == number_after(step.low, gone, heir)
+        and @steps[at].high == number_after(step.high, gone, heir)
+        and @steps[at].axis == step.axis
+    }
+    and every at, valve in earlier.valves { @valves[at] == number_after(valve, gone, heir) }
+    and every at, taken in earlier.measurements {
+      @measurements[at].low == number_after(taken.low, gone, heir)
+        and @measurements[at].high == number_after(taken.high, gone, heir)
+        and @measurements[at].axis == taken.axis
+        and @measurements[at].length == taken.length
+    }
+}
+
 // Returns the directions in which pipe leaves a point.
 pub fn Sketch.exits(self, point: Size) -> List<Direction> {
   @steps.filter_map(step => step.exit_from(point))
@@ -76,6 +116,8 @@ pub fn Sketch.steer(edit self, pen: Size, direction: Direction) -> Size {
       and every step in old @steps { step.low != result and step.high != result }
   }
 
+  claim @valves == old @valves and @measurements == old @measurements
+
   if @neighbor(pen, direction) is some(next) { return next }
   added = @point_count
   @point_count += 1
@@ -86,6 +128,17 @@ pub fn Sketch.steer(edit self, pen: Size, direction: Direction) -> Size {
 // Makes two points into one, and returns its number. This is the only way to close a loop.
 pub fn Sketch.join(edit self, point: Size, other: Size) -> Size {
   require point < @point_count, other < @point_count, point != other
+
+  // All that was at either point is at the one that's returned, and all else stays where it was.
+  // Only a measurement that said that the two were level is dropped.
+  spec kept_measurements =
+    (old @measurements).filter(taken => not (taken.length == 0 and links(taken, point, other)))
+  claim result == min(point, other)
+  claim @is_renumbered(
+    Sketch { ..old self, measurements: kept_measurements },
+    max(point, other),
+    result,
+  )
 
   // A distance of zero between them is now trivially true. Any other is kept, and is a conflict.
   @measurements.retain(taken => taken.length > 0 or not taken.is_between(point, other))
@@ -98,6 +151,26 @@ pub fn Sketch.join(edit self, point: Size, other: Size) -> Size {
 // and its measurements. Returns the number of `to`, or else of `from` if `to` has gone.
 pub fn Sketch.erase_step(edit self, from: Size, to: Size) -> Size {
   require from < @point_count, to < @point_count, from != to
+
+  // No other step is lost or moved. Nor is any valve or measurement, except at an end that goes.
+  spec left = (old @steps).filter(step => not connects(step, from, to))
+  spec end = if is_bare(from, left) { from } else { to }
+  spec rest = if end == from { to } else { from }
+  claim if is_bare(end, left) {
+    result == number_after(rest, end, rest)
+      and @is_renumbered(
+        Sketch {
+          point_count: old @point_count,
+          steps: left,
+          valves: (old @valves).filter(valve => valve != end),
+          measurements: (old @measurements).filter(taken => taken.low != end and taken.high != end),
+        },
+        end,
+        rest,
+      )
+  } else {
+    result == to and self == Sketch { ..old self, steps: left }
+  }
 
   @steps.retain(step => step.exit_from(from) is none or step.other_end(from) != to)
   (gone, kept) = if @exits(from).is_empty() {
@@ -116,7 +189,12 @@ pub fn Sketch.erase_step(edit self, from: Size, to: Size) -> Size {
 
 // Draws each of the chosen steps as two. No real distance changes.
 pub fn Sketch.split_steps(edit self, is_chosen: fn(Step) -> Bool) {
+  claim @valves == old @valves and @measurements == old @measurements
+  claim @is_split(old self, (old @steps).size, is_chosen)
+
   for at in 0..@steps.size {
+    invariant @is_split(old self, at, is_chosen)
+
     step = @steps[at]
     if not is_chosen(step) { continue }
     middle = @point_count
@@ -124,6 +202,25 @@ pub fn Sketch.split_steps(edit self, is_chosen: fn(Step) -> Bool) {
     @steps[at].high = middle
     @steps.push(Step { ..step, low: middle })
   }
+}
+
+// Says that each chosen step among the first `done` of `earlier` now runs through a new point of
+// its own, and that no other pipe has been added or moved.
+spec fn Sketch.is_split(self, earlier: Sketch, done: Int, is_chosen: fn(Step) -> Bool) -> Bool {
+  0 <= done <= earlier.steps.size
+    and @point_count == earlier.point_count + earlier.steps[..done].count(is_chosen)
+    and @steps.size == earlier.steps.size + earlier.steps[..done].count(is_chosen)
+    and every at, step in earlier.steps {
+      if at < done and is_chosen(step) {
+        middle = @steps[at].high
+        second_half = earlier.steps.size + middle - earlier.point_count
+        middle == earlier.point_count + earlier.steps[..at].count(is_chosen)
+          and @steps[at] == Step { ..step, high: middle }
+          and @steps.get(second_half) == Step { ..step, low: middle }
+      } else {
+        @steps[at] == step
+      }
+    }
 }
 
 // Gives whatever is at a point to `heir`, and closes the gap in the numbers.
@@ -154,6 +251,12 @@ fn renumber(point: Size, gone: Size, heir: Size) -> Size {
 pub fn Sketch.toggle_valve(edit self, point: Size) {
   require point < @point_count
 
+  claim every other: Size {
+    @valves.has(other) == ((old @valves).has(other) != (other == point))
+  }
+
+  claim self == Sketch { ..old self, valves: @valves }
+
   if @valves.has(point) { @valves.retain(valve => valve != point) } else { @valves.push(point) }
 }
 
@@ -161,11 +264,11 @@ pub fn Sketch.toggle_valve(edit self, point: Size) {
 pub fn Sketch.measure(edit self, new: Measurement) {
   require new.low < @point_count, new.high < @point_count, new.low != new.high
 
-  claim @measurements.has(new) and @steps == old @steps
-  claim every earlier in old @measurements {
-    @measurements.has(earlier)
-      or (earlier.axis == new.axis and earlier.is_between(new.low, new.high))
-  }
+  claim self == Sketch { ..old self, measurements: @measurements }
+  claim @measurements
+    == (old @measurements).filter(
+      earlier => not (earlier.axis == new.axis and links(earlier, new.low, new.high))
+    ) + [new]
 
   @measurements.retain(
     earlier => earlier.axis != new.axis or not earlier.is_between(new.low, new.high)
@@ -174,6 +277,11 @@ pub fn Sketch.measure(edit self, new: Measurement) {
 }
 
 pub fn Sketch.erase_measurements(edit self, one: Size, other: Size) {
+  claim self == Sketch { ..old self, measurements: @measurements }
+  claim if one != other {
+    @measurements == (old @measurements).filter(taken => not links(taken, one, other))
+  }
+
   @measurements.retain(taken => not taken.is_between(one, other))
 }
 

@@ -131,6 +131,11 @@ test "ends that were measured apart can't be joined, but level ones can" {
   expect fittings_after("menws0\rej") == ["4 elbows"]
 }
 
+test "a join keeps the measurements at both of its points" {
+  expect cuts_after(each("enws300\rj", "enws300\rneswj"))[3] == :ready(3000, 2780)
+  expect cuts_after("e300\rnwsj")[0] == :ready(3000, 2780)
+}
+
 test "a join needs a fitting of that shape, and one pipe to join" {
   expect screen_after("eenwssnj").contains("No elbow or tee")
   expect screen_after("enwsenwsj").contains("Several pipes")
@@ -146,6 +151,10 @@ test "Backspace erases the step that the pen came along" {
 test "erasing says when a measurement goes too, and leaves the others on their pipes" {
   expect screen_after("e500\r\x7f").contains("also erased 1 measurement")
   expect cuts_after("e100\ru200\rn300\rsdw\x7f") == [:ready(2000, 1890), :ready(3000, 2890)]
+}
+
+test "erasing the first point leaves a valve where it was" {
+  expect after("eeveeewwwww\x7f").plan.job.sketch == draw("eveee")
 }
 
 test "erasing can't split the run in two" {
