@@ -1,143 +1,375 @@
-// Types random keys, and compares each plan with a slow model that's written from the spec's words.
-import json
-import extra/term_ui as ui
-import ./app { App }
+// A slow model of a job and of what each key does to it, written from the words of SPEC.md,
+// README.md and NOTES.md. It never looks at the program's sketch, and its points keep their ids for
+// good.
 import ./compass { Axis, Direction }
 import ./fittings { Fitting }
-import ./plan { Job, Plan }
-import ./samples { draw, plan_of }
-import ./sheet
-import ./sketch { Sketch }
-import ./view
+import ./stock { Allowances }
 
-type Hundreds = Int where 0 <= it <= 12
+pub type Id = Int
 
-type Action =
-  | steer(Direction)
-  | steer_and_measure(Direction, Hundreds)
-  | measure_over(Direction, Direction, Hundreds, Direction)
-  | box(Direction, Direction)
-  | key(Command)
+// Says that `high` is `length` further east, north or up than `low`.
+pub data Tape { low: Id, high: Id, axis: Axis, length: Int }
+pub data Link { low: Id, high: Id, axis: Axis }
 
-table Command       | keys: Str {
-  valve             | "v"
-  join              | "j"
-  mark              | "m"
-  erase_step        | "\x7f"
-  erase_measurement | "x"
-  stretch           | "+"
-  next_question     | "\t"
-  answer            | "\t350\r"
-  next_measurement  | "t"
-  undo              | "z"
-  redo              | "y"
+// A straight row of points, from low to high.
+pub data Line { points: List<Id>, axis: Axis }
+
+pub fn Line.low(self) -> Id { @points[0] }
+pub fn Line.high(self) -> Id { @points[@points.size - 1] }
+
+pub data Drawing {
+  // These are the points in the order they were drawn, each with its steps east, north and up.
+  places: Map<Id, [Int; 3]> = Map.of_pairs([(0, [0, 0, 0])]),
+  links: List<Link> = [],
+  valves: Set<Id> = Set(),
+  tapes: List<Tape> = [],
 }
 
-// The Esc leaves any question that the keys before it didn't answer.
-fn keys_for(action: Action) -> Text {
-  match action {
-    :steer(way) => "{way.key}"
-    :steer_and_measure(way, length) => "{way.key}{length}00\r\x1b"
-    :measure_over(a, b, length, way) => "m{a.key}{b.key}{length}00\r{way.key}\x1b"
-    :box(a, b) => "{a.key}{b.key}{a.opposite.key}{b.opposite.key}j"
-    :key(command) => "{command.keys}"
+fn is_forward(way: Direction) -> Bool { way is :east | :north | :up }
+
+fn Drawing.next(self, point: Id, way: Direction) -> Id? {
+  for link in @links {
+    if link.axis != way.axis { continue }
+    if is_forward(way) and link.low == point { return link.high }
+    if not is_forward(way) and link.high == point { return link.low }
   }
+
+  none
 }
 
-// Returns how far each point is beyond `origin`, by following what's known until nothing is new.
-fn offsets_from(origin: Size, sketch: Sketch, axis: Axis) -> Map<Size, Int> {
-  var facts = List<(Size, Size, Int)>(), known = Map<Size, Int>()
-  for step in sketch.steps {
-    if step.axis != axis { facts.push((step.low, step.high, 0)) }
-  }
-
-  for taken in sketch.measurements {
-    if taken.axis == axis { facts.push((taken.low, taken.high, taken.length)) }
-  }
-
-  known[origin] = 0
-  loop {
-    before = known.size
-    for (low, high, length) in facts {
-      if known.get(low) is some(at) { expect known.get_or_insert(high, at + length) == at + length }
-      if known.get(high) is some(at) { known[low] = at - length }
-    }
-
-    if known.size == before { return known }
-  }
+fn Drawing.axes_at(self, point: Id) -> List<Axis> {
+  @links.filter(link => link.low == point or link.high == point).map(link => link.axis)
 }
 
-fn axes_at(point: Size, sketch: Sketch) -> List<Axis> {
-  sketch.steps.filter(step => step.low == point or step.high == point).map(step => step.axis)
-}
-
-fn fitting_at(point: Size, sketch: Sketch) -> Fitting? {
-  axes = axes_at(point, sketch)
-  if sketch.valves.has(point) { return :valve }
+pub fn Drawing.fitting_at(self, point: Id) -> Fitting? {
+  axes = @axes_at(point)
+  if @valves.has(point) { return :valve }
   if axes.size == 3 { return :tee }
   if axes is [one, other] and one != other { :elbow } else { none }
 }
 
-fn room_taken(point: Size, axis: Axis, job: Job) -> Int {
-  figures = job.stock.allowances
-  match fitting_at(point, job.sketch) {
+pub fn Drawing.is_stop(self, point: Id) -> Bool {
+  @fitting_at(point) is not none or @axes_at(point).size < 2
+}
+
+pub fn Drawing.room_taken(self, point: Id, axis: Axis, figures: Allowances) -> Int {
+  match @fitting_at(point) {
     none => 0
     some(:valve) => figures.valve
     some(:elbow) => figures.elbow
-    some(:tee) if axes_at(point, job.sketch).count(other => other == axis) == 2 => figures.tee_run
+    some(:tee) if @axes_at(point).count(other => other == axis) == 2 => figures.tee_run
     some(:tee) => figures.tee_branch
   }
 }
 
-fn check(drawn: Plan) {
-  sketch = drawn.job.sketch
-  points = List<Size>.filled_by(sketch.point_count, point => point)
-  for fitting in Fitting.all {
-    expect drawn.run.count(fitting) == points.count(point => fitting_at(point, sketch) == fitting)
-  }
+// Returns the least distance between centers that leaves some pipe, and fills the sockets.
+pub fn Drawing.least_centers(self, piece: Line, figures: Allowances) -> Int {
+  ends = [piece.low(), piece.high()]
+  depth = ends.count(end => @fitting_at(end) is not none) * Int(figures.socket)
+  ends.sum(end => @room_taken(end, piece.axis, figures)) + max(depth, 1)
+}
 
-  // Each step is in exactly one piece, and pieces end just at fittings and open ends.
-  lines = drawn.pieces.map(piece => piece.span.points(sketch))
-  for step in sketch.steps {
-    expect lines.count(line => line.has(step.low) and line.has(step.high)) == 1
-  }
-
-  for line in lines {
-    for at, point in line {
-      is_stop = fitting_at(point, sketch) is not none or axes_at(point, sketch).size == 1
-      expect is_stop == (at == 0 or at == line.size - 1)
+pub fn Drawing.pieces(self) -> List<Line> {
+  @links.filter(link => @is_stop(link.low)).map(link => {
+    var line = Line { points: [link.low, link.high], axis: link.axis }
+    while not @is_stop(line.high()) {
+      line.points.push(@next(line.high(), link.axis.forward) else panic("pipe runs on"))
     }
-  }
 
-  for at, piece in drawn.pieces {
-    span = piece.span
-    centers = offsets_from(span.low, sketch, span.axis).get(span.high)
-    room = room_taken(span.low, span.axis, drawn.job) + room_taken(span.high, span.axis, drawn.job)
-    expect drawn.questions().any(question => question.piece == at) == (centers is none)
-    match piece.cut {
-      :unmeasured => expect centers is none
-      :too_short(distance, _) => expect centers == distance and 0 < distance < room + 300
-      :ready(_, length) => expect centers == length + room
+    line
+  })
+}
+
+// Returns all that's known along an axis: the measurements, and that other pipes have level ends.
+fn Drawing.facts(self, axis: Axis) -> List<Tape> {
+  level = @links.filter(link => link.axis != axis)
+  level.map(link => Tape { low: link.low, high: link.high, axis, length: 0 })
+    + @tapes.filter(tape => tape.axis == axis)
+}
+
+// Follows what's known from one end, until nothing is new.
+pub fn Drawing.length_of(self, line: Line) -> Int? {
+  facts = @facts(line.axis)
+  var known = Map.of_pairs([(line.low(), 0)])
+  loop {
+    before = known.size
+    for fact in facts {
+      if known.get(fact.low) is some(at) { known[fact.high] = at + fact.length }
+      if known.get(fact.high) is some(at) { known[fact.low] = at - fact.length }
     }
+
+    if known.size == before { return known.get(line.high()) }
   }
 }
 
-fn loop_count(sketch: Sketch) -> Int { sketch.steps.size + 1 - sketch.point_count }
-
-test "whatever is typed, the cuts and fittings are the model's" (actions: List<Action>) {
-  set_time_limit(120s)
-  var state = App.new(plan_of(draw(""))), session = ui.Session.new((40, 12))
-  for action in actions.first_items(40) {
-    loops = loop_count(state.plan.job.sketch)
-    session.send_keys(keys_for(action), uses_alt: false)
-    _ = session.render((edit provider) => with ui.View = edit provider { view.show(edit state) })
-    check(state.plan)
-
-    may_join = action is :box(_, _) | :key(:join | :undo | :redo)
-    expect may_join or loop_count(state.plan.job.sketch) <= loops
+fn Drawing.parts(self, piece: Line) -> List<Line> {
+  var parts = List<Line>(), start = 0
+  for at in 1..piece.points.size {
+    point = piece.points[at]
+    if point == piece.high() or @tapes.any(tape => tape.axis == piece.axis and tape.has(point)) {
+      parts.push(Line { points: piece.points[start..at + 1], axis: piece.axis })
+      start = at
+    }
   }
 
-  expect json.decode<Job>(json.encode(state.plan.job)) == state.plan.job
-  printed = sheet.text(state.plan)
-  expect state.plan.pieces.all(piece => printed.contains("  {state.plan.name_of(piece.span)}  "))
+  parts
+}
+
+pub fn Tape.has(self, point: Id) -> Bool { @low == point or @high == point }
+
+// Returns the distances that are written on the sketch, or asked for.
+pub fn Drawing.dimensions(self) -> List<Line> {
+  @pieces().flat_map(piece => {
+    parts = @parts(piece)
+    has_gap = parts.any(part => @length_of(part) is none)
+    if has_gap and @length_of(piece) is not none { List.filled(1, piece) } else { parts }
+  })
+}
+
+fn Drawing.is_connected(self) -> Bool {
+  var reached = Set.of(@places.keys().first_items(1))
+  loop {
+    before = reached.size
+    for link in @links {
+      if reached.has(link.low) or reached.has(link.high) { reached.extend([link.low, link.high]) }
+    }
+
+    if reached.size == before { return reached.size == @places.size }
+  }
+}
+
+fn Drawing.has_fitting_for(self, point: Id) -> Bool {
+  axes = @axes_at(point)
+  if Direction.all.count(way => @next(point, way) is not none) != axes.size { return false }
+  axes.size <= 3 and Set.of(axes).size <= if @valves.has(point) { 1 } else { 2 }
+}
+
+// Pushes points forward until every fact is true and every part has some length. If they're still
+// moving after a round for each point, they always will be.
+fn Drawing.can_be_laid_out(self, axis: Axis) -> Bool {
+  var at_least = List<(Id, Id, Int)>(), place = Map.of(@places.keys(), point => (point, 0))
+  for fact in @facts(axis) {
+    at_least.extend([(fact.low, fact.high, fact.length), (fact.high, fact.low, -fact.length)])
+  }
+
+  for piece in @pieces().filter(piece => piece.axis == axis) {
+    for part in @parts(piece) { at_least.push((part.low(), part.high(), 1)) }
+  }
+
+  for _ in 0..=@places.size {
+    if at_least.all(((from, to, length)) => place[to] >= place[from] + length) { return true }
+    for (from, to, length) in at_least { place[to] = max(place[to], place[from] + length) }
+  }
+
+  false
+}
+
+fn Drawing.can_be_built(self) -> Bool {
+  @is_connected()
+    and @places.all((point, _) => @has_fitting_for(point))
+    and Axis.all.all(axis => @can_be_laid_out(axis))
+}
+
+pub data Hand { point: Id = 0, heading: Direction? = none, mark: Id? = none }
+
+pub data Model {
+  drawing: Drawing = Drawing {},
+  hand: Hand = Hand {},
+  past: List<(Drawing, Hand)> = [],
+  future: List<(Drawing, Hand)> = [],
+  last_id: Id = 0,
+}
+
+fn Model.new_id(edit self) -> Id {
+  @last_id += 1
+  @last_id
+}
+
+// A change that can't be built changes nothing.
+fn Model.change(edit self, take drawing: Drawing, hand: Hand) {
+  if not drawing.can_be_built() { return }
+  if drawing != @drawing {
+    @past.push((@drawing, @hand))
+    @future.clear()
+  }
+
+  (@drawing, @hand) = (drawing, hand)
+}
+
+pub fn Model.undo(edit self) {
+  earlier = @past.pop() else return
+  @future.push((@drawing, @hand))
+  (@drawing, @hand) = earlier
+}
+
+pub fn Model.redo(edit self) {
+  later = @future.pop() else return
+  @past.push((@drawing, @hand))
+  (@drawing, @hand) = later
+}
+
+fn link_toward(from: Id, to: Id, way: Direction) -> Link {
+  (low, high) = if is_forward(way) { (from, to) } else { (to, from) }
+  Link { low, high, axis: way.axis }
+}
+
+pub fn Model.steer(edit self, way: Direction) {
+  if @drawing.next(@hand.point, way) is some(point) {
+    @hand = Hand { ..@hand, point, heading: way }
+    return
+  }
+
+  point = @new_id()
+  var drawing = @drawing, place = @drawing.places[@hand.point]
+  place[Int(way.axis)] += if is_forward(way) { 1 } else { -1 }
+  drawing.places[point] = place
+  drawing.links.push(link_toward(@hand.point, point, way))
+  @change(drawing, Hand { ..@hand, point, heading: way })
+}
+
+pub fn Model.toggle_valve(edit self) {
+  var drawing = @drawing
+  if drawing.valves.has(@hand.point) {
+    drawing.valves.retain(valve => valve != @hand.point)
+  } else {
+    drawing.valves.add(@hand.point)
+  }
+
+  @change(drawing, copy @hand)
+}
+
+pub fn Model.toggle_mark(edit self) {
+  @hand.mark = if @hand.mark == @hand.point { none } else { @hand.point }
+}
+
+// The point that was drawn first takes over whatever was at the other.
+pub fn Model.join(edit self) {
+  here = @drawing.places[@hand.point]
+  [first, second] =
+    @drawing.places.keys().filter(point => @drawing.places[point] == here) else return
+  var drawing = @drawing
+  drawing.places.retain((point, _) => point != second)
+  for edit link in drawing.links {
+    if link.low == second { link.low = first }
+    if link.high == second { link.high = first }
+  }
+
+  for edit tape in drawing.tapes {
+    if tape.low == second { tape.low = first }
+    if tape.high == second { tape.high = first }
+  }
+
+  drawing.tapes.retain(tape => tape.low != tape.high or tape.length != 0)
+  if drawing.valves.has(second) { drawing.valves.add(first) }
+  drawing.valves.retain(valve => valve != second)
+  @change(drawing, Hand { point: first, heading: @hand.heading })
+}
+
+// Returns the neighbor that the pen came from, or an end's only neighbor.
+fn Model.behind(self) -> Id? {
+  if Direction.all.filter_map(way => @drawing.next(@hand.point, way)) is [only] { return only }
+  @drawing.next(@hand.point, (try @hand.heading).opposite)
+}
+
+pub fn Model.erase_step(edit self) {
+  (here, behind) = (@hand.point, @behind() else return)
+  var drawing = @drawing, point = behind
+  drawing.links.retain(link => Set.of([link.low, link.high]) != Set.of([here, behind]))
+  if [here, behind].first_where(end => drawing.axes_at(end).is_empty()) is some(end) {
+    drawing.places.retain((other, _) => other != end)
+    drawing.valves.retain(valve => valve != end)
+    drawing.tapes.retain(tape => not tape.has(end))
+    if end == behind { point = here }
+  }
+
+  @change(drawing, Hand { point })
+}
+
+fn Model.selected(self) -> Line? {
+  behind = @behind() else @hand.point
+  lines = @drawing.dimensions()
+  copy try lines.first_where(line => line.points.has(@hand.point) and line.points.has(behind))
+}
+
+// Slides all that's beyond the start of the selected pipe one step further, and fills the gaps.
+pub fn Model.stretch(edit self) {
+  line = @selected() else return
+  axis = Int(line.axis)
+  level = @drawing.places[line.low()][axis]
+  var drawing = @drawing
+  for point, place in @drawing.places {
+    if place[axis] > level { drawing.places[point][axis] += 1 }
+  }
+
+  for at, link in copy @drawing.links {
+    var place = drawing.places[link.low]
+    if drawing.places[link.high][axis] - place[axis] < 2 { continue }
+    middle = @new_id()
+    place[axis] += 1
+    drawing.places[middle] = place
+    drawing.links[at].high = middle
+    drawing.links.push(Link { ..link, low: middle })
+  }
+
+  @change(drawing, copy @hand)
+}
+
+// Returns the two points that a typed distance would lie between.
+fn Model.ends(self) -> (Id, Id)? {
+  if @hand.mark is some(mark) and mark != @hand.point { return (mark, @hand.point) }
+  line = try @selected()
+  (line.low(), line.high())
+}
+
+fn Drawing.straight_way(self, from: Id, to: Id) -> Direction? {
+  for way in Direction.all {
+    var point = from
+    while @next(point, way) is some(next) {
+      if next == to { return way }
+      point = next
+    }
+  }
+
+  none
+}
+
+// Returns whether a typed distance would be followed by the question of which way it runs.
+pub fn Model.asks_which_way(self) -> Bool {
+  @ends() is some((from, to)) and @drawing.straight_way(from, to) is none
+}
+
+pub fn Model.measure(edit self, length: Int, if_asked: Direction) {
+  (from, to) = @ends() else return
+  Link { low, high, axis } = link_toward(from, to, @drawing.straight_way(from, to) else if_asked)
+  var drawing = @drawing
+  drawing.tapes.retain(tape => not (tape.axis == axis and tape.has(from) and tape.has(to)))
+  drawing.tapes.push(Tape { low, high, axis, length })
+  @change(drawing, Hand { ..@hand, mark: none })
+}
+
+pub fn Model.erase_measurements(edit self) {
+  (from, to) = @ends() else return
+  var drawing = @drawing
+  drawing.tapes.retain(tape => not (tape.has(from) and tape.has(to)))
+  if drawing != @drawing { @change(drawing, Hand { ..@hand, mark: none }) }
+}
+
+pub fn Model.next_question(edit self) {
+  questions = @drawing.dimensions().filter(line => @drawing.length_of(line) is none)
+  selected = @selected()
+  at = questions.find_where(line => selected == line) else -1
+  line = questions.get(at + 1) else questions.first() else return
+  @hand = Hand { point: line.high(), heading: line.axis.forward }
+}
+
+pub fn Model.next_measurement(edit self) {
+  pairs = Set.of(@drawing.tapes.map(tape => (tape.low, tape.high))).keys()
+  at = pairs.find_where(((low, high)) => @hand.mark == low and @hand.point == high) else -1
+  (mark, point) = pairs.get(at + 1) else pairs.first() else return
+  @hand = Hand { point, mark }
+}
+
+// The program numbers its points in the order they were drawn, with no gaps.
+pub fn Drawing.number(self, point: Id) -> Int {
+  @places.keys().find(point) else panic("the point is in the drawing")
 }

@@ -1,0 +1,224 @@
+// Types random keys into the program and into the model, and compares the two after each.
+import json
+import random
+import extra/term_ui as ui
+import ./app { App }
+import ./compass { Axis, Direction }
+import ./cuts { Cut }
+import ./fittings { Fitting }
+import ./model { Drawing, Line, Model }
+import ./plan { Job, Plan }
+import ./sheet
+import ./sketch { Sketch }
+import ./stock { Allowances, Stock }
+import ./view
+
+// There are few enough distances that they often agree, and some are too short for a fitting.
+table Distance | ticks: Int | millimeters: Str | inches: Str {
+  level        | 0          | "0"              | "0"
+  sliver       | 1          | "0.1"            | "1/16"
+  short        | 300        | "30"             | "18 3/4"
+  between      | 523        | "52.3"           | "32 11/16"
+  small        | 1000       | "100"            | "62 1/2"
+  medium       | 2000       | "200"            | "125"
+  large        | 3000       | "300"            | "15' 7 1/2"
+  odd          | 8005       | "800.5"          | "500 5/16"
+  long         | 12_000     | "1200"           | "750"
+}
+
+type Action =
+  | steer(Direction)
+  | steer_and_measure(Direction, Distance)
+  | measure_over(Direction, Direction, Distance, Direction)
+  | measure(Distance, Direction)
+  | box(Direction, Direction)
+  | measured_box(Direction, Direction, Distance)
+  | answer(Distance)
+  | key(Command)
+
+table Command       | keys: Str {
+  valve             | "v"
+  join              | "j"
+  mark              | "m"
+  lift_mark         | "\x1b"
+  erase_step        | "\x7f"
+  erase_measurement | "x"
+  stretch           | "+"
+  next_question     | "\t"
+  next_measurement  | "t"
+  undo              | "z"
+  redo              | "y"
+}
+
+// No two of these figures are alike, and none is a whole number in either unit.
+const figures = Allowances { elbow: 111, tee_run: 132, tee_branch: 173, valve: 234, socket: 151 }
+
+type Pair { state: App, session: ui.Session, model: Model = Model {} }
+
+fn Pair.new(is_metric: Bool) -> Pair {
+  stock = Stock { pipe: if is_metric { :copper_22 } else { :steel_inch }, allowances: figures }
+  Pair {
+    state: App.new(Plan.of(Job { sketch: Sketch.new(), stock })),
+    session: ui.Session.new((40, 12)),
+  }
+}
+
+fn Pair.act(edit self, action: Action) {
+  match action {
+    :steer(way) => {
+      @model.steer(way)
+      @send("{way.key}")
+    }
+    :measure(distance, way) => {
+      typed = if @state.plan.unit() == :inches { distance.inches } else { distance.millimeters }
+      keys = if @model.asks_which_way() { "{typed}\r{way.key}" } else { "{typed}\r" }
+      @model.measure(distance.ticks, way)
+      @send(keys)
+    }
+    :key(command) => @command(command)
+    :steer_and_measure(way, distance) => @act_all([:steer(way), :measure(distance, way)])
+    :measure_over(a, b, distance, way) =>
+      @act_all([:key(:mark), :steer(a), :steer(b), :measure(distance, way)])
+    :box(a, b) =>
+      @act_all([:steer(a), :steer(b), :steer(a.opposite), :steer(b.opposite), :key(:join)])
+    :measured_box(a, b, distance) => @act_all([
+      :steer(a),
+      :steer(b),
+      :steer(a.opposite),
+      :steer_and_measure(b.opposite, distance),
+      :key(:join),
+    ])
+    :answer(distance) => @act_all([:key(:next_question), :measure(distance, :up)])
+  }
+}
+
+fn Pair.act_all(edit self, actions: [Action]) {
+  for action in actions { @act(action) }
+}
+
+fn Pair.command(edit self, command: Command) {
+  match command {
+    :valve => @model.toggle_valve()
+    :join => @model.join()
+    :mark => @model.toggle_mark()
+    :lift_mark => @model.hand.mark = none
+    :erase_step => @model.erase_step()
+    :erase_measurement => @model.erase_measurements()
+    :stretch => @model.stretch()
+    :next_question => @model.next_question()
+    :next_measurement => @model.next_measurement()
+    :undo => @model.undo()
+    :redo => @model.redo()
+  }
+
+  @send(command.keys)
+}
+
+fn loop_count(sketch: Sketch) -> Int { sketch.steps.size + 1 - sketch.point_count }
+
+fn Pair.send(edit self, keys: Str) {
+  loops = loop_count(@state.plan.job.sketch)
+  @session.send_keys(keys, uses_alt: false)
+  _ = @session.render((edit provider) => with ui.View = edit provider { view.show(edit @state) })
+
+  (drawing, hand) = (@model.drawing, @model.hand)
+  expect @state.mode == :drawing
+  expect @state.pen.point == drawing.number(hand.point)
+  expect @state.pen.mark.map(mark => Int(mark)) == hand.mark.map(mark => drawing.number(mark))
+  expect keys is "j" | "z" | "y" or loop_count(@state.plan.job.sketch) <= loops
+  check_sketch(@state.plan, drawing)
+  check_plan(@state.plan, drawing)
+}
+
+// The program has just the model's pipes, valves and measurements, at the same points.
+fn check_sketch(drawn: Plan, drawing: Drawing) {
+  sketch = drawn.job.sketch
+  ids = drawing.places.keys()
+  expect sketch.point_count == ids.size
+  expect sketch.steps.map(step => (ids[step.low], ids[step.high], step.axis))
+    == drawing.links.map(link => (link.low, link.high, link.axis))
+  expect Set.of(sketch.valves.map(valve => ids[valve])) == drawing.valves
+  expect sketch.measurements.map(
+    taken => (ids[taken.low], ids[taken.high], taken.axis, Int(taken.length))
+  ) == drawing.tapes.map(tape => (tape.low, tape.high, tape.axis, tape.length))
+
+  origin = drawing.places[ids[0]]
+  expect drawn.positions.map(at => [origin[0] + at.east, origin[1] + at.north, origin[2] + at.up])
+    == drawing.places.values()
+}
+
+fn cut_of(piece: Line, drawing: Drawing) -> Cut {
+  centers = drawing.length_of(piece) else return :unmeasured
+  expect centers > 0
+  least = drawing.least_centers(piece, figures)
+  room = [piece.low(), piece.high()].sum(end => drawing.room_taken(end, piece.axis, figures))
+  if centers < least { :too_short(centers, least) } else { :ready(centers, centers - room) }
+}
+
+fn check_plan(drawn: Plan, drawing: Drawing) {
+  ids = drawing.places.keys()
+  for fitting in Fitting.all {
+    expect drawn.run.count(fitting) == ids.count(point => drawing.fitting_at(point) == fitting)
+  }
+
+  // Each step is in exactly one piece.
+  lines = drawn.pieces.map(piece => piece.span.points(drawn.job.sketch).map(point => ids[point]))
+  for link in drawing.links {
+    expect lines.count(line => line.has(link.low) and line.has(link.high)) == 1
+  }
+
+  pieces = drawing.pieces()
+  expect lines == pieces.map(piece => piece.points)
+  expect drawn.pieces.map(piece => piece.cut) == pieces.map(piece => cut_of(piece, drawing))
+  expect drawn.dimensions.map(shown => shown.points.map(point => ids[point]))
+    == drawing.dimensions().map(line => line.points)
+
+  questions = drawn.questions()
+  for at, piece in drawn.pieces {
+    expect questions.any(question => question.piece == at) == (piece.cut == :unmeasured)
+  }
+}
+
+fn play(actions: [Action], is_metric: Bool) {
+  var pair = Pair.new(is_metric)
+  pair.act_all(actions)
+  drawn = pair.state.plan
+  expect json.decode<Job>(json.encode(drawn.job)) == drawn.job
+  printed = sheet.text(drawn)
+  expect drawn.pieces.all(piece => printed.contains("  {drawn.name_of(piece.span)}  "))
+}
+
+test "whatever is typed, the sketch, cuts and fittings are the model's" (
+  actions: List<Action>,
+  is_metric: Bool,
+) {
+  set_time_limit(120s)
+  play(actions.first_items(40), is_metric)
+}
+
+fn pick<T: Copy>(edit rng: random.Rng, items: [T]) -> T { items[rng.below(items.size)] }
+
+// Keeps to a few directions, so that the pen often comes back to pipe that's been drawn.
+fn random_action(edit rng: random.Rng, ways: [Direction]) -> Action {
+  (a, b, distance) = (pick(edit rng, ways), pick(edit rng, ways), pick(edit rng, Distance.all))
+  match rng.below(20) {
+    0..=4 => :steer(a)
+    5 | 6 => :steer_and_measure(a, distance)
+    7 => :measure_over(a, b, distance, pick(edit rng, ways))
+    8 => :measure(distance, a)
+    9 => :measured_box(a, b, distance)
+    10 => :answer(distance)
+    11 => :key(:erase_step)
+    12 => :key(:valve)
+    else => :key(pick(edit rng, Command.all))
+  }
+}
+
+// A plain `stet test` generates only a few sessions for the test above, so these always run.
+test "two hundred fixed sessions agree with the model" {
+  set_time_limit(120s)
+  seed = each(0..200)
+  var rng = random.new(seed)
+  ways = Direction.all.filter(way => Axis.all.get(seed % 5) != way.axis)
+  play(List.filled_by(30, _ => random_action(edit rng, ways)), is_metric: seed % 2 == 0)
+}
