@@ -8,6 +8,7 @@ import ./cuts { Cut }
 import ./fittings { Fitting }
 import ./model { Drawing, Line, Model }
 import ./plan { Job, Plan }
+import ./printed { Expected }
 import ./sheet
 import ./sketch { Sketch }
 import ./stock { Allowances, Stock }
@@ -179,16 +180,27 @@ fn check_plan(drawn: Plan, drawing: Drawing) {
   }
 }
 
+fn Pair.check_output(edit self, is_metric: Bool) {
+  expected = Expected { drawing: @model.drawing, figures, is_metric }
+  expected.check_sheet(sheet.text(@state.plan))
+
+  var tall = ui.Session.new((40, @state.plan.pieces.size + 30))
+  screen = tall.render((edit provider) => with ui.View = edit provider { view.show(edit @state) })
+  expected.check_sidebar(screen.text())
+}
+
 fn play(actions: [Action], is_metric: Bool) {
   var pair = Pair.new(is_metric)
   pair.act_all(actions)
-  drawn = pair.state.plan
-  expect json.decode<Job>(json.encode(drawn.job)) == drawn.job
-  printed = sheet.text(drawn)
-  expect drawn.pieces.all(piece => printed.contains("  {drawn.name_of(piece.span)}  "))
+  pair.check_output(is_metric)
+  expect json.decode<Job>(json.encode(pair.state.plan.job)) == pair.state.plan.job
+
+  // Few random jobs are finished, so this answers what's still asked.
+  for _ in 0..pair.state.plan.questions().size { pair.act(:answer(:odd)) }
+  pair.check_output(is_metric)
 }
 
-test "whatever is typed, the sketch, cuts and fittings are the model's" (
+test "whatever is typed, the sketch, cuts and sheet are the model's" (
   actions: List<Action>,
   is_metric: Bool,
 ) {

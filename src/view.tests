@@ -180,6 +180,17 @@ test "the sheet and the keys can be read on the screen" {
   expect after("p\x1be").plan.job.sketch == draw("e")
 }
 
+test "the sheet keeps a cut's fraction" {
+  printed = sheet.text(after("u800.5\re").plan)
+  expect printed.contains("  A-B    up      800.5  0 open    11 elbow  789.5\n")
+  expect printed.contains("  789.5 mm of 22 mm copper pipe")
+}
+
+test "the pipe to fetch leaves out a piece that's too short, and says so" {
+  expect sheet.text(after("u800\re30\rd500\r").plan)
+    .contains("  1278 mm of 22 mm copper pipe, plus the pieces that aren't ready\n")
+}
+
 test "a piece that's too short is explained" {
   expect screen_after("u500\re30\rd500\r").contains("B-C is too short")
 }
