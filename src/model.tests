@@ -27,7 +27,7 @@ pub data Drawing {
 
 fn is_forward(way: Direction) -> Bool { way is :east | :north | :up }
 
-fn Drawing.next(self, point: Id, way: Direction) -> Id? {
+pub fn Drawing.next(self, point: Id, way: Direction) -> Id? {
   for link in @links {
     if link.axis != way.axis { continue }
     if is_forward(way) and link.low == point { return link.high }

@@ -1,3 +1,6 @@
+import ./compass { Direction }
+import ./inked
+import ./model { Model }
 import ./samples { draw, measured, plan_of }
 
 fn text_of(keys: Str) -> Text { Picture.of(plan_of(draw(keys))).text() }
@@ -11,6 +14,35 @@ test "a line that passes behind another is broken, and has no fitting there" {
     E ⣀⣤?⠛   ⠈⠙⠳⢦⣄⡀ B ⣀⣤?⠛⠉
     ○⠛⠉          ⠈⠙⠳●⠛⠉
     """
+}
+
+test "a riser that passes behind a line stops short of it" {
+  expect text_of("uuess") == """
+            B
+            ●⣄⡀
+            ⣿⠈⠙⠳?⣄⡀ C
+            ⣿    ⠈⣙⣷●
+            ⠉ ⣀⣤⠶⠛⠉
+          ⣀⣤⠶⠛⠉
+    D ⣀⣤?⠛⠉ ?
+    ○⠛⠉     ⣿
+            ⣿
+            ○
+            A
+    """
+}
+
+test "no drawing of five steps shows a crossing as a joint" {
+  set_time_limit(120s)
+  start = [each(Direction.all), each(Direction.all)]
+  for rest in 0..6 * 6 * 6 {
+    ways = start + [rest / 36, rest / 6 % 6, rest % 6].map(at => Direction.all[at])
+    var drawn = Model {}
+    for way in ways { drawn.steer(way) }
+    if not inked.has_crossings(drawn.drawing) { continue }
+    shown = plan_of(draw(ways.map(way => "{way.key}").join(""))) catch :no_such_fitting { continue }
+    inked.check_lines(Picture.of(shown), drawn.drawing, zoom: 1)
+  }
 }
 
 test "up is up the page, and a valve has its own symbol" {

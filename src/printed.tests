@@ -8,7 +8,7 @@ pub data Expected { drawing: Drawing, figures: Allowances, is_metric: Bool }
 
 const sixteenths = "0 1/16 1/8 3/16 1/4 5/16 3/8 7/16 1/2 9/16 5/8 11/16 3/4 13/16 7/8 15/16"
 
-fn Expected.written(self, ticks: Int) -> Text {
+pub fn Expected.written(self, ticks: Int) -> Text {
   if @is_metric { return "{ticks / 10}.{ticks % 10}".trim_suffix(".0") }
   fraction = sixteenths.split(' ').get(ticks % 16) else panic("there are sixteen")
   "{ticks / 16} {fraction}".trim_suffix(" 0").trim_prefix("0 ")
@@ -18,7 +18,7 @@ fn Expected.with_unit(self, ticks: Int) -> Text {
   "{@written(ticks)} {if @is_metric { "mm" } else { "in" }}"
 }
 
-fn Expected.letter(self, point: Id) -> Text {
+pub fn Expected.letter(self, point: Id) -> Text {
   lettered = @drawing.places.keys()
     .filter(other => @drawing.is_stop(other) or @drawing.tapes.any(tape => tape.has(other)))
   at = lettered.find(point) else panic("the point has a letter")

@@ -6,7 +6,9 @@ import ./app { App }
 import ./compass { Axis, Direction }
 import ./cuts { Cut }
 import ./fittings { Fitting }
+import ./inked
 import ./model { Drawing, Line, Model }
+import ./picture { Picture }
 import ./plan { Job, Plan }
 import ./printed { Expected }
 import ./sheet
@@ -182,7 +184,14 @@ fn check_plan(drawn: Plan, drawing: Drawing) {
 
 fn Pair.check_output(edit self, is_metric: Bool) {
   expected = Expected { drawing: @model.drawing, figures, is_metric }
-  expected.check_sheet(sheet.text(@state.plan))
+  page = sheet.text(@state.plan)
+  expected.check_sheet(page)
+
+  zoom = 1 + @state.plan.pieces.size % 3
+  drawn = Picture.of(@state.plan, zoom: zoom)
+  inked.check_lines(drawn, @model.drawing, zoom)
+  inked.check_labels(drawn, expected, zoom)
+  expect page.contains("isn't joined") == inked.has_crossings(@model.drawing)
 
   var tall = ui.Session.new((40, @state.plan.pieces.size + 30))
   screen = tall.render((edit provider) => with ui.View = edit provider { view.show(edit @state) })

@@ -1,0 +1,145 @@
+// Looks at a picture as she would, to see which lines touch and what's written on them.
+import ./compass { Direction }
+import ./model { Drawing, Id, Line }
+import ./picture { Picture, Place }
+import ./printed { Expected }
+
+// The first point is at the origin.
+fn place_of(point: Id, drawing: Drawing, zoom: Int) -> Place {
+  (at, origin) = (drawing.places[point], drawing.places.values()[0])
+  (east, north, up) = (at[0] - origin[0], at[1] - origin[1], at[2] - origin[2])
+  Place { column: (east + north) * 8 * zoom, row: (east - north - 2 * up) * 2 * zoom }
+}
+
+pub fn has_crossings(drawing: Drawing) -> Bool {
+  Set.of(drawing.places.map((point, _) => place_of(point, drawing, 1))).size < drawing.places.size
+}
+
+// A dot that's on a line leaving a point this way, just outside the point's own cell.
+table dot_beside(way: Direction) -> (Int, Int) {
+  :north => (3, 0)
+  :south => (-3, 3)
+  :east  => (3, 3)
+  :west  => (-3, 0)
+  :up    => (0, -2)
+  :down  => (0, 4)
+}
+
+// The same, halfway along the first step.
+table dot_halfway(way: Direction, zoom: Int) -> (Int, Int) {
+  :north | _ => (8 * zoom, 1 - 4 * zoom)
+  :south | _ => (-8 * zoom, 1 + 4 * zoom)
+  :east  | _ => (8 * zoom, 1 + 4 * zoom)
+  :west  | _ => (-8 * zoom, 1 - 4 * zoom)
+  :up    | _ => (0, 1 - 8 * zoom)
+  :down  | _ => (0, 1 + 8 * zoom)
+}
+
+// Returns whether a dot is inked, or none if there's writing over it.
+fn has_dot(drawn: Picture, from: Place, dot: (Int, Int)) -> Bool? {
+  (x, y) = dot
+  place = Place { column: from.column + x.floor_div(2), row: from.row + y.floor_div(4) }
+  cell = drawn.cells.get(place) else return false
+  if cell.glyph is not '\u{2800}'..='⣿' { return none }
+  bit = [[0, 1, 2, 6], [3, 4, 5, 7]][x.floor_mod(2)][y.floor_mod(4)]
+  ((Int(cell.glyph) >> bit) & 1) == 1
+}
+
+fn symbol_at(point: Id, drawing: Drawing) -> Char? {
+  if drawing.fitting_at(point) is some(fitting) {
+    return if fitting == :valve { '⋈' } else { '●' }
+  }
+
+  if drawing.is_stop(point) { return '○' }
+  if drawing.tapes.any(tape => tape.has(point)) { '+' } else { none }
+}
+
+// Wherever lines meet on the paper, the ones that touch are those of a single point, with that
+// point's symbol. All the others are drawn too, but stop short.
+pub fn check_lines(drawn: Picture, drawing: Drawing, zoom: Int) {
+  var spots = Map<Place, List<Id>>()
+  for point, _ in drawing.places {
+    spots.get_or_insert(place_of(point, drawing, zoom), []).push(point)
+  }
+
+  for place, points in spots {
+    for way in Direction.all {
+      has_pipe = points.any(point => drawing.next(point, way) is not none)
+      expect has_dot(drawn, place, dot_halfway(way, zoom)) != (not has_pipe)
+    }
+
+    glyph = drawn.cells[place].glyph
+    symbol: Char? = if glyph is '\u{2800}'..='⣿' { none } else { glyph }
+    expect symbol is not none or points.all(point => symbol_at(point, drawing) is none)
+    expect points.any(
+      point => symbol_at(point, drawing) == symbol
+        and Direction.all.all(
+          way => has_dot(drawn, place, dot_beside(way)) != (drawing.next(point, way) is none)
+        )
+    )
+  }
+}
+
+data Label { start: Place, text: Text }
+
+// Writing that touches reads as one label.
+fn labels_in(drawn: Picture) -> List<Label> {
+  var labels = List<Label>()
+  for place in drawn.cells.keys().sorted_by(place => (place.row, place.column)) {
+    glyph = drawn.cells[place].glyph
+    if glyph is not ' '..='~' or glyph == '+' { continue }
+    if labels.last() is not some(last)
+        or last.start.row != place.row
+        or last.end() != place.column {
+      labels.push(Label { start: place, text: "" })
+    }
+
+    labels[labels.size - 1].text.push_char(glyph)
+  }
+
+  labels
+}
+
+fn Label.end(self) -> Int { @start.column + @text.size }
+
+fn Label.is_across(self, from: Place, to: Place) -> Bool {
+  if not min(from.row, to.row) < @start.row < max(from.row, to.row) { return false }
+  column = from.column + (to.column - from.column) * (@start.row - from.row) / (to.row - from.row)
+  @start.column <= column < @end()
+}
+
+fn Label.is_beside(self, place: Place) -> Bool {
+  (@start.row - place.row).abs() <= 1 and @start.column - 2 <= place.column <= @end() + 1
+}
+
+fn number_for(line: Line, expected: Expected) -> Text {
+  length = expected.drawing.length_of(line) else return "?"
+  is_typed = expected.drawing.tapes.any(
+    tape => tape.axis == line.axis and tape.has(line.low()) and tape.has(line.high())
+  )
+  if is_typed { expected.written(length) } else { "({expected.written(length)})" }
+}
+
+// Each number is written across a pipe of that length, and each letter is beside its point. None is
+// left out, unless the picture says so.
+pub fn check_labels(drawn: Picture, expected: Expected, zoom: Int) {
+  drawing = expected.drawing
+  (lines, labels) = (drawing.dimensions(), labels_in(drawn))
+  lettered = drawing.places.keys().filter(point => symbol_at(point, drawing) is not none)
+  for label in labels {
+    is_number = lines.any(
+      line => label.text == number_for(line, expected)
+        and label.is_across(
+          place_of(line.low(), drawing, zoom),
+          place_of(line.high(), drawing, zoom),
+        )
+    )
+    is_letter = lettered.any(
+      point => label.text == expected.letter(point)
+        and label.is_beside(place_of(point, drawing, zoom))
+    )
+    expect is_number or is_letter
+  }
+
+  expect drawn.is_crowded == (labels.size < lines.size + lettered.size)
+}
