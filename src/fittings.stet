@@ -17,9 +17,25 @@ pub table Joint.fitting(self) -> Fitting? {
   :tee(_)                => :tee
 }
 
+// Says that the joint has one socket for each of these pipes, facing the right way.
+pub spec fn Joint.suits(self, exits: [Direction], has_valve: Bool) -> Bool {
+  match self {
+    :open_end => not has_valve and exits.size <= 1
+    :straight => not has_valve and exits.size == 2 and exits[0] == exits[1].opposite
+    :valve => has_valve and (exits.size <= 1 or (exits.size == 2 and exits[0] == exits[1].opposite))
+    :elbow => not has_valve and exits.size == 2 and exits[0].axis != exits[1].axis
+    :tee(branch) => not has_valve
+      and exits.size == 3
+      and exits.any(way => way.axis == branch)
+      and exits.any(way => way.axis != branch and exits.has(way.opposite))
+  }
+}
+
 // Returns the joint for pipes that leave a point in these directions, or none if no elbow, tee or
 // valve has that shape.
 pub fn choose(exits: [Direction], has_valve: Bool) -> Joint? {
+  claim every joint: Joint { (result == joint) == joint.suits(exits, has_valve) }
+
   match exits {
     [] | [_] => if has_valve { :valve } else { :open_end }
     [a, b] if a == b.opposite => if has_valve { :valve } else { :straight }

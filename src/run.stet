@@ -17,7 +17,21 @@ pub data Run {
 
 pub type NoSuchFitting = for_valve | for_branches
 
+// Says that every point has the joint that its pipes and its valve call for.
+pub spec fn are_joints_of(joints: [Joint], sketch: Sketch) -> Bool {
+  joints.size == sketch.point_count and every point, joint in joints {
+    joint.suits(sketch.ways_from(point), sketch.valves.has(point))
+  }
+}
+
 pub fn Run.of(sketch: Sketch) -> Run {
+  claim if succeeds { are_joints_of(result.joints, sketch) }
+  claim fails == any point in 0..sketch.point_count {
+    every joint: Joint {
+      not joint.suits(sketch.ways_from(point), sketch.valves.has(point))
+    }
+  }
+
   var joints = List<Joint>()
   for point in 0..sketch.point_count {
     has_valve = sketch.valves.has(point)

@@ -94,8 +94,17 @@ spec fn Sketch.is_renumbered(self, earlier: Sketch, gone: Int, heir: Int) -> Boo
     }
 }
 
+// The way that each step at a point leaves it.
+pub spec fn Sketch.ways_from(self, point: Int) -> [Direction] {
+  @steps
+    .filter(step => step.low == point or step.high == point)
+    .map(step => if step.low == point { step.axis.forward } else { step.axis.forward.opposite })
+}
+
 // Returns the directions in which pipe leaves a point.
 pub fn Sketch.exits(self, point: Size) -> List<Direction> {
+  claim result == @ways_from(point)
+
   @steps.filter_map(step => step.exit_from(point))
 }
 
