@@ -1,7 +1,7 @@
 // Reads a sketch as a run of pipe, with fittings and the straight pieces between them.
 import ./compass { Axis }
 import ./fittings { Fitting, Joint }
-import ./sketch { Measurement, Sketch }
+import ./sketch { Measurement, Sketch, Step }
 
 // A straight stretch of pipe. `high` is the end that's further east, north or up.
 pub data Span { low: Size, high: Size, axis: Axis }
@@ -24,8 +24,38 @@ pub spec fn are_joints_of(joints: [Joint], sketch: Sketch) -> Bool {
   }
 }
 
+spec data Route { points: List<Size> }
+
+// Says that pipe runs straight through these points, from one end of the span to the other, and
+// that only the first and the last are fittings or open ends.
+spec fn is_route(points: [Size], span: Span, joints: [Joint], sketch: Sketch) -> Bool {
+  points.size >= 2
+    and points[0] == span.low
+    and points[points.size - 1] == span.high
+    and every at in 1..points.size {
+      sketch.steps.has(Step { low: points[at - 1], high: points[at], axis: span.axis })
+    }
+    and every at, point in points {
+      (joints.get(point) == :straight) == (0 < at < points.size - 1)
+    }
+}
+
+spec fn is_piece(span: Span, joints: [Joint], sketch: Sketch) -> Bool {
+  any route: Route { is_route(route.points, span, joints, sketch) }
+}
+
+// Says that the list has every piece of the run, once each, and nothing else.
+spec fn are_pieces_of(pieces: [Span], joints: [Joint], sketch: Sketch) -> Bool {
+  every span: Span { pieces.has(span) == is_piece(span, joints, sketch) }
+    and every span in pieces { pieces.count_of(span) == 1 }
+}
+
+pub spec fn Run.is_of(self, sketch: Sketch) -> Bool {
+  are_joints_of(@joints, sketch) and are_pieces_of(@pieces, @joints, sketch)
+}
+
 pub fn Run.of(sketch: Sketch) -> Run {
-  claim if succeeds { are_joints_of(result.joints, sketch) }
+  claim if succeeds { result.is_of(sketch) }
   claim fails == any point in 0..sketch.point_count {
     every joint: Joint {
       not joint.suits(sketch.ways_from(point), sketch.valves.has(point))
@@ -46,18 +76,113 @@ pub fn Run.of(sketch: Sketch) -> Run {
 }
 
 fn pieces_between(sketch: Sketch, joints: [Joint]) -> List<Span> {
+  proved require are_joints_of(joints, sketch)
+
+  claim are_pieces_of(result, joints, sketch)
+
   var pieces = List<Span>()
-  for step in sketch.steps {
+  for at, step in sketch.steps {
+    invariant every span: Span {
+      pieces.count_of(span)
+        == if is_piece(span, joints, sketch)
+            and sketch.steps[..at].any(done => starts(done, span)) {
+              1
+            } else {
+              0
+            }
+    }
+
+    proof never_forks(joints, sketch, step.low, step.axis)
     if joints[step.low] == :straight { continue }
-    var high = step.high
-    while joints[high] == :straight { high = next_along(sketch, high, step.axis) }
-    pieces.push(Span { low: step.low, high, axis: step.axis })
+    pieces.push(piece_from(step, sketch, joints))
   }
 
   pieces
 }
 
+spec fn starts(step: Step, span: Span) -> Bool { step.low == span.low and step.axis == span.axis }
+
+fn piece_from(step: Step, sketch: Sketch, joints: [Joint]) -> Span {
+  proved require are_joints_of(joints, sketch),
+    sketch.steps.has(step),
+    joints[step.low] != :straight
+
+  claim every span: Span {
+    (result == span) == (starts(step, span) and is_piece(span, joints, sketch))
+  }
+
+  var high = step.high
+  spec var points: [Size] = [step.low, high]
+  while joints[high] == :straight {
+    invariant points.size >= 2 and points[0] == step.low and points[points.size - 1] == high
+    invariant every at in 1..points.size {
+      sketch.steps.has(Step { low: points[at - 1], high: points[at], axis: step.axis })
+    }
+
+    invariant every at in 1..points.size - 1 { joints.get(points[at]) == :straight }
+
+    high = next_along(sketch, high, step.axis)
+    spec points = points + [high]
+  }
+
+  piece = Span { low: step.low, high, axis: step.axis }
+  spec route = Route { points }
+  prove is_route(route.points, piece, joints, sketch)
+  prove every span: Span, other: Route {
+    if starts(step, span) and is_route(other.points, span, joints, sketch) { span == piece }
+  } by {
+    routes_agree(
+      points,
+      piece,
+      other.points,
+      span,
+      min(points.size, other.points.size) - 1,
+      joints,
+      sketch,
+    )
+  }
+
+  piece
+}
+
+// No fitting has two sockets that face the same way.
+proof fn never_forks(joints: [Joint], sketch: Sketch, point: Size, axis: Axis) {
+  require are_joints_of(joints, sketch), point < sketch.point_count
+
+  claim sketch.steps.count(step => step.low == point and step.axis == axis) <= 1
+
+  prove joints[point].suits(sketch.ways_from(point), sketch.valves.has(point))
+  prove sketch.ways_from(point).count_of(axis.forward) <= 1
+}
+
+// Two routes that start the same way pass through the same points.
+proof fn routes_agree(
+  one: [Size],
+  span: Span,
+  other: [Size],
+  other_span: Span,
+  at: Int,
+  joints: [Joint],
+  sketch: Sketch,
+) {
+  require are_joints_of(joints, sketch),
+    is_route(one, span, joints, sketch),
+    is_route(other, other_span, joints, sketch)
+  require span.low == other_span.low,
+    span.axis == other_span.axis,
+    0 <= at < min(one.size, other.size)
+
+  claim one[at] == other[at]
+
+  if at > 0 {
+    routes_agree(one, span, other, other_span, at - 1, joints, sketch)
+    never_forks(joints, sketch, one[at - 1], span.axis)
+  }
+}
+
 fn next_along(sketch: Sketch, point: Size, axis: Axis) -> Size {
+  claim sketch.steps.has(Step { low: point, high: result, axis })
+
   sketch.neighbor(point, axis.forward) else panic("pipe runs through this point")
 }
 
