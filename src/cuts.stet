@@ -1,6 +1,7 @@
 // Turns distances between centers into lengths to cut.
 import ./fittings { Joint }
 import ./run { Run, Span }
+import ./sketch { Sketch }
 import ./stock { Stock }
 import ./survey { Survey, determines }
 
@@ -11,6 +12,30 @@ pub type Cut =
 
 pub data Piece { span: Span, low_allowance: Int, high_allowance: Int, cut: Cut }
 
+// A cut plus its allowances is exactly the distance that the measurements determine. A piece is
+// left unmeasured only if they determine none.
+pub spec fn Piece.adds_up(self, sketch: Sketch) -> Bool {
+  match @cut {
+    :ready(centers, length) =>
+      length + @low_allowance + @high_allowance == centers and determines(sketch, @span, centers)
+    :too_short(centers, _) => determines(sketch, @span, centers)
+    :unmeasured => every length: Int { not determines(sketch, @span, length) }
+  }
+}
+
+// Nobody is told to cut a piece of no length, or one that can't go fully into both fittings. No
+// other piece is called too short, and one that is would just fit at the distance that's named.
+pub spec fn Piece.respects_sockets(self, joints: [Joint], stock: Stock) -> Bool {
+  room = @low_allowance + @high_allowance
+  match @cut {
+    :ready(_, length) => can_be_fitted(length, @span, joints, stock)
+    :too_short(centers, least) => not can_be_fitted(centers - room, @span, joints, stock)
+      and can_be_fitted(least - room, @span, joints, stock)
+      and not can_be_fitted(least - room - 1, @span, joints, stock)
+    :unmeasured => true
+  }
+}
+
 pub fn cut_list(run: Run, known: Survey, stock: Stock) -> List<Piece> {
   claim result.map(piece => piece.span) == run.pieces
 
@@ -19,31 +44,8 @@ pub fn cut_list(run: Run, known: Survey, stock: Stock) -> List<Piece> {
       and piece.high_allowance == stock.allowance(run.joints[piece.span.high], piece.span.axis)
   }
 
-  // A cut plus its allowances is exactly the distance that the measurements determine. A piece is
-  // left unmeasured only if they determine none.
-  claim every piece in result {
-    match piece.cut {
-      :ready(centers, length) => length + piece.low_allowance + piece.high_allowance == centers
-        and determines(known.sketch, piece.span, centers)
-      :too_short(centers, _) => determines(known.sketch, piece.span, centers)
-      :unmeasured => every length: Int { not determines(known.sketch, piece.span, length) }
-    }
-  }
-
-  // Nobody is told to cut a piece of no length, or one that can't go fully into both fittings. No
-  // other piece is called too short.
-  claim every piece in result {
-    match piece.cut {
-      :ready(_, length) => can_be_fitted(length, piece.span, run.joints, stock)
-      :too_short(centers, _) => not can_be_fitted(
-        centers - piece.low_allowance - piece.high_allowance,
-        piece.span,
-        run.joints,
-        stock,
-      )
-      :unmeasured => true
-    }
-  }
+  claim every piece in result { piece.adds_up(known.sketch) }
+  claim every piece in result { piece.respects_sockets(run.joints, stock) }
 
   run.pieces.map(span => piece_for(span, run.joints, known.length_of(span), stock))
 }

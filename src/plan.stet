@@ -2,6 +2,7 @@
 //
 // Every job that's shown or printed comes through `Plan.of`, which refuses one that can't be built.
 import json { Json }
+import ./compass { Axis }
 import ./cuts { Piece }
 import ./grid { Position }
 import ./length { Unit }
@@ -34,17 +35,41 @@ pub type Plan {
   // Ends, fittings and the points that were measured from have letters.
   pub readonly letters: Map<Size, Text>,
 }
-  // Each cut plus its two allowances is the distance that the job's measurements determine.
+  // The fittings and the pieces are those of the job's sketch, and no piece is left off the cut
+  // list.
+  claim @run.is_of(@job.sketch)
+  claim @pieces.map(piece => piece.span) == @run.pieces
+
   claim every piece in @pieces {
-    if piece.cut is :ready(centers, length) {
-      determines(@job.sketch, piece.span, centers)
-        and length + piece.low_allowance + piece.high_allowance == centers
-    }
+    piece.low_allowance == room_taken(piece.span.low, piece.span.axis, @job)
+      and piece.high_allowance == room_taken(piece.span.high, piece.span.axis, @job)
   }
+
+  claim every piece in @pieces { piece.adds_up(@job.sketch) }
+  claim every piece in @pieces { piece.respects_sockets(@run.joints, @job.stock) }
 
   claim every dimension in @dimensions {
     is_true_to(dimension.reading, dimension.span, @job.sketch)
   }
+
+// The job's allowance for a piece that ends at this point, going only by what's drawn there.
+spec fn room_taken(point: Size, axis: Axis, job: Job) -> Int {
+  (ways, figures) = (job.sketch.ways_from(point), job.stock.allowances)
+  if job.sketch.valves.has(point) { return figures.valve }
+  if ways.size == 2 and ways[0].axis != ways[1].axis { return figures.elbow }
+  if ways.size < 3 { return 0 }
+  if ways.count(way => way.axis == axis) == 1 { figures.tee_branch } else { figures.tee_run }
+}
+
+proof fn allowance_is_room_taken(point: Size, axis: Axis, run: Run, job: Job) {
+  require run.is_of(job.sketch), point < job.sketch.point_count
+
+  claim job.stock.allowance(run.joints[point], axis) == room_taken(point, axis, job)
+
+  spec ways = job.sketch.ways_from(point)
+  prove run.joints[point].suits(ways, job.sketch.valves.has(point))
+  prove if ways.size == 3 { ways == [ways[0], ways[1], ways[2]] }
+}
 
 // A number is shown only if the measurements determine it, and is asked for only if they don't.
 spec fn is_true_to(reading: Reading, span: Span, sketch: Sketch) -> Bool {
@@ -93,6 +118,12 @@ pub fn Plan.of(job: Job) -> Plan fails Refusal {
   }
 
   pieces = cuts.cut_list(run, known, job.stock)
+  prove every point in 0..sketch.point_count, axis: Axis {
+    job.stock.allowance(run.joints[point], axis) == room_taken(point, axis, job)
+  } by {
+    allowance_is_room_taken(point, axis, run, job)
+  }
+
   Plan { job, positions, pieces, dimensions, letters: letters_for(sketch, run), run }
 }
 
