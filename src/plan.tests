@@ -28,6 +28,10 @@ test "a job that can't be built is refused" {
   expect plan_of(measured("eu", [(0, 1, :east, 300), (0, 2, :east, 301)])) fails :conflict(_)
 }
 
+test "a long row of valves is accepted, though it's drawn against its axis" {
+  expect plan_of(draw(each("wv", "sv", "dv").repeat(each(45, 200)))) succeeds
+}
+
 test "points are lettered in the order they were drawn" {
   expect plan_of(draw("eeu")).letters == Map.of_pairs([(0, "A"), (2, "B"), (3, "C")])
   expect [25, 26, 27, 702].map(number => letter(number)) == ["Z", "AA", "AB", "AAA"]

@@ -1,6 +1,7 @@
 // Works out real distances from a sketch's measurements.
 import ./compass { Axis }
 import ./levels { Gap, Levels }
+import ./room
 import ./run { Span }
 import ./sketch { Sketch }
 
@@ -91,26 +92,24 @@ pub fn Survey.length_of(self, span: Span) -> Int? {
   found
 }
 
-// Returns whether all of these spans can run the way they were drawn, with a length above zero.
-// That's false if a part measures more than the whole, even while other parts are unknown.
-pub fn Survey.has_room_for(self, spans: [Span]) -> Bool {
-  Axis.all.all(axis => has_room(@along(axis), spans.filter(span => span.axis == axis)))
+// Says that the points could really lie so that each of these spans on the axis runs the way that
+// it was drawn, with a length above zero.
+pub spec fn leaves_room(sketch: Sketch, spans: [Span], axis: Axis) -> Bool {
+  any places: [Int] {
+    admits(sketch, axis, places)
+      and every span in spans { span.axis != axis or room.has_length(span, places) }
+  }
 }
 
-// This is the Bellman-Ford algorithm. Each group of points is pushed forward until it's clear of
-// the groups behind it, which takes at most one round for each span if it can be done at all.
-fn has_room(known: Levels, spans: [Span]) -> Bool {
-  var pushed = List.filled(known.anchors.size, 0)
-  for _ in 0..=spans.size {
-    var is_settled = true
-    for span in spans {
-      (behind, ahead) = (known.anchors[span.low], known.anchors[span.high])
-      least = pushed[behind] + known.offsets[span.low] + 1 - known.offsets[span.high]
-      if pushed[ahead] < least { (pushed[ahead], is_settled) = (least, false) }
-    }
+// This is false if a part measures more than the whole, even while other parts are unknown.
+pub fn Survey.has_room_for(self, spans: [Span]) -> Bool {
+  claim result == every axis: Axis { leaves_room(@sketch, spans, axis) }
 
-    if is_settled { return true }
-  }
+  Axis.all.all(axis => @has_room_along(axis, spans))
+}
 
-  false
+fn Survey.has_room_along(self, axis: Axis, spans: [Span]) -> Bool {
+  claim result == leaves_room(@sketch, spans, axis)
+
+  room.lay_out(@along(axis), spans.filter(span => span.axis == axis)) is not none
 }

@@ -37,5 +37,5 @@ test "a part has to be shorter than the whole" {
 }
 
 test "a long run has room whichever way it was drawn" {
-  expect is_roomy(draw(each("ev", "wv").repeat(30)))
+  expect is_roomy(draw(each("ev", "wv").repeat(each(30, 45, 300))))
 }
