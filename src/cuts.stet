@@ -44,6 +44,7 @@ pub fn cut_list(run: Run, known: Survey, stock: Stock) -> List<Piece> {
       and piece.high_allowance == stock.allowance(run.joints[piece.span.high], piece.span.axis)
   }
 
+  claim every piece in result { (piece.cut != :unmeasured) == known.ties(piece.span) }
   claim every piece in result { piece.adds_up(known.sketch) }
   claim every piece in result { piece.respects_sockets(run.joints, stock) }
 

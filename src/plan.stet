@@ -52,6 +52,9 @@ pub type Plan {
     is_true_to(dimension.reading, dimension.span, @job.sketch)
   }
 
+  // A piece is asked about exactly when it has no distance.
+  claim every at, piece in @pieces { (piece.cut == :unmeasured) == asks_about(at, @dimensions) }
+
 // The job's allowance for a piece that ends at this point, going only by what's drawn there.
 spec fn room_taken(point: Size, axis: Axis, job: Job) -> Int {
   (ways, figures) = (job.sketch.ways_from(point), job.stock.allowances)
@@ -69,6 +72,10 @@ proof fn allowance_is_room_taken(point: Size, axis: Axis, run: Run, job: Job) {
   spec ways = job.sketch.ways_from(point)
   prove run.joints[point].suits(ways, job.sketch.valves.has(point))
   prove if ways.size == 3 { ways == [ways[0], ways[1], ways[2]] }
+}
+
+spec fn asks_about(piece: Int, dimensions: [Dimension]) -> Bool {
+  any shown in dimensions { shown.piece == piece and shown.reading == :missing }
 }
 
 // A number is shown only if the measurements determine it, and is asked for only if they don't.
@@ -109,14 +116,7 @@ pub fn Plan.of(job: Job) -> Plan fails Refusal {
   parts = run.pieces.map(piece => parts_of(piece, sketch))
   if not known.has_room_for(parts.flat_map(spans => spans)) { fail Refusal.no_room }
 
-  var dimensions = List<Dimension>()
-  for at, piece in run.pieces {
-    for span in spans_to_show(piece, parts[at], known) {
-      reading = reading_of(span, known)
-      dimensions.push(Dimension { span, points: span.points(sketch), reading, piece: at })
-    }
-  }
-
+  dimensions = dimensions_of(run.pieces, parts, known)
   pieces = cuts.cut_list(run, known, job.stock)
   prove every point in 0..sketch.point_count, axis: Axis {
     job.stock.allowance(run.joints[point], axis) == room_taken(point, axis, job)
@@ -131,10 +131,20 @@ pub fn Plan.blank() -> Plan {
   Plan.of(Job.new()) catch _ { panic("a new job is valid") }
 }
 
+// Says that the parts follow each other from `low` to `high`.
+spec fn make_up(parts: [Span], low: Size, high: Size, axis: Axis) -> Bool {
+  last = parts.last() else return low == high
+  last.high == high and last.axis == axis and make_up(parts[..parts.size - 1], low, last.low, axis)
+}
+
 // Divides a piece wherever a measurement along its axis ends.
 fn parts_of(piece: Span, sketch: Sketch) -> List<Span> {
+  claim make_up(result, piece.low, piece.high, piece.axis)
+
   var parts = List<Span>(), low = piece.low
   for point in piece.points(sketch)[1..] {
+    invariant make_up(parts, piece.low, low, piece.axis)
+
     is_measured =
       sketch.measurements.any(taken => taken.axis == piece.axis and taken.touches(point))
     if is_measured or point == piece.high {
@@ -146,14 +156,53 @@ fn parts_of(piece: Span, sketch: Sketch) -> List<Span> {
   parts
 }
 
+fn dimensions_of(pieces: [Span], parts: [List<Span>], known: Survey) -> List<Dimension> {
+  proved require parts.size == pieces.size
+  proved require every at, piece in pieces { make_up(parts[at], piece.low, piece.high, piece.axis) }
+
+  claim every shown in result { is_true_to(shown.reading, shown.span, known.sketch) }
+  claim every at, piece in pieces { asks_about(at, result) != known.ties(piece) }
+
+  var dimensions = List<Dimension>()
+  for at, piece in pieces {
+    invariant every shown in dimensions { shown.piece < at }
+    invariant every done in 0..at { asks_about(done, dimensions) != known.ties(pieces[done]) }
+
+    dimensions.append(spans_to_show(piece, parts[at], known).map(span => Dimension {
+      span,
+      points: span.points(known.sketch),
+      reading: reading_of(span, known),
+      piece: at,
+    }))
+  }
+
+  dimensions
+}
+
+proof fn parts_tie_the_whole(parts: [Span], low: Size, high: Size, axis: Axis, known: Survey) {
+  require make_up(parts, low, high, axis)
+
+  claim if parts.all(part => known.ties(part)) { known.ties(Span { low, high, axis }) }
+
+  if parts.last() is some(last) {
+    parts_tie_the_whole(parts[..parts.size - 1], low, last.low, axis, known)
+  }
+}
+
 // A piece whose length is known needs no questions about its parts.
 fn spans_to_show(piece: Span, parts: [Span], known: Survey) -> List<Span> {
+  proved require make_up(parts, piece.low, piece.high, piece.axis)
+
+  claim result.all(span => known.ties(span)) == known.ties(piece)
+
+  proof parts_tie_the_whole(parts, piece.low, piece.high, piece.axis, known)
   has_unknown_part = parts.any(part => known.length_of(part) is none)
   if has_unknown_part and known.length_of(piece) is not none { [piece] } else { parts }
 }
 
 fn reading_of(span: Span, known: Survey) -> Reading {
   claim is_true_to(result, span, known.sketch)
+  claim (result != :missing) == known.ties(span)
 
   length = known.length_of(span) else return :missing
   was_typed = known.sketch.measurements.any(taken => span.is_measured_by(taken))

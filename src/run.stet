@@ -188,6 +188,8 @@ fn next_along(sketch: Sketch, point: Size, axis: Axis) -> Size {
 
 // Returns every point that the span passes through, from its low end to its high end.
 pub fn Span.points(self, sketch: Sketch) -> List<Size> {
+  claim result.first() == @low and result.last() == @high
+
   var points: List<Size> = [@low], point = @low
   while point != @high {
     point = next_along(sketch, point, @axis)

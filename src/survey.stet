@@ -75,7 +75,15 @@ fn Survey.along(self, axis: Axis) -> read Levels {
   }
 }
 
+// Says that the measurements tie the span's ends together. Unlike `determines`, it's plain that
+// this carries on from one span to the next.
+pub spec fn Survey.ties(self, span: Span) -> Bool {
+  @along(span.axis).anchors.get(span.low) == @along(span.axis).anchors.get(span.high)
+}
+
 pub fn Survey.length_of(self, span: Span) -> Int? {
+  claim (result is not none) == @ties(span)
+
   // There's an answer exactly when the measurements determine one.
   claim every length: Int {
     (result is some(answer) and answer == length) == determines(@sketch, span, length)
