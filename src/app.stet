@@ -76,6 +76,11 @@ fn App.joinable_points(self) -> List<Size> {
 }
 
 pub fn App.join(edit self) {
+  // Points that only fall on the same dot of the paper are never joined.
+  claim before Sketch.join(_, one, other) {
+    (old self).plan.positions[one] == (old self).plan.positions[other]
+  }
+
   match @joinable_points() {
     [] => @refuse("To join a pipe, steer to it in all three directions. Crossing it isn't enough.")
     [other] => {
@@ -228,6 +233,8 @@ fn App.redraw(edit self, take sketch: Sketch, pen: Pen) -> Bool {
 
 // Every change to the job comes through here. One that can't be built is refused, with the reason.
 fn App.change(edit self, job: Job, pen: Pen) -> Bool {
+  claim if result { @plan.job == job } else { @plan.job == old @plan.job and @pen == old @pen }
+
   next = Plan.of(job) catch refusal {
     @refuse(refusal.message(job.stock.pipe.unit))
     return false

@@ -30,8 +30,19 @@ pub fn Position.spot(self) -> Spot {
   Spot { right: @east + @north, down: @east - @north - 2 * @up }
 }
 
+pub spec fn is_one_step(low: Position, high: Position, axis: Axis) -> Bool {
+  high.east - low.east == Int(axis == :east_west)
+    and high.north - low.north == Int(axis == :north_south)
+    and high.up - low.up == Int(axis == :vertical)
+}
+
 // Returns each point's position, or none unless the steps make one connected drawing.
 pub fn positions(sketch: Sketch) -> List<Position>? {
+  claim if result is some(placed) {
+    placed.size == sketch.point_count
+      and every step in sketch.steps { is_one_step(placed[step.low], placed[step.high], step.axis) }
+  }
+
   // A damaged file could claim any number of points.
   if sketch.point_count > sketch.steps.size + 1 { return none }
 

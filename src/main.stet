@@ -10,7 +10,14 @@ import ./app { App }
 import ./job_file { JobFile }
 import ./plan { Plan }
 import ./sheet
+import ./sketch { Sketch }
 import ./view
+
+// Only the join command makes two pipes one.
+claim never uses Sketch.join except [App.join]
+
+// Files are only written by the save that checks what's there first.
+claim never uses files except [files.read, JobFile.save]
 
 // Sketches a pipe run, and prints the length to cut for each piece when you quit. With a FILE, the
 // job is read from it and saved as it changes.

@@ -4,13 +4,14 @@
 import json { Json }
 import ./compass { Axis }
 import ./cuts { Piece }
+import ./fittings { Joint }
 import ./grid { Position }
 import ./length { Unit }
 import ./levels
 import ./run { Run, Span }
 import ./sketch { Measurement, Sketch }
 import ./stock { Stock }
-import ./survey { Survey, determines }
+import ./survey { Survey, admits, determines }
 
 pub data Job { sketch: Sketch, stock: Stock }
 
@@ -35,6 +36,13 @@ pub type Plan {
   // Ends, fittings and the points that were measured from have letters.
   pub readonly letters: Map<Size, Text>,
 }
+  // Every step moves one square along its own axis, so no pipe is joined to one that it only
+  // crosses.
+  claim @positions.size == @job.sketch.point_count
+  claim every step in @job.sketch.steps {
+    grid.is_one_step(@positions[step.low], @positions[step.high], step.axis)
+  }
+
   // The fittings and the pieces are those of the job's sketch, and no piece is left off the cut
   // list.
   claim @run.is_of(@job.sketch)
@@ -47,6 +55,11 @@ pub type Plan {
 
   claim every piece in @pieces { piece.adds_up(@job.sketch) }
   claim every piece in @pieces { piece.respects_sockets(@run.joints, @job.stock) }
+
+  // The measurements can all be true at once.
+  claim every axis: Axis {
+    any places: [Int] { admits(@job.sketch, axis, places) }
+  }
 
   claim every dimension in @dimensions {
     is_true_to(dimension.reading, dimension.span, @job.sketch)
@@ -105,6 +118,21 @@ pub fn Refusal.message(self, unit: Unit) -> Text {
 
 pub fn Plan.of(job: Job) -> Plan fails Refusal {
   claim if succeeds { result.job == job }
+
+  // Each of these reasons is given only when it's true.
+  claim if fails :valve_off_straight | :no_such_fitting {
+    any point in 0..job.sketch.point_count {
+      every joint: Joint {
+        not joint.suits(job.sketch.ways_from(point), job.sketch.valves.has(point))
+      }
+    }
+  }
+
+  claim if fails :conflict(_) {
+    any axis: Axis {
+      every places: [Int] { not admits(job.sketch, axis, places) }
+    }
+  }
 
   sketch = job.sketch
   positions = grid.positions(sketch) else fail Refusal.not_one_run
