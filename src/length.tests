@@ -25,3 +25,22 @@ test "what's written reads back" (unit: Unit, length: Length) {
 }
 
 test "nothing that's typed causes a panic" (unit: Unit, typed: Text) { _ = unit.parse(typed) }
+
+test "feet, inches and sixteenths add up as on a tape" (feet: u8, inches: u8) {
+  part = each(0..16)
+  decimals = (part * 625).zero_pad(4)
+  typed =
+    each("{feet}' {inches} {part}/16", "{feet}'-{inches}-{part}/16\"", "{feet}'{inches}.{decimals}")
+  expect Unit.inches.parse(typed) == (u32(feet) * 12 + inches) * 16 + u32(part)
+}
+
+test "a length that's finer than a sixteenth isn't rounded" {
+  expect Unit.inches.parse(each("1.03125", "1.06251", "1.063", "1 3/32", "1' 1/64")) is none
+}
+
+test "the longest length is read, and one tick more is refused" {
+  expect Unit.millimeters.parse("429496729.5") == 4_294_967_295
+  expect Unit.millimeters.parse("429496729.6") is none
+  expect Unit.inches.parse("268435455 15/16") == 4_294_967_295
+  expect Unit.inches.parse("268435456") is none
+}

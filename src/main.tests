@@ -24,10 +24,10 @@ test "q prints the sheet, and the terminal is put back" {
   expect Stdout.out.contains("CUT LIST")
 }
 
-test "Ctrl-C isn't a success" {
+test "Ctrl-C isn't a success, and prints no sheet" {
   run_as_written()
-  Stdin.after(1s, "\x03")
-  expect main() == 130
+  Stdin.after(1s, "e500\r\x03")
+  expect main() == 130 and not Stdout.out.contains("CUT LIST")
 }
 
 test "the terminal is put back after SIGTERM" {
@@ -53,6 +53,15 @@ test "a job is saved however the program ends, and carries on from there" {
 
   Stdin.after(1s, "e300\rq")
   expect main() == 0 and saved_cuts() == [:ready(5000, 4880), :ready(3000, 2880)]
+}
+
+test "the last change is saved after SIGTERM" {
+  run_as_written()
+  Env.arguments = ["job.json"]
+  Stdin.after(990ms, "u500\r")
+  Signals.after(1s, :term)
+  _ = main()
+  expect saved_cuts() == [:ready(5000, 5000)]
 }
 
 test "a change is saved while the screen is still open" {
@@ -121,4 +130,21 @@ test "a damaged job is refused, and left as it is" {
   io.save("job.json", damaged)
   Env.arguments = ["job.json"]
   expect main() == 1 and logged("that file") and io.read_text("job.json") == damaged
+}
+
+test "a file whose job can't be built gets no sheet" {
+  good = json.encode(plan_of(measured("enwu", [(0, 1, :east, 500), (0, 2, :east, 500)])).job)
+  (from, to, reason) = each(
+    (
+      `"high":2,"axis":"east_west","length":5000`,
+      `"high":2,"axis":"east_west","length":5001`,
+      "doesn't add up",
+    ),
+    (`"valves":[]`, `"valves":[1]`, "needs straight pipe"),
+    // This would join the last point to the first, though it's drawn somewhere else.
+    (`"steps":[`, `"steps":[{"low":0,"high":4,"axis":"vertical"},`, "one connected run"),
+  )
+  io.save("job.json", good.replace(from, to))
+  Env.arguments = ["--print", "job.json"]
+  expect main() == 1 and logged(reason) and Stdout.out.is_empty()
 }

@@ -1,6 +1,7 @@
 // A Session runs the view with no terminal.
 import ./cuts { Cut }
 import ./samples { draw, plan_of }
+import ./stock { Stock }
 
 fn press(edit state: App, keys: Str, size: (Int, Int) = (80, 24)) -> Text {
   var session = ui.Session.new(size)
@@ -224,4 +225,39 @@ test "a number is never shown with some of its digits off the screen" {
 test "a wide sheet scrolls sideways" {
   keys = "n".repeat(12) + "vp"
   expect not screen_after(keys).contains("⋈") and screen_after(keys + right + right).contains("⋈")
+}
+
+test "each allowance can be changed, and the others stay" {
+  at = each(0..5)
+  keys = each(down.repeat(at), "\x1b[A".repeat(5 - at))
+  figures = after("f{keys}7.5\r").plan.job.stock.allowances
+  var expected = [110, 130, 170, 230, 150]
+  expected[at] = 75
+  expect [figures.elbow, figures.tee_run, figures.tee_branch, figures.valve, figures.socket].map(
+    ticks => Int(ticks)
+  ) == expected
+}
+
+test "another pipe brings its own allowances, keeps the sketch, and can be undone" {
+  keys = "u500\ref99\r"
+  job = after(keys + right).plan.job
+  expect job.stock == Stock.typical(:copper_28) and job.sketch == after(keys).plan.job.sketch
+  expect after(keys + right + "\x1bz").plan.job == after(keys).plan.job
+}
+
+test "a job that's measured in inches stays in inches" {
+  keys = "f{left.repeat(2)}\re20\rf"
+  expect after(keys + each(left, right).repeat(each(1..5))).plan.unit() == :inches
+}
+
+test "a cut that's too wide for the sidebar isn't shown as a smaller one" {
+  keys = "f{left.repeat(2)}\ru"
+  expect screen_after(keys + "1234 15/16\r").contains("│A-B   1234 15/16  1234 15/16│")
+  expect screen_after(keys + each("12345 15/16\r", "123456789 15/16\r")).contains("…│")
+}
+
+test "two valves that are joined become one, which v removes" {
+  keys = "venwwsevj"
+  expect fittings_after(keys) == ["4 elbows", "1 valve"]
+  expect fittings_after(keys + "v") == ["4 elbows"]
 }
