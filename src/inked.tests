@@ -120,20 +120,20 @@ fn number_for(line: Line, expected: Expected) -> Text {
   if is_typed { expected.written(length) } else { "({expected.written(length)})" }
 }
 
-// Each number is written across a pipe of that length, and each letter is beside its point. None is
-// left out, unless the picture says so.
+// Each number is written across its own pipe and no other, and each letter is beside its point.
+// None is left out, unless the picture says so.
 pub fn check_labels(drawn: Picture, expected: Expected, zoom: Int) {
   drawing = expected.drawing
   (lines, labels) = (drawing.dimensions(), labels_in(drawn))
   lettered = drawing.places.keys().filter(point => symbol_at(point, drawing) is not none)
   for label in labels {
-    is_number = lines.any(
-      line => label.text == number_for(line, expected)
-        and label.is_across(
-          place_of(line.low(), drawing, zoom),
-          place_of(line.high(), drawing, zoom),
-        )
+    under = lines.filter(
+      line => label.is_across(
+        place_of(line.low(), drawing, zoom),
+        place_of(line.high(), drawing, zoom),
+      )
     )
+    is_number = under is [line] and label.text == number_for(line, expected)
     is_letter = lettered.any(
       point => label.text == expected.letter(point)
         and label.is_beside(place_of(point, drawing, zoom))

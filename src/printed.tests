@@ -82,7 +82,7 @@ fn Expected.other_measurements(self) -> List<Text> {
     )
 }
 
-fn Expected.supplies(self) -> List<Text> {
+fn Expected.fittings(self) -> List<Text> {
   var lines = List<Text>()
   for fitting in Fitting.all {
     count = @drawing.places.count((point, _) => @drawing.fitting_at(point) == fitting)
@@ -91,10 +91,14 @@ fn Expected.supplies(self) -> List<Text> {
     }
   }
 
+  lines
+}
+
+fn Expected.supplies(self) -> List<Text> {
   total = @with_unit(@drawing.pieces().sum(piece => @cut(piece) else 0))
   pipe = if @is_metric { "22 mm copper" } else { "1 in threaded steel" }
   extra = if @problems().is_empty() { "waste" } else { "the pieces that aren't ready" }
-  lines + ["{total} of {pipe} pipe, plus {extra}"]
+  @fittings() + ["{total} of {pipe} pipe, plus {extra}"]
 }
 
 // Returns the lines under a title, or no lines if the sheet doesn't have it.
@@ -136,4 +140,10 @@ pub fn Expected.check_sidebar(self, screen: Str) {
     (centers, cut) = @centers_and_cut(piece)
     expect rows[at + 1] == "{@name(piece)} {centers} {cut}"
   }
+
+  // The newest measurements and the fittings come below the pieces, and may be wrapped.
+  rest = rows[@drawing.pieces().size + 1..].filter(row => not row.is_empty()).join(" ")
+  others = @other_measurements()
+  expect others.count(line => rest.contains(line)) >= min(others.size, 4)
+  expect rest.contains(@fittings().join(", "))
 }

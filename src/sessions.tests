@@ -187,10 +187,15 @@ fn Pair.check_output(edit self, is_metric: Bool) {
   page = sheet.text(@state.plan)
   expected.check_sheet(page)
 
-  zoom = 1 + @state.plan.pieces.size % 3
-  drawn = Picture.of(@state.plan, zoom: zoom)
-  inked.check_lines(drawn, @model.drawing, zoom)
-  inked.check_labels(drawn, expected, zoom)
+  // The sheet shows the picture at one of three sizes.
+  pictures = [1, 2, 3].map(zoom => Picture.of(@state.plan, zoom: zoom))
+  shown = pictures.find_where(drawn => page.contains("\n\n{drawn.text()}\n\n"))
+  expect shown is not none or @state.plan.pieces.is_empty()
+  for at in [shown else 0, @state.plan.pieces.size % 3] {
+    inked.check_lines(pictures[at], @model.drawing, zoom: at + 1)
+    inked.check_labels(pictures[at], expected, zoom: at + 1)
+  }
+
   expect page.contains("isn't joined") == inked.has_crossings(@model.drawing)
 
   var tall = ui.Session.new((40, @state.plan.pieces.size + 30))

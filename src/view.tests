@@ -24,6 +24,7 @@ fn screen_after(keys: Str, size: (Int, Int) = (80, 24)) -> Text {
 
 test "letters and arrows both steer the pen" {
   expect after(each("eevenu", "\x1b[C\x1b[Cv\x1b[C\x1b[5~\x1b[A")).plan.job.sketch == draw("eevenu")
+  expect after(each("wsd", "\x1b[D\x1b[6~\x1b[B")).plan.job.sketch == draw("wsd")
 }
 
 test "a step that no fitting allows is refused, and the reason lasts until the next key" {
@@ -74,6 +75,14 @@ test "the cut list is beside the sketch" {
   expect screen.contains("2 elbows")
 }
 
+test "a long cut list scrolls to the piece that the pen is on" {
+  expect screen_after("en".repeat(12) + "u800.5\r").contains("│Y-Z        800.5       789.5│")
+}
+
+test "only the part of a piece that has no distance is asked for" {
+  expect screen_after("e300\re").contains("How far is B-C, center to center?")
+}
+
 test "a distance from the mark spans several pieces, and the last is deduced" {
   expect cuts_after("meve1000\rw300\r") == [:ready(7000, 6770), :ready(3000, 2770)]
   expect screen_after("meve1000\rw300\r").contains("(700)")
@@ -82,6 +91,7 @@ test "a distance from the mark spans several pieces, and the last is deduced" {
 
 test "between points that aren't in line, the direction is asked for and not read off the sketch" {
   expect screen_after("muuued120\r").contains("From A to D is 120 mm which way?")
+  expect screen_after("muuued120.5\r").contains("From A to D is 120.5 mm which way?")
 
   // D is drawn above A, but it's measured to be below.
   expect cuts_after("muuued120\rd\t500\r")[2] == :ready(6200, 6090)
@@ -225,6 +235,13 @@ test "a number is never shown with some of its digits off the screen" {
 test "a wide sheet scrolls sideways" {
   keys = "n".repeat(12) + "vp"
   expect not screen_after(keys).contains("⋈") and screen_after(keys + right + right).contains("⋈")
+}
+
+test "the dialog shows each allowance beside its name" {
+  shown = screen_after("f14.5\r").words().list().join(" ")
+  expect shown.contains(
+    each("elbow 14.5 mm", "tee run 13 mm", "tee branch 17 mm", "valve 23 mm", "socket depth 15 mm")
+  )
 }
 
 test "each allowance can be changed, and the others stay" {
