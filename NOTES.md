@@ -13,12 +13,13 @@
 4. Measurements that can't all be true are refused, and never averaged or dropped.
 5. I'm never told to cut a piece that's too short to go into its fittings.
 6. The fittings on the list are the ones that the run needs.
+7. An edit leaves my other measurements and valves where they were.
 
 ## Other rules
 - An open end has no allowance, so its distance is measured to the end of the pipe.
 - Only elbows, equal tees and straight valves are used. A cross, a three-way corner or a valve on a turn is refused.
 - A job is one connected run, so erasing a step that would split it is refused.
-- `j` joins only where the pen has come back to a pipe in all three directions, and only if the measurements allow it.
+- `j` joins only where the pen has come back to a pipe in all three directions, and only if the measurements allow it. If both points have a valve, they become one valve.
 - The program doesn't check whether unjoined pipes would hit each other, and adds no couplings to long pieces.
 - A distance between points that aren't on one straight pipe is along one axis, and its direction is asked for. A distance of 0 says that they're level.
 - Typing a distance again replaces it. One that contradicts the others, or leaves a drawn pipe no length, is refused.
