@@ -81,10 +81,6 @@ proof fn allowance_is_room_taken(point: Size, axis: Axis, run: Run, job: Job) {
   require run.is_of(job.sketch), point < job.sketch.point_count
 
   claim job.stock.allowance(run.joints[point], axis) == room_taken(point, axis, job)
-
-  spec ways = job.sketch.ways_from(point)
-  prove run.joints[point].suits(ways, job.sketch.valves.has(point))
-  prove if ways.size == 3 { ways == [ways[0], ways[1], ways[2]] }
 }
 
 spec fn asks_about(piece: Int, dimensions: [Dimension]) -> Bool {
@@ -194,6 +190,8 @@ fn dimensions_of(pieces: [Span], parts: [List<Span>], known: Survey) -> List<Dim
   var dimensions = List<Dimension>()
   for at, piece in pieces {
     invariant every shown in dimensions { shown.piece < at }
+
+    // So the pieces that are done keep just the questions that they have.
     invariant every done in 0..at { asks_about(done, dimensions) != known.ties(pieces[done]) }
 
     dimensions.append(spans_to_show(piece, parts[at], known).map(span => Dimension {

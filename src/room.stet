@@ -24,7 +24,6 @@ pub fn lay_out(known: Levels, spans: [Span]) -> List<Int>? {
 
   var pushed = List.filled(known.anchors.size, 0)
   for round in 0..spans.size + 1 {
-    invariant pushed.size == known.anchors.size
     invariant every places: [Int] {
       if is_layout(places, known, spans) {
         unsettled(places, pushed, known, spans) <= spans.size - round

@@ -105,6 +105,7 @@ proof fn a_round_settles_a_span(places: [Int], pushed: [Int], known: Levels, spa
       }
     }
 
+    // The tightest span is the one that this round settles.
     prove may_move(tightest, places, pushed, known, spans)
     prove not may_move(tightest, places, later, known, spans)
   }
