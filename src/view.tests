@@ -168,6 +168,11 @@ test "erasing the first point leaves a valve where it was" {
   expect after("eeveeewwwww\x7f").plan.job.sketch == draw("eveee")
 }
 
+test "a distance is still from the mark after Backspace or j" {
+  expect after("mevee\x7f2000\r").plan.job == after("meve2000\r").plan.job
+  expect screen_after("meenwsj").contains("From A to")
+}
+
 test "erasing can't split the run in two" {
   expect after("eeeww\x7f").plan.job.sketch == draw("eee")
   expect screen_after("eeeww\x7f").contains("one connected run")
