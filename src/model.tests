@@ -262,7 +262,8 @@ pub fn Model.join(edit self) {
   drawing.tapes.retain(tape => tape.low != tape.high or tape.length != 0)
   if drawing.valves.has(second) { drawing.valves.add(first) }
   drawing.valves.retain(valve => valve != second)
-  @change(drawing, Hand { point: first, heading: @hand.heading })
+  mark = @hand.mark.map(mark => if mark == second { first } else { mark })
+  @change(drawing, Hand { ..@hand, point: first, mark })
 }
 
 // Returns the neighbor that the pen came from, or an end's only neighbor.
@@ -282,7 +283,8 @@ pub fn Model.erase_step(edit self) {
     if end == behind { point = here }
   }
 
-  @change(drawing, Hand { point })
+  mark = if @hand.mark is some(held) and drawing.places.has(held) { @hand.mark } else { none }
+  @change(drawing, Hand { point, mark })
 }
 
 fn Model.selected(self) -> Line? {

@@ -100,6 +100,7 @@ fn Pair.act_all(edit self, actions: [Action]) {
 }
 
 fn Pair.command(edit self, command: Command) {
+  mark = copy @model.hand.mark
   match command {
     :valve => @model.toggle_valve()
     :join => @model.join()
@@ -115,6 +116,12 @@ fn Pair.command(edit self, command: Command) {
   }
 
   @send(command.keys)
+
+  // Changing the drawing never unhooks her tape from a point that's still there.
+  is_edit = command is :valve | :join | :erase_step | :stretch
+  if is_edit and mark is some(point) and @model.drawing.places.has(point) {
+    expect @state.pen.mark.map(held => Int(held)) == @model.drawing.number(point)
+  }
 }
 
 fn loop_count(sketch: Sketch) -> Int { sketch.steps.size + 1 - sketch.point_count }
