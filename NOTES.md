@@ -24,6 +24,7 @@
 - A distance between points that aren't on one straight pipe is along one axis, and its direction is asked for. A distance of 0 says that they're level.
 - Typing a distance again replaces it. One that contradicts the others, or leaves a drawn pipe no length, is refused.
 - A measurement stays at the points where it was taken. Pipe that's drawn on past one needs its own distance, and the old end is shown as `+`.
+- The mark stays at its point through every edit. It's lifted by a distance, `x`, Tab, Esc or erasing that point. Undo puts the pen and the mark back where they were.
 - Erasing an end erases the measurements to it, and says so.
 - Lengths are exact to a tenth of a millimeter or a sixteenth of an inch. Anything finer is refused and not rounded, and so is anything over 4,294,967,295 of those.
 - A piece that's too short is kept in the sketch and flagged. A sheet with a missing distance or such a piece still prints, headed NOT READY.

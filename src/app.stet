@@ -2,13 +2,19 @@
 import ./compass { Direction }
 import ./length { Length }
 import ./plan { Dimension, Job, Plan }
-import ./sketch { Measurement, Sketch }
+import ./sketch { Measurement, Sketch, renumber }
 import ./stock { Figure, Pipe, Stock }
 
 pub data Pen {
   point: Size = 0,
   heading: Direction? = none,  // This is the way it was going when it got here.
   mark: Size? = none,          // This is where the end of the tape is hooked.
+}
+
+// Keeps the pen and the mark at their points when one is taken out of the sketch.
+fn Pen.renumbered(self, gone: Size, heir: Size) -> Pen {
+  mark = @mark.map(point => renumber(point, gone, heir))
+  Pen { ..self, point: renumber(@point, gone, heir), mark }
 }
 
 pub type Notice = news(Text) | refusal(Text)
@@ -85,8 +91,9 @@ pub fn App.join(edit self) {
     [] => @refuse("To join a pipe, steer to it in all three directions. Crossing it isn't enough.")
     [other] => {
       var sketch = @plan.job.sketch
-      point = sketch.join(@pen.point, other)
-      if @redraw(sketch, Pen { point, heading: @pen.heading }) { @tell("Joined.") }
+      kept = sketch.join(@pen.point, other)
+      pen = @pen.renumbered(gone: max(@pen.point, other), heir: kept)
+      if @redraw(sketch, pen) { @tell("Joined.") }
     }
     else => @refuse("Several pipes pass here. Steer to a point where there's only one.")
   }
@@ -94,8 +101,12 @@ pub fn App.join(edit self) {
 
 pub fn App.erase_step(edit self) {
   behind = @point_behind() else return @refuse("Steer along the pipe that you want to erase.")
-  var sketch = @plan.job.sketch
-  pen = Pen { point: sketch.erase_step(@pen.point, behind) }
+  var sketch = @plan.job.sketch, pen = Pen { point: behind, mark: @pen.mark }
+  if sketch.erase_step(@pen.point, behind) is some(gone) {
+    if pen.mark == gone { pen.mark = none }
+    pen = pen.renumbered(gone, heir: if gone == behind { @pen.point } else { behind })
+  }
+
   lost = @plan.job.sketch.measurements.size - sketch.measurements.size
   if @redraw(sketch, pen) and lost > 0 {
     @tell("That also erased {lost.with_noun("measurement", "measurements")}. z undoes it.")

@@ -157,8 +157,8 @@ pub fn Sketch.join(edit self, point: Size, other: Size) -> Size {
 }
 
 // Removes the step between two neighbors. An end that's left without pipe goes too, with its valve
-// and its measurements. Returns the number of `to`, or else of `from` if `to` has gone.
-pub fn Sketch.erase_step(edit self, from: Size, to: Size) -> Size {
+// and its measurements. Returns the number that it had.
+pub fn Sketch.erase_step(edit self, from: Size, to: Size) -> Size? {
   require from < @point_count, to < @point_count, from != to
 
   // No other step is lost or moved. Nor is any valve or measurement, except at an end that goes.
@@ -166,7 +166,7 @@ pub fn Sketch.erase_step(edit self, from: Size, to: Size) -> Size {
   spec end = if is_bare(from, left) { from } else { to }
   spec rest = if end == from { to } else { from }
   claim if is_bare(end, left) {
-    result == number_after(rest, end, rest)
+    result == end
       and @is_renumbered(
         Sketch {
           point_count: old @point_count,
@@ -178,7 +178,7 @@ pub fn Sketch.erase_step(edit self, from: Size, to: Size) -> Size {
         rest,
       )
   } else {
-    result == to and self == Sketch { ..old self, steps: left }
+    result is none and self == Sketch { ..old self, steps: left }
   }
 
   @steps.retain(step => step.exit_from(from) is none or step.other_end(from) != to)
@@ -187,13 +187,13 @@ pub fn Sketch.erase_step(edit self, from: Size, to: Size) -> Size {
   } else if @exits(to).is_empty() {
     (to, from)
   } else {
-    return to
+    return none
   }
 
   @valves.retain(valve => valve != gone)
   @measurements.retain(taken => not taken.touches(gone))
   @remove_point(gone, heir: kept)
-  renumber(kept, gone, kept)
+  gone
 }
 
 // Draws each of the chosen steps as two. No real distance changes.
@@ -252,7 +252,12 @@ fn Sketch.remove_point(edit self, gone: Size, heir: Size) {
   }
 }
 
-fn renumber(point: Size, gone: Size, heir: Size) -> Size {
+// Returns a point's number once `gone` has been erased or joined, leaving its place to `heir`.
+pub fn renumber(point: Size, gone: Size, heir: Size) -> Size {
+  require gone != heir
+
+  claim result == number_after(point, gone, heir)
+
   kept = if point == gone { heir } else { point }
   if kept > gone { kept - 1 } else { kept }
 }
