@@ -58,6 +58,13 @@ test "a distance that can't be read stays on the screen, to be corrected" {
   expect after("e12\x1be").plan.job.sketch == draw("ee")
 }
 
+fn pasted(text: Str) -> Text { "\x1b[200~{text}\x1b[201~" }
+
+test "no part of a distance is dropped" {
+  expect cuts_after(each("e.5\r", "e-120\r")) == [:unmeasured]
+  expect cuts_after("e1{pasted("20")}0\r") == [:ready(12_000, 12_000)]
+}
+
 test "there's nothing to measure on blank paper" {
   expect screen_after("5").contains("Draw a pipe first")
 }
