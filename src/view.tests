@@ -65,6 +65,28 @@ test "no part of a distance is dropped" {
   expect cuts_after("e1{pasted("20")}0\r") == [:ready(12_000, 12_000)]
 }
 
+const entry_parts = ["1", "20", "0", ".", ",", "-", "/", " ", "'", "\"", "~", "(", "½", "−"]
+
+// Returns some text that she might enter, and the keys that type or paste each part of it.
+fn entry(choices: [(u8, Bool)]) -> (Text, Text) {
+  var text = "", keys = ""
+  for (choice, is_pasted) in choices {
+    part = entry_parts[choice % entry_parts.size]
+    text.add(part)
+    keys.add(if is_pasted { pasted(part) } else { part })
+  }
+
+  (text, keys)
+}
+
+test "a distance is read from all that was entered, or not at all" (choices: List<(u8, Bool)>) {
+  (text, keys) = entry(choices.first_items(3))
+  var state = after(each("e", "f{left}{left}\re"))
+  _ = press(edit state, "{keys}8\r")
+  taken = state.plan.job.sketch.measurements.first()
+  expect taken?.length == state.plan.unit().parse("{text}8")
+}
+
 test "there's nothing to measure on blank paper" {
   expect screen_after("5").contains("Draw a pipe first")
 }
