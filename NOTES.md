@@ -27,6 +27,7 @@
 - The mark stays at its point through every edit. It's lifted by a distance, `x`, Tab, Esc or erasing that point. Undo puts the pen and the mark back where they were.
 - Erasing an end erases the measurements to it, and says so.
 - Lengths are exact to a tenth of a millimeter or a sixteenth of an inch. Anything finer is refused and not rounded, and so is anything over 4,294,967,295 of those.
+- A paste, or any digit or sign that isn't a command, starts a distance. It's read whole or refused, so `.75` has to be typed as `0.75` or `3/4`.
 - A piece that's too short is kept in the sketch and flagged. A sheet with a missing distance or such a piece still prints, headed NOT READY.
 - Choosing another pipe resets the allowances. Once a job has measurements, its unit can't change.
 - Letters follow the order in which points were drawn, so they can shift when a fitting is added or removed.

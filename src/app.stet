@@ -152,12 +152,12 @@ pub fn App.ends(self) -> (Size, Size)? {
   (min(span.low, span.high), max(span.low, span.high))
 }
 
-pub fn App.start_typing(edit self, digit: Char) {
+pub fn App.start_typing(edit self, take start: Text) {
   if @ends() is none {
     return @refuse("Draw a pipe first, and then type its distance.")
   }
 
-  @mode = :typing("{digit}")
+  @mode = :typing(start)
 }
 
 fn App.read_length(edit self, typed: Str) -> Length? {

@@ -173,10 +173,6 @@ fn drawing_keys(edit state: App) {
     if is_steered(direction) { state.steer(direction) }
   }
 
-  for digit in "0123456789".chars {
-    if ui.is_pressed(:char(digit)) { state.start_typing(digit) }
-  }
-
   if ui.is_pressed(:char('m')) { state.toggle_mark() }
   if ui.is_pressed(:escape) { state.clear_mark() }
   if ui.is_pressed(:char('x')) { state.erase_measurements() }
@@ -192,4 +188,5 @@ fn drawing_keys(edit state: App) {
   if ui.is_pressed(:char('p')) { state.mode = :reading(sheet.text(state.plan), 0) }
   if ui.is_pressed(:char('?')) { state.mode = :reading(help, 0) }
   if ui.is_pressed(:char('q')) { ui.quit() }
+  if typing.started() is some(text) { state.start_typing(text) }
 }
