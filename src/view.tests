@@ -250,6 +250,12 @@ test "a changed allowance changes the cuts" {
   expect after("f1x\r").plan.job == blank().plan.job
 }
 
+test "an allowance that she typed isn't lost to an arrow" {
+  expect cuts_after("u500\ref30{down}\r")[0] == :ready(5000, 4700)
+  expect cuts_after("u500\ref30\r{down}4{left}")[0] == :ready(5000, 4700)
+  expect screen_after("u500\ref30\r{right}").contains("replaced your allowances")
+}
+
 test "a job in inches is cut to the sixteenth" {
   expect screen_after("f{left.repeat(3)}\ru2' 6 1/2\re").contains("30 1/2      29 3/4")
 }
