@@ -242,6 +242,7 @@ test "a piece that's too short is explained" {
 
 const left = "\x1b[D"
 const right = "\x1b[C"
+const up = "\x1b[A"
 const down = "\x1b[B"
 
 test "a changed allowance changes the cuts" {
@@ -254,6 +255,28 @@ test "an allowance that she typed isn't lost to an arrow" {
   expect cuts_after("u500\ref30{down}\r")[0] == :ready(5000, 4700)
   expect cuts_after("u500\ref30\r{down}4{left}")[0] == :ready(5000, 4700)
   expect screen_after("u500\ref30\r{right}").contains("replaced your allowances")
+}
+
+test "no key in the dialog loses a figure, unless she's told" (choices: List<u8>) {
+  keys = ["7", "1", ".", "\r", up, down, left, right]
+  var state = after(each("f", "e500\rf"))
+  for choice in choices.first_items(20) {
+    :editing_stock(figure, typed) = copy state.mode else return
+    (key, earlier) = (keys[choice % keys.size], copy state.plan.job.stock)
+    screen = press(edit state, key)
+    stock = state.plan.job.stock
+
+    if typed.is_empty() {
+      is_hers = earlier != Stock.typical(earlier.pipe)
+      expect screen.contains("replaced your allowances") == (is_hers and stock != earlier)
+    } else if state.mode is :editing_stock(still, text) and text.starts_with(typed) {
+      expect still == figure and stock == earlier
+    } else {
+      var expected = copy earlier
+      expected.allowances.get(figure) = earlier.pipe.unit.parse(typed) else panic("it was dropped")
+      expect stock == expected
+    }
+  }
 }
 
 test "a job in inches is cut to the sixteenth" {
@@ -286,7 +309,7 @@ test "the dialog shows each allowance beside its name" {
 
 test "each allowance can be changed, and the others stay" {
   at = each(0..5)
-  keys = each(down.repeat(at), "\x1b[A".repeat(5 - at))
+  keys = each(down.repeat(at), up.repeat(5 - at))
   figures = after("f{keys}7.5\r").plan.job.stock.allowances
   var expected = [110, 130, 170, 230, 150]
   expected[at] = 75
