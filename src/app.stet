@@ -221,17 +221,24 @@ pub fn App.cycle_pipe(edit self, by: Int) {
   is_measured = not @plan.job.sketch.measurements.is_empty()
   offered = Pipe.all.filter(pipe => not is_measured or pipe.unit == @plan.unit())
   at = offered.find(@plan.job.stock.pipe) else panic("the current pipe is in the current unit")
+  were_changed = @plan.job.stock != Stock.typical(@plan.job.stock.pipe)
   @restock(Stock.typical(offered[(at + by).floor_mod(offered.size)]))
-  if is_measured {
+  if were_changed {
+    @tell("That replaced your allowances with this pipe's. Esc, then z, undoes it.")
+  } else if is_measured {
     @tell("This job is measured in {@plan.unit().name}, so it keeps to those pipes.")
   }
 }
 
-pub fn App.enter_allowance(edit self, figure: Figure, typed: Str) {
-  var stock = copy @plan.job.stock
-  stock.allowances.get(figure) = @read_length(typed) else return
-  @restock(stock)
-  @mode = :editing_stock(figure, "")
+// Sets a figure, if anything was typed for it, and goes to `next`. What can't be read stays put.
+pub fn App.enter_allowance(edit self, figure: Figure, typed: Str, next: Figure) {
+  if not typed.is_empty() {
+    var stock = copy @plan.job.stock
+    stock.allowances.get(figure) = @read_length(typed) else return
+    @restock(stock)
+  }
+
+  @mode = :editing_stock(next, "")
 }
 
 fn App.restock(edit self, stock: Stock) {

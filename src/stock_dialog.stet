@@ -17,15 +17,23 @@ pub fn show(edit state: App, selected: Figure, typed: Str) {
     ui.text(explanation, style: Style { dim: true })
     ui.label("←→ pipe · ↑↓ figure · 0-9, Enter change it · Esc back")
 
-    if ui.is_pressed(:left) { state.cycle_pipe(-1) }
-    if ui.is_pressed(:right) { state.cycle_pipe(1) }
-    if ui.is_pressed(:up) { state.mode = :editing_stock(figure_beside(selected, -1), "") }
-    if ui.is_pressed(:down) { state.mode = :editing_stock(figure_beside(selected, 1), "") }
-    if ui.is_pressed(:escape) { state.mode = :drawing }
-    if ui.is_pressed(:enter) {
-      if typed.is_empty() { state.mode = :drawing } else { state.enter_allowance(selected, typed) }
+    if typed.is_empty() {
+      if ui.is_pressed(:left) { state.cycle_pipe(-1) }
+      if ui.is_pressed(:right) { state.cycle_pipe(1) }
+      if ui.is_pressed(:enter) { state.mode = :drawing }
+    } else if ui.is_pressed(:enter) {
+      state.enter_allowance(selected, typed, next: selected)
     }
 
+    if ui.is_pressed(:up) {
+      state.enter_allowance(selected, typed, figure_beside(selected, -1))
+    }
+
+    if ui.is_pressed(:down) {
+      state.enter_allowance(selected, typed, figure_beside(selected, 1))
+    }
+
+    if ui.is_pressed(:escape) { state.mode = :drawing }
     if typing.edited(typed) is some(text) { state.mode = :editing_stock(selected, text) }
   })
 }
