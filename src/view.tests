@@ -300,6 +300,11 @@ test "a wide sheet scrolls sideways" {
   expect not screen_after(keys).contains("⋈") and screen_after(keys + right + right).contains("⋈")
 }
 
+test "a sheet that's scrolled doesn't show the end of a number as all of it" {
+  screen = screen_after("f{left}{left}\ru30 1/2\re114 3/8\rp{right}")
+  expect screen.contains("113 9/16") and not screen.contains("\n14 3/8")
+}
+
 test "the dialog shows each allowance beside its name" {
   shown = screen_after("f14.5\r").words().list().join(" ")
   expect shown.contains(
