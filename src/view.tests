@@ -305,6 +305,35 @@ test "a sheet that's scrolled doesn't show the end of a number as all of it" {
   expect screen.contains("113 9/16") and not screen.contains("\n14 3/8")
 }
 
+// Returns the numbers that she'd read in a row, apart from those that an ellipsis marks as cut off.
+fn numbers_in(row: Str) -> List<Text> {
+  var kept = ""
+  for glyph in row.chars {
+    if glyph is '0'..='9' | '.' | '/' | ' ' | '…' { kept.push_char(glyph) } else { kept.add("  ") }
+  }
+
+  kept.split_text("  ")
+    .map(part => "{part.trim()}")
+    .filter(part => part.bytes.any(byte => byte.is_digit()) and not part.contains("…"))
+}
+
+test "however the sheet is scrolled, each number on the screen is the sheet's" (
+  lengths: [u16; 3],
+  spare_columns: u8,
+) {
+  var state = after(each("", "f{left}{left}\r"))
+  for at, length in lengths {
+    _ = press(edit state, "{["u", "ee", "n"][at]}{state.plan.unit().format(length)}\r")
+  }
+
+  lines = sheet.text(state.plan).lines().map(line => numbers_in(line))
+  size = (20 + Int(spare_columns % 30), lines.size + 5)
+  for key in ["p", right, right, right] {
+    rows = press(edit state, key, size).lines().map(row => numbers_in(row))
+    for at, numbers in lines { expect rows[at].all(shown => numbers.has(shown)) }
+  }
+}
+
 test "the dialog shows each allowance beside its name" {
   shown = screen_after("f14.5\r").words().list().join(" ")
   expect shown.contains(
