@@ -79,7 +79,7 @@ fn workspace(state: App) {
 
 fn page_reader(edit state: App, page: Str, first_column: Size) {
   lines = page.lines()
-  ui.scroll_list("page", lines.size, at => ui.label(lines[at], first_column: first_column))
+  ui.scroll_list("page", lines.size, at => ui.label(scrolled(lines[at], first_column)))
   if ui.is_pressed(:left) {
     state.mode = :reading(page, max(first_column - sideways_step, 0))
   }
@@ -91,6 +91,18 @@ fn page_reader(edit state: App, page: Str, first_column: Size) {
   if ui.is_pressed(:escape, help: "back to the sketch") { state.mode = :drawing }
   if ui.is_pressed(:char('q'), help: "print and quit") { ui.quit() }
   ui.key_help()
+}
+
+// Marks a line that's cut off, so that the end of a number isn't taken for all of it.
+fn scrolled(line: Str, first_column: Size) -> Text {
+  indent = line.size - line.trim_start().size
+  var shown = ""
+  for column, glyph in line.char_list() {
+    if column < first_column { continue }
+    shown.push_char(if column == first_column and column > indent { '…' } else { glyph })
+  }
+
+  shown
 }
 
 // Names the two points that a typed distance would lie between.
