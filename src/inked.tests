@@ -143,3 +143,43 @@ pub fn check_labels(drawn: Picture, expected: Expected, zoom: Int) {
 
   expect drawn.is_crowded == (labels.size < lines.size + lettered.size)
 }
+
+// Each fitting, end or measured point can be seen, or else the sheet says what it is and where.
+pub fn check_hidden_points(drawn: Picture, sheet: Str, expected: Expected) {
+  drawing = expected.drawing
+  lettered = drawing.places.keys().filter(point => symbol_at(point, drawing) is not none)
+  notes = sheet.lines().filter(line => line.contains(" is hidden behind "))
+  (seen, hidden) = (
+    lettered.filter(point => not sheet.contains(" {expected.letter(point)} is hidden")),
+    lettered.filter(point => sheet.contains(" {expected.letter(point)} is hidden")),
+  )
+
+  fronts = Map.of(seen, point => (place_of(point, drawing, 1), point))
+  expect fronts.size == seen.size and notes.size == hidden.size
+  for place, point in fronts { expect symbol_at(point, drawing) == drawn.cells[place].glyph }
+  for point in hidden {
+    kind = drawing.fitting_at(point)?.name else if drawing.is_stop(point) { "open end" } else { "point" }
+    front = expected.letter(fronts[place_of(point, drawing, 1)])
+    expect notes.has("The {kind} {expected.letter(point)} is hidden behind {front}.")
+  }
+}
+
+fn do_overlap(one: Line, other: Line, drawing: Drawing) -> Bool {
+  places = one.points.map(point => place_of(point, drawing, 1))
+  one != other
+    and one.axis == other.axis
+    and other.points.count(point => places.has(place_of(point, drawing, 1))) > 1
+}
+
+// The sheet names each piece that shares a line with another, along with one that it does.
+pub fn check_overlaps(sheet: Str, expected: Expected) {
+  pieces = expected.drawing.pieces()
+  pairs = sheet.lines()
+    .filter(line => line.contains("along the same line"))
+    .map(line => pieces.filter(piece => line.split_in(ascii_set(" ,")).has(expected.name(piece))))
+  expect pairs.all(pair => pair is [one, other] and do_overlap(one, other, expected.drawing))
+  for piece in pieces {
+    expect pairs.any(pair => pair.has(piece))
+      == pieces.any(other => do_overlap(piece, other, expected.drawing))
+  }
+}

@@ -32,7 +32,7 @@ fn Expected.ends(self, line: Line) -> [Id; 2] {
   if is_low_first { [line.low(), line.high()] } else { [line.high(), line.low()] }
 }
 
-fn Expected.name(self, line: Line) -> Text { @ends(line).map(end => @letter(end)).join("-") }
+pub fn Expected.name(self, line: Line) -> Text { @ends(line).map(end => @letter(end)).join("-") }
 
 fn Expected.cut(self, piece: Line) -> Int? {
   centers = try @drawing.length_of(piece)

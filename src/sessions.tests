@@ -203,6 +203,8 @@ fn Pair.check_output(edit self, is_metric: Bool) {
     inked.check_labels(pictures[at], expected, zoom: at + 1)
   }
 
+  inked.check_hidden_points(pictures[0], page, expected)
+  inked.check_overlaps(page, expected)
   expect page.contains("isn't joined") == inked.has_crossings(@model.drawing)
 
   var tall = ui.Session.new((40, @state.plan.pieces.size + 30))
