@@ -31,6 +31,7 @@
 - A piece that's too short is kept in the sketch and flagged. A sheet with a missing distance or such a piece still prints, headed NOT READY.
 - Choosing another pipe resets the allowances, and says so if she had changed them. Once a job has measurements, its unit can't change.
 - Enter, Up or Down sets an allowance that's been typed, and Esc drops it. Until then, the pipe can't be changed.
+- The sketch is printed as it was drawn. The sheet names each fitting or end that's hidden behind another, and each piece that's drawn along the same line as another.
 - Letters follow the order in which points were drawn, so they can shift when a fitting is added or removed.
 - Ctrl-C prints nothing and exits with 130, but a job that has a file is saved. Undo doesn't reach back past the start of a session.
 - A file that's damaged, or that another program changed meanwhile, is never overwritten. If the last save fails, the sheet is printed and the exit code is 1.

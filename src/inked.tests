@@ -158,7 +158,8 @@ pub fn check_hidden_points(drawn: Picture, sheet: Str, expected: Expected) {
   expect fronts.size == seen.size and notes.size == hidden.size
   for place, point in fronts { expect symbol_at(point, drawing) == drawn.cells[place].glyph }
   for point in hidden {
-    kind = drawing.fitting_at(point)?.name else if drawing.is_stop(point) { "open end" } else { "point" }
+    kind = drawing.fitting_at(point)?.name
+      else if drawing.is_stop(point) { "open end" } else { "point" }
     front = expected.letter(fronts[place_of(point, drawing, 1)])
     expect notes.has("The {kind} {expected.letter(point)} is hidden behind {front}.")
   }

@@ -1,9 +1,11 @@
 // Draws a plan as characters, for the screen and for the printed sheet.
 //
 // Pipes are made of braille patterns, which divide a character's cell into 2 by 4 square dots.
+import ./compass { Axis }
 import ./fittings { Joint }
 import ./grid { Spot }
 import ./plan { Dimension, Plan }
+import ./run { Span }
 
 // A step east or north covers this many cells, and a step up covers twice the rows.
 pub const step_columns = 8
@@ -74,6 +76,27 @@ fn points_in_front(plan: Plan) -> Set<Size> {
 
 fn prominence(plan: Plan, point: Size) -> (Bool, Int) {
   (plan.letters.has(point), plan.positions[point].up)
+}
+
+// Returns each point that has a letter but can't be seen, with the one that's in front of it.
+pub fn hidden_points(plan: Plan) -> List<(Size, Size)> {
+  fronts = Map.of(points_in_front(plan).keys(), point => (plan.positions[point].spot(), point))
+  plan.letters.keys()
+    .map(point => (point, fronts[plan.positions[point].spot()]))
+    .filter(((point, front)) => point != front)
+}
+
+// Returns each piece that's drawn along the same line as an earlier one, with that one.
+pub fn overlaps(plan: Plan) -> List<(Span, Span)> {
+  var first_drawn = Map<(Spot, Axis), Span>(), found = List<(Span, Span)>()
+  for piece in plan.run.pieces {
+    for point in piece.points(plan.job.sketch)[1..] {
+      first = first_drawn.get_or_insert((plan.positions[point].spot(), piece.axis), piece)
+      if first != piece { found.push_unique((piece, first)) }
+    }
+  }
+
+  found
 }
 
 fn Picture.put(edit self, place: Place, cell: Cell) {

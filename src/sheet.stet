@@ -49,11 +49,33 @@ fn drawing(plan: Plan) -> Text {
     lines.push("A line that's broken passes behind the other, and isn't joined to it.")
   }
 
+  lines.append(covered_parts(plan))
   if drawn.is_crowded {
     lines.push("Some labels didn't fit. The cut list has every piece.")
   }
 
   lines.join("\n")
+}
+
+// Says what the picture can't show, because something else falls on the same part of the paper.
+fn covered_parts(plan: Plan) -> List<Text> {
+  var lines = List<Text>()
+  for (point, front) in picture.hidden_points(plan) {
+    joint = plan.run.joints[point]
+    kind = joint.fitting()?.singular else if joint == :open_end { "open end" } else { "point" }
+    lines.push("The {kind} {plan.letters[point]} is hidden behind {plan.letters[front]}.")
+  }
+
+  for (piece, other) in picture.overlaps(plan) {
+    (name, other_name) = (plan.name_of(piece), plan.name_of(other))
+    lines.push("{name} is drawn along the same line as {other_name}, but isn't joined to it.")
+  }
+
+  if not lines.is_empty() {
+    lines.push("To pull them apart, draw a pipe longer or stretch it.")
+  }
+
+  lines
 }
 
 // No zoom separates pipes that are drawn on top of each other, so then the smallest will do.
