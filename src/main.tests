@@ -4,6 +4,7 @@ import sockets { FakeSignals }
 import system { FakeDisk, FakeEnv, FakeLog, FakeStdin, FakeStdout }
 import tasks
 import unix { FakeTerminal }
+import extra/tui
 import ./cuts { Cut }
 import ./samples { measured, plan_of }
 
@@ -102,6 +103,27 @@ test "a job that can't be saved is still printed" {
   Stdin.after(2s, "\x03")
   expect main() == 1 and logged("wasn't saved")
   expect Stdout.out.contains("Careful") and Stdout.out.contains("CUT LIST")
+}
+
+fn screen_now() -> Text {
+  var pane = tui.Pane.new(80, 24, 0)
+  _ = pane.push(Stdout.out)
+  pane.frame(0).text()
+}
+
+test "a save that's failing doesn't hide why a distance was refused" {
+  run_as_written()
+  Env.arguments = ["job.json"]
+  Fs.free_bytes = 0
+  Stdin.after(1s, "meve1000\rw300\rw650\r")
+  Stdin.after(3s, "q")
+  _ = tasks.all(
+    () => { expect main() == 1 },
+    () => {
+      _ = tasks.sleep(2s)
+      expect screen_now().contains("Careful") and screen_now().contains("doesn't add up")
+    },
+  )
 }
 
 test "--print needs a job, and no terminal" {
