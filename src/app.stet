@@ -32,7 +32,7 @@ pub type App {
   pub readonly plan: Frozen<Plan>,
   pub readonly pen: Pen = Pen {},
   pub mode: Mode = :drawing,
-  pub notice: Notice? = none,
+  pub readonly notice: Notice? = none,  // This answers her last key.
   past: List<Snapshot> = [],
   future: List<Snapshot> = [],
 }
@@ -131,6 +131,7 @@ pub fn App.toggle_valve(edit self) {
   _ = @redraw(sketch, copy @pen)
 }
 
+pub fn App.clear_notice(edit self) { @notice = none }
 fn App.tell(edit self, take news: Text) { @notice = :news(news) }
 fn App.refuse(edit self, take reason: Text) { @notice = :refusal(reason) }
 

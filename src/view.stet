@@ -41,7 +41,7 @@ const help = """
 // This runs again after every key, so it changes the state only inside a handler.
 pub fn show(edit state: App) {
   ui.intercept_keys(_ => {
-    state.notice = none
+    state.clear_notice()
     false
   })
 
