@@ -35,14 +35,17 @@ const save_delay = 200ms
 // With Alt off, a quick Esc and a letter are two keys.
 const screen_options = ui.Options { uses_mouse: false, uses_alt: false }
 
-type State { app: App, file: JobFile? }
+type State { app: App, file: JobFile?, save_failure: Text? = none }
 
-// Drawing goes on after a failure, and the save is tried again.
+// Drawing goes on after a failure, which stays at the foot of the screen until a save succeeds.
 fn autosave(edit state: State) {
   edit file = state.file else return
   if not file.holds(state.app.plan.job) and ui.every("save", save_delay) {
-    file.save(state.app.plan.job) catch e { state.app.notice = :refusal("Careful: {e.message}") }
+    state.save_failure = none
+    file.save(state.app.plan.job) catch e { state.save_failure = "{e.message}" }
   }
+
+  if state.save_failure is some(reason) { view.warning("Careful: {reason}") }
 }
 
 // Takes over the terminal, runs the view until it ends, and then puts the terminal back.

@@ -126,6 +126,24 @@ test "a save that's failing doesn't hide why a distance was refused" {
   )
 }
 
+test "the warning is on every screen until the job has been saved" {
+  run_as_written()
+  Env.arguments = ["job.json"]
+  Fs.free_bytes = 0
+  Stdin.after(1s, "u500\r" + each("", "7", "f", "p"))
+  Stdin.after(4s, "\x03")
+  _ = tasks.all(
+    () => { expect main() == 130 },
+    () => {
+      _ = tasks.sleep(2s)
+      expect screen_now().contains("Careful: the job wasn't saved")
+      Fs.free_bytes = 1_000_000
+      _ = tasks.sleep(1s)
+      expect not screen_now().contains("Careful") and saved_cuts() == [:ready(5000, 5000)]
+    },
+  )
+}
+
 test "--print needs a job, and no terminal" {
   Terminal.attached = false
   Env.arguments = ["--print"]

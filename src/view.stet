@@ -151,9 +151,11 @@ fn notice_line(state: App) {
   match state.notice {
     none => ui.label("")
     some(:news(text)) => ui.text(text, style: Style { color: :yellow })
-    some(:refusal(text)) => ui.text(text, style: Style { color: :red, bold: true })
+    some(:refusal(text)) => warning(text)
   }
 }
+
+pub fn warning(text: Str) { ui.text(text, style: Style { color: :red, bold: true }) }
 
 fn direction_entry(edit state: App, length: Length) {
   (from, to) = end_names(state)
