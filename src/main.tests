@@ -3,7 +3,7 @@ import json
 import sockets { FakeSignals }
 import system { FakeDisk, FakeEnv, FakeLog, FakeStdin, FakeStdout }
 import tasks
-import unix { FakeTerminal }
+import unix { FakeStderr, FakeTerminal }
 import extra/tui
 import ./cuts { Cut }
 import ./samples { measured, plan_of }
@@ -12,6 +12,7 @@ with Env = FakeEnv.new(),
   Fs, Disk, FileInfo, FileControl = FakeDisk.new(),
   Log = FakeLog.new(),
   Signals = FakeSignals.new(),
+  Stderr = FakeStderr {},
   Stdin = FakeStdin { input: [], stays_open: true },
   Stdout, Console = FakeStdout.new(),
   Terminal = FakeTerminal.new()
@@ -142,6 +143,27 @@ test "the warning is on every screen until the job has been saved" {
       expect not screen_now().contains("Careful") and saved_cuts() == [:ready(5000, 5000)]
     },
   )
+}
+
+// Types some keys and then the last one, after which standard output fails.
+fn main_with_failing_output(keys: Str, last: Str) -> u8 {
+  Stdin.after(1s, keys)
+  Stdin.after(3s, last)
+  (code, _) = tasks.all(
+    () => main(),
+    () => {
+      _ = tasks.sleep(2s)
+      Stdout.write_unbuffered.answer_next(:failed(:full))
+    },
+  )
+
+  code
+}
+
+test "a sheet that can't be printed isn't lost" {
+  run_as_written()
+  expect main_with_failing_output("u500\r", "q") == 1 and logged("can't print the sheet")
+  expect Stderr.bytes.contains("500 mm of 22 mm copper pipe")
 }
 
 test "--print needs a job, and no terminal" {
