@@ -145,15 +145,16 @@ test "the warning is on every screen until the job has been saved" {
   )
 }
 
-// Types some keys and then the last one, after which standard output fails.
-fn main_with_failing_output(keys: Str, last: Str) -> u8 {
-  Stdin.after(1s, keys)
-  Stdin.after(3s, last)
+// Measures a pipe and quits. The screen has been drawn by the time that standard output fails.
+fn measure_and_quit(can_print: Bool) -> u8 {
+  run_as_written()
+  Stdin.after(1s, "u500\r")
+  Stdin.after(3s, "q")
   (code, _) = tasks.all(
     () => main(),
     () => {
       _ = tasks.sleep(2s)
-      Stdout.write_unbuffered.answer_next(:failed(:full))
+      if not can_print { Stdout.write_unbuffered.answer_next(:failed(:full)) }
     },
   )
 
@@ -161,9 +162,20 @@ fn main_with_failing_output(keys: Str, last: Str) -> u8 {
 }
 
 test "a sheet that can't be printed isn't lost" {
-  run_as_written()
-  expect main_with_failing_output("u500\r", "q") == 1 and logged("can't print the sheet")
+  expect measure_and_quit(can_print: false) == 1 and logged("can't print the sheet")
   expect Stderr.bytes.contains("500 mm of 22 mm copper pipe")
+}
+
+test "whatever fails at q, her measurements end up somewhere" {
+  (has_file, has_space, can_print) = (each(true, false), each(true, false), each(true, false))
+  if has_file { Env.arguments = ["job.json"] }
+  if not has_space { Fs.free_bytes = 0 }
+  expect (measure_and_quit(can_print) == 0) == (can_print and (has_space or not has_file))
+
+  is_saved = saved_cuts() == [:ready(5000, 5000)]
+  is_printed = Stdout.out.contains("500 mm of")
+  expect is_saved == (has_file and has_space) and is_printed == can_print
+  expect Stderr.bytes.contains("500 mm of") == (not is_saved and not is_printed)
 }
 
 test "--print needs a job, and no terminal" {
