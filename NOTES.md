@@ -35,3 +35,4 @@
 - Letters follow the order in which points were drawn, so they can shift when a fitting is added or removed.
 - Ctrl-C prints nothing and exits with 130, but a job that has a file is saved. Undo doesn't reach back past the start of a session.
 - A file that's damaged, or that another program changed meanwhile, is never overwritten. If the last save fails, the sheet is printed and the exit code is 1.
+- If the sheet can't be printed, the exit code is 1. It then goes to standard error, unless the job is safe in its file.

@@ -69,8 +69,11 @@ fn run_on_screen(edit state: State) -> ui.Ending {
   ending
 }
 
-fn print_sheet(drawn: Plan) -> u8 {
-  io.write_stdout(sheet.text(drawn)) catch e {
+// Unless the job is saved, the sheet is the only record of the measurements, and mustn't be lost.
+fn print_sheet(drawn: Plan, is_saved: Bool) -> u8 {
+  page = sheet.text(drawn)
+  io.write_stdout(page) catch e {
+    if not is_saved { io.print_error(page) }
     return io.report(1, "pipesketch: can't print the sheet: {e}")
   }
 
@@ -84,14 +87,13 @@ fn sketch_and_print(take state: State) -> u8 {
 
   if edit state.file is some(file) {
     file.save(state.app.plan.job) catch e {
-      // The sheet is now the only record of the measurements.
-      _ = print_sheet(state.app.plan)
+      _ = print_sheet(state.app.plan, is_saved: false)
       return io.report(1, "pipesketch: {e.message}")
     }
   }
 
   match ending {
-    :quit => print_sheet(state.app.plan)
+    :quit => print_sheet(state.app.plan, is_saved: state.file is not none)
     :interrupted => 130  // as a shell reports Ctrl-C
   }
 }
@@ -104,5 +106,6 @@ fn main() -> u8 {
   }
 
   if not options.print { return sketch_and_print(State { app: App.new(found), file }) }
-  if file.exists() { print_sheet(found) } else { io.report(1, "pipesketch: {name}: no such file") }
+  if not file.exists() { return io.report(1, "pipesketch: {name}: no such file") }
+  print_sheet(found, is_saved: true)
 }
