@@ -4,7 +4,11 @@
 - **How much room does each fitting take?** The spec gives no figures, and makers differ. The program starts from typical ones, lets her change them, and prints the ones it used. Someone should check the built-in figures against the fittings in the van.
 - **Millimeters or inches?** Both are offered. The choice of pipe decides, and a job has one kind of pipe.
 - **What does "prints" mean?** Here it's plain text on standard output, which can be sent to a printer. The sketch is made of braille patterns, so the printer needs a font that has them.
-- **Should a job be kept?** The spec doesn't say. It's saved only if a file is named.
+- **Should a job be kept?** The spec doesn't say. It's saved only if a file is named. Without one, Ctrl-C or a closed terminal loses it, and a slip from `w` onto `q` leaves only the sheet. It could ask first, or always keep the last job.
+- **Should pipes that would hit each other be flagged?** They aren't. `ee1000` `n300` `w500` `ss600` runs the last piece through the first, and its sheet is ready to cut. So is a loop that's measured all round but never joined with `j`, which is then an elbow short. It could warn when the measurements put two pipes in one place.
+- **Should unions and couplings be listed?** They aren't. A closed loop of threaded steel can't be screwed together without a union, and a 9 m piece is longer than stock pipe. Adding them would change the cuts.
+- **Should the printed sketch pull overlapping pipes apart?** It's printed as drawn, with a note of what's hidden. A run as plain as `e` `u` `s` `e` loses two of its numbers that way, though the cut list has them.
+- **Should her allowances be remembered?** They belong to one job and one pipe, so each new job starts from the typical figures again.
 
 ## Rules that must always hold
 1. My cut lengths plus the fittings' allowances come to exactly what I measured.
@@ -34,5 +38,6 @@
 - The sketch is printed as it was drawn. The sheet names each fitting or end that's hidden behind another, and each piece that's drawn along the same line as another.
 - Letters follow the order in which points were drawn, so they can shift when a fitting is added or removed.
 - Ctrl-C prints nothing and exits with 130, but a job that has a file is saved. Undo doesn't reach back past the start of a session.
+- While saving fails, a warning stays at the foot of the screen, and the save is tried again.
 - A file that's damaged, or that another program changed meanwhile, is never overwritten. If the last save fails, the sheet is printed and the exit code is 1.
 - If the sheet can't be printed, the exit code is 1. It then goes to standard error, unless the job is safe in its file.

@@ -49,16 +49,16 @@ These hold for every job that the program accepts, up to the numbers that it wor
 - Each point gets the elbow, tee or valve that has its shape. The cut list has every straight stretch between two fittings or ends, once, and nothing else. Counting the fittings and totaling the pipe for the van are only tested.
 - A distance gets a number exactly when your measurements determine it, however long the pipes were drawn. A piece has a distance marked as missing exactly when its own isn't determined. Which of its parts is asked for is only tested.
 - A measured piece gets a length to cut exactly when it's long enough to go fully into its fittings.
-- Measurements that contradict each other are refused, and no others are called contradictory. A shape is refused only if no fitting has it. Refusing a run as not connected is only tested.
-- The check that the measurements leave every pipe some length is right both ways, however long the run is. That it's given the right stretches of pipe is only tested.
+- Measurements that contradict each other are refused, and no others are called contradictory. The numbers in that message are only tested. A shape is refused only if no fitting has it. Refusing a run as not connected is only tested.
+- The check that the measurements leave every pipe some length is right both ways, however long the run is. That it's given the right stretches of pipe, and that a job that fails it is refused, are only tested.
 - Steering never joins pipes: new pipe always ends at a new point. Only the join command joins two points, and only if they're drawn at the same place in all three directions. That every loop closes on the paper is checked on every change.
 - Drawing, joining, erasing, stretching, measuring and adding a valve each leave all the other valves and measurements at their points. Erasing an end takes its own with it, and a join drops a 0 between its two points. A change that's refused leaves the job as it was. That each key makes the right edit at the right points, and undo and redo, are only tested.
 
 ## What's only tested
-- **The keys.** src/sessions.tests types random sessions into the program and into a slow model that keeps its own drawing, src/model.tests. It compares the sketch, the pen, the cuts and what's refused after each command.
-- **The sheet and the sidebar.** Those sessions' cuts, totals, fittings and warnings are read back and compared with the model's, in millimeters and in inches.
-- **The picture.** In those sessions, and in every drawing of five steps that has a crossing, lines touch only where they're joined. In the sessions, each number is also on its own pipe. Pipes that are drawn along the same line can't be told apart there.
+- **The keys.** src/sessions.tests types random sessions into the program and into a slow model that keeps its own drawing, src/model.tests. It compares the sketch, the pen, the mark, the cuts and what's refused after each command. Other tests type or paste random entries, and press random keys among the allowances, to see that nothing is dropped.
+- **The sheet and the sidebar.** Those sessions' cuts, totals, fittings and warnings are read back and compared with the model's, in millimeters and in inches. A number that's cut off by the screen's edge is marked with an ellipsis.
+- **The picture.** In those sessions, and in every drawing of five steps that has a crossing, lines touch only where they're joined. In the sessions, each number is also on its own pipe. A fitting can be hidden behind another, and pipes that are drawn along the same line can look joined. The sessions check that the sheet names just those, under the picture.
 - **The built-in allowances** are compared with each pipe's size, and between the two units. Nothing checks them against real fittings.
-- **Reading and writing lengths, and saving,** including a failing disk and two programs that save at once.
+- **Reading and writing lengths, and saving,** including a failing disk, a sheet that can't be printed and two programs that save at once.
 
 Arithmetic and indexes are checked at run time where they aren't proved, and a job's file is checked as it's read.
