@@ -82,9 +82,18 @@ fn entry(choices: [(u8, Bool)]) -> (Text, Text) {
 test "a distance is read from all that was entered, or not at all" (choices: List<(u8, Bool)>) {
   (text, keys) = entry(choices.first_items(3))
   var state = after(each("e", "f{left}{left}\re"))
-  _ = press(edit state, "{keys}8\r")
+  screen = press(edit state, "{keys}8\r")
   taken = state.plan.job.sketch.measurements.first()
-  expect taken?.length == state.plan.unit().parse("{text}8")
+  length = state.plan.unit().parse("{text}8")
+  if length == 0 {
+    expect taken is none and screen.contains("leaves no length")
+  } else {
+    expect taken?.length == length
+  }
+}
+
+test "a fraction that comes to nothing is refused for a pipe" {
+  expect screen_after("f{left}{left}\re0/8\r").contains("leaves no length")
 }
 
 test "there's nothing to measure on blank paper" {
