@@ -1,5 +1,6 @@
 // A Session runs the view with no terminal.
 import ./cuts { Cut }
+import ./plan { Plan }
 import ./samples { draw, plan_of }
 import ./stock { Stock }
 
@@ -383,4 +384,64 @@ test "two valves that are joined become one, which v removes" {
   keys = "venwwsevj"
   expect fittings_after(keys) == ["4 elbows", "1 valve"]
   expect fittings_after(keys + "v") == ["4 elbows"]
+}
+
+// Types into a new job, which has 22 mm copper and the typical allowances.
+fn new_job_after(keys: Str) -> App {
+  var state = App.new(Plan.blank())
+  _ = press(edit state, keys)
+  state
+}
+
+fn sheet_after(keys: Str) -> Text { sheet.text(new_job_after(keys).plan) }
+
+fn millimeters_to_cut(keys: Str) -> List<Int> {
+  pieces = new_job_after(keys).plan.pieces
+  pieces.filter_map(piece => if piece.cut is :ready(_, length) { length / 10 } else { none })
+}
+
+const first_meets_last = "\nNOT READY\n  A-B and D-E would meet, but aren't joined.\n\n"
+
+test "a run that goes through itself isn't ready, however long its pipes were drawn" {
+  keys = each("ee1000\rn300\rw500\rss600\r", "e1000\rn300\rw500\rs600\r")
+  expect sheet_after(keys).contains(first_meets_last)
+  expect millimeters_to_cut(keys) == [988, 276, 476, 588]
+  expect sheet_after(keys).contains("  3 elbows\n  2328 mm of 22 mm copper pipe, plus waste\n")
+  expect screen_after(keys).contains("A-B and D-E would meet, but aren't joined.")
+  expect not screen_after(keys).contains("Every distance is known")
+}
+
+test "an end that touches a pipe meets it, and one that stops short doesn't" {
+  keys = "ee1000\rn300\rw500\rss"
+  expect sheet_after(keys + "300\r").contains(first_meets_last)
+  expect not sheet_after(keys + each("200\r", "299.9\r")).contains("NOT READY")
+  expect sheet_after(keys).contains("\nNOT READY\n  Measure D-E.\n\n")
+}
+
+test "a loop isn't ready until it's joined" {
+  keys = "e1000\rn300\rw1000\rs300\r"
+  expect sheet_after(keys + each("", "jz")).contains(first_meets_last)
+  expect not sheet_after(keys + "j").contains("NOT READY")
+  expect sheet_after(keys + "j").contains("  4 elbows\n")
+  expect millimeters_to_cut(keys + "j") == [976, 276, 976, 276]
+}
+
+test "a pipe that passes above another doesn't meet it" {
+  expect not sheet_after("ee1000\ru100\rn300\rw500\rss600\r").contains("NOT READY")
+}
+
+test "pieces that meet aren't mentioned while any distance is missing" {
+  keys = "ee1000\rn300\rw500\rss600\ru"
+  expect not sheet_after(keys).contains("meet") and not screen_after(keys).contains("would meet")
+}
+
+test "each pair that meets has a line, in the order of the cut list" {
+  expect sheet_after("e1000\rn300\rw500\rs300\re200\rn400\r").contains("""
+    NOT READY
+      A-B and D-E would meet, but aren't joined.
+      A-B and E-F would meet, but aren't joined.
+      A-B and F-G would meet, but aren't joined.
+      C-D and F-G would meet, but aren't joined.
+
+    """)
 }
