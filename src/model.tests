@@ -102,6 +102,50 @@ pub fn Drawing.length_of(self, line: Line) -> Int? {
   }
 }
 
+// Returns where each fitting and end really is, or none while any piece has no distance.
+fn Drawing.real_places(self) -> Map<Id, [Int; 3]>? {
+  var measured = List<(Line, Int)>()
+  for piece in @pieces() { measured.push((piece, try @length_of(piece))) }
+
+  var found = Map.of(@pieces().first_items(1), piece => (piece.low(), [0, 0, 0]))
+  for _ in measured {
+    for (piece, length) in measured {
+      for (from, to, by) in [
+        (piece.low(), piece.high(), length),
+        (piece.high(), piece.low(), -length),
+      ] {
+        var place = found.get(from) else continue
+        place[Int(piece.axis)] += by
+        found[to] = place
+      }
+    }
+  }
+
+  found
+}
+
+// Returns each pair of pieces whose center lines have a common point, other than a fitting that
+// they share.
+pub fn Drawing.meetings(self) -> List<(Line, Line)> {
+  real = @real_places() else return []
+  pieces = @pieces()
+  var pairs = List<(Line, Line)>()
+  for at, one in pieces {
+    for other in pieces[at + 1..] {
+      // All that they have in common lies between these two corners.
+      from = [0, 1, 2].map(axis => max(real[one.low()][axis], real[other.low()][axis]))
+      to = [0, 1, 2].map(axis => min(real[one.high()][axis], real[other.high()][axis]))
+      is_shared_fitting =
+        from == to and one.points.any(point => other.points.has(point) and real[point] == from)
+      if [0, 1, 2].all(axis => from[axis] <= to[axis]) and not is_shared_fitting {
+        pairs.push((one, other))
+      }
+    }
+  }
+
+  pairs
+}
+
 fn Drawing.parts(self, piece: Line) -> List<Line> {
   var parts = List<Line>(), start = 0
   for at in 1..piece.points.size {

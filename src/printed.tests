@@ -70,6 +70,10 @@ fn Expected.problems(self) -> List<Text> {
     lines.push("{@name(piece)} is too short for its fittings, which need {least} between centers.")
   }
 
+  for (one, other) in @drawing.meetings() {
+    lines.push("{@name(one)} and {@name(other)} would meet, but aren't joined.")
+  }
+
   lines
 }
 
@@ -97,7 +101,8 @@ fn Expected.fittings(self) -> List<Text> {
 fn Expected.supplies(self) -> List<Text> {
   total = @with_unit(@drawing.pieces().sum(piece => @cut(piece) else 0))
   pipe = if @is_metric { "22 mm copper" } else { "1 in threaded steel" }
-  extra = if @problems().is_empty() { "waste" } else { "the pieces that aren't ready" }
+  has_every_cut = @drawing.pieces().all(piece => @cut(piece) is not none)
+  extra = if has_every_cut { "waste" } else { "the pieces that aren't ready" }
   @fittings() + ["{total} of {pipe} pipe, plus {extra}"]
 }
 
@@ -129,6 +134,19 @@ pub fn Expected.check_sheet(self, sheet: Str) {
   expect section(sheet, "ALLOWANCES USED") == [
     "elbow {@written(elbow)}, tee run {@written(tee_run)}, tee branch {@written(tee_branch)}, valve {@written(valve)}, socket depth {@written(socket)}",
   ]
+}
+
+// The screen says that all is well only of a job that's ready, and otherwise names its first
+// problem. It has to be wide enough for that, and she mustn't be in the middle of a measurement.
+pub fn Expected.check_verdict(self, screen: Str) {
+  problems = @problems()
+  is_ready = problems.is_empty() and not @drawing.links.is_empty()
+  expect screen.contains("Every distance is known") == is_ready
+  if problems.first() is some(first) and not first.starts_with("Measure") {
+    expect screen.contains(first)
+  } else {
+    expect not screen.contains("would meet")
+  }
 }
 
 // The screen has to be tall enough for every piece.

@@ -210,6 +210,10 @@ fn Pair.check_output(edit self, is_metric: Bool) {
   var tall = ui.Session.new((40, @state.plan.pieces.size + 30))
   screen = tall.render((edit provider) => with ui.View = edit provider { view.show(edit @state) })
   expected.check_sidebar(screen.text())
+
+  var wide = ui.Session.new((100, 12))
+  footer = wide.render((edit provider) => with ui.View = edit provider { view.show(edit @state) })
+  if @model.hand.mark is none { expected.check_verdict(footer.text()) }
 }
 
 fn play(actions: [Action], is_metric: Bool) {

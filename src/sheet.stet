@@ -1,6 +1,7 @@
 // The printed sheet: a dimensioned sketch, a cut list and the fittings to fetch.
 import unicode
 import ./cuts { Piece }
+import ./meetings { could_meet }
 import ./picture { Picture }
 import ./plan { Plan }
 import ./stock { Figure }
@@ -28,6 +29,13 @@ fn section(title: Str, lines: [Text]) -> Text {
 }
 
 fn problems(plan: Plan) -> List<Text> {
+  // A sheet is never ready to cut if two of its pieces could meet.
+  claim if result.is_empty() {
+    every later, other in plan.run.pieces {
+      every one in plan.run.pieces[..later] { not could_meet(one, other, plan.job.sketch) }
+    }
+  }
+
   var lines = plan.questions().map(question => "Measure {plan.name_of(question.span)}.")
   for piece in plan.pieces {
     if plan.shortfall(piece) is some(reason) { lines.push(reason) }
