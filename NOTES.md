@@ -5,7 +5,6 @@
 - **Millimeters or inches?** Both are offered. The choice of pipe decides, and a job has one kind of pipe.
 - **What does "prints" mean?** Here it's plain text on standard output, which can be sent to a printer. The sketch is made of braille patterns, so the printer needs a font that has them.
 - **Should a job be kept?** The spec doesn't say. It's saved only if a file is named. Without one, Ctrl-C or a closed terminal loses it, and a slip from `w` onto `q` leaves only the sheet. It could ask first, or always keep the last job.
-- **Should pipes that would hit each other be flagged?** They aren't. `ee1000` `n300` `w500` `ss600` runs the last piece through the first, and its sheet is ready to cut. So is a loop that's measured all round but never joined with `j`, which is then an elbow short. It could warn when the measurements put two pipes in one place.
 - **Should unions and couplings be listed?** They aren't. A closed loop of threaded steel can't be screwed together without a union, and a 9 m piece is longer than stock pipe. Adding them would change the cuts.
 - **Should the printed sketch pull overlapping pipes apart?** It's printed as drawn, with a note of what's hidden. A run as plain as `e` `u` `s` `e` loses two of its numbers that way, though the cut list has them.
 - **Should her allowances be remembered?** They belong to one job and one pipe, so each new job starts from the typical figures again.
@@ -18,13 +17,14 @@
 5. I'm never told to cut a piece that's too short to go into its fittings.
 6. The fittings on the list are the ones that the run needs.
 7. An edit leaves my other measurements and valves where they were.
+8. A sheet is never ready to cut if two of its pieces meet. Only my measurements decide that, never how long I drew a pipe.
 
 ## Other rules
 - An open end has no allowance, so its distance is measured to the end of the pipe.
 - Only elbows, equal tees and straight valves are used. A cross, a three-way corner or a valve on a turn is refused.
 - A job is one connected run, so erasing a step that would split it is refused.
 - `j` joins only where the pen has come back to a pipe in all three directions, and only if the measurements allow it. If both points have a valve, they become one valve.
-- The program doesn't check whether unjoined pipes would hit each other, and adds no couplings to long pieces.
+- Pieces that meet are listed in the cut list's order, after any that are too short, and the screen names the first of those problems. Nothing is said of them while any piece has no distance. They aren't refused or joined, and the cut list and the van list don't change.
 - A distance between points that aren't on one straight pipe is along one axis, and its direction is asked for. A distance of 0 says that they're level.
 - Typing a distance again replaces it. One that contradicts the others, or leaves a drawn pipe no length, is refused.
 - A measurement stays at the points where it was taken. Pipe that's drawn on past one needs its own distance, and the old end is shown as `+`.

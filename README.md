@@ -42,6 +42,8 @@ Try `u` `800` Enter, then `m` `e` `v` `e` `2000` Enter, then `w` `450` Enter, an
 
 **The built-in allowances are only typical.** Check them against your own fittings with `f` before you cut.
 
+Once every piece has its distance, the sheet is headed NOT READY if two pieces would meet without being joined, as in a loop that you forgot to close with `j`. They meet if your measurements put their center lines through a common point, ends included, other than a fitting that they share. **Only center lines count, so near misses aren't checked.**
+
 ## What's proved
 These hold for every job that the program accepts, up to the numbers that it works out. Writing them on the screen and the sheet is only tested.
 
@@ -49,6 +51,7 @@ These hold for every job that the program accepts, up to the numbers that it wor
 - Each point gets the elbow, tee or valve that has its shape. The cut list has every straight stretch between two fittings or ends, once, and nothing else. Counting the fittings and totaling the pipe for the van are only tested.
 - A distance gets a number exactly when your measurements determine it, however long the pipes were drawn. A piece has a distance marked as missing exactly when its own isn't determined. Which of its parts is asked for is only tested.
 - A measured piece gets a length to cut exactly when it's long enough to go fully into its fittings.
+- Once every piece has its distance, two pieces that share no fitting are found to meet exactly when your measurements put their center lines through a common point. The sheet then has a problem to list. That pieces which share a fitting meet nowhere else, the order of the list and the warning on the screen are only tested.
 - Measurements that contradict each other are refused, and no others are called contradictory. The numbers in that message are only tested. A shape is refused only if no fitting has it. Refusing a run as not connected is only tested.
 - The check that the measurements leave every pipe some length is right both ways, however long the run is. That it's given the right stretches of pipe, and that a job that fails it is refused, are only tested.
 - Steering never joins pipes: new pipe always ends at a new point. Only the join command joins two points, and only if they're drawn at the same place in all three directions. That every loop closes on the paper is checked on every change.

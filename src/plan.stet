@@ -8,6 +8,7 @@ import ./fittings { Joint }
 import ./grid { Position }
 import ./length { Unit }
 import ./levels
+import ./meetings { Meeting }
 import ./run { Run, Span }
 import ./sketch { Measurement, Sketch }
 import ./stock { Stock }
@@ -33,6 +34,7 @@ pub type Plan {
   pub readonly run: Run,
   pub readonly pieces: List<Piece>,
   pub readonly dimensions: List<Dimension>,
+  pub readonly meetings: List<Meeting>,
   // Ends, fittings and the points that were measured from have letters.
   pub readonly letters: Map<Size, Text>,
 }
@@ -67,6 +69,13 @@ pub type Plan {
 
   // A piece is asked about exactly when it has no distance.
   claim every at, piece in @pieces { (piece.cut == :unmeasured) == asks_about(at, @dimensions) }
+
+  // Pieces that meet are found once every piece has its distance, and by the measurements alone.
+  claim if @pieces.any(piece => piece.cut == :unmeasured) {
+    @meetings.is_empty()
+  } else {
+    meetings.are_meetings_of(@meetings, @run.pieces, @job.sketch)
+  }
 
 // The job's allowance for a piece that ends at this point, going only by what's drawn there.
 spec fn room_taken(point: Size, axis: Axis, job: Job) -> Int {
@@ -148,7 +157,16 @@ pub fn Plan.of(job: Job) -> Plan fails Refusal {
     allowance_is_room_taken(point, axis, run, job)
   }
 
-  Plan { job, positions, pieces, dimensions, letters: letters_for(sketch, run), run }
+  is_measured = pieces.all(piece => piece.cut != :unmeasured)
+  Plan {
+    job,
+    positions,
+    pieces,
+    dimensions,
+    meetings: if is_measured { meetings.among(run.pieces, known) } else { [] },
+    letters: letters_for(sketch, run),
+    run,
+  }
 }
 
 pub fn Plan.blank() -> Plan {
@@ -295,4 +313,8 @@ pub fn Plan.shortfall(self, piece: Piece) -> Text? {
   :too_short(_, least) = piece.cut else return none
   needed = @unit().with_symbol(least)
   "{@name_of(piece.span)} is too short for its fittings, which need {needed} between centers."
+}
+
+pub fn Plan.warning_of(self, meeting: Meeting) -> Text {
+  "{@name_of(meeting.one)} and {@name_of(meeting.other)} would meet, but aren't joined."
 }

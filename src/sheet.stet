@@ -31,8 +31,8 @@ fn section(title: Str, lines: [Text]) -> Text {
 fn problems(plan: Plan) -> List<Text> {
   // A sheet is never ready to cut if two of its pieces could meet.
   claim if result.is_empty() {
-    every later, other in plan.run.pieces {
-      every one in plan.run.pieces[..later] { not could_meet(one, other, plan.job.sketch) }
+    every at, one in plan.run.pieces {
+      every other in plan.run.pieces[at + 1..] { not could_meet(one, other, plan.job.sketch) }
     }
   }
 
@@ -41,7 +41,7 @@ fn problems(plan: Plan) -> List<Text> {
     if plan.shortfall(piece) is some(reason) { lines.push(reason) }
   }
 
-  lines
+  lines + plan.meetings.map(meeting => plan.warning_of(meeting))
 }
 
 fn drawing(plan: Plan) -> Text {

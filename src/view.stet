@@ -131,6 +131,7 @@ fn invitation(state: App) -> Text {
     if state.plan.shortfall(piece) is some(reason) { return reason }
   }
 
+  if state.plan.meetings.first() is some(meeting) { return state.plan.warning_of(meeting) }
   "Every distance is known. p shows the sheet, and q prints it."
 }
 
