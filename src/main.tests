@@ -222,3 +222,45 @@ test "a file whose job can't be built gets no sheet" {
   Env.arguments = ["--print", "job.json"]
   expect main() == 1 and logged(reason) and Stdout.out.is_empty()
 }
+
+// The parts of the sketch in the file for README.md's example.
+const example_parts = [
+  `"point_count":4`,
+  `"steps":[{"low":0,"high":1,"axis":"vertical"},{"low":1,"high":2,"axis":"east_west"},{"low":2,"high":3,"axis":"east_west"}]`,
+  `"valves":[2]`,
+  `"measurements":[{"low":0,"high":1,"axis":"vertical","length":8000},{"low":1,"high":3,"axis":"east_west","length":20000},{"low":2,"high":3,"axis":"east_west","length":4500}]`,
+]
+
+const example_stock = `{"pipe":"copper_22","allowances":{"elbow":120,"tee_run":120,"tee_branch":120,"valve":200,"socket":150}}`
+
+fn example_with(parts: [Str]) -> Text {
+  "\{\"sketch\":\{{parts.join(",")}},\"stock\":{example_stock}}\n"
+}
+
+test "README.md's example is saved with all its parts, and prints from them" {
+  run_as_written()
+  Env.arguments = ["job.json"]
+  Stdin.after(1s, "u800\rmeve2000\rw450\rq")
+  expect main() == 0 and io.read_text("job.json") == example_with(example_parts)
+  expect saved_cuts() == [:ready(8000, 7880), :ready(15_500, 15_180), :ready(4500, 4300)]
+}
+
+test "a file without its valves or its measurements is refused, and left as it is" {
+  run_as_written()
+  lost = each(`"valves"`, `"measurements"`)
+  damaged = example_with(example_parts.filter(part => not part.starts_with(lost)))
+  io.save("job.json", damaged)
+  Env.arguments = if each(true, false) { ["--print", "job.json"] } else { ["job.json"] }
+  Stdin.after(1s, "eq")
+  expect main() == 1 and logged("doesn't hold a job") and Stdout.out.is_empty()
+  expect io.read_text("job.json") == damaged
+}
+
+test "a file whose lists are empty opens" {
+  run_as_written()
+  Env.arguments = ["job.json"]
+  Stdin.after(1s, "uq")
+  expect main() == 0 and io.read_text("job.json").contains(`"valves":[],"measurements":[]`)
+  Env.arguments = ["--print", "job.json"]
+  expect main() == 0 and saved_cuts() == [:unmeasured]
+}
