@@ -1,6 +1,6 @@
 import system { FakeDisk, FakeLog }
 import tasks
-import ./samples { draw, plan_of }
+import ./samples { draw, measured, plan_of }
 
 with Fs, Disk, FileInfo, FileControl = FakeDisk.new(), Log = FakeLog.new()
 
@@ -43,4 +43,47 @@ test "of two programs that save one job at once, one succeeds and the other is t
 test "a file that can't be read isn't taken for a new job" {
   io.make_folders("job.json")
   expect open("job.json") fails Failure { .. }
+}
+
+// Returns the tree once for each member that it has at any depth, with that one gone or else null.
+fn with_a_part_lost(tree: json.Tree, leaves_null: Bool) -> List<json.Tree> {
+  var damaged = List<json.Tree>()
+  if tree is :list(items) {
+    for at, item in items {
+      for part in with_a_part_lost(item, leaves_null) {
+        damaged.push(:list(items[..at] + [part] + items[at + 1..]))
+      }
+    }
+  }
+
+  if tree is :object(members) {
+    for at, name in members.names {
+      var changed = copy tree
+      if leaves_null { _ = changed.put(name, :null) } else { _ = changed.remove(name) }
+      damaged.push(changed)
+      for part in with_a_part_lost(members.values[at], leaves_null) {
+        _ = changed.put(name, part)
+        damaged.push(changed)
+      }
+    }
+  }
+
+  damaged
+}
+
+test "a file is a job only if it's whole" {
+  sketch = each(draw(""), draw("u"), measured("ueve", [(0, 1, :up, 800), (1, 3, :east, 2000)]))
+  whole = json.encode(plan_of(sketch).job)
+  expect decode(whole).job.sketch == sketch
+
+  tree = json.Tree.read_json(whole) else panic("it's JSON")
+  damaged = with_a_part_lost(tree, leaves_null: each(false, true))
+  expect damaged.size == whole.count(":")
+  for file in damaged { expect decode(file.json()) fails Failure { .. } }
+  for size in 0..whole.size { expect decode(whole[..size]) fails Failure { .. } }
+}
+
+test "a list that's given twice isn't read as either" {
+  whole = json.encode(plan_of(draw("eve")).job)
+  expect decode(whole.replace(`"valves":[1]`, `"valves":[1],"valves":[]`)) fails Failure { .. }
 }
