@@ -18,6 +18,7 @@
 6. The fittings on the list are the ones that the run needs.
 7. An edit leaves my other measurements and valves where they were.
 8. A sheet is never ready to cut if two of its pieces meet. Only my measurements decide that, never how long I drew a pipe.
+9. A damaged file is never read as a job, and never overwritten.
 
 ## Other rules
 - An open end has no allowance, so its distance is measured to the end of the pipe.
@@ -39,5 +40,6 @@
 - Letters follow the order in which points were drawn, so they can shift when a fitting is added or removed.
 - Ctrl-C prints nothing and exits with 130, but a job that has a file is saved. Undo doesn't reach back past the start of a session.
 - While saving fails, a warning stays at the foot of the screen, and the save is tried again.
-- A file that's damaged, or that another program changed meanwhile, is never overwritten. If the last save fails, the sheet is printed and the exit code is 1.
+- A file that lacks any of its parts, or has null for one, is damaged. An empty list is fine.
+- A file that another program changed meanwhile is never overwritten. If the last save fails, the sheet is printed and the exit code is 1.
 - If the sheet can't be printed, the exit code is 1. It then goes to standard error, unless the job is safe in its file.

@@ -62,6 +62,6 @@ These hold for every job that the program accepts, up to the numbers that it wor
 - **The sheet and the sidebar.** Those sessions' cuts, totals, fittings and warnings are read back and compared with the model's, in millimeters and in inches. A number that's cut off by the screen's edge is marked with an ellipsis.
 - **The picture.** In those sessions, and in every drawing of five steps that has a crossing, lines touch only where they're joined. In the sessions, each number is also on its own pipe. A fitting can be hidden behind another, and pipes that are drawn along the same line can look joined. The sessions check that the sheet names just those, under the picture.
 - **The built-in allowances** are compared with each pipe's size, and between the two units. Nothing checks them against real fittings.
-- **Reading and writing lengths, and saving,** including a failing disk, a sheet that can't be printed and two programs that save at once.
+- **Reading and writing lengths, and saving,** including a failing disk, a sheet that can't be printed and two programs that save at once. A file is refused if any one of its parts is taken out, or if it's cut short. An edit that leaves a whole job, such as another number, can't be noticed.
 
 Arithmetic and indexes are checked at run time where they aren't proved, and a job's file is checked as it's read.

@@ -1,8 +1,9 @@
 // Keeps a job in a JSON file.
 import io
-import json
+import json { Json }
 import system
 import ./plan { Job, Plan }
+import ./sketch { Measurement, Step }
 
 pub type Failure { pub readonly message: LogLine }
 
@@ -26,8 +27,25 @@ pub fn open(path: Path) -> (JobFile, Plan) {
   (JobFile { path, saved: found.job, expected: [contents] }, found)
 }
 
+// A Sketch's fields have defaults, which would stand in for any that a file had lost. They can't be
+// taken away without giving up the files that are already saved, so these types require each one.
+data WholeJob is Json { sketch: WholeSketch }
+
+data WholeSketch {
+  point_count: Size,
+  steps: List<Step>,
+  valves: List<Size>,
+  measurements: List<Measurement>,
+}
+
+fn whole_job(contents: [u8]) -> Job {
+  job = json.decode_saved<Job>(contents)
+  _ = json.decode<WholeJob>(contents)
+  job
+}
+
 fn decode(contents: [u8]) -> Plan {
-  job = json.decode_saved<Job>(contents) catch e {
+  job = whole_job(contents) catch e {
     fail Failure { message: "that file doesn't hold a job: {e}" }
   }
 
