@@ -1,13 +1,7 @@
 # Notes
 
 ## Open questions about the spec
-- **How much room does each fitting take?** The spec gives no figures, and makers differ. The program starts from typical ones, lets her change them, and prints the ones it used. Someone should check the built-in figures against the fittings in the van.
-- **Millimeters or inches?** Both are offered. The choice of pipe decides, and a job has one kind of pipe.
-- **What does "prints" mean?** Here it's plain text on standard output, which can be sent to a printer. The sketch is made of braille patterns, so the printer needs a font that has them.
-- **Should a job be kept?** The spec doesn't say. It's saved only if a file is named. Without one, Ctrl-C or a closed terminal loses it, and a slip from `w` onto `q` leaves only the sheet. It could ask first, or always keep the last job.
-- **Should unions and couplings be listed?** They aren't. A closed loop of threaded steel can't be screwed together without a union, and a 9 m piece is longer than stock pipe. Adding them would change the cuts.
-- **Should the printed sketch pull overlapping pipes apart?** It's printed as drawn, with a note of what's hidden. A run as plain as `e` `u` `s` `e` loses two of its numbers that way, though the cut list has them.
-- **Should her allowances be remembered?** They belong to one job and one pipe, so each new job starts from the typical figures again.
+None.
 
 ## Rules that must always hold
 1. My cut lengths plus the fittings' allowances come to exactly what I measured.
@@ -19,6 +13,7 @@
 7. An edit leaves my other measurements and valves where they were.
 8. A sheet is never ready to cut if two of its pieces meet. Only my measurements decide that, never how long I drew a pipe.
 9. A damaged file is never read as a job, and never overwritten.
+10. Clearing the printed sketch changes no pipe's direction, no joint and no number.
 
 ## Other rules
 - An open end has no allowance, so its distance is measured to the end of the pipe.
@@ -34,10 +29,13 @@
 - Lengths are exact to a tenth of a millimeter or a sixteenth of an inch. Anything finer is refused and not rounded, and so is anything over 4,294,967,295 of those.
 - A paste, or any digit or sign that isn't a command, starts a distance. It's read whole or refused, so `.75` has to be typed as `0.75` or `3/4`.
 - A piece that's too short is kept in the sketch and flagged. A sheet with a missing distance or such a piece still prints, headed NOT READY.
-- Choosing another pipe resets the allowances, and says so if she had changed them. Once a job has measurements, its unit can't change.
+- Allowances belong to one job, and a new job starts from the typical ones. Choosing another pipe resets the allowances, and says so if she had changed them. Once a job has measurements, its unit can't change.
 - Enter, Up or Down sets an allowance that's been typed, and Esc drops it. Until then, the pipe can't be changed.
-- The sketch is printed as it was drawn. The sheet names each fitting or end that's hidden behind another, and each piece that's drawn along the same line as another.
+- A sketch is clear if no fitting or end is hidden, no piece lies over another along the same line, and no letter or distance is left out. A point that was measured to, shown as `+`, counts as an end. Crossings are fine.
+- A sketch that's clear, at up to three times its size, is printed as drawn. Otherwise the sheet draws some pipes longer, and none shorter, and keeps it compact. A job always prints the same way, and the drawing on the screen, the saved job and the letters don't change.
+- A run of up to 20 pieces without a closed loop always comes out clear. For any other, the sheet names each fitting or end that's still hidden, and each piece that still lies over another.
 - Letters follow the order in which points were drawn, so they can shift when a fitting is added or removed.
+- A job is saved only if a file is named. Without one, `q` asks first if any pipe is drawn, also from the sheet and the list of keys. Enter prints and quits. A paste, or any other key but Ctrl-C, only goes back.
 - Ctrl-C prints nothing and exits with 130, but a job that has a file is saved. Undo doesn't reach back past the start of a session.
 - While saving fails, a warning stays at the foot of the screen, and the save is tried again.
 - A file that lacks any of its parts, or has null for one, is damaged. An empty list is fine.

@@ -44,6 +44,8 @@ Try `u` `800` Enter, then `m` `e` `v` `e` `2000` Enter, then `w` `450` Enter, an
 
 Once every piece has its distance, the sheet is headed NOT READY if two pieces would meet without being joined, as in a loop that you forgot to close with `j`. They meet if your measurements put their center lines through a common point, ends included, other than a fitting that they share. **Only center lines count, so near misses aren't checked.**
 
+**Unions and couplings aren't on the list.** Add your own where a threaded loop needs one to be screwed together, or a piece is longer than your stock.
+
 ## What's proved
 These hold for every job that the program accepts, up to the numbers that it works out. Writing them on the screen and the sheet is only tested.
 
