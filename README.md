@@ -7,7 +7,7 @@ Draw a pipe run on slanted grid paper in your terminal, type the distances you k
     tmp/main boiler.json > sheet.txt     # also keep the job in a file, to carry on later
     tmp/main --print boiler.json         # print that job's sheet again
 
-Try `u` `800` Enter, then `m` `e` `v` `e` `2000` Enter, then `w` `450` Enter, and `q`. That's a riser, a valved run with its overall length, and the part after the valve. The sheet includes:
+Try `u` `800` Enter, then `m` `e` `v` `e` `2000` Enter, then `w` `450` Enter, and `q` Enter. That's a riser, a valved run with its overall length, and the part after the valve. The sheet includes:
 
      B
      ●⣄⡀
@@ -38,7 +38,7 @@ Try `u` `800` Enter, then `m` `e` `v` `e` `2000` Enter, then `w` `450` Enter, an
 | Backspace, `+` | Erases a step, stretches a pipe on the paper |
 | `z`, `y` | Undoes, redoes |
 | `f` | Chooses the pipe, and with it the unit, and changes the allowances |
-| `p`, `?`, `q` | Shows the sheet, shows the keys, prints the sheet and quits |
+| `p`, `?`, `q` | Shows the sheet, shows the keys, prints the sheet and quits. With no file, `q` asks first, and Enter confirms |
 
 **The built-in allowances are only typical.** Check them against your own fittings with `f` before you cut.
 

@@ -32,15 +32,21 @@ pub type App {
   pub readonly plan: Frozen<Plan>,
   pub readonly pen: Pen = Pen {},
   pub mode: Mode = :drawing,
+  pub readonly has_file: Bool,
+  // The question is asked over the mode's own screen, so that she can go back to just where she
+  // was.
+  pub is_asking_to_quit: Bool = false,
   pub readonly notice: Notice? = none,  // This answers her last key.
   past: List<Snapshot> = [],
   future: List<Snapshot> = [],
 }
 
 // The pen starts at the newest point.
-pub fn App.new(take plan: Plan) -> App {
-  App { pen: Pen { point: plan.job.sketch.point_count - 1 }, plan: Frozen.of(plan) }
+pub fn App.new(take plan: Plan, has_file: Bool = false) -> App {
+  App { pen: Pen { point: plan.job.sketch.point_count - 1 }, plan: Frozen.of(plan), has_file }
 }
+
+pub fn App.would_lose_job(self) -> Bool { not @has_file and not @plan.pieces.is_empty() }
 
 // Returns the neighbor that the pen came from. At an end, there's only one that it could be.
 fn App.point_behind(self) -> Size? {

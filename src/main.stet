@@ -105,7 +105,10 @@ fn main() -> u8 {
     return io.report(1, "pipesketch: {e.message}")
   }
 
-  if not options.print { return sketch_and_print(State { app: App.new(found), file }) }
+  if not options.print {
+    return sketch_and_print(State { app: App.new(found, has_file: true), file })
+  }
+
   if not file.exists() { return io.report(1, "pipesketch: {name}: no such file") }
   print_sheet(found, is_saved: true)
 }

@@ -21,14 +21,43 @@ test "q prints the sheet, and the terminal is put back" {
   // If the q were lost, the program would rightly keep running.
   run_as_written()
   Stdin.after(1s, "e")
-  Stdin.after(2s, "q")
+  Stdin.after(2s, "q\r")
   expect main() == 0 and Terminal.mode is :normal
   expect Stdout.out.contains("CUT LIST")
 }
 
+test "with no file, only Enter after q prints and quits" {
+  run_as_written()
+  Stdin.after(1s, "e500\r" + each("", "qn", "qq", "qq\r", "q\x1a"))
+  Stdin.after(2s, "q")
+  Stdin.after(4s, "\r")
+  _ = tasks.all(
+    () => { expect main() == 0 },
+    () => {
+      _ = tasks.sleep(3s)
+      expect screen_now().contains("This job isn't saved") and not Stdout.out.contains("CUT LIST")
+    },
+  )
+
+  expect Stdout.out.contains("  A-B    east      500  0 open  0 open  500\n\nFROM THE VAN")
+}
+
+test "with a file, or with nothing drawn, q quits at once" {
+  run_as_written()
+  (has_file, keys, printed) = each(
+    (true, "e500\rq", "500 mm of"),
+    (true, "e500\rpq", "500 mm of"),
+    (false, "q", "Nothing has been drawn"),
+    (false, "ezq", "Nothing has been drawn"),
+  )
+  if has_file { Env.arguments = ["job.json"] }
+  Stdin.after(1s, keys)
+  expect main() == 0 and Stdout.out.contains(printed)
+}
+
 test "Ctrl-C isn't a success, and prints no sheet" {
   run_as_written()
-  Stdin.after(1s, "e500\r\x03")
+  Stdin.after(1s, "e500\r" + each("", "q", "pq") + "\x03")
   expect main() == 130 and not Stdout.out.contains("CUT LIST")
 }
 
@@ -149,7 +178,7 @@ test "the warning is on every screen until the job has been saved" {
 fn measure_and_quit(can_print: Bool) -> u8 {
   run_as_written()
   Stdin.after(1s, "u500\r")
-  Stdin.after(3s, "q")
+  Stdin.after(3s, if Env.arguments.is_empty() { "q\r" } else { "q" })
   (code, _) = tasks.all(
     () => main(),
     () => {

@@ -35,7 +35,7 @@ const help = """
   FINISH
     f            choose the pipe, millimeters or inches, and the allowances
     p            look at the sheet
-    q            print the sheet and quit
+    q            print the sheet and quit. It asks first if the job has no file
   """
 
 // This runs again after every key, so it changes the state only inside a handler.
@@ -45,6 +45,7 @@ pub fn show(edit state: App) {
     false
   })
 
+  if state.is_asking_to_quit { quit_question(edit state) }
   match copy state.mode {
     :drawing => {
       workspace(state)
@@ -68,6 +69,28 @@ pub fn show(edit state: App) {
   }
 }
 
+fn quit_or_ask(edit state: App) {
+  if state.would_lose_job() { state.is_asking_to_quit = true } else { ui.quit() }
+}
+
+// This has to come before the mode's handlers, so that the key that answers does nothing else.
+fn quit_question(edit state: App) {
+  ui.dialog("quit", "Print and quit?", () => {
+    warning("This job isn't saved, since no file is named.")
+    ui.text("Enter prints the sheet and quits.\nAny other key goes back.")
+  })
+
+  ui.intercept_keys(event => {
+    match event {
+      :key(:char('c'), :ctrl) => return false
+      :key(:enter, :plain) => ui.quit()
+      else => state.is_asking_to_quit = false
+    }
+
+    true
+  })
+}
+
 fn workspace(state: App) {
   ui.row(height: :fill, () => {
     ui.canvas((edit frame) => paper.paint(edit frame, state))
@@ -89,7 +112,7 @@ fn page_reader(edit state: App, page: Str, first_column: Size) {
   }
 
   if ui.is_pressed(:escape, help: "back to the sketch") { state.mode = :drawing }
-  if ui.is_pressed(:char('q'), help: "print and quit") { ui.quit() }
+  if ui.is_pressed(:char('q'), help: "print and quit") { quit_or_ask(edit state) }
   ui.key_help()
 }
 
@@ -202,6 +225,6 @@ fn drawing_keys(edit state: App) {
   if ui.is_pressed(:char('f')) { state.mode = :editing_stock(:elbow, "") }
   if ui.is_pressed(:char('p')) { state.mode = :reading(sheet.text(state.plan), 0) }
   if ui.is_pressed(:char('?')) { state.mode = :reading(help, 0) }
-  if ui.is_pressed(:char('q')) { ui.quit() }
+  if ui.is_pressed(:char('q')) { quit_or_ask(edit state) }
   if typing.started() is some(text) { state.start_typing(text) }
 }

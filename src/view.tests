@@ -445,3 +445,29 @@ test "each pair that meets has a line, in the order of the cut list" {
 
     """)
 }
+
+fn type_into(edit session: ui.Session, edit state: App, keys: Str) -> Text {
+  session.send_keys(keys, uses_alt: false)
+  session.render((edit provider) => with ui.View = edit provider { show(edit state) }).text()
+}
+
+test "any key but Enter goes back from q to just where she was, and does nothing else" {
+  var state = blank(), session = ui.Session.new((80, 12))
+  place = each("", "mw", "p{down}{down}{right}", "?\x1b[6~")
+  screen = type_into(edit session, edit state, "e500\ru{place}")
+  earlier = copy state
+  others = ["\x1b", "\t", "\x7f", "\x1a", left, down, "\x1b[6~", pasted("12\r")]
+  for key in "nsewudmxtjvzyfpq?+.5 Q".chars.map(glyph => "{glyph}") + others.map(key => "{key}") {
+    expect type_into(edit session, edit state, "q").contains("This job isn't saved")
+    expect type_into(edit session, edit state, key) == screen
+    expect state == earlier and not session.has_quit()
+  }
+
+  _ = type_into(edit session, edit state, "q\r")
+  expect session.has_quit()
+}
+
+test "the sheet still scrolls after q has been taken back" {
+  expect screen_after("e500\rpqn{down}", size: (80, 12))
+    == screen_after("e500\rp{down}", size: (80, 12))
+}

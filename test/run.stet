@@ -33,6 +33,8 @@ fn main() {
   terminal.add("e".bytes)
   wait_for(terminal, edit screen, "How far is A-B")
   terminal.add("q".bytes)
+  wait_for(terminal, edit screen, "isn't saved")
+  terminal.add("\r".bytes)
 
   // Read to the end, since it can't end while the terminal's buffer is full.
   while tasks.limit_waits(10s, () => terminal.next()) is not none {}
