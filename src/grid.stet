@@ -6,12 +6,19 @@ import ./sketch { Sketch }
 pub data Position { east: Int = 0, north: Int = 0, up: Int = 0 }
 
 pub fn Position.moved(self, direction: Direction) -> Position {
-  by = if direction.is_forward() { 1 } else { -1 }
-  match direction.axis {
+  @shifted(direction.axis, by: if direction.is_forward() { 1 } else { -1 })
+}
+
+pub fn Position.shifted(self, axis: Axis, by: Int) -> Position {
+  match axis {
     :east_west => Position { ..self, east: @east + by }
     :north_south => Position { ..self, north: @north + by }
     :vertical => Position { ..self, up: @up + by }
   }
+}
+
+pub fn Position.doubled(self) -> Position {
+  Position { east: 2 * @east, north: 2 * @north, up: 2 * @up }
 }
 
 pub fn Position.along(self, axis: Axis) -> Int {
@@ -28,6 +35,16 @@ pub data Spot { right: Int, down: Int }
 // North runs up to the right, and east runs down to the right.
 pub fn Position.spot(self) -> Spot {
   Spot { right: @east + @north, down: @east - @north - 2 * @up }
+}
+
+// Numbers the paper's lines along an axis. Returns the one that this is on, and how far along it
+// is.
+pub fn Spot.on_line(self, axis: Axis) -> (Int, Int) {
+  match axis {
+    :east_west => (@down - @right, @right)
+    :north_south => (@down + @right, @right)
+    :vertical => (@right, -@down)
+  }
 }
 
 pub spec fn is_one_step(low: Position, high: Position, axis: Axis) -> Bool {

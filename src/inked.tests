@@ -141,7 +141,7 @@ pub fn check_labels(drawn: Picture, expected: Expected, zoom: Int) {
     expect is_number or is_letter
   }
 
-  expect drawn.is_crowded == (labels.size < lines.size + lettered.size)
+  expect drawn.is_crowded() == (labels.size < lines.size + lettered.size)
 }
 
 // Each fitting, end or measured point can be seen, or else the sheet says what it is and where.

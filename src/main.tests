@@ -218,6 +218,19 @@ test "--print needs a job, and no terminal" {
   expect main() == 0 and Stdout.out.contains("500 mm of 22 mm copper pipe")
 }
 
+test "--print gives the same sheet, and the saved job isn't stretched" {
+  run_as_written()
+  Env.arguments = ["job.json"]
+  Stdin.after(1s, "e500\ru400\rs300\re200\rp\x1bq")
+  expect main() == 0 and job_file.open("job.json").1.job.sketch.steps.size == 4
+
+  first = copy Stdout.out
+  Env.arguments = ["--print", "job.json"]
+  expect main() == 0
+  again = Stdout.out[first.size..]
+  expect again.starts_with("PIPE SKETCH") and first.ends_with(again)
+}
+
 test "a damaged job is refused, and left as it is" {
   good = json.encode(plan_of(measured("eve", [(0, 1, :east, 500)])).job)
   (from, to) = each(

@@ -11,6 +11,8 @@ import ./run { Span }
 pub const step_columns = 8
 pub const step_rows = 2
 
+const max_zoom = 3
+
 // Pipe stops this many dots short of another that it passes behind.
 const crossing_gap = 5
 
@@ -27,8 +29,8 @@ pub data Cell { glyph: Char, ink: Ink }
 
 pub type Picture {
   pub readonly cells: Map<Place, Cell> = Map(),
-  // This is true if a label was left out, because it would have covered something.
-  pub readonly is_crowded: Bool = false,
+  // This counts the labels that were left out, because they would have covered something.
+  pub readonly lost_labels: Size = 0,
   zoom: Int,
   // The cells that hold nothing but one dimension's pipe, with its position in the plan.
   owners: Map<Place, Size> = Map(),
@@ -50,6 +52,18 @@ pub fn Picture.of(plan: Plan, selected: [Size] = [], zoom: Int = 1) -> Picture {
   for point, letter in plan.letters { picture.label_point(picture.place_of(plan, point), letter) }
   picture
 }
+
+// No zoom separates pipes that are drawn on top of each other, so then the smallest will do.
+pub fn Picture.enlarged_to_fit(plan: Plan) -> Picture {
+  for zoom in 1..=max_zoom {
+    drawn = Picture.of(plan, zoom: zoom)
+    if not drawn.is_crowded() { return drawn }
+  }
+
+  Picture.of(plan)
+}
+
+pub fn Picture.is_crowded(self) -> Bool { @lost_labels > 0 }
 
 pub table symbol(joint: Joint) -> Char {
   :open_end         => '○'
@@ -186,7 +200,7 @@ fn Picture.label_dimension(edit self, plan: Plan, at: Size) {
 // Writes ASCII text at the first start where it fits.
 fn Picture.label(edit self, text: Str, ink: Ink, starts: [Place], owner: Size?) {
   start = starts.first_where(place => @has_room(place, text.size, owner)) else {
-    @is_crowded = true
+    @lost_labels += 1
     return
   }
 

@@ -56,6 +56,6 @@ test "a deduced distance is in parentheses" {
 
 test "a label that would cover another pipe is left out, until the picture is enlarged" {
   crowded = plan_of(measured("ueu", [(1, 2, :east, 123_456_789)]))
-  expect Picture.of(crowded).is_crowded and not Picture.of(crowded).text().contains("345")
+  expect Picture.of(crowded).is_crowded() and not Picture.of(crowded).text().contains("345")
   expect Picture.of(crowded, zoom: 2).text().contains("123456789")
 }

@@ -6,11 +6,10 @@ import ./app { App }
 import ./compass { Axis, Direction }
 import ./cuts { Cut }
 import ./fittings { Fitting }
-import ./inked
 import ./model { Drawing, Line, Model }
-import ./picture { Picture }
 import ./plan { Job, Plan }
 import ./printed { Expected }
+import ./redrawn
 import ./sheet
 import ./sketch { Sketch }
 import ./stock { Allowances, Stock }
@@ -194,18 +193,10 @@ fn Pair.check_output(edit self, is_metric: Bool) {
   page = sheet.text(@state.plan)
   expected.check_sheet(page)
 
-  // The sheet shows the picture at one of three sizes.
-  pictures = [1, 2, 3].map(zoom => Picture.of(@state.plan, zoom: zoom))
-  shown = pictures.find_where(drawn => page.contains("\n\n{drawn.text()}\n\n"))
-  expect shown is not none or @state.plan.pieces.is_empty()
-  for at in [shown else 0, @state.plan.pieces.size % 3] {
-    inked.check_lines(pictures[at], @model.drawing, zoom: at + 1)
-    inked.check_labels(pictures[at], expected, zoom: at + 1)
-  }
+  redrawn.check_sheet(page, @state.plan, expected)
 
-  inked.check_hidden_points(pictures[0], page, expected)
-  inked.check_overlaps(page, expected)
-  expect page.contains("isn't joined") == inked.has_crossings(@model.drawing)
+  // Few sketches are printed with anything hidden, so this tries the notes on hers as it's drawn.
+  redrawn.check_drawing(sheet.drawing(@state.plan), @state.plan, expected)
 
   var tall = ui.Session.new((40, @state.plan.pieces.size + 30))
   screen = tall.render((edit provider) => with ui.View = edit provider { view.show(edit @state) })

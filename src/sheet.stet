@@ -1,12 +1,11 @@
 // The printed sheet: a dimensioned sketch, a cut list and the fittings to fetch.
 import unicode
+import ./clearing
 import ./cuts { Piece }
 import ./meetings { could_meet }
 import ./picture { Picture }
 import ./plan { Plan }
 import ./stock { Figure }
-
-const max_zoom = 3
 
 pub fn text(plan: Plan) -> Text {
   if plan.pieces.is_empty() { return "Nothing has been drawn.\n" }
@@ -14,7 +13,7 @@ pub fn text(plan: Plan) -> Text {
   sections = [
     "PIPE SKETCH: {plan.job.stock.pipe.title}. Lengths in {plan.unit().name}. Not to scale.",
     section("NOT READY", problems(plan)),
-    drawing(plan),
+    drawing(clearing.cleared(plan)),
     section("ALSO MEASURED", plan.other_measurements().map(taken => plan.describe(taken))),
     section("CUT LIST", cut_list(plan)),
     section("FROM THE VAN", supplies(plan)),
@@ -44,8 +43,9 @@ fn problems(plan: Plan) -> List<Text> {
   lines + plan.meetings.map(meeting => plan.warning_of(meeting))
 }
 
-fn drawing(plan: Plan) -> Text {
-  drawn = uncrowded_picture(plan)
+// Draws the plan as it is, with a note of whatever that hides.
+pub fn drawing(plan: Plan) -> Text {
+  drawn = Picture.enlarged_to_fit(plan)
   var lines: List<Text> = [
     drawn.text(),
     "",
@@ -58,7 +58,7 @@ fn drawing(plan: Plan) -> Text {
   }
 
   lines.append(covered_parts(plan))
-  if drawn.is_crowded {
+  if drawn.is_crowded() {
     lines.push("Some labels didn't fit. The cut list has every piece.")
   }
 
@@ -84,16 +84,6 @@ fn covered_parts(plan: Plan) -> List<Text> {
   }
 
   lines
-}
-
-// No zoom separates pipes that are drawn on top of each other, so then the smallest will do.
-fn uncrowded_picture(plan: Plan) -> Picture {
-  for zoom in 1..=max_zoom {
-    drawn = Picture.of(plan, zoom: zoom)
-    if not drawn.is_crowded { return drawn }
-  }
-
-  Picture.of(plan)
 }
 
 fn cut_list(plan: Plan) -> List<Text> {

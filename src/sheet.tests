@@ -55,10 +55,10 @@ test "the sketch is enlarged until its numbers fit" {
 
 test "the sheet explains crossings, and admits to labels that are left out" {
   expect text(plan_of(draw("eenwss"))).contains("isn't joined")
-  expect text(plan_of(draw("enwse"))).contains("Some labels didn't fit")
+  expect drawing(plan_of(draw("enwse"))).contains("Some labels didn't fit")
 }
 
 test "the sheet says what the sketch hides" {
-  expect text(plan_of(draw("eveus"))).contains("The valve B is hidden behind E.")
-  expect text(plan_of(draw("eeeuusseee"))).contains("D-E is drawn along the same line as A-B")
+  expect drawing(plan_of(draw("eveus"))).contains("The valve B is hidden behind E.")
+  expect drawing(plan_of(draw("eeeuusseee"))).contains("D-E is drawn along the same line as A-B")
 }

@@ -1,6 +1,7 @@
 // A Session runs the view with no terminal.
 import ./cuts { Cut }
 import ./plan { Plan }
+import ./redrawn
 import ./samples { draw, plan_of }
 import ./stock { Stock }
 
@@ -470,4 +471,45 @@ test "any key but Enter goes back from q to just where she was, and does nothing
 test "the sheet still scrolls after q has been taken back" {
   expect screen_after("e500\rpqn{down}", size: (80, 12))
     == screen_after("e500\rp{down}", size: (80, 12))
+}
+
+// Returns how often each of these is in the picture, on a sheet that has no note of anything lost.
+fn counts_in_picture(keys: Str, glyphs: [Str]) -> List<Int> {
+  printed = sheet_after(keys)
+  expect not redrawn.has_notes(printed)
+  parts = printed.cut_text("\n\nNorth is").0.split_text("\n\n")
+  glyphs.map(glyph => parts[parts.size - 1].count(glyph))
+}
+
+test "the printed sketch shows every end, fitting, letter and distance" {
+  expect counts_in_picture("e1000\rn300\rw500\rs600\r", ["○", "A", "E"]) == [2, 1, 1]
+  expect counts_in_picture("ee1000\ru100\rn300\rw500\rss600\r", ["○", "A", "F"]) == [2, 1, 1]
+  expect counts_in_picture("eveus", ["○", "⋈", "B", "E"]) == [2, 1, 1, 1]
+
+  keys = "e500\ru400\rs300\re200\r"
+  expect counts_in_picture(keys, ["●", "○"]) == [3, 2]
+  expect counts_in_picture(keys, ["A", "B", "C", "D", "E", "500", "400", "300", "200"]) == [1; 9]
+  expect millimeters_to_cut(keys) == [488, 376, 276, 188]
+}
+
+test "p shows the cleared sketch, and leaves her drawing and her pen alone" {
+  keys = "e500\ru400\rs300\re200\r"
+  expect new_job_after(keys + "p").mode == :reading(sheet_after(keys), 0)
+  expect new_job_after(keys + "p\x1b") == new_job_after(keys)
+  expect screen_after(keys + "p\x1b") == screen_after(keys)
+}
+
+test "README.md's example is printed as it was drawn" {
+  expect sheet_after("u800\rmeve2000\rw450\r").contains("""
+
+     B
+     ●⣄⡀
+     ⣿⠈(1550)
+    800   ⠈⠙⠳⋈⣄⡀
+     ⣿       C⠈⠙450⡀ D
+     ○            ⠈⠙⠳○
+     A
+
+    North
+    """)
 }
