@@ -44,6 +44,8 @@ Try `u` `800` Enter, then `m` `e` `v` `e` `2000` Enter, then `w` `450` Enter, an
 
 Once every piece has its distance, the sheet is headed NOT READY if two pieces would meet without being joined, as in a loop that you forgot to close with `j`. They meet if your measurements put their center lines through a common point, ends included, other than a fitting that they share. **Only center lines count, so near misses aren't checked.**
 
+The sheet draws pipes longer by itself where its sketch would otherwise hide a fitting or an end, lay one piece over another, or leave out a letter or a distance. **Any run of up to 20 pieces without a closed loop comes out clear.** Other runs get a quick try, and notes under the sketch say what's still hidden. Your own drawing doesn't change.
+
 **Unions and couplings aren't on the list.** Add your own where a threaded loop needs one to be screwed together, or a piece is longer than your stock.
 
 ## What's proved
@@ -59,10 +61,13 @@ These hold for every job that the program accepts, up to the numbers that it wor
 - Steering never joins pipes: new pipe always ends at a new point. Only the join command joins two points, and only if they're drawn at the same place in all three directions. That every loop closes on the paper is checked on every change.
 - Drawing, joining, erasing, stretching, measuring and adding a valve each leave all the other valves and measurements at their points. Erasing an end takes its own with it, and a join drops a 0 between its two points. A change that's refused leaves the job as it was. That each key makes the right edit at the right points, and undo and redo, are only tested.
 
+That clearing the printed sketch changes no piece's ends or axis, no joint, no letter and no number is checked each time it's done.
+
 ## What's only tested
-- **The keys.** src/sessions.tests types random sessions into the program and into a slow model that keeps its own drawing, src/model.tests. It compares the sketch, the pen, the mark, the cuts and what's refused after each command. Other tests type or paste random entries, and press random keys among the allowances, to see that nothing is dropped.
+- **The keys.** src/sessions.tests types random sessions into the program and into a slow model that keeps its own drawing, src/model.tests. It compares the sketch, the pen, the mark, the cuts and what's refused after each command. Other tests type or paste random entries, and press random keys among the allowances, to see that nothing is dropped. Each command's key is also tried as an answer to `q`'s question.
 - **The sheet and the sidebar.** Those sessions' cuts, totals, fittings and warnings are read back and compared with the model's, in millimeters and in inches. A number that's cut off by the screen's edge is marked with an ellipsis.
-- **The picture.** In those sessions, and in every drawing of five steps that has a crossing, lines touch only where they're joined. In the sessions, each number is also on its own pipe. A fitting can be hidden behind another, and pipes that are drawn along the same line can look joined. The sessions check that the sheet names just those, under the picture.
+- **The picture.** In those sessions, and in every drawing of five steps that has a crossing, lines touch only where they're joined. In the sessions, each number is also on its own pipe. On the screen, and on a sheet that couldn't be cleared, a fitting can be hidden behind another, and pipes that are drawn along the same line can look joined. The sessions check that the sheet names just those, under the picture.
+- **Clearing the printed sketch.** Random runs of up to 20 pieces, spirals and runs of five steps all have to come out clear, with no pipe shorter than it was drawn. Those of five steps may gain only two. A sketch that's already clear has to print as it was drawn.
 - **The built-in allowances** are compared with each pipe's size, and between the two units. Nothing checks them against real fittings.
 - **Reading and writing lengths, and saving,** including a failing disk, a sheet that can't be printed and two programs that save at once. A file is refused if any one of its parts is taken out, or if it's cut short. An edit that leaves a whole job, such as another number, can't be noticed.
 

@@ -1,0 +1,146 @@
+import random
+import ./compass { Direction }
+import ./model { Model }
+import ./printed { Expected }
+import ./redrawn
+import ./samples { draw, odd_stock, plan_of }
+import ./sheet
+import ./sketch { Measurement, Sketch }
+import ./stock { Stock }
+
+// Builds the same run in a sketch and in the model.
+type Both { sketch: Sketch = Sketch.new(), model: Model = Model {}, pen: Size = 0 }
+
+fn Both.add_pipe(edit self, way: Direction, steps: Int, ticks: u32) {
+  start = @pen
+  @model.hand.mark = @model.hand.point
+  for _ in 0..steps {
+    @pen = @sketch.steer(@pen, way)
+    @model.steer(way)
+  }
+
+  @sketch.measure(Measurement.new(start, @pen, way, ticks))
+  @model.measure(ticks, way)
+}
+
+fn Both.check(self, is_metric: Bool) {
+  stock = Stock { ..odd_stock, pipe: if is_metric { :copper_22 } else { :steel_inch } }
+  drawn = Plan.of(Job { sketch: @sketch, stock })
+  expected = Expected { drawing: @model.drawing, figures: stock.allowances, is_metric }
+  page = sheet.text(drawn)
+  expect not redrawn.has_notes(page)
+  expected.check_sheet(page)
+  redrawn.check_sheet(page, drawn, expected)
+}
+
+// Returns a run with elbows, tees, valves and pieces that are measured in parts, but no loop.
+fn random_run(seed: Int, pieces: Int, ways: [Direction], max_ticks: Int) -> Both {
+  var rng = random.new(seed), both = Both {}
+  while both.model.drawing.pieces().size < pieces {
+    var next = copy both
+    if rng.below(4) == 0 {
+      next.pen = rng.below(next.sketch.point_count)
+      next.model.hand.point = next.pen
+    }
+
+    way = ways[rng.below(ways.size)]
+    exits = next.sketch.exits(next.pen)
+    if exits.has(way) { continue }
+    if exits == [way.opposite] and rng.below(2) == 0 {
+      next.sketch.toggle_valve(next.pen)
+      next.model.toggle_valve()
+    }
+
+    _ = plan_of(with_step(next.sketch, next.pen, way)) catch _ { continue }
+    next.add_pipe(way, steps: 1 + rng.below(5) / 4, ticks: u32(1 + rng.below(max_ticks)))
+    if next.model.drawing.pieces().size <= pieces { both = next }
+  }
+
+  both
+}
+
+fn with_step(take sketch: Sketch, from: Size, way: Direction) -> Sketch {
+  _ = sketch.steer(from, way)
+  sketch
+}
+
+// Fewer directions keep a run tighter. East, up and south go round one triangle of the paper.
+fn ways_for(seed: Int) -> List<Direction> {
+  keys = ["nsewud", "nsew", "eus", "ewud"][seed.floor_mod(4)]
+  Direction.all.filter(way => keys.contains("{way.key}"))
+}
+
+test "runs of 20 pieces come out clear, however wide their numbers" {
+  set_time_limit(120s)
+  seed = each(0..60)
+  max_ticks = [30_000, 3000, Int(u32.max_value())][seed % 3]
+  random_run(seed, 20, ways_for(seed), max_ticks).check(is_metric: seed % 3 == 0)
+}
+
+test "any run of up to 20 pieces comes out clear" (
+  seed: u32,
+  size: u8,
+  max_ticks: u32,
+  is_metric: Bool,
+) {
+  set_time_limit(120s)
+  random_run(seed, 1 + size % 20, ways_for(seed), max(Int(max_ticks), 1)).check(is_metric)
+}
+
+test "a run that goes round and round the same lines comes out clear" {
+  set_time_limit(120s)
+  (keys, ticks) = (each("enws", "eus", "euwd", "euswdn"), each(5000, 4_000_000_001))
+  var both = Both {}
+  for key in keys.repeat(7).first_bytes(20).chars {
+    way = Direction.all.first_where(way => way.key == key) else panic("it's a direction")
+    both.add_pipe(way, steps: 1, ticks: u32(ticks))
+  }
+
+  both.check(is_metric: false)
+}
+
+// Returns each run of this many steps that never turns back, starting east or up.
+fn every_run(steps: Int) -> List<Text> {
+  if steps == 1 { return ["e", "u"] }
+  every_run(steps - 1).flat_map(keys => {
+    Direction.all
+      .filter(way => not keys.ends_with("{way.opposite.key}"))
+      .map(way => "{keys}{way.key}")
+  })
+}
+
+test "each run of five steps comes out clear, and only a step or two longer" {
+  set_time_limit(120s)
+  for keys in every_run(5) {
+    longer = cleared(plan_of(draw(keys)))
+    expect is_clear(longer) and longer.job.sketch.steps.size <= 5 + 2
+  }
+}
+
+test "a run that no one stretch can help comes out clear, and far less than doubled" {
+  keys = each("desuwsednwu", "suenwndesuw", "sdwunwdnden", "eneuswdndnd")
+  longer = cleared(plan_of(draw(keys)))
+  expect is_clear(longer) and longer.job.sketch.steps.size <= keys.size + 6
+}
+
+test "an end is moved clear of other lines where one step can do that" {
+  expect not cleared(plan_of(draw(each("enws", "eveus")))).has_crossings()
+}
+
+fn closed(keys: Str, end: Size) -> Plan {
+  var sketch = draw(keys)
+  _ = sketch.join(0, end)
+  plan_of(sketch)
+}
+
+test "a loop is stretched on both sides" {
+  ring = closed("euswdn", end: 6)
+  expect not is_clear(ring) and is_clear(cleared(ring))
+}
+
+test "a run that's too long to clear quickly keeps its notes, and always prints the same way" {
+  spiral = plan_of(draw("enws".repeat(50)))
+  page = sheet.text(spiral)
+  expect page.contains("is hidden behind") and page.contains("is drawn along the same line as")
+  expect page.contains("Some labels didn't fit") and page == sheet.text(spiral)
+}
