@@ -33,7 +33,7 @@ None.
 - Enter, Up or Down sets an allowance that's been typed, and Esc drops it. Until then, the pipe can't be changed.
 - A sketch is clear if no fitting or end is hidden, no piece lies over another along the same line, and no letter or distance is left out. A point that was measured to, shown as `+`, counts as an end. Crossings are fine.
 - A sketch that's clear, at up to three times its size, is printed as drawn. Otherwise the sheet draws some pipes longer, and none shorter, and keeps it compact. A job always prints the same way, and the drawing on the screen, the saved job and the letters don't change.
-- A run of up to 20 pieces without a closed loop always comes out clear. For any other, the sheet names each fitting or end that's still hidden, and each piece that still lies over another.
+- If a sketch can't be cleared, the sheet keeps the stretches that helped. It names each fitting or end that's still hidden, and each piece that still lies over another.
 - Letters follow the order in which points were drawn, so they can shift when a fitting is added or removed.
 - A job is saved only if a file is named. Without one, `q` asks first if any pipe is drawn, also from the sheet and the list of keys. Enter prints and quits. A paste, or any other key but Ctrl-C, only goes back.
 - Ctrl-C prints nothing and exits with 130, but a job that has a file is saved. Undo doesn't reach back past the start of a session.

@@ -33,8 +33,7 @@ pub type App {
   pub readonly pen: Pen = Pen {},
   pub mode: Mode = :drawing,
   pub readonly has_file: Bool,
-  // The question is asked over the mode's own screen, so that she can go back to just where she
-  // was.
+  // This isn't a mode, since the screen behind the question has to keep its place.
   pub is_asking_to_quit: Bool = false,
   pub readonly notice: Notice? = none,  // This answers her last key.
   past: List<Snapshot> = [],

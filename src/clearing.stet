@@ -10,7 +10,7 @@ import ./plan { Job, Plan }
 // A run with no loop and at most this many pieces is cleared, whatever effort that takes.
 const max_sure_pieces = 20
 
-// Any other run gets this much, which takes about a tenth of a second. Placing a point costs 1.
+// Any other run gets this much, which takes a tenth of a second or two. Placing a point costs 1.
 const quick_effort = 2_000_000
 
 // The most steps that one stretch adds.
