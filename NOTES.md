@@ -4,22 +4,27 @@
 None.
 
 ## Rules that must always hold
-1. My cut lengths plus the fittings' allowances come to exactly what I measured.
+1. Each cut plus the allowances of the very fittings at its ends comes to exactly what I measured.
 2. Lines that merely cross in the picture are never joined.
 3. A distance that my measurements don't settle is asked for, and never taken from how long I drew it. One that they do settle isn't asked for.
 4. Measurements that can't all be true are refused, and never averaged or dropped.
-5. I'm never told to cut a piece that's too short to go into its fittings.
-6. The fittings on the list are the ones that the run needs.
-7. An edit leaves my other measurements and valves where they were.
+5. I'm never told to cut a piece that's too short to go into its fittings, by its own size's socket depth.
+6. Every pipe goes into a socket of its own size, and the van list has exactly those fittings.
+7. An edit leaves my other measurements, valves and couplings where they were.
 8. A sheet is never ready to cut if two of its pieces meet. Only my measurements decide that, never how long I drew a pipe.
 9. A damaged file is never read as a job, and never overwritten.
 10. Clearing the printed sketch changes no pipe's direction, no joint and no number.
+11. A piece's size changes only when I change it. Changing one alters no distance.
 
 ## Other rules
 - An open end has no allowance, so its distance is measured to the end of the pipe.
-- Only elbows, equal tees and straight valves are used. A cross, a three-way corner or a valve on a turn is refused.
+- Only elbows, tees, straight valves, couplings and reducers are used. A cross, a three-way corner, a valve or a coupling on a turn, or both at one point, is refused.
+- A section is all the pipe that's linked through elbows, valves and the runs of tees, and it has one size. An edit is refused if two sizes would meet anywhere but at a reducer or a tee's branch, and the message names both.
+- `<` and `>` go by the piece that's highlighted in the screen's list, even while a mark is set, and say which that was. They're refused if there's no such size or no pipe.
+- New pipe takes the size that it's drawn from. On blank paper, that's the size that was last chosen in `f` or erased.
+- A coupling at the end of a pipe has that pipe's size, so erasing one side of a reducer leaves a coupling.
 - A job is one connected run, so erasing a step that would split it is refused.
-- `j` joins only where the pen has come back to a pipe in all three directions, and only if the measurements allow it. If both points have a valve, they become one valve.
+- `j` joins only where the pen has come back to a pipe in all three directions, and only if the measurements allow it. If both points have a valve, or both have a coupling, the two become one.
 - Pieces that meet are listed in the cut list's order, after any that are too short, and the screen names the first of those problems. Nothing is said of them while any piece has no distance. They aren't refused or joined, and the cut list and the van list don't change.
 - A distance between points that aren't on one straight pipe is along one axis, and its direction is asked for. A distance of 0 says that they're level.
 - Typing a distance again replaces it. One that contradicts the others, or leaves a drawn pipe no length, is refused.
@@ -29,15 +34,19 @@ None.
 - Lengths are exact to a tenth of a millimeter or a sixteenth of an inch. Anything finer is refused and not rounded, and so is anything over 4,294,967,295 of those.
 - A paste, or any digit or sign that isn't a command, starts a distance. It's read whole or refused, so `.75` has to be typed as `0.75` or `3/4`.
 - A piece that's too short is kept in the sketch and flagged. A sheet with a missing distance or such a piece still prints, headed NOT READY.
-- Allowances belong to one job, and a new job starts from the typical ones. Choosing another pipe resets the allowances, and says so if she had changed them. Once a job has measurements, its unit can't change.
+- Allowances belong to one job, and a new job starts from the typical ones. Choosing another pipe is refused while the job has several sizes. Otherwise it resets all the allowances, even those that are out of use, and says so if she had changed any. Once a job has measurements, its unit can't change.
+- Either side of a coupling starts at 1 mm in copper, and 5 mm or 1/4 in in steel. Either side of a reducer starts at 5 mm or 1/4 in. A reducing tee's run starts at the typical tee run of its branch's size, and its branch at the typical tee branch of its run's size.
+- `f` and the sheet list five figures for each size in the job, and then those of the reducing tees, couplings and reducers that it has. A changed figure affects no other, and is kept while it's out of use.
+- With several sizes, the van list goes by elbows, tees, valves, couplings, reducers and pipe, each largest first. A size's pipe total says if any of its own pieces aren't ready. The screen counts fittings by kind alone.
+- With several sizes, each section has its size beside it once, as in `Ø15`, where no other section's pipe is as near. The screen shows those that fit.
 - Enter, Up or Down sets an allowance that's been typed, and Esc drops it. Until then, the pipe can't be changed.
-- A sketch is clear if no fitting or end is hidden, no piece lies over another along the same line, and no letter or distance is left out. A point that was measured to, shown as `+`, counts as an end. Crossings are fine.
+- A sketch is clear if no fitting or end is hidden, no piece lies over another along the same line, and no letter, distance or section's size is left out. A point that was measured to, shown as `+`, counts as an end. Crossings are fine.
 - A sketch that's clear, at up to three times its size, is printed as drawn. Otherwise the sheet draws some pipes longer, and none shorter, and keeps it compact. A job always prints the same way, and the drawing on the screen, the saved job and the letters don't change.
 - If a sketch can't be cleared, the sheet keeps the stretches that helped. It names each fitting or end that's still hidden, and each piece that still lies over another.
 - Letters follow the order in which points were drawn, so they can shift when a fitting is added or removed.
 - A job is saved only if a file is named. Without one, `q` asks first if any pipe is drawn, also from the sheet and the list of keys. Enter prints and quits. A paste, or any other key but Ctrl-C, only goes back.
 - Ctrl-C prints nothing and exits with 130, but a job that has a file is saved. Undo doesn't reach back past the start of a session.
 - While saving fails, a warning stays at the foot of the screen, and the save is tried again.
-- A file that lacks any of its parts, or has null for one, is damaged. An empty list is fine.
+- A file that lacks any of its parts, or has null for one, is damaged. An empty list is fine. A file from before there were sizes opens with its one size, and is only rewritten once the job changes.
 - A file that another program changed meanwhile is never overwritten. If the last save fails, the sheet is printed and the exit code is 1.
 - If the sheet can't be printed, the exit code is 1. It then goes to standard error, unless the job is safe in its file.
