@@ -1,9 +1,10 @@
 // The state of the interface, and what the user can do to it.
 import ./compass { Direction }
 import ./length { Length }
+import ./pipes { Pipe }
 import ./plan { Dimension, Job, Plan }
 import ./sketch { Measurement, Sketch, renumber }
-import ./stock { Figure, Pipe, Stock }
+import ./stock { Stock }
 
 pub data Pen {
   point: Size = 0,
@@ -23,7 +24,7 @@ pub type Mode =
   | drawing
   | typing(Text)
   | asking_which_way(Length)
-  | editing_stock(Figure, Text)
+  | editing_stock(row: Size, typed: Text)
   | reading(page: Text, first_column: Size)
 
 type Snapshot { job: Frozen<Job>, pen: Pen }
@@ -225,10 +226,13 @@ pub fn App.next_question(edit self) {
 // once there are any, pipes in the other unit are skipped.
 pub fn App.cycle_pipe(edit self, by: Int) {
   is_measured = not @plan.job.sketch.measurements.is_empty()
-  offered = Pipe.all.filter(pipe => not is_measured or pipe.unit == @plan.unit())
-  at = offered.find(@plan.job.stock.pipe) else panic("the current pipe is in the current unit")
-  were_changed = @plan.job.stock != Stock.typical(@plan.job.stock.pipe)
-  @restock(Stock.typical(offered[(at + by).floor_mod(offered.size)]))
+  offered = Pipe.all.filter(pipe => not is_measured or pipe.kind.unit == @plan.unit())
+  at = offered.find(@plan.job.pipes()[0]) else panic("the current pipe is in the current unit")
+  chosen = offered[(at + by).floor_mod(offered.size)]
+  were_changed = @plan.job.stock != Stock.typical(@plan.job.stock.kind)
+  var sketch = @plan.job.sketch
+  sketch.resize_all(chosen.bore)
+  _ = @change(Job { sketch, stock: Stock.typical(chosen.kind) }, copy @pen)
   if were_changed {
     @tell("That replaced your allowances with this pipe's. Esc, then z, undoes it.")
   } else if is_measured {
@@ -236,19 +240,17 @@ pub fn App.cycle_pipe(edit self, by: Int) {
   }
 }
 
-// Sets a figure, if anything was typed for it, and goes to `next`. What can't be read stays put.
-pub fn App.enter_allowance(edit self, figure: Figure, typed: Str, next: Figure) {
+// Sets a row's figure, if anything was typed for it, and moves by some rows. What can't be read
+// stays put.
+pub fn App.enter_allowance(edit self, row: Size, typed: Str, move_by: Int) {
+  figures = @plan.figures()
   if not typed.is_empty() {
     var stock = copy @plan.job.stock
-    stock.allowances.get(figure) = @read_length(typed) else return
-    @restock(stock)
+    stock.get(figures[row]) = @read_length(typed) else return
+    _ = @change(Job { sketch: @plan.job.sketch, stock }, copy @pen)
   }
 
-  @mode = :editing_stock(next, "")
-}
-
-fn App.restock(edit self, stock: Stock) {
-  _ = @change(Job { sketch: @plan.job.sketch, stock }, copy @pen)
+  @mode = :editing_stock((row + move_by).floor_mod(figures.size), "")
 }
 
 fn App.redraw(edit self, take sketch: Sketch, pen: Pen) -> Bool {
@@ -260,7 +262,7 @@ fn App.change(edit self, job: Job, pen: Pen) -> Bool {
   claim if result { @plan.job == job } else { @plan.job == old @plan.job and @pen == old @pen }
 
   next = Plan.of(job) catch refusal {
-    @refuse(refusal.message(job.stock.pipe.unit))
+    @refuse(refusal.message(job.stock.kind.unit))
     return false
   }
 

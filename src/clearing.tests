@@ -1,9 +1,10 @@
 import random
 import ./compass { Direction }
 import ./model { Model }
+import ./pipes { Pipe }
 import ./printed { Expected }
 import ./redrawn
-import ./samples { draw, odd_stock, plan_of }
+import ./samples { draw, odd_figures, plan_of }
 import ./sheet
 import ./sketch { Measurement, Sketch }
 import ./stock { Stock }
@@ -24,9 +25,11 @@ fn Both.add_pipe(edit self, way: Direction, steps: Int, ticks: u32) {
 }
 
 fn Both.check(self, is_metric: Bool) {
-  stock = Stock { ..odd_stock, pipe: if is_metric { :copper_22 } else { :steel_inch } }
-  drawn = Plan.of(Job { sketch: @sketch, stock })
-  expected = Expected { drawing: @model.drawing, figures: stock.allowances, is_metric }
+  pipe: Pipe = if is_metric { :copper_22 } else { :steel_inch }
+  var sketch = @sketch
+  sketch.resize_all(pipe.bore)
+  drawn = Plan.of(Job { sketch, stock: Stock.with_own(pipe, odd_figures) })
+  expected = Expected { drawing: @model.drawing, figures: odd_figures, is_metric }
   page = sheet.text(drawn)
   expect not redrawn.has_notes(page)
   expected.check_sheet(page)

@@ -1,5 +1,6 @@
 // Turns distances between centers into lengths to cut.
 import ./fittings { Joint }
+import ./pipes { Bore }
 import ./run { Run, Span }
 import ./sketch { Sketch }
 import ./stock { Stock }
@@ -10,7 +11,7 @@ pub type Cut =
   | too_short(centers: Int, least_centers: Int)
   | ready(centers: Int, length: Int)
 
-pub data Piece { span: Span, low_allowance: Int, high_allowance: Int, cut: Cut }
+pub data Piece { span: Span, bore: Bore, low_allowance: Int, high_allowance: Int, cut: Cut }
 
 // A cut plus its allowances is exactly the distance that the measurements determine. A piece is
 // left unmeasured only if they determine none.
@@ -28,10 +29,10 @@ pub spec fn Piece.adds_up(self, sketch: Sketch) -> Bool {
 pub spec fn Piece.respects_sockets(self, joints: [Joint], stock: Stock) -> Bool {
   room = @low_allowance + @high_allowance
   match @cut {
-    :ready(_, length) => can_be_fitted(length, @span, joints, stock)
-    :too_short(centers, least) => not can_be_fitted(centers - room, @span, joints, stock)
-      and can_be_fitted(least - room, @span, joints, stock)
-      and not can_be_fitted(least - room - 1, @span, joints, stock)
+    :ready(_, length) => can_be_fitted(length, self, joints, stock)
+    :too_short(centers, least) => not can_be_fitted(centers - room, self, joints, stock)
+      and can_be_fitted(least - room, self, joints, stock)
+      and not can_be_fitted(least - room - 1, self, joints, stock)
     :unmeasured => true
   }
 }
@@ -40,31 +41,35 @@ pub fn cut_list(run: Run, known: Survey, stock: Stock) -> List<Piece> {
   claim result.map(piece => piece.span) == run.pieces
 
   claim every piece in result {
-    piece.low_allowance == stock.allowance(run.joints[piece.span.low], piece.span.axis)
-      and piece.high_allowance == stock.allowance(run.joints[piece.span.high], piece.span.axis)
+    piece.low_allowance == stock.allowance(run.joints[piece.span.low], piece.bore, piece.span.axis)
+      and piece.high_allowance
+        == stock.allowance(run.joints[piece.span.high], piece.bore, piece.span.axis)
   }
 
   claim every piece in result { (piece.cut != :unmeasured) == known.ties(piece.span) }
   claim every piece in result { piece.adds_up(known.sketch) }
   claim every piece in result { piece.respects_sockets(run.joints, stock) }
 
-  run.pieces.map(span => piece_for(span, run.joints, known.length_of(span), stock))
+  run.pieces.map(
+    span => piece_for(span, span.bore(known.sketch), run.joints, known.length_of(span), stock)
+  )
 }
 
-spec fn can_be_fitted(length: Int, span: Span, joints: [Joint], stock: Stock) -> Bool {
-  length > 0 and length >= depth_at(span.low, joints, stock) + depth_at(span.high, joints, stock)
+spec fn can_be_fitted(length: Int, piece: Piece, joints: [Joint], stock: Stock) -> Bool {
+  sockets = sockets_at(piece.span.low, joints) + sockets_at(piece.span.high, joints)
+  length > 0 and length >= sockets * stock.sockets[Int(piece.bore)]
 }
 
-spec fn depth_at(point: Int, joints: [Joint], stock: Stock) -> Int {
-  if joints.get(point) is some(:elbow | :tee(_) | :valve) { stock.allowances.socket } else { 0 }
+spec fn sockets_at(point: Int, joints: [Joint]) -> Int {
+  if joints.get(point) is some(:elbow | :tee(_) | :valve) { 1 } else { 0 }
 }
 
-fn piece_for(span: Span, joints: [Joint], distance: Int?, stock: Stock) -> Piece {
+fn piece_for(span: Span, bore: Bore, joints: [Joint], distance: Int?, stock: Stock) -> Piece {
   (low, high) = (joints[span.low], joints[span.high])
-  low_allowance: Int = stock.allowance(low, span.axis)
-  high_allowance: Int = stock.allowance(high, span.axis)
+  low_allowance: Int = stock.allowance(low, bore, span.axis)
+  high_allowance: Int = stock.allowance(high, bore, span.axis)
   sockets = [low, high].count(joint => joint.fitting() is not none)
-  least_centers = low_allowance + high_allowance + max(sockets * stock.allowances.socket, 1)
+  least_centers = low_allowance + high_allowance + max(sockets * stock.get(:socket(bore)), 1)
 
   cut: Cut = match distance {
     none => :unmeasured
@@ -72,5 +77,5 @@ fn piece_for(span: Span, joints: [Joint], distance: Int?, stock: Stock) -> Piece
     some(centers) => :ready(centers, centers - low_allowance - high_allowance)
   }
 
-  Piece { span, low_allowance, high_allowance, cut }
+  Piece { span, bore, low_allowance, high_allowance, cut }
 }

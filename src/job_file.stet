@@ -2,8 +2,9 @@
 import io
 import json { Json }
 import system
+import ./first_format { StepV1 }
 import ./plan { Job, Plan }
-import ./sketch { Measurement, Step }
+import ./sketch { Measurement }
 
 pub type Failure { pub readonly message: LogLine }
 
@@ -27,20 +28,18 @@ pub fn open(path: Path) -> (JobFile, Plan) {
   (JobFile { path, saved: found.job, expected: [contents] }, found)
 }
 
-// A Sketch's fields have defaults, which would stand in for any that a file had lost. They can't be
-// taken away without giving up the files that are already saved, so these types require each one.
-data WholeJob is Json { sketch: WholeSketch }
-
-data WholeSketch {
+// A SketchV1's fields have defaults, which would stand in for any that a file had lost. They can't
+// be taken away without giving up the files that are already saved, so this type requires each one.
+data WholeSketch is Json {
   point_count: Size,
-  steps: List<Step>,
+  steps: List<StepV1>,
   valves: List<Size>,
   measurements: List<Measurement>,
 }
 
 fn whole_job(contents: [u8]) -> Job {
   job = json.decode_saved<Job>(contents)
-  _ = json.decode<WholeJob>(contents)
+  _ = json.parse(contents).at("sketch").decode<WholeSketch>()
   job
 }
 
@@ -50,7 +49,7 @@ fn decode(contents: [u8]) -> Plan {
   }
 
   Plan.of(job) catch refusal {
-    reason = system.unquoted_line(refusal.message(job.stock.pipe.unit))
+    reason = system.unquoted_line(refusal.message(job.stock.kind.unit))
     fail Failure { message: "the job in that file can't be built. {reason}" }
   }
 }

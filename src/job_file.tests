@@ -75,7 +75,26 @@ test "a file is a job only if it's whole" {
   sketch = each(draw(""), draw("u"), measured("ueve", [(0, 1, :up, 800), (1, 3, :east, 2000)]))
   whole = json.encode(plan_of(sketch).job)
   expect decode(whole).job.sketch == sketch
+  check_needs_every_part(whole)
+}
 
+const first_format_file = `{"sketch":{"point_count":2,"steps":[{"low":0,"high":1,"axis":"vertical"}],"valves":[1],"measurements":[{"low":0,"high":1,"axis":"vertical","length":160}]},"stock":{"pipe":"steel_half","allowances":{"elbow":1,"tee_run":2,"tee_branch":3,"valve":4,"socket":5}}}`
+
+test "an older file keeps its pipe and its figures, if it's whole" {
+  found = decode(first_format_file)
+  expect found.job.pipes() == [:steel_half] and found.pieces[0].cut == :ready(160, 156)
+  expect found.job.stock.valves == [4, 13, 15]
+  expect found.job.stock.tee_runs == [[2, 12, 13], [10, 12, 13], [10, 12, 13]]
+  check_needs_every_part(first_format_file)
+}
+
+test "a file that lacks one size's figure is refused" {
+  whole = json.encode(Job.new())
+  (from, to) = each(("[150,200,240]", "[150,200]"), ("[90,90,90],", ""), ("[110,", "[null,"))
+  expect decode(whole.replace(from, to)) fails Failure { .. }
+}
+
+fn check_needs_every_part(whole: Str) {
   tree = json.Tree.read_json(whole) else panic("it's JSON")
   damaged = with_a_part_lost(tree, leaves_null: each(false, true))
   expect damaged.size == whole.count(":")

@@ -258,14 +258,18 @@ test "a file whose job can't be built gets no sheet" {
     ),
     (`"valves":[]`, `"valves":[1]`, "needs straight pipe"),
     // This would join the last point to the first, though it's drawn somewhere else.
-    (`"steps":[`, `"steps":[{"low":0,"high":4,"axis":"vertical"},`, "one connected run"),
+    (
+      `"steps":[`,
+      `"steps":[{"low":0,"high":4,"axis":"vertical","size":"medium"},`,
+      "one connected run",
+    ),
   )
   io.save("job.json", good.replace(from, to))
   Env.arguments = ["--print", "job.json"]
   expect main() == 1 and logged(reason) and Stdout.out.is_empty()
 }
 
-// The parts of the sketch in the file for README.md's example.
+// The parts of the sketch in the file for README.md's example, from before there were sizes.
 const example_parts = [
   `"point_count":4`,
   `"steps":[{"low":0,"high":1,"axis":"vertical"},{"low":1,"high":2,"axis":"east_west"},{"low":2,"high":3,"axis":"east_west"}]`,
@@ -279,12 +283,38 @@ fn example_with(parts: [Str]) -> Text {
   "\{\"sketch\":\{{parts.join(",")}},\"stock\":{example_stock}}\n"
 }
 
+const example_file = [
+  `{"stet_version":2,"sketch":{"point_count":4,"steps":[`,
+  `{"low":0,"high":1,"axis":"vertical","size":"medium"},`,
+  `{"low":1,"high":2,"axis":"east_west","size":"medium"},`,
+  `{"low":2,"high":3,"axis":"east_west","size":"medium"}],"valves":[2],`,
+  example_parts[3],
+  `,"blank_size":"medium"},"stock":{"kind":"copper","elbows":[90,120,150],`,
+  `"tee_runs":[[90,120,150],[90,120,150],[90,120,150]],`,
+  `"tee_branches":[[90,90,90],[120,120,120],[150,150,150]],`,
+  `"valves":[150,200,240],"sockets":[110,150,180]}}`,
+  "\n",
+].join("")
+
 test "README.md's example is saved with all its parts, and prints from them" {
   run_as_written()
   Env.arguments = ["job.json"]
   Stdin.after(1s, "u800\rmeve2000\rw450\rq")
-  expect main() == 0 and io.read_text("job.json") == example_with(example_parts)
+  expect main() == 0 and io.read_text("job.json") == example_file
   expect saved_cuts() == [:ready(8000, 7880), :ready(15_500, 15_180), :ready(4500, 4300)]
+}
+
+test "a file from before there were sizes holds the same job, and isn't rewritten for nothing" {
+  run_as_written()
+  io.save("new.json", example_file)
+  io.save("job.json", example_with(example_parts))
+  expect job_file.open("job.json").1.job == job_file.open("new.json").1.job
+
+  Env.arguments = ["job.json"]
+  Stdin.after(1s, "wq")
+  expect main() == 0 and io.read_text("job.json") == example_with(example_parts)
+  Stdin.after(1s, "u100\rq")
+  expect main() == 0 and saved_cuts()[2..] == [:ready(4500, 4180), :ready(1000, 880)]
 }
 
 test "a file without its valves or its measurements is refused, and left as it is" {

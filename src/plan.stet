@@ -4,23 +4,38 @@
 import json { Json }
 import ./compass { Axis }
 import ./cuts { Piece }
+import ./first_format { JobV1 }
 import ./fittings { Joint }
 import ./grid { Position }
 import ./length { Unit }
 import ./levels
 import ./meetings { Meeting }
+import ./pipes { Bore, Pipe }
 import ./run { Run, Span }
 import ./sketch { Measurement, Sketch }
-import ./stock { Stock }
+import ./stock { Figure, Stock }
 import ./survey { Survey, admits, determines }
 
 pub data Job { sketch: Sketch, stock: Stock }
 
-pub Job is Json { is_saved = true }
+pub Job is Json {
+  is_saved = true
+  version = 2
+
+  fn upgrade(take old: JobV1) -> Job {
+    Job {
+      sketch: Sketch.upgraded(old.sketch, old.stock.pipe.bore),
+      stock: Stock.with_own(old.stock.pipe, old.stock.allowances),
+    }
+  }
+}
 
 pub fn Job.new() -> Job {
-  Job { sketch: Sketch.new(), stock: Stock.typical(:copper_22) }
+  Job { sketch: Sketch.new(:medium), stock: Stock.typical(:copper) }
 }
+
+// Returns the pipes that the job uses, largest first.
+pub fn Job.pipes(self) -> List<Pipe> { @sketch.bores().map(bore => @stock.kind.pipe(bore)) }
 
 pub type Reading = measured(Int) | deduced(Int) | missing
 
@@ -51,8 +66,8 @@ pub type Plan {
   claim @pieces.map(piece => piece.span) == @run.pieces
 
   claim every piece in @pieces {
-    piece.low_allowance == room_taken(piece.span.low, piece.span.axis, @job)
-      and piece.high_allowance == room_taken(piece.span.high, piece.span.axis, @job)
+    piece.low_allowance == room_taken(piece.span.low, piece.bore, piece.span.axis, @job)
+      and piece.high_allowance == room_taken(piece.span.high, piece.bore, piece.span.axis, @job)
   }
 
   claim every piece in @pieces { piece.adds_up(@job.sketch) }
@@ -78,18 +93,22 @@ pub type Plan {
   }
 
 // The job's allowance for a piece that ends at this point, going only by what's drawn there.
-spec fn room_taken(point: Size, axis: Axis, job: Job) -> Int {
-  (ways, figures) = (job.sketch.ways_from(point), job.stock.allowances)
-  if job.sketch.valves.has(point) { return figures.valve }
-  if ways.size == 2 and ways[0].axis != ways[1].axis { return figures.elbow }
+spec fn room_taken(point: Size, bore: Bore, axis: Axis, job: Job) -> Int {
+  (ways, stock, own) = (job.sketch.ways_from(point), job.stock, Int(bore))
+  if job.sketch.valves.has(point) { return stock.valves[own] }
+  if ways.size == 2 and ways[0].axis != ways[1].axis { return stock.elbows[own] }
   if ways.size < 3 { return 0 }
-  if ways.count(way => way.axis == axis) == 1 { figures.tee_branch } else { figures.tee_run }
+  if ways.count(way => way.axis == axis) == 1 {
+    stock.tee_branches[own][own]
+  } else {
+    stock.tee_runs[own][own]
+  }
 }
 
-proof fn allowance_is_room_taken(point: Size, axis: Axis, run: Run, job: Job) {
+proof fn allowance_is_room_taken(point: Size, bore: Bore, axis: Axis, run: Run, job: Job) {
   require run.is_of(job.sketch), point < job.sketch.point_count
 
-  claim job.stock.allowance(run.joints[point], axis) == room_taken(point, axis, job)
+  claim job.stock.allowance(run.joints[point], bore, axis) == room_taken(point, bore, axis, job)
 }
 
 spec fn asks_about(piece: Int, dimensions: [Dimension]) -> Bool {
@@ -151,10 +170,10 @@ pub fn Plan.of(job: Job) -> Plan fails Refusal {
 
   dimensions = dimensions_of(run.pieces, parts, known)
   pieces = cuts.cut_list(run, known, job.stock)
-  prove every point in 0..sketch.point_count, axis: Axis {
-    job.stock.allowance(run.joints[point], axis) == room_taken(point, axis, job)
+  prove every point in 0..sketch.point_count, bore: Bore, axis: Axis {
+    job.stock.allowance(run.joints[point], bore, axis) == room_taken(point, bore, axis, job)
   } by {
-    allowance_is_room_taken(point, axis, run, job)
+    allowance_is_room_taken(point, bore, axis, run, job)
   }
 
   is_measured = pieces.all(piece => piece.cut != :unmeasured)
@@ -270,7 +289,12 @@ fn letter(number: Size) -> Text {
   if number < 26 { last } else { letter(number / 26 - 1) + last }
 }
 
-pub fn Plan.unit(self) -> Unit { @job.stock.pipe.unit }
+pub fn Plan.unit(self) -> Unit { @job.stock.kind.unit }
+
+// Returns the figures that `f` and the sheet show.
+pub fn Plan.figures(self) -> List<Figure> {
+  @job.sketch.bores().flat_map(bore => stock.main_figures(bore))
+}
 
 // Returns the dimensions that have to be asked for.
 pub fn Plan.questions(self) -> List<Dimension> {

@@ -1,6 +1,7 @@
 // Reads a sketch as a run of pipe, with fittings and the straight pieces between them.
 import ./compass { Axis }
 import ./fittings { Fitting, Joint }
+import ./pipes { Bore }
 import ./sketch { Measurement, Sketch, Step }
 
 // A straight stretch of pipe. `high` is the end that's further east, north or up.
@@ -24,6 +25,10 @@ pub spec fn are_joints_of(joints: [Joint], sketch: Sketch) -> Bool {
   }
 }
 
+spec fn has_step(sketch: Sketch, low: Size, high: Size, axis: Axis) -> Bool {
+  any step in sketch.steps { step.low == low and step.high == high and step.axis == axis }
+}
+
 spec data Route { points: List<Size> }
 
 // Says that pipe runs straight through these points, from one end of the span to the other, and
@@ -32,9 +37,7 @@ spec fn is_route(points: [Size], span: Span, joints: [Joint], sketch: Sketch) ->
   points.size >= 2
     and points[0] == span.low
     and points[points.size - 1] == span.high
-    and every at in 1..points.size {
-      sketch.steps.has(Step { low: points[at - 1], high: points[at], axis: span.axis })
-    }
+    and every at in 1..points.size { has_step(sketch, points[at - 1], points[at], span.axis) }
     and every at, point in points {
       (joints.get(point) == :straight) == (0 < at < points.size - 1)
     }
@@ -115,9 +118,7 @@ fn piece_from(step: Step, sketch: Sketch, joints: [Joint]) -> Span {
   spec var points: [Size] = [step.low, high]
   while joints[high] == :straight {
     invariant points.size >= 2 and points[0] == step.low and points[points.size - 1] == high
-    invariant every at in 1..points.size {
-      sketch.steps.has(Step { low: points[at - 1], high: points[at], axis: step.axis })
-    }
+    invariant every at in 1..points.size { has_step(sketch, points[at - 1], points[at], step.axis) }
 
     invariant every at in 1..points.size - 1 { joints.get(points[at]) == :straight }
 
@@ -181,7 +182,7 @@ proof fn routes_agree(
 }
 
 fn next_along(sketch: Sketch, point: Size, axis: Axis) -> Size {
-  claim sketch.steps.has(Step { low: point, high: result, axis })
+  claim has_step(sketch, point, result, axis)
 
   sketch.neighbor(point, axis.forward) else panic("pipe runs through this point")
 }
@@ -197,6 +198,12 @@ pub fn Span.points(self, sketch: Sketch) -> List<Size> {
   }
 
   points
+}
+
+// Returns the size of the pipe that the span starts with.
+pub fn Span.bore(self, sketch: Sketch) -> Bore {
+  sketch.steps.first_where(step => step.low == @low and step.axis == @axis)?.bore
+    else panic("a span starts with a step")
 }
 
 pub fn Run.count(self, fitting: Fitting) -> Size {

@@ -5,10 +5,15 @@ import ./sketch { Measurement, Sketch }
 import ./stock { Allowances, Stock }
 
 // No two of these figures are alike, so a test notices if the wrong one is used.
-pub const odd_stock = Stock {
-  pipe: :copper_22,
-  allowances: Allowances { elbow: 110, tee_run: 130, tee_branch: 170, valve: 230, socket: 150 },
+pub const odd_figures = Allowances {
+  elbow: 110,
+  tee_run: 130,
+  tee_branch: 170,
+  valve: 230,
+  socket: 150,
 }
+
+pub const odd_stock = Stock.with_own(:copper_22, odd_figures)
 
 // Returns the sketch that these keys draw, starting from point 0.
 pub fn draw(keys: Str) -> Sketch {

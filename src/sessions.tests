@@ -7,6 +7,7 @@ import ./compass { Axis, Direction }
 import ./cuts { Cut }
 import ./fittings { Fitting }
 import ./model { Drawing, Line, Model }
+import ./pipes { Pipe }
 import ./plan { Job, Plan }
 import ./printed { Expected }
 import ./redrawn
@@ -58,9 +59,12 @@ const figures = Allowances { elbow: 111, tee_run: 132, tee_branch: 173, valve: 2
 type Pair { state: App, session: ui.Session, model: Model = Model {} }
 
 fn Pair.new(is_metric: Bool) -> Pair {
-  stock = Stock { pipe: if is_metric { :copper_22 } else { :steel_inch }, allowances: figures }
+  pipe: Pipe = if is_metric { :copper_22 } else { :steel_inch }
   Pair {
-    state: App.new(Plan.of(Job { sketch: Sketch.new(), stock })),
+    state: App.new(Plan.of(Job {
+      sketch: Sketch.new(pipe.bore),
+      stock: Stock.with_own(pipe, figures),
+    })),
     session: ui.Session.new((40, 12)),
   }
 }

@@ -5,13 +5,12 @@ import ./cuts { Piece }
 import ./meetings { could_meet }
 import ./picture { Picture }
 import ./plan { Plan }
-import ./stock { Figure }
 
 pub fn text(plan: Plan) -> Text {
   if plan.pieces.is_empty() { return "Nothing has been drawn.\n" }
 
   sections = [
-    "PIPE SKETCH: {plan.job.stock.pipe.title}. Lengths in {plan.unit().name}. Not to scale.",
+    "PIPE SKETCH: {plan.job.pipes()[0].title()}. Lengths in {plan.unit().name}. Not to scale.",
     section("NOT READY", problems(plan)),
     drawing(clearing.cleared(plan)),
     section("ALSO MEASURED", plan.other_measurements().map(taken => plan.describe(taken))),
@@ -119,7 +118,7 @@ fn deduction(plan: Plan, point: Size, allowance: Int) -> Text {
 fn supplies(plan: Plan) -> List<Text> {
   lengths =
     plan.pieces.filter_map(piece => if piece.cut is :ready(_, length) { length } else { none })
-  pipe = "{plan.unit().with_symbol(lengths.sum())} of {plan.job.stock.pipe.title} pipe"
+  pipe = "{plan.unit().with_symbol(lengths.sum())} of {plan.job.pipes()[0].title()} pipe"
   caveat = if lengths.size == plan.pieces.size {
     "plus waste"
   } else {
@@ -130,6 +129,6 @@ fn supplies(plan: Plan) -> List<Text> {
 }
 
 fn allowances(plan: Plan) -> List<Text> {
-  figures = plan.job.stock.allowances
-  [Figure.all.map(figure => "{figure.title} {plan.unit().format(figures.get(figure))}").join(", ")]
+  (unit, stock) = (plan.unit(), plan.job.stock)
+  [plan.figures().map(figure => "{figure.title()} {unit.format(stock.get(figure))}").join(", ")]
 }

@@ -11,7 +11,7 @@ const measurement_rows = 4
 
 pub fn show(state: App) {
   plan = state.plan
-  ui.panel("{plan.job.stock.pipe.title}", width: :fixed(width), height: :fill, () => {
+  ui.panel(plan.job.pipes()[0].title(), width: :fixed(width), height: :fill, () => {
     ui.label(columns("", "centers", "cut {plan.unit().symbol}"), style: Style { dim: true })
     selected = state.selected()?.piece
     ui.with_size((_, rows) => {

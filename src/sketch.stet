@@ -4,14 +4,22 @@
 // them. It holds no positions, so nothing here can tell that two lines cross, let alone join them.
 import json { Json }
 import ./compass { Axis, Direction }
+import ./first_format { SketchV1 }
 import ./length { Length }
+import ./pipes { Bore }
 
 // One square's worth of pipe on the paper. `high` is the point that's further east, north or up.
-pub data Step { low: Size, high: Size, axis: Axis }
+pub data Step { low: Size, high: Size, axis: Axis, bore: Bore }
 
-pub fn Step.new(from: Size, to: Size, direction: Direction) -> Step {
-  (low, high) = if direction.is_forward() { (from, to) } else { (to, from) }
-  Step { low, high, axis: direction.axis }
+pub Step is Json { bore as "size" }
+
+pub fn Step.new(from: Size, to: Size, direction: Direction, bore: Bore) -> Step {
+  (low, high) = low_and_high(from, to, direction)
+  Step { low, high, axis: direction.axis, bore }
+}
+
+fn low_and_high(from: Size, to: Size, direction: Direction) -> (Size, Size) {
+  if direction.is_forward() { (from, to) } else { (to, from) }
 }
 
 // Returns the way that this step leaves `point`, or none if it doesn't touch it.
@@ -29,8 +37,8 @@ fn Step.other_end(self, point: Size) -> Size {
 pub data Measurement { low: Size, high: Size, axis: Axis, length: Length }
 
 pub fn Measurement.new(from: Size, to: Size, direction: Direction, length: Length) -> Measurement {
-  Step { low, high, axis } = Step.new(from, to, direction)
-  Measurement { low, high, axis, length }
+  (low, high) = low_and_high(from, to, direction)
+  Measurement { low, high, axis: direction.axis, length }
 }
 
 pub fn Measurement.touches(self, point: Size) -> Bool { @low == point or @high == point }
@@ -39,20 +47,40 @@ pub fn Measurement.is_between(self, one: Size, other: Size) -> Bool {
   @touches(one) and @touches(other)
 }
 
+// No field has a default, which would stand in for one that a file had lost.
 pub type Sketch {
-  pub readonly point_count: Size = 1,
-  pub readonly steps: List<Step> = [],
-  pub readonly valves: List<Size> = [],
-  pub readonly measurements: List<Measurement> = [],
+  pub readonly point_count: Size,
+  pub readonly steps: List<Step>,
+  pub readonly valves: List<Size>,
+  pub readonly measurements: List<Measurement>,
+  // While there's no pipe, this is the size that the first will have.
+  pub readonly blank_bore: Bore,
 }
   claim @point_count > 0
   claim every step in @steps { step.low < @point_count and step.high < @point_count }
   claim every taken in @measurements { taken.low < @point_count and taken.high < @point_count }
   claim every valve in @valves { valve < @point_count }
 
-pub Sketch is Json
+pub Sketch is Json { blank_bore as "blank_size" }
 
-pub fn Sketch.new() -> Sketch { Sketch {} }
+pub fn Sketch.new(bore: Bore = :medium) -> Sketch {
+  Sketch { point_count: 1, steps: [], valves: [], measurements: [], blank_bore: bore }
+}
+
+pub fn Sketch.upgraded(earlier: SketchV1, bore: Bore) -> Sketch {
+  Sketch {
+    ..Sketch.new(bore),
+    point_count: earlier.point_count,
+    steps: earlier.steps.map(step => Step {
+      low: step.low,
+      high: step.high,
+      axis: step.axis,
+      bore,
+    }),
+    valves: earlier.valves,
+    measurements: earlier.measurements,
+  }
+}
 
 spec fn connects(step: Step, one: Size, other: Size) -> Bool {
   (step.low == one and step.high == other) or (step.low == other and step.high == one)
@@ -84,6 +112,7 @@ spec fn Sketch.is_renumbered(self, earlier: Sketch, gone: Int, heir: Int) -> Boo
       @steps[at].low == number_after(step.low, gone, heir)
         and @steps[at].high == number_after(step.high, gone, heir)
         and @steps[at].axis == step.axis
+        and @steps[at].bore == step.bore
     }
     and every at, valve in earlier.valves { @valves[at] == number_after(valve, gone, heir) }
     and every at, taken in earlier.measurements {
@@ -108,6 +137,17 @@ pub fn Sketch.exits(self, point: Size) -> List<Direction> {
   @steps.filter_map(step => step.exit_from(point))
 }
 
+// Returns the size that pipe would have if it were drawn from this point.
+fn Sketch.bore_at(self, point: Size) -> Bore {
+  @steps.first_where(step => step.exit_from(point) is not none)?.bore else @blank_bore
+}
+
+// Returns the sizes that are in use, largest first. Even blank paper has one.
+pub fn Sketch.bores(self) -> List<Bore> {
+  if @steps.is_empty() { return [@blank_bore] }
+  pipes.largest_first.filter(bore => @steps.any(step => step.bore == bore))
+}
+
 pub fn Sketch.neighbor(self, point: Size, direction: Direction) -> Size? {
   step = try @steps.first_where(step => step.exit_from(point) == direction)
   step.other_end(point)
@@ -121,16 +161,16 @@ pub fn Sketch.steer(edit self, pen: Size, direction: Direction) -> Size {
   // Whatever else is on the paper, new pipe ends at a new point, which no other pipe touches.
   claim match (old self).neighbor(pen, direction) {
     some(next) => result == next and self == old self
-    none => @steps == old @steps + [Step.new(pen, result, direction)]
+    none => @steps == old @steps + [Step.new(pen, result, direction, (old self).bore_at(pen))]
       and every step in old @steps { step.low != result and step.high != result }
   }
 
   claim @valves == old @valves and @measurements == old @measurements
 
   if @neighbor(pen, direction) is some(next) { return next }
-  added = @point_count
+  (added, bore) = (@point_count, @bore_at(pen))
   @point_count += 1
-  @steps.push(Step.new(pen, added, direction))
+  @steps.push(Step.new(pen, added, direction, bore))
   added
 }
 
@@ -169,7 +209,7 @@ pub fn Sketch.erase_step(edit self, from: Size, to: Size) -> Size? {
     result == end
       and @is_renumbered(
         Sketch {
-          point_count: old @point_count,
+          ..old self,
           steps: left,
           valves: (old @valves).filter(valve => valve != end),
           measurements: (old @measurements).filter(taken => taken.low != end and taken.high != end),
@@ -237,6 +277,7 @@ fn Sketch.remove_point(edit self, gone: Size, heir: Size) {
   require gone < @point_count, heir < @point_count, gone != heir
 
   self = Sketch {
+    ..self,
     point_count: @point_count - 1,
     steps: @steps.map(step => Step {
       ..step,
@@ -272,6 +313,12 @@ pub fn Sketch.toggle_valve(edit self, point: Size) {
   claim self == Sketch { ..old self, valves: @valves }
 
   if @valves.has(point) { @valves.retain(valve => valve != point) } else { @valves.push(point) }
+}
+
+// Gives the whole sketch one size, even if it's blank.
+pub fn Sketch.resize_all(edit self, bore: Bore) {
+  @steps = @steps.map(step => Step { ..step, bore })
+  @blank_bore = bore
 }
 
 // Records a measurement, in place of any earlier one of the same distance.

@@ -1,46 +1,18 @@
 // The kind of pipe that a job uses, and the room that its fittings take.
+import arrays
 import ./compass { Axis }
 import ./fittings { Joint }
-import ./length { Length, Unit }
+import ./length { Length }
+import ./pipes { Bore, Kind, Pipe }
 
-// All but the last are the distance from a fitting's center to the end of a pipe that's fully home
-// in it. `socket` is how far that pipe goes in.
+// These are one size's main figures. All but the last are the distance from a fitting's center to
+// the end of a pipe that's fully home in it. `socket` is how far that pipe goes in.
 pub data Allowances {
   elbow: Length,
   tee_run: Length,
   tee_branch: Length,
   valve: Length,
   socket: Length,
-}
-
-pub table Figure | title: Str {
-  elbow          | "elbow"
-  tee_run        | "tee run"
-  tee_branch     | "tee branch"
-  valve          | "valve"
-  socket         | "socket depth"
-}
-
-pub fn Allowances.get(self, figure: Figure) -> edit Length {
-  match figure {
-    :elbow => @elbow
-    :tee_run => @tee_run
-    :tee_branch => @tee_branch
-    :valve => @valve
-    :socket => @socket
-  }
-}
-
-pub table Pipe         | title: Str              | unit: Unit {
-  copper_15            | "15 mm copper"          | :millimeters
-  copper_22            | "22 mm copper"          | :millimeters
-  copper_28            | "28 mm copper"          | :millimeters
-  steel_dn15           | "DN15 threaded steel"   | :millimeters
-  steel_dn20           | "DN20 threaded steel"   | :millimeters
-  steel_dn25           | "DN25 threaded steel"   | :millimeters
-  steel_half           | "1/2 in threaded steel" | :inches
-  steel_three_quarters | "3/4 in threaded steel" | :inches
-  steel_inch           | "1 in threaded steel"   | :inches
 }
 
 // These are typical figures in the unit's ticks, and makers differ.
@@ -66,16 +38,83 @@ fn allowances(
   Allowances { elbow, tee_run, tee_branch, valve, socket }
 }
 
-pub data Stock { pipe: Pipe, allowances: Allowances }
+pub type Figure =
+  | elbow(Bore)
+  | tee_run(run: Bore, branch: Bore)
+  | tee_branch(run: Bore, branch: Bore)
+  | valve(Bore)
+  | socket(Bore)
 
-pub fn Stock.typical(pipe: Pipe) -> Stock { Stock { pipe, allowances: typical_allowances(pipe) } }
+pub table Figure.title(self) -> Str {
+  :elbow(_)         => "elbow"
+  :tee_run(_, _)    => "tee run"
+  :tee_branch(_, _) => "tee branch"
+  :valve(_)         => "valve"
+  :socket(_)        => "socket depth"
+}
+
+// Returns the figures that `Allowances` has, in its order.
+pub fn main_figures(bore: Bore) -> List<Figure> {
+  [:elbow(bore), :tee_run(bore, bore), :tee_branch(bore, bore), :valve(bore), :socket(bore)]
+}
+
+// This has every figure of one kind of pipe, whether or not the job uses it. Each array goes from
+// small to large, and a tee's go by its run's size and then by its branch's.
+pub data Stock {
+  kind: Kind,
+  elbows: [Length; 3],
+  tee_runs: [[Length; 3]; 3],
+  tee_branches: [[Length; 3]; 3],
+  valves: [Length; 3],
+  sockets: [Length; 3],
+}
+
+pub fn Stock.typical(kind: Kind) -> Stock {
+  sizes = [
+    typical_allowances(kind.pipe(:small)),
+    typical_allowances(kind.pipe(:medium)),
+    typical_allowances(kind.pipe(:large)),
+  ]
+
+  // Each socket of a tee only has to clear the pipe that it's at right angles to.
+  Stock {
+    kind,
+    elbows: arrays.map(sizes, own => own.elbow),
+    tee_runs: [arrays.map(sizes, branch => branch.tee_run); 3],
+    tee_branches: arrays.map(sizes, run => [run.tee_branch; 3]),
+    valves: arrays.map(sizes, own => own.valve),
+    sockets: arrays.map(sizes, own => own.socket),
+  }
+}
+
+// Returns the typical figures, except that this pipe has its own.
+pub fn Stock.with_own(pipe: Pipe, own: Allowances) -> Stock {
+  var stock = Stock.typical(pipe.kind)
+  stock.get(:elbow(pipe.bore)) = own.elbow
+  stock.get(:tee_run(pipe.bore, pipe.bore)) = own.tee_run
+  stock.get(:tee_branch(pipe.bore, pipe.bore)) = own.tee_branch
+  stock.get(:valve(pipe.bore)) = own.valve
+  stock.get(:socket(pipe.bore)) = own.socket
+  stock
+}
+
+pub fn Stock.get(self, figure: Figure) -> edit Length {
+  match figure {
+    :elbow(bore) => @elbows[Int(bore)]
+    :tee_run(run, branch) => @tee_runs[Int(run)][Int(branch)]
+    :tee_branch(run, branch) => @tee_branches[Int(run)][Int(branch)]
+    :valve(bore) => @valves[Int(bore)]
+    :socket(bore) => @sockets[Int(bore)]
+  }
+}
 
 // Returns the room that a joint takes from a piece that lies along `axis`.
-pub fn Stock.allowance(self, joint: Joint, axis: Axis) -> Length {
+pub fn Stock.allowance(self, joint: Joint, bore: Bore, axis: Axis) -> Length {
   match joint {
     :open_end | :straight => 0
-    :valve => @allowances.valve
-    :elbow => @allowances.elbow
-    :tee(branch) => if axis == branch { @allowances.tee_branch } else { @allowances.tee_run }
+    :valve => @get(:valve(bore))
+    :elbow => @get(:elbow(bore))
+    :tee(branch) if axis == branch => @get(:tee_branch(bore, bore))
+    :tee(_) => @get(:tee_run(bore, bore))
   }
 }

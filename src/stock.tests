@@ -1,9 +1,9 @@
 // These check the built-in figures against the size of the pipe, and not against any catalog.
 
-// Returns a figure in millimeters, whatever the pipe's own unit is.
-fn millimeters(pipe: Pipe, figure: Figure) -> F64 {
-  ticks = F64(Stock.typical(pipe).allowances.get(figure))
-  if pipe.title.contains(" in ") { ticks * 25.4 / 16.0 } else { ticks / 10.0 }
+// Returns one of a pipe's five main figures in millimeters, whatever the pipe's own unit is.
+fn millimeters(pipe: Pipe, figure: Size) -> F64 {
+  ticks = F64(Stock.typical(pipe.kind).get(main_figures(pipe.bore)[figure]))
+  if pipe.title().contains(" in ") { ticks * 25.4 / 16.0 } else { ticks / 10.0 }
 }
 
 table nominal_millimeters(pipe: Pipe) -> F64 {
@@ -17,11 +17,11 @@ table nominal_millimeters(pipe: Pipe) -> F64 {
 
 test "a pipe is measured in the unit that it's named in" {
   pipe = each(Pipe.all)
-  expect (pipe.unit == :inches) == pipe.title.contains(" in ")
+  expect (pipe.kind.unit == :inches) == pipe.title().contains(" in ")
 }
 
 test "every built-in figure is about as large as the pipe is wide" {
-  (pipe, figure) = (each(Pipe.all), each(Figure.all))
+  (pipe, figure) = (each(Pipe.all), each(0..5))
   expect 0.5 <= millimeters(pipe, figure) / nominal_millimeters(pipe) <= 1.2
 }
 
@@ -31,7 +31,7 @@ test "the same steel pipe has the same figures in both units, to a sixteenth" {
     (Pipe.steel_dn20, Pipe.steel_three_quarters),
     (Pipe.steel_dn25, Pipe.steel_inch),
   )
-  figure = each(Figure.all)
+  figure = each(0..5)
   expect (millimeters(metric, figure) - millimeters(imperial, figure)).abs() < 25.4 / 16.0
 }
 
@@ -41,16 +41,31 @@ test "a wider pipe of the same kind has larger fittings" {
     [Pipe.steel_dn15, :steel_dn20, :steel_dn25],
     [Pipe.steel_half, :steel_three_quarters, :steel_inch],
   )
-  figure = each(Figure.all)
+  figure = each(0..5)
   expect millimeters(sizes[0], figure)
     < millimeters(sizes[1], figure)
     < millimeters(sizes[2], figure)
 }
 
 test "each figure is read from and written to its own field" {
-  var figures = allowances(1, 2, 3, 4, 5)
-  expect figures == Allowances { elbow: 1, tee_run: 2, tee_branch: 3, valve: 4, socket: 5 }
-  expect Figure.all.map(figure => figures.get(figure)) == [1, 2, 3, 4, 5]
-  figures.get(:tee_branch) = 9
-  expect figures == allowances(1, 2, 9, 4, 5)
+  var stock = Stock.with_own(:copper_28, allowances(1, 2, 3, 4, 5))
+  expect allowances(1, 2, 3, 4, 5)
+    == Allowances { elbow: 1, tee_run: 2, tee_branch: 3, valve: 4, socket: 5 }
+  expect main_figures(:large).map(figure => stock.get(figure)) == [1, 2, 3, 4, 5]
+  stock.get(:tee_branch(:large, :large)) = 9
+  expect stock == Stock.with_own(:copper_28, allowances(1, 2, 9, 4, 5))
+}
+
+test "a changed figure affects no other" (changed: Figure, other: Figure) {
+  typical = Stock.typical(each(Kind.all))
+  var stock = copy typical
+  stock.get(changed) = 1
+  expect stock.get(other) == if other == changed { 1 } else { typical.get(other) }
+}
+
+test "a tee's run starts at the figure of its branch's size, and its branch at its run's" {
+  (kind, run, branch) = (each(Kind.all), each(Bore.all), each(Bore.all))
+  stock = Stock.typical(kind)
+  expect stock.get(:tee_run(run, branch)) == typical_allowances(kind.pipe(branch)).tee_run
+  expect stock.get(:tee_branch(run, branch)) == typical_allowances(kind.pipe(run)).tee_branch
 }

@@ -5,12 +5,12 @@ import ./app { App }
 import ./stock { Figure }
 import ./typing
 
-pub fn show(edit state: App, selected: Figure, typed: Str) {
+pub fn show(edit state: App, selected: Size, typed: Str) {
   ui.dialog("stock", "Pipe and fittings", width: :fixed(62), () => {
-    ui.label("◂ {state.plan.job.stock.pipe.title} ▸", style: Style { bold: true }, align: :center)
+    ui.label("◂ {state.plan.job.pipes()[0].title()} ▸", style: Style { bold: true }, align: :center)
     ui.label("")
-    for figure in Figure.all {
-      figure_line(state, figure, if figure == selected { typed } else { none })
+    for row, figure in state.plan.figures() {
+      figure_line(state, figure, if row == selected { typed } else { none })
     }
 
     ui.label("")
@@ -22,16 +22,12 @@ pub fn show(edit state: App, selected: Figure, typed: Str) {
       if ui.is_pressed(:right) { state.cycle_pipe(1) }
       if ui.is_pressed(:enter) { state.mode = :drawing }
     } else if ui.is_pressed(:enter) {
-      state.enter_allowance(selected, typed, next: selected)
+      state.enter_allowance(selected, typed, move_by: 0)
     }
 
-    if ui.is_pressed(:up) {
-      state.enter_allowance(selected, typed, figure_beside(selected, -1))
-    }
+    if ui.is_pressed(:up) { state.enter_allowance(selected, typed, move_by: -1) }
 
-    if ui.is_pressed(:down) {
-      state.enter_allowance(selected, typed, figure_beside(selected, 1))
-    }
+    if ui.is_pressed(:down) { state.enter_allowance(selected, typed, move_by: 1) }
 
     if ui.is_pressed(:escape) { state.mode = :drawing }
     if typing.edited(typed) is some(text) { state.mode = :editing_stock(selected, text) }
@@ -46,16 +42,12 @@ fn figure_line(state: App, figure: Figure, typed: Str?) {
   value = if typed is some(text) and not text.is_empty() {
     "{text}▏"
   } else {
-    unit.format(state.plan.job.stock.allowances.get(figure))
+    unit.format(state.plan.job.stock.get(figure))
   }
 
   ui.label(
-    "{figure.title.pad_end(14)}{value.pad_start(10)} {unit.symbol}",
+    "{figure.title().pad_end(14)}{value.pad_start(10)} {unit.symbol}",
     style: Style { reverse: typed is not none },
     align: :center,
   )
-}
-
-fn figure_beside(figure: Figure, by: Int) -> Figure {
-  Figure.all[(Int(figure) + by).floor_mod(Figure.all.size)]
 }

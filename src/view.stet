@@ -61,9 +61,9 @@ pub fn show(edit state: App) {
       workspace(state)
       direction_entry(edit state, length)
     }
-    :editing_stock(figure, typed) => {
+    :editing_stock(row, typed) => {
       workspace(state)
-      stock_dialog.show(edit state, figure, typed)
+      stock_dialog.show(edit state, row, typed)
     }
     :reading(page, first_column) => page_reader(edit state, page, first_column)
   }
@@ -222,7 +222,7 @@ fn drawing_keys(edit state: App) {
   if ui.is_pressed(:char('z')) { state.undo() }
   if ui.is_pressed(:char('y')) { state.redo() }
   if ui.is_pressed(:char('v')) { state.toggle_valve() }
-  if ui.is_pressed(:char('f')) { state.mode = :editing_stock(:elbow, "") }
+  if ui.is_pressed(:char('f')) { state.mode = :editing_stock(0, "") }
   if ui.is_pressed(:char('p')) { state.mode = :reading(sheet.text(state.plan), 0) }
   if ui.is_pressed(:char('?')) { state.mode = :reading(help, 0) }
   if ui.is_pressed(:char('q')) { quit_or_ask(edit state) }

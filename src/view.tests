@@ -1,9 +1,9 @@
 // A Session runs the view with no terminal.
 import ./cuts { Cut }
-import ./plan { Plan }
+import ./plan { Job, Plan }
 import ./redrawn
 import ./samples { draw, plan_of }
-import ./stock { Stock }
+import ./stock { Allowances, Stock }
 
 fn press(edit state: App, keys: Str, size: (Int, Int) = (80, 24)) -> Text {
   var session = ui.Session.new(size)
@@ -272,19 +272,20 @@ test "no key in the dialog loses a figure, unless she's told" (choices: List<u8>
   keys = ["7", "1", ".", "\r", up, down, left, right]
   var state = after(each("f", "e500\rf"))
   for choice in choices.first_items(20) {
-    :editing_stock(figure, typed) = copy state.mode else return
+    :editing_stock(row, typed) = copy state.mode else return
+    figure = state.plan.figures()[row]
     (key, earlier) = (keys[choice % keys.size], copy state.plan.job.stock)
     screen = press(edit state, key)
     stock = state.plan.job.stock
 
     if typed.is_empty() {
-      is_hers = earlier != Stock.typical(earlier.pipe)
+      is_hers = earlier != Stock.typical(earlier.kind)
       expect screen.contains("replaced your allowances") == (is_hers and stock != earlier)
     } else if state.mode is :editing_stock(still, text) and text.starts_with(typed) {
-      expect still == figure and stock == earlier
+      expect still == row and stock == earlier
     } else {
       var expected = copy earlier
-      expected.allowances.get(figure) = earlier.pipe.unit.parse(typed) else panic("it was dropped")
+      expected.get(figure) = earlier.kind.unit.parse(typed) else panic("it was dropped")
       expect stock == expected
     }
   }
@@ -355,18 +356,20 @@ test "the dialog shows each allowance beside its name" {
 test "each allowance can be changed, and the others stay" {
   at = each(0..5)
   keys = each(down.repeat(at), up.repeat(5 - at))
-  figures = after("f{keys}7.5\r").plan.job.stock.allowances
-  var expected = [110, 130, 170, 230, 150]
+  stock = after("f{keys}7.5\r").plan.job.stock
+  var expected: [u32; 5] = [110, 130, 170, 230, 150]
   expected[at] = 75
-  expect [figures.elbow, figures.tee_run, figures.tee_branch, figures.valve, figures.socket].map(
-    ticks => Int(ticks)
-  ) == expected
+  [elbow, tee_run, tee_branch, valve, socket] = expected
+  expect stock
+    == Stock.with_own(:copper_22, Allowances { elbow, tee_run, tee_branch, valve, socket })
 }
 
 test "another pipe brings its own allowances, keeps the sketch, and can be undone" {
   keys = "u500\ref99\r"
   job = after(keys + right).plan.job
-  expect job.stock == Stock.typical(:copper_28) and job.sketch == after(keys).plan.job.sketch
+  var sketch = after(keys).plan.job.sketch
+  sketch.resize_all(:large)
+  expect job == Job { sketch, stock: Stock.typical(:copper) } and job.pipes() == [:copper_28]
   expect after(keys + right + "\x1bz").plan.job == after(keys).plan.job
 }
 
