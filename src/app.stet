@@ -137,6 +137,12 @@ pub fn App.toggle_valve(edit self) {
   _ = @redraw(sketch, copy @pen)
 }
 
+pub fn App.toggle_coupling(edit self) {
+  var sketch = @plan.job.sketch
+  sketch.toggle_coupling(@pen.point)
+  _ = @redraw(sketch, copy @pen)
+}
+
 pub fn App.clear_notice(edit self) { @notice = none }
 fn App.tell(edit self, take news: Text) { @notice = :news(news) }
 fn App.refuse(edit self, take reason: Text) { @notice = :refusal(reason) }

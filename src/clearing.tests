@@ -1,13 +1,12 @@
 import random
 import ./compass { Direction }
-import ./model { Model }
+import ./model { Drawing, Model }
 import ./pipes { Pipe }
 import ./printed { Expected }
 import ./redrawn
-import ./samples { draw, odd_figures, plan_of }
+import ./samples { draw, plan_of, unlike_figures }
 import ./sheet
 import ./sketch { Measurement, Sketch }
-import ./stock { Stock }
 
 // Builds the same run in a sketch and in the model.
 type Both { sketch: Sketch = Sketch.new(), model: Model = Model {}, pen: Size = 0 }
@@ -28,8 +27,14 @@ fn Both.check(self, is_metric: Bool) {
   pipe: Pipe = if is_metric { :copper_22 } else { :steel_inch }
   var sketch = @sketch
   sketch.resize_all(pipe.bore)
-  drawn = Plan.of(Job { sketch, stock: Stock.with_own(pipe, odd_figures) })
-  expected = Expected { drawing: @model.drawing, figures: odd_figures, is_metric }
+  figures = unlike_figures(pipe.kind)
+  drawn = Plan.of(Job { sketch, stock: figures })
+  expected = Expected {
+    drawing: Drawing { ..@model.drawing, first_size: pipe.bore },
+    figures,
+    is_metric,
+  }
+
   page = sheet.text(drawn)
   expect not redrawn.has_notes(page)
   expected.check_sheet(page)

@@ -61,7 +61,7 @@ spec fn can_be_fitted(length: Int, piece: Piece, joints: [Joint], stock: Stock) 
 }
 
 spec fn sockets_at(point: Int, joints: [Joint]) -> Int {
-  if joints.get(point) is some(:elbow | :tee(_) | :valve) { 1 } else { 0 }
+  if joints.get(point) is some(:elbow | :tee(_) | :valve | :coupling) { 1 } else { 0 }
 }
 
 fn piece_for(span: Span, bore: Bore, joints: [Joint], distance: Int?, stock: Stock) -> Piece {

@@ -13,15 +13,17 @@ test "every way that pipes can meet gets the fitting of that shape, or none" {
     else => none
   }
 
-  expect choose(exits, false) == expected
-  expect choose(exits, true) == if axes.size <= 1 { :valve } else { none }
+  expect choose(exits, Added {}) == expected
+  expect choose(exits, Added { valve: true }) == if axes.size <= 1 { :valve } else { none }
+  expect choose(exits, Added { coupling: true }) == if axes.size <= 1 { :coupling } else { none }
+  expect choose(exits, Added { valve: true, coupling: true }) is none
 }
 
 test "a tee's branch is found wherever it was drawn" {
-  expect choose([:west, :up, :east], false) == :tee(:vertical)
+  expect choose([:west, :up, :east], Added {}) == :tee(:vertical)
 }
 
 test "two pipes can't leave by the same socket" {
-  expect choose([:east, :east], each(false, true)) is none
-  expect choose([:east, :west, :east], false) is none
+  expect choose([:east, :east], Added { valve: each(false, true) }) is none
+  expect choose([:east, :west, :east], Added {}) is none
 }

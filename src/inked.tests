@@ -47,7 +47,11 @@ fn has_dot(drawn: Picture, from: Place, dot: (Int, Int)) -> Bool? {
 
 fn symbol_at(point: Id, drawing: Drawing) -> Char? {
   if drawing.fitting_at(point) is some(fitting) {
-    return if fitting == :valve { '⋈' } else { '●' }
+    return match fitting {
+      :valve => '⋈'
+      :coupling => '■'
+      :elbow | :tee => '●'
+    }
   }
 
   if drawing.is_stop(point) { return '○' }

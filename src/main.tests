@@ -238,6 +238,8 @@ test "a damaged job is refused, and left as it is" {
     (`"point_count":3`, `"point_count":0`),
     (`"point_count":3`, `"point_count":99999999999999`),
     (`"valves":[1]`, `"valves":[3]`),
+    (`"couplings":[]`, `"couplings":[3]`),
+    (`"couplings":[]`, `"couplings":[1]`),
     (`"low":1,"high":2`, `"low":1,"high":1`),
     (`"low":1,"high":2`, `"low":1,"high":7`),
     (`"length":5000`, `"length":0`),
@@ -287,12 +289,12 @@ const example_file = [
   `{"stet_version":2,"sketch":{"point_count":4,"steps":[`,
   `{"low":0,"high":1,"axis":"vertical","size":"medium"},`,
   `{"low":1,"high":2,"axis":"east_west","size":"medium"},`,
-  `{"low":2,"high":3,"axis":"east_west","size":"medium"}],"valves":[2],`,
+  `{"low":2,"high":3,"axis":"east_west","size":"medium"}],"valves":[2],"couplings":[],`,
   example_parts[3],
   `,"blank_size":"medium"},"stock":{"kind":"copper","elbows":[90,120,150],`,
   `"tee_runs":[[90,120,150],[90,120,150],[90,120,150]],`,
   `"tee_branches":[[90,90,90],[120,120,120],[150,150,150]],`,
-  `"valves":[150,200,240],"sockets":[110,150,180]}}`,
+  `"valves":[150,200,240],"sockets":[110,150,180],"couplings":[10,10,10],"reducers":[50,50,50]}}`,
   "\n",
 ].join("")
 
@@ -332,7 +334,8 @@ test "a file whose lists are empty opens" {
   run_as_written()
   Env.arguments = ["job.json"]
   Stdin.after(1s, "uq")
-  expect main() == 0 and io.read_text("job.json").contains(`"valves":[],"measurements":[]`)
+  expect main() == 0
+    and io.read_text("job.json").contains(`"valves":[],"couplings":[],"measurements":[]`)
   Env.arguments = ["--print", "job.json"]
   expect main() == 0 and saved_cuts() == [:unmeasured]
 }

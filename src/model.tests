@@ -3,7 +3,8 @@
 // good.
 import ./compass { Axis, Direction }
 import ./fittings { Fitting }
-import ./stock { Allowances }
+import ./pipes { Bore }
+import ./stock { Stock }
 
 pub type Id = Int
 
@@ -22,7 +23,9 @@ pub data Drawing {
   places: Map<Id, [Int; 3]> = Map.of_pairs([(0, [0, 0, 0])]),
   links: List<Link> = [],
   valves: Set<Id> = Set(),
+  couplings: Set<Id> = Set(),
   tapes: List<Tape> = [],
+  first_size: Bore = :medium,
 }
 
 fn is_forward(way: Direction) -> Bool { way is :east | :north | :up }
@@ -44,6 +47,7 @@ fn Drawing.axes_at(self, point: Id) -> List<Axis> {
 pub fn Drawing.fitting_at(self, point: Id) -> Fitting? {
   axes = @axes_at(point)
   if @valves.has(point) { return :valve }
+  if @couplings.has(point) { return :coupling }
   if axes.size == 3 { return :tee }
   if axes is [one, other] and one != other { :elbow } else { none }
 }
@@ -52,21 +56,24 @@ pub fn Drawing.is_stop(self, point: Id) -> Bool {
   @fitting_at(point) is not none or @axes_at(point).size < 2
 }
 
-pub fn Drawing.room_taken(self, point: Id, axis: Axis, figures: Allowances) -> Int {
+pub fn Drawing.room_taken(self, point: Id, piece: Line, figures: Stock) -> Int {
+  own = Int(@first_size)
   match @fitting_at(point) {
     none => 0
-    some(:valve) => figures.valve
-    some(:elbow) => figures.elbow
-    some(:tee) if @axes_at(point).count(other => other == axis) == 2 => figures.tee_run
-    some(:tee) => figures.tee_branch
+    some(:valve) => figures.valves[own]
+    some(:coupling) => figures.couplings[own]
+    some(:elbow) => figures.elbows[own]
+    some(:tee) if @axes_at(point).count(axis => axis == piece.axis) == 2 =>
+      figures.tee_runs[own][own]
+    some(:tee) => figures.tee_branches[own][own]
   }
 }
 
 // Returns the least distance between centers that leaves some pipe, and fills the sockets.
-pub fn Drawing.least_centers(self, piece: Line, figures: Allowances) -> Int {
+pub fn Drawing.least_centers(self, piece: Line, figures: Stock) -> Int {
   ends = [piece.low(), piece.high()]
-  depth = ends.count(end => @fitting_at(end) is not none) * Int(figures.socket)
-  ends.sum(end => @room_taken(end, piece.axis, figures)) + max(depth, 1)
+  depth = ends.count(end => @fitting_at(end) is not none) * Int(figures.sockets[Int(@first_size)])
+  ends.sum(end => @room_taken(end, piece, figures)) + max(depth, 1)
 }
 
 pub fn Drawing.pieces(self) -> List<Line> {
@@ -185,7 +192,8 @@ fn Drawing.is_connected(self) -> Bool {
 fn Drawing.has_fitting_for(self, point: Id) -> Bool {
   axes = @axes_at(point)
   if Direction.all.count(way => @next(point, way) is not none) != axes.size { return false }
-  axes.size <= 3 and Set.of(axes).size <= if @valves.has(point) { 1 } else { 2 }
+  added = Int(@valves.has(point)) + Int(@couplings.has(point))
+  added <= 1 and axes.size <= 3 and Set.of(axes).size <= 2 - added
 }
 
 // Pushes points forward until every fact is true and every part has some length. If they're still
@@ -282,6 +290,17 @@ pub fn Model.toggle_valve(edit self) {
   @change(drawing, copy @hand)
 }
 
+pub fn Model.toggle_coupling(edit self) {
+  var drawing = @drawing
+  if drawing.couplings.has(@hand.point) {
+    drawing.couplings.retain(coupling => coupling != @hand.point)
+  } else {
+    drawing.couplings.add(@hand.point)
+  }
+
+  @change(drawing, copy @hand)
+}
+
 pub fn Model.toggle_mark(edit self) {
   @hand.mark = if @hand.mark == @hand.point { none } else { @hand.point }
 }
@@ -306,6 +325,8 @@ pub fn Model.join(edit self) {
   drawing.tapes.retain(tape => tape.low != tape.high or tape.length != 0)
   if drawing.valves.has(second) { drawing.valves.add(first) }
   drawing.valves.retain(valve => valve != second)
+  if drawing.couplings.has(second) { drawing.couplings.add(first) }
+  drawing.couplings.retain(coupling => coupling != second)
   mark = @hand.mark.map(mark => if mark == second { first } else { mark })
   @change(drawing, Hand { ..@hand, point: first, mark })
 }
@@ -323,6 +344,7 @@ pub fn Model.erase_step(edit self) {
   if [here, behind].first_where(end => drawing.axes_at(end).is_empty()) is some(end) {
     drawing.places.retain((other, _) => other != end)
     drawing.valves.retain(valve => valve != end)
+    drawing.couplings.retain(coupling => coupling != end)
     drawing.tapes.retain(tape => not tape.has(end))
     if end == behind { point = here }
   }

@@ -69,6 +69,7 @@ pub table symbol(joint: Joint) -> Char {
   :open_end         => '○'
   :straight         => '+'
   :valve            => '⋈'
+  :coupling         => '■'
   :elbow or :tee(_) => '●'
 }
 

@@ -13,6 +13,13 @@ pub type Bore = small | medium | large
 
 pub const largest_first: [Bore; 3] = [:large, :medium, :small]
 
+// These are the pairs of sizes that a reducer can join.
+pub table Reduction | larger: Bore | smaller: Bore {
+  large_to_medium   | :large       | :medium
+  large_to_small    | :large       | :small
+  medium_to_small   | :medium      | :small
+}
+
 pub table Pipe         | kind: Kind    | bore: Bore | size_name: Str {
   copper_15            | :copper       | :small     | "15"
   copper_22            | :copper       | :medium    | "22"

@@ -96,6 +96,7 @@ pub type Plan {
 spec fn room_taken(point: Size, bore: Bore, axis: Axis, job: Job) -> Int {
   (ways, stock, own) = (job.sketch.ways_from(point), job.stock, Int(bore))
   if job.sketch.valves.has(point) { return stock.valves[own] }
+  if job.sketch.couplings.has(point) { return stock.couplings[own] }
   if ways.size == 2 and ways[0].axis != ways[1].axis { return stock.elbows[own] }
   if ways.size < 3 { return 0 }
   if ways.count(way => way.axis == axis) == 1 {
@@ -126,6 +127,8 @@ spec fn is_true_to(reading: Reading, span: Span, sketch: Sketch) -> Bool {
 pub type Refusal =
   | not_one_run
   | valve_off_straight
+  | coupling_off_straight
+  | valve_with_coupling
   | no_such_fitting
   | conflict(levels.Conflict)
   | no_room
@@ -134,6 +137,9 @@ pub fn Refusal.message(self, unit: Unit) -> Text {
   match self {
     :not_one_run => "The pipes wouldn't make one connected run."
     :valve_off_straight => "A valve needs straight pipe, so it can't share a point with a turn."
+    :coupling_off_straight =>
+      "A coupling needs straight pipe, so it can't share a point with a turn."
+    :valve_with_coupling => "A valve and a coupling can't share a point."
     :no_such_fitting => "No elbow or tee has that shape. Branch off a step further along."
     :conflict(found) => "That doesn't add up: the other measurements make it {unit.with_symbol(found.implied)}, not {unit.with_symbol(found.stated)}."
     :no_room => "That doesn't add up: it leaves no length for one of the pipes."
@@ -144,10 +150,11 @@ pub fn Plan.of(job: Job) -> Plan fails Refusal {
   claim if succeeds { result.job == job }
 
   // Each of these reasons is given only when it's true.
-  claim if fails :valve_off_straight | :no_such_fitting {
+  claim if fails :valve_off_straight | :coupling_off_straight | :valve_with_coupling
+      | :no_such_fitting {
     any point in 0..job.sketch.point_count {
       every joint: Joint {
-        not joint.suits(job.sketch.ways_from(point), job.sketch.valves.has(point))
+        not joint.suits(job.sketch.ways_from(point), job.sketch.added_at(point))
       }
     }
   }
@@ -161,7 +168,12 @@ pub fn Plan.of(job: Job) -> Plan fails Refusal {
   sketch = job.sketch
   positions = grid.positions(sketch) else fail Refusal.not_one_run
   run = Run.of(sketch) catch reason {
-    fail if reason == :for_valve { Refusal.valve_off_straight } else { Refusal.no_such_fitting }
+    fail match reason {
+      :for_valve => Refusal.valve_off_straight
+      :for_coupling => Refusal.coupling_off_straight
+      :for_both => Refusal.valve_with_coupling
+      :for_branches => Refusal.no_such_fitting
+    }
   }
 
   known = Survey.of(sketch) catch conflict { fail Refusal.conflict(conflict) }
@@ -293,7 +305,10 @@ pub fn Plan.unit(self) -> Unit { @job.stock.kind.unit }
 
 // Returns the figures that `f` and the sheet show.
 pub fn Plan.figures(self) -> List<Figure> {
-  @job.sketch.bores().flat_map(bore => stock.main_figures(bore))
+  bore = @job.sketch.bores()[0]
+  var figures = stock.main_figures(bore)
+  if @run.count(:coupling) > 0 { figures.push(:coupling(bore)) }
+  figures
 }
 
 // Returns the dimensions that have to be asked for.

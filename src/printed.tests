@@ -1,10 +1,10 @@
 // Reads the numbers off the printed sheet and the screen, and compares them with the model's.
 import ./fittings { Fitting }
 import ./model { Drawing, Id, Line }
-import ./stock { Allowances }
+import ./stock { Stock }
 
 // What the model says about a job, in the words that she should see.
-pub data Expected { drawing: Drawing, figures: Allowances, is_metric: Bool }
+pub data Expected { drawing: Drawing, figures: Stock, is_metric: Bool }
 
 const sixteenths = "0 1/16 1/8 3/16 1/4 5/16 3/8 7/16 1/2 9/16 5/8 11/16 3/4 13/16 7/8 15/16"
 
@@ -37,7 +37,7 @@ pub fn Expected.name(self, line: Line) -> Text { @ends(line).map(end => @letter(
 fn Expected.cut(self, piece: Line) -> Int? {
   centers = try @drawing.length_of(piece)
   if centers < @drawing.least_centers(piece, @figures) { return none }
-  centers - @ends(piece).sum(end => @drawing.room_taken(end, piece.axis, @figures))
+  centers - @ends(piece).sum(end => @drawing.room_taken(end, piece, @figures))
 }
 
 fn Expected.centers_and_cut(self, piece: Line) -> (Text, Text) {
@@ -50,7 +50,7 @@ fn Expected.cut_row(self, piece: Line) -> List<Text> {
   ends = @ends(piece)
   way = if ends[0] == piece.low() { piece.axis.forward } else { piece.axis.forward.opposite }
   less = ends.map(end => {
-    room = @written(@drawing.room_taken(end, piece.axis, @figures))
+    room = @written(@drawing.room_taken(end, piece, @figures))
     "{room} {@drawing.fitting_at(end)?.name else "open"}"
   })
 
@@ -130,10 +130,17 @@ pub fn Expected.check_sheet(self, sheet: Str) {
     == pieces.map(piece => @cut_row(piece))
   expect section(sheet, "FROM THE VAN") == @supplies()
 
-  Allowances { elbow, tee_run, tee_branch, valve, socket } = @figures
-  expect section(sheet, "ALLOWANCES USED") == [
-    "elbow {@written(elbow)}, tee run {@written(tee_run)}, tee branch {@written(tee_branch)}, valve {@written(valve)}, socket depth {@written(socket)}",
-  ]
+  expect section(sheet, "ALLOWANCES USED") == @allowances()
+}
+
+fn Expected.allowances(self) -> List<Text> {
+  (own, all) = (Int(@drawing.first_size), @figures)
+  line = "elbow {@written(all.elbows[own])}, tee run {@written(all.tee_runs[own][own])}, tee branch {@written(all.tee_branches[own][own])}, valve {@written(all.valves[own])}, socket depth {@written(all.sockets[own])}"
+  if @drawing.couplings.is_empty() {
+    [line]
+  } else {
+    ["{line}, coupling {@written(all.couplings[own])}"]
+  }
 }
 
 // The screen says that all is well only of a job that's ready, and otherwise names its first

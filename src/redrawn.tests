@@ -20,6 +20,7 @@ pub fn check_drawing(text: Str, drawn: Plan, expected: Expected) {
   inked.check_hidden_points(pictures[0], text, expected)
   inked.check_overlaps(text, expected)
   expect text.contains("broken passes behind") == inked.has_crossings(expected.drawing)
+  expect text.contains("■ coupling") == not expected.drawing.couplings.is_empty()
   expect text.contains("didn't fit") == pictures[shown].is_crowded()
 }
 

@@ -16,12 +16,19 @@ pub data Run {
   pieces: List<Span>,
 }
 
-pub type NoSuchFitting = for_valve | for_branches
+pub type NoSuchFitting = for_valve | for_coupling | for_both | for_branches
+
+table reason_for(has_valve: Bool, has_coupling: Bool) -> NoSuchFitting {
+  true  | true  => :for_both
+  true  | false => :for_valve
+  false | true  => :for_coupling
+  false | false => :for_branches
+}
 
 // Says that every point has the joint that its pipes and its valve call for.
 pub spec fn are_joints_of(joints: [Joint], sketch: Sketch) -> Bool {
   joints.size == sketch.point_count and every point, joint in joints {
-    joint.suits(sketch.ways_from(point), sketch.valves.has(point))
+    joint.suits(sketch.ways_from(point), sketch.added_at(point))
   }
 }
 
@@ -61,16 +68,15 @@ pub fn Run.of(sketch: Sketch) -> Run {
   claim if succeeds { result.is_of(sketch) }
   claim fails == any point in 0..sketch.point_count {
     every joint: Joint {
-      not joint.suits(sketch.ways_from(point), sketch.valves.has(point))
+      not joint.suits(sketch.ways_from(point), sketch.added_at(point))
     }
   }
 
   var joints = List<Joint>()
   for point in 0..sketch.point_count {
-    has_valve = sketch.valves.has(point)
-    joint = fittings.choose(sketch.exits(point), has_valve) else {
-      fail if has_valve { NoSuchFitting.for_valve } else { NoSuchFitting.for_branches }
-    }
+    added = sketch.added_at(point)
+    joint =
+      fittings.choose(sketch.exits(point), added) else fail reason_for(added.valve, added.coupling)
 
     joints.push(joint)
   }
@@ -152,7 +158,7 @@ proof fn never_forks(joints: [Joint], sketch: Sketch, point: Size, axis: Axis) {
 
   claim sketch.steps.count(step => step.low == point and step.axis == axis) <= 1
 
-  prove joints[point].suits(sketch.ways_from(point), sketch.valves.has(point))
+  prove joints[point].suits(sketch.ways_from(point), sketch.added_at(point))
   prove sketch.ways_from(point).count_of(axis.forward) <= 1
 }
 

@@ -1,5 +1,6 @@
 // Helpers that several files of tests share.
 import ./compass { Direction }
+import ./pipes { Kind }
 import ./plan { Job, Plan }
 import ./sketch { Measurement, Sketch }
 import ./stock { Allowances, Stock }
@@ -15,12 +16,31 @@ pub const odd_figures = Allowances {
 
 pub const odd_stock = Stock.with_own(:copper_22, odd_figures)
 
+// No two of these figures are alike, and none is a whole number in either unit.
+pub fn unlike_figures(kind: Kind) -> Stock {
+  Stock {
+    kind,
+    elbows: [103, 111, 119],
+    tee_runs: [[121, 123, 125], [127, 132, 134], [136, 138, 141]],
+    tee_branches: [[161, 163, 165], [167, 173, 175], [177, 179, 181]],
+    valves: [226, 234, 242],
+    sockets: [143, 151, 159],
+    couplings: [11, 13, 15],
+    reducers: [51, 53, 55],
+  }
+}
+
 // Returns the sketch that these keys draw, starting from point 0.
 pub fn draw(keys: Str) -> Sketch {
   var sketch = Sketch.new(), pen: Size = 0
   for key in keys.chars {
     if key == 'v' {
       sketch.toggle_valve(pen)
+      continue
+    }
+
+    if key == 'c' {
+      sketch.toggle_coupling(pen)
       continue
     }
 

@@ -11,9 +11,10 @@ import ./pipes { Pipe }
 import ./plan { Job, Plan }
 import ./printed { Expected }
 import ./redrawn
+import ./samples { unlike_figures }
 import ./sheet
 import ./sketch { Sketch }
-import ./stock { Allowances, Stock }
+import ./stock { Stock }
 import ./view
 
 // There are few enough distances that they often agree, and some are too short for a fitting.
@@ -41,6 +42,7 @@ type Action =
 
 table Command       | keys: Str {
   valve             | "v"
+  coupling          | "c"
   join              | "j"
   mark              | "m"
   lift_mark         | "\x1b"
@@ -53,19 +55,16 @@ table Command       | keys: Str {
   redo              | "y"
 }
 
-// No two of these figures are alike, and none is a whole number in either unit.
-const figures = Allowances { elbow: 111, tee_run: 132, tee_branch: 173, valve: 234, socket: 151 }
-
-type Pair { state: App, session: ui.Session, model: Model = Model {} }
+type Pair { state: App, session: ui.Session, model: Model, figures: Stock }
 
 fn Pair.new(is_metric: Bool) -> Pair {
   pipe: Pipe = if is_metric { :copper_22 } else { :steel_inch }
+  figures = unlike_figures(pipe.kind)
   Pair {
-    state: App.new(Plan.of(Job {
-      sketch: Sketch.new(pipe.bore),
-      stock: Stock.with_own(pipe, figures),
-    })),
+    state: App.new(Plan.of(Job { sketch: Sketch.new(pipe.bore), stock: figures })),
     session: ui.Session.new((40, 12)),
+    model: Model { drawing: Drawing { first_size: pipe.bore } },
+    figures,
   }
 }
 
@@ -106,6 +105,7 @@ fn Pair.command(edit self, command: Command) {
   mark = copy @model.hand.mark
   match command {
     :valve => @model.toggle_valve()
+    :coupling => @model.toggle_coupling()
     :join => @model.join()
     :mark => @model.toggle_mark()
     :lift_mark => @model.hand.mark = none
@@ -121,7 +121,7 @@ fn Pair.command(edit self, command: Command) {
   @send(command.keys)
 
   // Changing the drawing never unhooks her tape from a point that's still there.
-  is_edit = command is :valve | :join | :erase_step | :stretch
+  is_edit = command is :valve | :coupling | :join | :erase_step | :stretch
   if is_edit and mark is some(point) and @model.drawing.places.has(point) {
     expect @state.pen.mark.map(held => Int(held)) == @model.drawing.number(point)
   }
@@ -140,10 +140,10 @@ fn Pair.send(edit self, keys: Str) {
   expect @state.pen.mark.map(mark => Int(mark)) == hand.mark.map(mark => drawing.number(mark))
   expect keys is "j" | "z" | "y" or loop_count(@state.plan.job.sketch) <= loops
   check_sketch(@state.plan, drawing)
-  check_plan(@state.plan, drawing)
+  check_plan(@state.plan, drawing, @figures)
 }
 
-// The program has just the model's pipes, valves and measurements, at the same points.
+// The program has just the model's pipes, valves, couplings and measurements, at the same points.
 fn check_sketch(drawn: Plan, drawing: Drawing) {
   sketch = drawn.job.sketch
   ids = drawing.places.keys()
@@ -151,6 +151,7 @@ fn check_sketch(drawn: Plan, drawing: Drawing) {
   expect sketch.steps.map(step => (ids[step.low], ids[step.high], step.axis))
     == drawing.links.map(link => (link.low, link.high, link.axis))
   expect Set.of(sketch.valves.map(valve => ids[valve])) == drawing.valves
+  expect Set.of(sketch.couplings.map(coupling => ids[coupling])) == drawing.couplings
   expect sketch.measurements.map(
     taken => (ids[taken.low], ids[taken.high], taken.axis, Int(taken.length))
   ) == drawing.tapes.map(tape => (tape.low, tape.high, tape.axis, tape.length))
@@ -160,15 +161,15 @@ fn check_sketch(drawn: Plan, drawing: Drawing) {
     == drawing.places.values()
 }
 
-fn cut_of(piece: Line, drawing: Drawing) -> Cut {
+fn cut_of(piece: Line, drawing: Drawing, figures: Stock) -> Cut {
   centers = drawing.length_of(piece) else return :unmeasured
   expect centers > 0
   least = drawing.least_centers(piece, figures)
-  room = [piece.low(), piece.high()].sum(end => drawing.room_taken(end, piece.axis, figures))
+  room = [piece.low(), piece.high()].sum(end => drawing.room_taken(end, piece, figures))
   if centers < least { :too_short(centers, least) } else { :ready(centers, centers - room) }
 }
 
-fn check_plan(drawn: Plan, drawing: Drawing) {
+fn check_plan(drawn: Plan, drawing: Drawing, figures: Stock) {
   ids = drawing.places.keys()
   for fitting in Fitting.all {
     expect drawn.run.count(fitting) == ids.count(point => drawing.fitting_at(point) == fitting)
@@ -182,7 +183,8 @@ fn check_plan(drawn: Plan, drawing: Drawing) {
 
   pieces = drawing.pieces()
   expect lines == pieces.map(piece => piece.points)
-  expect drawn.pieces.map(piece => piece.cut) == pieces.map(piece => cut_of(piece, drawing))
+  expect drawn.pieces.map(piece => piece.cut)
+    == pieces.map(piece => cut_of(piece, drawing, figures))
   expect drawn.dimensions.map(shown => shown.points.map(point => ids[point]))
     == drawing.dimensions().map(line => line.points)
 
@@ -193,7 +195,7 @@ fn check_plan(drawn: Plan, drawing: Drawing) {
 }
 
 fn Pair.check_output(edit self, is_metric: Bool) {
-  expected = Expected { drawing: @model.drawing, figures, is_metric }
+  expected = Expected { drawing: @model.drawing, figures: @figures, is_metric }
   page = sheet.text(@state.plan)
   expected.check_sheet(page)
 
@@ -235,7 +237,7 @@ fn pick<T: Copy>(edit rng: random.Rng, items: [T]) -> T { items[rng.below(items.
 // Keeps to a few directions, so that the pen often comes back to pipe that's been drawn.
 fn random_action(edit rng: random.Rng, ways: [Direction]) -> Action {
   (a, b, distance) = (pick(edit rng, ways), pick(edit rng, ways), pick(edit rng, Distance.all))
-  match rng.below(20) {
+  match rng.below(22) {
     0..=4 => :steer(a)
     5 | 6 => :steer_and_measure(a, distance)
     7 => :measure_over(a, b, distance, pick(edit rng, ways))
@@ -244,6 +246,7 @@ fn random_action(edit rng: random.Rng, ways: [Direction]) -> Action {
     10 => :answer(distance)
     11 => :key(:erase_step)
     12 => :key(:valve)
+    13 => :key(:coupling)
     else => :key(pick(edit rng, Command.all))
   }
 }

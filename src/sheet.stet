@@ -52,6 +52,7 @@ pub fn drawing(plan: Plan) -> Text {
     "● elbow or tee   ⋈ valve   ○ open end   + measured to here   ( ) deduced",
   ]
 
+  if plan.run.joints.has(:coupling) { lines.push("■ coupling or reducer") }
   if plan.has_crossings() {
     lines.push("A line that's broken passes behind the other, and isn't joined to it.")
   }

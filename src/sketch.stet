@@ -5,6 +5,7 @@
 import json { Json }
 import ./compass { Axis, Direction }
 import ./first_format { SketchV1 }
+import ./fittings { Added }
 import ./length { Length }
 import ./pipes { Bore }
 
@@ -52,6 +53,7 @@ pub type Sketch {
   pub readonly point_count: Size,
   pub readonly steps: List<Step>,
   pub readonly valves: List<Size>,
+  pub readonly couplings: List<Size>,
   pub readonly measurements: List<Measurement>,
   // While there's no pipe, this is the size that the first will have.
   pub readonly blank_bore: Bore,
@@ -60,11 +62,19 @@ pub type Sketch {
   claim every step in @steps { step.low < @point_count and step.high < @point_count }
   claim every taken in @measurements { taken.low < @point_count and taken.high < @point_count }
   claim every valve in @valves { valve < @point_count }
+  claim every coupling in @couplings { coupling < @point_count }
 
 pub Sketch is Json { blank_bore as "blank_size" }
 
 pub fn Sketch.new(bore: Bore = :medium) -> Sketch {
-  Sketch { point_count: 1, steps: [], valves: [], measurements: [], blank_bore: bore }
+  Sketch {
+    point_count: 1,
+    steps: [],
+    valves: [],
+    couplings: [],
+    measurements: [],
+    blank_bore: bore,
+  }
 }
 
 pub fn Sketch.upgraded(earlier: SketchV1, bore: Bore) -> Sketch {
@@ -101,12 +111,13 @@ spec fn number_after(point: Int, gone: Int, heir: Int) -> Int {
   if heir < gone { heir } else { heir - 1 }
 }
 
-// Says that this has just the steps, valves and measurements of `earlier`, each at the same points
-// under their new numbers.
+// Says that this has just the steps, valves, couplings and measurements of `earlier`, each at the
+// same points under their new numbers.
 spec fn Sketch.is_renumbered(self, earlier: Sketch, gone: Int, heir: Int) -> Bool {
   @point_count == earlier.point_count - 1
     and @steps.size == earlier.steps.size
     and @valves.size == earlier.valves.size
+    and @couplings.size == earlier.couplings.size
     and @measurements.size == earlier.measurements.size
     and every at, step in earlier.steps {
       @steps[at].low == number_after(step.low, gone, heir)
@@ -115,6 +126,7 @@ spec fn Sketch.is_renumbered(self, earlier: Sketch, gone: Int, heir: Int) -> Boo
         and @steps[at].bore == step.bore
     }
     and every at, valve in earlier.valves { @valves[at] == number_after(valve, gone, heir) }
+    and every at, point in earlier.couplings { @couplings[at] == number_after(point, gone, heir) }
     and every at, taken in earlier.measurements {
       @measurements[at].low == number_after(taken.low, gone, heir)
         and @measurements[at].high == number_after(taken.high, gone, heir)
@@ -128,6 +140,10 @@ pub spec fn Sketch.ways_from(self, point: Int) -> [Direction] {
   @steps
     .filter(step => step.low == point or step.high == point)
     .map(step => if step.low == point { step.axis.forward } else { step.axis.forward.opposite })
+}
+
+pub fn Sketch.added_at(self, point: Size) -> Added {
+  Added { valve: @valves.has(point), coupling: @couplings.has(point) }
 }
 
 // Returns the directions in which pipe leaves a point.
@@ -165,7 +181,9 @@ pub fn Sketch.steer(edit self, pen: Size, direction: Direction) -> Size {
       and every step in old @steps { step.low != result and step.high != result }
   }
 
-  claim @valves == old @valves and @measurements == old @measurements
+  claim @valves == old @valves
+    and @couplings == old @couplings
+    and @measurements == old @measurements
 
   if @neighbor(pen, direction) is some(next) { return next }
   (added, bore) = (@point_count, @bore_at(pen))
@@ -196,12 +214,12 @@ pub fn Sketch.join(edit self, point: Size, other: Size) -> Size {
   kept
 }
 
-// Removes the step between two neighbors. An end that's left without pipe goes too, with its valve
-// and its measurements. Returns the number that it had.
+// Removes the step between two neighbors. An end that's left without pipe goes too, with its
+// fitting and its measurements. Returns the number that it had.
 pub fn Sketch.erase_step(edit self, from: Size, to: Size) -> Size? {
   require from < @point_count, to < @point_count, from != to
 
-  // No other step is lost or moved. Nor is any valve or measurement, except at an end that goes.
+  // No other step is lost or moved. Nor is any fitting or measurement, except at an end that goes.
   spec left = (old @steps).filter(step => not connects(step, from, to))
   spec end = if is_bare(from, left) { from } else { to }
   spec rest = if end == from { to } else { from }
@@ -212,6 +230,7 @@ pub fn Sketch.erase_step(edit self, from: Size, to: Size) -> Size? {
           ..old self,
           steps: left,
           valves: (old @valves).filter(valve => valve != end),
+          couplings: (old @couplings).filter(coupling => coupling != end),
           measurements: (old @measurements).filter(taken => taken.low != end and taken.high != end),
         },
         end,
@@ -231,6 +250,7 @@ pub fn Sketch.erase_step(edit self, from: Size, to: Size) -> Size? {
   }
 
   @valves.retain(valve => valve != gone)
+  @couplings.retain(coupling => coupling != gone)
   @measurements.retain(taken => not taken.touches(gone))
   @remove_point(gone, heir: kept)
   gone
@@ -238,7 +258,9 @@ pub fn Sketch.erase_step(edit self, from: Size, to: Size) -> Size? {
 
 // Draws each of the chosen steps as two. No real distance changes.
 pub fn Sketch.split_steps(edit self, is_chosen: fn(Step) -> Bool) {
-  claim @valves == old @valves and @measurements == old @measurements
+  claim @valves == old @valves
+    and @couplings == old @couplings
+    and @measurements == old @measurements
   claim @is_split(old self, (old @steps).size, is_chosen)
 
   for at in 0..@steps.size {
@@ -285,6 +307,7 @@ fn Sketch.remove_point(edit self, gone: Size, heir: Size) {
       high: renumber(step.high, gone, heir),
     }),
     valves: @valves.map(valve => renumber(valve, gone, heir)),
+    couplings: @couplings.map(coupling => renumber(coupling, gone, heir)),
     measurements: @measurements.map(taken => Measurement {
       ..taken,
       low: renumber(taken.low, gone, heir),
@@ -312,7 +335,23 @@ pub fn Sketch.toggle_valve(edit self, point: Size) {
 
   claim self == Sketch { ..old self, valves: @valves }
 
-  if @valves.has(point) { @valves.retain(valve => valve != point) } else { @valves.push(point) }
+  toggle(edit @valves, point)
+}
+
+pub fn Sketch.toggle_coupling(edit self, point: Size) {
+  require point < @point_count
+
+  claim every other: Size {
+    @couplings.has(other) == ((old @couplings).has(other) != (other == point))
+  }
+
+  claim self == Sketch { ..old self, couplings: @couplings }
+
+  toggle(edit @couplings, point)
+}
+
+fn toggle(edit points: List<Size>, point: Size) {
+  if points.has(point) { points.retain(other => other != point) } else { points.push(point) }
 }
 
 // Gives the whole sketch one size, even if it's blank.

@@ -3,7 +3,7 @@ import arrays
 import ./compass { Axis }
 import ./fittings { Joint }
 import ./length { Length }
-import ./pipes { Bore, Kind, Pipe }
+import ./pipes { Bore, Kind, Pipe, Reduction }
 
 // These are one size's main figures. All but the last are the distance from a fitting's center to
 // the end of a pipe that's fully home in it. `socket` is how far that pipe goes in.
@@ -28,6 +28,17 @@ table typical_allowances(pipe: Pipe) -> Allowances {
   :steel_inch           => allowances(13, 13, 13, 15, 11)
 }
 
+table typical_coupling(kind: Kind) -> Length {
+  :copper       => 10
+  :metric_steel => 50
+  :inch_steel   => 4
+}
+
+table typical_reducer(kind: Kind) -> Length {
+  :copper or :metric_steel => 50
+  :inch_steel              => 4
+}
+
 fn allowances(
   elbow: Length,
   tee_run: Length,
@@ -44,6 +55,8 @@ pub type Figure =
   | tee_branch(run: Bore, branch: Bore)
   | valve(Bore)
   | socket(Bore)
+  | coupling(Bore)
+  | reducer(Reduction)
 
 pub table Figure.title(self) -> Str {
   :elbow(_)         => "elbow"
@@ -51,6 +64,8 @@ pub table Figure.title(self) -> Str {
   :tee_branch(_, _) => "tee branch"
   :valve(_)         => "valve"
   :socket(_)        => "socket depth"
+  :coupling(_)      => "coupling"
+  :reducer(_)       => "reducer"
 }
 
 // Returns the figures that `Allowances` has, in its order.
@@ -58,8 +73,8 @@ pub fn main_figures(bore: Bore) -> List<Figure> {
   [:elbow(bore), :tee_run(bore, bore), :tee_branch(bore, bore), :valve(bore), :socket(bore)]
 }
 
-// This has every figure of one kind of pipe, whether or not the job uses it. Each array goes from
-// small to large, and a tee's go by its run's size and then by its branch's.
+// This has every figure of one kind of pipe, whether or not the job uses it. Each array is in the
+// order of Bore or Reduction, and a tee's go by its run's size and then by its branch's.
 pub data Stock {
   kind: Kind,
   elbows: [Length; 3],
@@ -67,6 +82,8 @@ pub data Stock {
   tee_branches: [[Length; 3]; 3],
   valves: [Length; 3],
   sockets: [Length; 3],
+  couplings: [Length; 3],
+  reducers: [Length; 3],
 }
 
 pub fn Stock.typical(kind: Kind) -> Stock {
@@ -84,6 +101,8 @@ pub fn Stock.typical(kind: Kind) -> Stock {
     tee_branches: arrays.map(sizes, run => [run.tee_branch; 3]),
     valves: arrays.map(sizes, own => own.valve),
     sockets: arrays.map(sizes, own => own.socket),
+    couplings: [typical_coupling(kind); 3],
+    reducers: [typical_reducer(kind); 3],
   }
 }
 
@@ -105,6 +124,8 @@ pub fn Stock.get(self, figure: Figure) -> edit Length {
     :tee_branch(run, branch) => @tee_branches[Int(run)][Int(branch)]
     :valve(bore) => @valves[Int(bore)]
     :socket(bore) => @sockets[Int(bore)]
+    :coupling(bore) => @couplings[Int(bore)]
+    :reducer(sizes) => @reducers[Int(sizes)]
   }
 }
 
@@ -113,6 +134,7 @@ pub fn Stock.allowance(self, joint: Joint, bore: Bore, axis: Axis) -> Length {
   match joint {
     :open_end | :straight => 0
     :valve => @get(:valve(bore))
+    :coupling => @get(:coupling(bore))
     :elbow => @get(:elbow(bore))
     :tee(branch) if axis == branch => @get(:tee_branch(bore, bore))
     :tee(_) => @get(:tee_run(bore, bore))

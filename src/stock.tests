@@ -69,3 +69,14 @@ test "a tee's run starts at the figure of its branch's size, and its branch at i
   expect stock.get(:tee_run(run, branch)) == typical_allowances(kind.pipe(branch)).tee_run
   expect stock.get(:tee_branch(run, branch)) == typical_allowances(kind.pipe(run)).tee_branch
 }
+
+test "couplings and reducers start at the same figure in every size" {
+  (kind, coupling, reducer) = each(
+    (Kind.copper, "1 mm", "5 mm"),
+    (Kind.metric_steel, "5 mm", "5 mm"),
+    (Kind.inch_steel, "1/4 in", "1/4 in"),
+  )
+  stock = Stock.typical(kind)
+  expect kind.unit.with_symbol(stock.get(:coupling(each(Bore.all)))) == coupling
+  expect kind.unit.with_symbol(stock.get(:reducer(each(Reduction.all)))) == reducer
+}

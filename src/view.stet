@@ -20,6 +20,7 @@ const help = """
     n s e w u d  steer north, south, east, west, up or down (also PgUp, PgDn and
                  the arrows). The pen follows pipe, or draws it if there's none
     v            add or remove a valve
+    c            add or remove a coupling
     j            join the pipe that the pen has come back to
     +            stretch the pipe on the paper, to make room
     Backspace    erase the step that the pen came along
@@ -222,6 +223,7 @@ fn drawing_keys(edit state: App) {
   if ui.is_pressed(:char('z')) { state.undo() }
   if ui.is_pressed(:char('y')) { state.redo() }
   if ui.is_pressed(:char('v')) { state.toggle_valve() }
+  if ui.is_pressed(:char('c')) { state.toggle_coupling() }
   if ui.is_pressed(:char('f')) { state.mode = :editing_stock(0, "") }
   if ui.is_pressed(:char('p')) { state.mode = :reading(sheet.text(state.plan), 0) }
   if ui.is_pressed(:char('?')) { state.mode = :reading(help, 0) }

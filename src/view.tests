@@ -461,7 +461,7 @@ test "any key but Enter goes back from q to just where she was, and does nothing
   screen = type_into(edit session, edit state, "e500\ru{place}")
   earlier = copy state
   others = ["\x1b", "\t", "\x7f", "\x1a", left, down, "\x1b[6~", pasted("12\r")]
-  for key in "nsewudmxtjvzyfpq?+.5 Q".chars.map(glyph => "{glyph}") + others.map(key => "{key}") {
+  for key in "nsewudmxtjvczyfpq?+.5 Q".chars.map(glyph => "{glyph}") + others.map(key => "{key}") {
     expect type_into(edit session, edit state, "q").contains("This job isn't saved")
     expect type_into(edit session, edit state, key) == screen
     expect state == earlier and not session.has_quit()
@@ -515,4 +515,24 @@ test "README.md's example is printed as it was drawn" {
 
     North
     """)
+}
+
+test "a coupling divides a pipe, and is fetched from the van" {
+  keys = "e500\rce700\rve300\r"
+  expect millimeters_to_cut(keys) == [499, 679, 280]
+  expect sheet_after(keys).contains("  1 valve\n  1 coupling\n  1458 mm of 22 mm copper pipe,")
+  expect sheet_after(keys).contains("  B-C    east      700  1 coupling  20 valve    679\n")
+  expect counts_in_picture(keys, ["■", "⋈", "B"]) == [1, 1, 1]
+  expect millimeters_to_cut(keys + each("wwc", "wwczy")) == [1180, 280]
+}
+
+test "a coupling shares its point with no valve and no turn" {
+  expect screen_after(each("ecv", "evc", "cenwwsevj")).contains("can't share a point.")
+  expect screen_after(each("ecu", "eudc")).contains("A coupling needs straight pipe")
+  expect fittings_after("cenwwsecj") == ["4 elbows", "1 coupling"]
+}
+
+test "a coupling's figure is in the dialog while the job has one" {
+  expect cuts_after("e500\rcf{up}2.5\r\x1b" + each("", "cc")) == [:ready(5000, 4975)]
+  expect screen_after("ecf").contains("coupling") and not screen_after("eccf").contains("coupling")
 }
