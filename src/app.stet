@@ -268,7 +268,7 @@ fn App.change(edit self, job: Job, pen: Pen) -> Bool {
   claim if result { @plan.job == job } else { @plan.job == old @plan.job and @pen == old @pen }
 
   next = Plan.of(job) catch refusal {
-    @refuse(refusal.message(job.stock.kind.unit))
+    @refuse(refusal.message(job.stock.kind))
     return false
   }
 

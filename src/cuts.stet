@@ -41,9 +41,10 @@ pub fn cut_list(run: Run, known: Survey, stock: Stock) -> List<Piece> {
   claim result.map(piece => piece.span) == run.pieces
 
   claim every piece in result {
-    piece.low_allowance == stock.allowance(run.joints[piece.span.low], piece.bore, piece.span.axis)
+    piece.low_allowance
+        == stock.allowance(run.joints[piece.span.low], run.bores[piece.span.low], piece.span.axis)
       and piece.high_allowance
-        == stock.allowance(run.joints[piece.span.high], piece.bore, piece.span.axis)
+        == stock.allowance(run.joints[piece.span.high], run.bores[piece.span.high], piece.span.axis)
   }
 
   claim every piece in result { (piece.cut != :unmeasured) == known.ties(piece.span) }
@@ -51,7 +52,7 @@ pub fn cut_list(run: Run, known: Survey, stock: Stock) -> List<Piece> {
   claim every piece in result { piece.respects_sockets(run.joints, stock) }
 
   run.pieces.map(
-    span => piece_for(span, span.bore(known.sketch), run.joints, known.length_of(span), stock)
+    span => piece_for(span, span.bore(known.sketch), run, known.length_of(span), stock)
   )
 }
 
@@ -64,11 +65,10 @@ spec fn sockets_at(point: Int, joints: [Joint]) -> Int {
   if joints.get(point) is some(:elbow | :tee(_) | :valve | :coupling) { 1 } else { 0 }
 }
 
-fn piece_for(span: Span, bore: Bore, joints: [Joint], distance: Int?, stock: Stock) -> Piece {
-  (low, high) = (joints[span.low], joints[span.high])
-  low_allowance: Int = stock.allowance(low, bore, span.axis)
-  high_allowance: Int = stock.allowance(high, bore, span.axis)
-  sockets = [low, high].count(joint => joint.fitting() is not none)
+fn piece_for(span: Span, bore: Bore, run: Run, distance: Int?, stock: Stock) -> Piece {
+  low_allowance: Int = stock.allowance(run.joints[span.low], run.bores[span.low], span.axis)
+  high_allowance: Int = stock.allowance(run.joints[span.high], run.bores[span.high], span.axis)
+  sockets = [span.low, span.high].count(end => run.fitting_at(end) is not none)
   least_centers = low_allowance + high_allowance + max(sockets * stock.get(:socket(bore)), 1)
 
   cut: Cut = match distance {

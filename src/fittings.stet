@@ -12,14 +12,17 @@ pub table Fitting | singular: Str | plural: Str {
   tee             | "tee"         | "tees"
   valve           | "valve"       | "valves"
   coupling        | "coupling"    | "couplings"
+  reducer         | "reducer"     | "reducers"
 }
 
-pub table Joint.fitting(self) -> Fitting? {
-  :open_end or :straight => none
-  :valve                 => :valve
-  :coupling              => :coupling
-  :elbow                 => :elbow
-  :tee(_)                => :tee
+// A reducer has a coupling's shape, so only the sizes tell them apart.
+pub table Joint.fitting(self, has_two_sizes: Bool) -> Fitting? {
+  :open_end or :straight | _     => none
+  :valve                 | _     => :valve
+  :coupling              | false => :coupling
+  :coupling              | true  => :reducer
+  :elbow                 | _     => :elbow
+  :tee(_)                | _     => :tee
 }
 
 // Says that the joint has one socket for each of these pipes, facing the right way.

@@ -49,7 +49,7 @@ fn symbol_at(point: Id, drawing: Drawing) -> Char? {
   if drawing.fitting_at(point) is some(fitting) {
     return match fitting {
       :valve => '⋈'
-      :coupling => '■'
+      :coupling | :reducer => '■'
       :elbow | :tee => '●'
     }
   }

@@ -49,7 +49,7 @@ fn decode(contents: [u8]) -> Plan {
   }
 
   Plan.of(job) catch refusal {
-    reason = system.unquoted_line(refusal.message(job.stock.kind.unit))
+    reason = system.unquoted_line(refusal.message(job.stock.kind))
     fail Failure { message: "the job in that file can't be built. {reason}" }
   }
 }

@@ -259,6 +259,7 @@ test "a file whose job can't be built gets no sheet" {
       "doesn't add up",
     ),
     (`"valves":[]`, `"valves":[1]`, "needs straight pipe"),
+    (`"vertical","size":"medium"`, `"vertical","size":"large"`, "Sizes 28 and 22"),
     // This would join the last point to the first, though it's drawn somewhere else.
     (
       `"steps":[`,

@@ -61,7 +61,7 @@ pub fn Drawing.room_taken(self, point: Id, piece: Line, figures: Stock) -> Int {
   match @fitting_at(point) {
     none => 0
     some(:valve) => figures.valves[own]
-    some(:coupling) => figures.couplings[own]
+    some(:coupling | :reducer) => figures.couplings[own]
     some(:elbow) => figures.elbows[own]
     some(:tee) if @axes_at(point).count(axis => axis == piece.axis) == 2 =>
       figures.tee_runs[own][own]

@@ -20,6 +20,14 @@ pub table Reduction | larger: Bore | smaller: Bore {
   medium_to_small   | :medium      | :small
 }
 
+// Returns none if the sizes are the same.
+pub fn Reduction.between(one: Bore, other: Bore) -> Reduction? {
+  Reduction.all.first_where(
+    sizes => (sizes.larger, sizes.smaller) == (one, other)
+      or (sizes.larger, sizes.smaller) == (other, one)
+  )
+}
+
 pub table Pipe         | kind: Kind    | bore: Bore | size_name: Str {
   copper_15            | :copper       | :small     | "15"
   copper_22            | :copper       | :medium    | "22"
@@ -36,5 +44,7 @@ pub fn Kind.pipe(self, bore: Bore) -> Pipe {
   Pipe.all.first_where(pipe => pipe.kind == self and pipe.bore == bore)
     else panic("each kind comes in every size")
 }
+
+pub fn Kind.size_name(self, bore: Bore) -> Str { @pipe(bore).size_name }
 
 pub fn Pipe.title(self) -> Text { "{@size_name} {@kind.title}" }

@@ -10,7 +10,7 @@ import ./grid { Position }
 import ./length { Unit }
 import ./levels
 import ./meetings { Meeting }
-import ./pipes { Bore, Pipe }
+import ./pipes { Kind, Pipe, Reduction }
 import ./run { Run, Span }
 import ./sketch { Measurement, Sketch }
 import ./stock { Figure, Stock }
@@ -66,8 +66,8 @@ pub type Plan {
   claim @pieces.map(piece => piece.span) == @run.pieces
 
   claim every piece in @pieces {
-    piece.low_allowance == room_taken(piece.span.low, piece.bore, piece.span.axis, @job)
-      and piece.high_allowance == room_taken(piece.span.high, piece.bore, piece.span.axis, @job)
+    piece.low_allowance == room_taken(piece.span.low, piece.span.axis, @job)
+      and piece.high_allowance == room_taken(piece.span.high, piece.span.axis, @job)
   }
 
   claim every piece in @pieces { piece.adds_up(@job.sketch) }
@@ -93,23 +93,36 @@ pub type Plan {
   }
 
 // The job's allowance for a piece that ends at this point, going only by what's drawn there.
-spec fn room_taken(point: Size, bore: Bore, axis: Axis, job: Job) -> Int {
-  (ways, stock, own) = (job.sketch.ways_from(point), job.stock, Int(bore))
+spec fn room_taken(point: Size, axis: Axis, job: Job) -> Int {
+  (steps, stock) = (job.sketch.steps_at(point), job.stock)
+  along = steps.filter(step => step.axis == axis)
+  piece = along.first() else return 0
+  own = Int(piece.bore)
   if job.sketch.valves.has(point) { return stock.valves[own] }
-  if job.sketch.couplings.has(point) { return stock.couplings[own] }
-  if ways.size == 2 and ways[0].axis != ways[1].axis { return stock.elbows[own] }
-  if ways.size < 3 { return 0 }
-  if ways.count(way => way.axis == axis) == 1 {
-    stock.tee_branches[own][own]
-  } else {
-    stock.tee_runs[own][own]
+  if job.sketch.couplings.has(point) {
+    for_reducer = Reduction.all.first_where(
+      sizes => along.any(step => step.bore == sizes.larger)
+        and along.any(step => step.bore == sizes.smaller)
+    )
+    return if for_reducer is some(sizes) {
+      stock.reducers[Int(sizes)]
+    } else {
+      stock.couplings[own]
+    }
   }
+
+  across = steps.filter(step => step.axis != axis).first() else return 0
+  other = Int(across.bore)
+  if steps.size == 2 { return stock.elbows[own] }
+  if along.size == 1 { stock.tee_branches[other][own] } else { stock.tee_runs[own][other] }
 }
 
-proof fn allowance_is_room_taken(point: Size, bore: Bore, axis: Axis, run: Run, job: Job) {
+proof fn allowance_is_room_taken(point: Size, axis: Axis, run: Run, job: Job) {
   require run.is_of(job.sketch), point < job.sketch.point_count
+  require job.sketch.steps_at(point).any(step => step.axis == axis)
 
-  claim job.stock.allowance(run.joints[point], bore, axis) == room_taken(point, bore, axis, job)
+  claim job.stock.allowance(run.joints[point], run.bores[point], axis)
+    == room_taken(point, axis, job)
 }
 
 spec fn asks_about(piece: Int, dimensions: [Dimension]) -> Bool {
@@ -130,10 +143,12 @@ pub type Refusal =
   | coupling_off_straight
   | valve_with_coupling
   | no_such_fitting
+  | two_sizes(Reduction)
   | conflict(levels.Conflict)
   | no_room
 
-pub fn Refusal.message(self, unit: Unit) -> Text {
+pub fn Refusal.message(self, kind: Kind) -> Text {
+  unit = kind.unit
   match self {
     :not_one_run => "The pipes wouldn't make one connected run."
     :valve_off_straight => "A valve needs straight pipe, so it can't share a point with a turn."
@@ -141,6 +156,7 @@ pub fn Refusal.message(self, unit: Unit) -> Text {
       "A coupling needs straight pipe, so it can't share a point with a turn."
     :valve_with_coupling => "A valve and a coupling can't share a point."
     :no_such_fitting => "No elbow or tee has that shape. Branch off a step further along."
+    :two_sizes(sizes) => "Sizes {kind.size_name(sizes.larger)} and {kind.size_name(sizes.smaller)} can only meet at a reducer or a tee's branch."
     :conflict(found) => "That doesn't add up: the other measurements make it {unit.with_symbol(found.implied)}, not {unit.with_symbol(found.stated)}."
     :no_room => "That doesn't add up: it leaves no length for one of the pipes."
   }
@@ -173,6 +189,7 @@ pub fn Plan.of(job: Job) -> Plan fails Refusal {
       :for_coupling => Refusal.coupling_off_straight
       :for_both => Refusal.valve_with_coupling
       :for_branches => Refusal.no_such_fitting
+      :for_sizes(sizes) => Refusal.two_sizes(sizes)
     }
   }
 
@@ -182,10 +199,12 @@ pub fn Plan.of(job: Job) -> Plan fails Refusal {
 
   dimensions = dimensions_of(run.pieces, parts, known)
   pieces = cuts.cut_list(run, known, job.stock)
-  prove every point in 0..sketch.point_count, bore: Bore, axis: Axis {
-    job.stock.allowance(run.joints[point], bore, axis) == room_taken(point, bore, axis, job)
+  prove every piece in pieces {
+    piece.low_allowance == room_taken(piece.span.low, piece.span.axis, job)
+      and piece.high_allowance == room_taken(piece.span.high, piece.span.axis, job)
   } by {
-    allowance_is_room_taken(point, bore, axis, run, job)
+    allowance_is_room_taken(piece.span.low, piece.span.axis, run, job)
+    allowance_is_room_taken(piece.span.high, piece.span.axis, run, job)
   }
 
   is_measured = pieces.all(piece => piece.cut != :unmeasured)

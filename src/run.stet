@@ -1,7 +1,8 @@
 // Reads a sketch as a run of pipe, with fittings and the straight pieces between them.
 import ./compass { Axis }
 import ./fittings { Fitting, Joint }
-import ./pipes { Bore }
+import ./pipes { Bore, Reduction }
+import ./sizing { Bores }
 import ./sketch { Measurement, Sketch, Step }
 
 // A straight stretch of pipe. `high` is the end that's further east, north or up.
@@ -13,10 +14,11 @@ pub fn Span.is_measured_by(self, taken: Measurement) -> Bool {
 
 pub data Run {
   joints: List<Joint>,  // There's one for each point of the sketch.
+  bores: List<Bores>,   // These are the sizes of those joints.
   pieces: List<Span>,
 }
 
-pub type NoSuchFitting = for_valve | for_coupling | for_both | for_branches
+pub type NoSuchFitting = for_valve | for_coupling | for_both | for_branches | for_sizes(Reduction)
 
 table reason_for(has_valve: Bool, has_coupling: Bool) -> NoSuchFitting {
   true  | true  => :for_both
@@ -81,7 +83,16 @@ pub fn Run.of(sketch: Sketch) -> Run {
     joints.push(joint)
   }
 
-  Run { pieces: pieces_between(sketch, joints), joints }
+  var bores = List<Bores>()
+  for point, joint in joints {
+    found = sizing.choose(joint, sketch.steps_at(point), sketch.blank_bore) catch mismatch {
+      fail NoSuchFitting.for_sizes(mismatch.sizes)
+    }
+
+    bores.push(found)
+  }
+
+  Run { pieces: pieces_between(sketch, joints), joints, bores }
 }
 
 fn pieces_between(sketch: Sketch, joints: [Joint]) -> List<Span> {
@@ -212,8 +223,12 @@ pub fn Span.bore(self, sketch: Sketch) -> Bore {
     else panic("a span starts with a step")
 }
 
+pub fn Run.fitting_at(self, point: Size) -> Fitting? {
+  @joints[point].fitting(has_two_sizes: @bores[point].main != @bores[point].other)
+}
+
 pub fn Run.count(self, fitting: Fitting) -> Size {
-  @joints.count(joint => joint.fitting() == fitting)
+  List.filled_by(@joints.size, point => @fitting_at(point)).count(found => found == fitting)
 }
 
 // Returns a phrase such as "2 elbows" for each kind of fitting that the run needs.

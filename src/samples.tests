@@ -1,6 +1,6 @@
 // Helpers that several files of tests share.
 import ./compass { Direction }
-import ./pipes { Kind }
+import ./pipes { Bore, Kind }
 import ./plan { Job, Plan }
 import ./sketch { Measurement, Sketch }
 import ./stock { Allowances, Stock }
@@ -56,6 +56,18 @@ pub fn measured(keys: Str, tape: [(Size, Size, Direction, u32)]) -> Sketch {
   var sketch = draw(keys)
   for (from, to, direction, millimeters) in tape {
     sketch.measure(Measurement.new(from, to, direction, millimeters * 10))
+  }
+
+  sketch
+}
+
+// Gives each step a size, in the order they were drawn: s for small, m for medium or l for large.
+pub fn sized(take sketch: Sketch, initials: Str) -> Sketch {
+  for at, initial in initials.char_list() {
+    bore =
+      Bore.all.first_where(bore => bore.name.starts_with("{initial}")) else panic("unknown size")
+    chosen = copy sketch.steps[at]
+    sketch.resize(bore, step => step == chosen)
   }
 
   sketch

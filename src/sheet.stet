@@ -70,7 +70,8 @@ fn covered_parts(plan: Plan) -> List<Text> {
   var lines = List<Text>()
   for (point, front) in picture.hidden_points(plan) {
     joint = plan.run.joints[point]
-    kind = joint.fitting()?.singular else if joint == :open_end { "open end" } else { "point" }
+    kind = plan.run.fitting_at(point)?.singular
+      else if joint == :open_end { "open end" } else { "point" }
     lines.push("The {kind} {plan.letters[point]} is hidden behind {plan.letters[front]}.")
   }
 
@@ -113,7 +114,7 @@ fn cut_row(plan: Plan, piece: Piece) -> List<Text> {
 }
 
 fn deduction(plan: Plan, point: Size, allowance: Int) -> Text {
-  "{plan.unit().format(allowance)} {plan.run.joints[point].fitting()?.singular else "open"}"
+  "{plan.unit().format(allowance)} {plan.run.fitting_at(point)?.singular else "open"}"
 }
 
 fn supplies(plan: Plan) -> List<Text> {

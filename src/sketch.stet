@@ -153,6 +153,10 @@ pub fn Sketch.exits(self, point: Size) -> List<Direction> {
   @steps.filter_map(step => step.exit_from(point))
 }
 
+pub fn Sketch.steps_at(self, point: Size) -> List<Step> {
+  @steps.filter(step => step.low == point or step.high == point)
+}
+
 // Returns the size that pipe would have if it were drawn from this point.
 fn Sketch.bore_at(self, point: Size) -> Bore {
   @steps.first_where(step => step.exit_from(point) is not none)?.bore else @blank_bore
@@ -354,9 +358,13 @@ fn toggle(edit points: List<Size>, point: Size) {
   if points.has(point) { points.retain(other => other != point) } else { points.push(point) }
 }
 
+pub fn Sketch.resize(edit self, bore: Bore, is_chosen: fn(Step) -> Bool) {
+  @steps = @steps.map(step => if is_chosen(step) { Step { ..step, bore } } else { step })
+}
+
 // Gives the whole sketch one size, even if it's blank.
 pub fn Sketch.resize_all(edit self, bore: Bore) {
-  @steps = @steps.map(step => Step { ..step, bore })
+  @resize(bore, _ => true)
   @blank_bore = bore
 }
 

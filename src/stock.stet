@@ -4,6 +4,7 @@ import ./compass { Axis }
 import ./fittings { Joint }
 import ./length { Length }
 import ./pipes { Bore, Kind, Pipe, Reduction }
+import ./sizing { Bores }
 
 // These are one size's main figures. All but the last are the distance from a fitting's center to
 // the end of a pipe that's fully home in it. `socket` is how far that pipe goes in.
@@ -130,13 +131,14 @@ pub fn Stock.get(self, figure: Figure) -> edit Length {
 }
 
 // Returns the room that a joint takes from a piece that lies along `axis`.
-pub fn Stock.allowance(self, joint: Joint, bore: Bore, axis: Axis) -> Length {
+pub fn Stock.allowance(self, joint: Joint, bores: Bores, axis: Axis) -> Length {
   match joint {
     :open_end | :straight => 0
-    :valve => @get(:valve(bore))
-    :coupling => @get(:coupling(bore))
-    :elbow => @get(:elbow(bore))
-    :tee(branch) if axis == branch => @get(:tee_branch(bore, bore))
-    :tee(_) => @get(:tee_run(bore, bore))
+    :valve => @get(:valve(bores.main))
+    :coupling if bores.reduction() is some(sizes) => @get(:reducer(sizes))
+    :coupling => @get(:coupling(bores.main))
+    :elbow => @get(:elbow(bores.main))
+    :tee(branch) if axis == branch => @get(:tee_branch(bores.main, bores.other))
+    :tee(_) => @get(:tee_run(bores.main, bores.other))
   }
 }
