@@ -5,6 +5,7 @@ import ./pipes { Pipe }
 import ./plan { Dimension, Job, Plan }
 import ./sketch { Measurement, Sketch, renumber }
 import ./stock { Stock }
+import ./van
 
 pub data Pen {
   point: Size = 0,
@@ -249,10 +250,10 @@ pub fn App.cycle_pipe(edit self, by: Int) {
 // Sets a row's figure, if anything was typed for it, and moves by some rows. What can't be read
 // stays put.
 pub fn App.enter_allowance(edit self, row: Size, typed: Str, move_by: Int) {
-  figures = @plan.figures()
+  figures = van.figures(@plan)
   if not typed.is_empty() {
     var stock = copy @plan.job.stock
-    stock.get(figures[row]) = @read_length(typed) else return
+    stock.get(figures[row].figure) = @read_length(typed) else return
     _ = @change(Job { sketch: @plan.job.sketch, stock }, copy @pen)
   }
 

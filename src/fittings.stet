@@ -15,6 +15,9 @@ pub table Fitting | singular: Str | plural: Str {
   reducer         | "reducer"     | "reducers"
 }
 
+// Returns a phrase such as "2 elbows".
+pub fn Fitting.counted(self, count: Size) -> Text { count.with_noun(@singular, @plural) }
+
 // A reducer has a coupling's shape, so only the sizes tell them apart.
 pub table Joint.fitting(self, has_two_sizes: Bool) -> Fitting? {
   :open_end or :straight | _     => none

@@ -13,7 +13,7 @@ import ./meetings { Meeting }
 import ./pipes { Kind, Pipe, Reduction }
 import ./run { Run, Span }
 import ./sketch { Measurement, Sketch }
-import ./stock { Figure, Stock }
+import ./stock { Stock }
 import ./survey { Survey, admits, determines }
 
 pub data Job { sketch: Sketch, stock: Stock }
@@ -320,14 +320,16 @@ fn letter(number: Size) -> Text {
   if number < 26 { last } else { letter(number / 26 - 1) + last }
 }
 
-pub fn Plan.unit(self) -> Unit { @job.stock.kind.unit }
+pub fn Plan.kind(self) -> Kind { @job.stock.kind }
+pub fn Plan.unit(self) -> Unit { @kind().unit }
 
-// Returns the figures that `f` and the sheet show.
-pub fn Plan.figures(self) -> List<Figure> {
-  bore = @job.sketch.bores()[0]
-  var figures = stock.main_figures(bore)
-  if @run.count(:coupling) > 0 { figures.push(:coupling(bore)) }
-  figures
+pub fn Plan.has_several_sizes(self) -> Bool { @job.sketch.bores().size > 1 }
+
+// Names every pipe in the job, as in "28, 22 and 15 mm copper".
+pub fn Plan.title(self) -> Text {
+  names = @job.pipes().map(pipe => pipe.size_name)
+  (larger, smallest) = (names[..names.size - 1], names[names.size - 1])
+  "{larger.join(", ")}{if larger.is_empty() { "" } else { " and " }}{smallest} {@kind().title}"
 }
 
 // Returns the dimensions that have to be asked for.

@@ -139,7 +139,7 @@ fn Expected.allowances(self) -> List<Text> {
   if @drawing.couplings.is_empty() {
     [line]
   } else {
-    ["{line}, coupling {@written(all.couplings[own])}"]
+    [line, "coupling {@written(all.couplings[own])}"]
   }
 }
 

@@ -235,5 +235,5 @@ pub fn Run.count(self, fitting: Fitting) -> Size {
 pub fn Run.fittings_needed(self) -> List<Text> {
   Fitting.all
     .filter(fitting => @count(fitting) > 0)
-    .map(fitting => @count(fitting).with_noun(fitting.singular, fitting.plural))
+    .map(fitting => fitting.counted(@count(fitting)))
 }

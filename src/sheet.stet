@@ -5,17 +5,18 @@ import ./cuts { Piece }
 import ./meetings { could_meet }
 import ./picture { Picture }
 import ./plan { Plan }
+import ./van
 
 pub fn text(plan: Plan) -> Text {
   if plan.pieces.is_empty() { return "Nothing has been drawn.\n" }
 
   sections = [
-    "PIPE SKETCH: {plan.job.pipes()[0].title()}. Lengths in {plan.unit().name}. Not to scale.",
+    "PIPE SKETCH: {plan.title()}. Lengths in {plan.unit().name}. Not to scale.",
     section("NOT READY", problems(plan)),
     drawing(clearing.cleared(plan)),
     section("ALSO MEASURED", plan.other_measurements().map(taken => plan.describe(taken))),
     section("CUT LIST", cut_list(plan)),
-    section("FROM THE VAN", supplies(plan)),
+    section("FROM THE VAN", van.supplies(plan)),
     section("ALLOWANCES USED (check them against your fittings)", allowances(plan)),
   ]
 
@@ -89,10 +90,15 @@ fn covered_parts(plan: Plan) -> List<Text> {
 
 fn cut_list(plan: Plan) -> List<Text> {
   var rows: List<List<Text>> = [["Piece", "Runs", "Centers", "Less", "Less", "CUT"]]
+  var sides: List<unicode.Align> = [:left, :left, :right, :left, :left, :right]
   for piece in plan.pieces { rows.push(cut_row(plan, piece)) }
-  unicode.format_table(rows, [:left, :left, :right, :left, :left, :right])
-    .lines()
-    .map(line => "{line}")
+  if plan.has_several_sizes() {
+    sides.insert(1, :left)
+    rows[0].insert(1, "Size")
+    for at, piece in plan.pieces { rows[at + 1].insert(1, plan.kind().size_name(piece.bore)) }
+  }
+
+  unicode.format_table(rows, sides).lines().map(line => "{line}")
 }
 
 // The row reads from the piece's first letter to its second.
@@ -117,20 +123,11 @@ fn deduction(plan: Plan, point: Size, allowance: Int) -> Text {
   "{plan.unit().format(allowance)} {plan.run.fitting_at(point)?.singular else "open"}"
 }
 
-fn supplies(plan: Plan) -> List<Text> {
-  lengths =
-    plan.pieces.filter_map(piece => if piece.cut is :ready(_, length) { length } else { none })
-  pipe = "{plan.unit().with_symbol(lengths.sum())} of {plan.job.pipes()[0].title()} pipe"
-  caveat = if lengths.size == plan.pieces.size {
-    "plus waste"
-  } else {
-    "plus the pieces that aren't ready"
-  }
-
-  plan.run.fittings_needed() + ["{pipe}, {caveat}"]
-}
-
 fn allowances(plan: Plan) -> List<Text> {
   (unit, stock) = (plan.unit(), plan.job.stock)
-  [plan.figures().map(figure => "{figure.title()} {unit.format(stock.get(figure))}").join(", ")]
+  van.figure_groups(plan).map(group => {
+    line =
+      group.figures.map(figure => "{figure.title()} {unit.format(stock.get(figure))}").join(", ")
+    if plan.has_several_sizes() { "{group.sizes}: {line}" } else { line }
+  })
 }

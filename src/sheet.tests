@@ -1,4 +1,6 @@
-import ./samples { draw, measured, plan_of }
+import ./compass { Direction }
+import ./plan { Job }
+import ./samples { draw, measured, plan_of, sized, unlike_figures }
 
 test "a finished sheet has the sketch, the cuts and the fittings" {
   sketch = measured("dwvw", [(0, 1, :down, 800), (1, 3, :west, 2000), (1, 2, :west, 450)])
@@ -61,4 +63,41 @@ test "the sheet explains crossings, and admits to labels that are left out" {
 test "the sheet says what the sketch hides" {
   expect drawing(plan_of(draw("eveus"))).contains("The valve B is hidden behind E.")
   expect drawing(plan_of(draw("eeeuusseee"))).contains("D-E is drawn along the same line as A-B")
+}
+
+test "with several sizes, the sheet names the size of every piece, fitting and figure" {
+  tape: [(Size, Size, Direction, u32); 2] = [(0, 1, :up, 800), (2, 3, :east, 500)]
+  sketch = sized(measured("ueceewnvncn", tape), "llmmsss")
+  sheet = text(Plan.of(Job { sketch, stock: unlike_figures(:metric_steel) }))
+  expect sheet.starts_with("PIPE SKETCH: DN25, DN20 and DN15 threaded steel. Lengths in")
+  expect sheet.ends_with("""
+    CUT LIST
+      Piece  Size  Runs   Centers  Less          Less            CUT
+      A-B    DN25  up         800  0 open        11.9 elbow    788.1
+      B-C    DN25  east         ?  11.9 elbow    5.1 reducer       ?
+      C-D    DN20  east       500  5.1 reducer   12.7 tee      482.2
+      D-E    DN20  east         ?  12.7 tee      0 open            ?
+      D-F    DN15  north        ?  16.7 tee      22.6 valve        ?
+      F-G    DN15  north        ?  22.6 valve    1.1 coupling      ?
+      G-H    DN15  north        ?  1.1 coupling  0 open            ?
+
+    FROM THE VAN
+      1 elbow, DN25
+      1 tee, DN20 with DN15 branch
+      1 valve, DN15
+      1 coupling, DN15
+      1 reducer, DN25 to DN20
+      788.1 mm of DN25 threaded steel pipe, plus the pieces that aren't ready
+      482.2 mm of DN20 threaded steel pipe, plus the pieces that aren't ready
+      0 mm of DN15 threaded steel pipe, plus the pieces that aren't ready
+
+    ALLOWANCES USED (check them against your fittings)
+      DN25: elbow 11.9, tee run 14.1, tee branch 18.1, valve 24.2, socket depth 15.9
+      DN20: elbow 11.1, tee run 13.2, tee branch 17.3, valve 23.4, socket depth 15.1
+      DN15: elbow 10.3, tee run 12.1, tee branch 16.1, valve 22.6, socket depth 14.3
+      DN20 with DN15 branch: tee run 12.7, tee branch 16.7
+      DN15: coupling 1.1
+      DN25 to DN20: reducer 5.1
+
+    """)
 }

@@ -7,12 +7,15 @@ import ./paper { style_of }
 import ./plan { Plan }
 
 const width = 30
+const size_width = 5  // The sidebar grows by this much to show each piece's size.
 const measurement_rows = 4
 
 pub fn show(state: App) {
   plan = state.plan
-  ui.panel(plan.job.pipes()[0].title(), width: :fixed(width), height: :fill, () => {
-    ui.label(columns("", "centers", "cut {plan.unit().symbol}"), style: Style { dim: true })
+  extra_width = if plan.has_several_sizes() { size_width } else { 0 }
+  ui.panel(plan.title(), width: :fixed(width + extra_width), height: :fill, () => {
+    heading = columns(name_and_size(plan, "", "size"), "centers", "cut {plan.unit().symbol}")
+    ui.label(heading, style: Style { dim: true })
     selected = state.selected()?.piece
     ui.with_size((_, rows) => {
       // The list scrolls just enough to show the piece that the pen is on.
@@ -30,7 +33,8 @@ pub fn show(state: App) {
 }
 
 fn piece_line(plan: Plan, piece: Piece, is_selected: Bool) {
-  (name, unit) = (plan.name_of(piece.span), plan.unit())
+  name = name_and_size(plan, plan.name_of(piece.span), plan.kind().size_name(piece.bore))
+  unit = plan.unit()
   (line, style) = match piece.cut {
     :unmeasured => (columns(name, "?", "?"), style_of(:missing))
     :too_short(centers, _) =>
@@ -41,8 +45,13 @@ fn piece_line(plan: Plan, piece: Piece, is_selected: Bool) {
   ui.label(line, style: Style { ..style, reverse: is_selected })
 }
 
+fn name_and_size(plan: Plan, name: Str, size: Str) -> Text {
+  if not plan.has_several_sizes() { return name.pad_end(5) }
+  "{name.pad_end(5)} {size.pad_end(size_width - 1)}"
+}
+
 fn columns(name: Str, centers: Str, cut: Str) -> Text {
-  "{name.pad_end(5)} {centers.pad_start(10)} {cut.pad_start(11)}"
+  "{name} {centers.pad_start(10)} {cut.pad_start(11)}"
 }
 
 // Shows the newest few, or scrolls back to the one that the mark and the pen are on.

@@ -2,15 +2,17 @@
 import extra/term_ui as ui
 import extra/tui { Style }
 import ./app { App }
-import ./stock { Figure }
 import ./typing
+import ./van { NamedFigure }
 
 pub fn show(edit state: App, selected: Size, typed: Str) {
   ui.dialog("stock", "Pipe and fittings", width: :fixed(62), () => {
-    ui.label("◂ {state.plan.job.pipes()[0].title()} ▸", style: Style { bold: true }, align: :center)
+    ui.label("◂ {state.plan.title()} ▸", style: Style { bold: true }, align: :center)
     ui.label("")
-    for row, figure in state.plan.figures() {
-      figure_line(state, figure, if row == selected { typed } else { none })
+    figures = van.figures(state.plan)
+    name_width = figures.map(shown => shown.name.size).max() else 0
+    for row, shown in figures {
+      figure_line(state, shown, name_width, if row == selected { typed } else { none })
     }
 
     ui.label("")
@@ -37,16 +39,16 @@ pub fn show(edit state: App, selected: Size, typed: Str) {
 const explanation = "An allowance runs from a fitting's center to the end of a pipe that's fully home. Each pipe starts with typical figures, so check them against your own fittings."
 
 // `typed` is none unless this is the selected line.
-fn figure_line(state: App, figure: Figure, typed: Str?) {
+fn figure_line(state: App, shown: NamedFigure, name_width: Int, typed: Str?) {
   unit = state.plan.unit()
   value = if typed is some(text) and not text.is_empty() {
     "{text}▏"
   } else {
-    unit.format(state.plan.job.stock.get(figure))
+    unit.format(state.plan.job.stock.get(shown.figure))
   }
 
   ui.label(
-    "{figure.title().pad_end(14)}{value.pad_start(10)} {unit.symbol}",
+    "{shown.name.pad_end(name_width + 2)}{value.pad_start(10)} {unit.symbol}",
     style: Style { reverse: typed is not none },
     align: :center,
   )

@@ -2,8 +2,9 @@
 import ./cuts { Cut }
 import ./plan { Job, Plan }
 import ./redrawn
-import ./samples { draw, plan_of }
+import ./samples { draw, measured, plan_of, sized }
 import ./stock { Allowances, Stock }
+import ./van
 
 fn press(edit state: App, keys: Str, size: (Int, Int) = (80, 24)) -> Text {
   var session = ui.Session.new(size)
@@ -273,7 +274,7 @@ test "no key in the dialog loses a figure, unless she's told" (choices: List<u8>
   var state = after(each("f", "e500\rf"))
   for choice in choices.first_items(20) {
     :editing_stock(row, typed) = copy state.mode else return
-    figure = state.plan.figures()[row]
+    figure = van.figures(state.plan)[row].figure
     (key, earlier) = (keys[choice % keys.size], copy state.plan.job.stock)
     screen = press(edit state, key)
     stock = state.plan.job.stock
@@ -535,4 +536,11 @@ test "a coupling shares its point with no valve and no turn" {
 test "a coupling's figure is in the dialog while the job has one" {
   expect cuts_after("e500\rcf{up}2.5\r\x1b" + each("", "cc")) == [:ready(5000, 4975)]
   expect screen_after("ecf").contains("coupling") and not screen_after("eccf").contains("coupling")
+}
+
+test "with several sizes, the screen's list has each piece's" {
+  var state = App.new(plan_of(sized(measured("ece", [(0, 1, :east, 500)]), "ms")))
+  screen = press(edit state, "")
+  expect screen.contains("22 and 15 mm copper") and screen.contains("│1 reducer ")
+  expect screen.contains("│A-B   22          500         495│") and screen.contains("│B-C   15    ")
 }
