@@ -1,8 +1,9 @@
 // The state of the interface, and what the user can do to it.
-import ./compass { Direction }
+import ./compass { Axis, Direction }
 import ./length { Length }
-import ./pipes { Pipe }
+import ./pipes { Bore, Pipe }
 import ./plan { Dimension, Job, Plan }
+import ./sections
 import ./sketch { Measurement, Sketch, renumber }
 import ./stock { Stock }
 import ./van
@@ -144,6 +145,28 @@ pub fn App.toggle_coupling(edit self) {
   _ = @redraw(sketch, copy @pen)
 }
 
+// Makes the highlighted piece's section one size smaller (-1) or larger (1).
+pub fn App.resize(edit self, by: Int) {
+  selected = @selected()?.piece else return @refuse("Draw a pipe first.")
+  (piece, kind) = (copy @plan.pieces[selected], @plan.kind())
+  bore = Bore.all.get(Int(piece.bore) + by) else {
+    side = if by < 0 { "smaller" } else { "larger" }
+    return @refuse("There's no {side} size than {kind.pipe(piece.bore).title()}.")
+  }
+
+  var sketch = @plan.job.sketch, chosen = Set<(Size, Axis)>()
+  section_of = sections.of(@plan.run)
+  for at, span in @plan.run.pieces {
+    if section_of[at] != section_of[selected] { continue }
+    for high in span.points(sketch)[1..] { chosen.add((high, span.axis)) }
+  }
+
+  sketch.resize(bore, step => chosen.has((step.high, step.axis)))
+  if @redraw(sketch, copy @pen) {
+    @tell("The section with {@plan.name_of(piece.span)} is now {kind.pipe(bore).title()}.")
+  }
+}
+
 pub fn App.clear_notice(edit self) { @notice = none }
 fn App.tell(edit self, take news: Text) { @notice = :news(news) }
 fn App.refuse(edit self, take reason: Text) { @notice = :refusal(reason) }
@@ -232,9 +255,11 @@ pub fn App.next_question(edit self) {
 // Changes to the next or the previous kind of pipe. Converting measurements would round them, so
 // once there are any, pipes in the other unit are skipped.
 pub fn App.cycle_pipe(edit self, by: Int) {
+  [current] = @plan.job.pipes()
+    else return @refuse("The pipe can't be changed while the job has several sizes.")
   is_measured = not @plan.job.sketch.measurements.is_empty()
   offered = Pipe.all.filter(pipe => not is_measured or pipe.kind.unit == @plan.unit())
-  at = offered.find(@plan.job.pipes()[0]) else panic("the current pipe is in the current unit")
+  at = offered.find(current) else panic("the current pipe is in the current unit")
   chosen = offered[(at + by).floor_mod(offered.size)]
   were_changed = @plan.job.stock != Stock.typical(@plan.job.stock.kind)
   var sketch = @plan.job.sketch

@@ -1,7 +1,6 @@
 import random
 import ./compass { Direction }
-import ./model { Drawing, Model }
-import ./pipes { Pipe }
+import ./model { Model }
 import ./printed { Expected }
 import ./redrawn
 import ./samples { draw, plan_of, unlike_figures }
@@ -24,17 +23,9 @@ fn Both.add_pipe(edit self, way: Direction, steps: Int, ticks: u32) {
 }
 
 fn Both.check(self, is_metric: Bool) {
-  pipe: Pipe = if is_metric { :copper_22 } else { :steel_inch }
-  var sketch = @sketch
-  sketch.resize_all(pipe.bore)
-  figures = unlike_figures(pipe.kind)
-  drawn = Plan.of(Job { sketch, stock: figures })
-  expected = Expected {
-    drawing: Drawing { ..@model.drawing, first_size: pipe.bore },
-    figures,
-    is_metric,
-  }
-
+  figures = unlike_figures(if is_metric { :copper } else { :inch_steel })
+  drawn = Plan.of(Job { sketch: @sketch, stock: figures })
+  expected = Expected { drawing: @model.drawing, figures, is_metric }
   page = sheet.text(drawn)
   expect not redrawn.has_notes(page)
   expected.check_sheet(page)

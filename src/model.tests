@@ -10,7 +10,7 @@ pub type Id = Int
 
 // Says that `high` is `length` further east, north or up than `low`.
 pub data Tape { low: Id, high: Id, axis: Axis, length: Int }
-pub data Link { low: Id, high: Id, axis: Axis }
+pub data Link { low: Id, high: Id, axis: Axis, size: Bore }
 
 // A straight row of points, from low to high.
 pub data Line { points: List<Id>, axis: Axis }
@@ -25,7 +25,7 @@ pub data Drawing {
   valves: Set<Id> = Set(),
   couplings: Set<Id> = Set(),
   tapes: List<Tape> = [],
-  first_size: Bore = :medium,
+  first_size: Bore = :medium,  // This is for pipe that's drawn on blank paper.
 }
 
 fn is_forward(way: Direction) -> Bool { way is :east | :north | :up }
@@ -40,14 +40,51 @@ pub fn Drawing.next(self, point: Id, way: Direction) -> Id? {
   none
 }
 
-fn Drawing.axes_at(self, point: Id) -> List<Axis> {
-  @links.filter(link => link.low == point or link.high == point).map(link => link.axis)
+fn Link.has(self, point: Id) -> Bool { @low == point or @high == point }
+fn Drawing.links_at(self, point: Id) -> List<Link> { @links.filter(link => link.has(point)) }
+fn Drawing.axes_at(self, point: Id) -> List<Axis> { @links_at(point).map(link => link.axis) }
+
+fn Drawing.is_branch(self, link: Link, point: Id) -> Bool {
+  @axes_at(point).size == 3 and @axes_at(point).count(axis => axis == link.axis) == 1
+}
+
+// Returns the size of each pipe at a point, largest first, except that a tee's branch comes last.
+pub fn Drawing.sizes_at(self, point: Id) -> List<Bore> {
+  @links_at(point)
+    .sorted_by(link => (@is_branch(link, point), -Int(link.size)))
+    .map(link => link.size)
+}
+
+fn Drawing.first_link(self, line: Line) -> Link {
+  @links.first_where(link => link.has(line.points[0]) and link.has(line.points[1]))
+    else panic("a line has a link")
+}
+
+pub fn Drawing.size_of(self, line: Line) -> Bore { @first_link(line).size }
+
+// Returns the links that this one leads to through plain pipe, elbows, valves and the runs of tees.
+pub fn Drawing.section_of(self, line: Line) -> Set<Link> {
+  var section = Set.of([@first_link(line)])
+  loop {
+    before = section.size
+    for link in section.keys() {
+      for end in [link.low, link.high] {
+        if @couplings.has(end) or @is_branch(link, end) { continue }
+        section.extend(@links_at(end).filter(other => not @is_branch(other, end)))
+      }
+    }
+
+    if section.size == before { return section }
+  }
 }
 
 pub fn Drawing.fitting_at(self, point: Id) -> Fitting? {
   axes = @axes_at(point)
   if @valves.has(point) { return :valve }
-  if @couplings.has(point) { return :coupling }
+  if @couplings.has(point) {
+    return if Set.of(@sizes_at(point)).size == 2 { :reducer } else { :coupling }
+  }
+
   if axes.size == 3 { return :tee }
   if axes is [one, other] and one != other { :elbow } else { none }
 }
@@ -57,22 +94,24 @@ pub fn Drawing.is_stop(self, point: Id) -> Bool {
 }
 
 pub fn Drawing.room_taken(self, point: Id, piece: Line, figures: Stock) -> Int {
-  own = Int(@first_size)
+  (own, sizes) = (Int(@size_of(piece)), @sizes_at(point).map(size => Int(size)))
   match @fitting_at(point) {
     none => 0
     some(:valve) => figures.valves[own]
-    some(:coupling | :reducer) => figures.couplings[own]
+    some(:coupling) => figures.couplings[own]
+    some(:reducer) => figures.reducers[3 - sizes[0] - sizes[1]]  // The largest pair is first.
     some(:elbow) => figures.elbows[own]
     some(:tee) if @axes_at(point).count(axis => axis == piece.axis) == 2 =>
-      figures.tee_runs[own][own]
-    some(:tee) => figures.tee_branches[own][own]
+      figures.tee_runs[own][sizes[2]]
+    some(:tee) => figures.tee_branches[sizes[0]][own]
   }
 }
 
 // Returns the least distance between centers that leaves some pipe, and fills the sockets.
 pub fn Drawing.least_centers(self, piece: Line, figures: Stock) -> Int {
   ends = [piece.low(), piece.high()]
-  depth = ends.count(end => @fitting_at(end) is not none) * Int(figures.sockets[Int(@first_size)])
+  depth =
+    ends.count(end => @fitting_at(end) is not none) * Int(figures.sockets[Int(@size_of(piece))])
   ends.sum(end => @room_taken(end, piece, figures)) + max(depth, 1)
 }
 
@@ -192,6 +231,10 @@ fn Drawing.is_connected(self) -> Bool {
 fn Drawing.has_fitting_for(self, point: Id) -> Bool {
   axes = @axes_at(point)
   if Direction.all.count(way => @next(point, way) is not none) != axes.size { return false }
+  if @sizes_at(point) is [one, other, ..] and one != other and not @couplings.has(point) {
+    return false
+  }
+
   added = Int(@valves.has(point)) + Int(@couplings.has(point))
   added <= 1 and axes.size <= 3 and Set.of(axes).size <= 2 - added
 }
@@ -260,9 +303,8 @@ pub fn Model.redo(edit self) {
   (@drawing, @hand) = later
 }
 
-fn link_toward(from: Id, to: Id, way: Direction) -> Link {
-  (low, high) = if is_forward(way) { (from, to) } else { (to, from) }
-  Link { low, high, axis: way.axis }
+fn low_and_high(from: Id, to: Id, way: Direction) -> (Id, Id) {
+  if is_forward(way) { (from, to) } else { (to, from) }
 }
 
 pub fn Model.steer(edit self, way: Direction) {
@@ -275,7 +317,9 @@ pub fn Model.steer(edit self, way: Direction) {
   var drawing = @drawing, place = @drawing.places[@hand.point]
   place[Int(way.axis)] += if is_forward(way) { 1 } else { -1 }
   drawing.places[point] = place
-  drawing.links.push(link_toward(@hand.point, point, way))
+  (low, high) = low_and_high(@hand.point, point, way)
+  size = @drawing.sizes_at(@hand.point).first() else @drawing.first_size
+  drawing.links.push(Link { low, high, axis: way.axis, size })
   @change(drawing, Hand { ..@hand, point, heading: way })
 }
 
@@ -349,6 +393,7 @@ pub fn Model.erase_step(edit self) {
     if end == behind { point = here }
   }
 
+  if drawing.links.is_empty() { drawing.first_size = @drawing.links[0].size }
   mark = if @hand.mark is some(held) and drawing.places.has(held) { @hand.mark } else { none }
   @change(drawing, Hand { point, mark })
 }
@@ -357,6 +402,18 @@ fn Model.selected(self) -> Line? {
   behind = @behind() else @hand.point
   lines = @drawing.dimensions()
   copy try lines.first_where(line => line.points.has(@hand.point) and line.points.has(behind))
+}
+
+pub fn Model.resize(edit self, by: Int) {
+  line = @selected() else return
+  size = Bore.all.get(Int(@drawing.size_of(line)) + by) else return
+  section = @drawing.section_of(line)
+  var drawing = @drawing
+  for edit link in drawing.links {
+    if section.has(link) { link.size = size }
+  }
+
+  @change(drawing, copy @hand)
 }
 
 // Slides all that's beyond the start of the selected pipe one step further, and fills the gaps.
@@ -408,7 +465,8 @@ pub fn Model.asks_which_way(self) -> Bool {
 
 pub fn Model.measure(edit self, length: Int, if_asked: Direction) {
   (from, to) = @ends() else return
-  Link { low, high, axis } = link_toward(from, to, @drawing.straight_way(from, to) else if_asked)
+  way = @drawing.straight_way(from, to) else if_asked
+  ((low, high), axis) = (low_and_high(from, to, way), way.axis)
   var drawing = @drawing
   drawing.tapes.retain(tape => not (tape.axis == axis and tape.has(from) and tape.has(to)))
   drawing.tapes.push(Tape { low, high, axis, length })

@@ -1,6 +1,7 @@
 // Reads the numbers off the printed sheet and the screen, and compares them with the model's.
 import ./fittings { Fitting }
 import ./model { Drawing, Id, Line }
+import ./pipes { Bore }
 import ./stock { Stock }
 
 // What the model says about a job, in the words that she should see.
@@ -16,6 +17,28 @@ pub fn Expected.written(self, ticks: Int) -> Text {
 
 fn Expected.with_unit(self, ticks: Int) -> Text {
   "{@written(ticks)} {if @is_metric { "mm" } else { "in" }}"
+}
+
+pub fn Expected.size_name(self, size: Bore) -> Str {
+  names = if @is_metric { ["15", "22", "28"] } else { ["1/2", "3/4", "1"] }
+  names[Int(size)]
+}
+
+fn Expected.kind_name(self) -> Str {
+  if @is_metric { "mm copper" } else { "in threaded steel" }
+}
+
+pub fn Expected.sizes(self) -> List<Bore> {
+  Set.of(@drawing.links.map(link => link.size)).keys().sorted_by(size => -Int(size))
+}
+
+// Returns a piece's name, with its size if there are several.
+fn Expected.first_cells(self, piece: Line) -> List<Text> {
+  if @sizes().size == 1 {
+    [@name(piece)]
+  } else {
+    [@name(piece), @size_name(@drawing.size_of(piece))]
+  }
 }
 
 pub fn Expected.letter(self, point: Id) -> Text {
@@ -55,7 +78,7 @@ fn Expected.cut_row(self, piece: Line) -> List<Text> {
   })
 
   (centers, cut) = @centers_and_cut(piece)
-  [@name(piece), way.name, centers, less[0], less[1], cut]
+  @first_cells(piece) + ["{way.name}", centers, less[0], less[1], cut]
 }
 
 fn Expected.problems(self) -> List<Text> {
@@ -86,24 +109,58 @@ fn Expected.other_measurements(self) -> List<Text> {
     )
 }
 
+fn counted(count: Int, fitting: Fitting) -> Text {
+  "{count} {fitting.name}{if count > 1 { "s" } else { "" }}"
+}
+
 fn Expected.fittings(self) -> List<Text> {
   var lines = List<Text>()
   for fitting in Fitting.all {
     count = @drawing.places.count((point, _) => @drawing.fitting_at(point) == fitting)
-    if count > 0 {
-      lines.push("{count} {fitting.name}{if count > 1 { "s" } else { "" }}")
-    }
+    if count > 0 { lines.push(counted(count, fitting)) }
   }
 
   lines
 }
 
+// A fitting's first and last sizes are a tee's run and branch, or a reducer's larger and smaller.
+data Item { fitting: Fitting, first: Bore, last: Bore }
+
+fn Expected.items(self) -> Map<Item, Int> {
+  var items = List<Item>(), counts = Map<Item, Int>()
+  for point, _ in @drawing.places {
+    (fitting, sizes) = (@drawing.fitting_at(point) else continue, @drawing.sizes_at(point))
+    items.push(Item { fitting, first: sizes[0], last: sizes[sizes.size - 1] })
+  }
+
+  for item in items.sorted_by(item => (Int(item.fitting), -Int(item.first), -Int(item.last))) {
+    counts.increment(item)
+  }
+
+  counts
+}
+
+fn Expected.sizes_of(self, item: Item) -> Text {
+  (first, last) = (@size_name(item.first), @size_name(item.last))
+  match item.fitting {
+    :reducer => "{first} to {last}"
+    :tee if first != last => "{first} with {last} branch"
+    else => first
+  }
+}
+
 fn Expected.supplies(self) -> List<Text> {
-  total = @with_unit(@drawing.pieces().sum(piece => @cut(piece) else 0))
-  pipe = if @is_metric { "22 mm copper" } else { "1 in threaded steel" }
-  has_every_cut = @drawing.pieces().all(piece => @cut(piece) is not none)
-  extra = if has_every_cut { "waste" } else { "the pieces that aren't ready" }
-  @fittings() + ["{total} of {pipe} pipe, plus {extra}"]
+  var lines = @items().map((item, count) => "{counted(count, item.fitting)}, {@sizes_of(item)}")
+  if @sizes().size == 1 { lines = @fittings() }
+  for size in @sizes() {
+    pieces = @drawing.pieces().filter(piece => @drawing.size_of(piece) == size)
+    total = @with_unit(pieces.sum(piece => @cut(piece) else 0))
+    has_every_cut = pieces.all(piece => @cut(piece) is not none)
+    extra = if has_every_cut { "waste" } else { "the pieces that aren't ready" }
+    lines.push("{total} of {@size_name(size)} {@kind_name()} pipe, plus {extra}")
+  }
+
+  lines
 }
 
 // Returns the lines under a title, or no lines if the sheet doesn't have it.
@@ -123,6 +180,9 @@ pub fn Expected.check_sheet(self, sheet: Str) {
     return
   }
 
+  names = @sizes().map(size => @size_name(size)).join(" ")
+  heading = sheet.lines()[0].replace(",", "").replace(" and ", " ")
+  expect heading.starts_with("PIPE SKETCH: {names} {@kind_name()}.")
   expect sheet.contains("Lengths in {if @is_metric { "millimeters" } else { "inches" }}.")
   expect section(sheet, "NOT READY") == @problems()
   expect section(sheet, "ALSO MEASURED") == @other_measurements()
@@ -134,13 +194,34 @@ pub fn Expected.check_sheet(self, sheet: Str) {
 }
 
 fn Expected.allowances(self) -> List<Text> {
-  (own, all) = (Int(@drawing.first_size), @figures)
-  line = "elbow {@written(all.elbows[own])}, tee run {@written(all.tee_runs[own][own])}, tee branch {@written(all.tee_branches[own][own])}, valve {@written(all.valves[own])}, socket depth {@written(all.sockets[own])}"
-  if @drawing.couplings.is_empty() {
-    [line]
-  } else {
-    [line, "coupling {@written(all.couplings[own])}"]
+  var lines = List<(Text, Text)>()
+  for size in @sizes() {
+    (own, all) = (Int(size), @figures)
+    lines.push(
+      (
+        "{@size_name(size)}",
+        "elbow {@written(all.elbows[own])}, {@tee_figures(own, own)}, valve {@written(all.valves[own])}, socket depth {@written(all.sockets[own])}",
+      )
+    )
   }
+
+  for item, _ in @items() {
+    (first, last) = (Int(item.first), Int(item.last))
+    figures = match item.fitting {
+      :tee if first != last => @tee_figures(first, last)
+      :coupling => "coupling {@written(@figures.couplings[first])}"
+      :reducer => "reducer {@written(@figures.reducers[3 - first - last])}"
+      else => continue
+    }
+
+    lines.push((@sizes_of(item), figures))
+  }
+
+  lines.map(((sizes, figures)) => if @sizes().size == 1 { figures } else { "{sizes}: {figures}" })
+}
+
+fn Expected.tee_figures(self, run: Int, branch: Int) -> Text {
+  "tee run {@written(@figures.tee_runs[run][branch])}, tee branch {@written(@figures.tee_branches[run][branch])}"
 }
 
 // The screen says that all is well only of a job that's ready, and otherwise names its first
@@ -163,7 +244,7 @@ pub fn Expected.check_sidebar(self, screen: Str) {
     .map(row => "{row}".words().list().join(" "))
   for at, piece in @drawing.pieces() {
     (centers, cut) = @centers_and_cut(piece)
-    expect rows[at + 1] == "{@name(piece)} {centers} {cut}"
+    expect rows[at + 1] == "{@first_cells(piece).join(" ")} {centers} {cut}"
   }
 
   // The newest measurements and the fittings come below the pieces, and may be wrapped.

@@ -38,6 +38,7 @@ fn on_pipes_of(longer: Plan, drawing: Drawing) -> Drawing {
     low: ids[step.low],
     high: ids[step.high],
     axis: step.axis,
+    size: step.bore,
   })
 
   Drawing { ..drawing, places, links }
@@ -57,6 +58,8 @@ pub fn check_sheet(page: Str, drawn: Plan, expected: Expected) {
   check_lengthened(shown.dimensions(), hers.dimensions())
   expect shown.dimensions().map(line => shown.length_of(line))
     == hers.dimensions().map(line => hers.length_of(line))
+  expect shown.pieces().map(line => shown.size_of(line))
+    == hers.pieces().map(line => hers.size_of(line))
   check_drawing(page, longer, Expected { ..expected, drawing: shown })
 
   as_drawn = sheet.drawing(drawn)

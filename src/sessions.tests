@@ -37,12 +37,15 @@ type Action =
   | measure(Distance, Direction)
   | box(Direction, Direction)
   | measured_box(Direction, Direction, Distance)
+  | reduce(Direction, Command)
   | answer(Distance)
   | key(Command)
 
 table Command       | keys: Str {
   valve             | "v"
   coupling          | "c"
+  smaller           | "<"
+  larger            | ">"
   join              | "j"
   mark              | "m"
   lift_mark         | "\x1b"
@@ -93,6 +96,7 @@ fn Pair.act(edit self, action: Action) {
       :steer_and_measure(b.opposite, distance),
       :key(:join),
     ])
+    :reduce(way, command) => @act_all([:steer(way), :key(:coupling), :steer(way), :key(command)])
     :answer(distance) => @act_all([:key(:next_question), :measure(distance, :up)])
   }
 }
@@ -102,10 +106,12 @@ fn Pair.act_all(edit self, actions: [Action]) {
 }
 
 fn Pair.command(edit self, command: Command) {
-  mark = copy @model.hand.mark
+  (mark, before) = (copy @model.hand.mark, copy @state.plan)
   match command {
     :valve => @model.toggle_valve()
     :coupling => @model.toggle_coupling()
+    :smaller => @model.resize(-1)
+    :larger => @model.resize(1)
     :join => @model.join()
     :mark => @model.toggle_mark()
     :lift_mark => @model.hand.mark = none
@@ -120,8 +126,10 @@ fn Pair.command(edit self, command: Command) {
 
   @send(command.keys)
 
+  if command is :smaller | :larger { expect @state.plan.dimensions == before.dimensions }
+
   // Changing the drawing never unhooks her tape from a point that's still there.
-  is_edit = command is :valve | :coupling | :join | :erase_step | :stretch
+  is_edit = command is :valve | :coupling | :smaller | :larger | :join | :erase_step | :stretch
   if is_edit and mark is some(point) and @model.drawing.places.has(point) {
     expect @state.pen.mark.map(held => Int(held)) == @model.drawing.number(point)
   }
@@ -148,8 +156,8 @@ fn check_sketch(drawn: Plan, drawing: Drawing) {
   sketch = drawn.job.sketch
   ids = drawing.places.keys()
   expect sketch.point_count == ids.size
-  expect sketch.steps.map(step => (ids[step.low], ids[step.high], step.axis))
-    == drawing.links.map(link => (link.low, link.high, link.axis))
+  expect sketch.steps.map(step => (ids[step.low], ids[step.high], step.axis, step.bore))
+    == drawing.links.map(link => (link.low, link.high, link.axis, link.size))
   expect Set.of(sketch.valves.map(valve => ids[valve])) == drawing.valves
   expect Set.of(sketch.couplings.map(coupling => ids[coupling])) == drawing.couplings
   expect sketch.measurements.map(
@@ -237,7 +245,7 @@ fn pick<T: Copy>(edit rng: random.Rng, items: [T]) -> T { items[rng.below(items.
 // Keeps to a few directions, so that the pen often comes back to pipe that's been drawn.
 fn random_action(edit rng: random.Rng, ways: [Direction]) -> Action {
   (a, b, distance) = (pick(edit rng, ways), pick(edit rng, ways), pick(edit rng, Distance.all))
-  match rng.below(22) {
+  match rng.below(25) {
     0..=4 => :steer(a)
     5 | 6 => :steer_and_measure(a, distance)
     7 => :measure_over(a, b, distance, pick(edit rng, ways))
@@ -247,6 +255,9 @@ fn random_action(edit rng: random.Rng, ways: [Direction]) -> Action {
     11 => :key(:erase_step)
     12 => :key(:valve)
     13 => :key(:coupling)
+    14 => :key(:smaller)
+    15 => :key(:larger)
+    16 => :reduce(a, pick(edit rng, [Command.smaller, :larger]))
     else => :key(pick(edit rng, Command.all))
   }
 }

@@ -244,6 +244,7 @@ pub fn Sketch.erase_step(edit self, from: Size, to: Size) -> Size? {
     result is none and self == Sketch { ..old self, steps: left }
   }
 
+  bore = @bore_at(from)
   @steps.retain(step => step.exit_from(from) is none or step.other_end(from) != to)
   (gone, kept) = if @exits(from).is_empty() {
     (from, to)
@@ -257,6 +258,7 @@ pub fn Sketch.erase_step(edit self, from: Size, to: Size) -> Size? {
   @couplings.retain(coupling => coupling != gone)
   @measurements.retain(taken => not taken.touches(gone))
   @remove_point(gone, heir: kept)
+  if @steps.is_empty() { @blank_bore = bore }
   gone
 }
 

@@ -20,7 +20,8 @@ const help = """
     n s e w u d  steer north, south, east, west, up or down (also PgUp, PgDn and
                  the arrows). The pen follows pipe, or draws it if there's none
     v            add or remove a valve
-    c            add or remove a coupling
+    c            add or remove a coupling, which is a reducer between two sizes
+    <, >         make the highlighted piece's section one size smaller or larger
     j            join the pipe that the pen has come back to
     +            stretch the pipe on the paper, to make room
     Backspace    erase the step that the pen came along
@@ -224,6 +225,8 @@ fn drawing_keys(edit state: App) {
   if ui.is_pressed(:char('y')) { state.redo() }
   if ui.is_pressed(:char('v')) { state.toggle_valve() }
   if ui.is_pressed(:char('c')) { state.toggle_coupling() }
+  if ui.is_pressed(:char('<')) { state.resize(-1) }
+  if ui.is_pressed(:char('>')) { state.resize(1) }
   if ui.is_pressed(:char('f')) { state.mode = :editing_stock(0, "") }
   if ui.is_pressed(:char('p')) { state.mode = :reading(sheet.text(state.plan), 0) }
   if ui.is_pressed(:char('?')) { state.mode = :reading(help, 0) }

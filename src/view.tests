@@ -462,7 +462,8 @@ test "any key but Enter goes back from q to just where she was, and does nothing
   screen = type_into(edit session, edit state, "e500\ru{place}")
   earlier = copy state
   others = ["\x1b", "\t", "\x7f", "\x1a", left, down, "\x1b[6~", pasted("12\r")]
-  for key in "nsewudmxtjvczyfpq?+.5 Q".chars.map(glyph => "{glyph}") + others.map(key => "{key}") {
+  for key in "nsewudmxtjvc<>zyfpq?+.5 Q".chars.map(glyph => "{glyph}")
+      + others.map(key => "{key}") {
     expect type_into(edit session, edit state, "q").contains("This job isn't saved")
     expect type_into(edit session, edit state, key) == screen
     expect state == earlier and not session.has_quit()
@@ -543,4 +544,128 @@ test "with several sizes, the screen's list has each piece's" {
   screen = press(edit state, "")
   expect screen.contains("22 and 15 mm copper") and screen.contains("│1 reducer ")
   expect screen.contains("│A-B   22          500         495│") and screen.contains("│B-C   15    ")
+}
+
+// This is a 22 mm main, with a 15 mm branch that turns.
+const reduced_branch = "e600\re400\rwd300\r<s200\r"
+
+fn sizes_after(keys: Str) -> List<Text> {
+  drawn = new_job_after(keys).plan
+  drawn.pieces.map(piece => "{drawn.kind().size_name(piece.bore)}")
+}
+
+// Returns the reason that the last key is refused, which has to change nothing.
+fn refusal_of(last_key: Str, keys: Str) -> Text {
+  var state = new_job_after(keys)
+  (job, pen) = (copy state.plan.job, copy state.pen)
+  screen = press(edit state, last_key)
+  some(:refusal(reason)) = state.notice else panic("it wasn't refused")
+  expect state.plan.job == job and state.pen == pen and screen.contains(reason)
+  reason
+}
+
+test "a smaller branch gets a reducing tee, and its own fittings and pipe" {
+  expect sizes_after(reduced_branch) == ["22", "22", "15", "15"]
+  expect millimeters_to_cut(reduced_branch) == [591, 391, 279, 191]
+  expect sheet_after(reduced_branch).contains("""
+    FROM THE VAN
+      1 elbow, 15
+      1 tee, 22 with 15 branch
+      982 mm of 22 mm copper pipe, plus waste
+      470 mm of 15 mm copper pipe, plus waste
+
+    """)
+  expect sheet_after(reduced_branch) == sheet_after("e600\re400\rwd300\rs200\r<")
+  expect screen_after(reduced_branch + ">").contains("The section with D-E is now 22 mm copper.")
+}
+
+test "there's no size beyond the three, and none without a pipe" {
+  expect refusal_of("<", reduced_branch) == "There's no smaller size than 15 mm copper."
+  expect refusal_of(">", "e>") == "There's no larger size than 28 mm copper."
+  expect refusal_of(each("<", ">"), each("", "c")) == "Draw a pipe first."
+}
+
+test "a main and its branch are resized apart, and that can be undone" {
+  expect sizes_after(reduced_branch + "nue>") == ["28", "28", "15", "15"]
+  expect millimeters_to_cut(reduced_branch + each("nue>", "nue>zy")) == [591, 391, 276, 191]
+  expect sheet_after(reduced_branch + "nue>z") == sheet_after(reduced_branch)
+
+  expect sheet_after(reduced_branch + ">") == sheet_after(reduced_branch.replace("<", ""))
+  expect millimeters_to_cut(reduced_branch + ">") == [588, 388, 276, 188]
+  expect sheet_after(reduced_branch + ">>").contains("  1 tee, 22 with 28 branch\n")
+  expect millimeters_to_cut(reduced_branch + ">>") == [585, 385, 273, 185]
+}
+
+test "a coupling between two sizes is a reducer, which has to stay" {
+  keys = "e500\rce700\rve300\r<"
+  expect millimeters_to_cut(keys) == [495, 680, 285]
+  expect sheet_after(keys).contains("""
+    FROM THE VAN
+      1 valve, 15
+      1 reducer, 22 to 15
+      495 mm of 22 mm copper pipe, plus waste
+      965 mm of 15 mm copper pipe, plus waste
+
+    """)
+  expect refusal_of("c", keys + "ww").contains("22 and 15")
+  expect refusal_of(each("v", "u"), keys + "ww").contains("can't share a point")
+}
+
+test "resizing keeps the mark, and a distance is deduced through a reducer" {
+  expect sheet_after("mece<1200\r").contains("NOT READY\n  Measure A-B.\n  Measure B-C.\n\n")
+  keys = "mece<1200\rw500\r"
+  expect new_job_after(keys).plan.dimensions[0].reading == :deduced(7000)
+  expect millimeters_to_cut(keys) == [695, 495] and sizes_after(keys) == ["22", "15"]
+}
+
+test "a piece is too short by its own size's sockets" {
+  expect millimeters_to_cut("e500\rce36\r<u100\r") == [495, 22, 91]
+  expect not sheet_after("e500\rce36\r<u100\r").contains("NOT READY")
+  (keys, least) = each(("e500\rce35.9\r<u100\r", 36), ("e500\rce36\ru100\r", 43))
+  expect sheet_after(keys).contains("B-C is too short for its fittings, which need {least} mm")
+}
+
+test "erasing or joining can't leave an elbow between two sizes" {
+  expect refusal_of("\x7f", reduced_branch + "nue").contains("22 and 15")
+
+  keys = "e1000\rn300\rcn200\r<w1000\rss500\r"
+  expect refusal_of("j", keys).contains("22 and 15")
+  expect sheet_after(keys + "j").contains("A-B and E-F would meet, but aren't joined.")
+  expect millimeters_to_cut(keys.replace("<", "") + "j") == [976, 287, 187, 976, 476]
+}
+
+test "a loop's section goes round to both sides of its coupling" {
+  expect sizes_after("ecenwwsj<") == List.filled(5, "15")
+  expect fittings_after("ecenwwsj<") == ["4 elbows", "1 coupling"]
+}
+
+test "a reducer that loses a side is a coupling, and blank paper keeps the last size" {
+  expect fittings_after("ece<\x7f") == ["1 coupling"] and sizes_after("ece<\x7fe") == ["22", "22"]
+  expect sizes_after("e<\x7fu") == ["15"] and sizes_after("ece<\x7f\x7fu") == ["22"]
+}
+
+test "another pipe can be chosen only while the job has one size" {
+  expect refusal_of(each(left, right), reduced_branch + "f").contains("several sizes")
+  expect sizes_after("eu<f{right}") == ["22", "22"]
+  expect sizes_after(reduced_branch + ">f{right}{right}") == List.filled(4, "DN15")
+}
+
+test "a job in inches has sizes too" {
+  printed = sheet_after("f{left.repeat(2)}\re24\re12\rwu10\r<<")
+  expect printed.contains("""
+      A-B    1     east       24  0 open     5/8 tee  23 3/8
+      B-C    1     east       12  5/8 tee    0 open   11 3/8
+      B-D    1/2   up         10  13/16 tee  0 open   9 3/16
+
+    FROM THE VAN
+      1 tee, 1 with 1/2 branch
+      34 3/4 in of 1 in threaded steel pipe, plus waste
+      9 3/16 in of 1/2 in threaded steel pipe, plus waste
+
+    """)
+}
+
+test "the list of keys fits on the screen" {
+  screen = screen_after("?")
+  expect help.lines().all(line => screen.contains(line))
 }
