@@ -340,3 +340,23 @@ test "a file whose lists are empty opens" {
   Env.arguments = ["--print", "job.json"]
   expect main() == 0 and saved_cuts() == [:unmeasured]
 }
+
+test "sizes, couplings and figures are saved, and a file without its sizes is refused" {
+  run_as_written()
+  Env.arguments = ["job.json"]
+  Stdin.after(1s, "e600\re400\rwd300\r<s200\rf\x1b[A14\r{"\x1b[A".repeat(6)}10\r\rcq")
+  expect main() == 0
+  expect saved_cuts()
+    == [:ready(6000, 5910), :ready(4000, 3910), :ready(3000, 2760), :ready(2000, 1890)]
+
+  first = copy Stdout.out
+  Env.arguments = ["--print", "job.json"]
+  expect main() == 0
+  again = Stdout.out[first.size..]
+  expect again.starts_with("PIPE SKETCH: 22 and 15 mm copper.") and first.ends_with(again)
+
+  whole = io.read_text("job.json")
+  damaged = whole.replace(`,"size":"small"`, "").replace(`,"size":"medium"`, "")
+  io.save("job.json", damaged)
+  expect main() == 1 and logged("doesn't hold a job") and io.read_text("job.json") == damaged
+}

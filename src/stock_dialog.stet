@@ -5,19 +5,19 @@ import ./app { App }
 import ./typing
 import ./van { NamedFigure }
 
+// This many leave room for two lines of warning below the dialog, on a screen of 24 rows.
+const figure_rows = 10
+
 pub fn show(edit state: App, selected: Size, typed: Str) {
   ui.dialog("stock", "Pipe and fittings", width: :fixed(62), () => {
-    ui.label("◂ {state.plan.title()} ▸", style: Style { bold: true }, align: :center)
-    ui.label("")
-    figures = van.figures(state.plan)
-    name_width = figures.map(shown => shown.name.size).max() else 0
-    for row, shown in figures {
-      figure_line(state, shown, name_width, if row == selected { typed } else { none })
-    }
-
-    ui.label("")
+    has_one_size = not state.plan.has_several_sizes()
+    title = if has_one_size { "◂ {state.plan.title()} ▸" } else { state.plan.title() }
+    ui.label(title, style: Style { bold: true }, align: :center)
+    figure_list(state, selected, typed)
     ui.text(explanation, style: Style { dim: true })
-    ui.label("←→ pipe · ↑↓ figure · 0-9, Enter change it · Esc back")
+    ui.label(
+      "{if has_one_size { "←→ pipe · " } else { "" }}↑↓ figure · 0-9, Enter change it · Esc back"
+    )
 
     if typed.is_empty() {
       if ui.is_pressed(:left) { state.cycle_pipe(-1) }
@@ -37,6 +37,28 @@ pub fn show(edit state: App, selected: Size, typed: Str) {
 }
 
 const explanation = "An allowance runs from a fitting's center to the end of a pipe that's fully home. Each pipe starts with typical figures, so check them against your own fittings."
+
+// The list scrolls just enough to show the selected figure.
+fn figure_list(state: App, selected: Size, typed: Str) {
+  figures = van.figures(state.plan)
+  name_width = figures.map(shown => shown.name.size).max() else 0
+  first = max(selected + 1 - figure_rows, 0)
+  end = min(first + figure_rows, figures.size)
+  hidden_count("↑", first)
+  for row in first..end {
+    figure_line(state, figures[row], name_width, if row == selected { typed } else { none })
+  }
+
+  hidden_count("↓", figures.size - end)
+}
+
+fn hidden_count(arrow: Str, count: Int) {
+  ui.label(
+    if count > 0 { "{arrow} {count} more" } else { "" },
+    style: Style { dim: true },
+    align: :center,
+  )
+}
 
 // `typed` is none unless this is the selected line.
 fn figure_line(state: App, shown: NamedFigure, name_width: Int, typed: Str?) {

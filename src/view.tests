@@ -669,3 +669,41 @@ test "the list of keys fits on the screen" {
   screen = screen_after("?")
   expect help.lines().all(line => screen.contains(line))
 }
+
+test "a changed figure changes only its own fitting, and is kept while that's out of use" {
+  keys = reduced_branch + "f{up}14\r{up.repeat(6)}10\r\x1b"
+  expect millimeters_to_cut(keys + each("", "><", "f{left}\x1b", "zzyy")) == [591, 391, 276, 190]
+  expect millimeters_to_cut(keys + ">") == [588, 388, 276, 188]
+  expect millimeters_to_cut(keys + "zz") == [591, 391, 279, 191]
+  expect sheet_after(keys).contains("  22 with 15 branch: tee run 9, tee branch 14\n")
+}
+
+test "another pipe resets even the figures that are out of use, and says so" {
+  var state = new_job_after(reduced_branch + "f{up}14\r\x1b>")
+  expect press(edit state, "f{right}").contains("replaced your allowances")
+  expect state.plan.job.stock == Stock.typical(:copper)
+}
+
+// Each size of the main has a coupling and a branch of both other sizes, and two reducers follow.
+const every_fitting = "eewu<deewu>dece" + "ce<ewu>deewu>>dece" + "ce>>ewu<deewu<<dece" + "ce<"
+
+test "every figure of a job that has them all can be seen and changed, at 80 by 24" {
+  var state = new_job_after("f{right.repeat(3)}\r{every_fitting}f")
+  figures = van.figures(state.plan)
+  expect Set.of(figures.map(shown => shown.figure)).size == 33 and figures.size == 33
+  for at, shown in figures {
+    var expected = copy state.plan.job.stock
+    typical = "{shown.name} {expected.get(shown.figure) / 10} mm"
+    expect press(edit state, "").words().list().join(" ").contains(typical)
+
+    screen = press(edit state, "{100 + at}\r{left}").words().list().join(" ")
+    expect screen.contains("{shown.name} {100 + at} mm") and screen.contains("Esc back")
+    expect screen.contains("The pipe can't be changed while the job has several sizes.")
+    expected.get(shown.figure) = u32(1000 + 10 * at)
+    expect state.plan.job.stock == expected
+    _ = press(edit state, down)
+  }
+
+  expect Set.of(figures.map(shown => shown.name)).size == 33
+  expect press(edit state, "").contains("↓ 23 more") and press(edit state, up).contains("↑ 23 more")
+}
