@@ -1,9 +1,10 @@
 import random
 import ./compass { Direction }
 import ./model { Model }
+import ./pipes { Bore }
 import ./printed { Expected }
 import ./redrawn
-import ./samples { draw, plan_of, unlike_figures }
+import ./samples { draw, plan_of, sized, unlike_figures }
 import ./sheet
 import ./sketch { Measurement, Sketch }
 
@@ -58,6 +59,32 @@ fn random_run(seed: Int, pieces: Int, ways: [Direction], max_ticks: Int) -> Both
   both
 }
 
+// Makes some of the valves couplings, and gives each section a size at random.
+fn Both.with_sizes(take self, seed: Int) -> Both {
+  var rng = random.new(seed)
+  for point in copy @sketch.valves {
+    if rng.below(4) == 0 { continue }
+    @model.hand.point = point
+    @sketch.toggle_valve(point)
+    @sketch.toggle_coupling(point)
+    @model.toggle_valve()
+    @model.toggle_coupling()
+  }
+
+  for piece in @model.drawing.pieces() {
+    (size, section) = (Bore.all[rng.below(3)], @model.drawing.section_of(piece))
+    @sketch.resize(
+      size,
+      step => section.any(link => link.low == step.low and link.high == step.high),
+    )
+    for edit link in @model.drawing.links {
+      if section.has(link) { link.size = size }
+    }
+  }
+
+  self
+}
+
 fn with_step(take sketch: Sketch, from: Size, way: Direction) -> Sketch {
   _ = sketch.steer(from, way)
   sketch
@@ -73,7 +100,9 @@ test "runs of 20 pieces come out clear, however wide their numbers" {
   set_time_limit(120s)
   seed = each(0..60)
   max_ticks = [30_000, 3000, Int(u32.max_value())][seed % 3]
-  random_run(seed, 20, ways_for(seed), max_ticks).check(is_metric: seed % 3 == 0)
+  run = random_run(seed, 20, ways_for(seed), max_ticks)
+  run.check(is_metric: seed % 3 == 0)
+  run.with_sizes(seed).check(is_metric: seed % 3 == 0)
 }
 
 test "any run of up to 20 pieces comes out clear" (
@@ -83,7 +112,9 @@ test "any run of up to 20 pieces comes out clear" (
   is_metric: Bool,
 ) {
   set_time_limit(120s)
-  random_run(seed, 1 + size % 20, ways_for(seed), max(Int(max_ticks), 1)).check(is_metric)
+  run = random_run(seed, 1 + size % 20, ways_for(seed), max(Int(max_ticks), 1))
+  run.check(is_metric)
+  run.with_sizes(seed).check(is_metric)
 }
 
 test "a run that goes round and round the same lines comes out clear" {
@@ -96,6 +127,14 @@ test "a run that goes round and round the same lines comes out clear" {
   }
 
   both.check(is_metric: false)
+}
+
+test "a spiral of 20 pieces with a reducer in each side has every section's size" {
+  keys = each("enws", "eus", "euwd").repeat(4).first_bytes(10)
+  sides = keys.chars.map(way => "{way}c{way}").join("")
+  sketch = sized(draw(sides), "smmlls".repeat(4).first_bytes(20))
+  page = sheet.text(Plan.of(Job { sketch, stock: unlike_figures(:metric_steel) }))
+  expect not redrawn.has_notes(page) and page.count("ØDN") == 11
 }
 
 // Returns each run of this many steps that never turns back, starting east or up.

@@ -1,6 +1,6 @@
 // Looks at a picture as she would, to see which lines touch and what's written on them.
 import ./compass { Direction }
-import ./model { Drawing, Id, Line }
+import ./model { Drawing, Id, Line, Link }
 import ./picture { Picture, Place }
 import ./printed { Expected }
 
@@ -91,7 +91,7 @@ fn labels_in(drawn: Picture) -> List<Label> {
   var labels = List<Label>()
   for place in drawn.cells.keys().sorted_by(place => (place.row, place.column)) {
     glyph = drawn.cells[place].glyph
-    if glyph is not ' '..='~' or glyph == '+' { continue }
+    if glyph is not (' '..='~' | 'Ø') or glyph == '+' { continue }
     if labels.last() is not some(last)
         or last.start.row != place.row
         or last.end() != place.column {
@@ -104,7 +104,7 @@ fn labels_in(drawn: Picture) -> List<Label> {
   labels
 }
 
-fn Label.end(self) -> Int { @start.column + @text.size }
+fn Label.end(self) -> Int { @start.column + @text.char_count() }
 
 fn Label.is_across(self, from: Place, to: Place) -> Bool {
   if not min(from.row, to.row) < @start.row < max(from.row, to.row) { return false }
@@ -128,7 +128,7 @@ fn number_for(line: Line, expected: Expected) -> Text {
 // None is left out, unless the picture says so.
 pub fn check_labels(drawn: Picture, expected: Expected, zoom: Int) {
   drawing = expected.drawing
-  (lines, labels) = (drawing.dimensions(), labels_in(drawn))
+  (lines, labels) = (drawing.dimensions(), labels_in(drawn).filter(label => not label.is_size()))
   lettered = drawing.places.keys().filter(point => symbol_at(point, drawing) is not none)
   for label in labels {
     under = lines.filter(
@@ -145,7 +145,54 @@ pub fn check_labels(drawn: Picture, expected: Expected, zoom: Int) {
     expect is_number or is_letter
   }
 
-  expect drawn.is_crowded() == (labels.size < lines.size + lettered.size)
+  lost_sizes = count_lost_sizes(drawn, expected, zoom)
+  expect drawn.is_crowded() == (labels.size < lines.size + lettered.size or lost_sizes > 0)
+}
+
+fn Label.is_size(self) -> Bool { @text.starts_with("Ø") }
+
+// Returns the square of the distance from the label to the line, in dots. A cell has 2 by 4.
+fn Label.gap_to(self, line: Line, drawing: Drawing, zoom: Int) -> Int {
+  (from, to) = (place_of(line.low(), drawing, zoom), place_of(line.high(), drawing, zoom))
+  dots = 4 * (to.row - from.row).abs()
+  var least = Int.max_value()
+  for along in 0..=dots {
+    x = 2 * from.column + 2 * (to.column - from.column) * along / dots
+    y = 4 * from.row + 4 * (to.row - from.row) * along / dots
+    (across, down) = (x - x.clamp(2 * @start.column, 2 * (@end() - 1)), y - 4 * @start.row)
+    least = min(least, across * across + down * down)
+  }
+
+  least
+}
+
+// Each size is right beside one section, and further from all the others. It's that section's size,
+// and is written once. A job with one size has none.
+fn count_lost_sizes(drawn: Picture, expected: Expected, zoom: Int) -> Int {
+  (drawing, labels) = (expected.drawing, labels_in(drawn))
+  if expected.sizes().size < 2 {
+    expect not labels.any(label => label.is_size())
+    return 0
+  }
+
+  pieces = drawing.pieces()
+  sections = pieces.map(piece => drawing.section_of(piece))
+  var unlabeled = List<Set<Link>>()
+  for section in sections { unlabeled.push_unique(section) }
+  for label in labels.filter(label => label.is_size()) {
+    gaps = pieces.map(piece => label.gap_to(piece, drawing, zoom))
+    nearest = gaps.find_min_by(gap => gap) else panic("there's pipe")
+    expect gaps[nearest] <= 4 * 4
+    for at, gap in gaps {
+      expect gap > gaps[nearest] or sections[at] == sections[nearest]
+    }
+
+    expect label.text == "Ø{expected.size_name(drawing.size_of(pieces[nearest]))}"
+    expect not labels.any(other => other.start == Place { ..label.start, column: label.end() + 1 })
+    _ = unlabeled.remove(unlabeled.find(sections[nearest]) else panic("it's labeled twice"))
+  }
+
+  unlabeled.size
 }
 
 // Each fitting, end or measured point can be seen, or else the sheet says what it is and where.

@@ -8,6 +8,7 @@ pub table style_of(ink: Ink) -> Style {
   :pipe              => Style {}
   :selected          => Style { color: :cyan, bold: true }
   :symbol or :letter => Style { bold: true }
+  :size              => Style { color: :magenta }
   :measured          => Style { color: :green, bold: true }
   :deduced           => Style { color: :green }
   :missing           => Style { color: :yellow, bold: true }

@@ -6,6 +6,7 @@ import ./fittings { Joint }
 import ./grid { Spot }
 import ./plan { Dimension, Plan }
 import ./run { Span }
+import ./sections
 
 // A step east or north covers this many cells, and a step up covers twice the rows.
 pub const step_columns = 8
@@ -16,14 +17,19 @@ const max_zoom = 3
 // Pipe stops this many dots short of another that it passes behind.
 const crossing_gap = 5
 
+// A size is written at most this many cells to the side of its pipe, or on the next row.
+const size_reach = 2
+
 const braille_blank = 0x2800
 const braille_bits: [[u8; 2]; 4] = [[0x01, 0x08], [0x02, 0x10], [0x04, 0x20], [0x40, 0x80]]
 
-pub type Ink = pipe | selected | symbol | letter | measured | deduced | missing | too_short
+pub type Ink = pipe | selected | symbol | letter | size | measured | deduced | missing | too_short
 
 pub data Place { column: Int, row: Int }
 
 fn Place.right(self, cells: Int) -> Place { Place { ..self, column: @column + cells } }
+
+fn Place.of_dot(x: Int, y: Int) -> Place { Place { column: x.floor_div(2), row: y.floor_div(4) } }
 
 pub data Cell { glyph: Char, ink: Ink }
 
@@ -50,6 +56,7 @@ pub fn Picture.of(plan: Plan, selected: [Size] = [], zoom: Int = 1) -> Picture {
 
   for at in 0..plan.dimensions.size { picture.label_dimension(plan, at) }
   for point, letter in plan.letters { picture.label_point(picture.place_of(plan, point), letter) }
+  if plan.has_several_sizes() { picture.label_sections(plan, in_front) }
   picture
 }
 
@@ -125,7 +132,7 @@ fn Picture.draw_pipes(edit self, plan: Plan, in_front: Set<Size>, selected: Set<
     for step in 1..dimension.points.size {
       (low, high) = (dimension.points[step - 1], dimension.points[step])
       for (x, y) in @dots_between(plan, low, high, in_front) {
-        place = Place { column: x.floor_div(2), row: y.floor_div(4) }
+        place = Place.of_dot(x, y)
         if not patterns.has(place) { @owners[place] = at }
         if @owners.get(place) != at { _ = @owners.swap_remove(place) }
         patterns.get_or_insert(place, 0) |= braille_bits[y.floor_mod(4)][x.floor_mod(2)]
@@ -181,21 +188,91 @@ fn Picture.label_dimension(edit self, plan: Plan, at: Size) {
     :missing => ("?", :missing)
   }
 
-  (from, to) = (@place_of(plan, dimension.span.low), @place_of(plan, dimension.span.high))
-  rows = (to.row - from.row).abs()
-  rows_per_step = rows / (dimension.points.size - 1)
   var starts = List<Place>()
-  for along in List.filled_by(rows, i => i).sorted_by(i => (2 * i - rows).abs()) {
-    if along % rows_per_step == 0 { continue }
-    column = from.column + (to.column - from.column) * along / rows
-    row = from.row + (to.row - from.row) * along / rows
+  for place in @middle_first(plan, dimension) {
     for before in List.filled_by(text.size, i => i).sorted_by(i => (2 * i + 1 - text.size).abs()) {
-      starts.push(Place { column: column - before, row })
+      starts.push(place.right(-before))
     }
   }
 
   is_too_short = plan.pieces[dimension.piece].cut is :too_short(_, _)
   @label(text, if is_too_short { :too_short } else { ink }, starts, owner: at)
+}
+
+// Returns where the pipe crosses each row that isn't a point's, starting from its middle.
+fn Picture.middle_first(self, plan: Plan, dimension: Dimension) -> List<Place> {
+  (from, to) = (@place_of(plan, dimension.span.low), @place_of(plan, dimension.span.high))
+  rows = (to.row - from.row).abs()
+  rows_per_step = rows / (dimension.points.size - 1)
+  List
+    .filled_by(rows, i => i)
+    .filter(along => along % rows_per_step != 0)
+    .sorted_by(along => (2 * along - rows).abs())
+    .map(along => Place {
+      column: from.column + (to.column - from.column) * along / rows,
+      row: from.row + (to.row - from.row) * along / rows,
+    })
+}
+
+// Writes each section's size beside it, once.
+fn Picture.label_sections(edit self, plan: Plan, in_front: Set<Size>) {
+  section_of = sections.of(plan.run)
+
+  // A cell that has pipe of several sections belongs to none.
+  var inked = Map<Place, Size?>()
+  for dimension in plan.dimensions {
+    section = section_of[dimension.piece]
+    for step in 1..dimension.points.size {
+      (low, high) = (dimension.points[step - 1], dimension.points[step])
+      for (x, y) in @dots_between(plan, low, high, in_front) {
+        edit owner = inked.get_or_insert(Place.of_dot(x, y), section)
+        if owner != section { owner = none }
+      }
+    }
+  }
+
+  var waiting = Set.of(section_of)
+  for dimension in plan.dimensions {
+    section = section_of[dimension.piece]
+    if not waiting.has(section) { continue }
+    text = "Ø{plan.kind().size_name(plan.pieces[section].bore)}"
+    width = text.char_count()
+    start = @middle_first(plan, dimension)
+        .flat_map(place => starts_beside(place, width))
+        .first_where(place => @has_room_for_size(place, width, section, inked))
+      else continue
+    @write(text, :size, copy start)
+    _ = waiting.swap_remove(section)
+  }
+
+  @lost_labels += waiting.size
+}
+
+fn starts_beside(pipe: Place, width: Int) -> List<Place> {
+  (left, right) = (1 - width - size_reach, size_reach)
+  [(0, -1), (1 - width, -1), (0, 1), (1 - width, 1), (right, 0), (left, 0)].map(
+    ((across, down)) => Place { column: pipe.column + across, row: pipe.row + down }
+  )
+}
+
+// No other section's pipe may be as near as its own. It also keeps well clear of other labels, or
+// Ø1 and a distance of 3/4 would read as one size.
+fn Picture.has_room_for_size(
+  self,
+  start: Place,
+  width: Int,
+  section: Size,
+  inked: Map<Place, Size?>,
+) -> Bool {
+  for across in -size_reach..width + size_reach {
+    place = start.right(across)
+    if @has_label(place) { return false }
+    for row in place.row - 1..=place.row + 1 {
+      if inked.get(Place { ..place, row }) is some(owner) and owner != section { return false }
+    }
+  }
+
+  @has_room(start, width, owner: none)
 }
 
 // Writes ASCII text at the first start where it fits.
@@ -205,7 +282,11 @@ fn Picture.label(edit self, text: Str, ink: Ink, starts: [Place], owner: Size?) 
     return
   }
 
-  for across, byte in text.bytes { @put(start.right(across), Cell { glyph: Char(byte), ink }) }
+  @write(text, ink, start)
+}
+
+fn Picture.write(edit self, text: Str, ink: Ink, start: Place) {
+  for across, glyph in text.char_list() { @put(start.right(across), Cell { glyph, ink }) }
 }
 
 // A label may cover only its owner's pipe. It may not touch another, or they'd read as one number.

@@ -54,6 +54,7 @@ pub fn drawing(plan: Plan) -> Text {
   ]
 
   if plan.run.joints.has(:coupling) { lines.push("■ coupling or reducer") }
+  if plan.has_several_sizes() { lines.push("Ø size of the pipe beside it") }
   if plan.has_crossings() {
     lines.push("A line that's broken passes behind the other, and isn't joined to it.")
   }

@@ -707,3 +707,21 @@ test "every figure of a job that has them all can be seen and changed, at 80 by 
   expect Set.of(figures.map(shown => shown.name)).size == 33
   expect press(edit state, "").contains("↓ 23 more") and press(edit state, up).contains("↑ 23 more")
 }
+
+test "the printed sketch has each section's size beside it" {
+  expect sheet_after(reduced_branch).contains("""
+
+    A
+    ○⣄⡀ Ø22
+     ⠈⠙600⡀ B
+         ⠈⠙⠳●⣄⡀
+            ⣿⠈⠙400⡀ C
+           300   ⠈⠙⠳○
+        Ø15 ⣿
+          ⣀⣤●
+    E ⣀200⠉ D
+    ○⠛⠉
+
+    North
+    """)
+}
