@@ -277,8 +277,9 @@ pub fn App.cycle_pipe(edit self, by: Int) {
 pub fn App.enter_allowance(edit self, row: Size, typed: Str, move_by: Int) {
   figures = van.figures(@plan)
   if not typed.is_empty() {
+    length = @read_length(typed) else return
     var stock = copy @plan.job.stock
-    stock.get(figures[row].figure) = @read_length(typed) else return
+    stock.set(figures[row].figure, length)
     _ = @change(Job { sketch: @plan.job.sketch, stock }, copy @pen)
   }
 

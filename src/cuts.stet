@@ -38,7 +38,10 @@ pub spec fn Piece.respects_sockets(self, joints: [Joint], stock: Stock) -> Bool 
 }
 
 pub fn cut_list(run: Run, known: Survey, stock: Stock) -> List<Piece> {
+  proved require run.is_of(known.sketch)
+
   claim result.map(piece => piece.span) == run.pieces
+  claim every piece in result { piece.span.ends_in(piece.bore, known.sketch) }
 
   claim every piece in result {
     piece.low_allowance
@@ -52,7 +55,7 @@ pub fn cut_list(run: Run, known: Survey, stock: Stock) -> List<Piece> {
   claim every piece in result { piece.respects_sockets(run.joints, stock) }
 
   run.pieces.map(
-    span => piece_for(span, span.bore(known.sketch), run, known.length_of(span), stock)
+    span => piece_for(span, run.bore_of(span, known.sketch), run, known.length_of(span), stock)
   )
 }
 

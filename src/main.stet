@@ -16,6 +16,9 @@ import ./view
 // Only the join command makes two pipes one.
 claim never uses Sketch.join except [App.join]
 
+// Pipe is only resized by < and >, and by choosing another pipe.
+claim never uses Sketch.resize except [App.resize, App.cycle_pipe]
+
 // Files are only written by the save that checks what's there first.
 claim never uses files except [files.read, JobFile.save]
 

@@ -5,13 +5,12 @@ import json { Json }
 import ./compass { Axis }
 import ./cuts { Piece }
 import ./first_format { JobV1 }
-import ./fittings { Joint }
 import ./grid { Position }
 import ./length { Unit }
 import ./levels
 import ./meetings { Meeting }
 import ./pipes { Kind, Pipe, Reduction }
-import ./run { Run, Span }
+import ./run { Run, Span, each_step_has_a_socket, has_odd_shape, has_odd_sizes }
 import ./sketch { Measurement, Sketch }
 import ./stock { Stock }
 import ./survey { Survey, admits, determines }
@@ -64,6 +63,7 @@ pub type Plan {
   // list.
   claim @run.is_of(@job.sketch)
   claim @pieces.map(piece => piece.span) == @run.pieces
+  claim every piece in @pieces { piece.span.ends_in(piece.bore, @job.sketch) }
 
   claim every piece in @pieces {
     piece.low_allowance == room_taken(piece.span.low, piece.span.axis, @job)
@@ -123,6 +123,15 @@ proof fn allowance_is_room_taken(point: Size, axis: Axis, run: Run, job: Job) {
 
   claim job.stock.allowance(run.joints[point], run.bores[point], axis)
     == room_taken(point, axis, job)
+
+  (joint, steps) = (run.joints[point], job.sketch.steps_at(point))
+  prove joint.suits(job.sketch.ways_from(point), job.sketch.added_at(point))
+  prove run.bores[point].fit(joint, steps)
+  each_step_has_a_socket(joint, job.sketch, point)
+  prove every at, step in steps { job.sketch.ways_from(point)[at].axis == step.axis }
+  prove job.stock.allowance(joint, run.bores[point], axis) == room_taken(point, axis, job) by {
+    cases joint
+  }
 }
 
 spec fn asks_about(piece: Int, dimensions: [Dimension]) -> Bool {
@@ -168,12 +177,10 @@ pub fn Plan.of(job: Job) -> Plan fails Refusal {
   // Each of these reasons is given only when it's true.
   claim if fails :valve_off_straight | :coupling_off_straight | :valve_with_coupling
       | :no_such_fitting {
-    any point in 0..job.sketch.point_count {
-      every joint: Joint {
-        not joint.suits(job.sketch.ways_from(point), job.sketch.added_at(point))
-      }
-    }
+    has_odd_shape(job.sketch)
   }
+
+  claim if fails :two_sizes(_) { has_odd_sizes(job.sketch) }
 
   claim if fails :conflict(_) {
     any axis: Axis {

@@ -27,10 +27,33 @@ table reason_for(has_valve: Bool, has_coupling: Bool) -> NoSuchFitting {
   false | false => :for_branches
 }
 
-// Says that every point has the joint that its pipes and its valve call for.
+// Says that every point has the joint that its pipes and any valve or coupling call for.
 pub spec fn are_joints_of(joints: [Joint], sketch: Sketch) -> Bool {
   joints.size == sketch.point_count and every point, joint in joints {
     joint.suits(sketch.ways_from(point), sketch.added_at(point))
+  }
+}
+
+// Says that every pipe goes into a socket of its own size, and changes size nowhere else.
+pub spec fn are_bores_of(bores: [Bores], joints: [Joint], sketch: Sketch) -> Bool {
+  bores.size == joints.size
+    and every point in 0..bores.size { bores[point].fit(joints[point], sketch.steps_at(point)) }
+}
+
+// Says that no one fitting has the shape of what's drawn at some point.
+pub spec fn has_odd_shape(sketch: Sketch) -> Bool {
+  any point in 0..sketch.point_count {
+    every joint: Joint {
+      not joint.suits(sketch.ways_from(point), sketch.added_at(point))
+    }
+  }
+}
+
+// Says that the fitting that some point needs doesn't come in the sizes of its pipes.
+pub spec fn has_odd_sizes(sketch: Sketch) -> Bool {
+  any point in 0..sketch.point_count, joint: Joint {
+    joint.suits(sketch.ways_from(point), sketch.added_at(point))
+      and every bores: Bores { not bores.fit(joint, sketch.steps_at(point)) }
   }
 }
 
@@ -63,16 +86,15 @@ spec fn are_pieces_of(pieces: [Span], joints: [Joint], sketch: Sketch) -> Bool {
 }
 
 pub spec fn Run.is_of(self, sketch: Sketch) -> Bool {
-  are_joints_of(@joints, sketch) and are_pieces_of(@pieces, @joints, sketch)
+  are_joints_of(@joints, sketch)
+    and are_bores_of(@bores, @joints, sketch)
+    and are_pieces_of(@pieces, @joints, sketch)
 }
 
 pub fn Run.of(sketch: Sketch) -> Run {
   claim if succeeds { result.is_of(sketch) }
-  claim fails == any point in 0..sketch.point_count {
-    every joint: Joint {
-      not joint.suits(sketch.ways_from(point), sketch.added_at(point))
-    }
-  }
+  claim (fails :for_valve | :for_coupling | :for_both | :for_branches) == has_odd_shape(sketch)
+  claim if fails :for_sizes(_) { has_odd_sizes(sketch) }
 
   var joints = List<Joint>()
   for point in 0..sketch.point_count {
@@ -83,8 +105,21 @@ pub fn Run.of(sketch: Sketch) -> Run {
     joints.push(joint)
   }
 
+  Run { bores: bores_of(sketch, joints), pieces: pieces_between(sketch, joints), joints }
+}
+
+fn bores_of(sketch: Sketch, joints: [Joint]) -> List<Bores> {
+  proved require are_joints_of(joints, sketch)
+
+  claim if succeeds {
+    are_bores_of(result, joints, sketch)
+  } else {
+    (fails :for_sizes(_)) and has_odd_sizes(sketch)
+  }
+
   var bores = List<Bores>()
   for point, joint in joints {
+    proof each_step_has_a_socket(joint, sketch, point)
     found = sizing.choose(joint, sketch.steps_at(point), sketch.blank_bore) catch mismatch {
       fail NoSuchFitting.for_sizes(mismatch.sizes)
     }
@@ -92,7 +127,13 @@ pub fn Run.of(sketch: Sketch) -> Run {
     bores.push(found)
   }
 
-  Run { pieces: pieces_between(sketch, joints), joints, bores }
+  bores
+}
+
+pub proof fn each_step_has_a_socket(joint: Joint, sketch: Sketch, point: Size) {
+  require joint.suits(sketch.ways_from(point), sketch.added_at(point))
+
+  claim sizing.has_socket_for_each(joint, sketch.steps_at(point))
 }
 
 fn pieces_between(sketch: Sketch, joints: [Joint]) -> List<Span> {
@@ -217,10 +258,51 @@ pub fn Span.points(self, sketch: Sketch) -> List<Size> {
   points
 }
 
-// Returns the size of the pipe that the span starts with.
-pub fn Span.bore(self, sketch: Sketch) -> Bore {
-  sketch.steps.first_where(step => step.low == @low and step.axis == @axis)?.bore
-    else panic("a span starts with a step")
+// Says that the span's pipe has this size where it goes into the fitting at each end.
+pub spec fn Span.ends_in(self, bore: Bore, sketch: Sketch) -> Bool {
+  any step in sketch.steps {
+    step.low == @low and step.axis == @axis and step.bore == bore
+  }
+    and any step in sketch.steps {
+      step.high == @high and step.axis == @axis and step.bore == bore
+    }
+}
+
+// Pipe has one size all along a route.
+proof fn keeps_its_bore(points: [Size], span: Span, bore: Bore, at: Int, run: Run, sketch: Sketch) {
+  require are_bores_of(run.bores, run.joints, sketch),
+    is_route(points, span, run.joints, sketch),
+    1 <= at < points.size
+  require every step in sketch.steps {
+    if starts(step, span) { step.bore == bore }
+  }
+
+  claim every step in sketch.steps {
+    if step.low == points[at - 1] and step.axis == span.axis { step.bore == bore }
+  }
+
+  if at > 1 {
+    keeps_its_bore(points, span, bore, at - 1, run, sketch)
+    prove run.bores[points[at - 1]].fit(:straight, sketch.steps_at(points[at - 1]))
+  }
+}
+
+// Returns the size of one of the run's pieces.
+pub fn Run.bore_of(self, span: Span, sketch: Sketch) -> Bore {
+  proved require @is_of(sketch), @pieces.has(span)
+
+  claim span.ends_in(result, sketch)
+
+  first = sketch.steps.first_where(step => step.low == span.low and step.axis == span.axis)
+    else panic("a piece starts with a step")
+  proof never_forks(@joints, sketch, span.low, span.axis)
+  prove every route: Route {
+    if is_route(route.points, span, @joints, sketch) { span.ends_in(first.bore, sketch) }
+  } by {
+    keeps_its_bore(route.points, span, first.bore, route.points.size - 1, self, sketch)
+  }
+
+  first.bore
 }
 
 pub fn Run.fitting_at(self, point: Size) -> Fitting? {

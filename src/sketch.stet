@@ -8,6 +8,7 @@ import ./first_format { SketchV1 }
 import ./fittings { Added }
 import ./length { Length }
 import ./pipes { Bore }
+import ./survey { admits }
 
 // One square's worth of pipe on the paper. `high` is the point that's further east, north or up.
 pub data Step { low: Size, high: Size, axis: Axis, bore: Bore }
@@ -159,6 +160,12 @@ pub fn Sketch.steps_at(self, point: Size) -> List<Step> {
 
 // Returns the size that pipe would have if it were drawn from this point.
 fn Sketch.bore_at(self, point: Size) -> Bore {
+  claim if is_bare(point, @steps) {
+    result == @blank_bore
+  } else {
+    @steps_at(point).any(step => step.bore == result)
+  }
+
   @steps.first_where(step => step.exit_from(point) is not none)?.bore else @blank_bore
 }
 
@@ -361,6 +368,16 @@ fn toggle(edit points: List<Size>, point: Size) {
 }
 
 pub fn Sketch.resize(edit self, bore: Bore, is_chosen: fn(Step) -> Bool) {
+  claim self == Sketch { ..old self, steps: @steps } and @steps.size == (old @steps).size
+  claim every at, step in old @steps {
+    @steps[at] == Step { ..step, bore: if is_chosen(step) { bore } else { step.bore } }
+  }
+
+  // No distance changes, whether it was measured or deduced.
+  claim every axis: Axis, places: [Int] {
+    admits(self, axis, places) == admits(old self, axis, places)
+  }
+
   @steps = @steps.map(step => if is_chosen(step) { Step { ..step, bore } } else { step })
 }
 

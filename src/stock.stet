@@ -110,11 +110,11 @@ pub fn Stock.typical(kind: Kind) -> Stock {
 // Returns the typical figures, except that this pipe has its own.
 pub fn Stock.with_own(pipe: Pipe, own: Allowances) -> Stock {
   var stock = Stock.typical(pipe.kind)
-  stock.get(:elbow(pipe.bore)) = own.elbow
-  stock.get(:tee_run(pipe.bore, pipe.bore)) = own.tee_run
-  stock.get(:tee_branch(pipe.bore, pipe.bore)) = own.tee_branch
-  stock.get(:valve(pipe.bore)) = own.valve
-  stock.get(:socket(pipe.bore)) = own.socket
+  stock.set(:elbow(pipe.bore), own.elbow)
+  stock.set(:tee_run(pipe.bore, pipe.bore), own.tee_run)
+  stock.set(:tee_branch(pipe.bore, pipe.bore), own.tee_branch)
+  stock.set(:valve(pipe.bore), own.valve)
+  stock.set(:socket(pipe.bore), own.socket)
   stock
 }
 
@@ -128,6 +128,17 @@ pub fn Stock.get(self, figure: Figure) -> edit Length {
     :coupling(bore) => @couplings[Int(bore)]
     :reducer(sizes) => @reducers[Int(sizes)]
   }
+}
+
+pub fn Stock.set(edit self, figure: Figure, length: Length) {
+  // A changed figure affects no other.
+  claim every other: Figure {
+    @get(other) == if other == figure { length } else { (old self).get(other) }
+  }
+
+  claim @kind == old @kind
+
+  @get(figure) = length
 }
 
 // Returns the room that a joint takes from a piece that lies along `axis`.

@@ -6,23 +6,38 @@ import ./run { Run }
 import ./sizing { Bores }
 import ./stock { Figure }
 
-data Order { fitting: Fitting, bores: Bores, count: Size }
+data Order { fitting: Fitting, bores: Bores }
 
-// Counts the fittings of each kind and size, largest first.
-fn orders(run: Run) -> List<Order> {
-  found = List.filled_by(run.joints.size, point => (run.fitting_at(point), run.bores[point]))
-  var listed = List<Order>()
-  for fitting in Fitting.all {
-    for main in pipes.largest_first {
-      for other in pipes.largest_first {
-        bores = Bores { main, other }
-        count = found.count(((kind, sizes)) => kind == fitting and sizes == bores)
-        if count > 0 { listed.push(Order { fitting, bores, count }) }
-      }
-    }
+fn order_at(point: Size, run: Run) -> Order? {
+  Order { fitting: try run.fitting_at(point), bores: run.bores[point] }
+}
+
+fn tally(run: Run) -> Map<Order, Int> {
+  // The list has just the fittings at the run's points, in just their sizes.
+  claim every order: Order {
+    (result.get(order) else 0)
+      == range_list(0, run.joints.size).count(point => order_at(point, run) == order)
   }
 
-  listed
+  var counts = Map<Order, Int>()
+  for point in 0..run.joints.size {
+    invariant every order: Order {
+      (counts.get(order) else 0) == range_list(0, point).count(done => order_at(done, run) == order)
+    }
+
+    if order_at(point, run) is some(order) { counts.increment(order) }
+  }
+
+  counts
+}
+
+// Returns the fittings and how many there are of each, by kind and then largest first.
+fn orders(run: Run) -> List<(Order, Int)> {
+  tally(run)
+    .map((order, count) => (order, count))
+    .sorted_by(
+      ((order, _)) => (Int(order.fitting), -Int(order.bores.main), -Int(order.bores.other))
+    )
 }
 
 fn Order.sizes(self, kind: Kind) -> Text {
@@ -33,8 +48,8 @@ fn Order.sizes(self, kind: Kind) -> Text {
 
 // Returns a line for each fitting, and then for each size of pipe.
 pub fn supplies(plan: Plan) -> List<Text> {
-  fittings = orders(plan.run).map(order => {
-    phrase = order.fitting.counted(order.count)
+  fittings = orders(plan.run).map(((order, count)) => {
+    phrase = order.fitting.counted(count)
     if plan.has_several_sizes() { "{phrase}, {order.sizes(plan.kind())}" } else { phrase }
   })
 
@@ -58,7 +73,7 @@ pub fn figure_groups(plan: Plan) -> List<FigureGroup> {
     figures: stock.main_figures(bore),
   })
 
-  for order in orders(plan.run) {
+  for (order, _) in orders(plan.run) {
     figures = extra_figures(order)
     if not figures.is_empty() {
       groups.push(FigureGroup { sizes: order.sizes(plan.kind()), figures })
