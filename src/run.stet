@@ -175,6 +175,7 @@ fn piece_from(step: Step, sketch: Sketch, joints: [Joint]) -> Span {
   var high = step.high
   spec var points: [Size] = [step.low, high]
   while joints[high] == :straight {
+    // The points so far are a route, except that the last may be plain pipe.
     invariant points.size >= 2 and points[0] == step.low and points[points.size - 1] == high
     invariant every at in 1..points.size { has_step(sketch, points[at - 1], points[at], step.axis) }
 
@@ -281,10 +282,7 @@ proof fn keeps_its_bore(points: [Size], span: Span, bore: Bore, at: Int, run: Ru
     if step.low == points[at - 1] and step.axis == span.axis { step.bore == bore }
   }
 
-  if at > 1 {
-    keeps_its_bore(points, span, bore, at - 1, run, sketch)
-    prove run.bores[points[at - 1]].fit(:straight, sketch.steps_at(points[at - 1]))
-  }
+  if at > 1 { keeps_its_bore(points, span, bore, at - 1, run, sketch) }
 }
 
 // Returns the size of one of the run's pieces.

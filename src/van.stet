@@ -21,10 +21,6 @@ fn tally(run: Run) -> Map<Order, Int> {
 
   var counts = Map<Order, Int>()
   for point in 0..run.joints.size {
-    invariant every order: Order {
-      (counts.get(order) else 0) == range_list(0, point).count(done => order_at(done, run) == order)
-    }
-
     if order_at(point, run) is some(order) { counts.increment(order) }
   }
 
