@@ -320,6 +320,44 @@ test "a file from before there were sizes holds the same job, and isn't rewritte
   expect main() == 0 and saved_cuts()[2..] == [:ready(4500, 4180), :ready(1000, 880)]
 }
 
+test "README.md's example prints just as it did before there were sizes, from either file" {
+  io.save("job.json", each(example_with(example_parts), example_file))
+  Env.arguments = ["--print", "job.json"]
+  expect main() == 0
+  expect Stdout.out == """
+    PIPE SKETCH: 22 mm copper. Lengths in millimeters. Not to scale.
+
+     B
+     ●⣄⡀
+     ⣿⠈(1550)
+    800   ⠈⠙⠳⋈⣄⡀
+     ⣿       C⠈⠙450⡀ D
+     ○            ⠈⠙⠳○
+     A
+
+    North is up and to the right, and east is down and to the right.
+    ● elbow or tee   ⋈ valve   ○ open end   + measured to here   ( ) deduced
+
+    ALSO MEASURED
+      B to D: 2000 east
+
+    CUT LIST
+      Piece  Runs  Centers  Less      Less       CUT
+      A-B    up        800  0 open    12 elbow   788
+      B-C    east     1550  12 elbow  20 valve  1518
+      C-D    east      450  20 valve  0 open     430
+
+    FROM THE VAN
+      1 elbow
+      1 valve
+      2736 mm of 22 mm copper pipe, plus waste
+
+    ALLOWANCES USED (check them against your fittings)
+      elbow 12, tee run 12, tee branch 12, valve 20, socket depth 15
+
+    """
+}
+
 test "a file without its valves or its measurements is refused, and left as it is" {
   run_as_written()
   lost = each(`"valves"`, `"measurements"`)
