@@ -1,7 +1,7 @@
 # Notes
 
 ## Open questions about the spec
-None.
+- After `t`, the picture can highlight one piece and the screen's list another that shares the pen's fitting. Which should `<` and `>` go by? For now it's the list's, as for `+`.
 
 ## Rules that must always hold
 1. Each cut plus the allowances of the very fittings at its ends comes to exactly what I measured.
