@@ -1,5 +1,4 @@
 // The kind of pipe that a job uses, and the room that its fittings take.
-import arrays
 import ./compass { Axis }
 import ./fittings { Joint }
 import ./length { Length }
@@ -88,20 +87,18 @@ pub data Stock {
 }
 
 pub fn Stock.typical(kind: Kind) -> Stock {
-  sizes = [
-    typical_allowances(kind.pipe(:small)),
-    typical_allowances(kind.pipe(:medium)),
-    typical_allowances(kind.pipe(:large)),
-  ]
+  small = typical_allowances(kind.pipe(:small))
+  medium = typical_allowances(kind.pipe(:medium))
+  large = typical_allowances(kind.pipe(:large))
 
   // Each socket of a tee only has to clear the pipe that it's at right angles to.
   Stock {
     kind,
-    elbows: arrays.map(sizes, own => own.elbow),
-    tee_runs: [arrays.map(sizes, branch => branch.tee_run); 3],
-    tee_branches: arrays.map(sizes, run => [run.tee_branch; 3]),
-    valves: arrays.map(sizes, own => own.valve),
-    sockets: arrays.map(sizes, own => own.socket),
+    elbows: [small.elbow, medium.elbow, large.elbow],
+    tee_runs: [[small.tee_run, medium.tee_run, large.tee_run]; 3],
+    tee_branches: [[small.tee_branch; 3], [medium.tee_branch; 3], [large.tee_branch; 3]],
+    valves: [small.valve, medium.valve, large.valve],
+    sockets: [small.socket, medium.socket, large.socket],
     couplings: [typical_coupling(kind); 3],
     reducers: [typical_reducer(kind); 3],
   }
