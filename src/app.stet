@@ -10,8 +10,9 @@ import ./van
 
 pub data Pen {
   point: Size = 0,
-  heading: Direction? = none,  // This is the way it was going when it got here.
-  mark: Size? = none,          // This is where the end of the tape is hooked.
+  heading: Direction? = none,   // This is the way it was going when it got here.
+  mark: Size? = none,           // This is where the end of the tape is hooked.
+  is_revisiting: Bool = false,  // It was put here by t, and hasn't been steered since.
 }
 
 // Keeps the pen and the mark at their points when one is taken out of the sketch.
@@ -58,19 +59,26 @@ fn App.point_behind(self) -> Size? {
 }
 
 // Returns the dimension that the pen is on. At a fitting, it's the one that the pen came along.
-pub fn App.selected(self) -> read Dimension? {
-  if @point_behind() is some(behind) {
-    return @plan.dimensions.first_where(
-      shown => shown.points.has(@pen.point) and shown.points.has(behind)
-    )
-  }
+pub fn App.selected(self) -> read Dimension? { @dimension_toward(@point_behind() else @pen.point) }
 
-  @plan.dimensions.first_where(shown => shown.points.has(@pen.point))
+fn App.dimension_toward(self, point: Size) -> read Dimension? {
+  @plan.dimensions.first_where(shown => shown.points.has(@pen.point) and shown.points.has(point))
 }
+
+// After t, returns the dimension at the pen's end of the typed distance, if that's along one piece.
+pub fn App.revisited(self) -> read Dimension? {
+  if not @pen.is_revisiting { return none }
+  (_, points) = try @plan.job.sketch.straight_line(@pen.point, try @distant_mark())
+  if points[1..points.size - 1].any(point => @plan.run.joints[point] != :straight) { return none }
+  @dimension_toward(points[1])
+}
+
+// Returns the dimension that <, > and + go by, whose piece is highlighted in the list.
+pub fn App.highlighted(self) -> read Dimension? { @revisited() else @selected() }
 
 pub fn App.steer(edit self, direction: Direction) {
   var sketch = @plan.job.sketch
-  pen = Pen { ..@pen, point: sketch.steer(@pen.point, direction), heading: direction }
+  pen = Pen { point: sketch.steer(@pen.point, direction), heading: direction, mark: @pen.mark }
   if sketch == @plan.job.sketch { @pen = pen } else { _ = @redraw(sketch, pen) }
 
   if @pen != pen or @plan.crossings_at(pen.point).is_empty() { return }
@@ -123,7 +131,7 @@ pub fn App.erase_step(edit self) {
 
 // Makes room on the paper. Every pipe alongside this one is stretched too, so loops stay closed.
 pub fn App.stretch(edit self) {
-  span = @selected()?.span else return @refuse("Draw a pipe first.")
+  span = @highlighted()?.span else return @refuse("Draw a pipe first.")
   positions = @plan.positions
   level = positions[span.low].along(span.axis)
   var sketch = @plan.job.sketch
@@ -147,7 +155,7 @@ pub fn App.toggle_coupling(edit self) {
 
 // Makes the highlighted piece's section one size smaller (-1) or larger (1).
 pub fn App.resize(edit self, by: Int) {
-  selected = @selected()?.piece else return @refuse("Draw a pipe first.")
+  selected = @highlighted()?.piece else return @refuse("Draw a pipe first.")
   (piece, kind) = (copy @plan.pieces[selected], @plan.kind())
   bore = Bore.all.get(Int(piece.bore) + by) else {
     side = if by < 0 { "smaller" } else { "larger" }
@@ -242,7 +250,7 @@ pub fn App.next_measurement(edit self) {
   for taken in @plan.job.sketch.measurements { pairs.push_unique((taken.low, taken.high)) }
   current = @pen.mark.map(mark => (mark, @pen.point))
   (mark, point) = item_after(pairs, current) else return @tell("Nothing has been measured yet.")
-  @pen = Pen { point, mark }
+  @pen = Pen { point, mark, is_revisiting: true }
 }
 
 // Moves the pen to the next distance that has to be asked for.

@@ -265,7 +265,12 @@ fn Drawing.can_be_built(self) -> Bool {
     and Axis.all.all(axis => @can_be_laid_out(axis))
 }
 
-pub data Hand { point: Id = 0, heading: Direction? = none, mark: Id? = none }
+pub data Hand {
+  point: Id = 0,
+  heading: Direction? = none,
+  mark: Id? = none,
+  is_after_t: Bool = false,
+}
 
 pub data Model {
   drawing: Drawing = Drawing {},
@@ -309,7 +314,7 @@ fn low_and_high(from: Id, to: Id, way: Direction) -> (Id, Id) {
 
 pub fn Model.steer(edit self, way: Direction) {
   if @drawing.next(@hand.point, way) is some(point) {
-    @hand = Hand { ..@hand, point, heading: way }
+    @hand = Hand { point, heading: way, mark: @hand.mark }
     return
   }
 
@@ -320,7 +325,7 @@ pub fn Model.steer(edit self, way: Direction) {
   (low, high) = low_and_high(@hand.point, point, way)
   size = @drawing.sizes_at(@hand.point).first() else @drawing.first_size
   drawing.links.push(Link { low, high, axis: way.axis, size })
-  @change(drawing, Hand { ..@hand, point, heading: way })
+  @change(drawing, Hand { point, heading: way, mark: @hand.mark })
 }
 
 pub fn Model.toggle_valve(edit self) {
@@ -404,8 +409,26 @@ fn Model.selected(self) -> Line? {
   copy try lines.first_where(line => line.points.has(@hand.point) and line.points.has(behind))
 }
 
+// After t, a distance that lies along one piece picks that piece, at the part that ends at the pen.
+pub fn Model.highlighted(self) -> Line? {
+  if @hand.is_after_t and @hand.mark is some(mark) {
+    for piece in @drawing.pieces() {
+      (some(from), some(to)) =
+        (piece.points.find(mark), piece.points.find(@hand.point)) else continue
+      if from == to { continue }
+      beside = piece.points[to + (from - to).sign()]
+      lines = @drawing.dimensions()
+      return copy try lines.first_where(
+        line => line.points.has(@hand.point) and line.points.has(beside)
+      )
+    }
+  }
+
+  @selected()
+}
+
 pub fn Model.resize(edit self, by: Int) {
-  line = @selected() else return
+  line = @highlighted() else return
   size = Bore.all.get(Int(@drawing.size_of(line)) + by) else return
   section = @drawing.section_of(line)
   var drawing = @drawing
@@ -416,9 +439,9 @@ pub fn Model.resize(edit self, by: Int) {
   @change(drawing, copy @hand)
 }
 
-// Slides all that's beyond the start of the selected pipe one step further, and fills the gaps.
+// Slides all that's beyond the start of the highlighted pipe one step further, and fills the gaps.
 pub fn Model.stretch(edit self) {
-  line = @selected() else return
+  line = @highlighted() else return
   axis = Int(line.axis)
   level = @drawing.places[line.low()][axis]
   var drawing = @drawing
@@ -492,7 +515,7 @@ pub fn Model.next_measurement(edit self) {
   pairs = Set.of(@drawing.tapes.map(tape => (tape.low, tape.high))).keys()
   at = pairs.find_where(((low, high)) => @hand.mark == low and @hand.point == high) else -1
   (mark, point) = pairs.get(at + 1) else pairs.first() else return
-  @hand = Hand { point, mark }
+  @hand = Hand { point, mark, is_after_t: true }
 }
 
 // The program numbers its points in the order they were drawn, with no gaps.

@@ -63,8 +63,12 @@ fn paint_point(
   frame.put(place.column - corner.column, place.row - corner.row, "{glyph}", style)
 }
 
-// Returns the pipe that a typed distance would go to.
+// Returns the pipe that a typed distance would go to, or after t, the piece that it lies along.
 fn highlighted_points(state: App) -> List<Size> {
+  if state.revisited() is some(dimension) {
+    return state.plan.pieces[dimension.piece].span.points(state.plan.job.sketch)
+  }
+
   (from, to) = state.ends() else return []
   (_, points) = state.plan.job.sketch.straight_line(from, to) else return []
   points

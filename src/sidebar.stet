@@ -16,7 +16,7 @@ pub fn show(state: App) {
   ui.panel(plan.title(), width: :fixed(width + extra_width), height: :fill, () => {
     heading = columns(name_and_size(plan, "", "size"), "centers", "cut {plan.unit().symbol}")
     ui.label(heading, style: Style { dim: true })
-    selected = state.selected()?.piece
+    selected = state.highlighted()?.piece
     ui.with_size((_, rows) => {
       // The list scrolls just enough to show the piece that the pen is on.
       first = max((selected else 0) + 1 - rows, 0)

@@ -725,3 +725,43 @@ test "the printed sketch has each section's size beside it" {
     North
     """)
 }
+
+// Returns the highlighted piece's name in the list, and the pipe that's highlighted in the picture.
+fn highlights_after(keys: Str) -> (Text, List<Text>) {
+  var state = new_job_after(keys), session = ui.Session.new((80, 24))
+  frame = session.render((edit provider) => with ui.View = edit provider { show(edit state) })
+  runs = frame.runs().flat_map(row => row)
+  row = runs.first_where(run => run.style.reverse and run.text.has('-'))
+    else panic("a piece is highlighted")
+  pipe = runs.filter(run => run.style == paper.style_of(:selected))
+  (row.text.cut(' ').0, pipe.map(run => run.text))
+}
+
+const three_west = "w500\rcww700\rcwww300\r"
+
+test "after t, the picture and the list highlight the piece that the distance lies along" {
+  expect highlights_after(three_west + each("tt", "tt<", "tt<z", "ttf\x1b"))
+    == ("B-C", highlights_after(three_west + "eeeee").1)
+
+  // Each of these two distances is only a part of its piece.
+  keys = "u500\ree300\ree200\rtt"
+  expect highlights_after(keys) == ("B-D", highlights_after(keys + "t").1)
+}
+
+test "after t, <, > and + go by that piece" {
+  keys = "w500\rcw700\rcw300\rtt"
+  expect sizes_after(keys + "<") == ["22", "15", "22"]
+  expect millimeters_to_cut(keys + "<") == [495, 690, 295]
+  expect sizes_after(keys + "<>>") == ["22", "28", "22"]
+  expect new_job_after(keys + "+").plan.dimensions.map(shown => shown.points.size) == [2, 3, 2]
+}
+
+test "after t, a distance across several pieces leaves the list's highlight where it was" {
+  keys = "w500\rcmwcw1000\rtt"
+  expect highlights_after(keys).0 == "A-B" and sizes_after(keys + "<") == ["15", "22", "22"]
+}
+
+test "t changes neither Backspace nor a mark that she sets herself" {
+  expect refusal_of("\x7f", three_west + "tt").contains("Steer along the pipe")
+  expect highlights_after(three_west + each("eeemeeew", "ttew", "tt\x1b")).0 == "A-B"
+}
