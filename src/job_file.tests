@@ -1,6 +1,6 @@
 import system { FakeDisk, FakeLog }
 import tasks
-import ./samples { draw, measured, plan_of }
+import ./samples { draw, measured, plan_of, unlike_figures }
 
 with Fs, Disk, FileInfo, FileControl = FakeDisk.new(), Log = FakeLog.new()
 
@@ -86,6 +86,14 @@ test "an older file keeps its pipe and its figures, if it's whole" {
   expect found.job.stock.valves == [4, 13, 15]
   expect found.job.stock.tee_runs == [[2, 12, 13], [10, 12, 13], [10, 12, 13]]
   check_needs_every_part(first_format_file)
+}
+
+const second_format_file = `{"stet_version":2,"sketch":{"point_count":1,"steps":[],"valves":[],"couplings":[],"measurements":[],"blank_size":"small"},"stock":{"kind":"metric_steel","elbows":[103,111,119],"tee_runs":[[121,123,125],[127,132,134],[136,138,141]],"tee_branches":[[161,163,165],[167,173,175],[177,179,181]],"valves":[226,234,242],"sockets":[143,151,159],"couplings":[11,13,15],"reducers":[51,53,55]}}`
+
+test "a file from before there were stock lengths keeps every figure, if it's whole" {
+  stock = decode(second_format_file).job.stock
+  expect stock == unlike_figures(:metric_steel) and stock.length == 0
+  check_needs_every_part(second_format_file)
 }
 
 test "a file that lacks one size's figure is refused" {

@@ -286,7 +286,8 @@ fn example_with(parts: [Str]) -> Text {
   "\{\"sketch\":\{{parts.join(",")}},\"stock\":{example_stock}}\n"
 }
 
-const example_file = [
+// This is the same job from before there were stock lengths.
+const second_format_file = [
   `{"stet_version":2,"sketch":{"point_count":4,"steps":[`,
   `{"low":0,"high":1,"axis":"vertical","size":"medium"},`,
   `{"low":1,"high":2,"axis":"east_west","size":"medium"},`,
@@ -299,6 +300,10 @@ const example_file = [
   "\n",
 ].join("")
 
+const example_file = second_format_file
+  .replace(`"stet_version":2`, `"stet_version":3`)
+  .replace("]}}", `],"length":0}}`)
+
 test "README.md's example is saved with all its parts, and prints from them" {
   run_as_written()
   Env.arguments = ["job.json"]
@@ -307,21 +312,22 @@ test "README.md's example is saved with all its parts, and prints from them" {
   expect saved_cuts() == [:ready(8000, 7880), :ready(15_500, 15_180), :ready(4500, 4300)]
 }
 
-test "a file from before there were sizes holds the same job, and isn't rewritten for nothing" {
+test "an older file holds the same job, and isn't rewritten for nothing" {
   run_as_written()
+  older = each(example_with(example_parts), second_format_file)
   io.save("new.json", example_file)
-  io.save("job.json", example_with(example_parts))
+  io.save("job.json", older)
   expect job_file.open("job.json").1.job == job_file.open("new.json").1.job
 
   Env.arguments = ["job.json"]
   Stdin.after(1s, "wq")
-  expect main() == 0 and io.read_text("job.json") == example_with(example_parts)
+  expect main() == 0 and io.read_text("job.json") == older
   Stdin.after(1s, "u100\rq")
   expect main() == 0 and saved_cuts()[2..] == [:ready(4500, 4180), :ready(1000, 880)]
 }
 
-test "README.md's example prints just as it did before there were sizes, from either file" {
-  io.save("job.json", each(example_with(example_parts), example_file))
+test "README.md's example prints just as it did before there were sizes, from any of its files" {
+  io.save("job.json", each(example_with(example_parts), second_format_file, example_file))
   Env.arguments = ["--print", "job.json"]
   expect main() == 0
   expect Stdout.out == """
@@ -382,7 +388,7 @@ test "a file whose lists are empty opens" {
 test "sizes, couplings and figures are saved, and a file without its sizes is refused" {
   run_as_written()
   Env.arguments = ["job.json"]
-  Stdin.after(1s, "e600\re400\rwd300\r<s200\rf\x1b[A14\r{"\x1b[A".repeat(6)}10\r\rcq")
+  Stdin.after(1s, "e600\re400\rwd300\r<s200\rf\x1b[A\x1b[A14\r{"\x1b[A".repeat(6)}10\r\rcq")
   expect main() == 0
   expect saved_cuts()
     == [:ready(6000, 5910), :ready(4000, 3910), :ready(3000, 2760), :ready(2000, 1890)]

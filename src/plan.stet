@@ -4,13 +4,13 @@
 import json { Json }
 import ./compass { Axis }
 import ./cuts { Piece }
-import ./first_format { JobV1 }
 import ./grid { Position }
 import ./length { Unit }
 import ./levels
 import ./meetings { Meeting }
 import ./pipes { Kind, Pipe, Reduction }
 import ./run { Run, Span, each_step_has_a_socket, has_odd_shape, has_odd_sizes }
+import ./second_format { JobV2 }
 import ./sketch { Measurement, Sketch }
 import ./stock { Stock }
 import ./survey { Survey, admits, determines }
@@ -19,14 +19,9 @@ pub data Job { sketch: Sketch, stock: Stock }
 
 pub Job is Json {
   is_saved = true
-  version = 2
+  version = 3
 
-  fn upgrade(take old: JobV1) -> Job {
-    Job {
-      sketch: Sketch.upgraded(old.sketch, old.stock.pipe.bore),
-      stock: Stock.with_own(old.stock.pipe, old.stock.allowances),
-    }
-  }
+  fn upgrade(take old: JobV2) -> Job { Job { sketch: old.sketch, stock: old.stock.upgraded() } }
 }
 
 pub fn Job.new() -> Job {

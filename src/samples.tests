@@ -27,6 +27,7 @@ pub fn unlike_figures(kind: Kind) -> Stock {
     sockets: [143, 151, 159],
     couplings: [11, 13, 15],
     reducers: [51, 53, 55],
+    length: 0,
   }
 }
 

@@ -126,9 +126,12 @@ fn deduction(plan: Plan, point: Size, allowance: Int) -> Text {
 
 fn allowances(plan: Plan) -> List<Text> {
   (unit, stock) = (plan.unit(), plan.job.stock)
-  van.figure_groups(plan).map(group => {
+  var lines = van.figure_groups(plan).map(group => {
     line =
       group.figures.map(figure => "{figure.title()} {unit.format(stock.get(figure))}").join(", ")
     if plan.has_several_sizes() { "{group.sizes}: {line}" } else { line }
   })
+
+  if stock.length > 0 { lines.push("stock length {unit.format(stock.length)}") }
+  lines
 }

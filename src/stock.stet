@@ -1,4 +1,5 @@
-// The kind of pipe that a job uses, and the room that its fittings take.
+// The kind of pipe that a job uses, the length that it comes in, and the room that its fittings
+// take.
 import ./compass { Axis }
 import ./fittings { Joint }
 import ./length { Length }
@@ -57,6 +58,7 @@ pub type Figure =
   | socket(Bore)
   | coupling(Bore)
   | reducer(Reduction)
+  | length
 
 pub table Figure.title(self) -> Str {
   :elbow(_)         => "elbow"
@@ -66,6 +68,7 @@ pub table Figure.title(self) -> Str {
   :socket(_)        => "socket depth"
   :coupling(_)      => "coupling"
   :reducer(_)       => "reducer"
+  :length           => "stock length"
 }
 
 // Returns the figures that `Allowances` has, in its order.
@@ -84,6 +87,7 @@ pub data Stock {
   sockets: [Length; 3],
   couplings: [Length; 3],
   reducers: [Length; 3],
+  length: Length,  // Pipe of every size comes this long. 0 means no limit.
 }
 
 pub fn Stock.typical(kind: Kind) -> Stock {
@@ -101,6 +105,7 @@ pub fn Stock.typical(kind: Kind) -> Stock {
     sockets: [small.socket, medium.socket, large.socket],
     couplings: [typical_coupling(kind); 3],
     reducers: [typical_reducer(kind); 3],
+    length: 0,
   }
 }
 
@@ -124,6 +129,7 @@ pub fn Stock.get(self, figure: Figure) -> edit Length {
     :socket(bore) => @sockets[Int(bore)]
     :coupling(bore) => @couplings[Int(bore)]
     :reducer(sizes) => @reducers[Int(sizes)]
+    :length => @length
   }
 }
 

@@ -91,10 +91,13 @@ fn extra_figures(order: Order) -> List<Figure> {
 
 pub data NamedFigure { figure: Figure, name: Text }
 
-// Returns the same figures one by one, each with its sizes if the job has several.
+// Returns the same figures one by one, each with its sizes if the job has several, and then the
+// stock length.
 pub fn figures(plan: Plan) -> List<NamedFigure> {
-  figure_groups(plan).flat_map(group => {
+  allowances = figure_groups(plan).flat_map(group => {
     sizes: Text = if plan.has_several_sizes() { ", {group.sizes}" } else { "" }
     group.figures.map(figure => NamedFigure { figure, name: "{figure.title()}{sizes}" })
   })
+
+  allowances + [NamedFigure { figure: :length, name: Figure.length.title() }]
 }

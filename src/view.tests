@@ -356,7 +356,7 @@ test "the dialog shows each allowance beside its name" {
 
 test "each allowance can be changed, and the others stay" {
   at = each(0..5)
-  keys = each(down.repeat(at), up.repeat(5 - at))
+  keys = each(down.repeat(at), up.repeat(6 - at))
   stock = after("f{keys}7.5\r").plan.job.stock
   var expected: [u32; 5] = [110, 130, 170, 230, 150]
   expected[at] = 75
@@ -535,7 +535,7 @@ test "a coupling shares its point with no valve and no turn" {
 }
 
 test "a coupling's figure is in the dialog while the job has one" {
-  expect cuts_after("e500\rcf{up}2.5\r\x1b" + each("", "cc")) == [:ready(5000, 4975)]
+  expect cuts_after("e500\rcf{up}{up}2.5\r\x1b" + each("", "cc")) == [:ready(5000, 4975)]
   expect screen_after("ecf").contains("coupling") and not screen_after("eccf").contains("coupling")
 }
 
@@ -671,7 +671,7 @@ test "the list of keys fits on the screen" {
 }
 
 test "a changed figure changes only its own fitting, and is kept while that's out of use" {
-  keys = reduced_branch + "f{up}14\r{up.repeat(6)}10\r\x1b"
+  keys = reduced_branch + "f{up}{up}14\r{up.repeat(6)}10\r\x1b"
   expect millimeters_to_cut(keys + each("", "><", "f{left}\x1b", "zzyy")) == [591, 391, 276, 190]
   expect millimeters_to_cut(keys + ">") == [588, 388, 276, 188]
   expect millimeters_to_cut(keys + "zz") == [591, 391, 279, 191]
@@ -679,7 +679,7 @@ test "a changed figure changes only its own fitting, and is kept while that's ou
 }
 
 test "another pipe resets even the figures that are out of use, and says so" {
-  var state = new_job_after(reduced_branch + "f{up}14\r\x1b>")
+  var state = new_job_after(reduced_branch + "f{up}{up}14\r\x1b>")
   expect press(edit state, "f{right}").contains("replaced your allowances")
   expect state.plan.job.stock == Stock.typical(:copper)
 }
@@ -690,7 +690,7 @@ const every_fitting = "eewu<deewu>dece" + "ce<ewu>deewu>>dece" + "ce>>ewu<deewu<
 test "every figure of a job that has them all can be seen and changed, at 80 by 24" {
   var state = new_job_after("f{right.repeat(3)}\r{every_fitting}f")
   figures = van.figures(state.plan)
-  expect Set.of(figures.map(shown => shown.figure)).size == 33 and figures.size == 33
+  expect Set.of(figures.map(shown => shown.figure)).size == 34 and figures.size == 34
   for at, shown in figures {
     var expected = copy state.plan.job.stock
     typical = "{shown.name} {expected.get(shown.figure) / 10} mm"
@@ -704,8 +704,8 @@ test "every figure of a job that has them all can be seen and changed, at 80 by 
     _ = press(edit state, down)
   }
 
-  expect Set.of(figures.map(shown => shown.name)).size == 33
-  expect press(edit state, "").contains("↓ 23 more") and press(edit state, up).contains("↑ 23 more")
+  expect Set.of(figures.map(shown => shown.name)).size == 34
+  expect press(edit state, "").contains("↓ 24 more") and press(edit state, up).contains("↑ 24 more")
 }
 
 test "the printed sketch has each section's size beside it" {
@@ -764,4 +764,31 @@ test "after t, a distance across several pieces leaves the list's highlight wher
 test "t changes neither Backspace nor a mark that she sets herself" {
   expect refusal_of("\x7f", three_west + "tt").contains("Steer along the pipe")
   expect highlights_after(three_west + each("eeemeeew", "ttew", "tt\x1b")).0 == "A-B"
+}
+
+// Returns the keys that set the stock length, starting and ending at the sketch.
+fn stock_of(length: Str) -> Text { "f{up}{length}\r\x1b" }
+
+fn words_of(screen: Str) -> Text { screen.words().list().join(" ") }
+
+test "the stock length is the last figure, starts at 0 and has no size" {
+  expect words_of(screen_after(each("", reduced_branch) + "f{up}")).contains("stock length 0 mm")
+  state = new_job_after(reduced_branch + stock_of("3000"))
+  expect van.figures(state.plan).last()?.name == "stock length"
+  expect state.plan.job.stock == Stock { ..Stock.typical(:copper), length: 30_000 }
+}
+
+test "the stock length is undone and reset like the other figures" {
+  keys = "e500\r" + stock_of("3000")
+  expect new_job_after(keys + each("z", "f{right}")).plan.job.stock == Stock.typical(:copper)
+  expect new_job_after(keys + each("zy", "f{right}\x1bz")).plan.job.stock.length == 30_000
+
+  var state = new_job_after(keys)
+  expect press(edit state, "f{right}").contains("replaced your allowances")
+}
+
+test "the sheet's allowances end with the stock length, unless it's 0" {
+  keys = each("e500\r", reduced_branch)
+  expect sheet_after(keys + stock_of("3000")) == sheet_after(keys) + "  stock length 3000\n"
+  expect sheet_after(keys + stock_of("3000") + stock_of("0")) == sheet_after(keys)
 }
