@@ -273,6 +273,9 @@ pub fn App.cycle_pipe(edit self, by: Int) {
   var sketch = @plan.job.sketch
   sketch.resize_all(chosen.bore)
   _ = @change(Job { sketch, stock: Stock.typical(chosen.kind) }, copy @pen)
+
+  // With the stock length back at 0, the last row may have moved up into a coupling's place.
+  if edit @mode is :editing_stock(row, _) { row = min(row, van.figures(@plan).size - 1) }
   if were_changed {
     @tell("That replaced your allowances with this pipe's. Esc, then z, undoes it.")
   } else if is_measured {
@@ -283,15 +286,19 @@ pub fn App.cycle_pipe(edit self, by: Int) {
 // Sets a row's figure, if anything was typed for it, and moves by some rows. What can't be read
 // stays put.
 pub fn App.enter_allowance(edit self, row: Size, typed: Str, move_by: Int) {
-  figures = van.figures(@plan)
+  figure = van.figures(@plan)[row].figure
   if not typed.is_empty() {
     length = @read_length(typed) else return
     var stock = copy @plan.job.stock
-    stock.set(figures[row].figure, length)
+    stock.set(figure, length)
     _ = @change(Job { sketch: @plan.job.sketch, stock }, copy @pen)
   }
 
-  @mode = :editing_stock((row + move_by).floor_mod(figures.size), "")
+  // The change may have added or removed a coupling's row above this one.
+  figures = van.figures(@plan)
+  at = figures.find_where(shown => shown.figure == figure)
+    else panic("setting a figure keeps it in use")
+  @mode = :editing_stock((at + move_by).floor_mod(figures.size), "")
 }
 
 fn App.redraw(edit self, take sketch: Sketch, pen: Pen) -> Bool {

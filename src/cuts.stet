@@ -1,5 +1,6 @@
 // Turns distances between centers into lengths to cut.
 import ./fittings { Joint }
+import ./making_up { Lengths, LongPiece }
 import ./pipes { Bore }
 import ./run { Run, Span }
 import ./sketch { Sketch }
@@ -10,6 +11,22 @@ pub type Cut =
   | unmeasured
   | too_short(centers: Int, least_centers: Int)
   | ready(centers: Int, length: Int)
+  | made_up(centers: Int, lengths: Lengths)  // These go from the piece's first letter.
+  | cant_make(centers: Int)  // No lengths of stock would all go fully into their fittings.
+
+// Returns how much pipe there is to cut, if the piece is ready.
+pub fn Cut.pipe(self) -> Int? {
+  match self {
+    :ready(_, length) => length
+    :made_up(_, lengths) => lengths.total()
+    :unmeasured | :too_short(_, _) | :cant_make(_) => none
+  }
+}
+
+// Returns how many couplings join the piece's lengths.
+pub fn Cut.couplings(self) -> Int {
+  if self is :made_up(_, lengths) { lengths.couplings() } else { 0 }
+}
 
 pub data Piece { span: Span, bore: Bore, low_allowance: Int, high_allowance: Int, cut: Cut }
 
@@ -19,7 +36,8 @@ pub spec fn Piece.adds_up(self, sketch: Sketch) -> Bool {
   match @cut {
     :ready(centers, length) =>
       length + @low_allowance + @high_allowance == centers and determines(sketch, @span, centers)
-    :too_short(centers, _) => determines(sketch, @span, centers)
+    :too_short(centers, _) | :made_up(centers, _) | :cant_make(centers) =>
+      determines(sketch, @span, centers)
     :unmeasured => every length: Int { not determines(sketch, @span, length) }
   }
 }
@@ -33,7 +51,7 @@ pub spec fn Piece.respects_sockets(self, joints: [Joint], stock: Stock) -> Bool 
     :too_short(centers, least) => not can_be_fitted(centers - room, self, joints, stock)
       and can_be_fitted(least - room, self, joints, stock)
       and not can_be_fitted(least - room - 1, self, joints, stock)
-    :unmeasured => true
+    :unmeasured | :made_up(_, _) | :cant_make(_) => true
   }
 }
 
@@ -77,8 +95,30 @@ fn piece_for(span: Span, bore: Bore, run: Run, distance: Int?, stock: Stock) -> 
   cut: Cut = match distance {
     none => :unmeasured
     some(centers) if centers < least_centers => :too_short(centers, least_centers)
-    some(centers) => :ready(centers, centers - low_allowance - high_allowance)
+    some(centers) =>
+      cut_from_stock(centers, centers - low_allowance - high_allowance, span, bore, run, stock)
   }
 
   Piece { span, bore, low_allowance, high_allowance, cut }
+}
+
+fn cut_from_stock(
+  centers: Int,
+  length: Int,
+  span: Span,
+  bore: Bore,
+  run: Run,
+  stock: Stock,
+) -> Cut {
+  if stock.length == 0 or length <= stock.length { return :ready(centers, length) }
+  long = LongPiece {
+    cut: length,
+    stock_length: stock.length,
+    coupling: stock.get(:coupling(bore)),
+    socket: stock.get(:socket(bore)),
+    starts_open: run.fitting_at(min(span.low, span.high)) is none,
+    ends_open: run.fitting_at(max(span.low, span.high)) is none,
+  }
+
+  if long.lengths() is some(lengths) { :made_up(centers, lengths) } else { :cant_make(centers) }
 }

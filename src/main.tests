@@ -404,3 +404,21 @@ test "sizes, couplings and figures are saved, and a file without its sizes is re
   io.save("job.json", damaged)
   expect main() == 1 and logged("doesn't hold a job") and io.read_text("job.json") == damaged
 }
+
+test "the stock length is saved, and a file without it is refused" {
+  run_as_written()
+  Env.arguments = ["job.json"]
+  Stdin.after(1s, "f\x1b[A3000\r\ru900\re7400\rd500\rq")
+  expect main() == 0
+
+  first = copy Stdout.out
+  Env.arguments = ["--print", "job.json"]
+  expect main() == 0
+  again = Stdout.out[first.size..]
+  expect again.starts_with("PIPE SKETCH") and first.ends_with(again)
+  expect again.contains("2 × 3000 + 1372") and again.ends_with("stock length 3000\n")
+
+  damaged = io.read_text("job.json").replace(`,"length":30000`, "")
+  io.save("job.json", damaged)
+  expect main() == 1 and logged("doesn't hold a job") and io.read_text("job.json") == damaged
+}

@@ -195,7 +195,7 @@ fn Picture.label_dimension(edit self, plan: Plan, at: Size) {
     }
   }
 
-  is_too_short = plan.pieces[dimension.piece].cut is :too_short(_, _)
+  is_too_short = plan.pieces[dimension.piece].cut is :too_short(_, _) | :cant_make(_)
   @label(text, if is_too_short { :too_short } else { ink }, starts, owner: at)
 }
 

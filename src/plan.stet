@@ -370,8 +370,12 @@ pub fn Plan.has_crossings(self) -> Bool {
   Set.of(@positions.map(position => position.spot())).size < @positions.size
 }
 
-// Explains why a piece is too short, if it is.
+// Explains why a piece or one of its lengths is too short, if it is.
 pub fn Plan.shortfall(self, piece: Piece) -> Text? {
+  if piece.cut is :cant_make(_) {
+    return "{@name_of(piece.span)} can't be made up from stock: a length would be too short for its fittings."
+  }
+
   :too_short(_, least) = piece.cut else return none
   needed = @unit().with_symbol(least)
   "{@name_of(piece.span)} is too short for its fittings, which need {needed} between centers."

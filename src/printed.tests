@@ -164,12 +164,12 @@ fn Expected.supplies(self) -> List<Text> {
 }
 
 // Returns the lines under a title, or no lines if the sheet doesn't have it.
-fn section(sheet: Str, title: Str) -> List<Text> {
+pub fn section(sheet: Str, title: Str) -> List<Text> {
   part = sheet.split_text("\n\n").first_where(part => part.starts_with(title)) else return []
   part.lines()[1..].map(line => "{line.trim()}")
 }
 
-fn cells(row: Str) -> List<Text> {
+pub fn cells(row: Str) -> List<Text> {
   row.split_text("  ").map(cell => "{cell.trim()}").filter(cell => not cell.is_empty())
 }
 

@@ -306,14 +306,3 @@ pub fn Run.bore_of(self, span: Span, sketch: Sketch) -> Bore {
 pub fn Run.fitting_at(self, point: Size) -> Fitting? {
   @joints[point].fitting(has_two_sizes: @bores[point].main != @bores[point].other)
 }
-
-pub fn Run.count(self, fitting: Fitting) -> Size {
-  List.filled_by(@joints.size, point => @fitting_at(point)).count(found => found == fitting)
-}
-
-// Returns a phrase such as "2 elbows" for each kind of fitting that the run needs.
-pub fn Run.fittings_needed(self) -> List<Text> {
-  Fitting.all
-    .filter(fitting => @count(fitting) > 0)
-    .map(fitting => fitting.counted(@count(fitting)))
-}

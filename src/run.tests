@@ -1,6 +1,9 @@
 import ./samples { draw, sized }
 
-fn counts(run: Run) -> List<Size> { Fitting.all.map(fitting => run.count(fitting)) }
+fn counts(run: Run) -> List<Size> {
+  found = List.filled_by(run.joints.size, point => run.fitting_at(point))
+  Fitting.all.map(fitting => found.count(other => other == fitting))
+}
 
 test "a straight line is one piece, however many steps it has" {
   run = Run.of(draw("www"))

@@ -5,7 +5,6 @@ import extra/term_ui as ui
 import ./app { App }
 import ./compass { Axis, Direction }
 import ./cuts { Cut }
-import ./fittings { Fitting }
 import ./model { Drawing, Line, Model }
 import ./pipes { Pipe }
 import ./plan { Job, Plan }
@@ -181,9 +180,7 @@ fn cut_of(piece: Line, drawing: Drawing, figures: Stock) -> Cut {
 
 fn check_plan(drawn: Plan, drawing: Drawing, figures: Stock) {
   ids = drawing.places.keys()
-  for fitting in Fitting.all {
-    expect drawn.run.count(fitting) == ids.count(point => drawing.fitting_at(point) == fitting)
-  }
+  for point, id in ids { expect drawn.run.fitting_at(point) == drawing.fitting_at(id) }
 
   // Each step is in exactly one piece.
   lines = drawn.pieces.map(piece => piece.span.points(drawn.job.sketch).map(point => ids[point]))

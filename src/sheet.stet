@@ -2,6 +2,8 @@
 import unicode
 import ./clearing
 import ./cuts { Piece }
+import ./length { Unit }
+import ./making_up { Lengths }
 import ./meetings { could_meet }
 import ./picture { Picture }
 import ./plan { Plan }
@@ -109,6 +111,8 @@ fn cut_row(plan: Plan, piece: Piece) -> List<Text> {
     :unmeasured => ("?", "?")
     :too_short(distance, _) => (unit.format(distance), "too short")
     :ready(distance, length) => (unit.format(distance), unit.format(length))
+    :made_up(distance, lengths) => (unit.format(distance), sum_of(lengths, unit))
+    :cant_make(distance) => (unit.format(distance), "can't make")
   }
 
   low = deduction(plan, span.low, piece.low_allowance)
@@ -118,6 +122,16 @@ fn cut_row(plan: Plan, piece: Piece) -> List<Text> {
   } else {
     [plan.name_of(span), span.axis.forward.opposite.name, centers, high, low, cut]
   }
+}
+
+// Writes the lengths as in "2 × 3000 + 1372".
+fn sum_of(lengths: Lengths, unit: Unit) -> Text {
+  terms = lengths.batches().map(batch => {
+    length = unit.format(batch.length)
+    if batch.count == 1 { length } else { "{batch.count} × {length}" }
+  })
+
+  terms.join(" + ")
 }
 
 fn deduction(plan: Plan, point: Size, allowance: Int) -> Text {

@@ -5,6 +5,7 @@ import ./app { App }
 import ./cuts { Piece }
 import ./paper { style_of }
 import ./plan { Plan }
+import ./van
 
 const width = 30
 const size_width = 5  // The sidebar grows by this much to show each piece's size.
@@ -26,7 +27,7 @@ pub fn show(state: App) {
     })
 
     other_measurements(state)
-    ui.text(plan.run.fittings_needed().join(", "))
+    ui.text(van.fittings_needed(plan).join(", "))
     ui.separator()
     compass()
   })
@@ -40,6 +41,9 @@ fn piece_line(plan: Plan, piece: Piece, is_selected: Bool) {
     :too_short(centers, _) =>
       (columns(name, unit.format(centers), "too short"), style_of(:too_short))
     :ready(centers, length) => (columns(name, unit.format(centers), unit.format(length)), Style {})
+    :made_up(centers, lengths) =>
+      (columns(name, unit.format(centers), "{lengths.count()} lengths"), Style {})
+    :cant_make(centers) => (columns(name, unit.format(centers), "can't make"), style_of(:too_short))
   }
 
   ui.label(line, style: Style { ..style, reverse: is_selected })

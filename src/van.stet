@@ -1,4 +1,5 @@
 // What to fetch from the van, and the figures that those fittings were allowed.
+import ./cuts { Piece }
 import ./fittings { Fitting }
 import ./pipes { Bore, Kind, Reduction }
 import ./plan { Plan }
@@ -12,11 +13,18 @@ fn order_at(point: Size, run: Run) -> Order? {
   Order { fitting: try run.fitting_at(point), bores: run.bores[point] }
 }
 
-fn tally(run: Run) -> Map<Order, Int> {
-  // The list has just the fittings at the run's points, in just their sizes.
+fn coupling_for(piece: Piece) -> Order {
+  Order { fitting: :coupling, bores: Bores { main: piece.bore, other: piece.bore } }
+}
+
+// A piece that can't be made gives its coupling a count of 0, so that she can still correct that
+// coupling's figure, which may be the cause.
+fn tally(run: Run, pieces: [Piece]) -> Map<Order, Int> {
+  // The list has just the fittings at the run's points and between lengths, in just their sizes.
   claim every order: Order {
     (result.get(order) else 0)
       == range_list(0, run.joints.size).count(point => order_at(point, run) == order)
+        + pieces.sum(piece => if coupling_for(piece) == order { piece.cut.couplings() } else { 0 })
   }
 
   var counts = Map<Order, Int>()
@@ -24,16 +32,31 @@ fn tally(run: Run) -> Map<Order, Int> {
     if order_at(point, run) is some(order) { counts.increment(order) }
   }
 
+  for piece in pieces {
+    if piece.cut is :made_up(_, _) | :cant_make(_) {
+      counts.get_or_insert(coupling_for(piece), 0) += piece.cut.couplings()
+    }
+  }
+
   counts
 }
 
 // Returns the fittings and how many there are of each, by kind and then largest first.
-fn orders(run: Run) -> List<(Order, Int)> {
-  tally(run)
+fn orders(plan: Plan) -> List<(Order, Int)> {
+  tally(plan.run, plan.pieces)
     .map((order, count) => (order, count))
     .sorted_by(
       ((order, _)) => (Int(order.fitting), -Int(order.bores.main), -Int(order.bores.other))
     )
+}
+
+// Returns a phrase such as "2 elbows" for each kind of fitting that the job needs.
+pub fn fittings_needed(plan: Plan) -> List<Text> {
+  all = orders(plan)
+  Fitting.all.filter_map(fitting => {
+    total = all.sum(((order, count)) => if order.fitting == fitting { count } else { 0 })
+    if total > 0 { fitting.counted(total) } else { none }
+  })
 }
 
 fn Order.sizes(self, kind: Kind) -> Text {
@@ -44,7 +67,7 @@ fn Order.sizes(self, kind: Kind) -> Text {
 
 // Returns a line for each fitting, and then for each size of pipe.
 pub fn supplies(plan: Plan) -> List<Text> {
-  fittings = orders(plan.run).map(((order, count)) => {
+  fittings = orders(plan).filter(((_, count)) => count > 0).map(((order, count)) => {
     phrase = order.fitting.counted(count)
     if plan.has_several_sizes() { "{phrase}, {order.sizes(plan.kind())}" } else { phrase }
   })
@@ -54,7 +77,7 @@ pub fn supplies(plan: Plan) -> List<Text> {
 
 fn pipe_total(plan: Plan, bore: Bore) -> Text {
   pieces = plan.pieces.filter(piece => piece.bore == bore)
-  lengths = pieces.filter_map(piece => if piece.cut is :ready(_, length) { length } else { none })
+  lengths = pieces.filter_map(piece => piece.cut.pipe())
   caveat = if lengths.size == pieces.size { "waste" } else { "the pieces that aren't ready" }
   total = plan.unit().with_symbol(lengths.sum())
   "{total} of {plan.kind().pipe(bore).title()} pipe, plus {caveat}"
@@ -69,7 +92,7 @@ pub fn figure_groups(plan: Plan) -> List<FigureGroup> {
     figures: stock.main_figures(bore),
   })
 
-  for (order, _) in orders(plan.run) {
+  for (order, _) in orders(plan) {
     figures = extra_figures(order)
     if not figures.is_empty() {
       groups.push(FigureGroup { sizes: order.sizes(plan.kind()), figures })

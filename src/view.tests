@@ -1,6 +1,7 @@
 // A Session runs the view with no terminal.
 import ./cuts { Cut }
 import ./plan { Job, Plan }
+import ./printed { cells, section }
 import ./redrawn
 import ./samples { draw, measured, plan_of, sized }
 import ./stock { Allowances, Stock }
@@ -157,7 +158,7 @@ test "t goes through the measurements, and x erases one" {
   expect screen_after(keys + "wx").contains("Nothing was typed")
 }
 
-fn fittings_after(keys: Str) -> List<Text> { after(keys).plan.run.fittings_needed() }
+fn fittings_after(keys: Str) -> List<Text> { van.fittings_needed(after(keys).plan) }
 
 test "a bypass is joined with j, and its far sides are deduced" {
   keys = "e200\re300\rve400\re200\rwu250\rwwd"
@@ -791,4 +792,132 @@ test "the sheet's allowances end with the stock length, unless it's 0" {
   keys = each("e500\r", reduced_branch)
   expect sheet_after(keys + stock_of("3000")) == sheet_after(keys) + "  stock length 3000\n"
   expect sheet_after(keys + stock_of("3000") + stock_of("0")) == sheet_after(keys)
+}
+
+// Types into a new job whose stock length is 3000.
+fn from_stock(keys: Str) -> Text { stock_of("3000") + keys }
+
+// Returns the CUT column of the sheet.
+fn printed_cuts(keys: Str) -> List<Text> {
+  rows = section(sheet_after(keys), "CUT LIST")[1..]
+  rows.map(row => cells(row).last() else panic("a row has cells"))
+}
+
+fn van_list(keys: Str) -> List<Text> { section(sheet_after(keys), "FROM THE VAN") }
+
+fn new_screen_after(keys: Str) -> Text {
+  var state = App.new(Plan.blank())
+  press(edit state, keys)
+}
+
+const long_run = "u900\re7400\rd500\r"
+
+test "a long piece keeps its one row, and its couplings are fetched but not drawn" {
+  keys = each(from_stock(long_run), long_run + stock_of("3000"))
+  (head, rest) = sheet_after(keys).cut_text("CUT LIST\n")
+  expect head == sheet_after(long_run).cut_text("CUT LIST\n").0
+  expect rest == """
+      Piece  Runs  Centers  Less      Less                  CUT
+      A-B    up        900  0 open    12 elbow              888
+      B-C    east     7400  12 elbow  12 elbow  2 × 3000 + 1372
+      C-D    down      500  12 elbow  0 open                488
+
+    FROM THE VAN
+      2 elbows
+      2 couplings
+      8748 mm of 22 mm copper pipe, plus waste
+
+    ALLOWANCES USED (check them against your fittings)
+      elbow 12, tee run 12, tee branch 12, valve 20, socket depth 15
+      coupling 1
+      stock length 3000
+
+    """
+
+  screen = new_screen_after(keys)
+  expect screen.contains("│B-C         7400   3 lengths│")
+    and screen.contains("│2 elbows, 2 couplings ")
+  expect screen.contains("Every distance is known")
+}
+
+test "the lengths follow the coupling's figure and the stock length" {
+  keys = from_stock(long_run) + "f{up}{up}2.5\r"
+  expect printed_cuts(keys)[1] == "2 × 3000 + 1366"
+  longer = keys + "{down}6000\r\x1b"
+  expect printed_cuts(longer)[1] == "6000 + 1371" and van_list(longer).has("1 coupling")
+  expect printed_cuts(longer + "z")[1] == "2 × 3000 + 1366"
+  expect printed_cuts(longer + stock_of("0"))[1] == "7376"
+  expect sheet_after(longer + stock_of("0")) == sheet_after(long_run)
+}
+
+test "a piece takes no more lengths than it needs, and the whole ones come first" {
+  exact = from_stock("u500\re3024\rd500\r")
+  expect printed_cuts(exact) == ["488", "3000", "488"]
+    and not sheet_after(exact).contains("coupling")
+  expect printed_cuts(from_stock("e6002\r")) == ["2 × 3000"]
+  expect van_list(from_stock("e6002\r"))
+    == ["1 coupling", "6000 mm of 22 mm copper pipe, plus waste"]
+  expect printed_cuts(from_stock("w5000\r")) == ["3000 + 1998"]
+}
+
+test "each piece is joined by couplings of its own size" {
+  keys = from_stock("e4000\re1000\rwd3500\r<")
+  expect printed_cuts(keys) == ["3000 + 989", "991", "3000 + 486"]
+  expect van_list(keys) == [
+    "1 tee, 22 with 15 branch",
+    "1 coupling, 22",
+    "1 coupling, 15",
+    "4980 mm of 22 mm copper pipe, plus waste",
+    "3486 mm of 15 mm copper pipe, plus waste",
+  ]
+  expect sheet_after(keys).ends_with("  22: coupling 1\n  15: coupling 1\n  stock length 3000\n")
+}
+
+test "these couplings are counted with the drawn ones, once their piece has a distance" {
+  drawn = from_stock("e2000\rce4000\r")
+  expect printed_cuts(drawn) == ["1999", "3000 + 997"]
+  expect van_list(drawn) == ["2 couplings", "5996 mm of 22 mm copper pipe, plus waste"]
+
+  overall = from_stock("meve8000\r")
+  expect section(sheet_after(overall), "NOT READY") == ["Measure A-B.", "Measure B-C."]
+  expect not sheet_after(overall).contains("coupling")
+  expect new_job_after(overall + "w1000\r").plan.dimensions[0].reading == :deduced(70_000)
+  expect printed_cuts(overall + "w1000\r") == ["2 × 3000 + 976", "980"]
+}
+
+test "a piece in inches is made up to the sixteenth" {
+  keys = "f{left.repeat(3)}\r{stock_of("120")}e300\ru12\r"
+  expect printed_cuts(keys) == ["2 × 120 + 58 1/4", "11 1/4"]
+  expect van_list(keys)
+    == ["1 elbow", "2 couplings", "309 1/2 in of 3/4 in threaded steel pipe, plus waste"]
+}
+
+test "the last length fills the sockets at the piece's second letter, whichever way it runs" {
+  way = each("e", "w")
+  expect printed_cuts(from_stock("{way}3010\r")) == ["2993 + 15"]
+  expect printed_cuts(from_stock("u500\r{way}3022\r"))[1] == "2993 + 15"
+  expect printed_cuts(from_stock("{way}3022\ru500\r"))[0] == "2978 + 30"
+}
+
+test "a piece that no lengths of stock can make isn't ready, and its coupling can be corrected" {
+  keys = each(stock_of("3") + "e3500\r", from_stock("e3500\rf{up}{up}2000\r\x1b"))
+  reason = "A-B can't be made up from stock: a length would be too short for its fittings."
+  expect section(sheet_after(keys), "NOT READY") == [reason]
+  expect printed_cuts(keys) == ["can't make"]
+  expect van_list(keys) == ["0 mm of 22 mm copper pipe, plus the pieces that aren't ready"]
+  expect new_screen_after(keys).contains(reason) and new_screen_after(keys).contains("can't make│")
+  expect printed_cuts(keys + "f{up}{up}2{down}3000\r") == ["3000 + 496"]
+}
+
+fn figure_after(keys: Str) -> Text {
+  state = new_job_after(keys)
+  :editing_stock(row, _) = state.mode else panic("the dialog is open")
+  van.figures(state.plan)[row].name
+}
+
+test "the highlight keeps to its figure as a coupling's row comes and goes" {
+  keys = long_run + "f{up}3000"
+  expect figure_after(keys + each("\r", "\r0\r", "\r{right}", "\r{up}{right}")) == "stock length"
+  expect figure_after(keys + up) == "coupling" and figure_after(keys + down) == "elbow"
+  expect figure_after(from_stock("e3010\rce500\r<f{up}{up}20\r")) == "reducer, 22 to 15"
 }
