@@ -26,6 +26,7 @@ pub data Drawing {
   couplings: Set<Id> = Set(),
   tapes: List<Tape> = [],
   first_size: Bore = :medium,  // This is for pipe that's drawn on blank paper.
+  stock_length: Int = 0,
 }
 
 fn is_forward(way: Direction) -> Bool { way is :east | :north | :up }
@@ -113,6 +114,36 @@ pub fn Drawing.least_centers(self, piece: Line, figures: Stock) -> Int {
   depth =
     ends.count(end => @fitting_at(end) is not none) * Int(figures.sockets[Int(@size_of(piece))])
   ends.sum(end => @room_taken(end, piece, figures)) + max(depth, 1)
+}
+
+// Returns the lengths to cut, from the end that was drawn first, or none if the piece isn't ready.
+pub fn Drawing.lengths(self, piece: Line, figures: Stock) -> List<Int>? {
+  centers = try @length_of(piece)
+  if centers < @least_centers(piece, figures) { return none }
+  ends = [piece.low(), piece.high()].sorted_by(end => @number(end))
+  cut = centers - ends.sum(end => @room_taken(end, piece, figures))
+  if @stock_length == 0 { return [cut] }
+
+  // Whole lengths are laid until the rest fits in one.
+  own = Int(@size_of(piece))
+  var lengths: List<Int> = [cut]
+  while lengths[lengths.size - 1] > @stock_length {
+    rest = lengths[lengths.size - 1] - @stock_length - 2 * figures.couplings[own]
+    lengths[lengths.size - 1] = @stock_length
+    lengths.push(rest)
+  }
+
+  // One that's too short for its sockets takes what it lacks from the one before.
+  var lacking = 0
+  for at in reverse 0..lengths.size {
+    sockets = Int(at > 0 or @fitting_at(ends[0]) is not none)
+      + Int(at < lengths.size - 1 or @fitting_at(ends[1]) is not none)
+    left = lengths[at] - lacking
+    lengths[at] = max(left, max(sockets * figures.sockets[own], 1))
+    lacking = lengths[at] - left
+  }
+
+  if lacking == 0 and lengths.all(length => length <= @stock_length) { lengths } else { none }
 }
 
 pub fn Drawing.pieces(self) -> List<Line> {
@@ -348,6 +379,10 @@ pub fn Model.toggle_coupling(edit self) {
   }
 
   @change(drawing, copy @hand)
+}
+
+pub fn Model.set_stock_length(edit self, stock_length: Int) {
+  @change(Drawing { ..@drawing, stock_length }, copy @hand)
 }
 
 pub fn Model.toggle_mark(edit self) {

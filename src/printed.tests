@@ -57,16 +57,32 @@ fn Expected.ends(self, line: Line) -> [Id; 2] {
 
 pub fn Expected.name(self, line: Line) -> Text { @ends(line).map(end => @letter(end)).join("-") }
 
-fn Expected.cut(self, piece: Line) -> Int? {
-  centers = try @drawing.length_of(piece)
-  if centers < @drawing.least_centers(piece, @figures) { return none }
-  centers - @ends(piece).sum(end => @drawing.room_taken(end, piece, @figures))
+fn Expected.lengths(self, piece: Line) -> List<Int> { @drawing.lengths(piece, @figures) else [] }
+fn Expected.couplings_in(self, piece: Line) -> Int { max(@lengths(piece).size - 1, 0) }
+
+fn Expected.is_too_short(self, piece: Line) -> Bool {
+  @drawing.length_of(piece) is some(centers) and centers < @drawing.least_centers(piece, @figures)
+}
+
+fn Expected.cant_be_made(self, piece: Line) -> Bool {
+  @drawing.length_of(piece) is not none and not @is_too_short(piece) and @lengths(piece).is_empty()
 }
 
 fn Expected.centers_and_cut(self, piece: Line) -> (Text, Text) {
   centers = @drawing.length_of(piece) else return ("?", "?")
-  cut = @cut(piece) else return (@written(centers), "too short")
-  (@written(centers), @written(cut))
+  if @is_too_short(piece) { return (@written(centers), "too short") }
+  if @cant_be_made(piece) { return (@written(centers), "can't make") }
+
+  var terms = List<Text>(), repeats = 0
+  lengths = @lengths(piece)
+  for at, length in lengths {
+    repeats += 1
+    if lengths.get(at + 1) == length { continue }
+    terms.push("{repeats} × {@written(length)}".trim_prefix("1 × "))
+    repeats = 0
+  }
+
+  (@written(centers), terms.join(" + "))
 }
 
 fn Expected.cut_row(self, piece: Line) -> List<Text> {
@@ -88,7 +104,13 @@ fn Expected.problems(self) -> List<Text> {
   }
 
   for piece in @drawing.pieces() {
-    if @drawing.length_of(piece) is none or @cut(piece) is not none { continue }
+    if @cant_be_made(piece) {
+      lines.push(
+        "{@name(piece)} can't be made up from stock: a length would be too short for its fittings."
+      )
+    }
+
+    if not @is_too_short(piece) { continue }
     least = @with_unit(@drawing.least_centers(piece, @figures))
     lines.push("{@name(piece)} is too short for its fittings, which need {least} between centers.")
   }
@@ -117,6 +139,7 @@ fn Expected.fittings(self) -> List<Text> {
   var lines = List<Text>()
   for fitting in Fitting.all {
     count = @drawing.places.count((point, _) => @drawing.fitting_at(point) == fitting)
+      + if fitting == :coupling { @drawing.pieces().sum(piece => @couplings_in(piece)) } else { 0 }
     if count > 0 { lines.push(counted(count, fitting)) }
   }
 
@@ -126,11 +149,18 @@ fn Expected.fittings(self) -> List<Text> {
 // A fitting's first and last sizes are a tee's run and branch, or a reducer's larger and smaller.
 data Item { fitting: Fitting, first: Bore, last: Bore }
 
-fn Expected.items(self) -> Map<Item, Int> {
+// With `for_figures`, a piece that can't be made has a coupling too.
+fn Expected.items(self, for_figures: Bool = false) -> Map<Item, Int> {
   var items = List<Item>(), counts = Map<Item, Int>()
   for point, _ in @drawing.places {
     (fitting, sizes) = (@drawing.fitting_at(point) else continue, @drawing.sizes_at(point))
     items.push(Item { fitting, first: sizes[0], last: sizes[sizes.size - 1] })
+  }
+
+  for piece in @drawing.pieces() {
+    size = @drawing.size_of(piece)
+    count = @couplings_in(piece) + Int(for_figures and @cant_be_made(piece))
+    items.grow_by(count, Item { fitting: :coupling, first: size, last: size })
   }
 
   for item in items.sorted_by(item => (Int(item.fitting), -Int(item.first), -Int(item.last))) {
@@ -154,8 +184,8 @@ fn Expected.supplies(self) -> List<Text> {
   if @sizes().size == 1 { lines = @fittings() }
   for size in @sizes() {
     pieces = @drawing.pieces().filter(piece => @drawing.size_of(piece) == size)
-    total = @with_unit(pieces.sum(piece => @cut(piece) else 0))
-    has_every_cut = pieces.all(piece => @cut(piece) is not none)
+    total = @with_unit(pieces.sum(piece => @lengths(piece).sum()))
+    has_every_cut = pieces.all(piece => not @lengths(piece).is_empty())
     extra = if has_every_cut { "waste" } else { "the pieces that aren't ready" }
     lines.push("{total} of {@size_name(size)} {@kind_name()} pipe, plus {extra}")
   }
@@ -205,7 +235,7 @@ fn Expected.allowances(self) -> List<Text> {
     )
   }
 
-  for item, _ in @items() {
+  for item, _ in @items(for_figures: true) {
     (first, last) = (Int(item.first), Int(item.last))
     figures = match item.fitting {
       :tee if first != last => @tee_figures(first, last)
@@ -217,7 +247,10 @@ fn Expected.allowances(self) -> List<Text> {
     lines.push((@sizes_of(item), figures))
   }
 
-  lines.map(((sizes, figures)) => if @sizes().size == 1 { figures } else { "{sizes}: {figures}" })
+  var all =
+    lines.map(((sizes, figures)) => if @sizes().size == 1 { figures } else { "{sizes}: {figures}" })
+  if @drawing.stock_length != 0 { all.push("stock length {@written(@drawing.stock_length)}") }
+  all
 }
 
 fn Expected.tee_figures(self, run: Int, branch: Int) -> Text {
@@ -244,7 +277,9 @@ pub fn Expected.check_sidebar(self, screen: Str) {
     .map(row => "{row}".words().list().join(" "))
   for at, piece in @drawing.pieces() {
     (centers, cut) = @centers_and_cut(piece)
-    expect rows[at + 1] == "{@first_cells(piece).join(" ")} {centers} {cut}"
+    count = @lengths(piece).size
+    shown: Text = if count > 1 { "{count} lengths" } else { cut }
+    expect rows[at + 1] == "{@first_cells(piece).join(" ")} {centers} {shown}"
   }
 
   // The newest measurements and the fittings come below the pieces, and may be wrapped.

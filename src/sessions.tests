@@ -29,6 +29,9 @@ table Distance | ticks: Int | millimeters: Str | inches: Str {
   long         | 12_000     | "1200"           | "750"
 }
 
+// Some of these leave a last length that's too short, and some are too short themselves.
+const stock_lengths = [0, 160, 290, 330, 500, 950, 1900, 2900]
+
 type Action =
   | steer(Direction)
   | steer_and_measure(Direction, Distance)
@@ -39,6 +42,7 @@ type Action =
   | reduce(Direction, Command)
   | answer(Distance)
   | key(Command)
+  | set_stock_length(choice: u8)
 
 table Command       | keys: Str {
   valve             | "v"
@@ -81,6 +85,11 @@ fn Pair.act(edit self, action: Action) {
       keys = if @model.asks_which_way() { "{typed}\r{way.key}" } else { "{typed}\r" }
       @model.measure(distance.ticks, way)
       @send(keys)
+    }
+    :set_stock_length(choice) => {
+      length = stock_lengths[choice % stock_lengths.size]
+      @model.set_stock_length(length)
+      @send("f\x1b[A{@state.plan.unit().format(length)}\r\r")
     }
     :key(command) => @command(command)
     :steer_and_measure(way, distance) => @act_all([:steer(way), :measure(distance, way)])
@@ -170,12 +179,25 @@ fn check_sketch(drawn: Plan, drawing: Drawing) {
     == drawing.places.values()
 }
 
-fn cut_of(piece: Line, drawing: Drawing, figures: Stock) -> Cut {
-  centers = drawing.length_of(piece) else return :unmeasured
+fn check_cut(cut: Cut, piece: Line, drawing: Drawing, figures: Stock) {
+  centers = drawing.length_of(piece) else {
+    expect cut == :unmeasured
+    return
+  }
+
   expect centers > 0
   least = drawing.least_centers(piece, figures)
-  room = [piece.low(), piece.high()].sum(end => drawing.room_taken(end, piece, figures))
-  if centers < least { :too_short(centers, least) } else { :ready(centers, centers - room) }
+  match drawing.lengths(piece, figures) {
+    none => {
+      expect cut == if centers < least { :too_short(centers, least) } else { :cant_make(centers) }
+    }
+    some([length]) => { expect cut == :ready(centers, length) }
+    some(lengths) => {
+      :made_up(distance, found) = cut else panic("it's made up")
+      expect distance == centers
+      expect found.batches().flat_map(batch => List.filled(batch.count, batch.length)) == lengths
+    }
+  }
 }
 
 fn check_plan(drawn: Plan, drawing: Drawing, figures: Stock) {
@@ -190,8 +212,7 @@ fn check_plan(drawn: Plan, drawing: Drawing, figures: Stock) {
 
   pieces = drawing.pieces()
   expect lines == pieces.map(piece => piece.points)
-  expect drawn.pieces.map(piece => piece.cut)
-    == pieces.map(piece => cut_of(piece, drawing, figures))
+  for at, piece in pieces { check_cut(drawn.pieces[at].cut, piece, drawing, figures) }
   expect drawn.dimensions.map(shown => shown.points.map(point => ids[point]))
     == drawing.dimensions().map(line => line.points)
 
@@ -268,4 +289,19 @@ test "two hundred fixed sessions agree with the model" {
   var rng = random.new(seed)
   ways = Direction.all.filter(way => Axis.all.get(seed % 5) != way.axis)
   play(List.filled_by(30, _ => random_action(edit rng, ways)), is_metric: seed % 2 == 0)
+}
+
+test "a hundred fixed sessions with stock lengths agree with the model" {
+  set_time_limit(120s)
+  seed = each(200..300)
+  var rng = random.new(seed), actions = List<Action>()
+  for at in 0..20 {
+    if at % 5 == 0 {
+      actions.push(:set_stock_length(u8(rng.below(stock_lengths.size))))
+    }
+
+    actions.push(random_action(edit rng, Direction.all))
+  }
+
+  play(actions, is_metric: seed % 2 == 0)
 }
