@@ -32,12 +32,17 @@ pub data Piece { span: Span, bore: Bore, low_allowance: Int, high_allowance: Int
 
 // A cut plus its allowances is exactly the distance that the measurements determine. A piece is
 // left unmeasured only if they determine none.
-pub spec fn Piece.adds_up(self, sketch: Sketch) -> Bool {
+pub spec fn Piece.adds_up(self, sketch: Sketch, stock: Stock) -> Bool {
   match @cut {
     :ready(centers, length) =>
       length + @low_allowance + @high_allowance == centers and determines(sketch, @span, centers)
-    :too_short(centers, _) | :made_up(centers, _) | :cant_make(centers) =>
-      determines(sketch, @span, centers)
+    :made_up(centers, lengths) => {
+      all = lengths.one_by_one()
+      in_couplings = (all.size - 1) * 2 * stock.couplings[Int(@bore)]
+      all.sum() + in_couplings + @low_allowance + @high_allowance == centers
+        and determines(sketch, @span, centers)
+    }
+    :too_short(centers, _) | :cant_make(centers) => determines(sketch, @span, centers)
     :unmeasured => every length: Int { not determines(sketch, @span, length) }
   }
 }
@@ -51,7 +56,51 @@ pub spec fn Piece.respects_sockets(self, joints: [Joint], stock: Stock) -> Bool 
     :too_short(centers, least) => not can_be_fitted(centers - room, self, joints, stock)
       and can_be_fitted(least - room, self, joints, stock)
       and not can_be_fitted(least - room - 1, self, joints, stock)
-    :unmeasured | :made_up(_, _) | :cant_make(_) => true
+    :made_up(centers, lengths) => {
+      all = lengths.one_by_one()
+      ends =
+        [min(@span.low, @span.high), max(@span.low, @span.high)].map(end => sockets_at(end, joints))
+      can_be_fitted(centers - room, self, joints, stock) and every at, length in all {
+        sockets =
+          (if at == 0 { ends[0] } else { 1 }) + (if at == all.size - 1 { ends[1] } else { 1 })
+        length > 0 and length >= sockets * stock.sockets[Int(@bore)]
+      }
+    }
+    :cant_make(centers) => can_be_fitted(centers - room, self, joints, stock)
+    :unmeasured => true
+  }
+}
+
+// With a stock length set, nobody is told to cut a longer one. With none, no piece is divided.
+pub spec fn Piece.respects_stock(self, stock: Stock) -> Bool {
+  match @cut {
+    :ready(_, length) => stock.length == 0 or length <= stock.length
+    :made_up(centers, lengths) => 0 < stock.length < centers - @low_allowance - @high_allowance
+      and every length in lengths.one_by_one() { length <= stock.length }
+    :cant_make(centers) => 0 < stock.length < centers - @low_allowance - @high_allowance
+    :unmeasured | :too_short(_, _) => true
+  }
+}
+
+// A long piece gets the best lengths for its own size and ends, and gets none only if none would
+// do.
+pub spec fn Piece.is_made_up_well(self, joints: [Joint], stock: Stock) -> Bool {
+  (:made_up(centers, _) | :cant_make(centers)) = @cut else return true
+  cut = centers - @low_allowance - @high_allowance
+  if not 0 < cut <= Int.max_value() { return false }
+  long = LongPiece {
+    cut,
+    stock_length: stock.length,
+    coupling: stock.couplings[Int(@bore)],
+    socket: stock.sockets[Int(@bore)],
+    starts_open: sockets_at(min(@span.low, @span.high), joints) == 0,
+    ends_open: sockets_at(max(@span.low, @span.high), joints) == 0,
+  }
+
+  if @cut is :made_up(_, lengths) {
+    long.is_best_made_by(lengths.one_by_one())
+  } else {
+    long.cant_be_made()
   }
 }
 
@@ -69,8 +118,10 @@ pub fn cut_list(run: Run, known: Survey, stock: Stock) -> List<Piece> {
   }
 
   claim every piece in result { (piece.cut != :unmeasured) == known.ties(piece.span) }
-  claim every piece in result { piece.adds_up(known.sketch) }
+  claim every piece in result { piece.adds_up(known.sketch, stock) }
   claim every piece in result { piece.respects_sockets(run.joints, stock) }
+  claim every piece in result { piece.respects_stock(stock) }
+  claim every piece in result { piece.is_made_up_well(run.joints, stock) }
 
   run.pieces.map(
     span => piece_for(span, run.bore_of(span, known.sketch), run, known.length_of(span), stock)

@@ -65,8 +65,10 @@ pub type Plan {
       and piece.high_allowance == room_taken(piece.span.high, piece.span.axis, @job)
   }
 
-  claim every piece in @pieces { piece.adds_up(@job.sketch) }
+  claim every piece in @pieces { piece.adds_up(@job.sketch, @job.stock) }
   claim every piece in @pieces { piece.respects_sockets(@run.joints, @job.stock) }
+  claim every piece in @pieces { piece.respects_stock(@job.stock) }
+  claim every piece in @pieces { piece.is_made_up_well(@run.joints, @job.stock) }
 
   // The measurements can all be true at once.
   claim every axis: Axis {

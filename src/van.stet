@@ -13,6 +13,13 @@ fn order_at(point: Size, run: Run) -> Order? {
   Order { fitting: try run.fitting_at(point), bores: run.bores[point] }
 }
 
+spec fn joins_in(piece: Piece, order: Order) -> Int {
+  is_its_own = order.fitting == :coupling
+    and order.bores.main == piece.bore
+    and order.bores.other == piece.bore
+  if is_its_own and piece.cut is :made_up(_, lengths) { lengths.one_by_one().size - 1 } else { 0 }
+}
+
 fn coupling_for(piece: Piece) -> Order {
   Order { fitting: :coupling, bores: Bores { main: piece.bore, other: piece.bore } }
 }
@@ -24,7 +31,7 @@ fn tally(run: Run, pieces: [Piece]) -> Map<Order, Int> {
   claim every order: Order {
     (result.get(order) else 0)
       == range_list(0, run.joints.size).count(point => order_at(point, run) == order)
-        + pieces.sum(piece => if coupling_for(piece) == order { piece.cut.couplings() } else { 0 })
+        + pieces.sum(piece => joins_in(piece, order))
   }
 
   var counts = Map<Order, Int>()
