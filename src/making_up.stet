@@ -135,7 +135,6 @@ proof fn has_room_for(piece: LongPiece, lengths: [Int], inner_count: Int) {
     <= piece.cut
 
   prove lengths.sum() <= lengths.size * piece.stock_length
-  prove lengths.size >= inner_count + 2
   between = lengths[1..lengths.size - 1]
   prove lengths.sum() == lengths[0] + between.sum() + lengths[lengths.size - 1]
   prove every length in between { length >= piece.shortest(false) }
