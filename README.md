@@ -39,7 +39,7 @@ Try `u` `800` Enter, then `m` `e` `v` `e` `2000` Enter, then `w` `450` Enter, an
 | `<`, `>` | Makes the highlighted piece's section one size smaller or larger |
 | Backspace, `+` | Erases a step, stretches a pipe on the paper |
 | `z`, `y` | Undoes, redoes |
-| `f` | Chooses the pipe, and with it the unit, and changes the allowances. The pipe can be chosen only while the job has one size |
+| `f` | Chooses the pipe, and with it the unit, and changes the allowances and the stock length. The pipe can be chosen only while the job has one size |
 | `p`, `?`, `q` | Shows the sheet, shows the keys, prints the sheet and quits. With no file, `q` asks first, and Enter confirms |
 
 A job can mix the three sizes of its kind of pipe. A *section* is all the pipe that's linked through elbows, valves and the runs of tees, and it has one size. So the size changes only at a tee's branch or at a reducer, and an edit that would have two sizes meet anywhere else is refused. Try `e` `600` Enter, `e` `400` Enter, `w` `d` `300` Enter, `<` `s` `200` Enter, for a 15 mm branch off a 22 mm main:
@@ -61,21 +61,31 @@ A job can mix the three sizes of its kind of pipe. A *section* is all the pipe t
       982 mm of 22 mm copper pipe, plus waste
       470 mm of 15 mm copper pipe, plus waste
 
+The last figure in `f` is the *stock length*, which starts at 0 for no limit. A piece whose cut is longer is made up from as few lengths as possible, joined by couplings of its own size. Those are on the van list, but aren't drawn. Try `f` Up `3000` Enter Esc, then `u` `900` Enter, `e` `7400` Enter, `d` `500` Enter:
+
+      Piece  Runs  Centers  Less      Less                  CUT
+      A-B    up        900  0 open    12 elbow              888
+      B-C    east     7400  12 elbow  12 elbow  2 × 3000 + 1372
+      C-D    down      500  12 elbow  0 open                488
+
+The lengths go from the piece's first letter, and only the last has to be cut. **If that would leave the last too short for its fittings, it takes what it needs from the one before,** so 3010 between open ends is `2993 + 15`. If no lengths of stock would go into their fittings, the sheet is NOT READY.
+
 **The built-in allowances are only typical.** Check them against your own fittings with `f` before you cut.
 
 Once every piece has its distance, the sheet is headed NOT READY if two pieces would meet without being joined, as in a loop that you forgot to close with `j`. They meet if your measurements put their center lines through a common point, ends included, other than a fitting that they share. **Only center lines count, so near misses aren't checked.**
 
 The sheet draws pipes longer by itself where its sketch would otherwise hide a fitting or an end, lay one piece over another, or leave out a letter, a distance or a section's size. **Any run of up to 20 pieces without a closed loop comes out clear.** Other runs get a quick try, and notes under the sketch say what's still hidden. Your own drawing doesn't change.
 
-**Unions aren't on the list, and nor is any coupling that you haven't drawn.** Add your own union where a threaded loop needs one to be screwed together, and press `c` where a piece is longer than your stock.
+**Unions aren't on the list.** Add your own where a threaded loop needs one to be screwed together.
 
 ## What's proved
 These hold for every job that the program accepts, up to the numbers that it works out. Writing them on the screen and the sheet is only tested.
 
 - Each cut plus its two allowances is exactly the distance between its centers that your measurements determine. The allowances are the job's own, for the very fitting at each end, in its sizes. Changing one figure changes no other.
-- Each point gets the elbow, tee, valve or coupling that has its shape, with a socket of each pipe's own size. The cut list has every straight stretch between two fittings or ends, once, and nothing else, in the size that it has at both ends. The fittings are counted exactly, by kind and sizes. Naming and ordering them, and totaling the pipe for the van, are only tested.
+- With a stock length set, no length to cut is longer than it. A piece is made up only if its cut is longer, and never with a stock length of 0. Its lengths, its own size's couplings and its two allowances come to exactly its distance, and each length goes fully into its fittings. No fewer lengths would do, and all but the last are whole unless the last is as short as its fittings allow. A piece gets `can't make` only if no lengths would do. Which lengths are shortened for the last, and counting equal ones in a row, are only tested.
+- Each point gets the elbow, tee, valve or coupling that has its shape, with a socket of each pipe's own size. The cut list has every straight stretch between two fittings or ends, once, and nothing else, in the size that it has at both ends. The fittings are counted exactly, by kind and sizes, with the couplings between lengths. Naming and ordering them, adding them up by kind for the screen, and totaling the pipe for the van, are only tested.
 - A distance gets a number exactly when your measurements determine it, however long the pipes were drawn. A piece has a distance marked as missing exactly when its own isn't determined. Which of its parts is asked for is only tested.
-- A measured piece gets a length to cut exactly when it's long enough to go fully into its fittings, by its own size's socket depth.
+- A measured piece is called too short exactly when it can't go fully into its fittings, by its own size's socket depth.
 - Once every piece has its distance, two pieces that share no fitting are found to meet exactly when your measurements put their center lines through a common point. The sheet then has a problem to list. That pieces which share a fitting meet nowhere else, the order of the list and the warning on the screen are only tested.
 - Measurements that contradict each other are refused, and no others are called contradictory. The numbers in that message are only tested. A shape is refused only if no fitting has it, and sizes only if that fitting doesn't come in them. The sizes in that message are only tested. Refusing a run as not connected is only tested.
 - The check that the measurements leave every pipe some length is right both ways, however long the run is. That it's given the right stretches of pipe, and that a job that fails it is refused, are only tested.
@@ -86,11 +96,11 @@ These hold for every job that the program accepts, up to the numbers that it wor
 That clearing the printed sketch changes no piece's ends, axis or size, no joint, no letter and no number is checked each time it's done.
 
 ## What's only tested
-- **The keys.** src/sessions.tests types random sessions into the program and into a slow model that keeps its own drawing, src/model.tests. It compares the sketch, the sizes, the pen, the mark, the cuts and what's refused after each command. Other tests type or paste random entries, and press random keys among the allowances, to see that nothing is dropped. All 33 figures of a job that uses every one are read and changed at 80 by 24. Each command's key is also tried as an answer to `q`'s question.
+- **The keys.** src/sessions.tests types random sessions into the program and into a slow model that keeps its own drawing, src/model.tests. It compares the sketch, the sizes, the pen, the mark, the highlighted piece, the cuts with and without a stock length, and what's refused after each command. Other tests type or paste random entries, and press random keys among the allowances, to see that nothing is dropped. All 34 figures of a job that uses every one are read and changed at 80 by 24. Each command's key is also tried as an answer to `q`'s question.
 - **The sheet and the sidebar.** Those sessions' cuts, totals, fittings and warnings are read back and compared with the model's, in millimeters and in inches. A number that's cut off by the screen's edge is marked with an ellipsis.
 - **The picture.** In those sessions, and in every drawing of five steps that has a crossing, lines touch only where they're joined. In the sessions, each number is also on its own pipe, and each size is nearer to its own section than to any other. On the screen, and on a sheet that couldn't be cleared, a fitting can be hidden behind another, and pipes that are drawn along the same line can look joined. The sessions check that the sheet names just those, under the picture.
 - **Clearing the printed sketch.** Random runs of up to 20 pieces, in one size and in several, spirals and runs of five steps all have to come out clear, with no pipe shorter than it was drawn. Those of five steps may gain only two. A sketch that's already clear has to print as it was drawn.
 - **The built-in allowances** are compared with each pipe's size, and between the two units. Nothing checks them against real fittings.
-- **Reading and writing lengths, and saving,** including a failing disk, a sheet that can't be printed and two programs that save at once. A file is refused if any one of its parts is taken out, or if it's cut short. Files from before there were sizes still open. An edit that leaves a whole job, such as another number, can't be noticed.
+- **Reading and writing lengths, and saving,** including a failing disk, a sheet that can't be printed and two programs that save at once. A file is refused if any one of its parts is taken out, or if it's cut short. Files from before there were sizes or stock lengths still open. An edit that leaves a whole job, such as another number, can't be noticed.
 
 Arithmetic and indexes are checked at run time where they aren't proved, and a job's file is checked as it's read.
