@@ -79,21 +79,38 @@ The sheet draws pipes longer by itself where its sketch would otherwise hide a f
 **Unions aren't on the list.** Add your own where a threaded loop needs one to be screwed together.
 
 ## What's proved
-These hold for every job that the program accepts, up to the numbers that it works out. Writing them on the screen and the sheet is only tested.
+These hold for every job that the program accepts. The proofs cover what it works out from your sketch. **Getting from your keys to that sketch, and from the answers to the screen and the sheet, is only tested.** That includes reading what you type, undo and redo, the NOT READY heading, the numbers in messages and the order of lists.
 
-- Each cut plus its two allowances is exactly the distance between its centers that your measurements determine. The allowances are the job's own, for the very fitting at each end, in its sizes. Changing one figure changes no other.
-- With a stock length set, no length to cut is longer than it. A piece is made up only if its cut is longer, and never with a stock length of 0. Its lengths, its own size's couplings and its two allowances come to exactly its distance, and each length goes fully into its fittings. No fewer lengths would do, and all but the last are whole unless the last is as short as its fittings allow. A piece gets `can't make` only if no lengths would do. Which lengths are shortened for the last, and counting equal ones in a row, are only tested.
-- Each point gets the elbow, tee, valve or coupling that has its shape, with a socket of each pipe's own size. The cut list has every straight stretch between two fittings or ends, once, and nothing else, in the size that it has at both ends. The fittings are counted exactly, by kind and sizes, with the couplings between lengths. Naming and ordering them, adding them up by kind for the screen, and totaling the pipe for the van, are only tested.
-- A distance gets a number exactly when your measurements determine it, however long the pipes were drawn. A piece has a distance marked as missing exactly when its own isn't determined. Which of its parts is asked for is only tested.
+**Cuts**
+- The cut list has every straight stretch between two fittings or ends, once and in its own size, and nothing else.
+- Each cut plus its two allowances is exactly the distance between centers that your measurements determine.
+- Each allowance is the job's own figure for that very fitting, in its sizes. Changing one figure changes no other.
 - A measured piece is called too short exactly when it can't go fully into its fittings, by its own size's socket depth.
-- Once every piece has its distance, two pieces that share no fitting are found to meet exactly when your measurements put their center lines through a common point. The sheet then has a problem to list. That pieces which share a fitting meet nowhere else, the order of the list and the warning on the screen are only tested.
-- Measurements that contradict each other are refused, and no others are called contradictory. The numbers in that message are only tested. A shape is refused only if no fitting has it, and sizes only if that fitting doesn't come in them. The sizes in that message are only tested. Refusing a run as not connected is only tested.
-- The check that the measurements leave every pipe some length is right both ways, however long the run is. That it's given the right stretches of pipe, and that a job that fails it is refused, are only tested.
-- Steering never joins pipes: new pipe always ends at a new point. Only the join command joins two points, and only if they're drawn at the same place in all three directions. That every loop closes on the paper is checked on every change.
-- Drawing, joining, erasing, stretching, measuring and adding a valve or a coupling each leave all the other valves, couplings and measurements at their points, and all the pipe at its size. Erasing an end takes its own with it, and a join drops a 0 between its two points. A change that's refused leaves the job as it was. That each key makes the right edit at the right points, and undo and redo, are only tested.
-- New pipe has the size of a pipe that it's drawn from. Only `<`, `>` and choosing another pipe resize any, and resizing alters no distance. Finding the section to resize is only tested.
 
-That clearing the printed sketch changes no piece's ends, axis or size, no joint, no letter and no number is checked each time it's done.
+**Stock lengths**
+- With a stock length set, no length to cut is longer than it. Only a piece whose cut is longer is made up, and with 0, none is.
+- A made-up piece's lengths, couplings and allowances come to exactly its distance, and each length goes fully into its fittings.
+- No fewer lengths would do, and a piece gets `can't make` only if no lengths would do.
+- Only the last length has to be cut, unless it's already as short as its fittings allow. Which others are then shortened is only tested, and so is writing equal ones as `2 × 3000`.
+
+**Fittings**
+- Each point gets the elbow, tee, valve or coupling that has its shape, with a socket of each pipe's own size. A shape or a mix of sizes is refused only if no fitting has it.
+- On the van list, only the counting is proved: each point's item is counted once, and so is each coupling between lengths. **That each point's fitting becomes the right item, in the right sizes, is only tested.** So are the pipe totals and the screen's count.
+
+**Measurements**
+- A distance gets a number exactly when your measurements determine it, however long the pipes were drawn.
+- You're asked about a piece exactly when its distance isn't determined. Which part of it you're asked for is only tested.
+- Measurements that contradict each other are refused, and no others are called contradictory.
+- The check that your measurements leave every pipe some length never gives a wrong answer. That it's run on the right stretches of pipe, and that a job that fails it is refused, are only tested.
+- Once every piece has its distance, two pieces are reported as meeting exactly when your measurements put their center lines through a common point. Pieces that share a fitting aren't compared, and it's only tested that they meet nowhere else.
+
+**Drawing and editing**
+- Steering never joins pipes. Only `j` joins two points, and only if they're drawn at the same place in all three directions.
+- Drawing, joining, erasing, stretching, measuring and adding a valve or a coupling leave your other valves, couplings and measurements at their points. But erasing an end also erases what was at that end, and joining two points drops a distance of 0 between them.
+- New pipe has the size of a pipe that it's drawn from. Only `<`, `>` and choosing another pipe change a size, and that alters no distance. Finding the section to resize is only tested.
+- A change that's refused leaves the job as it was. Refusing one that would split the run is only tested.
+
+Two more rules are checked each time, as the program runs. Every loop has to close on the paper. And when the sheet draws pipes longer, no piece, fitting, letter or number may change.
 
 ## What's only tested
 - **The keys.** src/sessions.tests types random sessions into the program and into a slow model that keeps its own drawing, src/model.tests. It compares the sketch, the sizes, the pen, the mark, the highlighted piece, the cuts with and without a stock length, and what's refused after each command. Other tests type or paste random entries, and press random keys among the allowances, to see that nothing is dropped. All 34 figures of a job that uses every one are read and changed at 80 by 24. Each command's key is also tried as an answer to `q`'s question.
