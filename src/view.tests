@@ -921,3 +921,37 @@ test "the highlight keeps to its figure as a coupling's row comes and goes" {
   expect figure_after(keys + up) == "coupling" and figure_after(keys + down) == "elbow"
   expect figure_after(from_stock("e3010\rce500\r<f{up}{up}20\r")) == "reducer, 22 to 15"
 }
+
+const one_for_the_next_pipe = "e1000\rvu300\r"
+
+test "a distance that's meant for the next pipe replaces the last one only after Enter" {
+  keys = one_for_the_next_pipe
+  expect new_screen_after(keys).contains("A to B is 1000 mm. Replace it with 300 mm?")
+  expect millimeters_to_cut(keys + each("", "\x1b", "\rz")) == [980]
+  expect millimeters_to_cut(keys + "\r") == [280]
+  expect new_job_after("e1200\rU300\rn").plan.job == new_job_after("e1200\r").plan.job
+}
+
+test "the question names the distance that would be replaced" {
+  keys = "w500\rcw700\rcw300\rtt710\r"
+  expect new_screen_after(keys).contains("C to B is 700 mm. Replace it with 710 mm?")
+  expect new_screen_after(keys + "\r720\r").contains("A to B is 500 mm. Replace it with 720 mm?")
+  expect millimeters_to_cut(keys + "\r720\r\x1b") == [499, 708, 299]
+}
+
+test "a distance that's unchanged or refused gets no question" {
+  expect new_job_after("e1000\r1000\r").mode == :drawing
+
+  keys = "meve2000\rw450\r"
+  expect refusal_of("2500\r", keys).contains("leaves no length")
+  expect new_job_after(keys + "2500\r").mode == :drawing
+  expect millimeters_to_cut(keys + "2500\r\r") == [1530, 430]
+}
+
+test "the question comes after the one about direction" {
+  keys = "e1000\rumdw500\rd"
+  expect new_job_after(keys).mode == :drawing and millimeters_to_cut(keys) == [988, 488]
+  expect new_screen_after(keys + "meu600\r").contains("which way?")
+  expect new_screen_after(keys + "meu600\ru").contains("A to C is 500 mm. Replace it with 600 mm?")
+  expect millimeters_to_cut(keys + "meu600\ru\r") == [988, 588]
+}
