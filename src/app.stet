@@ -223,7 +223,17 @@ pub fn App.enter_distance(edit self, typed: Str) {
   }
 }
 
+// Says that the sketch has this distance typed. Two points are level whichever is named first.
+spec fn has_typed(sketch: Sketch, taken: Measurement) -> Bool {
+  sketch.measurements.has(taken)
+    or (taken.length == 0
+      and sketch.measurements.has(Measurement { ..taken, low: taken.high, high: taken.low }))
+}
+
 pub fn App.measure(edit self, direction: Direction, length: Length) {
+  // Whatever she types, she still has every distance that she typed before.
+  claim every earlier in old @plan.job.sketch.measurements { has_typed(@plan.job.sketch, earlier) }
+
   (from, to) = @ends() else panic("typing starts with something to measure")
   var sketch = @plan.job.sketch
   sketch.measure(Measurement.new(from, to, direction, length))

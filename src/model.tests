@@ -531,6 +531,15 @@ pub fn Model.measure(edit self, length: Int, if_asked: Direction) {
   @change(drawing, Hand { ..@hand, mark: none })
 }
 
+// Returns whether accepting a distance would cost her one that she typed before.
+pub fn Model.asks_to_replace(self, length: Int, if_asked: Direction) -> Bool {
+  var accepted = Model { drawing: @drawing, hand: @hand }
+  accepted.measure(length, if_asked)
+  @drawing.tapes.any(
+    tape => not accepted.drawing.tapes.has(tape) and (tape.length != 0 or length != 0)
+  )
+}
+
 pub fn Model.erase_measurements(edit self) {
   (from, to) = @ends() else return
   var drawing = @drawing

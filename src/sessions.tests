@@ -82,7 +82,14 @@ fn Pair.act(edit self, action: Action) {
     }
     :measure(distance, way) => {
       typed = if @state.plan.unit() == :inches { distance.inches } else { distance.millimeters }
-      keys = if @model.asks_which_way() { "{typed}\r{way.key}" } else { "{typed}\r" }
+      var keys = if @model.asks_which_way() { "{typed}\r{way.key}" } else { "{typed}\r" }
+
+      // She first keeps the old distance, which changes nothing, and then replaces it.
+      if @model.asks_to_replace(distance.ticks, way) {
+        @send(keys + "\x1b")
+        keys.add("\r")
+      }
+
       @model.measure(distance.ticks, way)
       @send(keys)
     }
