@@ -17,6 +17,7 @@
 11. A piece's size changes only when I change it. Changing one alters no distance.
 12. With a stock length set, no length that I'm told to cut is longer than it.
 13. With a stock length of 0, every job prints exactly as it did before there were stock lengths.
+14. A distance that I typed is never replaced by another unless I confirm it.
 
 ## Other rules
 - An open end has no allowance, so its distance is measured to the end of the pipe.
@@ -30,7 +31,9 @@
 - `j` joins only where the pen has come back to a pipe in all three directions, and only if the measurements allow it. If both points have a valve, or both have a coupling, the two become one.
 - Pieces that meet are listed in the cut list's order, after any that are too short, and the screen names the first of those problems. Nothing is said of them while any piece has no distance. They aren't refused or joined, and the cut list and the van list don't change.
 - A distance between points that aren't on one straight pipe is along one axis, and its direction is asked for. A distance of 0 says that they're level.
-- Typing a distance again replaces it. One that contradicts the others, or leaves a drawn pipe no length, is refused.
+- A distance that contradicts the others, or leaves a drawn pipe no length, is refused.
+- Before a distance replaces a different one that I typed, I'm asked, after any question about direction. Enter replaces it. A paste, or any other key but Ctrl-C, only goes back to the sketch, and leaves the mark. One that's refused or unchanged gets no question.
+- The same length in the opposite direction is a different distance, unless it's 0. If the two run opposite ways, the question names both directions.
 - A measurement stays at the points where it was taken. Pipe that's drawn on past one needs its own distance, and the old end is shown as `+`.
 - The mark stays at its point through every edit. It's lifted by a distance, `x`, Tab, Esc or erasing that point. Undo puts the pen and the mark back where they were.
 - Erasing an end erases the measurements to it, and says so.

@@ -31,7 +31,7 @@ Try `u` `800` Enter, then `m` `e` `v` `e` `2000` Enter, then `w` `450` Enter, an
 | Key | What it does |
 |-|-|
 | `n` `s` `e` `w` `u` `d` | Steers the pen, as do PgUp, PgDn and the arrows. It follows pipe, or draws it if there's none |
-| Digits, Enter | Sets the highlighted distance: `1200` or `87.5` in millimeters, `14 3/8` or `2' 6 1/2` in inches |
+| Digits, Enter | Sets the highlighted distance: `1200` or `87.5` in millimeters, `14 3/8` or `2' 6 1/2` in inches. Before it replaces one that you typed, it asks, and Enter confirms |
 | `m` | Marks a point. Steer to any other, and type the distance between them |
 | Tab, `t`, `x` | Goes to the next missing distance, goes to the next typed one, erases a typed one |
 | `v`, `j` | Adds or removes a valve, joins the pipe that the pen has come back to |

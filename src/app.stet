@@ -27,6 +27,7 @@ pub type Mode =
   | drawing
   | typing(Text)
   | asking_which_way(Length)
+  | asking_to_replace(earlier: Measurement, new: Measurement)
   | editing_stock(row: Size, typed: Text)
   | reading(page: Text, first_column: Size)
 
@@ -235,9 +236,20 @@ pub fn App.measure(edit self, direction: Direction, length: Length) {
   claim every earlier in old @plan.job.sketch.measurements { has_typed(@plan.job.sketch, earlier) }
 
   (from, to) = @ends() else panic("typing starts with something to measure")
-  var sketch = @plan.job.sketch
-  sketch.measure(Measurement.new(from, to, direction, length))
-  _ = @redraw(sketch, Pen { ..@pen, mark: none })
+  new = Measurement.new(from, to, direction, length)
+  job = @plan.job.with_measurement(new)
+  @mode = :drawing
+  if @plan.job.sketch.measurements.first_where(taken => new.disputes(taken)) is some(earlier) {
+    question = Mode.asking_to_replace(earlier, new)
+    if @plan_or_refuse(job) is not none { @mode = question }
+  } else {
+    _ = @change(job, Pen { ..@pen, mark: none })
+  }
+}
+
+// This is for when she has confirmed it.
+pub fn App.replace_distance(edit self, new: Measurement) {
+  _ = @change(@plan.job.with_measurement(new), Pen { ..@pen, mark: none })
   @mode = :drawing
 }
 
@@ -319,11 +331,7 @@ fn App.redraw(edit self, take sketch: Sketch, pen: Pen) -> Bool {
 fn App.change(edit self, job: Job, pen: Pen) -> Bool {
   claim if result { @plan.job == job } else { @plan.job == old @plan.job and @pen == old @pen }
 
-  next = Plan.of(job) catch refusal {
-    @refuse(refusal.message(job.stock.kind))
-    return false
-  }
-
+  next = @plan_or_refuse(job) else return false
   if job != @plan.job {
     @past.push(@snapshot())
     @future.clear()
@@ -331,6 +339,13 @@ fn App.change(edit self, job: Job, pen: Pen) -> Bool {
 
   (@plan, @pen) = (Frozen.of(next), pen)
   true
+}
+
+fn App.plan_or_refuse(edit self, job: Job) -> Plan? {
+  Plan.of(job) catch refusal {
+    @refuse(refusal.message(job.stock.kind))
+    return none
+  }
 }
 
 pub fn App.undo(edit self) {

@@ -19,8 +19,9 @@ claim never uses Sketch.join except [App.join]
 // Pipe is only resized by < and >, and by choosing another pipe.
 claim never uses Sketch.resize except [App.resize, App.cycle_pipe]
 
-// A distance is only recorded by the command that keeps all the earlier ones.
-claim never uses Sketch.measure except [App.measure]
+// A distance is only recorded by the command that keeps all the earlier ones, or as the answer to
+// the question of whether to replace one.
+claim never uses Sketch.measure except [App.measure, view.replace_question]
 
 // Files are only written by the save that checks what's there first.
 claim never uses files except [files.read, JobFile.save]

@@ -86,6 +86,13 @@ test "a job is saved however the program ends, and carries on from there" {
   expect main() == 0 and saved_cuts() == [:ready(5000, 4880), :ready(3000, 2880)]
 }
 
+test "Ctrl-C at the question of replacing a distance keeps the old one, and quits" {
+  run_as_written()
+  Env.arguments = ["job.json"]
+  Stdin.after(1s, "u500\r300\r\x03")
+  expect main() == 130 and saved_cuts() == [:ready(5000, 5000)]
+}
+
 test "the last change is saved after SIGTERM" {
   run_as_written()
   Env.arguments = ["job.json"]

@@ -28,6 +28,11 @@ pub fn Job.new() -> Job {
   Job { sketch: Sketch.new(:medium), stock: Stock.typical(:copper) }
 }
 
+pub fn Job.with_measurement(take self, new: Measurement) -> Job {
+  @sketch.measure(new)
+  self
+}
+
 // Returns the pipes that the job uses, largest first.
 pub fn Job.pipes(self) -> List<Pipe> { @sketch.bores().map(bore => @stock.kind.pipe(bore)) }
 

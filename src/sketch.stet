@@ -49,6 +49,18 @@ pub fn Measurement.is_between(self, one: Size, other: Size) -> Bool {
   @touches(one) and @touches(other)
 }
 
+// Returns whether the two are of the same distance, and give it another length or direction.
+pub fn Measurement.disputes(self, other: Measurement) -> Bool {
+  @axis == other.axis
+    and other.is_between(@low, @high)
+    and (@length != other.length or @is_opposite_to(other))
+}
+
+// Of two measurements of one distance, returns whether they run opposite ways. A 0 runs neither.
+pub fn Measurement.is_opposite_to(self, other: Measurement) -> Bool {
+  @low != other.low and @length > 0 and other.length > 0
+}
+
 // No field has a default, which would stand in for one that a file had lost.
 pub type Sketch {
   pub readonly point_count: Size,

@@ -7,6 +7,7 @@ import ./length { Length }
 import ./paper
 import ./sheet
 import ./sidebar
+import ./sketch { Measurement }
 import ./stock_dialog
 import ./typing
 
@@ -62,6 +63,10 @@ pub fn show(edit state: App) {
     :asking_which_way(length) => {
       workspace(state)
       direction_entry(edit state, length)
+    }
+    :asking_to_replace(earlier, new) => {
+      workspace(state)
+      replace_question(edit state, earlier, new)
     }
     :editing_stock(row, typed) => {
       workspace(state)
@@ -193,6 +198,39 @@ fn direction_entry(edit state: App, length: Length) {
 
   if ui.is_pressed(:escape, help: "cancel") { state.mode = :drawing }
   ui.key_help()
+}
+
+pub fn replace_question(edit state: App, earlier: Measurement, new: Measurement) {
+  (from, to) = end_names(state)
+  unit = state.plan.unit()
+  var was = unit.with_symbol(earlier.length), instead = unit.with_symbol(new.length)
+  if new.is_opposite_to(earlier) {
+    way = if state.ends() == (new.low, new.high) {
+      new.axis.forward
+    } else {
+      new.axis.forward.opposite
+    }
+
+    was.add(" {way.opposite.name}")
+    instead.add(" {way.name}")
+  }
+
+  ui.text("{from} to {to} is {was}. Replace it with {instead}?", style: Style {
+    color: :yellow,
+    bold: true,
+  })
+
+  ui.label("Enter replaces it. Any other key keeps it.", style: Style { dim: true })
+
+  ui.on_event(event => {
+    match event {
+      :key(:char('c'), :ctrl) => return false
+      :key(:enter, :plain) => state.replace_distance(new)
+      else => state.mode = :drawing
+    }
+
+    true
+  })
 }
 
 fn is_steered(direction: Direction) -> Bool {

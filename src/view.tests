@@ -53,7 +53,7 @@ test "a distance that's typed partway along a pipe is for all of it" {
 }
 
 test "typing again corrects a distance" {
-  expect cuts_after("e500\r6000\x7f\r") == [:ready(6000, 6000)]
+  expect cuts_after("e500\r6000\x7f\r\r") == [:ready(6000, 6000)]
 }
 
 test "a distance that can't be read stays on the screen, to be corrected" {
@@ -154,7 +154,7 @@ test "t goes through the measurements, and x erases one" {
   keys = "meve1000\rw300\r"
   expect cuts_after(keys + each("tx", "tttx")) == [:unmeasured, :ready(3000, 2770)]
   expect cuts_after(keys + each("ttx", "x")) == [:unmeasured, :unmeasured]
-  expect cuts_after(keys + "t1100\r")[0] == :ready(8000, 7770)
+  expect cuts_after(keys + "t1100\r\r")[0] == :ready(8000, 7770)
   expect screen_after(keys + "wx").contains("Nothing was typed")
 }
 
@@ -954,4 +954,23 @@ test "the question comes after the one about direction" {
   expect new_screen_after(keys + "meu600\r").contains("which way?")
   expect new_screen_after(keys + "meu600\ru").contains("A to C is 500 mm. Replace it with 600 mm?")
   expect millimeters_to_cut(keys + "meu600\ru\r") == [988, 588]
+}
+
+test "a distance that's turned round is asked about with both directions, unless it's 0" {
+  expect new_job_after("mued0\rut0\rd").mode == :drawing
+  expect new_screen_after("mued0\rut50\rd").contains("A to D is 0 mm. Replace it with 50 mm?")
+  expect new_screen_after("mued50\rut50\rd")
+    .contains("A to D is 50 mm up. Replace it with 50 mm down?")
+  expect new_screen_after("mued50\rumuwd60\ru")
+    .contains("D to A is 50 mm down. Replace it with 60 mm up?")
+}
+
+test "any key but Enter keeps the old distance, and does nothing else" {
+  keys = "u500\re1000\r" + each("", "t")
+  earlier = new_job_after(keys)
+  others = ["\x1b", "\t", "\x7f", "\x08", "\x1a", "\n", left, down, "\x1b[E", pasted("12\r")]
+  for key in "nsewudmxtjvc<>zyfpq?+.5 Y".chars.map(glyph => "{glyph}")
+      + others.map(key => "{key}") {
+    expect new_job_after("{keys}300\r{key}") == earlier
+  }
 }
