@@ -974,3 +974,25 @@ test "any key but Enter keeps the old distance, and does nothing else" {
     expect new_job_after("{keys}300\r{key}") == earlier
   }
 }
+
+const ctrl_h = "\x08"
+
+test "an arrow between two distances shows as ?, and they aren't read as one" {
+  keys = "{right}800{up}450\r"
+  expect new_screen_after(keys).contains("center to center: 800?450▏")
+  expect new_screen_after(keys).contains("Type a distance such as")
+  expect millimeters_to_cut(keys) == []
+  expect millimeters_to_cut(keys + "\x7f".repeat(4) + "\r") == [800]
+}
+
+test "Ctrl-H is Backspace, in a distance, in a figure and in the sketch" {
+  expect millimeters_to_cut("e1209{ctrl_h}0\r") == [1200]
+  expect millimeters_to_cut("u500\ref19{ctrl_h}4\r") == [486]
+  expect new_job_after("eu{ctrl_h}") == new_job_after("eu\x7f")
+}
+
+test "a figure with a Tab in it is refused" {
+  expect words_of(new_screen_after("f1\t4\r")).contains("elbow 1?4▏ mm")
+  expect words_of(new_screen_after("f1\t4\r\x1bf")).contains("elbow 12 mm")
+  expect millimeters_to_cut("u500\ref14" + each(up, down)) == [486]
+}
