@@ -1,4 +1,5 @@
 // A Session runs the view with no terminal.
+import extra/tui { Event, Mods }
 import ./cuts { Cut }
 import ./plan { Job, Plan }
 import ./printed { cells, section }
@@ -995,4 +996,50 @@ test "a figure with a Tab in it is refused" {
   expect words_of(new_screen_after("f1\t4\r")).contains("elbow 1?4▏ mm")
   expect words_of(new_screen_after("f1\t4\r\x1bf")).contains("elbow 12 mm")
   expect millimeters_to_cut("u500\ref14" + each(up, down)) == [486]
+}
+
+// Returns each key with each of its modifiers, and one that the terminal's parser doesn't know.
+fn every_key() -> List<Event> {
+  var keys: List<Key> = [:enter, :tab, :backspace, :escape, :up, :down, :left, :right]
+  keys.extend([:home, :end, :page_up, :page_down, :insert, :delete, :function(1), :char('é')])
+  for byte in u8(' ')..='~' { keys.push(:char(Char(byte))) }
+  var events: List<Event> = [:unknown(copy "\x1b[E".bytes)]
+  for mods in Mods.all { events.append(keys.map(key => Event.key(key, mods))) }
+  events
+}
+
+fn with_event(take state: App, event: Event) -> App {
+  var session = ui.Session.new((20, 8))
+  session.send_event(event)
+  _ = session.render((edit provider) => with ui.View = edit provider { show(edit state) })
+  state
+}
+
+fn is_a_backspace(event: Event) -> Bool { event is :key(:backspace, _) | :key(:char('h'), :ctrl) }
+
+test "every key ends an entry or shows in it, apart from those that quit, suspend and redraw" {
+  is_figure = each(false, true)
+  typing_12 = new_job_after(if is_figure { "ef12" } else { "e12" })
+  for event in every_key() {
+    expected: Text = match event {
+      :key(:enter | :escape, :plain) => ""
+      :key(:up | :down, :plain) if is_figure => ""
+      :key(:char('c' | 'z' | 'l'), :ctrl) => "12"
+      :key(:char(glyph), :plain) => "12{glyph}"
+      else => if is_a_backspace(event) { "1" } else { "12?" }
+    }
+
+    mode = with_event(typing_12, event).mode
+    entry = if mode is :typing(typed) | :editing_stock(_, typed) { typed } else { "" }
+    expect entry == expected
+  }
+}
+
+test "an entry with a ? anywhere in it is refused" {
+  (unit_keys, whole) = each(("", "87.5"), ("f{left.repeat(2)}\r", `2' 6 1/2"`))
+  start = unit_keys + each("e", "ef")
+  expect new_job_after("{start}{whole}\r").plan.job != new_job_after(start).plan.job
+  for at in 1..=whole.size {
+    expect refusal_of("\r", "{start}{whole[..at]}\t{whole[at..]}").starts_with("Type a distance")
+  }
 }
