@@ -39,6 +39,7 @@
 - Erasing an end erases the measurements to it, and says so.
 - Lengths are exact to a tenth of a millimeter or a sixteenth of an inch. Anything finer is refused and not rounded, and so is anything over 4,294,967,295 of those.
 - A paste, or any digit or sign that isn't a command, starts a distance. It's read whole or refused, so `.75` has to be typed as `0.75` or `3/4`.
+- Once a distance or a figure has been started, a key that has no other use there shows in it as `?`, and the entry is refused until Backspace has removed that. Ctrl-C, Ctrl-Z and Ctrl-L still quit, suspend and redraw. Ctrl-H is Backspace everywhere.
 - A piece that's too short is kept in the sketch and flagged. A sheet with a missing distance or such a piece still prints, headed NOT READY.
 - A piece whose cut is longer than the stock length is made up from as few lengths as possible, joined by couplings of its own size. From its first letter on, each length is as long as it can be while those after it still go fully into their fittings.
 - If no lengths of stock would all go into their fittings, the piece's cut is `can't make` and the sheet is NOT READY. It's listed among the pieces that are too short, and adds no pipe or couplings to the van list.
@@ -47,7 +48,7 @@
 - `f` and the sheet list five figures for each size in the job, and then those of the reducing tees, couplings and reducers that it has. That includes the coupling for any piece that's longer than the stock, even one that can't be made. The stock length comes last, with no size, and the sheet leaves it out if it's 0. A changed figure affects no other, and is kept while it's out of use.
 - With several sizes, the van list goes by elbows, tees, valves, couplings, reducers and pipe, each largest first. A size's pipe total says if any of its own pieces aren't ready. The screen counts fittings by kind alone.
 - With several sizes, each section has its size beside it once, as in `Ø15`, where no other section's pipe is as near. The screen shows those that fit.
-- Enter, Up or Down sets an allowance that's been typed, and Esc drops it. Until then, the pipe can't be changed. If that adds or removes a coupling's row, the highlight keeps to its figure.
+- Enter, Up or Down sets an allowance that's been typed, and Esc drops it. Until then, Left and Right show as `?` and don't change the pipe. If that adds or removes a coupling's row, the highlight keeps to its figure.
 - A sketch is clear if no fitting or end is hidden, no piece lies over another along the same line, and no letter, distance or section's size is left out. A point that was measured to, shown as `+`, counts as an end. Crossings are fine.
 - A sketch that's clear, at up to three times its size, is printed as drawn. Otherwise the sheet draws some pipes longer, and none shorter, and keeps it compact. A job always prints the same way, and the drawing on the screen, the saved job and the letters don't change.
 - If a sketch can't be cleared, the sheet keeps the stretches that helped. It names each fitting or end that's still hidden, and each piece that still lies over another.

@@ -257,7 +257,7 @@ fn drawing_keys(edit state: App) {
   if ui.is_pressed(:char('t')) { state.next_measurement() }
   if ui.is_pressed(:tab) { state.next_question() }
   if ui.is_pressed(:char('j')) { state.join() }
-  if ui.is_pressed(:backspace) { state.erase_step() }
+  if ui.is_pressed(:backspace) or ui.is_pressed(:char('h'), mods: :ctrl) { state.erase_step() }
   if ui.is_pressed(:char('+')) { state.stretch() }
   if ui.is_pressed(:char('z')) { state.undo() }
   if ui.is_pressed(:char('y')) { state.redo() }
