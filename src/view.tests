@@ -1043,3 +1043,47 @@ test "an entry with a ? anywhere in it is refused" {
     expect refusal_of("\r", "{start}{whole[..at]}\t{whole[at..]}").starts_with("Type a distance")
   }
 }
+
+// Returns the sketch as the screen shows it, and as the sheet does.
+fn sketches_after(keys: Str) -> [Text; 2] {
+  beside_list = new_screen_after(keys)
+    .lines()
+    .filter(line => line.contains("│"))
+    .map(line => "{line.cut_text("│").0}")
+  parts = sheet_after(keys).cut_text("\n\nNorth is").0.split_text("\n\n")
+  [beside_list.join("\n"), parts[parts.size - 1]]
+}
+
+const measured_in_the_middle = "eee2000\rwmw300\r"
+
+test "a distance that spans a + has its letters, on the screen and on the sheet" {
+  (keys, lettered, number, cuts): (Str, Str, Str, List<Int>) = each(
+    (measured_in_the_middle, "A-D 2000", "2000", [2000]),
+    ("ee2000\ru500\rdwmeu500\ru", "A-C 2000", "500", [1988, 488]),
+    ("meveee3000\rwwwwe1000\reme300\r", "B-E (2000)", "1000", [980, 1980]),
+  )
+  for shown in sketches_after(keys) {
+    expect shown.contains(lettered) and shown.count("2000") == 1 and shown.count("-") == 1
+    expect shown.contains(number)
+  }
+
+  expect millimeters_to_cut(keys) == cuts and not redrawn.has_notes(sheet_after(keys))
+  expect section(sheet_after(measured_in_the_middle), "ALSO MEASURED") == ["B to C: 300 east"]
+}
+
+test "a distance between neighboring points is written alone, and so is a question" {
+  expect sketches_after(measured_in_the_middle + "mw500\r")[1] == """
+    A
+    ○⣄⡀
+     ⠈⠙500⡀ B
+         ⠈⠙⠳+⣄⡀
+             ⠈⠙300⡀ C
+                 ⠈⠙⠳+⣄⡀
+                     ⠈(1200)
+                         ⠈⠙⠳○
+                            D
+    """
+  for shown in sketches_after(each("e700\re2000\re300\r", "eeu500\rdwmeu500\ru")) {
+    expect not shown.contains("-")
+  }
+}
