@@ -1,6 +1,6 @@
 import random
-import ./compass { Direction }
-import ./model { Model }
+import ./compass { Axis, Direction }
+import ./model { Hand, Line, Model }
 import ./pipes { Bore }
 import ./printed { Expected }
 import ./redrawn
@@ -85,6 +85,25 @@ fn Both.with_sizes(take self, seed: Int) -> Both {
   self
 }
 
+// Measures sideways from the plain points along each pipe, so that its distance spans a +.
+fn Both.with_offsets(take self, seed: Int) -> Both {
+  var rng = random.new(seed)
+  for link in copy @model.drawing.links {
+    if @model.drawing.is_stop(link.high) { continue }
+    (from, to) = (Size(link.high), rng.below(@sketch.point_count))
+    axis = Axis.all[(Int(link.axis) + 1 + rng.below(2)) % 3]
+    @model.hand = Hand { point: to, mark: from }
+    if from == to or not @model.asks_which_way() { continue }
+    offset = @model.drawing.length_of(Line { points: [from, to], axis }) else continue
+    ticks = u32.of(offset.abs()) else continue
+    way = if offset < 0 { axis.forward.opposite } else { axis.forward }
+    @sketch.measure(Measurement.new(from, to, way, ticks))
+    @model.measure(ticks, way)
+  }
+
+  self
+}
+
 fn with_step(take sketch: Sketch, from: Size, way: Direction) -> Sketch {
   _ = sketch.steer(from, way)
   sketch
@@ -103,6 +122,7 @@ test "runs of 20 pieces come out clear, however wide their numbers" {
   run = random_run(seed, 20, ways_for(seed), max_ticks)
   run.check(is_metric: seed % 3 == 0)
   run.with_sizes(seed).check(is_metric: seed % 3 == 0)
+  run.with_offsets(seed).with_sizes(seed).check(is_metric: seed % 3 == 0)
 }
 
 test "any run of up to 20 pieces comes out clear" (
@@ -115,6 +135,16 @@ test "any run of up to 20 pieces comes out clear" (
   run = random_run(seed, 1 + size % 20, ways_for(seed), max(Int(max_ticks), 1))
   run.check(is_metric)
   run.with_sizes(seed).check(is_metric)
+  run.with_offsets(seed).check(is_metric)
+}
+
+// Each of these is clear with bare numbers, and is too tight for the quick try with their letters.
+test "a long run isn't left unclear for the letters on its numbers" {
+  set_time_limit(120s)
+  seed = each(158, 222, 237, 254, 280, 321, 365, 380, 604, 789, 970, 1053, 1100, 1429)
+  max_ticks = [30_000, 100_000_000][seed / 4 % 2]
+  run = random_run(seed, 45, ways_for(seed), max_ticks)
+  run.with_offsets(seed).with_sizes(seed).check(is_metric: true)
 }
 
 test "a run that goes round and round the same lines comes out clear" {

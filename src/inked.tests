@@ -124,6 +124,30 @@ fn number_for(line: Line, expected: Expected) -> Text {
   if is_typed { expected.written(length) } else { "({expected.written(length)})" }
 }
 
+// Returns the part of the line between the symbols on either side of the label.
+fn Label.part_of(self, line: Line, drawing: Drawing, zoom: Int) -> Line {
+  places = line.points.map(point => place_of(point, drawing, zoom))
+  var from = 0
+  for to in 1..places.size {
+    if symbol_at(line.points[to], drawing) is none { continue }
+    if @is_across(places[from], places[to]) {
+      return Line { ..line, points: line.points[from..to + 1] }
+    }
+
+    from = to
+  }
+
+  panic("the label is between two points")
+}
+
+// She reads a number alone as the distance between the points on either side of it, so one that's
+// of anything else has to name its ends.
+fn Label.is_true_of(self, line: Line, expected: Expected, zoom: Int) -> Bool {
+  number = number_for(line, expected)
+  if number == "?" or @part_of(line, expected.drawing, zoom) == line { return @text == number }
+  @text == "{expected.name(line)} {number}"
+}
+
 // Each number is written across its own pipe and no other, and each letter is beside its point.
 // None is left out, unless the picture says so.
 pub fn check_labels(drawn: Picture, expected: Expected, zoom: Int) {
@@ -137,7 +161,7 @@ pub fn check_labels(drawn: Picture, expected: Expected, zoom: Int) {
         place_of(line.high(), drawing, zoom),
       )
     )
-    is_number = under is [line] and label.text == number_for(line, expected)
+    is_number = under is [line] and label.is_true_of(line, expected, zoom)
     is_letter = lettered.any(
       point => label.text == expected.letter(point)
         and label.is_beside(place_of(point, drawing, zoom))
