@@ -18,6 +18,7 @@
 12. With a stock length set, no length that I'm told to cut is longer than it.
 13. With a stock length of 0, every job prints exactly as it did before there were stock lengths.
 14. A distance that I typed is never replaced by another unless I confirm it.
+15. Every distance in the sketch is true of the two points that it appears to belong to.
 
 ## Other rules
 - An open end has no allowance, so its distance is measured to the end of the pipe.
@@ -49,8 +50,10 @@
 - With several sizes, the van list goes by elbows, tees, valves, couplings, reducers and pipe, each largest first. A size's pipe total says if any of its own pieces aren't ready. The screen counts fittings by kind alone.
 - With several sizes, each section has its size beside it once, as in `Ø15`, where no other section's pipe is as near. The screen shows those that fit.
 - Enter, Up or Down sets an allowance that's been typed, and Esc drops it. Until then, Left and Right show as `?` and don't change the pipe. If that adds or removes a coupling's row, the highlight keeps to its figure.
+- On the screen and the sheet, a number alone is the distance between the points on either side of it. One whose pipe runs through a `+` has its letters, as in `A-D 2000` or `A-D (2000)`, and is left out if they don't fit. A `?` has none. The pen, the mark and a point that the line only passes behind don't count.
 - A sketch is clear if no fitting or end is hidden, no piece lies over another along the same line, and no letter, distance or section's size is left out. A point that was measured to, shown as `+`, counts as an end. Crossings are fine.
 - A sketch that's clear, at up to three times its size, is printed as drawn. Otherwise the sheet draws some pipes longer, and none shorter, and keeps it compact. A job always prints the same way, and the drawing on the screen, the saved job and the letters don't change.
+- The letters on its numbers never cost a run its clear sketch. If nothing else makes room for them, every pipe is drawn twice as long, as often as that takes.
 - If a sketch can't be cleared, the sheet keeps the stretches that helped. It names each fitting or end that's still hidden, and each piece that still lies over another.
 - Letters follow the order in which points were drawn, so they can shift when a fitting is added or removed.
 - A job is saved only if a file is named. Without one, `q` asks first if any pipe is drawn, also from the sheet and the list of keys. Enter prints and quits. A paste, or any other key but Ctrl-C, only goes back.

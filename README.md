@@ -74,6 +74,8 @@ The lengths go from the piece's first letter, and only the last has to be cut. *
 
 Once every piece has its distance, the sheet is headed NOT READY if two pieces would meet without being joined, as in a loop that you forgot to close with `j`. They meet if your measurements put their center lines through a common point, ends included, other than a fitting that they share. **Only center lines count, so near misses aren't checked.**
 
+In the sketch, a number alone is the distance between the two points on either side of it. One that spans a `+`, which is a point that you measured to, has its letters, as in `A-D 2000`.
+
 The sheet draws pipes longer by itself where its sketch would otherwise hide a fitting or an end, lay one piece over another, or leave out a letter, a distance or a section's size. **Any run of up to 20 pieces without a closed loop comes out clear.** Other runs get a quick try, and notes under the sketch say what's still hidden. Your own drawing doesn't change.
 
 **Unions aren't on the list.** Add your own where a threaded loop needs one to be screwed together.
@@ -115,8 +117,8 @@ Two more rules are checked each time, as the program runs. Every loop has to clo
 ## What's only tested
 - **The keys.** src/sessions.tests types random sessions into the program and into a slow model that keeps its own drawing, src/model.tests. It compares the sketch, the sizes, the pen, the mark, the highlighted piece, the cuts with and without a stock length, and what's refused after each command. Other tests type or paste random entries, and press random keys among the allowances, to see that nothing is dropped. All 34 figures of a job that uses every one are read and changed at 80 by 24. Each command's key is also tried as an answer to `q`'s question.
 - **The sheet and the sidebar.** Those sessions' cuts, totals, fittings and warnings are read back and compared with the model's, in millimeters and in inches. A number that's cut off by the screen's edge is marked with an ellipsis.
-- **The picture.** In those sessions, and in every drawing of five steps that has a crossing, lines touch only where they're joined. In the sessions, each number is also on its own pipe, and each size is nearer to its own section than to any other. On the screen, and on a sheet that couldn't be cleared, a fitting can be hidden behind another, and pipes that are drawn along the same line can look joined. The sessions check that the sheet names just those, under the picture.
-- **Clearing the printed sketch.** Random runs of up to 20 pieces, in one size and in several, spirals and runs of five steps all have to come out clear, with no pipe shorter than it was drawn. Those of five steps may gain only two. A sketch that's already clear has to print as it was drawn.
+- **The picture.** In those sessions, and in every drawing of five steps that has a crossing, lines touch only where they're joined. In the sessions, each number is also on its own pipe, and has its letters exactly if it spans a `+`. Each size is nearer to its own section than to any other. On the screen, and on a sheet that couldn't be cleared, a fitting can be hidden behind another, and pipes that are drawn along the same line can look joined. The sessions check that the sheet names just those, under the picture.
+- **Clearing the printed sketch.** Random runs of up to 20 pieces, in one size and in several, spirals and runs of five steps all have to come out clear, with no pipe shorter than it was drawn. Those of five steps may gain only two. A sketch that's already clear has to print as it was drawn. Some longer runs, which the letters on their numbers would crowd, have to come out clear too.
 - **The built-in allowances** are compared with each pipe's size, and between the two units. Nothing checks them against real fittings.
 - **Reading and writing lengths, and saving,** including a failing disk, a sheet that can't be printed and two programs that save at once. A file is refused if any one of its parts is taken out, or if it's cut short. Files from before there were sizes or stock lengths still open. An edit that leaves a whole job, such as another number, can't be noticed.
 

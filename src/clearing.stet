@@ -4,8 +4,9 @@
 // that isn't needed. It counts its effort and never reads a clock, so a job always prints the same.
 import ./compass { Axis }
 import ./grid { Position, Spot }
-import ./picture { Picture }
+import ./picture { Numbers, Picture }
 import ./plan { Job, Plan }
+import ./sketch { Sketch }
 
 // A run with no loop and at most this many pieces is cleared, whatever effort that takes.
 const max_sure_pieces = 20
@@ -20,18 +21,44 @@ const max_stretch = 6
 pub fn cleared(plan: Plan) -> Plan {
   claim says_the_same(result, plan)
 
-  if is_clear(plan) { return plan }
-  var search = Search.new(plan)
-  layout = search.spread_out()
-  redrawn = search.redrawn(search.tightened(layout).positions)
+  var redrawn = searched(plan, :lettered)
+  if picture.has_lettered_numbers(plan) and not is_clear(redrawn) {
+    if doubled_for_letters(plan) is some(larger) { redrawn = larger }
+  }
+
   if not says_the_same(redrawn, plan) { panic("stretching changes only the picture") }
   redrawn
 }
 
-fn is_clear(plan: Plan) -> Bool {
+fn searched(plan: Plan, numbers: Numbers) -> Plan {
+  if is_clear(plan, numbers) { return plan }
+  var search = Search.new(plan, numbers)
+  layout = search.spread_out()
+  search.redrawn(search.tightened(layout).positions)
+}
+
+// The letters on its numbers never cost a run its clear sketch. If it's clear without them, each
+// point has a place for its own letter at any size, and doubling makes room for all the rest.
+fn doubled_for_letters(plan: Plan) -> Plan? {
+  var longer = searched(plan, :bare)
+  if not is_clear(longer, :bare) { return none }
+  while not is_clear(longer) {
+    var sketch = longer.job.sketch
+    sketch.split_steps(_ => true)
+    longer = on_sketch(plan, sketch)
+  }
+
+  longer
+}
+
+fn on_sketch(plan: Plan, take sketch: Sketch) -> Plan {
+  Plan.of(Job { sketch, stock: plan.job.stock }) catch _ { panic("stretching keeps a job valid") }
+}
+
+fn is_clear(plan: Plan, numbers: Numbers = :lettered) -> Bool {
   picture.hidden_points(plan).is_empty()
     and picture.overlaps(plan).is_empty()
-    and not Picture.enlarged_to_fit(plan).is_crowded()
+    and not Picture.enlarged_to_fit(plan, numbers).is_crowded()
 }
 
 // A piece has its ends, its axis and its numbers. Any point that isn't plain pipe has a letter.
@@ -81,13 +108,14 @@ type Layout {
 
 type Search {
   plan: read Plan,
+  numbers: Numbers,
   legs: List<Leg>,
   legs_at: List<List<Leg>>,  // There's a list for each point.
   must_clear: Bool,
   effort: Int = 0,
 }
 
-fn Search.new(plan: Plan) -> Search {
+fn Search.new(plan: Plan, numbers: Numbers) -> Search {
   (sketch, legs) = (plan.job.sketch, legs_of(plan))
   var legs_at = List<List<Leg>>.filled(sketch.point_count, [])
   for leg in legs {
@@ -96,7 +124,13 @@ fn Search.new(plan: Plan) -> Search {
   }
 
   has_loop = sketch.steps.size >= sketch.point_count
-  Search { plan, legs, legs_at, must_clear: plan.pieces.size <= max_sure_pieces and not has_loop }
+  Search {
+    plan,
+    numbers,
+    legs,
+    legs_at,
+    must_clear: plan.pieces.size <= max_sure_pieces and not has_loop,
+  }
 }
 
 fn Search.is_out_of_effort(self) -> Bool { not @must_clear and @effort > quick_effort }
@@ -219,7 +253,7 @@ fn Search.count_lost_labels(edit self, positions: [Position]) -> Int {
   // Drawing takes a while for each point, and planning takes a little for each pair of them.
   points = redrawn.positions.size
   @effort += points * (30 + points / 10)
-  Picture.of(redrawn).lost_labels
+  Picture.of(redrawn, numbers: @numbers).lost_labels
 }
 
 // Returns the sketch's width plus its height. A step across takes twice the paper of a step down.
@@ -239,5 +273,5 @@ fn Search.redrawn(self, positions: [Position]) -> Plan {
     }
   }
 
-  Plan.of(Job { sketch, stock: @plan.job.stock }) catch _ { panic("stretching keeps a job valid") }
+  on_sketch(@plan, sketch)
 }

@@ -33,6 +33,9 @@ fn Place.of_dot(x: Int, y: Int) -> Place { Place { column: x.floor_div(2), row: 
 
 pub data Cell { glyph: Char, ink: Ink }
 
+// A picture with bare numbers is only for working out where pipes go, and mustn't be shown.
+pub type Numbers = lettered | bare
+
 pub type Picture {
   pub readonly cells: Map<Place, Cell> = Map(),
   // This counts the labels that were left out, because they would have covered something.
@@ -43,7 +46,12 @@ pub type Picture {
 }
 
 // Pipe between the `selected` points is highlighted.
-pub fn Picture.of(plan: Plan, selected: [Size] = [], zoom: Int = 1) -> Picture {
+pub fn Picture.of(
+  plan: Plan,
+  selected: [Size] = [],
+  zoom: Int = 1,
+  numbers: Numbers = :lettered,
+) -> Picture {
   var picture = Picture { zoom }
   in_front = points_in_front(plan)
   picture.draw_pipes(plan, in_front, Set.of(selected))
@@ -54,20 +62,24 @@ pub fn Picture.of(plan: Plan, selected: [Size] = [], zoom: Int = 1) -> Picture {
     }
   }
 
-  for at in 0..plan.dimensions.size { picture.label_dimension(plan, at) }
-  for point, letter in plan.letters { picture.label_point(picture.place_of(plan, point), letter) }
+  // Numbers usually get first choice. But one with letters can take every place beside a point,
+  // however long the pipes are, so at the largest size it gives way.
+  are_points_first = zoom == max_zoom and numbers == :lettered and has_lettered_numbers(plan)
+  if are_points_first { picture.label_points(plan) }
+  for at in 0..plan.dimensions.size { picture.label_dimension(plan, at, numbers) }
+  if not are_points_first { picture.label_points(plan) }
   if plan.has_several_sizes() { picture.label_sections(plan, in_front) }
   picture
 }
 
 // No zoom separates pipes that are drawn on top of each other, so then the smallest will do.
-pub fn Picture.enlarged_to_fit(plan: Plan) -> Picture {
+pub fn Picture.enlarged_to_fit(plan: Plan, numbers: Numbers = :lettered) -> Picture {
   for zoom in 1..=max_zoom {
-    drawn = Picture.of(plan, zoom: zoom)
+    drawn = Picture.of(plan, zoom: zoom, numbers: numbers)
     if not drawn.is_crowded() { return drawn }
   }
 
-  Picture.of(plan)
+  Picture.of(plan, numbers: numbers)
 }
 
 pub fn Picture.is_crowded(self) -> Bool { @lost_labels > 0 }
@@ -171,6 +183,10 @@ fn Picture.dots_between(
   dots
 }
 
+fn Picture.label_points(edit self, plan: Plan) {
+  for point, letter in plan.letters { @label_point(@place_of(plan, point), letter) }
+}
+
 fn Picture.label_point(edit self, at: Place, letter: Str) {
   (left, right) = (-1 - letter.size, 2)
   offsets = [(0, -1), (0, 1), (left, 0), (right, 0), (right, 1), (left, 1), (right, -1), (left, -1)]
@@ -178,16 +194,28 @@ fn Picture.label_point(edit self, at: Place, letter: Str) {
   @label(letter, :letter, starts, owner: none)
 }
 
+// A number alone would be read as the distance to a + that its pipe runs through.
+fn needs_letters(dimension: Dimension, plan: Plan) -> Bool {
+  between = dimension.points[1..dimension.points.size - 1]
+  dimension.reading != :missing and between.any(point => plan.letters.has(point))
+}
+
+pub fn has_lettered_numbers(plan: Plan) -> Bool {
+  plan.dimensions.any(dimension => needs_letters(dimension, plan))
+}
+
 // The number is written across its own pipe, so it can't be taken for another's. It goes as near to
 // the middle as there's room, and never on a row where the pen could hide a digit.
-fn Picture.label_dimension(edit self, plan: Plan, at: Size) {
+fn Picture.label_dimension(edit self, plan: Plan, at: Size, numbers: Numbers) {
   dimension = plan.dimensions[at]
-  (text, ink): (Text, Ink) = match dimension.reading {
+  (number, ink): (Text, Ink) = match dimension.reading {
     :measured(length) => (plan.unit().format(length), :measured)
     :deduced(length) => ("({plan.unit().format(length)})", :deduced)
     :missing => ("?", :missing)
   }
 
+  has_letters = numbers == :lettered and needs_letters(dimension, plan)
+  text = if has_letters { "{plan.name_of(dimension.span)} {number}" } else { number }
   var starts = List<Place>()
   for place in @middle_first(plan, dimension) {
     for before in List.filled_by(text.size, i => i).sorted_by(i => (2 * i + 1 - text.size).abs()) {

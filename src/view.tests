@@ -1087,3 +1087,17 @@ test "a distance between neighboring points is written alone, and so is a questi
     expect not shown.contains("-")
   }
 }
+
+test "a number whose letters are cut off by the screen's edge is marked" {
+  var cut_off = 0
+  for columns in 40..100 {
+    for line in screen_after(measured_in_the_middle + "eeuee", (columns, 24)).lines() {
+      (paper_part, _) = line.cut_text("│")
+      if not paper_part.contains("2000") or paper_part.contains("A-D 2000") { continue }
+      expect paper_part.starts_with("…")
+      cut_off += 1
+    }
+  }
+
+  expect cut_off > 0
+}
