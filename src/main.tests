@@ -93,6 +93,22 @@ test "Ctrl-C at the question of replacing a distance keeps the old one, and quit
   expect main() == 130 and saved_cuts() == [:ready(5000, 5000)]
 }
 
+test "holding Backspace to clear a distance erases no pipe" {
+  run_as_written()
+  Env.arguments = ["job.json"]
+  Stdin.after(1s, "u800\re2000\rd450\rq")
+  expect main() == 0
+  saved = io.read_text("job.json")
+
+  held = "46" + "\x7f".repeat(6)
+  Stdin.after(1s, held + "q")
+  expect main() == 0 and io.read_text("job.json") == saved
+  expect saved_cuts() == [:ready(8000, 7880), :ready(20_000, 19_760), :ready(4500, 4380)]
+
+  Stdin.after(1s, held + "\x1b\x7fq")
+  expect main() == 0 and saved_cuts() == [:ready(8000, 7880), :ready(20_000, 19_880)]
+}
+
 test "the last change is saved after SIGTERM" {
   run_as_written()
   Env.arguments = ["job.json"]
