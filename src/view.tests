@@ -1101,3 +1101,30 @@ test "a number whose letters are cut off by the screen's edge is marked" {
 
   expect cut_off > 0
 }
+
+test "however a distance is emptied, the Backspaces that follow change nothing, and say why" (
+  choices: List<(u8, Bool)>,
+  are_ctrl_h: List<Bool>,
+) {
+  start = "u800\re2000\r" + each("", "mw", "t", "d")
+  (text, keys) = entry(choices.first_items(3))
+  typed = "4{keys}" + each("", "\t", "\t\r")
+  var state = new_job_after(start + typed)
+  _ = press(edit state, "\x7f".repeat(1 + text.char_count() + typed.count("\t")))
+
+  earlier = new_job_after(start)
+  for is_ctrl_h in are_ctrl_h.first_items(5) + [false] {
+    screen = press(edit state, if is_ctrl_h { ctrl_h } else { "\x7f" })
+    expect state.plan.job == earlier.plan.job and state.pen == earlier.pen
+    expect screen.contains("Backspace has cleared the distance")
+  }
+}
+
+test "after an emptied distance, any other key does as usual, and so does Backspace after it" {
+  (usual, emptied) = (new_job_after("u800\re"), new_job_after("u800\re4{ctrl_h}"))
+  for event in every_key() + [Event.paste("12")] {
+    if not is_a_backspace(event) {
+      expect with_event(emptied, event) == with_event(usual, event)
+    }
+  }
+}
