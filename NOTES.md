@@ -41,6 +41,7 @@
 - Lengths are exact to a tenth of a millimeter or a sixteenth of an inch. Anything finer is refused and not rounded, and so is anything over 4,294,967,295 of those.
 - A paste, or any digit or sign that isn't a command, starts a distance. It's read whole or refused, so `.75` has to be typed as `0.75` or `3/4`.
 - Once a distance or a figure has been started, a key that has no other use there shows in it as `?`, and the entry is refused until Backspace has removed that. Ctrl-C, Ctrl-Z and Ctrl-L still quit, suspend and redraw. Ctrl-H is Backspace everywhere.
+- Once Backspace has emptied a distance, the Backspaces that directly follow erase nothing, and the screen says why. After any other key or a paste, Backspace erases pipe again.
 - A piece that's too short is kept in the sketch and flagged. A sheet with a missing distance or such a piece still prints, headed NOT READY.
 - A piece whose cut is longer than the stock length is made up from as few lengths as possible, joined by couplings of its own size. From its first letter on, each length is as long as it can be while those after it still go fully into their fittings.
 - If no lengths of stock would all go into their fittings, the piece's cut is `can't make` and the sheet is NOT READY. It's listed among the pieces that are too short, and adds no pipe or couplings to the van list.

@@ -37,7 +37,7 @@ Try `u` `800` Enter, then `m` `e` `v` `e` `2000` Enter, then `w` `450` Enter, an
 | `v`, `j` | Adds or removes a valve, joins the pipe that the pen has come back to |
 | `c` | Adds or removes a coupling. Between two sizes, it's a reducer |
 | `<`, `>` | Makes the highlighted piece's section one size smaller or larger |
-| Backspace, `+` | Erases a step, stretches a pipe on the paper |
+| Backspace, `+` | Erases a step, stretches a pipe on the paper. Once Backspace has emptied a distance, it erases nothing until you press another key, such as Esc |
 | `z`, `y` | Undoes, redoes |
 | `f` | Chooses the pipe, and with it the unit, and changes the allowances and the stock length. The pipe can be chosen only while the job has one size |
 | `p`, `?`, `q` | Shows the sheet, shows the keys, prints the sheet and quits. With no file, `q` asks first, and Enter confirms |

@@ -26,6 +26,8 @@ pub type Notice = news(Text) | refusal(Text)
 pub type Mode =
   | drawing
   | typing(Text)
+  // This is like drawing, but the Backspace that emptied a distance may be held down.
+  | just_emptied
   | asking_which_way(Length)
   | asking_to_replace(earlier: Measurement, new: Measurement)
   | editing_stock(row: Size, typed: Text)
@@ -204,6 +206,10 @@ pub fn App.start_typing(edit self, take start: Text) {
   }
 
   @mode = :typing(start)
+}
+
+pub fn App.refuse_held_backspace(edit self) {
+  @refuse("Backspace has cleared the distance. To erase pipe, press Esc first.")
 }
 
 fn App.read_length(edit self, typed: Str) -> Length? {

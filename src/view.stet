@@ -50,10 +50,11 @@ pub fn show(edit state: App) {
 
   if state.is_asking_to_quit { quit_question(edit state) }
   match copy state.mode {
-    :drawing => {
+    :drawing | :just_emptied => {
       workspace(state)
       ui.label(invitation(state), style: Style { bold: true })
       ui.label(key_summary, style: Style { dim: true })
+      catch_held_backspace(edit state)
       drawing_keys(edit state)
     }
     :typing(typed) => {
@@ -174,8 +175,19 @@ fn distance_entry(edit state: App, typed: Str) {
   ui.key_help()
 
   if typing.edited(typed) is some(text) {
-    state.mode = if text.is_empty() { :drawing } else { :typing(text) }
+    state.mode = if text.is_empty() { :just_emptied } else { :typing(text) }
   }
+}
+
+// This has to come before the drawing's keys, which get any other key as usual. It's there in both
+// modes, since a handler that went away as it passed a key on would keep that from the next one.
+fn catch_held_backspace(edit state: App) {
+  ui.on_event(event => {
+    if state.mode != :just_emptied { return false }
+    is_held = typing.is_backspace(event)
+    if is_held { state.refuse_held_backspace() } else { state.mode = :drawing }
+    is_held
+  })
 }
 
 fn notice_line(state: App) {
