@@ -148,6 +148,44 @@ test "what another program saves meanwhile isn't overwritten" {
   expect io.read_text("job.json") == "theirs" and logged("another program changed")
 }
 
+const another_job = example_file.replace("4500", "4600")
+
+// Types into job.json, and quits a while after that's been saved and `meddle` has been called.
+fn quit_after_meddling(keys: Str, quit_key: Str, meddle: concurrent fn() fails io.Error) -> u8 {
+  run_as_written()
+  Env.arguments = ["job.json"]
+  Stdin.after(1s, keys)
+  Stdin.after(3s, quit_key)
+  (code, _) = tasks.all(
+    () => main(),
+    () => {
+      _ = tasks.sleep(2s)
+      meddle()
+    },
+  )
+
+  code
+}
+
+test "a file that's deleted after her last change is written again when she quits" {
+  (key, code) = each(("q", 0), ("\x03", 130))
+  expect quit_after_meddling("e100\r", key, () => io.remove("job.json")) == code
+  expect saved_cuts() == [:ready(1000, 1000)]
+}
+
+test "a file that's replaced after her last change is left alone, and she's told" {
+  key = each("q", "\x03")
+  expect quit_after_meddling("e100\r", key, () => io.save("job.json", another_job)) == 1
+  expect io.read_text("job.json") == another_job
+  expect Stdout.out.contains("100 mm of") and logged("wasn't saved, because another program")
+}
+
+test "a job that she only looked at quits as usual, even if its file was replaced" {
+  io.save("job.json", example_file)
+  expect quit_after_meddling("wp", "q", () => io.save("job.json", another_job)) == 0
+  expect io.read_text("job.json") == another_job and Log.lines.is_empty()
+}
+
 test "a job that can't be saved is still printed" {
   run_as_written()
   Env.arguments = ["job.json"]
