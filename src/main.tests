@@ -186,6 +186,48 @@ test "a job that she only looked at quits as usual, even if its file was replace
   expect io.read_text("job.json") == another_job and Log.lines.is_empty()
 }
 
+// What can happen to a job's file, and whether the job can still be in it afterward.
+table Mishap              | can_be_saved: Bool {
+  nothing                 | true
+  deleted                 | true
+  disk_filled             | true
+  deleted_and_disk_filled | false
+  replaced                | false
+  emptied                 | false
+  made_a_folder           | false
+}
+
+fn Mishap.happen(self) {
+  if self is :deleted | :deleted_and_disk_filled | :made_a_folder { io.remove("job.json") }
+  match self {
+    :nothing | :deleted => {}
+    :disk_filled | :deleted_and_disk_filled => Fs.free_bytes = 0
+    :replaced => io.save("job.json", another_job)
+    :emptied => io.save("job.json", "")
+    :made_a_folder => io.make_folders("job.json")
+  }
+}
+
+test "whatever happens to the file after any change, the job ends up in it or she's told" {
+  io.save("job.json", each(example_file, second_format_file))
+  keys = each("u100\r", "f14\r\r", "\x7f", "uz", "uzy")
+  (mishap, (quit_key, usual_code)) = (each(Mishap.all), each(("q", 0), ("\x03", 130)))
+  code = quit_after_meddling(keys, quit_key, () => {
+    io.copy_file("job.json", "hers.json")
+    mishap.happen()
+  })
+
+  if mishap.can_be_saved {
+    expect code == usual_code and Log.lines.is_empty()
+    expect job_file.open("job.json").1.job == job_file.open("hers.json").1.job
+  } else {
+    expect code == 1 and logged("the job wasn't saved") and Stdout.out.contains("CUT LIST")
+  }
+
+  if mishap == :replaced { expect io.read_text("job.json") == another_job }
+  if mishap == :emptied { expect io.read_text("job.json") == "" }
+}
+
 test "a job that can't be saved is still printed" {
   run_as_written()
   Env.arguments = ["job.json"]
