@@ -19,6 +19,7 @@
 13. With a stock length of 0, every job prints exactly as it did before there were stock lengths.
 14. A distance that I typed is never replaced by another unless I confirm it.
 15. Every distance in the sketch is true of the two points that it appears to belong to.
+16. If I quit after changing a job that has a file, either the job is in that file or I'm told that it isn't.
 
 ## Other rules
 - An open end has no allowance, so its distance is measured to the end of the pipe.
@@ -62,4 +63,5 @@
 - While saving fails, a warning stays at the foot of the screen, and the save is tried again.
 - A file that lacks any of its parts, or has null for one, is damaged. An empty list is fine. A file from before there were sizes opens with its one size, and one from before there were stock lengths opens with 0. Either is only rewritten once the job changes.
 - A file that another program changed meanwhile is never overwritten. If the last save fails, the sheet is printed and the exit code is 1.
+- Once the job has changed, even if that was undone, quitting in any way looks at the file again. A deleted one is written again, and one that another program changed counts as a failed save. The file of a job that I only looked at isn't checked.
 - If the sheet can't be printed, the exit code is 1. It then goes to standard error, unless the job is safe in its file.

@@ -54,6 +54,9 @@ pub fn App.new(take plan: Plan, has_file: Bool = false) -> App {
 
 pub fn App.would_lose_job(self) -> Bool { not @has_file and not @plan.pieces.is_empty() }
 
+// A change counts even if it's been undone.
+pub fn App.has_changed_job(self) -> Bool { not @past.is_empty() or not @future.is_empty() }
+
 // Returns the neighbor that the pen came from. At an end, there's only one that it could be.
 fn App.point_behind(self) -> Size? {
   sketch = @plan.job.sketch

@@ -75,3 +75,14 @@ pub fn JobFile.save(edit self, job: Job) {
 
   (@saved, @expected) = (job, [contents])
 }
+
+// Saves the job unless it's still in the file, which may have been deleted or replaced since the
+// last save. If the file can't be read, the save will say why.
+pub fn JobFile.check_and_save(edit self, job: Job) {
+  if @holds(job) {
+    is_intact = @expected.has(io.read(@path)) catch _ { false }
+    if not is_intact { @saved = none }
+  }
+
+  @save(job)
+}

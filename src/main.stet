@@ -92,8 +92,8 @@ fn sketch_and_print(take state: State) -> u8 {
     return io.report(1, "pipesketch: can't use the terminal: {e}")
   }
 
-  if edit state.file is some(file) {
-    file.save(state.app.plan.job) catch e {
+  if state.app.has_changed_job() and edit state.file is some(file) {
+    file.check_and_save(state.app.plan.job) catch e {
       _ = print_sheet(state.app.plan, is_saved: false)
       return io.report(1, "pipesketch: {e.message}")
     }
