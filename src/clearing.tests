@@ -147,6 +147,23 @@ test "a long run isn't left unclear for the letters on its numbers" {
   run.with_offsets(seed).with_sizes(seed).check(is_metric: true)
 }
 
+test "a number that's too wide with its letters at any size gets its pipes doubled" {
+  // A riser stands at each of the points 31, 33 and 34, and 31 to 34 is deduced from four others.
+  var sketch = draw("wv".repeat(26) + "wdddddueeuusdd")
+  for (from, to) in [(27, 26), (26, 25), (25, 24)] {
+    sketch.measure(Measurement.new(from, to, :east, u32.max_value()))
+  }
+
+  sketch.measure(Measurement.new(24, 34, :east, u32.max_value() - 13))
+  sketch.measure(Measurement.new(32, 33, :up, 160))
+  caged = Plan.of(Job { sketch, stock: unlike_figures(:inch_steel) })
+  expect is_clear(caged, :bare) and not is_clear(caged)
+
+  doubled = doubled_for_letters(caged) else panic("it's clear with bare numbers")
+  expect is_clear(doubled) and says_the_same(doubled, caged)
+  expect sheet.drawing(doubled).contains("AC-AF (1073741822 15/16)")
+}
+
 test "a run that goes round and round the same lines comes out clear" {
   set_time_limit(120s)
   (keys, ticks) = (each("enws", "eus", "euwd", "euswdn"), each(5000, 4_000_000_001))
