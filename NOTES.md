@@ -1,7 +1,8 @@
 # Notes
 
 ## Open questions about the spec
-- Whole stock lengths can leave a last length that's too short for its fittings, or none at all: 3010 between open ends would be `3000 + 8`. Rule 5 comes first, so the last is made just long enough and the one before it is cut too, as in `2993 + 15`. Would you rather have two more even lengths there?
+- Backspace at the question of replacing a distance only goes back, like any other key. It has emptied no distance, so if it's held, it goes on to erase pipe. Should it be stopped there too?
+- A number stays alone where its pipe only passes behind another pipe's fitting, end or `+`, since the line is broken there and such sheets weren't to change. Should it have its letters too?
 
 ## Rules that must always hold
 1. Each cut plus the allowances of the very fittings at its ends comes to exactly what I measured. So do a made-up piece's lengths, with the couplings between them.
@@ -44,7 +45,7 @@
 - Once a distance or a figure has been started, a key that has no other use there shows in it as `?`, and the entry is refused until Backspace has removed that. Ctrl-C, Ctrl-Z and Ctrl-L still quit, suspend and redraw. Ctrl-H is Backspace everywhere.
 - Once Backspace has emptied a distance, the Backspaces that directly follow erase nothing, and the screen says why. After any other key or a paste, Backspace erases pipe again.
 - A piece that's too short is kept in the sketch and flagged. A sheet with a missing distance or such a piece still prints, headed NOT READY.
-- A piece whose cut is longer than the stock length is made up from as few lengths as possible, joined by couplings of its own size. From its first letter on, each length is as long as it can be while those after it still go fully into their fittings.
+- A piece whose cut is longer than the stock length is made up from as few lengths as possible, joined by couplings of its own size. From its first letter on, each length is as long as it can be while those after it still go fully into their fittings, as in `2993 + 15`.
 - If no lengths of stock would all go into their fittings, the piece's cut is `can't make` and the sheet is NOT READY. It's listed among the pieces that are too short, and adds no pipe or couplings to the van list.
 - Allowances belong to one job, and a new job starts from the typical ones. Choosing another pipe is refused while the job has several sizes. Otherwise it resets the stock length and all the allowances, even those that are out of use, and says so if she had changed any. Once a job has measurements, its unit can't change.
 - Either side of a coupling starts at 1 mm in copper, and 5 mm or 1/4 in in steel. Either side of a reducer starts at 5 mm or 1/4 in. A reducing tee's run starts at the typical tee run of its branch's size, and its branch at the typical tee branch of its run's size.

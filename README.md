@@ -42,6 +42,10 @@ Try `u` `800` Enter, then `m` `e` `v` `e` `2000` Enter, then `w` `450` Enter, an
 | `f` | Chooses the pipe, and with it the unit, and changes the allowances and the stock length. The pipe can be chosen only while the job has one size |
 | `p`, `?`, `q` | Shows the sheet, shows the keys, prints the sheet and quits. With no file, `q` asks first, and Enter confirms |
 
+While you type a distance or a figure, a key that has no use there, such as Tab, shows as `?`. The entry is refused until you remove that with Backspace. Ctrl-H is Backspace too.
+
+If you quit after changing a job that has a file, the file is checked. One that was deleted is written again. One that another program changed is left alone, and then you're told, the sheet is printed and the exit code is 1.
+
 A job can mix the three sizes of its kind of pipe. A *section* is all the pipe that's linked through elbows, valves and the runs of tees, and it has one size. So the size changes only at a tee's branch or at a reducer, and an edit that would have two sizes meet anywhere else is refused. Try `e` `600` Enter, `e` `400` Enter, `w` `d` `300` Enter, `<` `s` `200` Enter, for a 15 mm branch off a 22 mm main:
 
     A
@@ -109,17 +113,18 @@ These hold for every job that the program accepts. The proofs cover what it work
 **Drawing and editing**
 - Steering never joins pipes. Only `j` joins two points, and only if they're drawn at the same place in all three directions.
 - Drawing, joining, erasing, stretching, measuring and adding a valve or a coupling leave your other valves, couplings and measurements at their points. But erasing an end also erases what was at that end, and joining two points drops a distance of 0 between them.
+- Entering a distance keeps every one that you typed before, and only the question of replacing one can do otherwise. That it's asked just when it should be, and that only Enter confirms, are only tested.
 - New pipe has the size of a pipe that it's drawn from. Only `<`, `>` and choosing another pipe change a size, and that alters no distance. Finding the section to resize is only tested.
 - A change that's refused leaves the job as it was. Refusing one that would split the run is only tested.
 
 Two more rules are checked each time, as the program runs. Every loop has to close on the paper. And when the sheet draws pipes longer, no piece, fitting, letter or number may change.
 
 ## What's only tested
-- **The keys.** src/sessions.tests types random sessions into the program and into a slow model that keeps its own drawing, src/model.tests. It compares the sketch, the sizes, the pen, the mark, the highlighted piece, the cuts with and without a stock length, and what's refused after each command. Other tests type or paste random entries, and press random keys among the allowances, to see that nothing is dropped. All 34 figures of a job that uses every one are read and changed at 80 by 24. Each command's key is also tried as an answer to `q`'s question.
+- **The keys.** src/sessions.tests types random sessions into the program and into a slow model that keeps its own drawing, src/model.tests. It compares the sketch, the sizes, the pen, the mark, the highlighted piece, the cuts with and without a stock length, and what's refused after each command. Other tests type or paste random entries, and press random keys among the allowances, to see that nothing is dropped. All 34 figures of a job that uses every one are read and changed at 80 by 24. Each command's key is also tried as an answer to `q`'s question, and to that of replacing a distance. Every key is tried with every modifier in a distance, in a figure, and after Backspace has emptied a distance.
 - **The sheet and the sidebar.** Those sessions' cuts, totals, fittings and warnings are read back and compared with the model's, in millimeters and in inches. A number that's cut off by the screen's edge is marked with an ellipsis.
 - **The picture.** In those sessions, and in every drawing of five steps that has a crossing, lines touch only where they're joined. In the sessions, each number is also on its own pipe, and has its letters exactly if it spans a `+`. Each size is nearer to its own section than to any other. On the screen, and on a sheet that couldn't be cleared, a fitting can be hidden behind another, and pipes that are drawn along the same line can look joined. The sessions check that the sheet names just those, under the picture.
 - **Clearing the printed sketch.** Random runs of up to 20 pieces, in one size and in several, spirals and runs of five steps all have to come out clear, with no pipe shorter than it was drawn. Those of five steps may gain only two. A sketch that's already clear has to print as it was drawn. Some longer runs, which the letters on their numbers would crowd, have to come out clear too.
 - **The built-in allowances** are compared with each pipe's size, and between the two units. Nothing checks them against real fittings.
-- **Reading and writing lengths, and saving,** including a failing disk, a sheet that can't be printed and two programs that save at once. A file is refused if any one of its parts is taken out, or if it's cut short. Files from before there were sizes or stock lengths still open. An edit that leaves a whole job, such as another number, can't be noticed.
+- **Reading and writing lengths, and saving,** including a failing disk, a sheet that can't be printed, two programs that save at once, and a file that's deleted or replaced before you quit. A file is refused if any one of its parts is taken out, or if it's cut short. Files from before there were sizes or stock lengths still open. An edit that leaves a whole job, such as another number, can't be noticed.
 
 Arithmetic and indexes are checked at run time where they aren't proved, and a job's file is checked as it's read.
