@@ -77,12 +77,13 @@ pub fn JobFile.save(edit self, job: Job) {
 }
 
 // Saves the job unless it's still in the file, which may have been deleted or replaced since the
-// last save. If the file can't be read, the save will say why.
+// last save.
 pub fn JobFile.check_and_save(edit self, job: Job) {
-  if @holds(job) {
-    is_intact = @expected.has(io.read(@path)) catch _ { false }
-    if not is_intact { @saved = none }
-  }
-
+  if @holds(job) and not @is_intact() { @saved = none }
   @save(job)
+}
+
+// Reading a named pipe could wait forever. If the file can't be read, saving it will say why.
+fn JobFile.is_intact(self) -> Bool {
+  (io.stat(@path)?.kind == :file and @expected.has(io.read(@path))) catch _ { false }
 }
