@@ -17,7 +17,7 @@
 10. Clearing the printed sketch changes no pipe's direction, no joint and no number.
 11. A piece's size changes only when I change it. Changing one alters no distance.
 12. With a stock length set, no length that I'm told to cut is longer than it.
-13. With a stock length of 0, every job prints exactly as it did before there were stock lengths.
+13. With a stock length of 0, every job prints exactly as it did before there were stock lengths, except for a sketch with a number that spans a `+`.
 14. A distance that I typed is never replaced by another unless I confirm it.
 15. Every distance in the sketch is true of the two points that it appears to belong to.
 16. If I quit after changing a job that has a file, either the job is in that file or I'm told that it isn't.
