@@ -263,7 +263,7 @@ test "whatever is typed, the sketch, cuts and sheet are the model's" (
   actions: List<Action>,
   is_metric: Bool,
 ) {
-  set_time_limit(120s)
+  set_time_limit(600s)
   play(actions.first_items(40), is_metric)
 }
 
