@@ -1,9 +1,5 @@
 # Notes
 
-## Open questions about the spec
-- Backspace at the question of replacing a distance only goes back, like any other key. It has emptied no distance, so if it's held, it goes on to erase pipe. Should it be stopped there too?
-- A number stays alone where its pipe only passes behind another pipe's fitting, end or `+`, since the line is broken there and such sheets weren't to change. Should it have its letters too?
-
 ## Rules that must always hold
 1. Each cut plus the allowances of the very fittings at its ends comes to exactly what I measured. So do a made-up piece's lengths, with the couplings between them.
 2. Lines that merely cross in the picture are never joined.
@@ -17,10 +13,9 @@
 10. Clearing the printed sketch changes no pipe's direction, no joint and no number.
 11. A piece's size changes only when I change it. Changing one alters no distance.
 12. With a stock length set, no length that I'm told to cut is longer than it.
-13. With a stock length of 0, every job prints exactly as it did before there were stock lengths, except for a sketch with a number that spans a `+`.
-14. A distance that I typed is never replaced by another unless I confirm it.
-15. Every distance in the sketch is true of the two points that it appears to belong to.
-16. If I quit after changing a job that has a file, either the job is in that file or I'm told that it isn't.
+13. A distance that I typed is never replaced by another unless I confirm it.
+14. Every distance in the sketch is true of the two points that it appears to belong to.
+15. If I quit after changing a job that has a file, either the job is in that file or I'm told that it isn't.
 
 ## Other rules
 - An open end has no allowance, so its distance is measured to the end of the pipe.

@@ -42,7 +42,7 @@ Try `u` `800` Enter, then `m` `e` `v` `e` `2000` Enter, then `w` `450` Enter, an
 | `f` | Chooses the pipe, and with it the unit, and changes the allowances and the stock length. The pipe can be chosen only while the job has one size |
 | `p`, `?`, `q` | Shows the sheet, shows the keys, prints the sheet and quits. With no file, `q` asks first, and Enter confirms |
 
-While you type a distance or a figure, a key that has no use there, such as Tab, shows as `?`. The entry is refused until you remove that with Backspace. Ctrl-H is Backspace too.
+While you type a distance or a figure, a key that has no use there, such as Tab, shows as `?`. The entry is refused until you remove that with Backspace. Ctrl-H is Backspace too. At the question of replacing a distance, Backspace only goes back, and the next one erases pipe.
 
 If you quit after changing a job that has a file, the file is checked. One that was deleted is written again. One that another program changed is left alone, and then you're told, the sheet is printed and the exit code is 1.
 
@@ -78,7 +78,7 @@ The lengths go from the piece's first letter, and only the last has to be cut. *
 
 Once every piece has its distance, the sheet is headed NOT READY if two pieces would meet without being joined, as in a loop that you forgot to close with `j`. They meet if your measurements put their center lines through a common point, ends included, other than a fitting that they share. **Only center lines count, so near misses aren't checked.**
 
-In the sketch, a number alone is the distance between the two points on either side of it. One that spans a `+`, which is a point that you measured to, has its letters, as in `A-D 2000`.
+In the sketch, a number alone is the distance between the two points on either side of it. One that spans a `+`, which is a point that you measured to, has its letters, as in `A-D 2000`. A number stays alone where its pipe only passes behind another pipe's point.
 
 The sheet draws pipes longer by itself where its sketch would otherwise hide a fitting or an end, lay one piece over another, or leave out a letter, a distance or a section's size. **Any run of up to 20 pieces without a closed loop comes out clear.** Other runs get a quick try, and notes under the sketch say what's still hidden. Your own drawing doesn't change.
 
