@@ -5,6 +5,7 @@ import extra/term_ui as ui
 import ./app { App }
 import ./compass { Axis, Direction }
 import ./cuts { Cut }
+import ./driver { render }
 import ./model { Drawing, Line, Model }
 import ./pipes { Pipe }
 import ./plan { Job, Plan }
@@ -14,7 +15,6 @@ import ./samples { unlike_figures }
 import ./sheet
 import ./sketch { Sketch }
 import ./stock { Stock }
-import ./view
 
 // There are few enough distances that they often agree, and some are too short for a fitting.
 table Distance | ticks: Int | millimeters: Str | inches: Str {
@@ -155,7 +155,7 @@ fn loop_count(sketch: Sketch) -> Int { sketch.steps.size + 1 - sketch.point_coun
 fn Pair.send(edit self, keys: Str) {
   loops = loop_count(@state.plan.job.sketch)
   @session.send_keys(keys, uses_alt: false)
-  _ = @session.render((edit provider) => with ui.View = edit provider { view.show(edit @state) })
+  _ = render(edit @session, edit @state)
 
   (drawing, hand) = (@model.drawing, @model.hand)
   expect @state.mode == :drawing
@@ -240,11 +240,11 @@ fn Pair.check_output(edit self, is_metric: Bool) {
   redrawn.check_drawing(sheet.drawing(@state.plan), @state.plan, expected)
 
   var tall = ui.Session.new((40, @state.plan.pieces.size + 30))
-  screen = tall.render((edit provider) => with ui.View = edit provider { view.show(edit @state) })
+  screen = render(edit tall, edit @state)
   expected.check_sidebar(screen.text())
 
   var wide = ui.Session.new((100, 12))
-  footer = wide.render((edit provider) => with ui.View = edit provider { view.show(edit @state) })
+  footer = render(edit wide, edit @state)
   if @model.hand.mark is none { expected.check_verdict(footer.text()) }
 }
 

@@ -1,73 +1,51 @@
-// A Session runs the view with no terminal.
 import extra/tui { Event, Mods }
-import ./cuts { Cut }
-import ./plan { Job, Plan }
-import ./printed { cells, section }
+import ./driver {
+  Driver, ctrl_h, down, left, odd_job, pasted, reduced_branch, right, stock_of, typical_job, up,
+}
+import ./plan { Job }
+import ./printed { section }
 import ./redrawn
 import ./samples { draw, measured, plan_of, sized }
 import ./stock { Allowances, Stock }
 import ./van
 
-fn press(edit state: App, keys: Str, size: (Int, Int) = (80, 24)) -> Text {
-  var session = ui.Session.new(size)
-  session.send_keys(keys, uses_alt: false)
-  session.render((edit provider) => with ui.View = edit provider { show(edit state) }).text()
-}
-
-fn blank() -> App { App.new(plan_of(draw(""))) }
-
-fn after(keys: Str) -> App {
-  var state = blank()
-  _ = press(edit state, keys)
-  state
-}
-
-fn screen_after(keys: Str, size: (Int, Int) = (80, 24)) -> Text {
-  var state = blank()
-  press(edit state, keys, size)
-}
-
 test "letters and arrows both steer the pen" {
-  expect after(each("eevenu", "\x1b[C\x1b[Cv\x1b[C\x1b[5~\x1b[A")).plan.job.sketch == draw("eevenu")
-  expect after(each("wsd", "\x1b[D\x1b[6~\x1b[B")).plan.job.sketch == draw("wsd")
+  expect odd_job(each("eevenu", "\x1b[C\x1b[Cv\x1b[C\x1b[5~\x1b[A")).sketch() == draw("eevenu")
+  expect odd_job(each("wsd", "\x1b[D\x1b[6~\x1b[B")).sketch() == draw("wsd")
 }
 
 test "a step that no fitting allows is refused, and the reason lasts until the next key" {
-  expect after("evn").plan.job.sketch == draw("ev") and after("evn").pen.point == 1
-  expect screen_after("evn").contains("A valve needs straight pipe")
-  expect not screen_after("evne").contains("A valve needs straight pipe")
+  expect odd_job("evn").sketch() == draw("ev") and odd_job("evn").app.pen.point == 1
+  expect odd_job("evn").screen().contains("A valve needs straight pipe")
+  expect not odd_job("evne").screen().contains("A valve needs straight pipe")
 }
 
 test "a sketch that's larger than the screen follows the pen" {
-  expect screen_after(each("u", "n", "w").repeat(30) + "v").contains("⋈")
+  expect odd_job(each("u", "n", "w").repeat(30) + "v").screen().contains("⋈")
 }
 
-fn cuts_after(keys: Str) -> List<Cut> { after(keys).plan.pieces.map(piece => piece.cut) }
-
 test "a typed distance goes to the pipe that the pen came along" {
-  expect cuts_after("u500\ree1200\r") == [:ready(5000, 4890), :ready(12_000, 11_890)]
-  expect cuts_after("uewd500\r") == [:ready(5000, 4890), :unmeasured]
+  expect odd_job("u500\ree1200\r").cuts() == [:ready(5000, 4890), :ready(12_000, 11_890)]
+  expect odd_job("uewd500\r").cuts() == [:ready(5000, 4890), :unmeasured]
 }
 
 test "a distance that's typed partway along a pipe is for all of it" {
-  expect cuts_after("eeew900\r") == [:ready(9000, 9000)]
+  expect odd_job("eeew900\r").cuts() == [:ready(9000, 9000)]
 }
 
 test "typing again corrects a distance" {
-  expect cuts_after("e500\r6000\x7f\r\r") == [:ready(6000, 6000)]
+  expect odd_job("e500\r6000\x7f\r\r").cuts() == [:ready(6000, 6000)]
 }
 
 test "a distance that can't be read stays on the screen, to be corrected" {
-  expect after("e1,5\r").mode == :typing("1,5") and cuts_after("e1,5\r") == [:unmeasured]
-  expect screen_after("e1,5\r").contains("such as 1200 or 87.5")
-  expect after("e12\x1be").plan.job.sketch == draw("ee")
+  expect odd_job("e1,5\r").app.mode == :typing("1,5") and odd_job("e1,5\r").cuts() == [:unmeasured]
+  expect odd_job("e1,5\r").screen().contains("such as 1200 or 87.5")
+  expect odd_job("e12\x1be").sketch() == draw("ee")
 }
 
-fn pasted(text: Str) -> Text { "\x1b[200~{text}\x1b[201~" }
-
 test "no part of a distance is dropped" {
-  expect cuts_after(each("e.5\r", "e-120\r")) == [:unmeasured]
-  expect cuts_after("e1{pasted("20")}0\r") == [:ready(12_000, 12_000)]
+  expect odd_job(each("e.5\r", "e-120\r")).cuts() == [:unmeasured]
+  expect odd_job("e1{pasted("20")}0\r").cuts() == [:ready(12_000, 12_000)]
 }
 
 const entry_parts = ["1", "20", "0", ".", ",", "-", "/", " ", "'", "\"", "~", "(", "½", "−"]
@@ -86,10 +64,10 @@ fn entry(choices: [(u8, Bool)]) -> (Text, Text) {
 
 test "a distance is read from all that was entered, or not at all" (choices: List<(u8, Bool)>) {
   (text, keys) = entry(choices.first_items(3))
-  var state = after(each("e", "f{left}{left}\re"))
-  screen = press(edit state, "{keys}8\r")
-  taken = state.plan.job.sketch.measurements.first()
-  length = state.plan.unit().parse("{text}8")
+  var job = odd_job(each("e", "f{left}{left}\re"))
+  screen = job.press("{keys}8\r")
+  taken = job.sketch().measurements.first()
+  length = job.app.plan.unit().parse("{text}8")
   if length == 0 {
     expect taken is none and screen.contains("leaves no length")
   } else {
@@ -98,193 +76,190 @@ test "a distance is read from all that was entered, or not at all" (choices: Lis
 }
 
 test "a fraction that comes to nothing is refused for a pipe" {
-  expect screen_after("f{left}{left}\re0/8\r").contains("leaves no length")
+  expect odd_job("f{left}{left}\re0/8\r").screen().contains("leaves no length")
 }
 
 test "there's nothing to measure on blank paper" {
-  expect screen_after("5").contains("Draw a pipe first")
+  expect odd_job("5").screen().contains("Draw a pipe first")
 }
 
 test "each missing distance is asked for, and Tab goes to it" {
-  expect screen_after("uen").contains("How far is C-D, center to center?")
-  expect screen_after("uen300\r").contains("How far is A-B? Tab goes there.")
-  expect screen_after("uen\t\t").contains("How far is B-C, center to center?")
-  expect screen_after("uen300\r\t400\r\t500\r").contains("Every distance is known.")
+  expect odd_job("uen").screen().contains("How far is C-D, center to center?")
+  expect odd_job("uen300\r").screen().contains("How far is A-B? Tab goes there.")
+  expect odd_job("uen\t\t").screen().contains("How far is B-C, center to center?")
+  expect odd_job("uen300\r\t400\r\t500\r").screen().contains("Every distance is known.")
 }
 
 test "the cut list is beside the sketch" {
-  screen = screen_after("u500\re30\rd")
+  screen = odd_job("u500\re30\rd").screen()
   expect screen.contains("A-B") and screen.contains("489") and screen.contains("too short")
   expect screen.contains("2 elbows")
 }
 
 test "a long cut list scrolls to the piece that the pen is on" {
-  expect screen_after("en".repeat(12) + "u800.5\r").contains("│Y-Z        800.5       789.5│")
+  expect odd_job("en".repeat(12) + "u800.5\r").screen().contains("│Y-Z        800.5       789.5│")
 }
 
 test "only the part of a piece that has no distance is asked for" {
-  expect screen_after("e300\re").contains("How far is B-C, center to center?")
+  expect odd_job("e300\re").screen().contains("How far is B-C, center to center?")
 }
 
 test "a distance from the mark spans several pieces, and the last is deduced" {
-  expect cuts_after("meve1000\rw300\r") == [:ready(7000, 6770), :ready(3000, 2770)]
-  expect screen_after("meve1000\rw300\r").contains("(700)")
-  expect screen_after("meve1000\r").contains("A to C: 1000 east")
+  expect odd_job("meve1000\rw300\r").cuts() == [:ready(7000, 6770), :ready(3000, 2770)]
+  expect odd_job("meve1000\rw300\r").screen().contains("(700)")
+  expect odd_job("meve1000\r").screen().contains("A to C: 1000 east")
 }
 
 test "between points that aren't in line, the direction is asked for and not read off the sketch" {
-  expect screen_after("muuued120\r").contains("From A to D is 120 mm which way?")
-  expect screen_after("muuued120.5\r").contains("From A to D is 120.5 mm which way?")
+  expect odd_job("muuued120\r").screen().contains("From A to D is 120 mm which way?")
+  expect odd_job("muuued120.5\r").screen().contains("From A to D is 120.5 mm which way?")
 
   // D is drawn above A, but it's measured to be below.
-  expect cuts_after("muuued120\rd\t500\r")[2] == :ready(6200, 6090)
+  expect odd_job("muuued120\rd\t500\r").cuts()[2] == :ready(6200, 6090)
 }
 
 test "a tee that's put into a measured pipe keeps the overall distance" {
-  expect cuts_after("ee1000\rwu\t400\r") == [:ready(4000, 3870), :ready(6000, 5870), :unmeasured]
+  expect odd_job("ee1000\rwu\t400\r").cuts()
+    == [:ready(4000, 3870), :ready(6000, 5870), :unmeasured]
 }
 
 test "a distance that contradicts the others is refused, and they're kept" {
   keys = "meve1000\rw300\rw"
-  expect screen_after(keys + "650\r").contains("make it 700 mm, not 650 mm")
-  expect after(keys + "650\r").plan.job == after(keys).plan.job
-  expect screen_after("meve1000\rw1000\r").contains("leaves no length")
+  expect odd_job(keys + "650\r").screen().contains("make it 700 mm, not 650 mm")
+  expect odd_job(keys + "650\r").app.plan.job == odd_job(keys).app.plan.job
+  expect odd_job("meve1000\rw1000\r").screen().contains("leaves no length")
 }
 
 test "t goes through the measurements, and x erases one" {
   keys = "meve1000\rw300\r"
-  expect cuts_after(keys + each("tx", "tttx")) == [:unmeasured, :ready(3000, 2770)]
-  expect cuts_after(keys + each("ttx", "x")) == [:unmeasured, :unmeasured]
-  expect cuts_after(keys + "t1100\r\r")[0] == :ready(8000, 7770)
-  expect screen_after(keys + "wx").contains("Nothing was typed")
+  expect odd_job(keys + each("tx", "tttx")).cuts() == [:unmeasured, :ready(3000, 2770)]
+  expect odd_job(keys + each("ttx", "x")).cuts() == [:unmeasured, :unmeasured]
+  expect odd_job(keys + "t1100\r\r").cuts()[0] == :ready(8000, 7770)
+  expect odd_job(keys + "wx").screen().contains("Nothing was typed")
 }
-
-fn fittings_after(keys: Str) -> List<Text> { van.fittings_needed(after(keys).plan) }
 
 test "a bypass is joined with j, and its far sides are deduced" {
   keys = "e200\re300\rve400\re200\rwu250\rwwd"
-  expect fittings_after(keys) == ["2 elbows", "1 tee", "1 valve"]
-  expect screen_after(keys).contains("aren't joined unless you press j")
-  expect fittings_after(keys + "j") == ["2 elbows", "2 tees", "1 valve"]
-  expect cuts_after(keys + "j")[4..] == [:ready(2500, 2220), :ready(7000, 6780), :ready(2500, 2220)]
+  expect odd_job(keys).fittings() == ["2 elbows", "1 tee", "1 valve"]
+  expect odd_job(keys).screen().contains("aren't joined unless you press j")
+  expect odd_job(keys + "j").fittings() == ["2 elbows", "2 tees", "1 valve"]
+  expect odd_job(keys + "j").cuts()[4..]
+    == [:ready(2500, 2220), :ready(7000, 6780), :ready(2500, 2220)]
 }
 
 test "lines that meet only in the picture can't be joined" {
-  expect screen_after("eus").contains("only crosses another line")
-  expect after("eusj").plan.job.sketch == draw("eus")
+  expect odd_job("eus").screen().contains("only crosses another line")
+  expect odd_job("eusj").sketch() == draw("eus")
 }
 
 test "a loop whose sides don't match can't be closed" {
   keys = "e500\rnw501\rs"
-  expect screen_after(keys + "j").contains("doesn't add up")
-  expect after(keys + "j").plan.job == after(keys).plan.job
+  expect odd_job(keys + "j").screen().contains("doesn't add up")
+  expect odd_job(keys + "j").app.plan.job == odd_job(keys).app.plan.job
 }
 
 test "ends that were measured apart can't be joined, but level ones can" {
-  expect fittings_after("menws40\rej") == ["3 elbows"]
-  expect fittings_after("menws0\rej") == ["4 elbows"]
+  expect odd_job("menws40\rej").fittings() == ["3 elbows"]
+  expect odd_job("menws0\rej").fittings() == ["4 elbows"]
 }
 
 test "a join keeps the measurements at both of its points" {
-  expect cuts_after(each("enws300\rj", "enws300\rneswj"))[3] == :ready(3000, 2780)
-  expect cuts_after("e300\rnwsj")[0] == :ready(3000, 2780)
+  expect odd_job(each("enws300\rj", "enws300\rneswj")).cuts()[3] == :ready(3000, 2780)
+  expect odd_job("e300\rnwsj").cuts()[0] == :ready(3000, 2780)
 }
 
 test "a join needs a fitting of that shape, and one pipe to join" {
-  expect screen_after("eenwssnj").contains("No elbow or tee")
-  expect screen_after("enwsenwsj").contains("Several pipes")
+  expect odd_job("eenwssnj").screen().contains("No elbow or tee")
+  expect odd_job("enwsenwsj").screen().contains("Several pipes")
 }
 
 test "Backspace erases the step that the pen came along" {
-  expect after("euuv\x7f\x7f").plan.job.sketch == draw("e")
-  expect after("e\x7f\x7f").plan.job.sketch == draw("")
-  expect after("euw\x7fdw\x7f").plan.job.sketch == draw("u")
-  expect fittings_after("enwsj\x7f") == ["2 elbows"]
+  expect odd_job("euuv\x7f\x7f").sketch() == draw("e")
+  expect odd_job("e\x7f\x7f").sketch() == draw("")
+  expect odd_job("euw\x7fdw\x7f").sketch() == draw("u")
+  expect odd_job("enwsj\x7f").fittings() == ["2 elbows"]
 }
 
 test "erasing says when a measurement goes too, and leaves the others on their pipes" {
-  expect screen_after("e500\r\x7f").contains("also erased 1 measurement")
-  expect cuts_after("e100\ru200\rn300\rsdw\x7f") == [:ready(2000, 1890), :ready(3000, 2890)]
+  expect odd_job("e500\r\x7f").screen().contains("also erased 1 measurement")
+  expect odd_job("e100\ru200\rn300\rsdw\x7f").cuts() == [:ready(2000, 1890), :ready(3000, 2890)]
 }
 
 test "erasing the first point leaves a valve where it was" {
-  expect after("eeveeewwwww\x7f").plan.job.sketch == draw("eveee")
+  expect odd_job("eeveeewwwww\x7f").sketch() == draw("eveee")
 }
 
 test "a distance is still from the mark after Backspace or j" {
-  expect after("mevee\x7f2000\r").plan.job == after("meve2000\r").plan.job
-  expect screen_after("meenwsj").contains("From A to")
+  expect odd_job("mevee\x7f2000\r").app.plan.job == odd_job("meve2000\r").app.plan.job
+  expect odd_job("meenwsj").screen().contains("From A to")
 }
 
 test "erasing can't split the run in two" {
-  expect after("eeeww\x7f").plan.job.sketch == draw("eee")
-  expect screen_after("eeeww\x7f").contains("one connected run")
+  expect odd_job("eeeww\x7f").sketch() == draw("eee")
+  expect odd_job("eeeww\x7f").screen().contains("one connected run")
 }
 
 test "stretching makes room for a valve, and changes no distance" {
   keys = "e500\rn300\rwsj"
-  expect after(keys + "+").plan.pieces == after(keys).plan.pieces
-  expect fittings_after(keys + "+nv") == ["4 elbows", "1 valve"]
+  expect odd_job(keys + "+").app.plan.pieces == odd_job(keys).app.plan.pieces
+  expect odd_job(keys + "+nv").fittings() == ["4 elbows", "1 valve"]
 }
 
 test "undo and redo go through the changes, and skip moves and refusals" {
-  expect after("e500\rvnwezz").plan.job == after("e").plan.job
-  expect after("e500\ruzzyy").plan.job == after("e500\ru").plan.job
-  expect after("euzny").plan.job.sketch == draw("en")
-  expect screen_after("z").contains("nothing to undo")
+  expect odd_job("e500\rvnwezz").app.plan.job == odd_job("e").app.plan.job
+  expect odd_job("e500\ruzzyy").app.plan.job == odd_job("e500\ru").app.plan.job
+  expect odd_job("euzny").sketch() == draw("en")
+  expect odd_job("z").screen().contains("nothing to undo")
 }
 
 test "the sheet and the keys can be read on the screen" {
-  expect screen_after("e500\rp").contains("CUT LIST") and screen_after("?").contains("undo, redo")
-  expect after("p\x1be").plan.job.sketch == draw("e")
+  expect odd_job("e500\rp").screen().contains("CUT LIST")
+    and odd_job("?").screen().contains("undo, redo")
+  expect odd_job("p\x1be").sketch() == draw("e")
 }
 
 test "the sheet keeps a cut's fraction" {
-  printed = sheet.text(after("u800.5\re").plan)
+  printed = odd_job("u800.5\re").sheet()
   expect printed.contains("  A-B    up      800.5  0 open    11 elbow  789.5\n")
   expect printed.contains("  789.5 mm of 22 mm copper pipe")
 }
 
 test "the pipe to fetch leaves out a piece that's too short, and says so" {
-  expect sheet.text(after("u800\re30\rd500\r").plan)
+  expect odd_job("u800\re30\rd500\r")
+    .sheet()
     .contains("  1278 mm of 22 mm copper pipe, plus the pieces that aren't ready\n")
 }
 
 test "a piece that's too short is explained" {
-  expect screen_after("u500\re30\rd500\r").contains("B-C is too short")
+  expect odd_job("u500\re30\rd500\r").screen().contains("B-C is too short")
 }
 
-const left = "\x1b[D"
-const right = "\x1b[C"
-const up = "\x1b[A"
-const down = "\x1b[B"
-
 test "a changed allowance changes the cuts" {
-  expect cuts_after("u500\revf14.5\r\r")[0] == :ready(5000, 4855)
-  expect cuts_after("e500\rvf{down.repeat(3)}40\r\x1b") == [:ready(5000, 4600)]
-  expect after("f1x\r").plan.job == blank().plan.job
+  expect odd_job("u500\revf14.5\r\r").cuts()[0] == :ready(5000, 4855)
+  expect odd_job("e500\rvf{down.repeat(3)}40\r\x1b").cuts() == [:ready(5000, 4600)]
+  expect odd_job("f1x\r").app.plan.job == odd_job("").app.plan.job
 }
 
 test "an allowance that she typed isn't lost to an arrow" {
-  expect cuts_after("u500\ref30{down}\r")[0] == :ready(5000, 4700)
-  expect cuts_after("u500\ref30\r{down}4{left}")[0] == :ready(5000, 4700)
-  expect screen_after("u500\ref30\r{right}").contains("replaced your allowances")
+  expect odd_job("u500\ref30{down}\r").cuts()[0] == :ready(5000, 4700)
+  expect odd_job("u500\ref30\r{down}4{left}").cuts()[0] == :ready(5000, 4700)
+  expect odd_job("u500\ref30\r{right}").screen().contains("replaced your allowances")
 }
 
 test "no key in the dialog loses a figure, unless she's told" (choices: List<u8>) {
   keys = ["7", "1", ".", "\r", up, down, left, right]
-  var state = after(each("f", "e500\rf"))
+  var job = odd_job(each("f", "e500\rf"))
   for choice in choices.first_items(20) {
-    :editing_stock(row, typed) = copy state.mode else return
-    figure = van.figures(state.plan)[row].figure
-    (key, earlier) = (keys[choice % keys.size], copy state.plan.job.stock)
-    screen = press(edit state, key)
-    stock = state.plan.job.stock
+    :editing_stock(row, typed) = copy job.app.mode else return
+    figure = van.figures(job.app.plan)[row].figure
+    (key, earlier) = (keys[choice % keys.size], copy job.app.plan.job.stock)
+    screen = job.press(key)
+    stock = job.app.plan.job.stock
 
     if typed.is_empty() {
       is_hers = earlier != Stock.typical(earlier.kind)
       expect screen.contains("replaced your allowances") == (is_hers and stock != earlier)
-    } else if state.mode is :editing_stock(still, text) and text.starts_with(typed) {
+    } else if job.app.mode is :editing_stock(still, text) and text.starts_with(typed) {
       expect still == row and stock == earlier
     } else {
       var expected = copy earlier
@@ -295,15 +270,15 @@ test "no key in the dialog loses a figure, unless she's told" (choices: List<u8>
 }
 
 test "a job in inches is cut to the sixteenth" {
-  expect screen_after("f{left.repeat(3)}\ru2' 6 1/2\re").contains("30 1/2      29 3/4")
+  expect odd_job("f{left.repeat(3)}\ru2' 6 1/2\re").screen().contains("30 1/2      29 3/4")
 }
 
 test "a measured job never changes its unit" {
-  expect after("e500\rf" + each(left, right).repeat(each(1..10))).plan.unit() == :millimeters
+  expect odd_job("e500\rf" + each(left, right).repeat(each(1..10))).app.plan.unit() == :millimeters
 }
 
 test "a number is never shown with some of its digits off the screen" {
-  screen = screen_after(each("e98765\reeeeee", "w98765\rwwwwww"), size: (each(70..100), 40))
+  screen = odd_job(each("e98765\reeeeee", "w98765\rwwwwww"), size: (each(70..100), 40)).screen()
   for line in screen.lines() {
     (paper_part, _) = line.cut_text("│")
     expect paper_part.contains("98765") or paper_part.contains("…") or not paper_part.has('7')
@@ -312,11 +287,12 @@ test "a number is never shown with some of its digits off the screen" {
 
 test "a wide sheet scrolls sideways" {
   keys = "n".repeat(12) + "vp"
-  expect not screen_after(keys).contains("⋈") and screen_after(keys + right + right).contains("⋈")
+  expect not odd_job(keys).screen().contains("⋈")
+    and odd_job(keys + right + right).screen().contains("⋈")
 }
 
 test "a sheet that's scrolled doesn't show the end of a number as all of it" {
-  screen = screen_after("f{left}{left}\ru30 1/2\re114 3/8\rp{right}")
+  screen = odd_job("f{left}{left}\ru30 1/2\re114 3/8\rp{right}").screen()
   expect screen.contains("113 9/16") and not screen.contains("\n14 3/8")
 }
 
@@ -336,21 +312,21 @@ test "however the sheet is scrolled, each number on the screen is the sheet's" (
   lengths: [u16; 3],
   spare_columns: u8,
 ) {
-  var state = after(each("", "f{left}{left}\r"))
+  var job = odd_job(each("", "f{left}{left}\r"))
   for at, length in lengths {
-    _ = press(edit state, "{["u", "ee", "n"][at]}{state.plan.unit().format(length)}\r")
+    _ = job.press("{["u", "ee", "n"][at]}{job.app.plan.unit().format(length)}\r")
   }
 
-  lines = sheet.text(state.plan).lines().map(line => numbers_in(line))
-  size = (20 + Int(spare_columns % 30), lines.size + 5)
+  lines = job.sheet().lines().map(line => numbers_in(line))
+  job.resize((20 + Int(spare_columns % 30), lines.size + 5))
   for key in ["p", right, right, right] {
-    rows = press(edit state, key, size).lines().map(row => numbers_in(row))
+    rows = job.press(key).lines().map(row => numbers_in(row))
     for at, numbers in lines { expect rows[at].all(shown => numbers.has(shown)) }
   }
 }
 
 test "the dialog shows each allowance beside its name" {
-  shown = screen_after("f14.5\r").words().list().join(" ")
+  shown = odd_job("f14.5\r").words()
   expect shown.contains(
     each("elbow 14.5 mm", "tee run 13 mm", "tee branch 17 mm", "valve 23 mm", "socket depth 15 mm")
   )
@@ -359,7 +335,7 @@ test "the dialog shows each allowance beside its name" {
 test "each allowance can be changed, and the others stay" {
   at = each(0..5)
   keys = each(down.repeat(at), up.repeat(6 - at))
-  stock = after("f{keys}7.5\r").plan.job.stock
+  stock = odd_job("f{keys}7.5\r").app.plan.job.stock
   var expected: [u32; 5] = [110, 130, 170, 230, 150]
   expected[at] = 75
   [elbow, tee_run, tee_branch, valve, socket] = expected
@@ -369,81 +345,70 @@ test "each allowance can be changed, and the others stay" {
 
 test "another pipe brings its own allowances, keeps the sketch, and can be undone" {
   keys = "u500\ref99\r"
-  job = after(keys + right).plan.job
-  var sketch = after(keys).plan.job.sketch
+  job = odd_job(keys + right).app.plan.job
+  var sketch = odd_job(keys).sketch()
   sketch.resize_all(:large)
   expect job == Job { sketch, stock: Stock.typical(:copper) } and job.pipes() == [:copper_28]
-  expect after(keys + right + "\x1bz").plan.job == after(keys).plan.job
+  expect odd_job(keys + right + "\x1bz").app.plan.job == odd_job(keys).app.plan.job
 }
 
 test "a job that's measured in inches stays in inches" {
   keys = "f{left.repeat(2)}\re20\rf"
-  expect after(keys + each(left, right).repeat(each(1..5))).plan.unit() == :inches
+  expect odd_job(keys + each(left, right).repeat(each(1..5))).app.plan.unit() == :inches
 }
 
 test "a cut that's too wide for the sidebar isn't shown as a smaller one" {
   keys = "f{left.repeat(2)}\ru"
-  expect screen_after(keys + "1234 15/16\r").contains("│A-B   1234 15/16  1234 15/16│")
-  expect screen_after(keys + each("12345 15/16\r", "123456789 15/16\r")).contains("…│")
+  expect odd_job(keys + "1234 15/16\r").screen().contains("│A-B   1234 15/16  1234 15/16│")
+  expect odd_job(keys + each("12345 15/16\r", "123456789 15/16\r")).screen().contains("…│")
 }
 
 test "two valves that are joined become one, which v removes" {
   keys = "venwwsevj"
-  expect fittings_after(keys) == ["4 elbows", "1 valve"]
-  expect fittings_after(keys + "v") == ["4 elbows"]
-}
-
-// Types into a new job, which has 22 mm copper and the typical allowances.
-fn new_job_after(keys: Str) -> App {
-  var state = App.new(Plan.blank())
-  _ = press(edit state, keys)
-  state
-}
-
-fn sheet_after(keys: Str) -> Text { sheet.text(new_job_after(keys).plan) }
-
-fn millimeters_to_cut(keys: Str) -> List<Int> {
-  pieces = new_job_after(keys).plan.pieces
-  pieces.filter_map(piece => if piece.cut is :ready(_, length) { length / 10 } else { none })
+  expect odd_job(keys).fittings() == ["4 elbows", "1 valve"]
+  expect odd_job(keys + "v").fittings() == ["4 elbows"]
 }
 
 const first_meets_last = "\nNOT READY\n  A-B and D-E would meet, but aren't joined.\n\n"
 
 test "a run that goes through itself isn't ready, however long its pipes were drawn" {
   keys = each("ee1000\rn300\rw500\rss600\r", "e1000\rn300\rw500\rs600\r")
-  expect sheet_after(keys).contains(first_meets_last)
-  expect millimeters_to_cut(keys) == [988, 276, 476, 588]
-  expect sheet_after(keys).contains("  3 elbows\n  2328 mm of 22 mm copper pipe, plus waste\n")
-  expect screen_after(keys).contains("A-B and D-E would meet, but aren't joined.")
-  expect not screen_after(keys).contains("Every distance is known")
+  expect typical_job(keys).sheet().contains(first_meets_last)
+  expect typical_job(keys).millimeters_to_cut() == [988, 276, 476, 588]
+  expect typical_job(keys)
+    .sheet()
+    .contains("  3 elbows\n  2328 mm of 22 mm copper pipe, plus waste\n")
+  expect typical_job(keys).screen().contains("A-B and D-E would meet, but aren't joined.")
+  expect not typical_job(keys).screen().contains("Every distance is known")
 }
 
 test "an end that touches a pipe meets it, and one that stops short doesn't" {
   keys = "ee1000\rn300\rw500\rss"
-  expect sheet_after(keys + "300\r").contains(first_meets_last)
-  expect not sheet_after(keys + each("200\r", "299.9\r")).contains("NOT READY")
-  expect sheet_after(keys).contains("\nNOT READY\n  Measure D-E.\n\n")
+  expect typical_job(keys + "300\r").sheet().contains(first_meets_last)
+  expect not typical_job(keys + each("200\r", "299.9\r")).sheet().contains("NOT READY")
+  expect typical_job(keys).sheet().contains("\nNOT READY\n  Measure D-E.\n\n")
 }
 
 test "a loop isn't ready until it's joined" {
   keys = "e1000\rn300\rw1000\rs300\r"
-  expect sheet_after(keys + each("", "jz")).contains(first_meets_last)
-  expect not sheet_after(keys + "j").contains("NOT READY")
-  expect sheet_after(keys + "j").contains("  4 elbows\n")
-  expect millimeters_to_cut(keys + "j") == [976, 276, 976, 276]
+  expect typical_job(keys + each("", "jz")).sheet().contains(first_meets_last)
+  expect not typical_job(keys + "j").sheet().contains("NOT READY")
+  expect typical_job(keys + "j").sheet().contains("  4 elbows\n")
+  expect typical_job(keys + "j").millimeters_to_cut() == [976, 276, 976, 276]
 }
 
 test "a pipe that passes above another doesn't meet it" {
-  expect not sheet_after("ee1000\ru100\rn300\rw500\rss600\r").contains("NOT READY")
+  expect not typical_job("ee1000\ru100\rn300\rw500\rss600\r").sheet().contains("NOT READY")
 }
 
 test "pieces that meet aren't mentioned while any distance is missing" {
   keys = "ee1000\rn300\rw500\rss600\ru"
-  expect not sheet_after(keys).contains("meet") and not screen_after(keys).contains("would meet")
+  expect not typical_job(keys).sheet().contains("meet")
+    and not typical_job(keys).screen().contains("would meet")
 }
 
 test "each pair that meets has a line, in the order of the cut list" {
-  expect sheet_after("e1000\rn300\rw500\rs300\re200\rn400\r").contains("""
+  expect typical_job("e1000\rn300\rw500\rs300\re200\rn400\r").sheet().contains("""
     NOT READY
       A-B and D-E would meet, but aren't joined.
       A-B and E-F would meet, but aren't joined.
@@ -453,61 +418,50 @@ test "each pair that meets has a line, in the order of the cut list" {
     """)
 }
 
-fn type_into(edit session: ui.Session, edit state: App, keys: Str) -> Text {
-  session.send_keys(keys, uses_alt: false)
-  session.render((edit provider) => with ui.View = edit provider { show(edit state) }).text()
-}
-
 test "any key but Enter goes back from q to just where she was, and does nothing else" {
-  var state = blank(), session = ui.Session.new((80, 12))
+  var job = odd_job("", size: (80, 12))
   place = each("", "mw", "p{down}{down}{right}", "?\x1b[6~")
-  screen = type_into(edit session, edit state, "e500\ru{place}")
-  earlier = copy state
+  screen = job.press("e500\ru{place}")
+  earlier = copy job.app
   others = ["\x1b", "\t", "\x7f", "\x1a", left, down, "\x1b[6~", pasted("12\r")]
   for key in "nsewudmxtjvc<>zyfpq?+.5 Q".chars.map(glyph => "{glyph}")
       + others.map(key => "{key}") {
-    expect type_into(edit session, edit state, "q").contains("This job isn't saved")
-    expect type_into(edit session, edit state, key) == screen
-    expect state == earlier and not session.has_quit()
+    expect job.press("q").contains("This job isn't saved")
+    expect job.press(key) == screen
+    expect job.app == earlier and not job.has_quit()
   }
 
-  _ = type_into(edit session, edit state, "q\r")
-  expect session.has_quit()
+  _ = job.press("q\r")
+  expect job.has_quit()
 }
 
 test "the sheet still scrolls after q has been taken back" {
-  expect screen_after("e500\rpqn{down}", size: (80, 12))
-    == screen_after("e500\rp{down}", size: (80, 12))
-}
-
-// Returns how often each of these is in the picture, on a sheet that has no note of anything lost.
-fn counts_in_picture(keys: Str, glyphs: [Str]) -> List<Int> {
-  printed = sheet_after(keys)
-  expect not redrawn.has_notes(printed)
-  parts = printed.cut_text("\n\nNorth is").0.split_text("\n\n")
-  glyphs.map(glyph => parts[parts.size - 1].count(glyph))
+  expect odd_job("e500\rpqn{down}", size: (80, 12)).screen()
+    == odd_job("e500\rp{down}", size: (80, 12)).screen()
 }
 
 test "the printed sketch shows every end, fitting, letter and distance" {
-  expect counts_in_picture("e1000\rn300\rw500\rs600\r", ["○", "A", "E"]) == [2, 1, 1]
-  expect counts_in_picture("ee1000\ru100\rn300\rw500\rss600\r", ["○", "A", "F"]) == [2, 1, 1]
-  expect counts_in_picture("eveus", ["○", "⋈", "B", "E"]) == [2, 1, 1, 1]
+  expect typical_job("e1000\rn300\rw500\rs600\r").counts_in_sketch(["○", "A", "E"]) == [2, 1, 1]
+  expect typical_job("ee1000\ru100\rn300\rw500\rss600\r").counts_in_sketch(["○", "A", "F"])
+    == [2, 1, 1]
+  expect typical_job("eveus").counts_in_sketch(["○", "⋈", "B", "E"]) == [2, 1, 1, 1]
 
   keys = "e500\ru400\rs300\re200\r"
-  expect counts_in_picture(keys, ["●", "○"]) == [3, 2]
-  expect counts_in_picture(keys, ["A", "B", "C", "D", "E", "500", "400", "300", "200"]) == [1; 9]
-  expect millimeters_to_cut(keys) == [488, 376, 276, 188]
+  expect typical_job(keys).counts_in_sketch(["●", "○"]) == [3, 2]
+  expect typical_job(keys).counts_in_sketch(["A", "B", "C", "D", "E", "500", "400", "300", "200"])
+    == [1; 9]
+  expect typical_job(keys).millimeters_to_cut() == [488, 376, 276, 188]
 }
 
 test "p shows the cleared sketch, and leaves her drawing and her pen alone" {
   keys = "e500\ru400\rs300\re200\r"
-  expect new_job_after(keys + "p").mode == :reading(sheet_after(keys), 0)
-  expect new_job_after(keys + "p\x1b") == new_job_after(keys)
-  expect screen_after(keys + "p\x1b") == screen_after(keys)
+  expect typical_job(keys + "p").app.mode == :reading(typical_job(keys).sheet(), 0)
+  expect typical_job(keys + "p\x1b").app == typical_job(keys).app
+  expect typical_job(keys + "p\x1b").screen() == typical_job(keys).screen()
 }
 
 test "README.md's example is printed as it was drawn" {
-  expect sheet_after("u800\rmeve2000\rw450\r").contains("""
+  expect typical_job("u800\rmeve2000\rw450\r").sheet().contains("""
 
      B
      ●⣄⡀
@@ -523,53 +477,37 @@ test "README.md's example is printed as it was drawn" {
 
 test "a coupling divides a pipe, and is fetched from the van" {
   keys = "e500\rce700\rve300\r"
-  expect millimeters_to_cut(keys) == [499, 679, 280]
-  expect sheet_after(keys).contains("  1 valve\n  1 coupling\n  1458 mm of 22 mm copper pipe,")
-  expect sheet_after(keys).contains("  B-C    east      700  1 coupling  20 valve    679\n")
-  expect counts_in_picture(keys, ["■", "⋈", "B"]) == [1, 1, 1]
-  expect millimeters_to_cut(keys + each("wwc", "wwczy")) == [1180, 280]
+  expect typical_job(keys).millimeters_to_cut() == [499, 679, 280]
+  expect typical_job(keys)
+    .sheet()
+    .contains("  1 valve\n  1 coupling\n  1458 mm of 22 mm copper pipe,")
+  expect typical_job(keys).sheet().contains("  B-C    east      700  1 coupling  20 valve    679\n")
+  expect typical_job(keys).counts_in_sketch(["■", "⋈", "B"]) == [1, 1, 1]
+  expect typical_job(keys + each("wwc", "wwczy")).millimeters_to_cut() == [1180, 280]
 }
 
 test "a coupling shares its point with no valve and no turn" {
-  expect screen_after(each("ecv", "evc", "cenwwsevj")).contains("can't share a point.")
-  expect screen_after(each("ecu", "eudc")).contains("A coupling needs straight pipe")
-  expect fittings_after("cenwwsecj") == ["4 elbows", "1 coupling"]
+  expect odd_job(each("ecv", "evc", "cenwwsevj")).screen().contains("can't share a point.")
+  expect odd_job(each("ecu", "eudc")).screen().contains("A coupling needs straight pipe")
+  expect odd_job("cenwwsecj").fittings() == ["4 elbows", "1 coupling"]
 }
 
 test "a coupling's figure is in the dialog while the job has one" {
-  expect cuts_after("e500\rcf{up}{up}2.5\r\x1b" + each("", "cc")) == [:ready(5000, 4975)]
-  expect screen_after("ecf").contains("coupling") and not screen_after("eccf").contains("coupling")
+  expect odd_job("e500\rcf{up}{up}2.5\r\x1b" + each("", "cc")).cuts() == [:ready(5000, 4975)]
+  expect odd_job("ecf").screen().contains("coupling")
+    and not odd_job("eccf").screen().contains("coupling")
 }
 
 test "with several sizes, the screen's list has each piece's" {
-  var state = App.new(plan_of(sized(measured("ece", [(0, 1, :east, 500)]), "ms")))
-  screen = press(edit state, "")
+  screen = Driver(plan_of(sized(measured("ece", [(0, 1, :east, 500)]), "ms"))).screen()
   expect screen.contains("22 and 15 mm copper") and screen.contains("│1 reducer ")
   expect screen.contains("│A-B   22          500         495│") and screen.contains("│B-C   15    ")
 }
 
-// This is a 22 mm main, with a 15 mm branch that turns.
-const reduced_branch = "e600\re400\rwd300\r<s200\r"
-
-fn sizes_after(keys: Str) -> List<Text> {
-  drawn = new_job_after(keys).plan
-  drawn.pieces.map(piece => "{drawn.kind().size_name(piece.bore)}")
-}
-
-// Returns the reason that the last key is refused, which has to change nothing.
-fn refusal_of(last_key: Str, keys: Str) -> Text {
-  var state = new_job_after(keys)
-  (job, pen) = (copy state.plan.job, copy state.pen)
-  screen = press(edit state, last_key)
-  some(:refusal(reason)) = state.notice else panic("it wasn't refused")
-  expect state.plan.job == job and state.pen == pen and screen.contains(reason)
-  reason
-}
-
 test "a smaller branch gets a reducing tee, and its own fittings and pipe" {
-  expect sizes_after(reduced_branch) == ["22", "22", "15", "15"]
-  expect millimeters_to_cut(reduced_branch) == [591, 391, 279, 191]
-  expect sheet_after(reduced_branch).contains("""
+  expect typical_job(reduced_branch).sizes() == ["22", "22", "15", "15"]
+  expect typical_job(reduced_branch).millimeters_to_cut() == [591, 391, 279, 191]
+  expect typical_job(reduced_branch).sheet().contains("""
     FROM THE VAN
       1 elbow, 15
       1 tee, 22 with 15 branch
@@ -577,31 +515,35 @@ test "a smaller branch gets a reducing tee, and its own fittings and pipe" {
       470 mm of 15 mm copper pipe, plus waste
 
     """)
-  expect sheet_after(reduced_branch) == sheet_after("e600\re400\rwd300\rs200\r<")
-  expect screen_after(reduced_branch + ">").contains("The section with D-E is now 22 mm copper.")
+  expect typical_job(reduced_branch).sheet() == typical_job("e600\re400\rwd300\rs200\r<").sheet()
+  expect typical_job(reduced_branch + ">")
+    .screen()
+    .contains("The section with D-E is now 22 mm copper.")
 }
 
 test "there's no size beyond the three, and none without a pipe" {
-  expect refusal_of("<", reduced_branch) == "There's no smaller size than 15 mm copper."
-  expect refusal_of(">", "e>") == "There's no larger size than 28 mm copper."
-  expect refusal_of(each("<", ">"), each("", "c")) == "Draw a pipe first."
+  expect typical_job(reduced_branch).refusal_of("<") == "There's no smaller size than 15 mm copper."
+  expect typical_job("e>").refusal_of(">") == "There's no larger size than 28 mm copper."
+  expect typical_job(each("", "c")).refusal_of(each("<", ">")) == "Draw a pipe first."
 }
 
 test "a main and its branch are resized apart, and that can be undone" {
-  expect sizes_after(reduced_branch + "nue>") == ["28", "28", "15", "15"]
-  expect millimeters_to_cut(reduced_branch + each("nue>", "nue>zy")) == [591, 391, 276, 191]
-  expect sheet_after(reduced_branch + "nue>z") == sheet_after(reduced_branch)
+  expect typical_job(reduced_branch + "nue>").sizes() == ["28", "28", "15", "15"]
+  expect typical_job(reduced_branch + each("nue>", "nue>zy")).millimeters_to_cut()
+    == [591, 391, 276, 191]
+  expect typical_job(reduced_branch + "nue>z").sheet() == typical_job(reduced_branch).sheet()
 
-  expect sheet_after(reduced_branch + ">") == sheet_after(reduced_branch.replace("<", ""))
-  expect millimeters_to_cut(reduced_branch + ">") == [588, 388, 276, 188]
-  expect sheet_after(reduced_branch + ">>").contains("  1 tee, 22 with 28 branch\n")
-  expect millimeters_to_cut(reduced_branch + ">>") == [585, 385, 273, 185]
+  expect typical_job(reduced_branch + ">").sheet()
+    == typical_job(reduced_branch.replace("<", "")).sheet()
+  expect typical_job(reduced_branch + ">").millimeters_to_cut() == [588, 388, 276, 188]
+  expect typical_job(reduced_branch + ">>").sheet().contains("  1 tee, 22 with 28 branch\n")
+  expect typical_job(reduced_branch + ">>").millimeters_to_cut() == [585, 385, 273, 185]
 }
 
 test "a coupling between two sizes is a reducer, which has to stay" {
   keys = "e500\rce700\rve300\r<"
-  expect millimeters_to_cut(keys) == [495, 680, 285]
-  expect sheet_after(keys).contains("""
+  expect typical_job(keys).millimeters_to_cut() == [495, 680, 285]
+  expect typical_job(keys).sheet().contains("""
     FROM THE VAN
       1 valve, 15
       1 reducer, 22 to 15
@@ -609,51 +551,57 @@ test "a coupling between two sizes is a reducer, which has to stay" {
       965 mm of 15 mm copper pipe, plus waste
 
     """)
-  expect refusal_of("c", keys + "ww").contains("22 and 15")
-  expect refusal_of(each("v", "u"), keys + "ww").contains("can't share a point")
+  expect typical_job(keys + "ww").refusal_of("c").contains("22 and 15")
+  expect typical_job(keys + "ww").refusal_of(each("v", "u")).contains("can't share a point")
 }
 
 test "resizing keeps the mark, and a distance is deduced through a reducer" {
-  expect sheet_after("mece<1200\r").contains("NOT READY\n  Measure A-B.\n  Measure B-C.\n\n")
+  expect typical_job("mece<1200\r")
+    .sheet()
+    .contains("NOT READY\n  Measure A-B.\n  Measure B-C.\n\n")
   keys = "mece<1200\rw500\r"
-  expect new_job_after(keys).plan.dimensions[0].reading == :deduced(7000)
-  expect millimeters_to_cut(keys) == [695, 495] and sizes_after(keys) == ["22", "15"]
+  expect typical_job(keys).app.plan.dimensions[0].reading == :deduced(7000)
+  expect typical_job(keys).millimeters_to_cut() == [695, 495]
+    and typical_job(keys).sizes() == ["22", "15"]
 }
 
 test "a piece is too short by its own size's sockets" {
-  expect millimeters_to_cut("e500\rce36\r<u100\r") == [495, 22, 91]
-  expect not sheet_after("e500\rce36\r<u100\r").contains("NOT READY")
+  expect typical_job("e500\rce36\r<u100\r").millimeters_to_cut() == [495, 22, 91]
+  expect not typical_job("e500\rce36\r<u100\r").sheet().contains("NOT READY")
   (keys, least) = each(("e500\rce35.9\r<u100\r", 36), ("e500\rce36\ru100\r", 43))
-  expect sheet_after(keys).contains("B-C is too short for its fittings, which need {least} mm")
+  expect typical_job(keys)
+    .sheet()
+    .contains("B-C is too short for its fittings, which need {least} mm")
 }
 
 test "erasing or joining can't leave an elbow between two sizes" {
-  expect refusal_of("\x7f", reduced_branch + "nue").contains("22 and 15")
+  expect typical_job(reduced_branch + "nue").refusal_of("\x7f").contains("22 and 15")
 
   keys = "e1000\rn300\rcn200\r<w1000\rss500\r"
-  expect refusal_of("j", keys).contains("22 and 15")
-  expect sheet_after(keys + "j").contains("A-B and E-F would meet, but aren't joined.")
-  expect millimeters_to_cut(keys.replace("<", "") + "j") == [976, 287, 187, 976, 476]
+  expect typical_job(keys).refusal_of("j").contains("22 and 15")
+  expect typical_job(keys + "j").sheet().contains("A-B and E-F would meet, but aren't joined.")
+  expect typical_job(keys.replace("<", "") + "j").millimeters_to_cut() == [976, 287, 187, 976, 476]
 }
 
 test "a loop's section goes round to both sides of its coupling" {
-  expect sizes_after("ecenwwsj<") == List.filled(5, "15")
-  expect fittings_after("ecenwwsj<") == ["4 elbows", "1 coupling"]
+  expect typical_job("ecenwwsj<").sizes() == List.filled(5, "15")
+  expect typical_job("ecenwwsj<").fittings() == ["4 elbows", "1 coupling"]
 }
 
 test "a reducer that loses a side is a coupling, and blank paper keeps the last size" {
-  expect fittings_after("ece<\x7f") == ["1 coupling"] and sizes_after("ece<\x7fe") == ["22", "22"]
-  expect sizes_after("e<\x7fu") == ["15"] and sizes_after("ece<\x7f\x7fu") == ["22"]
+  expect typical_job("ece<\x7f").fittings() == ["1 coupling"]
+    and typical_job("ece<\x7fe").sizes() == ["22", "22"]
+  expect typical_job("e<\x7fu").sizes() == ["15"] and typical_job("ece<\x7f\x7fu").sizes() == ["22"]
 }
 
 test "another pipe can be chosen only while the job has one size" {
-  expect refusal_of(each(left, right), reduced_branch + "f").contains("several sizes")
-  expect sizes_after("eu<f{right}") == ["22", "22"]
-  expect sizes_after(reduced_branch + ">f{right}{right}") == List.filled(4, "DN15")
+  expect typical_job(reduced_branch + "f").refusal_of(each(left, right)).contains("several sizes")
+  expect typical_job("eu<f{right}").sizes() == ["22", "22"]
+  expect typical_job(reduced_branch + ">f{right}{right}").sizes() == List.filled(4, "DN15")
 }
 
 test "a job in inches has sizes too" {
-  printed = sheet_after("f{left.repeat(2)}\re24\re12\rwu10\r<<")
+  printed = typical_job("f{left.repeat(2)}\re24\re12\rwu10\r<<").sheet()
   expect printed.contains("""
       A-B    1     east       24  0 open     5/8 tee  23 3/8
       B-C    1     east       12  5/8 tee    0 open   11 3/8
@@ -668,50 +616,52 @@ test "a job in inches has sizes too" {
 }
 
 test "the list of keys fits on the screen" {
-  screen = screen_after("?")
+  screen = odd_job("?").screen()
   expect help.lines().all(line => screen.contains(line))
 }
 
 test "a changed figure changes only its own fitting, and is kept while that's out of use" {
   keys = reduced_branch + "f{up}{up}14\r{up.repeat(6)}10\r\x1b"
-  expect millimeters_to_cut(keys + each("", "><", "f{left}\x1b", "zzyy")) == [591, 391, 276, 190]
-  expect millimeters_to_cut(keys + ">") == [588, 388, 276, 188]
-  expect millimeters_to_cut(keys + "zz") == [591, 391, 279, 191]
-  expect sheet_after(keys).contains("  22 with 15 branch: tee run 9, tee branch 14\n")
+  expect typical_job(keys + each("", "><", "f{left}\x1b", "zzyy")).millimeters_to_cut()
+    == [591, 391, 276, 190]
+  expect typical_job(keys + ">").millimeters_to_cut() == [588, 388, 276, 188]
+  expect typical_job(keys + "zz").millimeters_to_cut() == [591, 391, 279, 191]
+  expect typical_job(keys).sheet().contains("  22 with 15 branch: tee run 9, tee branch 14\n")
 }
 
 test "another pipe resets even the figures that are out of use, and says so" {
-  var state = new_job_after(reduced_branch + "f{up}{up}14\r\x1b>")
-  expect press(edit state, "f{right}").contains("replaced your allowances")
-  expect state.plan.job.stock == Stock.typical(:copper)
+  var job = typical_job(reduced_branch + "f{up}{up}14\r\x1b>")
+  expect job.press("f{right}").contains("replaced your allowances")
+  expect job.app.plan.job.stock == Stock.typical(:copper)
 }
 
 // Each size of the main has a coupling and a branch of both other sizes, and two reducers follow.
 const every_fitting = "eewu<deewu>dece" + "ce<ewu>deewu>>dece" + "ce>>ewu<deewu<<dece" + "ce<"
 
 test "every figure of a job that has them all can be seen and changed, at 80 by 24" {
-  var state = new_job_after("f{right.repeat(3)}\r{every_fitting}f")
-  figures = van.figures(state.plan)
+  var job = typical_job("f{right.repeat(3)}\r{every_fitting}f")
+  figures = van.figures(job.app.plan)
   expect Set.of(figures.map(shown => shown.figure)).size == 34 and figures.size == 34
   for at, shown in figures {
-    var expected = copy state.plan.job.stock
+    var expected = copy job.app.plan.job.stock
     typical = "{shown.name} {expected.get(shown.figure) / 10} mm"
-    expect press(edit state, "").words().list().join(" ").contains(typical)
+    expect job.words().contains(typical)
 
-    screen = press(edit state, "{100 + at}\r{left}").words().list().join(" ")
+    _ = job.press("{100 + at}\r{left}")
+    screen = job.words()
     expect screen.contains("{shown.name} {100 + at} mm") and screen.contains("Esc back")
     expect screen.contains("The pipe can't be changed while the job has several sizes.")
     expected.get(shown.figure) = u32(1000 + 10 * at)
-    expect state.plan.job.stock == expected
-    _ = press(edit state, down)
+    expect job.app.plan.job.stock == expected
+    _ = job.press(down)
   }
 
   expect Set.of(figures.map(shown => shown.name)).size == 34
-  expect press(edit state, "").contains("↓ 24 more") and press(edit state, up).contains("↑ 24 more")
+  expect job.screen().contains("↓ 24 more") and job.press(up).contains("↑ 24 more")
 }
 
 test "the printed sketch has each section's size beside it" {
-  expect sheet_after(reduced_branch).contains("""
+  expect typical_job(reduced_branch).sheet().contains("""
 
     A
     ○⣄⡀ Ø22
@@ -730,9 +680,7 @@ test "the printed sketch has each section's size beside it" {
 
 // Returns the highlighted piece's name in the list, and the pipe that's highlighted in the picture.
 fn highlights_after(keys: Str) -> (Text, List<Text>) {
-  var state = new_job_after(keys), session = ui.Session.new((80, 24))
-  frame = session.render((edit provider) => with ui.View = edit provider { show(edit state) })
-  runs = frame.runs().flat_map(row => row)
+  runs = typical_job(keys).frame.runs().flat_map(row => row)
   row = runs.first_where(run => run.style.reverse and run.text.has('-'))
     else panic("a piece is highlighted")
   pipe = runs.filter(run => run.style == paper.style_of(:selected))
@@ -752,71 +700,54 @@ test "after t, the picture and the list highlight the piece that the distance li
 
 test "after t, <, > and + go by that piece" {
   keys = "w500\rcw700\rcw300\rtt"
-  expect sizes_after(keys + "<") == ["22", "15", "22"]
-  expect millimeters_to_cut(keys + "<") == [495, 690, 295]
-  expect sizes_after(keys + "<>>") == ["22", "28", "22"]
-  expect new_job_after(keys + "+").plan.dimensions.map(shown => shown.points.size) == [2, 3, 2]
+  expect typical_job(keys + "<").sizes() == ["22", "15", "22"]
+  expect typical_job(keys + "<").millimeters_to_cut() == [495, 690, 295]
+  expect typical_job(keys + "<>>").sizes() == ["22", "28", "22"]
+  expect typical_job(keys + "+").app.plan.dimensions.map(shown => shown.points.size) == [2, 3, 2]
 }
 
 test "after t, a distance across several pieces leaves the list's highlight where it was" {
   keys = "w500\rcmwcw1000\rtt"
-  expect highlights_after(keys).0 == "A-B" and sizes_after(keys + "<") == ["15", "22", "22"]
+  expect highlights_after(keys).0 == "A-B" and typical_job(keys + "<").sizes() == ["15", "22", "22"]
 }
 
 test "t changes neither Backspace nor a mark that she sets herself" {
-  expect refusal_of("\x7f", three_west + "tt").contains("Steer along the pipe")
+  expect typical_job(three_west + "tt").refusal_of("\x7f").contains("Steer along the pipe")
   expect highlights_after(three_west + each("eeemeeew", "ttew", "tt\x1b")).0 == "A-B"
 }
 
-// Returns the keys that set the stock length, starting and ending at the sketch.
-fn stock_of(length: Str) -> Text { "f{up}{length}\r\x1b" }
-
-fn words_of(screen: Str) -> Text { screen.words().list().join(" ") }
-
 test "the stock length is the last figure, starts at 0 and has no size" {
-  expect words_of(screen_after(each("", reduced_branch) + "f{up}")).contains("stock length 0 mm")
-  state = new_job_after(reduced_branch + stock_of("3000"))
-  expect van.figures(state.plan).last()?.name == "stock length"
-  expect state.plan.job.stock == Stock { ..Stock.typical(:copper), length: 30_000 }
+  expect typical_job(each("", reduced_branch) + "f{up}").words().contains("stock length 0 mm")
+  job = typical_job(reduced_branch + stock_of("3000"))
+  expect van.figures(job.app.plan).last()?.name == "stock length"
+  expect job.app.plan.job.stock == Stock { ..Stock.typical(:copper), length: 30_000 }
 }
 
 test "the stock length is undone and reset like the other figures" {
   keys = "e500\r" + stock_of("3000")
-  expect new_job_after(keys + each("z", "f{right}")).plan.job.stock == Stock.typical(:copper)
-  expect new_job_after(keys + each("zy", "f{right}\x1bz")).plan.job.stock.length == 30_000
+  expect typical_job(keys + each("z", "f{right}")).app.plan.job.stock == Stock.typical(:copper)
+  expect typical_job(keys + each("zy", "f{right}\x1bz")).app.plan.job.stock.length == 30_000
 
-  var state = new_job_after(keys)
-  expect press(edit state, "f{right}").contains("replaced your allowances")
+  var job = typical_job(keys)
+  expect job.press("f{right}").contains("replaced your allowances")
 }
 
 test "the sheet's allowances end with the stock length, unless it's 0" {
   keys = each("e500\r", reduced_branch)
-  expect sheet_after(keys + stock_of("3000")) == sheet_after(keys) + "  stock length 3000\n"
-  expect sheet_after(keys + stock_of("3000") + stock_of("0")) == sheet_after(keys)
+  expect typical_job(keys + stock_of("3000")).sheet()
+    == typical_job(keys).sheet() + "  stock length 3000\n"
+  expect typical_job(keys + stock_of("3000") + stock_of("0")).sheet() == typical_job(keys).sheet()
 }
 
 // Types into a new job whose stock length is 3000.
 fn from_stock(keys: Str) -> Text { stock_of("3000") + keys }
 
-// Returns the CUT column of the sheet.
-fn printed_cuts(keys: Str) -> List<Text> {
-  rows = section(sheet_after(keys), "CUT LIST")[1..]
-  rows.map(row => cells(row).last() else panic("a row has cells"))
-}
-
-fn van_list(keys: Str) -> List<Text> { section(sheet_after(keys), "FROM THE VAN") }
-
-fn new_screen_after(keys: Str) -> Text {
-  var state = App.new(Plan.blank())
-  press(edit state, keys)
-}
-
 const long_run = "u900\re7400\rd500\r"
 
 test "a long piece keeps its one row, and its couplings are fetched but not drawn" {
   keys = each(from_stock(long_run), long_run + stock_of("3000"))
-  (head, rest) = sheet_after(keys).cut_text("CUT LIST\n")
-  expect head == sheet_after(long_run).cut_text("CUT LIST\n").0
+  (head, rest) = typical_job(keys).sheet().cut_text("CUT LIST\n")
+  expect head == typical_job(long_run).sheet().cut_text("CUT LIST\n").0
   expect rest == """
       Piece  Runs  Centers  Less      Less                  CUT
       A-B    up        900  0 open    12 elbow              888
@@ -835,7 +766,7 @@ test "a long piece keeps its one row, and its couplings are fetched but not draw
 
     """
 
-  screen = new_screen_after(keys)
+  screen = typical_job(keys).screen()
   expect screen.contains("│B-C         7400   3 lengths│")
     and screen.contains("│2 elbows, 2 couplings ")
   expect screen.contains("Every distance is known")
@@ -843,77 +774,83 @@ test "a long piece keeps its one row, and its couplings are fetched but not draw
 
 test "the lengths follow the coupling's figure and the stock length" {
   keys = from_stock(long_run) + "f{up}{up}2.5\r"
-  expect printed_cuts(keys)[1] == "2 × 3000 + 1366"
+  expect typical_job(keys).printed_cuts()[1] == "2 × 3000 + 1366"
   longer = keys + "{down}6000\r\x1b"
-  expect printed_cuts(longer)[1] == "6000 + 1371" and van_list(longer).has("1 coupling")
-  expect printed_cuts(longer + "z")[1] == "2 × 3000 + 1366"
-  expect printed_cuts(longer + stock_of("0"))[1] == "7376"
-  expect sheet_after(longer + stock_of("0")) == sheet_after(long_run)
+  expect typical_job(longer).printed_cuts()[1] == "6000 + 1371"
+    and typical_job(longer).van_list().has("1 coupling")
+  expect typical_job(longer + "z").printed_cuts()[1] == "2 × 3000 + 1366"
+  expect typical_job(longer + stock_of("0")).printed_cuts()[1] == "7376"
+  expect typical_job(longer + stock_of("0")).sheet() == typical_job(long_run).sheet()
 }
 
 test "a piece takes no more lengths than it needs, and the whole ones come first" {
   exact = from_stock("u500\re3024\rd500\r")
-  expect printed_cuts(exact) == ["488", "3000", "488"]
-    and not sheet_after(exact).contains("coupling")
-  expect printed_cuts(from_stock("e6002\r")) == ["2 × 3000"]
-  expect van_list(from_stock("e6002\r"))
+  expect typical_job(exact).printed_cuts() == ["488", "3000", "488"]
+    and not typical_job(exact).sheet().contains("coupling")
+  expect typical_job(from_stock("e6002\r")).printed_cuts() == ["2 × 3000"]
+  expect typical_job(from_stock("e6002\r")).van_list()
     == ["1 coupling", "6000 mm of 22 mm copper pipe, plus waste"]
-  expect printed_cuts(from_stock("w5000\r")) == ["3000 + 1998"]
+  expect typical_job(from_stock("w5000\r")).printed_cuts() == ["3000 + 1998"]
 }
 
 test "each piece is joined by couplings of its own size" {
   keys = from_stock("e4000\re1000\rwd3500\r<")
-  expect printed_cuts(keys) == ["3000 + 989", "991", "3000 + 486"]
-  expect van_list(keys) == [
+  expect typical_job(keys).printed_cuts() == ["3000 + 989", "991", "3000 + 486"]
+  expect typical_job(keys).van_list() == [
     "1 tee, 22 with 15 branch",
     "1 coupling, 22",
     "1 coupling, 15",
     "4980 mm of 22 mm copper pipe, plus waste",
     "3486 mm of 15 mm copper pipe, plus waste",
   ]
-  expect sheet_after(keys).ends_with("  22: coupling 1\n  15: coupling 1\n  stock length 3000\n")
+  expect typical_job(keys)
+    .sheet()
+    .ends_with("  22: coupling 1\n  15: coupling 1\n  stock length 3000\n")
 }
 
 test "these couplings are counted with the drawn ones, once their piece has a distance" {
   drawn = from_stock("e2000\rce4000\r")
-  expect printed_cuts(drawn) == ["1999", "3000 + 997"]
-  expect van_list(drawn) == ["2 couplings", "5996 mm of 22 mm copper pipe, plus waste"]
+  expect typical_job(drawn).printed_cuts() == ["1999", "3000 + 997"]
+  expect typical_job(drawn).van_list()
+    == ["2 couplings", "5996 mm of 22 mm copper pipe, plus waste"]
 
   overall = from_stock("meve8000\r")
-  expect section(sheet_after(overall), "NOT READY") == ["Measure A-B.", "Measure B-C."]
-  expect not sheet_after(overall).contains("coupling")
-  expect new_job_after(overall + "w1000\r").plan.dimensions[0].reading == :deduced(70_000)
-  expect printed_cuts(overall + "w1000\r") == ["2 × 3000 + 976", "980"]
+  expect section(typical_job(overall).sheet(), "NOT READY") == ["Measure A-B.", "Measure B-C."]
+  expect not typical_job(overall).sheet().contains("coupling")
+  expect typical_job(overall + "w1000\r").app.plan.dimensions[0].reading == :deduced(70_000)
+  expect typical_job(overall + "w1000\r").printed_cuts() == ["2 × 3000 + 976", "980"]
 }
 
 test "a piece in inches is made up to the sixteenth" {
   keys = "f{left.repeat(3)}\r{stock_of("120")}e300\ru12\r"
-  expect printed_cuts(keys) == ["2 × 120 + 58 1/4", "11 1/4"]
-  expect van_list(keys)
+  expect typical_job(keys).printed_cuts() == ["2 × 120 + 58 1/4", "11 1/4"]
+  expect typical_job(keys).van_list()
     == ["1 elbow", "2 couplings", "309 1/2 in of 3/4 in threaded steel pipe, plus waste"]
 }
 
 test "the last length fills the sockets at the piece's second letter, whichever way it runs" {
   way = each("e", "w")
-  expect printed_cuts(from_stock("{way}3010\r")) == ["2993 + 15"]
-  expect printed_cuts(from_stock("u500\r{way}3022\r"))[1] == "2993 + 15"
-  expect printed_cuts(from_stock("{way}3022\ru500\r"))[0] == "2978 + 30"
+  expect typical_job(from_stock("{way}3010\r")).printed_cuts() == ["2993 + 15"]
+  expect typical_job(from_stock("u500\r{way}3022\r")).printed_cuts()[1] == "2993 + 15"
+  expect typical_job(from_stock("{way}3022\ru500\r")).printed_cuts()[0] == "2978 + 30"
 }
 
 test "a piece that no lengths of stock can make isn't ready, and its coupling can be corrected" {
   keys = each(stock_of("3") + "e3500\r", from_stock("e3500\rf{up}{up}2000\r\x1b"))
   reason = "A-B can't be made up from stock: a length would be too short for its fittings."
-  expect section(sheet_after(keys), "NOT READY") == [reason]
-  expect printed_cuts(keys) == ["can't make"]
-  expect van_list(keys) == ["0 mm of 22 mm copper pipe, plus the pieces that aren't ready"]
-  expect new_screen_after(keys).contains(reason) and new_screen_after(keys).contains("can't make│")
-  expect printed_cuts(keys + "f{up}{up}2{down}3000\r") == ["3000 + 496"]
+  expect section(typical_job(keys).sheet(), "NOT READY") == [reason]
+  expect typical_job(keys).printed_cuts() == ["can't make"]
+  expect typical_job(keys).van_list()
+    == ["0 mm of 22 mm copper pipe, plus the pieces that aren't ready"]
+  expect typical_job(keys).screen().contains(reason)
+    and typical_job(keys).screen().contains("can't make│")
+  expect typical_job(keys + "f{up}{up}2{down}3000\r").printed_cuts() == ["3000 + 496"]
 }
 
 fn figure_after(keys: Str) -> Text {
-  state = new_job_after(keys)
-  :editing_stock(row, _) = state.mode else panic("the dialog is open")
-  van.figures(state.plan)[row].name
+  job = typical_job(keys)
+  :editing_stock(row, _) = job.app.mode else panic("the dialog is open")
+  van.figures(job.app.plan)[row].name
 }
 
 test "the highlight keeps to its figure as a coupling's row comes and goes" {
@@ -927,75 +864,80 @@ const one_for_the_next_pipe = "e1000\rvu300\r"
 
 test "a distance that's meant for the next pipe replaces the last one only after Enter" {
   keys = one_for_the_next_pipe
-  expect new_screen_after(keys).contains("A to B is 1000 mm. Replace it with 300 mm?")
-  expect millimeters_to_cut(keys + each("", "\x1b", "\rz")) == [980]
-  expect millimeters_to_cut(keys + "\r") == [280]
-  expect new_job_after("e1200\rU300\rn").plan.job == new_job_after("e1200\r").plan.job
+  expect typical_job(keys).screen().contains("A to B is 1000 mm. Replace it with 300 mm?")
+  expect typical_job(keys + each("", "\x1b", "\rz")).millimeters_to_cut() == [980]
+  expect typical_job(keys + "\r").millimeters_to_cut() == [280]
+  expect typical_job("e1200\rU300\rn").app.plan.job == typical_job("e1200\r").app.plan.job
 }
 
 test "the question names the distance that would be replaced" {
   keys = "w500\rcw700\rcw300\rtt710\r"
-  expect new_screen_after(keys).contains("C to B is 700 mm. Replace it with 710 mm?")
-  expect new_screen_after(keys + "\r720\r").contains("A to B is 500 mm. Replace it with 720 mm?")
-  expect millimeters_to_cut(keys + "\r720\r\x1b") == [499, 708, 299]
+  expect typical_job(keys).screen().contains("C to B is 700 mm. Replace it with 710 mm?")
+  expect typical_job(keys + "\r720\r")
+    .screen()
+    .contains("A to B is 500 mm. Replace it with 720 mm?")
+  expect typical_job(keys + "\r720\r\x1b").millimeters_to_cut() == [499, 708, 299]
 }
 
 test "a distance that's unchanged or refused gets no question" {
-  expect new_job_after("e1000\r1000\r").mode == :drawing
+  expect typical_job("e1000\r1000\r").app.mode == :drawing
 
   keys = "meve2000\rw450\r"
-  expect refusal_of("2500\r", keys).contains("leaves no length")
-  expect new_job_after(keys + "2500\r").mode == :drawing
-  expect millimeters_to_cut(keys + "2500\r\r") == [1530, 430]
+  expect typical_job(keys).refusal_of("2500\r").contains("leaves no length")
+  expect typical_job(keys + "2500\r").app.mode == :drawing
+  expect typical_job(keys + "2500\r\r").millimeters_to_cut() == [1530, 430]
 }
 
 test "the question comes after the one about direction" {
   keys = "e1000\rumdw500\rd"
-  expect new_job_after(keys).mode == :drawing and millimeters_to_cut(keys) == [988, 488]
-  expect new_screen_after(keys + "meu600\r").contains("which way?")
-  expect new_screen_after(keys + "meu600\ru").contains("A to C is 500 mm. Replace it with 600 mm?")
-  expect millimeters_to_cut(keys + "meu600\ru\r") == [988, 588]
+  expect typical_job(keys).app.mode == :drawing
+    and typical_job(keys).millimeters_to_cut() == [988, 488]
+  expect typical_job(keys + "meu600\r").screen().contains("which way?")
+  expect typical_job(keys + "meu600\ru")
+    .screen()
+    .contains("A to C is 500 mm. Replace it with 600 mm?")
+  expect typical_job(keys + "meu600\ru\r").millimeters_to_cut() == [988, 588]
 }
 
 test "a distance that's turned round is asked about with both directions, unless it's 0" {
-  expect new_job_after("mued0\rut0\rd").mode == :drawing
-  expect new_screen_after("mued0\rut50\rd").contains("A to D is 0 mm. Replace it with 50 mm?")
-  expect new_screen_after("mued50\rut50\rd")
+  expect typical_job("mued0\rut0\rd").app.mode == :drawing
+  expect typical_job("mued0\rut50\rd").screen().contains("A to D is 0 mm. Replace it with 50 mm?")
+  expect typical_job("mued50\rut50\rd")
+    .screen()
     .contains("A to D is 50 mm up. Replace it with 50 mm down?")
-  expect new_screen_after("mued50\rumuwd60\ru")
+  expect typical_job("mued50\rumuwd60\ru")
+    .screen()
     .contains("D to A is 50 mm down. Replace it with 60 mm up?")
 }
 
 test "any key but Enter keeps the old distance, and does nothing else" {
   keys = "u500\re1000\r" + each("", "t")
-  earlier = new_job_after(keys)
+  earlier = typical_job(keys).app
   others = ["\x1b", "\t", "\x7f", "\x08", "\x1a", "\n", left, down, "\x1b[E", pasted("12\r")]
   for key in "nsewudmxtjvc<>zyfpq?+.5 Y".chars.map(glyph => "{glyph}")
       + others.map(key => "{key}") {
-    expect new_job_after("{keys}300\r{key}") == earlier
+    expect typical_job("{keys}300\r{key}").app == earlier
   }
 }
 
-const ctrl_h = "\x08"
-
 test "an arrow between two distances shows as ?, and they aren't read as one" {
   keys = "{right}800{up}450\r"
-  expect new_screen_after(keys).contains("center to center: 800?450▏")
-  expect new_screen_after(keys).contains("Type a distance such as")
-  expect millimeters_to_cut(keys) == []
-  expect millimeters_to_cut(keys + "\x7f".repeat(4) + "\r") == [800]
+  expect typical_job(keys).screen().contains("center to center: 800?450▏")
+  expect typical_job(keys).screen().contains("Type a distance such as")
+  expect typical_job(keys).millimeters_to_cut() == [none]
+  expect typical_job(keys + "\x7f".repeat(4) + "\r").millimeters_to_cut() == [800]
 }
 
 test "Ctrl-H is Backspace, in a distance, in a figure and in the sketch" {
-  expect millimeters_to_cut("e1209{ctrl_h}0\r") == [1200]
-  expect millimeters_to_cut("u500\ref19{ctrl_h}4\r") == [486]
-  expect new_job_after("eu{ctrl_h}") == new_job_after("eu\x7f")
+  expect typical_job("e1209{ctrl_h}0\r").millimeters_to_cut() == [1200]
+  expect typical_job("u500\ref19{ctrl_h}4\r").millimeters_to_cut() == [486, none]
+  expect typical_job("eu{ctrl_h}").app == typical_job("eu\x7f").app
 }
 
 test "a figure with a Tab in it is refused" {
-  expect words_of(new_screen_after("f1\t4\r")).contains("elbow 1?4▏ mm")
-  expect words_of(new_screen_after("f1\t4\r\x1bf")).contains("elbow 12 mm")
-  expect millimeters_to_cut("u500\ref14" + each(up, down)) == [486]
+  expect typical_job("f1\t4\r").words().contains("elbow 1?4▏ mm")
+  expect typical_job("f1\t4\r\x1bf").words().contains("elbow 12 mm")
+  expect typical_job("u500\ref14" + each(up, down)).millimeters_to_cut() == [486, none]
 }
 
 // Returns each key with each of its modifiers, and one that the terminal's parser doesn't know.
@@ -1008,18 +950,11 @@ fn every_key() -> List<Event> {
   events
 }
 
-fn with_event(take state: App, event: Event) -> App {
-  var session = ui.Session.new((20, 8))
-  session.send_event(event)
-  _ = session.render((edit provider) => with ui.View = edit provider { show(edit state) })
-  state
-}
-
 fn is_a_backspace(event: Event) -> Bool { event is :key(:backspace, _) | :key(:char('h'), :ctrl) }
 
 test "every key ends an entry or shows in it, apart from those that quit, suspend and redraw" {
   is_figure = each(false, true)
-  typing_12 = new_job_after(if is_figure { "ef12" } else { "e12" })
+  typing_12 = typical_job(if is_figure { "ef12" } else { "e12" }, size: (20, 8))
   for event in every_key() {
     expected: Text = match event {
       :key(:enter | :escape, :plain) => ""
@@ -1029,7 +964,7 @@ test "every key ends an entry or shows in it, apart from those that quit, suspen
       else => if is_a_backspace(event) { "1" } else { "12?" }
     }
 
-    mode = with_event(typing_12, event).mode
+    mode = typing_12.after_event(event).app.mode
     entry = if mode is :typing(typed) | :editing_stock(_, typed) { typed } else { "" }
     expect entry == expected
   }
@@ -1038,26 +973,26 @@ test "every key ends an entry or shows in it, apart from those that quit, suspen
 test "an entry with a ? anywhere in it is refused" {
   (unit_keys, whole) = each(("", "87.5"), ("f{left.repeat(2)}\r", `2' 6 1/2"`))
   start = unit_keys + each("e", "ef")
-  expect new_job_after("{start}{whole}\r").plan.job != new_job_after(start).plan.job
+  expect typical_job("{start}{whole}\r").app.plan.job != typical_job(start).app.plan.job
   for at in 1..=whole.size {
-    expect refusal_of("\r", "{start}{whole[..at]}\t{whole[at..]}").starts_with("Type a distance")
+    expect typical_job("{start}{whole[..at]}\t{whole[at..]}")
+      .refusal_of("\r")
+      .starts_with("Type a distance")
   }
 }
 
 // Returns the sketch as the screen shows it, and as the sheet does.
 fn sketches_after(keys: Str) -> [Text; 2] {
-  beside_list = new_screen_after(keys)
-    .lines()
-    .filter(line => line.contains("│"))
-    .map(line => "{line.cut_text("│").0}")
-  parts = sheet_after(keys).cut_text("\n\nNorth is").0.split_text("\n\n")
-  [beside_list.join("\n"), parts[parts.size - 1]]
+  job = typical_job(keys)
+  beside_list =
+    job.screen().lines().filter(line => line.contains("│")).map(line => "{line.cut_text("│").0}")
+  [beside_list.join("\n"), job.printed_sketch()]
 }
 
 const measured_in_the_middle = "eee2000\rwmw300\r"
 
 test "a distance that spans a + has its letters, on the screen and on the sheet" {
-  (keys, lettered, number, cuts): (Str, Str, Str, List<Int>) = each(
+  (keys, lettered, number, cuts): (Str, Str, Str, List<Int?>) = each(
     (measured_in_the_middle, "A-D 2000", "2000", [2000]),
     ("ee2000\ru500\rdwmeu500\ru", "A-C 2000", "500", [1988, 488]),
     ("meveee3000\rwwwwe1000\reme300\r", "B-E (2000)", "1000", [980, 1980]),
@@ -1067,8 +1002,10 @@ test "a distance that spans a + has its letters, on the screen and on the sheet"
     expect shown.contains(number)
   }
 
-  expect millimeters_to_cut(keys) == cuts and not redrawn.has_notes(sheet_after(keys))
-  expect section(sheet_after(measured_in_the_middle), "ALSO MEASURED") == ["B to C: 300 east"]
+  expect typical_job(keys).millimeters_to_cut() == cuts
+    and not redrawn.has_notes(typical_job(keys).sheet())
+  expect section(typical_job(measured_in_the_middle).sheet(), "ALSO MEASURED")
+    == ["B to C: 300 east"]
 }
 
 test "a distance between neighboring points is written alone, and so is a question" {
@@ -1091,7 +1028,7 @@ test "a distance between neighboring points is written alone, and so is a questi
 test "a number whose letters are cut off by the screen's edge is marked" {
   var cut_off = 0
   for columns in 40..100 {
-    for line in screen_after(measured_in_the_middle + "eeuee", (columns, 24)).lines() {
+    for line in odd_job(measured_in_the_middle + "eeuee", (columns, 24)).screen().lines() {
       (paper_part, _) = line.cut_text("│")
       if not paper_part.contains("2000") or paper_part.contains("A-D 2000") { continue }
       expect paper_part.starts_with("…")
@@ -1109,22 +1046,23 @@ test "however a distance is emptied, the Backspaces that follow change nothing, 
   start = "u800\re2000\r" + each("", "mw", "t", "d")
   (text, keys) = entry(choices.first_items(3))
   typed = "4{keys}" + each("", "\t", "\t\r")
-  var state = new_job_after(start + typed)
-  _ = press(edit state, "\x7f".repeat(1 + text.char_count() + typed.count("\t")))
+  var job = typical_job(start + typed)
+  _ = job.press("\x7f".repeat(1 + text.char_count() + typed.count("\t")))
 
-  earlier = new_job_after(start)
+  earlier = typical_job(start).app
   for is_ctrl_h in are_ctrl_h.first_items(5) + [false] {
-    screen = press(edit state, if is_ctrl_h { ctrl_h } else { "\x7f" })
-    expect state.plan.job == earlier.plan.job and state.pen == earlier.pen
+    screen = job.press(if is_ctrl_h { ctrl_h } else { "\x7f" })
+    expect job.app.plan.job == earlier.plan.job and job.app.pen == earlier.pen
     expect screen.contains("Backspace has cleared the distance")
   }
 }
 
 test "after an emptied distance, any other key does as usual, and so does Backspace after it" {
-  (usual, emptied) = (new_job_after("u800\re"), new_job_after("u800\re4{ctrl_h}"))
+  usual = typical_job("u800\re", size: (20, 8))
+  emptied = typical_job("u800\re4{ctrl_h}", size: (20, 8))
   for event in every_key() + [Event.paste("12")] {
     if not is_a_backspace(event) {
-      expect with_event(emptied, event) == with_event(usual, event)
+      expect emptied.after_event(event).app == usual.after_event(event).app
     }
   }
 }
