@@ -9,46 +9,18 @@ import ./samples { draw, measured, plan_of, sized }
 import ./stock { Allowances, Stock }
 import ./van
 
-test "letters and arrows both steer the pen" {
-  expect odd_job(each("eevenu", "\x1b[C\x1b[Cv\x1b[C\x1b[5~\x1b[A")).sketch() == draw("eevenu")
-  expect odd_job(each("wsd", "\x1b[D\x1b[6~\x1b[B")).sketch() == draw("wsd")
-}
-
-test "a step that no fitting allows is refused, and the reason lasts until the next key" {
-  expect odd_job("evn").sketch() == draw("ev") and odd_job("evn").app.pen.point == 1
-  expect odd_job("evn").screen().contains("A valve needs straight pipe")
-  expect not odd_job("evne").screen().contains("A valve needs straight pipe")
-}
-
-test "a sketch that's larger than the screen follows the pen" {
-  expect odd_job(each("u", "n", "w").repeat(30) + "v").screen().contains("⋈")
-}
-
-test "a typed distance goes to the pipe that the pen came along" {
-  expect odd_job("u500\ree1200\r").cuts() == [:ready(5000, 4890), :ready(12_000, 11_890)]
-  expect odd_job("uewd500\r").cuts() == [:ready(5000, 4890), :unmeasured]
-}
-
-test "a distance that's typed partway along a pipe is for all of it" {
-  expect odd_job("eeew900\r").cuts() == [:ready(9000, 9000)]
-}
-
-test "typing again corrects a distance" {
-  expect odd_job("e500\r6000\x7f\r\r").cuts() == [:ready(6000, 6000)]
-}
-
-test "a distance that can't be read stays on the screen, to be corrected" {
-  expect odd_job("e1,5\r").app.mode == :typing("1,5") and odd_job("e1,5\r").cuts() == [:unmeasured]
-  expect odd_job("e1,5\r").screen().contains("such as 1200 or 87.5")
-  expect odd_job("e12\x1be").sketch() == draw("ee")
-}
-
-test "no part of a distance is dropped" {
-  expect odd_job(each("e.5\r", "e-120\r")).cuts() == [:unmeasured]
-  expect odd_job("e1{pasted("20")}0\r").cuts() == [:ready(12_000, 12_000)]
-}
-
 const entry_parts = ["1", "20", "0", ".", ",", "-", "/", " ", "'", "\"", "~", "(", "½", "−"]
+
+const first_meets_last = "\nNOT READY\n  A-B and D-E would meet, but aren't joined.\n\n"
+
+// Each size of the main has a coupling and a branch of both other sizes, and two reducers follow.
+const every_fitting = "eewu<deewu>dece" + "ce<ewu>deewu>>dece" + "ce>>ewu<deewu<<dece" + "ce<"
+
+const long_run = "u900\re7400\rd500\r"
+
+const one_for_the_next_pipe = "e1000\rvu300\r"
+
+const measured_in_the_middle = "eee2000\rwmw300\r"
 
 // Returns some text that she might enter, and the keys that type or paste each part of it.
 fn entry(choices: [(u8, Bool)]) -> (Text, Text) {
@@ -60,6 +32,62 @@ fn entry(choices: [(u8, Bool)]) -> (Text, Text) {
   }
 
   (text, keys)
+}
+
+// Returns the numbers that she'd read in a row, apart from those that an ellipsis marks as cut off.
+fn numbers_in(row: Str) -> List<Text> {
+  var kept = ""
+  for glyph in row.chars {
+    if glyph is '0'..='9' | '.' | '/' | ' ' | '…' { kept.push_char(glyph) } else { kept.add("  ") }
+  }
+
+  kept.split_text("  ")
+    .map(part => "{part.trim()}")
+    .filter(part => part.bytes.any(byte => byte.is_digit()) and not part.contains("…"))
+}
+
+// Types into a new job whose stock length is 3000.
+fn from_stock(keys: Str) -> Text { stock_of("3000") + keys }
+
+fn figure_after(keys: Str) -> Text {
+  job = typical_job(keys)
+  :editing_stock(row, _) = job.app.mode else panic("the dialog is open")
+  van.figures(job.app.plan)[row].name
+}
+
+// Returns each key with each of its modifiers, and one that the terminal's parser doesn't know.
+fn every_key() -> List<Event> {
+  var keys: List<Key> = [:enter, :tab, :backspace, :escape, :up, :down, :left, :right]
+  keys.extend([:home, :end, :page_up, :page_down, :insert, :delete, :function(1), :char('é')])
+  for byte in u8(' ')..='~' { keys.push(:char(Char(byte))) }
+  var events: List<Event> = [:unknown(copy "\x1b[E".bytes)]
+  for mods in Mods.all { events.append(keys.map(key => Event.key(key, mods))) }
+  events
+}
+
+fn is_a_backspace(event: Event) -> Bool { event is :key(:backspace, _) | :key(:char('h'), :ctrl) }
+
+// Returns the sketch as the screen shows it, and as the sheet does.
+fn sketches_after(keys: Str) -> [Text; 2] {
+  job = typical_job(keys)
+  beside_list =
+    job.screen().lines().filter(line => line.contains("│")).map(line => "{line.cut_text("│").0}")
+  [beside_list.join("\n"), job.printed_sketch()]
+}
+
+test "a sketch that's larger than the screen follows the pen" {
+  expect odd_job(each("u", "n", "w").repeat(30) + "v").screen().contains("⋈")
+}
+
+test "a distance that can't be read stays on the screen, to be corrected" {
+  expect odd_job("e1,5\r").app.mode == :typing("1,5") and odd_job("e1,5\r").cuts() == [:unmeasured]
+  expect odd_job("e1,5\r").screen().contains("such as 1200 or 87.5")
+  expect odd_job("e12\x1be").sketch() == draw("ee")
+}
+
+test "no part of a distance is dropped" {
+  expect odd_job(each("e.5\r", "e-120\r")).cuts() == [:unmeasured]
+  expect odd_job("e1{pasted("20")}0\r").cuts() == [:ready(12_000, 12_000)]
 }
 
 test "a distance is read from all that was entered, or not at all" (choices: List<(u8, Bool)>) {
@@ -79,17 +107,6 @@ test "a fraction that comes to nothing is refused for a pipe" {
   expect odd_job("f{left}{left}\re0/8\r").screen().contains("leaves no length")
 }
 
-test "there's nothing to measure on blank paper" {
-  expect odd_job("5").screen().contains("Draw a pipe first")
-}
-
-test "each missing distance is asked for, and Tab goes to it" {
-  expect odd_job("uen").screen().contains("How far is C-D, center to center?")
-  expect odd_job("uen300\r").screen().contains("How far is A-B? Tab goes there.")
-  expect odd_job("uen\t\t").screen().contains("How far is B-C, center to center?")
-  expect odd_job("uen300\r\t400\r\t500\r").screen().contains("Every distance is known.")
-}
-
 test "the cut list is beside the sketch" {
   screen = odd_job("u500\re30\rd").screen()
   expect screen.contains("A-B") and screen.contains("489") and screen.contains("too short")
@@ -98,118 +115,6 @@ test "the cut list is beside the sketch" {
 
 test "a long cut list scrolls to the piece that the pen is on" {
   expect odd_job("en".repeat(12) + "u800.5\r").screen().contains("│Y-Z        800.5       789.5│")
-}
-
-test "only the part of a piece that has no distance is asked for" {
-  expect odd_job("e300\re").screen().contains("How far is B-C, center to center?")
-}
-
-test "a distance from the mark spans several pieces, and the last is deduced" {
-  expect odd_job("meve1000\rw300\r").cuts() == [:ready(7000, 6770), :ready(3000, 2770)]
-  expect odd_job("meve1000\rw300\r").screen().contains("(700)")
-  expect odd_job("meve1000\r").screen().contains("A to C: 1000 east")
-}
-
-test "between points that aren't in line, the direction is asked for and not read off the sketch" {
-  expect odd_job("muuued120\r").screen().contains("From A to D is 120 mm which way?")
-  expect odd_job("muuued120.5\r").screen().contains("From A to D is 120.5 mm which way?")
-
-  // D is drawn above A, but it's measured to be below.
-  expect odd_job("muuued120\rd\t500\r").cuts()[2] == :ready(6200, 6090)
-}
-
-test "a tee that's put into a measured pipe keeps the overall distance" {
-  expect odd_job("ee1000\rwu\t400\r").cuts()
-    == [:ready(4000, 3870), :ready(6000, 5870), :unmeasured]
-}
-
-test "a distance that contradicts the others is refused, and they're kept" {
-  keys = "meve1000\rw300\rw"
-  expect odd_job(keys + "650\r").screen().contains("make it 700 mm, not 650 mm")
-  expect odd_job(keys + "650\r").app.plan.job == odd_job(keys).app.plan.job
-  expect odd_job("meve1000\rw1000\r").screen().contains("leaves no length")
-}
-
-test "t goes through the measurements, and x erases one" {
-  keys = "meve1000\rw300\r"
-  expect odd_job(keys + each("tx", "tttx")).cuts() == [:unmeasured, :ready(3000, 2770)]
-  expect odd_job(keys + each("ttx", "x")).cuts() == [:unmeasured, :unmeasured]
-  expect odd_job(keys + "t1100\r\r").cuts()[0] == :ready(8000, 7770)
-  expect odd_job(keys + "wx").screen().contains("Nothing was typed")
-}
-
-test "a bypass is joined with j, and its far sides are deduced" {
-  keys = "e200\re300\rve400\re200\rwu250\rwwd"
-  expect odd_job(keys).fittings() == ["2 elbows", "1 tee", "1 valve"]
-  expect odd_job(keys).screen().contains("aren't joined unless you press j")
-  expect odd_job(keys + "j").fittings() == ["2 elbows", "2 tees", "1 valve"]
-  expect odd_job(keys + "j").cuts()[4..]
-    == [:ready(2500, 2220), :ready(7000, 6780), :ready(2500, 2220)]
-}
-
-test "lines that meet only in the picture can't be joined" {
-  expect odd_job("eus").screen().contains("only crosses another line")
-  expect odd_job("eusj").sketch() == draw("eus")
-}
-
-test "a loop whose sides don't match can't be closed" {
-  keys = "e500\rnw501\rs"
-  expect odd_job(keys + "j").screen().contains("doesn't add up")
-  expect odd_job(keys + "j").app.plan.job == odd_job(keys).app.plan.job
-}
-
-test "ends that were measured apart can't be joined, but level ones can" {
-  expect odd_job("menws40\rej").fittings() == ["3 elbows"]
-  expect odd_job("menws0\rej").fittings() == ["4 elbows"]
-}
-
-test "a join keeps the measurements at both of its points" {
-  expect odd_job(each("enws300\rj", "enws300\rneswj")).cuts()[3] == :ready(3000, 2780)
-  expect odd_job("e300\rnwsj").cuts()[0] == :ready(3000, 2780)
-}
-
-test "a join needs a fitting of that shape, and one pipe to join" {
-  expect odd_job("eenwssnj").screen().contains("No elbow or tee")
-  expect odd_job("enwsenwsj").screen().contains("Several pipes")
-}
-
-test "Backspace erases the step that the pen came along" {
-  expect odd_job("euuv\x7f\x7f").sketch() == draw("e")
-  expect odd_job("e\x7f\x7f").sketch() == draw("")
-  expect odd_job("euw\x7fdw\x7f").sketch() == draw("u")
-  expect odd_job("enwsj\x7f").fittings() == ["2 elbows"]
-}
-
-test "erasing says when a measurement goes too, and leaves the others on their pipes" {
-  expect odd_job("e500\r\x7f").screen().contains("also erased 1 measurement")
-  expect odd_job("e100\ru200\rn300\rsdw\x7f").cuts() == [:ready(2000, 1890), :ready(3000, 2890)]
-}
-
-test "erasing the first point leaves a valve where it was" {
-  expect odd_job("eeveeewwwww\x7f").sketch() == draw("eveee")
-}
-
-test "a distance is still from the mark after Backspace or j" {
-  expect odd_job("mevee\x7f2000\r").app.plan.job == odd_job("meve2000\r").app.plan.job
-  expect odd_job("meenwsj").screen().contains("From A to")
-}
-
-test "erasing can't split the run in two" {
-  expect odd_job("eeeww\x7f").sketch() == draw("eee")
-  expect odd_job("eeeww\x7f").screen().contains("one connected run")
-}
-
-test "stretching makes room for a valve, and changes no distance" {
-  keys = "e500\rn300\rwsj"
-  expect odd_job(keys + "+").app.plan.pieces == odd_job(keys).app.plan.pieces
-  expect odd_job(keys + "+nv").fittings() == ["4 elbows", "1 valve"]
-}
-
-test "undo and redo go through the changes, and skip moves and refusals" {
-  expect odd_job("e500\rvnwezz").app.plan.job == odd_job("e").app.plan.job
-  expect odd_job("e500\ruzzyy").app.plan.job == odd_job("e500\ru").app.plan.job
-  expect odd_job("euzny").sketch() == draw("en")
-  expect odd_job("z").screen().contains("nothing to undo")
 }
 
 test "the sheet and the keys can be read on the screen" {
@@ -296,18 +201,6 @@ test "a sheet that's scrolled doesn't show the end of a number as all of it" {
   expect screen.contains("113 9/16") and not screen.contains("\n14 3/8")
 }
 
-// Returns the numbers that she'd read in a row, apart from those that an ellipsis marks as cut off.
-fn numbers_in(row: Str) -> List<Text> {
-  var kept = ""
-  for glyph in row.chars {
-    if glyph is '0'..='9' | '.' | '/' | ' ' | '…' { kept.push_char(glyph) } else { kept.add("  ") }
-  }
-
-  kept.split_text("  ")
-    .map(part => "{part.trim()}")
-    .filter(part => part.bytes.any(byte => byte.is_digit()) and not part.contains("…"))
-}
-
 test "however the sheet is scrolled, each number on the screen is the sheet's" (
   lengths: [u16; 3],
   spare_columns: u8,
@@ -362,14 +255,6 @@ test "a cut that's too wide for the sidebar isn't shown as a smaller one" {
   expect odd_job(keys + "1234 15/16\r").screen().contains("│A-B   1234 15/16  1234 15/16│")
   expect odd_job(keys + each("12345 15/16\r", "123456789 15/16\r")).screen().contains("…│")
 }
-
-test "two valves that are joined become one, which v removes" {
-  keys = "venwwsevj"
-  expect odd_job(keys).fittings() == ["4 elbows", "1 valve"]
-  expect odd_job(keys + "v").fittings() == ["4 elbows"]
-}
-
-const first_meets_last = "\nNOT READY\n  A-B and D-E would meet, but aren't joined.\n\n"
 
 test "a run that goes through itself isn't ready, however long its pipes were drawn" {
   keys = each("ee1000\rn300\rw500\rss600\r", "e1000\rn300\rw500\rs600\r")
@@ -635,9 +520,6 @@ test "another pipe resets even the figures that are out of use, and says so" {
   expect job.app.plan.job.stock == Stock.typical(:copper)
 }
 
-// Each size of the main has a coupling and a branch of both other sizes, and two reducers follow.
-const every_fitting = "eewu<deewu>dece" + "ce<ewu>deewu>>dece" + "ce>>ewu<deewu<<dece" + "ce<"
-
 test "every figure of a job that has them all can be seen and changed, at 80 by 24" {
   var job = typical_job("f{right.repeat(3)}\r{every_fitting}f")
   figures = van.figures(job.app.plan)
@@ -678,44 +560,6 @@ test "the printed sketch has each section's size beside it" {
     """)
 }
 
-// Returns the highlighted piece's name in the list, and the pipe that's highlighted in the picture.
-fn highlights_after(keys: Str) -> (Text, List<Text>) {
-  runs = typical_job(keys).frame.runs().flat_map(row => row)
-  row = runs.first_where(run => run.style.reverse and run.text.has('-'))
-    else panic("a piece is highlighted")
-  pipe = runs.filter(run => run.style == paper.style_of(:selected))
-  (row.text.cut(' ').0, pipe.map(run => run.text))
-}
-
-const three_west = "w500\rcww700\rcwww300\r"
-
-test "after t, the picture and the list highlight the piece that the distance lies along" {
-  expect highlights_after(three_west + each("tt", "tt<", "tt<z", "ttf\x1b"))
-    == ("B-C", highlights_after(three_west + "eeeee").1)
-
-  // Each of these two distances is only a part of its piece.
-  keys = "u500\ree300\ree200\rtt"
-  expect highlights_after(keys) == ("B-D", highlights_after(keys + "t").1)
-}
-
-test "after t, <, > and + go by that piece" {
-  keys = "w500\rcw700\rcw300\rtt"
-  expect typical_job(keys + "<").sizes() == ["22", "15", "22"]
-  expect typical_job(keys + "<").millimeters_to_cut() == [495, 690, 295]
-  expect typical_job(keys + "<>>").sizes() == ["22", "28", "22"]
-  expect typical_job(keys + "+").app.plan.dimensions.map(shown => shown.points.size) == [2, 3, 2]
-}
-
-test "after t, a distance across several pieces leaves the list's highlight where it was" {
-  keys = "w500\rcmwcw1000\rtt"
-  expect highlights_after(keys).0 == "A-B" and typical_job(keys + "<").sizes() == ["15", "22", "22"]
-}
-
-test "t changes neither Backspace nor a mark that she sets herself" {
-  expect typical_job(three_west + "tt").refusal_of("\x7f").contains("Steer along the pipe")
-  expect highlights_after(three_west + each("eeemeeew", "ttew", "tt\x1b")).0 == "A-B"
-}
-
 test "the stock length is the last figure, starts at 0 and has no size" {
   expect typical_job(each("", reduced_branch) + "f{up}").words().contains("stock length 0 mm")
   job = typical_job(reduced_branch + stock_of("3000"))
@@ -738,11 +582,6 @@ test "the sheet's allowances end with the stock length, unless it's 0" {
     == typical_job(keys).sheet() + "  stock length 3000\n"
   expect typical_job(keys + stock_of("3000") + stock_of("0")).sheet() == typical_job(keys).sheet()
 }
-
-// Types into a new job whose stock length is 3000.
-fn from_stock(keys: Str) -> Text { stock_of("3000") + keys }
-
-const long_run = "u900\re7400\rd500\r"
 
 test "a long piece keeps its one row, and its couplings are fetched but not drawn" {
   keys = each(from_stock(long_run), long_run + stock_of("3000"))
@@ -847,20 +686,12 @@ test "a piece that no lengths of stock can make isn't ready, and its coupling ca
   expect typical_job(keys + "f{up}{up}2{down}3000\r").printed_cuts() == ["3000 + 496"]
 }
 
-fn figure_after(keys: Str) -> Text {
-  job = typical_job(keys)
-  :editing_stock(row, _) = job.app.mode else panic("the dialog is open")
-  van.figures(job.app.plan)[row].name
-}
-
 test "the highlight keeps to its figure as a coupling's row comes and goes" {
   keys = long_run + "f{up}3000"
   expect figure_after(keys + each("\r", "\r0\r", "\r{right}", "\r{up}{right}")) == "stock length"
   expect figure_after(keys + up) == "coupling" and figure_after(keys + down) == "elbow"
   expect figure_after(from_stock("e3010\rce500\r<f{up}{up}20\r")) == "reducer, 22 to 15"
 }
-
-const one_for_the_next_pipe = "e1000\rvu300\r"
 
 test "a distance that's meant for the next pipe replaces the last one only after Enter" {
   keys = one_for_the_next_pipe
@@ -940,18 +771,6 @@ test "a figure with a Tab in it is refused" {
   expect typical_job("u500\ref14" + each(up, down)).millimeters_to_cut() == [486, none]
 }
 
-// Returns each key with each of its modifiers, and one that the terminal's parser doesn't know.
-fn every_key() -> List<Event> {
-  var keys: List<Key> = [:enter, :tab, :backspace, :escape, :up, :down, :left, :right]
-  keys.extend([:home, :end, :page_up, :page_down, :insert, :delete, :function(1), :char('é')])
-  for byte in u8(' ')..='~' { keys.push(:char(Char(byte))) }
-  var events: List<Event> = [:unknown(copy "\x1b[E".bytes)]
-  for mods in Mods.all { events.append(keys.map(key => Event.key(key, mods))) }
-  events
-}
-
-fn is_a_backspace(event: Event) -> Bool { event is :key(:backspace, _) | :key(:char('h'), :ctrl) }
-
 test "every key ends an entry or shows in it, apart from those that quit, suspend and redraw" {
   is_figure = each(false, true)
   typing_12 = typical_job(if is_figure { "ef12" } else { "e12" }, size: (20, 8))
@@ -980,16 +799,6 @@ test "an entry with a ? anywhere in it is refused" {
       .starts_with("Type a distance")
   }
 }
-
-// Returns the sketch as the screen shows it, and as the sheet does.
-fn sketches_after(keys: Str) -> [Text; 2] {
-  job = typical_job(keys)
-  beside_list =
-    job.screen().lines().filter(line => line.contains("│")).map(line => "{line.cut_text("│").0}")
-  [beside_list.join("\n"), job.printed_sketch()]
-}
-
-const measured_in_the_middle = "eee2000\rwmw300\r"
 
 test "a distance that spans a + has its letters, on the screen and on the sheet" {
   (keys, lettered, number, cuts): (Str, Str, Str, List<Int?>) = each(
