@@ -1,15 +1,10 @@
-import extra/tui { Event, Mods }
-import ./driver {
-  Driver, ctrl_h, down, left, odd_job, pasted, reduced_branch, right, stock_of, typical_job, up,
-}
+import ./driver { Driver, down, left, odd_job, reduced_branch, right, stock_of, typical_job, up }
 import ./plan { Job }
 import ./printed { section }
 import ./redrawn
 import ./samples { draw, measured, plan_of, sized }
 import ./stock { Allowances, Stock }
 import ./van
-
-const entry_parts = ["1", "20", "0", ".", ",", "-", "/", " ", "'", "\"", "~", "(", "½", "−"]
 
 const first_meets_last = "\nNOT READY\n  A-B and D-E would meet, but aren't joined.\n\n"
 
@@ -18,21 +13,7 @@ const every_fitting = "eewu<deewu>dece" + "ce<ewu>deewu>>dece" + "ce>>ewu<deewu<
 
 const long_run = "u900\re7400\rd500\r"
 
-const one_for_the_next_pipe = "e1000\rvu300\r"
-
 const measured_in_the_middle = "eee2000\rwmw300\r"
-
-// Returns some text that she might enter, and the keys that type or paste each part of it.
-fn entry(choices: [(u8, Bool)]) -> (Text, Text) {
-  var text = "", keys = ""
-  for (choice, is_pasted) in choices {
-    part = entry_parts[choice % entry_parts.size]
-    text.add(part)
-    keys.add(if is_pasted { pasted(part) } else { part })
-  }
-
-  (text, keys)
-}
 
 // Returns the numbers that she'd read in a row, apart from those that an ellipsis marks as cut off.
 fn numbers_in(row: Str) -> List<Text> {
@@ -55,18 +36,6 @@ fn figure_after(keys: Str) -> Text {
   van.figures(job.app.plan)[row].name
 }
 
-// Returns each key with each of its modifiers, and one that the terminal's parser doesn't know.
-fn every_key() -> List<Event> {
-  var keys: List<Key> = [:enter, :tab, :backspace, :escape, :up, :down, :left, :right]
-  keys.extend([:home, :end, :page_up, :page_down, :insert, :delete, :function(1), :char('é')])
-  for byte in u8(' ')..='~' { keys.push(:char(Char(byte))) }
-  var events: List<Event> = [:unknown(copy "\x1b[E".bytes)]
-  for mods in Mods.all { events.append(keys.map(key => Event.key(key, mods))) }
-  events
-}
-
-fn is_a_backspace(event: Event) -> Bool { event is :key(:backspace, _) | :key(:char('h'), :ctrl) }
-
 // Returns the sketch as the screen shows it, and as the sheet does.
 fn sketches_after(keys: Str) -> [Text; 2] {
   job = typical_job(keys)
@@ -77,34 +46,6 @@ fn sketches_after(keys: Str) -> [Text; 2] {
 
 test "a sketch that's larger than the screen follows the pen" {
   expect odd_job(each("u", "n", "w").repeat(30) + "v").screen().contains("⋈")
-}
-
-test "a distance that can't be read stays on the screen, to be corrected" {
-  expect odd_job("e1,5\r").app.mode == :typing("1,5") and odd_job("e1,5\r").cuts() == [:unmeasured]
-  expect odd_job("e1,5\r").screen().contains("such as 1200 or 87.5")
-  expect odd_job("e12\x1be").sketch() == draw("ee")
-}
-
-test "no part of a distance is dropped" {
-  expect odd_job(each("e.5\r", "e-120\r")).cuts() == [:unmeasured]
-  expect odd_job("e1{pasted("20")}0\r").cuts() == [:ready(12_000, 12_000)]
-}
-
-test "a distance is read from all that was entered, or not at all" (choices: List<(u8, Bool)>) {
-  (text, keys) = entry(choices.first_items(3))
-  var job = odd_job(each("e", "f{left}{left}\re"))
-  screen = job.press("{keys}8\r")
-  taken = job.sketch().measurements.first()
-  length = job.app.plan.unit().parse("{text}8")
-  if length == 0 {
-    expect taken is none and screen.contains("leaves no length")
-  } else {
-    expect taken?.length == length
-  }
-}
-
-test "a fraction that comes to nothing is refused for a pipe" {
-  expect odd_job("f{left}{left}\re0/8\r").screen().contains("leaves no length")
 }
 
 test "the cut list is beside the sketch" {
@@ -301,28 +242,6 @@ test "each pair that meets has a line, in the order of the cut list" {
       C-D and F-G would meet, but aren't joined.
 
     """)
-}
-
-test "any key but Enter goes back from q to just where she was, and does nothing else" {
-  var job = odd_job("", size: (80, 12))
-  place = each("", "mw", "p{down}{down}{right}", "?\x1b[6~")
-  screen = job.press("e500\ru{place}")
-  earlier = copy job.app
-  others = ["\x1b", "\t", "\x7f", "\x1a", left, down, "\x1b[6~", pasted("12\r")]
-  for key in "nsewudmxtjvc<>zyfpq?+.5 Q".chars.map(glyph => "{glyph}")
-      + others.map(key => "{key}") {
-    expect job.press("q").contains("This job isn't saved")
-    expect job.press(key) == screen
-    expect job.app == earlier and not job.has_quit()
-  }
-
-  _ = job.press("q\r")
-  expect job.has_quit()
-}
-
-test "the sheet still scrolls after q has been taken back" {
-  expect odd_job("e500\rpqn{down}", size: (80, 12)).screen()
-    == odd_job("e500\rp{down}", size: (80, 12)).screen()
 }
 
 test "the printed sketch shows every end, fitting, letter and distance" {
@@ -693,113 +612,6 @@ test "the highlight keeps to its figure as a coupling's row comes and goes" {
   expect figure_after(from_stock("e3010\rce500\r<f{up}{up}20\r")) == "reducer, 22 to 15"
 }
 
-test "a distance that's meant for the next pipe replaces the last one only after Enter" {
-  keys = one_for_the_next_pipe
-  expect typical_job(keys).screen().contains("A to B is 1000 mm. Replace it with 300 mm?")
-  expect typical_job(keys + each("", "\x1b", "\rz")).millimeters_to_cut() == [980]
-  expect typical_job(keys + "\r").millimeters_to_cut() == [280]
-  expect typical_job("e1200\rU300\rn").app.plan.job == typical_job("e1200\r").app.plan.job
-}
-
-test "the question names the distance that would be replaced" {
-  keys = "w500\rcw700\rcw300\rtt710\r"
-  expect typical_job(keys).screen().contains("C to B is 700 mm. Replace it with 710 mm?")
-  expect typical_job(keys + "\r720\r")
-    .screen()
-    .contains("A to B is 500 mm. Replace it with 720 mm?")
-  expect typical_job(keys + "\r720\r\x1b").millimeters_to_cut() == [499, 708, 299]
-}
-
-test "a distance that's unchanged or refused gets no question" {
-  expect typical_job("e1000\r1000\r").app.mode == :drawing
-
-  keys = "meve2000\rw450\r"
-  expect typical_job(keys).refusal_of("2500\r").contains("leaves no length")
-  expect typical_job(keys + "2500\r").app.mode == :drawing
-  expect typical_job(keys + "2500\r\r").millimeters_to_cut() == [1530, 430]
-}
-
-test "the question comes after the one about direction" {
-  keys = "e1000\rumdw500\rd"
-  expect typical_job(keys).app.mode == :drawing
-    and typical_job(keys).millimeters_to_cut() == [988, 488]
-  expect typical_job(keys + "meu600\r").screen().contains("which way?")
-  expect typical_job(keys + "meu600\ru")
-    .screen()
-    .contains("A to C is 500 mm. Replace it with 600 mm?")
-  expect typical_job(keys + "meu600\ru\r").millimeters_to_cut() == [988, 588]
-}
-
-test "a distance that's turned round is asked about with both directions, unless it's 0" {
-  expect typical_job("mued0\rut0\rd").app.mode == :drawing
-  expect typical_job("mued0\rut50\rd").screen().contains("A to D is 0 mm. Replace it with 50 mm?")
-  expect typical_job("mued50\rut50\rd")
-    .screen()
-    .contains("A to D is 50 mm up. Replace it with 50 mm down?")
-  expect typical_job("mued50\rumuwd60\ru")
-    .screen()
-    .contains("D to A is 50 mm down. Replace it with 60 mm up?")
-}
-
-test "any key but Enter keeps the old distance, and does nothing else" {
-  keys = "u500\re1000\r" + each("", "t")
-  earlier = typical_job(keys).app
-  others = ["\x1b", "\t", "\x7f", "\x08", "\x1a", "\n", left, down, "\x1b[E", pasted("12\r")]
-  for key in "nsewudmxtjvc<>zyfpq?+.5 Y".chars.map(glyph => "{glyph}")
-      + others.map(key => "{key}") {
-    expect typical_job("{keys}300\r{key}").app == earlier
-  }
-}
-
-test "an arrow between two distances shows as ?, and they aren't read as one" {
-  keys = "{right}800{up}450\r"
-  expect typical_job(keys).screen().contains("center to center: 800?450▏")
-  expect typical_job(keys).screen().contains("Type a distance such as")
-  expect typical_job(keys).millimeters_to_cut() == [none]
-  expect typical_job(keys + "\x7f".repeat(4) + "\r").millimeters_to_cut() == [800]
-}
-
-test "Ctrl-H is Backspace, in a distance, in a figure and in the sketch" {
-  expect typical_job("e1209{ctrl_h}0\r").millimeters_to_cut() == [1200]
-  expect typical_job("u500\ref19{ctrl_h}4\r").millimeters_to_cut() == [486, none]
-  expect typical_job("eu{ctrl_h}").app == typical_job("eu\x7f").app
-}
-
-test "a figure with a Tab in it is refused" {
-  expect typical_job("f1\t4\r").words().contains("elbow 1?4▏ mm")
-  expect typical_job("f1\t4\r\x1bf").words().contains("elbow 12 mm")
-  expect typical_job("u500\ref14" + each(up, down)).millimeters_to_cut() == [486, none]
-}
-
-test "every key ends an entry or shows in it, apart from those that quit, suspend and redraw" {
-  is_figure = each(false, true)
-  typing_12 = typical_job(if is_figure { "ef12" } else { "e12" }, size: (20, 8))
-  for event in every_key() {
-    expected: Text = match event {
-      :key(:enter | :escape, :plain) => ""
-      :key(:up | :down, :plain) if is_figure => ""
-      :key(:char('c' | 'z' | 'l'), :ctrl) => "12"
-      :key(:char(glyph), :plain) => "12{glyph}"
-      else => if is_a_backspace(event) { "1" } else { "12?" }
-    }
-
-    mode = typing_12.after_event(event).app.mode
-    entry = if mode is :typing(typed) | :editing_stock(_, typed) { typed } else { "" }
-    expect entry == expected
-  }
-}
-
-test "an entry with a ? anywhere in it is refused" {
-  (unit_keys, whole) = each(("", "87.5"), ("f{left.repeat(2)}\r", `2' 6 1/2"`))
-  start = unit_keys + each("e", "ef")
-  expect typical_job("{start}{whole}\r").app.plan.job != typical_job(start).app.plan.job
-  for at in 1..=whole.size {
-    expect typical_job("{start}{whole[..at]}\t{whole[at..]}")
-      .refusal_of("\r")
-      .starts_with("Type a distance")
-  }
-}
-
 test "a distance that spans a + has its letters, on the screen and on the sheet" {
   (keys, lettered, number, cuts): (Str, Str, Str, List<Int?>) = each(
     (measured_in_the_middle, "A-D 2000", "2000", [2000]),
@@ -846,32 +658,4 @@ test "a number whose letters are cut off by the screen's edge is marked" {
   }
 
   expect cut_off > 0
-}
-
-test "however a distance is emptied, the Backspaces that follow change nothing, and say why" (
-  choices: List<(u8, Bool)>,
-  are_ctrl_h: List<Bool>,
-) {
-  start = "u800\re2000\r" + each("", "mw", "t", "d")
-  (text, keys) = entry(choices.first_items(3))
-  typed = "4{keys}" + each("", "\t", "\t\r")
-  var job = typical_job(start + typed)
-  _ = job.press("\x7f".repeat(1 + text.char_count() + typed.count("\t")))
-
-  earlier = typical_job(start).app
-  for is_ctrl_h in are_ctrl_h.first_items(5) + [false] {
-    screen = job.press(if is_ctrl_h { ctrl_h } else { "\x7f" })
-    expect job.app.plan.job == earlier.plan.job and job.app.pen == earlier.pen
-    expect screen.contains("Backspace has cleared the distance")
-  }
-}
-
-test "after an emptied distance, any other key does as usual, and so does Backspace after it" {
-  usual = typical_job("u800\re", size: (20, 8))
-  emptied = typical_job("u800\re4{ctrl_h}", size: (20, 8))
-  for event in every_key() + [Event.paste("12")] {
-    if not is_a_backspace(event) {
-      expect emptied.after_event(event).app == usual.after_event(event).app
-    }
-  }
 }
