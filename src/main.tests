@@ -173,6 +173,15 @@ test "a file that's deleted after her last change is written again when she quit
   expect saved_cuts() == [:ready(1000, 1000)]
 }
 
+test "a deleted file is written again after SIGTERM too, and no sheet is printed" {
+  Signals.after(3s, :term)
+  _ = quit_after_meddling("e100\r", quit_key: "", () => io.remove("job.json"))
+  expect Signals.exit_signal == :term and not Stdout.out.contains("CUT LIST")
+
+  Env.arguments = ["--print", "job.json"]
+  expect main() == 0 and Stdout.out.contains("  A-B    east      100  0 open  0 open  100\n")
+}
+
 test "a file that's replaced after her last change is left alone, and she's told" {
   key = each("q", "\x03")
   expect quit_after_meddling("e100\r", key, () => io.save("job.json", another_job)) == 1

@@ -1,5 +1,5 @@
 // Steering, joining, erasing, stretching and undoing.
-import ../driver { odd_job, up }
+import ../driver { odd_job, typical_job }
 import ../samples { draw }
 
 test "letters and arrows both steer the pen" {
@@ -91,4 +91,14 @@ test "undo and redo go through the changes, and skip moves and refusals" {
   expect odd_job("e500\ruzzyy").app.plan.job == odd_job("e500\ru").app.plan.job
   expect odd_job("euzny").sketch() == draw("en")
   expect odd_job("z").screen().contains("nothing to undo")
+}
+
+test "a command that has nothing to work on says so" {
+  (keys, notice) = each(
+    ("+", "Draw a pipe first."),
+    ("t", "Nothing has been measured yet."),
+    ("y", "There's nothing to redo."),
+    ("e500\r\t", "No distance is missing."),
+  )
+  expect typical_job(keys).screen().contains(notice)
 }

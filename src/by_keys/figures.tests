@@ -126,6 +126,12 @@ test "a measured job never changes its unit" {
   expect odd_job("e500\rf" + each(left, right).repeat(each(1..10))).app.plan.unit() == :millimeters
 }
 
+test "a measured job skips the pipes in the other unit, and says so" {
+  job = typical_job("u500\rf{left.repeat(3)}")
+  expect job.app.plan.job.pipes() == [:steel_dn20] and job.millimeters_to_cut() == [500]
+  expect job.screen().contains("This job is measured in millimeters, so it keeps to those pipes.")
+}
+
 test "a job that's measured in inches stays in inches" {
   keys = "f{left.repeat(2)}\re20\rf"
   expect odd_job(keys + each(left, right).repeat(each(1..5))).app.plan.unit() == :inches

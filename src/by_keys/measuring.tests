@@ -55,6 +55,13 @@ test "between points that aren't in line, the direction is asked for and not rea
   expect odd_job("muuued120\rd\t500\r").cuts()[2] == :ready(6200, 6090)
 }
 
+test "Esc at the question of direction keeps the mark, and sets no distance" {
+  var job = typical_job("e1000\rumdw500\r")
+  expect job.screen().contains("From C to A is 500 mm which way?")
+  _ = job.press("\x1b")
+  expect job.app.pen.mark == 2 and job.cuts() == [:ready(10_000, 9880), :unmeasured]
+}
+
 test "a tee that's put into a measured pipe keeps the overall distance" {
   expect odd_job("ee1000\rwu\t400\r").cuts()
     == [:ready(4000, 3870), :ready(6000, 5870), :unmeasured]
@@ -73,6 +80,13 @@ test "t goes through the measurements, and x erases one" {
   expect odd_job(keys + each("ttx", "x")).cuts() == [:unmeasured, :unmeasured]
   expect odd_job(keys + "t1100\r\r").cuts()[0] == :ready(8000, 7770)
   expect odd_job(keys + "wx").screen().contains("Nothing was typed")
+}
+
+test "two points can be measured along two axes, and x erases both" {
+  var job = typical_job("meu600\ret400\ru")
+  expect job.millimeters_to_cut() == [588, 388]
+  expect job.press("tx").contains("Erased 2 measurements.")
+  expect job.sheet().contains("\nNOT READY\n  Measure A-B.\n  Measure B-C.\n\n")
 }
 
 test "after t, the picture and the list highlight the piece that the distance lies along" {

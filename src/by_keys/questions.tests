@@ -1,5 +1,5 @@
 // The questions before quitting, and before replacing a distance.
-import ../driver { down, left, odd_job, pasted, right, typical_job, up }
+import ../driver { down, left, odd_job, pasted, right, typical_job }
 
 const one_for_the_next_pipe = "e1000\rvu300\r"
 
@@ -81,4 +81,13 @@ test "any key but Enter keeps the old distance, and does nothing else" {
       + others.map(key => "{key}") {
     expect typical_job("{keys}300\r{key}").app == earlier
   }
+}
+
+test "Backspace at the question only goes back, and the next one erases pipe" {
+  var job = typical_job("u800\re2000\rd450\r46\r\x7f")
+  expect job.millimeters_to_cut() == [788, 1976, 438]
+  _ = job.press("\x7f")
+  expect job.millimeters_to_cut() == [788, 1988]
+  _ = job.press("z")
+  expect job.cuts()[2..] == [:ready(4500, 4380)]
 }

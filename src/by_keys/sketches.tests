@@ -1,5 +1,5 @@
 // The sketch as it's printed, and the letters on a number that spans a +.
-import ../driver { odd_job, reduced_branch, typical_job }
+import ../driver { left, odd_job, reduced_branch, typical_job }
 import ../printed { section }
 import ../redrawn
 
@@ -81,6 +81,26 @@ test "a distance that spans a + has its letters, on the screen and on the sheet"
     and not redrawn.has_notes(typical_job(keys).sheet())
   expect section(typical_job(measured_in_the_middle).sheet(), "ALSO MEASURED")
     == ["B to C: 300 east"]
+}
+
+test "a distance in inches has its letters too" {
+  job = typical_job("f{left.repeat(4)}\reee6' 6 1/2\rwmw12 3/8\r")
+  expect job.app.plan.job.pipes() == [:steel_half]
+  expect job.printed_sketch().contains("A-D 78 1/2") and job.printed_cuts() == ["78 1/2"]
+}
+
+test "a number stays alone where its pipe only passes behind another's point" {
+  job = typical_job("ee2000\ru500\rs300\r")
+  expect job.printed_sketch() == """
+    A               C
+    ○⣄⡀           ⣀⣤●
+     ⠈⠙2000 D ⣀300⠉ ⣿
+         ⠈  ○⠛⠉    500
+              ⠘⠳⢦⣄⡀ ⣿
+                 ⠈⠙⠳●
+                    B
+    """
+  expect job.millimeters_to_cut() == [1988, 476, 288]
 }
 
 test "a distance between neighboring points is written alone, and so is a question" {

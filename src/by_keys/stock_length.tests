@@ -122,6 +122,13 @@ test "these couplings are counted with the drawn ones, once their piece has a di
   expect typical_job(overall + "w1000\r").printed_cuts() == ["2 × 3000 + 976", "980"]
 }
 
+test "a loop's deduced side is made up like its measured one" {
+  job = typical_job(from_stock("e4000\rn500\rwsj"))
+  expect job.screen().contains("Joined.")
+  expect job.printed_cuts() == ["3000 + 974", "476", "3000 + 974", "476"]
+  expect job.van_list() == ["4 elbows", "2 couplings", "8900 mm of 22 mm copper pipe, plus waste"]
+}
+
 test "a piece in inches is made up to the sixteenth" {
   keys = "f{left.repeat(3)}\r{stock_of("120")}e300\ru12\r"
   expect typical_job(keys).printed_cuts() == ["2 × 120 + 58 1/4", "11 1/4"]

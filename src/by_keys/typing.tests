@@ -106,6 +106,15 @@ test "Ctrl-H is Backspace, in a distance, in a figure and in the sketch" {
   expect typical_job("eu{ctrl_h}").app == typical_job("eu\x7f").app
 }
 
+test "Ctrl-Backspace is Backspace in a distance, but erases no pipe" {
+  ctrl_backspace = Event.key(:backspace, :ctrl)
+  expect typical_job("eu").after_event(ctrl_backspace).app == typical_job("eu").app
+
+  var job = typical_job("e129").after_event(ctrl_backspace)
+  _ = job.press("\r")
+  expect job.millimeters_to_cut() == [12]
+}
+
 test "however a distance is emptied, the Backspaces that follow change nothing, and say why" (
   choices: List<(u8, Bool)>,
   are_ctrl_h: List<Bool>,
