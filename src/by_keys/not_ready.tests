@@ -14,14 +14,12 @@ test "the pipe to fetch leaves out a piece that's too short, and says so" {
 }
 
 test "a run that goes through itself isn't ready, however long its pipes were drawn" {
-  keys = each("ee1000\rn300\rw500\rss600\r", "e1000\rn300\rw500\rs600\r")
-  expect typical_job(keys).sheet().contains(first_meets_last)
-  expect typical_job(keys).millimeters_to_cut() == [988, 276, 476, 588]
-  expect typical_job(keys)
-    .sheet()
-    .contains("  3 elbows\n  2328 mm of 22 mm copper pipe, plus waste\n")
-  expect typical_job(keys).screen().contains("A-B and D-E would meet, but aren't joined.")
-  expect not typical_job(keys).screen().contains("Every distance is known")
+  job = typical_job(each("ee1000\rn300\rw500\rss600\r", "e1000\rn300\rw500\rs600\r"))
+  expect job.sheet().contains(first_meets_last)
+  expect job.millimeters_to_cut() == [988, 276, 476, 588]
+  expect job.sheet().contains("  3 elbows\n  2328 mm of 22 mm copper pipe, plus waste\n")
+  expect job.screen().contains("A-B and D-E would meet, but aren't joined.")
+  expect not job.screen().contains("Every distance is known")
 }
 
 test "an end that touches a pipe meets it, and one that stops short doesn't" {
@@ -44,9 +42,8 @@ test "a pipe that passes above another doesn't meet it" {
 }
 
 test "pieces that meet aren't mentioned while any distance is missing" {
-  keys = "ee1000\rn300\rw500\rss600\ru"
-  expect not typical_job(keys).sheet().contains("meet")
-    and not typical_job(keys).screen().contains("would meet")
+  job = typical_job("ee1000\rn300\rw500\rss600\ru")
+  expect not job.sheet().contains("meet") and not job.screen().contains("would meet")
 }
 
 test "each pair that meets has a line, in the order of the cut list" {

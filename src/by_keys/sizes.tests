@@ -3,12 +3,11 @@ import ../driver { left, odd_job, reduced_branch, typical_job }
 
 test "a coupling divides a pipe, and is fetched from the van" {
   keys = "e500\rce700\rve300\r"
-  expect typical_job(keys).millimeters_to_cut() == [499, 679, 280]
-  expect typical_job(keys)
-    .sheet()
-    .contains("  1 valve\n  1 coupling\n  1458 mm of 22 mm copper pipe,")
-  expect typical_job(keys).sheet().contains("  B-C    east      700  1 coupling  20 valve    679\n")
-  expect typical_job(keys).counts_in_sketch(["■", "⋈", "B"]) == [1, 1, 1]
+  job = typical_job(keys)
+  expect job.millimeters_to_cut() == [499, 679, 280]
+  expect job.sheet().contains("  1 valve\n  1 coupling\n  1458 mm of 22 mm copper pipe,")
+  expect job.sheet().contains("  B-C    east      700  1 coupling  20 valve    679\n")
+  expect job.counts_in_sketch(["■", "⋈", "B"]) == [1, 1, 1]
   expect typical_job(keys + each("wwc", "wwczy")).millimeters_to_cut() == [1180, 280]
 }
 
@@ -73,10 +72,9 @@ test "resizing keeps the mark, and a distance is deduced through a reducer" {
   expect typical_job("mece<1200\r")
     .sheet()
     .contains("NOT READY\n  Measure A-B.\n  Measure B-C.\n\n")
-  keys = "mece<1200\rw500\r"
-  expect typical_job(keys).app.plan.dimensions[0].reading == :deduced(7000)
-  expect typical_job(keys).millimeters_to_cut() == [695, 495]
-    and typical_job(keys).sizes() == ["22", "15"]
+  job = typical_job("mece<1200\rw500\r")
+  expect job.app.plan.dimensions[0].reading == :deduced(7000)
+  expect job.millimeters_to_cut() == [695, 495] and job.sizes() == ["22", "15"]
 }
 
 test "a piece is too short by its own size's sockets" {

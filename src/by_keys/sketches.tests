@@ -34,18 +34,18 @@ test "the printed sketch shows every end, fitting, letter and distance" {
     == [2, 1, 1]
   expect typical_job("eveus").counts_in_sketch(["○", "⋈", "B", "E"]) == [2, 1, 1, 1]
 
-  keys = "e500\ru400\rs300\re200\r"
-  expect typical_job(keys).counts_in_sketch(["●", "○"]) == [3, 2]
-  expect typical_job(keys).counts_in_sketch(["A", "B", "C", "D", "E", "500", "400", "300", "200"])
-    == [1; 9]
-  expect typical_job(keys).millimeters_to_cut() == [488, 376, 276, 188]
+  job = typical_job("e500\ru400\rs300\re200\r")
+  expect job.counts_in_sketch(["●", "○"]) == [3, 2]
+  expect job.counts_in_sketch(["A", "B", "C", "D", "E", "500", "400", "300", "200"]) == [1; 9]
+  expect job.millimeters_to_cut() == [488, 376, 276, 188]
 }
 
 test "p shows the cleared sketch, and leaves her drawing and her pen alone" {
   keys = "e500\ru400\rs300\re200\r"
-  expect typical_job(keys + "p").app.mode == :reading(typical_job(keys).sheet(), 0)
-  expect typical_job(keys + "p\x1b").app == typical_job(keys).app
-  expect typical_job(keys + "p\x1b").screen() == typical_job(keys).screen()
+  job = typical_job(keys)
+  expect typical_job(keys + "p").app.mode == :reading(job.sheet(), 0)
+  expect typical_job(keys + "p\x1b").app == job.app
+  expect typical_job(keys + "p\x1b").screen() == job.screen()
 }
 
 test "the printed sketch has each section's size beside it" {

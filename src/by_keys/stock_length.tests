@@ -6,7 +6,7 @@ import ../van
 
 const long_run = "u900\re7400\rd500\r"
 
-// Types into a new job whose stock length is 3000.
+// Returns these keys, after those that set a stock length of 3000.
 fn from_stock(keys: Str) -> Text { stock_of("3000") + keys }
 
 fn figure_after(keys: Str) -> Text {
@@ -46,8 +46,8 @@ test "the sheet's allowances end with the stock length, unless it's 0" {
 }
 
 test "a long piece keeps its one row, and its couplings are fetched but not drawn" {
-  keys = each(from_stock(long_run), long_run + stock_of("3000"))
-  (head, rest) = typical_job(keys).sheet().cut_text("CUT LIST\n")
+  job = typical_job(each(from_stock(long_run), long_run + stock_of("3000")))
+  (head, rest) = job.sheet().cut_text("CUT LIST\n")
   expect head == typical_job(long_run).sheet().cut_text("CUT LIST\n").0
   expect rest == """
       Piece  Runs  Centers  Less      Less                  CUT
@@ -67,7 +67,7 @@ test "a long piece keeps its one row, and its couplings are fetched but not draw
 
     """
 
-  screen = typical_job(keys).screen()
+  screen = job.screen()
   expect screen.contains("│B-C         7400   3 lengths│")
     and screen.contains("│2 elbows, 2 couplings ")
   expect screen.contains("Every distance is known")
@@ -95,18 +95,16 @@ test "a piece takes no more lengths than it needs, and the whole ones come first
 }
 
 test "each piece is joined by couplings of its own size" {
-  keys = from_stock("e4000\re1000\rwd3500\r<")
-  expect typical_job(keys).printed_cuts() == ["3000 + 989", "991", "3000 + 486"]
-  expect typical_job(keys).van_list() == [
+  job = typical_job(from_stock("e4000\re1000\rwd3500\r<"))
+  expect job.printed_cuts() == ["3000 + 989", "991", "3000 + 486"]
+  expect job.van_list() == [
     "1 tee, 22 with 15 branch",
     "1 coupling, 22",
     "1 coupling, 15",
     "4980 mm of 22 mm copper pipe, plus waste",
     "3486 mm of 15 mm copper pipe, plus waste",
   ]
-  expect typical_job(keys)
-    .sheet()
-    .ends_with("  22: coupling 1\n  15: coupling 1\n  stock length 3000\n")
+  expect job.sheet().ends_with("  22: coupling 1\n  15: coupling 1\n  stock length 3000\n")
 }
 
 test "these couplings are counted with the drawn ones, once their piece has a distance" {
@@ -130,9 +128,9 @@ test "a loop's deduced side is made up like its measured one" {
 }
 
 test "a piece in inches is made up to the sixteenth" {
-  keys = "f{left.repeat(3)}\r{stock_of("120")}e300\ru12\r"
-  expect typical_job(keys).printed_cuts() == ["2 × 120 + 58 1/4", "11 1/4"]
-  expect typical_job(keys).van_list()
+  job = typical_job("f{left.repeat(3)}\r{stock_of("120")}e300\ru12\r")
+  expect job.printed_cuts() == ["2 × 120 + 58 1/4", "11 1/4"]
+  expect job.van_list()
     == ["1 elbow", "2 couplings", "309 1/2 in of 3/4 in threaded steel pipe, plus waste"]
 }
 
@@ -145,12 +143,11 @@ test "the last length fills the sockets at the piece's second letter, whichever 
 
 test "a piece that no lengths of stock can make isn't ready, and its coupling can be corrected" {
   keys = each(stock_of("3") + "e3500\r", from_stock("e3500\rf{up}{up}2000\r\x1b"))
+  job = typical_job(keys)
   reason = "A-B can't be made up from stock: a length would be too short for its fittings."
-  expect section(typical_job(keys).sheet(), "NOT READY") == [reason]
-  expect typical_job(keys).printed_cuts() == ["can't make"]
-  expect typical_job(keys).van_list()
-    == ["0 mm of 22 mm copper pipe, plus the pieces that aren't ready"]
-  expect typical_job(keys).screen().contains(reason)
-    and typical_job(keys).screen().contains("can't make│")
+  expect section(job.sheet(), "NOT READY") == [reason]
+  expect job.printed_cuts() == ["can't make"]
+  expect job.van_list() == ["0 mm of 22 mm copper pipe, plus the pieces that aren't ready"]
+  expect job.screen().contains(reason) and job.screen().contains("can't make│")
   expect typical_job(keys + "f{up}{up}2{down}3000\r").printed_cuts() == ["3000 + 496"]
 }

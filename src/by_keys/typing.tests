@@ -59,9 +59,10 @@ test "a fraction that comes to nothing is refused for a pipe" {
 
 test "an arrow between two distances shows as ?, and they aren't read as one" {
   keys = "{right}800{up}450\r"
-  expect typical_job(keys).screen().contains("center to center: 800?450▏")
-  expect typical_job(keys).screen().contains("Type a distance such as")
-  expect typical_job(keys).millimeters_to_cut() == [none]
+  job = typical_job(keys)
+  expect job.screen().contains("center to center: 800?450▏")
+  expect job.screen().contains("Type a distance such as")
+  expect job.millimeters_to_cut() == [none]
   expect typical_job(keys + "\x7f".repeat(4) + "\r").millimeters_to_cut() == [800]
 }
 
