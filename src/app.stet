@@ -23,13 +23,16 @@ fn Pen.renumbered(self, gone: Size, heir: Size) -> Pen {
 
 pub type Notice = news(Text) | refusal(Text)
 
+// `direction` is the way that the new distance runs, from the first of `App.ends` to the second.
+pub data Replacement { earlier: Measurement, new: Measurement, direction: Direction }
+
 pub type Mode =
   | drawing
   | typing(Text)
   // This is like drawing, but the Backspace that emptied a distance may be held down.
   | just_emptied
   | asking_which_way(Length)
-  | asking_to_replace(earlier: Measurement, new: Measurement)
+  | asking_to_replace(Replacement)
   | editing_stock(row: Size, typed: Text)
   | reading(page: Text, first_column: Size)
 
@@ -203,6 +206,11 @@ pub fn App.ends(self) -> (Size, Size)? {
   (min(span.low, span.high), max(span.low, span.high))
 }
 
+pub fn App.end_names(self) -> (Text, Text) {
+  (from, to) = @ends() else panic("there's something to measure")
+  (@plan.letters.get(from) else "the mark", @plan.letters.get(to) else "the pen")
+}
+
 pub fn App.start_typing(edit self, take start: Text) {
   if @ends() is none {
     return @refuse("Draw a pipe first, and then type its distance.")
@@ -249,7 +257,7 @@ pub fn App.measure(edit self, direction: Direction, length: Length) {
   job = @plan.job.with_measurement(new)
   @mode = :drawing
   if @plan.job.sketch.measurements.first_where(taken => new.disputes(taken)) is some(earlier) {
-    question = Mode.asking_to_replace(earlier, new)
+    question = Mode.asking_to_replace(Replacement { earlier, new, direction })
     if @plan_or_refuse(job) is not none { @mode = question }
   } else {
     _ = @change(job, Pen { ..@pen, mark: none })

@@ -8,7 +8,9 @@ import terminal
 import extra/term_ui as ui
 import ./app { App }
 import ./job_file { JobFile }
+import ./notice
 import ./plan { Plan }
+import ./questions
 import ./sheet
 import ./sketch { Sketch }
 import ./view
@@ -21,7 +23,7 @@ claim never uses Sketch.resize except [App.resize, App.cycle_pipe]
 
 // A distance is only recorded by the command that keeps all the earlier ones, or as the answer to
 // the question of whether to replace one.
-claim never uses Sketch.measure except [App.measure, view.replace_question]
+claim never uses Sketch.measure except [App.measure, questions.before_replacing]
 
 // Files are only written by the save that checks what's there first.
 claim never uses files except [files.read, JobFile.save]
@@ -52,7 +54,7 @@ fn autosave(edit state: State) {
     file.save(state.app.plan.job) catch e { state.save_failure = "{e.message}" }
   }
 
-  if state.save_failure is some(reason) { view.warning("Careful: {reason}") }
+  if state.save_failure is some(reason) { notice.warning("Careful: {reason}") }
 }
 
 // Takes over the terminal, runs the view until it ends, and then puts the terminal back.

@@ -4,10 +4,11 @@ import extra/tui { Key, Style }
 import ./app { App }
 import ./compass { Direction }
 import ./length { Length }
+import ./notice
 import ./paper
+import ./questions
 import ./sheet
 import ./sidebar
-import ./sketch { Measurement }
 import ./stock_dialog
 import ./typing
 
@@ -48,7 +49,7 @@ pub fn show(edit state: App) {
     false
   })
 
-  if state.is_asking_to_quit { quit_question(edit state) }
+  if state.is_asking_to_quit { questions.before_quitting(edit state) }
   match copy state.mode {
     :drawing | :just_emptied => {
       workspace(state)
@@ -65,9 +66,9 @@ pub fn show(edit state: App) {
       workspace(state)
       direction_entry(edit state, length)
     }
-    :asking_to_replace(earlier, new) => {
+    :asking_to_replace(asked) => {
       workspace(state)
-      replace_question(edit state, earlier, new)
+      questions.before_replacing(edit state, asked)
     }
     :editing_stock(row, typed) => {
       workspace(state)
@@ -81,31 +82,13 @@ fn quit_or_ask(edit state: App) {
   if state.would_lose_job() { state.is_asking_to_quit = true } else { ui.quit() }
 }
 
-// This has to come before the mode's handlers, so that the key that answers does nothing else.
-fn quit_question(edit state: App) {
-  ui.dialog("quit", "Print and quit?", () => {
-    warning("This job isn't saved, since no file is named.")
-    ui.text("Enter prints the sheet and quits.\nAny other key goes back.")
-  })
-
-  ui.intercept_keys(event => {
-    match event {
-      :key(:char('c'), :ctrl) => return false
-      :key(:enter, :plain) => ui.quit()
-      else => state.is_asking_to_quit = false
-    }
-
-    true
-  })
-}
-
 fn workspace(state: App) {
   ui.row(height: :fill, () => {
     ui.canvas((edit frame) => paper.paint(edit frame, state))
     sidebar.show(state)
   })
 
-  notice_line(state)
+  notice.show(state)
 }
 
 fn page_reader(edit state: App, page: Str, first_column: Size) {
@@ -136,17 +119,11 @@ fn scrolled(line: Str, first_column: Size) -> Text {
   shown
 }
 
-// Names the two points that a typed distance would lie between.
-fn end_names(state: App) -> (Text, Text) {
-  (from, to) = state.ends() else panic("there's something to measure")
-  (state.plan.letters.get(from) else "the mark", state.plan.letters.get(to) else "the pen")
-}
-
 // Says what the program needs next.
 fn invitation(state: App) -> Text {
   if state.pen.mark == state.pen.point { return "Steer to the other end of the measurement." }
   if state.distant_mark() is not none {
-    (from, to) = end_names(state)
+    (from, to) = state.end_names()
     return "From {from} to {to}: type the distance, or x to erase it. Esc lifts the mark."
   }
 
@@ -167,7 +144,7 @@ fn invitation(state: App) -> Text {
 }
 
 fn distance_entry(edit state: App, typed: Str) {
-  (from, to) = end_names(state)
+  (from, to) = state.end_names()
   entry = "{typed}▏{state.plan.unit().symbol}"
   ui.label("From {from} to {to}, center to center: {entry}", style: Style { bold: true })
   if ui.is_pressed(:enter, help: "set") { state.enter_distance(typed) }
@@ -190,18 +167,8 @@ fn catch_held_backspace(edit state: App) {
   })
 }
 
-fn notice_line(state: App) {
-  match state.notice {
-    none => ui.label("")
-    some(:news(text)) => ui.text(text, style: Style { color: :yellow })
-    some(:refusal(text)) => warning(text)
-  }
-}
-
-pub fn warning(text: Str) { ui.text(text, style: Style { color: :red, bold: true }) }
-
 fn direction_entry(edit state: App, length: Length) {
-  (from, to) = end_names(state)
+  (from, to) = state.end_names()
   distance = state.plan.unit().with_symbol(length)
   ui.label("From {from} to {to} is {distance} which way?", style: Style { bold: true })
   for direction in Direction.all {
@@ -210,39 +177,6 @@ fn direction_entry(edit state: App, length: Length) {
 
   if ui.is_pressed(:escape, help: "cancel") { state.mode = :drawing }
   ui.key_help()
-}
-
-pub fn replace_question(edit state: App, earlier: Measurement, new: Measurement) {
-  (from, to) = end_names(state)
-  unit = state.plan.unit()
-  var was = unit.with_symbol(earlier.length), instead = unit.with_symbol(new.length)
-  if new.is_opposite_to(earlier) {
-    way = if state.ends() == (new.low, new.high) {
-      new.axis.forward
-    } else {
-      new.axis.forward.opposite
-    }
-
-    was.add(" {way.opposite.name}")
-    instead.add(" {way.name}")
-  }
-
-  ui.text("{from} to {to} is {was}. Replace it with {instead}?", style: Style {
-    color: :yellow,
-    bold: true,
-  })
-
-  ui.label("Enter replaces it. Any other key keeps it.", style: Style { dim: true })
-
-  ui.on_event(event => {
-    match event {
-      :key(:char('c'), :ctrl) => return false
-      :key(:enter, :plain) => state.replace_distance(new)
-      else => state.mode = :drawing
-    }
-
-    true
-  })
 }
 
 fn is_steered(direction: Direction) -> Bool {
