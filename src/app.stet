@@ -29,8 +29,6 @@ pub data Replacement { earlier: Measurement, new: Measurement, direction: Direct
 pub type Mode =
   | drawing
   | typing(Text)
-  // This is like drawing, but the Backspace that emptied a distance may be held down.
-  | just_emptied
   | asking_which_way(Length)
   | asking_to_replace(Replacement)
   | editing_stock(row: Size, typed: Text)
@@ -45,6 +43,8 @@ pub type App {
   pub readonly has_file: Bool,
   // This isn't a mode, since the screen behind the question has to keep its place.
   pub is_asking_to_quit: Bool = false,
+  // The Backspace that emptied a distance may be held down. This lasts until any other key.
+  pub has_just_emptied_distance: Bool = false,
   pub readonly notice: Notice? = none,  // This answers her last key.
   past: List<Snapshot> = [],
   future: List<Snapshot> = [],

@@ -158,7 +158,7 @@ fn Pair.send(edit self, keys: Str) {
   _ = render(edit @session, edit @state)
 
   (drawing, hand) = (@model.drawing, @model.hand)
-  expect @state.mode == :drawing
+  expect @state.mode == :drawing and not @state.has_just_emptied_distance
   expect @state.pen.point == drawing.number(hand.point)
   expect @state.pen.mark.map(mark => Int(mark)) == hand.mark.map(mark => drawing.number(mark))
   expect @state.highlighted()?.points

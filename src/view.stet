@@ -1,6 +1,6 @@
 // What the screen shows, and what each key does.
 import extra/term_ui as ui
-import extra/tui { Key, Style }
+import extra/tui { Event, Key, Style }
 import ./app { App }
 import ./compass { Direction }
 import ./length { Length }
@@ -51,12 +51,11 @@ pub fn show(edit state: App) {
 
   if state.is_asking_to_quit { questions.before_quitting(edit state) }
   match copy state.mode {
-    :drawing | :just_emptied => {
+    :drawing => {
       workspace(state)
       ui.label(invitation(state), style: Style { bold: true })
       ui.label(key_summary, style: Style { dim: true })
-      catch_held_backspace(edit state)
-      drawing_keys(edit state)
+      ui.on_event(event => take_drawing_event(edit state, event))
     }
     :typing(typed) => {
       workspace(state)
@@ -152,19 +151,9 @@ fn distance_entry(edit state: App, typed: Str) {
   ui.key_help()
 
   if typing.edited(typed) is some(text) {
-    state.mode = if text.is_empty() { :just_emptied } else { :typing(text) }
+    state.has_just_emptied_distance = text.is_empty()
+    state.mode = if text.is_empty() { :drawing } else { :typing(text) }
   }
-}
-
-// This has to come before the drawing's keys, which get any other key as usual. It's there in both
-// modes, since a handler that went away as it passed a key on would keep that from the next one.
-fn catch_held_backspace(edit state: App) {
-  ui.on_event(event => {
-    if state.mode != :just_emptied { return false }
-    is_held = typing.is_backspace(event)
-    if is_held { state.refuse_held_backspace() } else { state.mode = :drawing }
-    is_held
-  })
 }
 
 fn direction_entry(edit state: App, length: Length) {
@@ -172,16 +161,17 @@ fn direction_entry(edit state: App, length: Length) {
   distance = state.plan.unit().with_symbol(length)
   ui.label("From {from} to {to} is {distance} which way?", style: Style { bold: true })
   for direction in Direction.all {
-    if is_steered(direction) { state.measure(direction, length) }
+    for key in steering_keys(direction) {
+      help_text = if key is :char(_) { direction.name } else { "" }
+      if ui.is_pressed(key, help: help_text) { state.measure(direction, length) }
+    }
   }
 
   if ui.is_pressed(:escape, help: "cancel") { state.mode = :drawing }
   ui.key_help()
 }
 
-fn is_steered(direction: Direction) -> Bool {
-  ui.is_pressed(:char(direction.key), help: direction.name) or ui.is_pressed(arrow_key(direction))
-}
+fn steering_keys(direction: Direction) -> [Key; 2] { [:char(direction.key), arrow_key(direction)] }
 
 table arrow_key(direction: Direction) -> Key {
   :north => :page_up
@@ -192,28 +182,50 @@ table arrow_key(direction: Direction) -> Key {
   :down  => :down
 }
 
-fn drawing_keys(edit state: App) {
-  for direction in Direction.all {
-    if is_steered(direction) { state.steer(direction) }
+// Returns whether the event was taken.
+fn take_drawing_event(edit state: App, event: Event) -> Bool {
+  if typing.backspace_in(event) is some(backspace) {
+    if state.has_just_emptied_distance {
+      state.refuse_held_backspace()
+    } else if backspace == :plain {
+      state.erase_step()
+    }
+
+    return true
   }
 
-  if ui.is_pressed(:char('m')) { state.toggle_mark() }
-  if ui.is_pressed(:escape) { state.clear_mark() }
-  if ui.is_pressed(:char('x')) { state.erase_measurements() }
-  if ui.is_pressed(:char('t')) { state.next_measurement() }
-  if ui.is_pressed(:tab) { state.next_question() }
-  if ui.is_pressed(:char('j')) { state.join() }
-  if ui.is_pressed(:backspace) or ui.is_pressed(:char('h'), mods: :ctrl) { state.erase_step() }
-  if ui.is_pressed(:char('+')) { state.stretch() }
-  if ui.is_pressed(:char('z')) { state.undo() }
-  if ui.is_pressed(:char('y')) { state.redo() }
-  if ui.is_pressed(:char('v')) { state.toggle_valve() }
-  if ui.is_pressed(:char('c')) { state.toggle_coupling() }
-  if ui.is_pressed(:char('<')) { state.resize(-1) }
-  if ui.is_pressed(:char('>')) { state.resize(1) }
-  if ui.is_pressed(:char('f')) { state.mode = :editing_stock(0, "") }
-  if ui.is_pressed(:char('p')) { state.mode = :reading(sheet.text(state.plan), 0) }
-  if ui.is_pressed(:char('?')) { state.mode = :reading(help, 0) }
-  if ui.is_pressed(:char('q')) { quit_or_ask(edit state) }
-  if typing.started() is some(text) { state.start_typing(text) }
+  state.has_just_emptied_distance = false
+  if event is :key(key, :plain) and run_command(edit state, key) { return true }
+  start = typing.start_in(event) else return false
+  state.start_typing(start)
+  true
+}
+
+// Returns false if the key isn't a command.
+fn run_command(edit state: App, key: Key) -> Bool {
+  match key {
+    :char('m') => state.toggle_mark()
+    :escape => state.clear_mark()
+    :char('x') => state.erase_measurements()
+    :char('t') => state.next_measurement()
+    :tab => state.next_question()
+    :char('j') => state.join()
+    :char('+') => state.stretch()
+    :char('z') => state.undo()
+    :char('y') => state.redo()
+    :char('v') => state.toggle_valve()
+    :char('c') => state.toggle_coupling()
+    :char('<') => state.resize(-1)
+    :char('>') => state.resize(1)
+    :char('f') => state.mode = :editing_stock(0, "")
+    :char('p') => state.mode = :reading(sheet.text(state.plan), 0)
+    :char('?') => state.mode = :reading(help, 0)
+    :char('q') => quit_or_ask(edit state)
+    else => {
+      direction = Direction.all.first_where(way => steering_keys(way).has(key)) else return false
+      state.steer(direction)
+    }
+  }
+
+  true
 }
