@@ -10,9 +10,9 @@ import ./van
 
 pub data Pen {
   point: Size = 0,
-  heading: Direction? = none,   // This is the way it was going when it got here.
-  mark: Size? = none,           // This is where the end of the tape is hooked.
-  is_revisiting: Bool = false,  // It was put here by t, and hasn't been steered since.
+  heading: Direction? = none,  // This is the way it was going when it got here.
+  mark: Size? = none,          // This is where the end of the tape is hooked.
+  was_put_by_t: Bool = false,  // This lasts until it's steered.
 }
 
 // Keeps the pen and the mark at their points when one is taken out of the sketch.
@@ -68,22 +68,26 @@ fn App.point_behind(self) -> Size? {
 }
 
 // Returns the dimension that the pen is on. At a fitting, it's the one that the pen came along.
-pub fn App.selected(self) -> read Dimension? { @dimension_toward(@point_behind() else @pen.point) }
+pub fn App.dimension_at_pen(self) -> read Dimension? {
+  @dimension_toward(@point_behind() else @pen.point)
+}
 
 fn App.dimension_toward(self, point: Size) -> read Dimension? {
   @plan.dimensions.first_where(shown => shown.points.has(@pen.point) and shown.points.has(point))
 }
 
 // After t, returns the dimension at the pen's end of the typed distance, if that's along one piece.
-pub fn App.revisited(self) -> read Dimension? {
-  if not @pen.is_revisiting { return none }
+pub fn App.dimension_reached_by_t(self) -> read Dimension? {
+  if not @pen.was_put_by_t { return none }
   (_, points) = try @plan.job.sketch.straight_line(@pen.point, try @distant_mark())
   if points[1..points.size - 1].any(point => @plan.run.joints[point] != :straight) { return none }
   @dimension_toward(points[1])
 }
 
 // Returns the dimension that <, > and + go by, whose piece is highlighted in the list.
-pub fn App.highlighted(self) -> read Dimension? { @revisited() else @selected() }
+pub fn App.dimension_highlighted_in_list(self) -> read Dimension? {
+  @dimension_reached_by_t() else @dimension_at_pen()
+}
 
 pub fn App.steer(edit self, direction: Direction) {
   var sketch = @plan.job.sketch
@@ -140,7 +144,7 @@ pub fn App.erase_step(edit self) {
 
 // Makes room on the paper. Every pipe alongside this one is stretched too, so loops stay closed.
 pub fn App.stretch(edit self) {
-  span = @highlighted()?.span else return @refuse("Draw a pipe first.")
+  span = @dimension_highlighted_in_list()?.span else return @refuse("Draw a pipe first.")
   positions = @plan.positions
   level = positions[span.low].along(span.axis)
   var sketch = @plan.job.sketch
@@ -164,8 +168,8 @@ pub fn App.toggle_coupling(edit self) {
 
 // Makes the highlighted piece's section one size smaller (-1) or larger (1).
 pub fn App.resize(edit self, by: Int) {
-  selected = @highlighted()?.piece else return @refuse("Draw a pipe first.")
-  (piece, kind) = (copy @plan.pieces[selected], @plan.kind())
+  piece_at = @dimension_highlighted_in_list()?.piece else return @refuse("Draw a pipe first.")
+  (piece, kind) = (copy @plan.pieces[piece_at], @plan.kind())
   bore = Bore.all.get(Int(piece.bore) + by) else {
     side = if by < 0 { "smaller" } else { "larger" }
     return @refuse("There's no {side} size than {kind.pipe(piece.bore).title()}.")
@@ -174,7 +178,7 @@ pub fn App.resize(edit self, by: Int) {
   var sketch = @plan.job.sketch, chosen = Set<(Size, Axis)>()
   section_of = sections.of(@plan.run)
   for at, span in @plan.run.pieces {
-    if section_of[at] != section_of[selected] { continue }
+    if section_of[at] != section_of[piece_at] { continue }
     for high in span.points(sketch)[1..] { chosen.add((high, span.axis)) }
   }
 
@@ -202,7 +206,7 @@ pub fn App.distant_mark(self) -> Size? {
 // Returns the two points that a typed distance would lie between.
 pub fn App.ends(self) -> (Size, Size)? {
   if @distant_mark() is some(mark) { return (mark, @pen.point) }
-  span = (try @selected()).span
+  span = (try @dimension_at_pen()).span
   (min(span.low, span.high), max(span.low, span.high))
 }
 
@@ -289,13 +293,14 @@ pub fn App.next_measurement(edit self) {
   for taken in @plan.job.sketch.measurements { pairs.push_unique((taken.low, taken.high)) }
   current = @pen.mark.map(mark => (mark, @pen.point))
   (mark, point) = item_after(pairs, current) else return @tell("Nothing has been measured yet.")
-  @pen = Pen { point, mark, is_revisiting: true }
+  @pen = Pen { point, mark, was_put_by_t: true }
 }
 
 // Moves the pen to the next distance that has to be asked for.
 pub fn App.next_question(edit self) {
   questions = @plan.questions().map(question => question.span)
-  span = item_after(questions, @selected()?.span) else return @tell("No distance is missing.")
+  span =
+    item_after(questions, @dimension_at_pen()?.span) else return @tell("No distance is missing.")
   @pen = Pen { point: span.high, heading: span.axis.forward }
 }
 

@@ -438,7 +438,7 @@ pub fn Model.erase_step(edit self) {
   @change(drawing, Hand { point, mark })
 }
 
-fn Model.selected(self) -> Line? {
+fn Model.line_at_pen(self) -> Line? {
   behind = @behind() else @hand.point
   lines = @drawing.dimensions()
   copy try lines.first_where(line => line.points.has(@hand.point) and line.points.has(behind))
@@ -459,7 +459,7 @@ pub fn Model.highlighted(self) -> Line? {
     }
   }
 
-  @selected()
+  @line_at_pen()
 }
 
 pub fn Model.resize(edit self, by: Int) {
@@ -500,7 +500,7 @@ pub fn Model.stretch(edit self) {
 // Returns the two points that a typed distance would lie between.
 fn Model.ends(self) -> (Id, Id)? {
   if @hand.mark is some(mark) and mark != @hand.point { return (mark, @hand.point) }
-  line = try @selected()
+  line = try @line_at_pen()
   (line.low(), line.high())
 }
 
@@ -549,8 +549,8 @@ pub fn Model.erase_measurements(edit self) {
 
 pub fn Model.next_question(edit self) {
   questions = @drawing.dimensions().filter(line => @drawing.length_of(line) is none)
-  selected = @selected()
-  at = questions.find_where(line => selected == line) else -1
+  at_pen = @line_at_pen()
+  at = questions.find_where(line => at_pen == line) else -1
   line = questions.get(at + 1) else questions.first() else return
   @hand = Hand { point: line.high(), heading: line.axis.forward }
 }

@@ -6,7 +6,7 @@ import ./plan { Plan }
 
 pub table style_of(ink: Ink) -> Style {
   :pipe              => Style {}
-  :selected          => Style { color: :cyan, bold: true }
+  :highlighted       => Style { color: :cyan, bold: true }
   :symbol or :letter => Style { bold: true }
   :size              => Style { color: :magenta }
   :measured          => Style { color: :green, bold: true }
@@ -19,7 +19,7 @@ const pen_style = Style { color: :cyan, bold: true, reverse: true }
 const mark_style = Style { color: :magenta, bold: true, reverse: true }
 
 pub fn paint(edit frame: Frame, state: App) {
-  drawn = Picture.of(state.plan, selected: highlighted_points(state))
+  drawn = Picture.of(state.plan, highlighted: highlighted_points(state))
   pen = drawn.place_of(state.plan, state.pen.point)
   (first, last) = drawn.corners()
   corner = Place {
@@ -65,7 +65,7 @@ fn paint_point(
 
 // Returns the pipe that a typed distance would go to, or after t, the piece that it lies along.
 fn highlighted_points(state: App) -> List<Size> {
-  if state.revisited() is some(dimension) {
+  if state.dimension_reached_by_t() is some(dimension) {
     return state.plan.pieces[dimension.piece].span.points(state.plan.job.sketch)
   }
 

@@ -23,7 +23,16 @@ const size_reach = 2
 const braille_blank = 0x2800
 const braille_bits: [[u8; 2]; 4] = [[0x01, 0x08], [0x02, 0x10], [0x04, 0x20], [0x40, 0x80]]
 
-pub type Ink = pipe | selected | symbol | letter | size | measured | deduced | missing | too_short
+pub type Ink =
+  | pipe
+  | highlighted
+  | symbol
+  | letter
+  | size
+  | measured
+  | deduced
+  | missing
+  | too_short
 
 pub data Place { column: Int, row: Int }
 
@@ -33,6 +42,10 @@ fn Place.of_dot(x: Int, y: Int) -> Place { Place { column: x.floor_div(2), row: 
 
 pub data Cell { glyph: Char, ink: Ink }
 
+// The pipe that's in one cell. `dimension` is a position in the plan. It's none if the cell has
+// pipe of several, and so is `section`.
+data PipeCell { pattern: u8 = 0, is_highlighted: Bool = false, dimension: Size?, section: Size? }
+
 // A picture with bare numbers is only for working out where pipes go, and mustn't be shown.
 pub type Numbers = lettered | bare
 
@@ -41,24 +54,25 @@ pub type Picture {
   // This counts the labels that were left out, because they would have covered something.
   pub readonly lost_labels: Size = 0,
   zoom: Int,
-  // The cells that hold nothing but one dimension's pipe, with its position in the plan.
-  owners: Map<Place, Size> = Map(),
+  pipes: Map<Place, PipeCell> = Map(),  // This keeps the cells that have since been covered.
 }
 
-// Pipe between the `selected` points is highlighted.
+// Pipe between the `highlighted` points stands out.
 pub fn Picture.of(
   plan: Plan,
-  selected: [Size] = [],
+  highlighted: [Size] = [],
   zoom: Int = 1,
   numbers: Numbers = :lettered,
 ) -> Picture {
   var picture = Picture { zoom }
   in_front = points_in_front(plan)
-  picture.draw_pipes(plan, in_front, Set.of(selected))
+  section_of = sections.of(plan.run)
+  picture.draw_pipes(plan, section_of, in_front, Set.of(highlighted))
   for point, _ in plan.letters {
     if in_front.has(point) {
       glyph = symbol(plan.run.joints[point])
-      picture.put(picture.place_of(plan, point), Cell { glyph, ink: :symbol })
+      place = picture.place_of(plan, point)
+      picture.cells[place] = Cell { glyph, ink: :symbol }
     }
   }
 
@@ -68,7 +82,7 @@ pub fn Picture.of(
   if are_points_first { picture.label_points(plan) }
   for at in 0..plan.dimensions.size { picture.label_dimension(plan, at, numbers) }
   if not are_points_first { picture.label_points(plan) }
-  if plan.has_several_sizes() { picture.label_sections(plan, in_front) }
+  if plan.has_several_sizes() { picture.label_sections(plan, section_of) }
   picture
 }
 
@@ -133,29 +147,31 @@ pub fn overlaps(plan: Plan) -> List<(Span, Span)> {
   found
 }
 
-fn Picture.put(edit self, place: Place, cell: Cell) {
-  @cells[place] = cell
-  _ = @owners.swap_remove(place)
-}
-
-fn Picture.draw_pipes(edit self, plan: Plan, in_front: Set<Size>, selected: Set<Size>) {
-  var patterns = Map<Place, u8>(), highlighted = Set<Place>()
+fn Picture.draw_pipes(
+  edit self,
+  plan: Plan,
+  section_of: [Size],
+  in_front: Set<Size>,
+  highlighted: Set<Size>,
+) {
   for at, dimension in plan.dimensions {
+    section = section_of[dimension.piece]
     for step in 1..dimension.points.size {
       (low, high) = (dimension.points[step - 1], dimension.points[step])
+      is_highlighted = highlighted.has(low) and highlighted.has(high)
       for (x, y) in @dots_between(plan, low, high, in_front) {
-        place = Place.of_dot(x, y)
-        if not patterns.has(place) { @owners[place] = at }
-        if @owners.get(place) != at { _ = @owners.swap_remove(place) }
-        patterns.get_or_insert(place, 0) |= braille_bits[y.floor_mod(4)][x.floor_mod(2)]
-        if selected.has(low) and selected.has(high) { highlighted.add(place) }
+        edit pipe = @pipes.get_or_insert(Place.of_dot(x, y), PipeCell { dimension: at, section })
+        pipe.pattern |= braille_bits[y.floor_mod(4)][x.floor_mod(2)]
+        if is_highlighted { pipe.is_highlighted = true }
+        if pipe.dimension != at { pipe.dimension = none }
+        if pipe.section != section { pipe.section = none }
       }
     }
   }
 
-  for place, pattern in patterns {
-    glyph = Char.of(braille_blank + u32(pattern)) else panic("every braille pattern is a Char")
-    @cells[place] = Cell { glyph, ink: if highlighted.has(place) { :selected } else { :pipe } }
+  for place, pipe in @pipes {
+    glyph = Char.of(braille_blank + u32(pipe.pattern)) else panic("every braille pattern is a Char")
+    @cells[place] = Cell { glyph, ink: if pipe.is_highlighted { :highlighted } else { :pipe } }
   }
 }
 
@@ -243,22 +259,7 @@ fn Picture.middle_first(self, plan: Plan, dimension: Dimension) -> List<Place> {
 }
 
 // Writes each section's size beside it, once.
-fn Picture.label_sections(edit self, plan: Plan, in_front: Set<Size>) {
-  section_of = sections.of(plan.run)
-
-  // A cell that has pipe of several sections belongs to none.
-  var inked = Map<Place, Size?>()
-  for dimension in plan.dimensions {
-    section = section_of[dimension.piece]
-    for step in 1..dimension.points.size {
-      (low, high) = (dimension.points[step - 1], dimension.points[step])
-      for (x, y) in @dots_between(plan, low, high, in_front) {
-        edit owner = inked.get_or_insert(Place.of_dot(x, y), section)
-        if owner != section { owner = none }
-      }
-    }
-  }
-
+fn Picture.label_sections(edit self, plan: Plan, section_of: [Size]) {
   var waiting = Set.of(section_of)
   for dimension in plan.dimensions {
     section = section_of[dimension.piece]
@@ -267,7 +268,7 @@ fn Picture.label_sections(edit self, plan: Plan, in_front: Set<Size>) {
     width = text.char_count()
     start = @middle_first(plan, dimension)
         .flat_map(place => starts_beside(place, width))
-        .first_where(place => @has_room_for_size(place, width, section, inked))
+        .first_where(place => @has_room_for_size(place, width, section))
       else continue
     @write(text, :size, copy start)
     _ = waiting.swap_remove(section)
@@ -285,18 +286,14 @@ fn starts_beside(pipe: Place, width: Int) -> List<Place> {
 
 // No other section's pipe may be as near as its own. It also keeps well clear of other labels, or
 // Ø1 and a distance of 3/4 would read as one size.
-fn Picture.has_room_for_size(
-  self,
-  start: Place,
-  width: Int,
-  section: Size,
-  inked: Map<Place, Size?>,
-) -> Bool {
+fn Picture.has_room_for_size(self, start: Place, width: Int, section: Size) -> Bool {
   for across in -size_reach..width + size_reach {
     place = start.right(across)
     if @has_label(place) { return false }
     for row in place.row - 1..=place.row + 1 {
-      if inked.get(Place { ..place, row }) is some(owner) and owner != section { return false }
+      if @pipes.get(Place { ..place, row }) is some(pipe) and pipe.section != section {
+        return false
+      }
     }
   }
 
@@ -314,21 +311,23 @@ fn Picture.label(edit self, text: Str, ink: Ink, starts: [Place], owner: Size?) 
 }
 
 fn Picture.write(edit self, text: Str, ink: Ink, start: Place) {
-  for across, glyph in text.char_list() { @put(start.right(across), Cell { glyph, ink }) }
+  for across, glyph in text.char_list() { @cells[start.right(across)] = Cell { glyph, ink } }
 }
 
 // A label may cover only its owner's pipe. It may not touch another, or they'd read as one number.
 fn Picture.has_room(self, start: Place, width: Int, owner: Size?) -> Bool {
   for across in 0..width {
     place = start.right(across)
-    if @cells.has(place) and (owner is none or @owners.get(place) != owner) { return false }
+    cell = @cells.get(place) else continue
+    is_pipe = cell.ink is :pipe | :highlighted
+    if owner is none or not is_pipe or @pipes[place].dimension != owner { return false }
   }
 
   not @has_label(start.right(-1)) and not @has_label(start.right(width))
 }
 
 fn Picture.has_label(self, place: Place) -> Bool {
-  @cells.get(place) is some(cell) and cell.ink is not (:pipe | :selected | :symbol)
+  @cells.get(place) is some(cell) and cell.ink is not (:pipe | :highlighted | :symbol)
 }
 
 // Returns whether a label at this place goes on into the next cell to its left (-1) or right (1).

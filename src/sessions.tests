@@ -161,7 +161,7 @@ fn Pair.send(edit self, keys: Str) {
   expect @state.mode == :drawing and not @state.has_just_emptied_distance
   expect @state.pen.point == drawing.number(hand.point)
   expect @state.pen.mark.map(mark => Int(mark)) == hand.mark.map(mark => drawing.number(mark))
-  expect @state.highlighted()?.points
+  expect @state.dimension_highlighted_in_list()?.points
     == @model.highlighted().map(line => line.points.map(point => Size(drawing.number(point))))
   expect keys is "j" | "z" | "y" or loop_count(@state.plan.job.sketch) <= loops
   check_sketch(@state.plan, drawing)

@@ -17,12 +17,12 @@ pub fn show(state: App) {
   ui.panel(plan.title(), width: :fixed(width + extra_width), height: :fill, () => {
     heading = columns(name_and_size(plan, "", "size"), "centers", "cut {plan.unit().symbol}")
     ui.label(heading, style: Style { dim: true })
-    selected = state.highlighted()?.piece
+    highlighted = state.dimension_highlighted_in_list()?.piece
     ui.with_size((_, rows) => {
       // The list scrolls just enough to show the piece that the pen is on.
-      first = max((selected else 0) + 1 - rows, 0)
+      first = max((highlighted else 0) + 1 - rows, 0)
       for at in first..min(first + rows, plan.pieces.size) {
-        piece_line(plan, plan.pieces[at], is_selected: selected == at)
+        piece_line(plan, plan.pieces[at], is_highlighted: highlighted == at)
       }
     })
 
@@ -33,7 +33,7 @@ pub fn show(state: App) {
   })
 }
 
-fn piece_line(plan: Plan, piece: Piece, is_selected: Bool) {
+fn piece_line(plan: Plan, piece: Piece, is_highlighted: Bool) {
   name = name_and_size(plan, plan.name_of(piece.span), plan.kind().size_name(piece.bore))
   unit = plan.unit()
   (line, style) = match piece.cut {
@@ -46,7 +46,7 @@ fn piece_line(plan: Plan, piece: Piece, is_selected: Bool) {
     :cant_make(centers) => (columns(name, unit.format(centers), "can't make"), style_of(:too_short))
   }
 
-  ui.label(line, style: Style { ..style, reverse: is_selected })
+  ui.label(line, style: Style { ..style, reverse: is_highlighted })
 }
 
 fn name_and_size(plan: Plan, name: Str, size: Str) -> Text {
@@ -62,12 +62,12 @@ fn columns(name: Str, centers: Str, cut: Str) -> Text {
 fn other_measurements(state: App) {
   others = state.plan.other_measurements()
   ends = state.ends()
-  selected = others.find_where(taken => ends is some((from, to)) and taken.is_between(from, to))
-  first = min(selected else others.size, max(others.size - measurement_rows, 0))
+  highlighted = others.find_where(taken => ends is some((from, to)) and taken.is_between(from, to))
+  first = min(highlighted else others.size, max(others.size - measurement_rows, 0))
   for at in first..min(first + measurement_rows, others.size) {
     ui.label(state.plan.describe(others[at]), style: Style {
       ..style_of(:measured),
-      reverse: selected == at,
+      reverse: highlighted == at,
     })
   }
 }

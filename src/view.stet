@@ -126,7 +126,7 @@ fn invitation(state: App) -> Text {
     return "From {from} to {to}: type the distance, or x to erase it. Esc lifts the mark."
   }
 
-  dimension = state.selected()
+  dimension = state.dimension_at_pen()
     else return "Choose the pipe with f, or steer the pen with n, s, e, w, u and d."
   name = state.plan.name_of(dimension.span)
   if dimension.reading == :missing { return "How far is {name}, center to center? Type it." }

@@ -9,7 +9,7 @@ fn highlights_after(keys: Str) -> (Text, List<Text>) {
   runs = typical_job(keys).frame.runs().flat_map(row => row)
   row = runs.first_where(run => run.style.reverse and run.text.has('-'))
     else panic("a piece is highlighted")
-  pipe = runs.filter(run => run.style == paper.style_of(:selected))
+  pipe = runs.filter(run => run.style == paper.style_of(:highlighted))
   (row.text.cut(' ').0, pipe.map(run => run.text))
 }
 
