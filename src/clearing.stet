@@ -1,10 +1,13 @@
 // Draws some of a plan's pipes longer, so that its printed sketch hides nothing.
 //
-// The search makes the stretch that helps most, again and again, and then takes back any length
-// that isn't needed. It counts its effort and never reads a clock, so a job always prints the same.
+// A search makes the stretch that helps most, again and again, and then takes back any length that
+// isn't needed. It counts its effort and never reads a clock, so a job always prints the same.
+//
+// One search is usually enough. If it fails on a sketch with named distances, such as A-D 2000, a
+// second one leaves the names out, and its layout is doubled until they fit too.
 import ./compass { Axis }
 import ./grid { Position, Spot }
-import ./picture { Numbers, Picture }
+import ./picture { Picture }
 import ./plan { Job, Plan }
 import ./sketch { Sketch }
 
@@ -21,27 +24,51 @@ const max_stretch = 6
 pub fn cleared(plan: Plan) -> Plan {
   claim says_the_same(result, plan)
 
-  var redrawn = searched(plan, :lettered)
-  if picture.has_lettered_numbers(plan) and not is_clear(redrawn) {
-    if doubled_for_letters(plan) is some(larger) { redrawn = larger }
+  var redrawn = searched(plan, :every_label)
+  if picture.has_named_distances(plan) and not is_clear(redrawn) {
+    if doubled_for_names(plan) is some(larger) { redrawn = larger }
   }
 
   if not says_the_same(redrawn, plan) { panic("stretching changes only the picture") }
   redrawn
 }
 
-fn searched(plan: Plan, numbers: Numbers) -> Plan {
-  if is_clear(plan, numbers) { return plan }
-  var search = Search.new(plan, numbers)
+// This is what a search has to make room for.
+type Goal = every_label | all_but_names
+
+fn Goal.lost_labels(self, plan: Plan, zoom: Int) -> Size {
+  match self {
+    :every_label => Picture.of(plan, zoom: zoom).lost_labels
+    :all_but_names => picture.lost_labels_without_names(plan, zoom)
+  }
+}
+
+fn Goal.is_met_by(self, plan: Plan) -> Bool {
+  if not picture.hidden_points(plan).is_empty() or not picture.overlaps(plan).is_empty() {
+    return false
+  }
+
+  for zoom in 1..=picture.max_zoom {
+    if @lost_labels(plan, zoom) == 0 { return true }
+  }
+
+  false
+}
+
+fn is_clear(plan: Plan) -> Bool { Goal.every_label.is_met_by(plan) }
+
+fn searched(plan: Plan, goal: Goal) -> Plan {
+  if goal.is_met_by(plan) { return plan }
+  var search = Search.new(plan, goal)
   layout = search.spread_out()
   search.redrawn(search.tightened(layout).positions)
 }
 
-// The letters on its numbers never cost a run its clear sketch. If it's clear without them, each
+// The names of its distances never cost a run its clear sketch. If it's clear without them, each
 // point has a place for its own letter at any size, and doubling makes room for all the rest.
-fn doubled_for_letters(plan: Plan) -> Plan? {
-  var longer = searched(plan, :bare)
-  if not is_clear(longer, :bare) { return none }
+fn doubled_for_names(plan: Plan) -> Plan? {
+  var longer = searched(plan, :all_but_names)
+  if not Goal.all_but_names.is_met_by(longer) { return none }
   while not is_clear(longer) {
     var sketch = longer.job.sketch
     sketch.split_steps(_ => true)
@@ -53,12 +80,6 @@ fn doubled_for_letters(plan: Plan) -> Plan? {
 
 fn on_sketch(plan: Plan, take sketch: Sketch) -> Plan {
   Plan.of(Job { sketch, stock: plan.job.stock }) catch _ { panic("stretching keeps a job valid") }
-}
-
-fn is_clear(plan: Plan, numbers: Numbers = :lettered) -> Bool {
-  picture.hidden_points(plan).is_empty()
-    and picture.overlaps(plan).is_empty()
-    and not Picture.enlarged_to_fit(plan, numbers).is_crowded()
 }
 
 // A piece has its ends, its axis and its numbers. Any point that isn't plain pipe has a letter.
@@ -108,14 +129,14 @@ type Layout {
 
 type Search {
   plan: read Plan,
-  numbers: Numbers,
+  goal: Goal,
   legs: List<Leg>,
   legs_at: List<List<Leg>>,  // There's a list for each point.
   must_clear: Bool,
   effort: Int = 0,
 }
 
-fn Search.new(plan: Plan, numbers: Numbers) -> Search {
+fn Search.new(plan: Plan, goal: Goal) -> Search {
   (sketch, legs) = (plan.job.sketch, legs_of(plan))
   var legs_at = List<List<Leg>>.filled(sketch.point_count, [])
   for leg in legs {
@@ -126,7 +147,7 @@ fn Search.new(plan: Plan, numbers: Numbers) -> Search {
   has_loop = sketch.steps.size >= sketch.point_count
   Search {
     plan,
-    numbers,
+    goal,
     legs,
     legs_at,
     must_clear: plan.pieces.size <= max_sure_pieces and not has_loop,
@@ -253,7 +274,7 @@ fn Search.count_lost_labels(edit self, positions: [Position]) -> Int {
   // Drawing takes a while for each point, and planning takes a little for each pair of them.
   points = redrawn.positions.size
   @effort += points * (30 + points / 10)
-  Picture.of(redrawn, numbers: @numbers).lost_labels
+  @goal.lost_labels(redrawn, zoom: 1)
 }
 
 // Returns the sketch's width plus its height. A step across takes twice the paper of a step down.

@@ -138,7 +138,7 @@ test "any run of up to 20 pieces comes out clear" (
   run.with_offsets(seed).check(is_metric)
 }
 
-// Each of these is clear with bare numbers, and is too tight for the quick try with their letters.
+// Each of these is clear with no distance named, and is too tight for the quick try with the names.
 test "a long run isn't left unclear for the letters on its numbers" {
   set_time_limit(120s)
   seed = each(158, 222, 237, 254, 280, 321, 365, 380, 604, 789, 970, 1053, 1100, 1429)
@@ -157,9 +157,9 @@ test "a number that's too wide with its letters at any size gets its pipes doubl
   sketch.measure(Measurement.new(24, 34, :east, u32.max_value() - 13))
   sketch.measure(Measurement.new(32, 33, :up, 160))
   caged = Plan.of(Job { sketch, stock: unlike_figures(:inch_steel) })
-  expect is_clear(caged, :bare) and not is_clear(caged)
+  expect Goal.all_but_names.is_met_by(caged) and not is_clear(caged)
 
-  doubled = doubled_for_letters(caged) else panic("it's clear with bare numbers")
+  doubled = doubled_for_names(caged) else panic("it's clear without names")
   expect is_clear(doubled) and says_the_same(doubled, caged)
   expect sheet.drawing(doubled).contains("AC-AF (1073741822 15/16)")
 }

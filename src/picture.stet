@@ -1,6 +1,9 @@
 // Draws a plan as characters, for the screen and for the printed sheet.
 //
 // Pipes are made of braille patterns, which divide a character's cell into 2 by 4 square dots.
+//
+// Points have letters. A distance is *named* if it's written with those of its ends, as in A-D
+// 2000.
 import ./compass { Axis }
 import ./fittings { Joint }
 import ./grid { Spot }
@@ -12,7 +15,7 @@ import ./sections
 pub const step_columns = 8
 pub const step_rows = 2
 
-const max_zoom = 3
+pub const max_zoom = 3
 
 // Pipe stops this many dots short of another that it passes behind.
 const crossing_gap = 5
@@ -46,8 +49,7 @@ pub data Cell { glyph: Char, ink: Ink }
 // pipe of several, and so is `section`.
 data PipeCell { pattern: u8 = 0, is_highlighted: Bool = false, dimension: Size?, section: Size? }
 
-// A picture with bare numbers is only for working out where pipes go, and mustn't be shown.
-pub type Numbers = lettered | bare
+type Labels = letters | distances | distances_without_names | sizes
 
 pub type Picture {
   pub readonly cells: Map<Place, Cell> = Map(),
@@ -58,42 +60,52 @@ pub type Picture {
 }
 
 // Pipe between the `highlighted` points stands out.
-pub fn Picture.of(
-  plan: Plan,
-  highlighted: [Size] = [],
-  zoom: Int = 1,
-  numbers: Numbers = :lettered,
-) -> Picture {
+pub fn Picture.of(plan: Plan, highlighted: [Size] = [], zoom: Int = 1) -> Picture {
+  Picture.with_labels(plan, highlighted, zoom, label_order(plan, zoom))
+}
+
+// Distances usually get first choice. But a named one can take every place beside a point, however
+// long the pipes are, so at the largest size it gives way.
+fn label_order(plan: Plan, zoom: Int) -> [Labels; 3] {
+  if zoom == max_zoom and has_named_distances(plan) {
+    [:letters, :distances, :sizes]
+  } else {
+    [:distances, :letters, :sizes]
+  }
+}
+
+// Counts the labels that would be left out if no distance were named. That picture would be
+// misread, so it never leaves this function.
+pub fn lost_labels_without_names(plan: Plan, zoom: Int) -> Size {
+  Picture.with_labels(plan, [], zoom, [:distances_without_names, :letters, :sizes]).lost_labels
+}
+
+// Each kind of label gets the places that those before it have left.
+fn Picture.with_labels(plan: Plan, highlighted: [Size], zoom: Int, order: [Labels]) -> Picture {
   var picture = Picture { zoom }
-  in_front = points_in_front(plan)
-  section_of = sections.of(plan.run)
+  (section_of, in_front) = (sections.of(plan.run), points_in_front(plan))
   picture.draw_pipes(plan, section_of, in_front, Set.of(highlighted))
-  for point, _ in plan.letters {
-    if in_front.has(point) {
-      glyph = symbol(plan.run.joints[point])
-      place = picture.place_of(plan, point)
-      picture.cells[place] = Cell { glyph, ink: :symbol }
+  picture.draw_symbols(plan, in_front)
+  for labels in order {
+    match labels {
+      :letters => picture.label_points(plan)
+      :distances => picture.label_dimensions(plan, dimension => needs_name(dimension, plan))
+      :distances_without_names => picture.label_dimensions(plan, _ => false)
+      :sizes => if plan.has_several_sizes() { picture.label_sections(plan, section_of) }
     }
   }
 
-  // Numbers usually get first choice. But one with letters can take every place beside a point,
-  // however long the pipes are, so at the largest size it gives way.
-  are_points_first = zoom == max_zoom and numbers == :lettered and has_lettered_numbers(plan)
-  if are_points_first { picture.label_points(plan) }
-  for at in 0..plan.dimensions.size { picture.label_dimension(plan, at, numbers) }
-  if not are_points_first { picture.label_points(plan) }
-  if plan.has_several_sizes() { picture.label_sections(plan, section_of) }
   picture
 }
 
 // No zoom separates pipes that are drawn on top of each other, so then the smallest will do.
-pub fn Picture.enlarged_to_fit(plan: Plan, numbers: Numbers = :lettered) -> Picture {
+pub fn Picture.enlarged_to_fit(plan: Plan) -> Picture {
   for zoom in 1..=max_zoom {
-    drawn = Picture.of(plan, zoom: zoom, numbers: numbers)
+    drawn = Picture.of(plan, zoom: zoom)
     if not drawn.is_crowded() { return drawn }
   }
 
-  Picture.of(plan, numbers: numbers)
+  Picture.of(plan)
 }
 
 pub fn Picture.is_crowded(self) -> Bool { @lost_labels > 0 }
@@ -199,6 +211,14 @@ fn Picture.dots_between(
   dots
 }
 
+fn Picture.draw_symbols(edit self, plan: Plan, in_front: Set<Size>) {
+  for point, _ in plan.letters {
+    if not in_front.has(point) { continue }
+    place = @place_of(plan, point)
+    @cells[place] = Cell { glyph: symbol(plan.run.joints[point]), ink: :symbol }
+  }
+}
+
 fn Picture.label_points(edit self, plan: Plan) {
   for point, letter in plan.letters { @label_point(@place_of(plan, point), letter) }
 }
@@ -211,18 +231,22 @@ fn Picture.label_point(edit self, at: Place, letter: Str) {
 }
 
 // A number alone would be read as the distance to a + that its pipe runs through.
-fn needs_letters(dimension: Dimension, plan: Plan) -> Bool {
+fn needs_name(dimension: Dimension, plan: Plan) -> Bool {
   between = dimension.points[1..dimension.points.size - 1]
   dimension.reading != :missing and between.any(point => plan.letters.has(point))
 }
 
-pub fn has_lettered_numbers(plan: Plan) -> Bool {
-  plan.dimensions.any(dimension => needs_letters(dimension, plan))
+pub fn has_named_distances(plan: Plan) -> Bool {
+  plan.dimensions.any(dimension => needs_name(dimension, plan))
+}
+
+fn Picture.label_dimensions(edit self, plan: Plan, is_named: fn(Dimension) -> Bool) {
+  for at, dimension in plan.dimensions { @label_dimension(plan, at, is_named(dimension)) }
 }
 
 // The number is written across its own pipe, so it can't be taken for another's. It goes as near to
 // the middle as there's room, and never on a row where the pen could hide a digit.
-fn Picture.label_dimension(edit self, plan: Plan, at: Size, numbers: Numbers) {
+fn Picture.label_dimension(edit self, plan: Plan, at: Size, is_named: Bool) {
   dimension = plan.dimensions[at]
   (number, ink): (Text, Ink) = match dimension.reading {
     :measured(length) => (plan.unit().format(length), :measured)
@@ -230,8 +254,7 @@ fn Picture.label_dimension(edit self, plan: Plan, at: Size, numbers: Numbers) {
     :missing => ("?", :missing)
   }
 
-  has_letters = numbers == :lettered and needs_letters(dimension, plan)
-  text = if has_letters { "{plan.name_of(dimension.span)} {number}" } else { number }
+  text = if is_named { "{plan.name_of(dimension.span)} {number}" } else { number }
   var starts = List<Place>()
   for place in @middle_first(plan, dimension) {
     for before in List.filled_by(text.size, i => i).sorted_by(i => (2 * i + 1 - text.size).abs()) {
