@@ -69,13 +69,15 @@ fn searched(plan: Plan, goal: Goal) -> Plan {
 fn doubled_for_names(plan: Plan) -> Plan? {
   var longer = searched(plan, :all_but_names)
   if not Goal.all_but_names.is_met_by(longer) { return none }
-  while not is_clear(longer) {
-    var sketch = longer.job.sketch
-    sketch.split_steps(_ => true)
-    longer = on_sketch(plan, sketch)
-  }
-
+  while not is_clear(longer) { longer = doubled(longer) }
   longer
+}
+
+// Draws every pipe twice as long. The new points come after the old ones.
+fn doubled(plan: Plan) -> Plan {
+  var sketch = copy plan.job.sketch
+  sketch.split_steps(_ => true)
+  on_sketch(plan, sketch)
 }
 
 fn on_sketch(plan: Plan, take sketch: Sketch) -> Plan {
@@ -165,7 +167,8 @@ fn Search.spread_out(edit self) -> Layout {
     if @improved(layout) is some(better) {
       layout = better
     } else if @must_clear {
-      layout = @judge(layout.positions.map(position => position.doubled()))
+      longer = doubled(@redrawn(layout.positions))
+      layout = @judge(copy longer.positions[..layout.positions.size])
     } else {
       break
     }

@@ -159,9 +159,9 @@ test "a number that's too wide with its letters at any size gets its pipes doubl
   caged = Plan.of(Job { sketch, stock: unlike_figures(:inch_steel) })
   expect Goal.all_but_names.is_met_by(caged) and not is_clear(caged)
 
-  doubled = doubled_for_names(caged) else panic("it's clear without names")
-  expect is_clear(doubled) and says_the_same(doubled, caged)
-  expect sheet.drawing(doubled).contains("AC-AF (1073741822 15/16)")
+  longer = doubled_for_names(caged) else panic("it's clear without names")
+  expect is_clear(longer) and says_the_same(longer, caged)
+  expect sheet.drawing(longer).contains("AC-AF (1073741822 15/16)")
 }
 
 test "a run that goes round and round the same lines comes out clear" {

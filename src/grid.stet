@@ -17,10 +17,6 @@ pub fn Position.shifted(self, axis: Axis, by: Int) -> Position {
   }
 }
 
-pub fn Position.doubled(self) -> Position {
-  Position { east: 2 * @east, north: 2 * @north, up: 2 * @up }
-}
-
 pub fn Position.along(self, axis: Axis) -> Int {
   match axis {
     :east_west => @east
