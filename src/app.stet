@@ -7,6 +7,7 @@ import ./sections
 import ./sketch { Measurement, Sketch, renumber }
 import ./stock { Stock }
 import ./van
+import ./wording
 
 pub data Pen {
   point: Size = 0,
@@ -365,7 +366,7 @@ fn App.change(edit self, job: Job, pen: Pen) -> Bool {
 
 fn App.plan_or_refuse(edit self, job: Job) -> Plan? {
   Plan.of(job) catch refusal {
-    @refuse(refusal.message(job.stock.kind))
+    @refuse(wording.refusal(refusal, job.stock.kind))
     return none
   }
 }

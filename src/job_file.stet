@@ -5,6 +5,7 @@ import system
 import ./first_format { StepV1 }
 import ./plan { Job, Plan }
 import ./sketch { Measurement }
+import ./wording
 
 pub type Failure { pub readonly message: LogLine }
 
@@ -49,7 +50,7 @@ fn decode(contents: [u8]) -> Plan {
   }
 
   Plan.of(job) catch refusal {
-    reason = system.unquoted_line(refusal.message(job.stock.kind))
+    reason = system.unquoted_line(wording.refusal(refusal, job.stock.kind))
     fail Failure { message: "the job in that file can't be built. {reason}" }
   }
 }

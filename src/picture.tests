@@ -40,7 +40,10 @@ test "no drawing of five steps shows a crossing as a joint" {
     var drawn = Model {}
     for way in ways { drawn.steer(way) }
     if not inked.has_crossings(drawn.drawing) { continue }
-    shown = plan_of(draw(ways.map(way => "{way.key}").join(""))) catch :no_such_fitting { continue }
+    shown = plan_of(draw(ways.map(way => "{way.key}").join(""))) catch :no_fitting(:for_branches) {
+      continue
+    }
+
     inked.check_lines(Picture.of(shown), drawn.drawing, zoom: 1)
   }
 }

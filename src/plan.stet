@@ -9,7 +9,7 @@ import ./length { Unit }
 import ./levels
 import ./meetings { Meeting }
 import ./pipes { Kind, Pipe, Reduction }
-import ./run { Run, Span, each_step_has_a_socket, has_odd_shape, has_odd_sizes }
+import ./run { NoSuchFitting, Run, Span, each_step_has_a_socket, has_odd_shape, has_odd_sizes }
 import ./second_format { JobV2 }
 import ./sketch { Measurement, Sketch }
 import ./stock { Stock }
@@ -148,41 +148,17 @@ spec fn is_true_to(reading: Reading, span: Span, sketch: Sketch) -> Bool {
   }
 }
 
-pub type Refusal =
-  | not_one_run
-  | valve_off_straight
-  | coupling_off_straight
-  | valve_with_coupling
-  | no_such_fitting
-  | two_sizes(Reduction)
-  | conflict(levels.Conflict)
-  | no_room
-
-pub fn Refusal.message(self, kind: Kind) -> Text {
-  unit = kind.unit
-  match self {
-    :not_one_run => "The pipes wouldn't make one connected run."
-    :valve_off_straight => "A valve needs straight pipe, so it can't share a point with a turn."
-    :coupling_off_straight =>
-      "A coupling needs straight pipe, so it can't share a point with a turn."
-    :valve_with_coupling => "A valve and a coupling can't share a point."
-    :no_such_fitting => "No elbow or tee has that shape. Branch off a step further along."
-    :two_sizes(sizes) => "Sizes {kind.size_name(sizes.larger)} and {kind.size_name(sizes.smaller)} can only meet at a reducer or a tee's branch."
-    :conflict(found) => "That doesn't add up: the other measurements make it {unit.with_symbol(found.implied)}, not {unit.with_symbol(found.stated)}."
-    :no_room => "That doesn't add up: it leaves no length for one of the pipes."
-  }
-}
+pub type Refusal = not_one_run | no_fitting(NoSuchFitting) | conflict(levels.Conflict) | no_room
 
 pub fn Plan.of(job: Job) -> Plan fails Refusal {
   claim if succeeds { result.job == job }
 
   // Each of these reasons is given only when it's true.
-  claim if fails :valve_off_straight | :coupling_off_straight | :valve_with_coupling
-      | :no_such_fitting {
+  claim if fails :no_fitting(:for_valve | :for_coupling | :for_both | :for_branches) {
     has_odd_shape(job.sketch)
   }
 
-  claim if fails :two_sizes(_) { has_odd_sizes(job.sketch) }
+  claim if fails :no_fitting(:for_sizes(_)) { has_odd_sizes(job.sketch) }
 
   claim if fails :conflict(_) {
     any axis: Axis {
@@ -192,16 +168,7 @@ pub fn Plan.of(job: Job) -> Plan fails Refusal {
 
   sketch = job.sketch
   positions = grid.positions(sketch) else fail Refusal.not_one_run
-  run = Run.of(sketch) catch reason {
-    fail match reason {
-      :for_valve => Refusal.valve_off_straight
-      :for_coupling => Refusal.coupling_off_straight
-      :for_both => Refusal.valve_with_coupling
-      :for_branches => Refusal.no_such_fitting
-      :for_sizes(sizes) => Refusal.two_sizes(sizes)
-    }
-  }
-
+  run = Run.of(sketch) catch reason { fail Refusal.no_fitting(reason) }
   known = Survey.of(sketch) catch conflict { fail Refusal.conflict(conflict) }
   parts = run.pieces.map(piece => parts_of(piece, sketch))
   if not known.has_room_for(parts.flat_map(spans => spans)) { fail Refusal.no_room }
@@ -334,13 +301,6 @@ pub fn Plan.unit(self) -> Unit { @kind().unit }
 
 pub fn Plan.has_several_sizes(self) -> Bool { @job.sketch.bores().size > 1 }
 
-// Names every pipe in the job, as in "28, 22 and 15 mm copper".
-pub fn Plan.title(self) -> Text {
-  names = @job.pipes().map(pipe => pipe.size_name)
-  (larger, smallest) = (names[..names.size - 1], names[names.size - 1])
-  "{larger.join(", ")}{if larger.is_empty() { "" } else { " and " }}{smallest} {@kind().title}"
-}
-
 // Returns the dimensions that have to be asked for.
 pub fn Plan.questions(self) -> List<Dimension> {
   @dimensions.filter(dimension => dimension.reading == :missing)
@@ -356,11 +316,6 @@ pub fn Plan.other_measurements(self) -> List<Measurement> {
 // Names a piece or a dimension by its ends, as in A-B.
 pub fn Plan.name_of(self, span: Span) -> Text {
   "{@letters[min(span.low, span.high)]}-{@letters[max(span.low, span.high)]}"
-}
-
-pub fn Plan.describe(self, taken: Measurement) -> Text {
-  distance = @unit().format(taken.length)
-  "{@letters[taken.low]} to {@letters[taken.high]}: {distance} {taken.axis.forward.name}"
 }
 
 // Returns the other points that are drawn on the same dot of the paper.

@@ -22,8 +22,8 @@ test "the parts of a piece aren't asked for once the whole is known" {
 }
 
 test "a job that can't be built is refused" {
-  expect plan_of(draw("evn")) fails :valve_off_straight
-  expect plan_of(draw("ensu")) fails :no_such_fitting
+  expect plan_of(draw("evn")) fails :no_fitting(:for_valve)
+  expect plan_of(draw("ensu")) fails :no_fitting(:for_branches)
   expect plan_of(measured("e", [(0, 1, :west, 300)])) fails :no_room
   expect plan_of(measured("eu", [(0, 1, :east, 300), (0, 2, :east, 301)])) fails :conflict(_)
 }

@@ -8,15 +8,19 @@ import ./meetings { could_meet }
 import ./picture { Picture }
 import ./plan { Plan }
 import ./van
+import ./wording
 
 pub fn text(plan: Plan) -> Text {
   if plan.pieces.is_empty() { return "Nothing has been drawn.\n" }
 
   sections = [
-    "PIPE SKETCH: {plan.title()}. Lengths in {plan.unit().name}. Not to scale.",
+    "PIPE SKETCH: {wording.title(plan)}. Lengths in {plan.unit().name}. Not to scale.",
     section("NOT READY", problems(plan)),
     drawing(clearing.cleared(plan)),
-    section("ALSO MEASURED", plan.other_measurements().map(taken => plan.describe(taken))),
+    section(
+      "ALSO MEASURED",
+      plan.other_measurements().map(taken => wording.measurement(taken, plan)),
+    ),
     section("CUT LIST", cut_list(plan)),
     section("FROM THE VAN", van.supplies(plan)),
     section("ALLOWANCES USED (check them against your fittings)", allowances(plan)),

@@ -6,6 +6,7 @@ import ./cuts { Piece }
 import ./paper { style_of }
 import ./plan { Plan }
 import ./van
+import ./wording
 
 const width = 30
 const size_width = 5  // The sidebar grows by this much to show each piece's size.
@@ -14,7 +15,7 @@ const measurement_rows = 4
 pub fn show(state: App) {
   plan = state.plan
   extra_width = if plan.has_several_sizes() { size_width } else { 0 }
-  ui.panel(plan.title(), width: :fixed(width + extra_width), height: :fill, () => {
+  ui.panel(wording.title(plan), width: :fixed(width + extra_width), height: :fill, () => {
     heading = columns(name_and_size(plan, "", "size"), "centers", "cut {plan.unit().symbol}")
     ui.label(heading, style: Style { dim: true })
     highlighted = state.dimension_highlighted_in_list()?.piece
@@ -65,7 +66,7 @@ fn other_measurements(state: App) {
   highlighted = others.find_where(taken => ends is some((from, to)) and taken.is_between(from, to))
   first = min(highlighted else others.size, max(others.size - measurement_rows, 0))
   for at in first..min(first + measurement_rows, others.size) {
-    ui.label(state.plan.describe(others[at]), style: Style {
+    ui.label(wording.measurement(others[at], state.plan), style: Style {
       ..style_of(:measured),
       reverse: highlighted == at,
     })

@@ -4,6 +4,7 @@ import extra/tui { Style }
 import ./app { App }
 import ./typing
 import ./van { NamedFigure }
+import ./wording
 
 // This many leave room for two lines of warning below the dialog, on a screen of 24 rows.
 const figure_rows = 10
@@ -11,7 +12,7 @@ const figure_rows = 10
 pub fn show(edit state: App, selected: Size, typed: Str) {
   ui.dialog("stock", "Pipe and fittings", width: :fixed(62), () => {
     has_one_size = not state.plan.has_several_sizes()
-    title = if has_one_size { "◂ {state.plan.title()} ▸" } else { state.plan.title() }
+    title = if has_one_size { "◂ {wording.title(state.plan)} ▸" } else { wording.title(state.plan) }
     ui.label(title, style: Style { bold: true }, align: :center)
     figure_list(state, selected, typed)
     ui.text(explanation, style: Style { dim: true })
