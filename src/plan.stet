@@ -331,18 +331,3 @@ pub fn Plan.crossings_at(self, point: Size) -> List<Size> {
 pub fn Plan.has_crossings(self) -> Bool {
   Set.of(@positions.map(position => position.spot())).size < @positions.size
 }
-
-// Explains why a piece or one of its lengths is too short, if it is.
-pub fn Plan.shortfall(self, piece: Piece) -> Text? {
-  if piece.cut is :cant_make(_) {
-    return "{@name_of(piece.span)} can't be made up from stock: a length would be too short for its fittings."
-  }
-
-  :too_short(_, least) = piece.cut else return none
-  needed = @unit().with_symbol(least)
-  "{@name_of(piece.span)} is too short for its fittings, which need {needed} between centers."
-}
-
-pub fn Plan.warning_of(self, meeting: Meeting) -> Text {
-  "{@name_of(meeting.one)} and {@name_of(meeting.other)} would meet, but aren't joined."
-}

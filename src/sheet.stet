@@ -7,6 +7,7 @@ import ./making_up { Lengths }
 import ./meetings { could_meet }
 import ./picture { Picture }
 import ./plan { Plan }
+import ./problems
 import ./van
 import ./wording
 
@@ -15,7 +16,7 @@ pub fn text(plan: Plan) -> Text {
 
   sections = [
     "PIPE SKETCH: {wording.title(plan)}. Lengths in {plan.unit().name}. Not to scale.",
-    section("NOT READY", problems(plan)),
+    section("NOT READY", not_ready(plan)),
     drawing(clearing.cleared(plan)),
     section(
       "ALSO MEASURED",
@@ -33,7 +34,7 @@ fn section(title: Str, lines: [Text]) -> Text {
   if lines.is_empty() { "" } else { "{title}\n  {lines.join("\n  ")}" }
 }
 
-fn problems(plan: Plan) -> List<Text> {
+fn not_ready(plan: Plan) -> List<Text> {
   // A sheet is never ready to cut if two of its pieces could meet.
   claim if result.is_empty() {
     every at, one in plan.run.pieces {
@@ -41,12 +42,7 @@ fn problems(plan: Plan) -> List<Text> {
     }
   }
 
-  var lines = plan.questions().map(question => "Measure {plan.name_of(question.span)}.")
-  for piece in plan.pieces {
-    if plan.shortfall(piece) is some(reason) { lines.push(reason) }
-  }
-
-  lines + plan.meetings.map(meeting => plan.warning_of(meeting))
+  problems.all(plan).map(problem => wording.problem(problem, plan))
 }
 
 // Draws the plan as it is, with a note of whatever that hides.

@@ -6,11 +6,13 @@ import ./compass { Direction }
 import ./length { Length }
 import ./notice
 import ./paper
+import ./problems
 import ./questions
 import ./sheet
 import ./sidebar
 import ./stock_dialog
 import ./typing
+import ./wording
 
 const sideways_step = 16
 
@@ -130,16 +132,11 @@ fn invitation(state: App) -> Text {
     else return "Choose the pipe with f, or steer the pen with n, s, e, w, u and d."
   name = state.plan.name_of(dimension.span)
   if dimension.reading == :missing { return "How far is {name}, center to center? Type it." }
-  if state.plan.questions().first() is some(question) {
-    return "How far is {state.plan.name_of(question.span)}? Tab goes there."
+  match problems.first(state.plan) {
+    some(:unmeasured(span)) => "How far is {state.plan.name_of(span)}? Tab goes there."
+    some(problem) => wording.problem(problem, state.plan)
+    none => "Every distance is known. p shows the sheet, and q prints it."
   }
-
-  for piece in state.plan.pieces {
-    if state.plan.shortfall(piece) is some(reason) { return reason }
-  }
-
-  if state.plan.meetings.first() is some(meeting) { return state.plan.warning_of(meeting) }
-  "Every distance is known. p shows the sheet, and q prints it."
 }
 
 fn distance_entry(edit state: App, typed: Str) {

@@ -1,6 +1,7 @@
 // Puts a plan, or the reason that there's none, into her words.
 import ./pipes { Kind }
 import ./plan { Plan, Refusal }
+import ./problems { Problem }
 import ./sketch { Measurement }
 
 // Names every pipe in the job, as in "28, 22 and 15 mm copper".
@@ -13,6 +14,16 @@ pub fn title(plan: Plan) -> Text {
 pub fn measurement(taken: Measurement, plan: Plan) -> Text {
   distance = plan.unit().format(taken.length)
   "{plan.letters[taken.low]} to {plan.letters[taken.high]}: {distance} {taken.axis.forward.name}"
+}
+
+pub fn problem(found: Problem, plan: Plan) -> Text {
+  match found {
+    :unmeasured(span) => "Measure {plan.name_of(span)}."
+    :too_short(span, least) => "{plan.name_of(span)} is too short for its fittings, which need {plan.unit().with_symbol(least)} between centers."
+    :cant_make(span) => "{plan.name_of(span)} can't be made up from stock: a length would be too short for its fittings."
+    :meeting(meeting) =>
+      "{plan.name_of(meeting.one)} and {plan.name_of(meeting.other)} would meet, but aren't joined."
+  }
 }
 
 pub fn refusal(reason: Refusal, kind: Kind) -> Text {
