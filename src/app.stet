@@ -1,8 +1,9 @@
 // The state of the interface, and what the user can do to it.
 import ./compass { Axis, Direction }
+import ./job { Job }
 import ./length { Length }
 import ./pipes { Bore, Pipe }
-import ./plan { Dimension, Job, Plan }
+import ./plan { Dimension, Plan }
 import ./sections
 import ./sketch { Measurement, Sketch, renumber }
 import ./stock { Stock }

@@ -7,8 +7,9 @@
 // second one leaves the names out, and its layout is doubled until they fit too.
 import ./compass { Axis }
 import ./grid { Position, Spot }
+import ./job { Job }
 import ./picture { Picture }
-import ./plan { Job, Plan }
+import ./plan { Plan }
 import ./sketch { Sketch }
 
 // A run with no loop and at most this many pieces is cleared, whatever effort that takes.

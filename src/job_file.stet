@@ -3,7 +3,8 @@ import io
 import json { Json }
 import system
 import ./first_format { StepV1 }
-import ./plan { Job, Plan }
+import ./job { Job }
+import ./plan { Plan }
 import ./sketch { Measurement }
 import ./wording
 

@@ -1,40 +1,17 @@
 // All that follows from a job: its fittings, its dimensions and its cuts.
 //
 // Every job that's shown or printed comes through `Plan.of`, which refuses one that can't be built.
-import json { Json }
 import ./compass { Axis }
 import ./cuts { Piece }
 import ./grid { Position }
+import ./job { Job }
 import ./length { Unit }
 import ./levels
 import ./meetings { Meeting }
-import ./pipes { Kind, Pipe, Reduction }
+import ./pipes { Kind, Reduction }
 import ./run { NoSuchFitting, Run, Span, each_step_has_a_socket, has_odd_shape, has_odd_sizes }
-import ./second_format { JobV2 }
 import ./sketch { Measurement, Sketch }
-import ./stock { Stock }
 import ./survey { Survey, admits, determines }
-
-pub data Job { sketch: Sketch, stock: Stock }
-
-pub Job is Json {
-  is_saved = true
-  version = 3
-
-  fn upgrade(take old: JobV2) -> Job { Job { sketch: old.sketch, stock: old.stock.upgraded() } }
-}
-
-pub fn Job.new() -> Job {
-  Job { sketch: Sketch.new(:medium), stock: Stock.typical(:copper) }
-}
-
-pub fn Job.with_measurement(take self, new: Measurement) -> Job {
-  @sketch.measure(new)
-  self
-}
-
-// Returns the pipes that the job uses, largest first.
-pub fn Job.pipes(self) -> List<Pipe> { @sketch.bores().map(bore => @stock.kind.pipe(bore)) }
 
 pub type Reading = measured(Int) | deduced(Int) | missing
 

@@ -1,7 +1,8 @@
 // Helpers that several files of tests share.
 import ./compass { Direction }
+import ./job { Job }
 import ./pipes { Bore, Kind }
-import ./plan { Job, Plan }
+import ./plan { Plan }
 import ./sketch { Measurement, Sketch }
 import ./stock { Allowances, Stock }
 

@@ -6,9 +6,10 @@ import ./app { App }
 import ./compass { Axis, Direction }
 import ./cuts { Cut }
 import ./driver { render }
+import ./job { Job }
 import ./model { Drawing, Line, Model }
 import ./pipes { Pipe }
-import ./plan { Job, Plan }
+import ./plan { Plan }
 import ./printed { Expected }
 import ./redrawn
 import ./samples { unlike_figures }

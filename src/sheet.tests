@@ -1,5 +1,5 @@
 import ./compass { Direction }
-import ./plan { Job }
+import ./job { Job }
 import ./samples { draw, measured, plan_of, sized, unlike_figures }
 
 test "a finished sheet has the sketch, the cuts and the fittings" {

@@ -1,6 +1,6 @@
 // The dialog for the pipe and its figures.
 import ../driver { down, left, odd_job, reduced_branch, right, typical_job, up }
-import ../plan { Job }
+import ../job { Job }
 import ../stock { Allowances, Stock }
 import ../van
 

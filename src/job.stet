@@ -1,0 +1,27 @@
+// All that she has drawn, typed and chosen, which is what a file holds.
+import json { Json }
+import ./pipes { Pipe }
+import ./second_format { JobV2 }
+import ./sketch { Measurement, Sketch }
+import ./stock { Stock }
+
+pub data Job { sketch: Sketch, stock: Stock }
+
+pub Job is Json {
+  is_saved = true
+  version = 3
+
+  fn upgrade(take old: JobV2) -> Job { Job { sketch: old.sketch, stock: old.stock.upgraded() } }
+}
+
+pub fn Job.new() -> Job {
+  Job { sketch: Sketch.new(:medium), stock: Stock.typical(:copper) }
+}
+
+pub fn Job.with_measurement(take self, new: Measurement) -> Job {
+  @sketch.measure(new)
+  self
+}
+
+// Returns the pipes that the job uses, largest first.
+pub fn Job.pipes(self) -> List<Pipe> { @sketch.bores().map(bore => @stock.kind.pipe(bore)) }
