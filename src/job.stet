@@ -1,7 +1,7 @@
 // All that she has drawn, typed and chosen, which is what a file holds.
 import json { Json }
+import ./old_formats { JobV2 }
 import ./pipes { Pipe }
-import ./second_format { JobV2 }
 import ./sketch { Measurement, Sketch }
 import ./stock { Stock }
 

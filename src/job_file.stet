@@ -1,11 +1,10 @@
 // Keeps a job in a JSON file.
 import io
-import json { Json }
+import json
 import system
-import ./first_format { StepV1 }
 import ./job { Job }
+import ./old_formats
 import ./plan { Plan }
-import ./sketch { Measurement }
 import ./wording
 
 pub type Failure { pub readonly message: LogLine }
@@ -30,18 +29,9 @@ pub fn open(path: Path) -> (JobFile, Plan) {
   (JobFile { path, saved: found.job, expected: [contents] }, found)
 }
 
-// A SketchV1's fields have defaults, which would stand in for any that a file had lost. They can't
-// be taken away without giving up the files that are already saved, so this type requires each one.
-data WholeSketch is Json {
-  point_count: Size,
-  steps: List<StepV1>,
-  valves: List<Size>,
-  measurements: List<Measurement>,
-}
-
 fn whole_job(contents: [u8]) -> Job {
   job = json.decode_saved<Job>(contents)
-  _ = json.parse(contents).at("sketch").decode<WholeSketch>()
+  old_formats.check_whole(contents)
   job
 }
 

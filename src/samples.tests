@@ -4,18 +4,23 @@ import ./job { Job }
 import ./pipes { Bore, Kind }
 import ./plan { Plan }
 import ./sketch { Measurement, Sketch }
-import ./stock { Allowances, Stock }
+import ./stock { Stock }
 
-// No two of these figures are alike, so a test notices if the wrong one is used.
-pub const odd_figures = Allowances {
-  elbow: 110,
-  tee_run: 130,
-  tee_branch: 170,
-  valve: 230,
-  socket: 150,
+// Returns copper's typical figures, except for 22 mm's elbow, tee run, tee branch, valve and
+// socket.
+pub fn copper_with(own: [u32; 5]) -> Stock {
+  [elbow, tee_run, tee_branch, valve, socket] = own
+  var stock = Stock.typical(:copper)
+  stock.elbows[1] = elbow
+  stock.tee_runs[1][1] = tee_run
+  stock.tee_branches[1][1] = tee_branch
+  stock.valves[1] = valve
+  stock.sockets[1] = socket
+  stock
 }
 
-pub const odd_stock = Stock.with_own(:copper_22, odd_figures)
+// No two of these figures are alike, so a test notices if the wrong one is used.
+pub const odd_stock = copper_with([110, 130, 170, 230, 150])
 
 // No two of these figures are alike, and none is a whole number in either unit.
 pub fn unlike_figures(kind: Kind) -> Stock {

@@ -4,7 +4,6 @@
 // them. It holds no positions, so nothing here can tell that two lines cross, let alone join them.
 import json { Json }
 import ./compass { Axis, Direction }
-import ./first_format { SketchV1 }
 import ./fittings { Added }
 import ./length { Length }
 import ./pipes { Bore }
@@ -90,19 +89,25 @@ pub fn Sketch.new(bore: Bore = :medium) -> Sketch {
   }
 }
 
-pub fn Sketch.upgraded(earlier: SketchV1, bore: Bore) -> Sketch {
-  Sketch {
-    ..Sketch.new(bore),
-    point_count: earlier.point_count,
-    steps: earlier.steps.map(step => Step {
-      low: step.low,
-      high: step.high,
-      axis: step.axis,
-      bore,
-    }),
-    valves: earlier.valves,
-    measurements: earlier.measurements,
+// Builds a sketch from parts that name only its own points.
+pub fn Sketch.of(
+  point_count: Size,
+  take steps: List<Step>,
+  take valves: List<Size>,
+  take couplings: List<Size>,
+  take measurements: List<Measurement>,
+  blank_bore: Bore,
+) -> Sketch {
+  proved require point_count > 0
+  proved require every step in steps { step.low < point_count and step.high < point_count }
+  proved require every taken in measurements {
+    taken.low < point_count and taken.high < point_count
   }
+
+  proved require every valve in valves { valve < point_count }
+  proved require every coupling in couplings { coupling < point_count }
+
+  Sketch { point_count, steps, valves, couplings, measurements, blank_bore }
 }
 
 spec fn connects(step: Step, one: Size, other: Size) -> Bool {

@@ -8,7 +8,7 @@ import ./sizing { Bores }
 
 // These are one size's main figures. All but the last are the distance from a fitting's center to
 // the end of a pipe that's fully home in it. `socket` is how far that pipe goes in.
-pub data Allowances {
+data Allowances {
   elbow: Length,
   tee_run: Length,
   tee_branch: Length,
@@ -107,17 +107,6 @@ pub fn Stock.typical(kind: Kind) -> Stock {
     reducers: [typical_reducer(kind); 3],
     length: 0,
   }
-}
-
-// Returns the typical figures, except that this pipe has its own.
-pub fn Stock.with_own(pipe: Pipe, own: Allowances) -> Stock {
-  var stock = Stock.typical(pipe.kind)
-  stock.set(:elbow(pipe.bore), own.elbow)
-  stock.set(:tee_run(pipe.bore, pipe.bore), own.tee_run)
-  stock.set(:tee_branch(pipe.bore, pipe.bore), own.tee_branch)
-  stock.set(:valve(pipe.bore), own.valve)
-  stock.set(:socket(pipe.bore), own.socket)
-  stock
 }
 
 pub fn Stock.get(self, figure: Figure) -> edit Length {

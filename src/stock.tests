@@ -1,4 +1,5 @@
 // These check the built-in figures against the size of the pipe, and not against any catalog.
+import ./samples { copper_with }
 
 // Returns one of a pipe's five main figures in millimeters, whatever the pipe's own unit is.
 fn millimeters(pipe: Pipe, figure: Size) -> F64 {
@@ -48,12 +49,12 @@ test "a wider pipe of the same kind has larger fittings" {
 }
 
 test "each figure is read from and written to its own field" {
-  var stock = Stock.with_own(:copper_28, allowances(1, 2, 3, 4, 5))
+  var stock = copper_with([1, 2, 3, 4, 5])
   expect allowances(1, 2, 3, 4, 5)
     == Allowances { elbow: 1, tee_run: 2, tee_branch: 3, valve: 4, socket: 5 }
-  expect main_figures(:large).map(figure => stock.get(figure)) == [1, 2, 3, 4, 5]
-  stock.get(:tee_branch(:large, :large)) = 9
-  expect stock == Stock.with_own(:copper_28, allowances(1, 2, 9, 4, 5))
+  expect main_figures(:medium).map(figure => stock.get(figure)) == [1, 2, 3, 4, 5]
+  stock.get(:tee_branch(:medium, :medium)) = 9
+  expect stock == copper_with([1, 2, 9, 4, 5])
 }
 
 test "a changed figure affects no other" (changed: Figure, other: Figure) {

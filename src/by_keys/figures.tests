@@ -1,7 +1,8 @@
 // The dialog for the pipe and its figures.
 import ../driver { down, left, odd_job, reduced_branch, right, typical_job, up }
 import ../job { Job }
-import ../stock { Allowances, Stock }
+import ../samples { copper_with }
+import ../stock { Stock }
 import ../van
 
 // Each size of the main has a coupling and a branch of both other sizes, and two reducers follow.
@@ -26,9 +27,7 @@ test "each allowance can be changed, and the others stay" {
   stock = odd_job("f{keys}7.5\r").app.plan.job.stock
   var expected: [u32; 5] = [110, 130, 170, 230, 150]
   expected[at] = 75
-  [elbow, tee_run, tee_branch, valve, socket] = expected
-  expect stock
-    == Stock.with_own(:copper_22, Allowances { elbow, tee_run, tee_branch, valve, socket })
+  expect stock == copper_with(expected)
 }
 
 test "an allowance that she typed isn't lost to an arrow" {
