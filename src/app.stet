@@ -1,12 +1,12 @@
 // The state of the interface, and what the user can do to it.
 import ./compass { Axis, Direction }
+import ./figures { Figures }
 import ./job { Job }
 import ./length { Length }
 import ./pipes { Bore, Pipe }
 import ./plan { Dimension, Plan }
 import ./sections
 import ./sketch { Measurement, Sketch, renumber }
-import ./stock { Stock }
 import ./van
 import ./wording
 
@@ -33,7 +33,7 @@ pub type Mode =
   | typing(Text)
   | asking_which_way(Length)
   | asking_to_replace(Replacement)
-  | editing_stock(row: Size, typed: Text)
+  | editing_figures(row: Size, typed: Text)
   | reading(page: Text, first_column: Size)
 
 type Snapshot { job: Frozen<Job>, pen: Pen }
@@ -315,13 +315,13 @@ pub fn App.cycle_pipe(edit self, by: Int) {
   offered = Pipe.all.filter(pipe => not is_measured or pipe.kind.unit == @plan.unit())
   at = offered.find(current) else panic("the current pipe is in the current unit")
   chosen = offered[(at + by).floor_mod(offered.size)]
-  were_changed = @plan.job.stock != Stock.typical(@plan.job.stock.kind)
+  were_changed = @plan.job.figures != Figures.typical(@plan.job.figures.kind)
   var sketch = @plan.job.sketch
   sketch.resize_all(chosen.bore)
-  _ = @change(Job { sketch, stock: Stock.typical(chosen.kind) }, copy @pen)
+  _ = @change(Job { sketch, figures: Figures.typical(chosen.kind) }, copy @pen)
 
   // With the stock length back at 0, the last row may have moved up into a coupling's place.
-  if edit @mode is :editing_stock(row, _) { row = min(row, van.figures(@plan).size - 1) }
+  if edit @mode is :editing_figures(row, _) { row = min(row, van.named_figures(@plan).size - 1) }
   if were_changed {
     @tell("That replaced your allowances with this pipe's. Esc, then z, undoes it.")
   } else if is_measured {
@@ -331,24 +331,24 @@ pub fn App.cycle_pipe(edit self, by: Int) {
 
 // Sets a row's figure, if anything was typed for it, and moves by some rows. What can't be read
 // stays put.
-pub fn App.enter_allowance(edit self, row: Size, typed: Str, move_by: Int) {
-  figure = van.figures(@plan)[row].figure
+pub fn App.enter_figure(edit self, row: Size, typed: Str, move_by: Int) {
+  figure = van.named_figures(@plan)[row].figure
   if not typed.is_empty() {
     length = @read_length(typed) else return
-    var stock = copy @plan.job.stock
-    stock.set(figure, length)
-    _ = @change(Job { sketch: @plan.job.sketch, stock }, copy @pen)
+    var figures = copy @plan.job.figures
+    figures.set(figure, length)
+    _ = @change(Job { sketch: @plan.job.sketch, figures }, copy @pen)
   }
 
   // The change may have added or removed a coupling's row above this one.
-  figures = van.figures(@plan)
-  at = figures.find_where(shown => shown.figure == figure)
+  rows = van.named_figures(@plan)
+  at = rows.find_where(shown => shown.figure == figure)
     else panic("setting a figure keeps it in use")
-  @mode = :editing_stock((at + move_by).floor_mod(figures.size), "")
+  @mode = :editing_figures((at + move_by).floor_mod(rows.size), "")
 }
 
 fn App.redraw(edit self, take sketch: Sketch, pen: Pen) -> Bool {
-  @change(Job { sketch, stock: @plan.job.stock }, pen)
+  @change(Job { sketch, figures: @plan.job.figures }, pen)
 }
 
 // Every change to the job comes through here. One that can't be built is refused, with the reason.
@@ -367,7 +367,7 @@ fn App.change(edit self, job: Job, pen: Pen) -> Bool {
 
 fn App.plan_or_refuse(edit self, job: Job) -> Plan? {
   Plan.of(job) catch refusal {
-    @refuse(wording.refusal(refusal, job.stock.kind))
+    @refuse(wording.refusal(refusal, job.figures.kind))
     return none
   }
 }

@@ -82,7 +82,9 @@ fn doubled(plan: Plan) -> Plan {
 }
 
 fn on_sketch(plan: Plan, take sketch: Sketch) -> Plan {
-  Plan.of(Job { sketch, stock: plan.job.stock }) catch _ { panic("stretching keeps a job valid") }
+  Plan.of(Job { sketch, figures: plan.job.figures }) catch _ {
+    panic("stretching keeps a job valid")
+  }
 }
 
 // A piece has its ends, its axis and its numbers. Any point that isn't plain pipe has a letter.

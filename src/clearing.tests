@@ -25,7 +25,7 @@ fn Both.add_pipe(edit self, way: Direction, steps: Int, ticks: u32) {
 
 fn Both.check(self, is_metric: Bool) {
   figures = unlike_figures(if is_metric { :copper } else { :inch_steel })
-  drawn = Plan.of(Job { sketch: @sketch, stock: figures })
+  drawn = Plan.of(Job { sketch: @sketch, figures: figures })
   expected = Expected { drawing: @model.drawing, figures, is_metric }
   page = sheet.text(drawn)
   expect not redrawn.has_notes(page)
@@ -156,7 +156,7 @@ test "a number that's too wide with its letters at any size gets its pipes doubl
 
   sketch.measure(Measurement.new(24, 34, :east, u32.max_value() - 13))
   sketch.measure(Measurement.new(32, 33, :up, 160))
-  caged = Plan.of(Job { sketch, stock: unlike_figures(:inch_steel) })
+  caged = Plan.of(Job { sketch, figures: unlike_figures(:inch_steel) })
   expect Goal.all_but_names.is_met_by(caged) and not is_clear(caged)
 
   longer = doubled_for_names(caged) else panic("it's clear without names")
@@ -180,7 +180,7 @@ test "a spiral of 20 pieces with a reducer in each side has every section's size
   keys = each("enws", "eus", "euwd").repeat(4).first_bytes(10)
   sides = keys.chars.map(way => "{way}c{way}").join("")
   sketch = sized(draw(sides), "smmlls".repeat(4).first_bytes(20))
-  page = sheet.text(Plan.of(Job { sketch, stock: unlike_figures(:metric_steel) }))
+  page = sheet.text(Plan.of(Job { sketch, figures: unlike_figures(:metric_steel) }))
   expect not redrawn.has_notes(page) and page.count("ØDN") == 11
 }
 

@@ -1,8 +1,8 @@
-import ./samples { measured, odd_stock, sized, unlike_figures }
+import ./samples { measured, odd_figures, sized, unlike_figures }
 import ./sketch { Sketch }
 
 fn cuts_of(sketch: Sketch) -> List<Cut> {
-  cut_list(Run.of(sketch), Survey.of(sketch), odd_stock).map(piece => piece.cut)
+  cut_list(Run.of(sketch), Survey.of(sketch), odd_figures).map(piece => piece.cut)
 }
 
 test "each end loses the allowance of its own fitting" {

@@ -23,7 +23,7 @@ pub const ctrl_h = "\x08"
 pub fn pasted(text: Str) -> Text { "\x1b[200~{text}\x1b[201~" }
 
 // Returns the keys that set the stock length, starting and ending at the sketch.
-pub fn stock_of(length: Str) -> Text { "f{up}{length}\r\x1b" }
+pub fn with_stock_length(length: Str) -> Text { "f{up}{length}\r\x1b" }
 
 // These keys draw a 22 mm main, with a 15 mm branch that turns.
 pub const reduced_branch = "e600\re400\rwd300\r<s200\r"

@@ -41,7 +41,7 @@ fn decode(contents: [u8]) -> Plan {
   }
 
   Plan.of(job) catch refusal {
-    reason = system.unquoted_line(wording.refusal(refusal, job.stock.kind))
+    reason = system.unquoted_line(wording.refusal(refusal, job.figures.kind))
     fail Failure { message: "the job in that file can't be built. {reason}" }
   }
 }

@@ -2,9 +2,9 @@
 // README.md and NOTES.md. It never looks at the program's sketch, and its points keep their ids for
 // good.
 import ./compass { Axis, Direction }
+import ./figures { Figures }
 import ./fittings { Fitting }
 import ./pipes { Bore }
-import ./stock { Stock }
 
 pub type Id = Int
 
@@ -94,7 +94,7 @@ pub fn Drawing.is_stop(self, point: Id) -> Bool {
   @fitting_at(point) is not none or @axes_at(point).size < 2
 }
 
-pub fn Drawing.room_taken(self, point: Id, piece: Line, figures: Stock) -> Int {
+pub fn Drawing.room_taken(self, point: Id, piece: Line, figures: Figures) -> Int {
   (own, sizes) = (Int(@size_of(piece)), @sizes_at(point).map(size => Int(size)))
   match @fitting_at(point) {
     none => 0
@@ -109,7 +109,7 @@ pub fn Drawing.room_taken(self, point: Id, piece: Line, figures: Stock) -> Int {
 }
 
 // Returns the least distance between centers that leaves some pipe, and fills the sockets.
-pub fn Drawing.least_centers(self, piece: Line, figures: Stock) -> Int {
+pub fn Drawing.least_centers(self, piece: Line, figures: Figures) -> Int {
   ends = [piece.low(), piece.high()]
   depth =
     ends.count(end => @fitting_at(end) is not none) * Int(figures.sockets[Int(@size_of(piece))])
@@ -117,7 +117,7 @@ pub fn Drawing.least_centers(self, piece: Line, figures: Stock) -> Int {
 }
 
 // Returns the lengths to cut, from the end that was drawn first, or none if the piece isn't ready.
-pub fn Drawing.lengths(self, piece: Line, figures: Stock) -> List<Int>? {
+pub fn Drawing.lengths(self, piece: Line, figures: Figures) -> List<Int>? {
   centers = try @length_of(piece)
   if centers < @least_centers(piece, figures) { return none }
   ends = [piece.low(), piece.high()].sorted_by(end => @number(end))

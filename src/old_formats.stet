@@ -1,12 +1,13 @@
 // All that's needed to read a job from an older file. Each format is upgraded to the next.
 //
-// In the first, a job had only one size of pipe. In the second, it had no stock length.
+// In the first, a job had only one size of pipe. In the second, it had no stock length. Every
+// format calls a job's figures its "stock".
 import json { Json }
 import ./compass { Axis }
+import ./figures { Figures }
 import ./length { Length }
 import ./pipes { Bore, Kind, Pipe }
 import ./sketch { Measurement, Sketch, Step }
-import ./stock { Stock }
 
 pub data JobV1 { sketch: SketchV1, stock: StockV1 }
 
@@ -69,13 +70,13 @@ fn SketchV1.upgraded(self, bore: Bore) -> Sketch {
 // The job's one pipe keeps its own figures, and all the rest are typical.
 fn StockV1.upgraded(self) -> StockV2 {
   (bore, own) = (@pipe.bore, @allowances)
-  var stock = Stock.typical(@pipe.kind)
-  stock.set(:elbow(bore), own.elbow)
-  stock.set(:tee_run(bore, bore), own.tee_run)
-  stock.set(:tee_branch(bore, bore), own.tee_branch)
-  stock.set(:valve(bore), own.valve)
-  stock.set(:socket(bore), own.socket)
-  StockV2.of(stock)
+  var figures = Figures.typical(@pipe.kind)
+  figures.set(:elbow(bore), own.elbow)
+  figures.set(:tee_run(bore, bore), own.tee_run)
+  figures.set(:tee_branch(bore, bore), own.tee_branch)
+  figures.set(:valve(bore), own.valve)
+  figures.set(:socket(bore), own.socket)
+  StockV2.of(figures)
 }
 
 pub data JobV2 { sketch: Sketch, stock: StockV2 }
@@ -99,12 +100,23 @@ pub data StockV2 {
   reducers: [Length; 3],
 }
 
-fn StockV2.of(stock: Stock) -> StockV2 {
-  Stock { kind, elbows, tee_runs, tee_branches, valves, sockets, couplings, reducers, .. } = stock
+fn StockV2.of(figures: Figures) -> StockV2 {
+  Figures { kind, elbows, tee_runs, tee_branches, valves, sockets, couplings, reducers, .. } =
+    figures
   StockV2 { kind, elbows, tee_runs, tee_branches, valves, sockets, couplings, reducers }
 }
 
-pub fn StockV2.upgraded(self) -> Stock {
+pub fn StockV2.upgraded(self) -> Figures {
   StockV2 { kind, elbows, tee_runs, tee_branches, valves, sockets, couplings, reducers } = self
-  Stock { kind, elbows, tee_runs, tee_branches, valves, sockets, couplings, reducers, length: 0 }
+  Figures {
+    kind,
+    elbows,
+    tee_runs,
+    tee_branches,
+    valves,
+    sockets,
+    couplings,
+    reducers,
+    stock_length: 0,
+  }
 }

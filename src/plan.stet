@@ -47,10 +47,10 @@ pub type Plan {
       and piece.high_allowance == room_taken(piece.span.high, piece.span.axis, @job)
   }
 
-  claim every piece in @pieces { piece.adds_up(@job.sketch, @job.stock) }
-  claim every piece in @pieces { piece.respects_sockets(@run.joints, @job.stock) }
-  claim every piece in @pieces { piece.respects_stock(@job.stock) }
-  claim every piece in @pieces { piece.is_made_up_well(@run.joints, @job.stock) }
+  claim every piece in @pieces { piece.adds_up(@job.sketch, @job.figures) }
+  claim every piece in @pieces { piece.respects_sockets(@run.joints, @job.figures) }
+  claim every piece in @pieces { piece.respects_stock(@job.figures) }
+  claim every piece in @pieces { piece.is_made_up_well(@run.joints, @job.figures) }
 
   // The measurements can all be true at once.
   claim every axis: Axis {
@@ -73,34 +73,34 @@ pub type Plan {
 
 // The job's allowance for a piece that ends at this point, going only by what's drawn there.
 spec fn room_taken(point: Size, axis: Axis, job: Job) -> Int {
-  (steps, stock) = (job.sketch.steps_at(point), job.stock)
+  (steps, figures) = (job.sketch.steps_at(point), job.figures)
   along = steps.filter(step => step.axis == axis)
   piece = along.first() else return 0
   own = Int(piece.bore)
-  if job.sketch.valves.has(point) { return stock.valves[own] }
+  if job.sketch.valves.has(point) { return figures.valves[own] }
   if job.sketch.couplings.has(point) {
     for_reducer = Reduction.all.first_where(
       sizes => along.any(step => step.bore == sizes.larger)
         and along.any(step => step.bore == sizes.smaller)
     )
     return if for_reducer is some(sizes) {
-      stock.reducers[Int(sizes)]
+      figures.reducers[Int(sizes)]
     } else {
-      stock.couplings[own]
+      figures.couplings[own]
     }
   }
 
   across = steps.filter(step => step.axis != axis).first() else return 0
   other = Int(across.bore)
-  if steps.size == 2 { return stock.elbows[own] }
-  if along.size == 1 { stock.tee_branches[other][own] } else { stock.tee_runs[own][other] }
+  if steps.size == 2 { return figures.elbows[own] }
+  if along.size == 1 { figures.tee_branches[other][own] } else { figures.tee_runs[own][other] }
 }
 
 proof fn allowance_is_room_taken(point: Size, axis: Axis, run: Run, job: Job) {
   require run.is_of(job.sketch), point < job.sketch.point_count
   require job.sketch.steps_at(point).any(step => step.axis == axis)
 
-  claim job.stock.allowance(run.joints[point], run.bores[point], axis)
+  claim job.figures.allowance(run.joints[point], run.bores[point], axis)
     == room_taken(point, axis, job)
 
   (joint, steps) = (run.joints[point], job.sketch.steps_at(point))
@@ -108,7 +108,7 @@ proof fn allowance_is_room_taken(point: Size, axis: Axis, run: Run, job: Job) {
   prove run.bores[point].fit(joint, steps)
   each_step_has_a_socket(joint, job.sketch, point)
   prove every at, step in steps { job.sketch.ways_from(point)[at].axis == step.axis }
-  prove job.stock.allowance(joint, run.bores[point], axis) == room_taken(point, axis, job) by {
+  prove job.figures.allowance(joint, run.bores[point], axis) == room_taken(point, axis, job) by {
     cases joint
   }
 }
@@ -151,7 +151,7 @@ pub fn Plan.of(job: Job) -> Plan fails Refusal {
   if not known.has_room_for(parts.flat_map(spans => spans)) { fail Refusal.no_room }
 
   dimensions = dimensions_of(run.pieces, parts, known)
-  pieces = cuts.cut_list(run, known, job.stock)
+  pieces = cuts.cut_list(run, known, job.figures)
   prove every piece in pieces {
     piece.low_allowance == room_taken(piece.span.low, piece.span.axis, job)
       and piece.high_allowance == room_taken(piece.span.high, piece.span.axis, job)
@@ -273,7 +273,7 @@ fn letter(number: Size) -> Text {
   if number < 26 { last } else { letter(number / 26 - 1) + last }
 }
 
-pub fn Plan.kind(self) -> Kind { @job.stock.kind }
+pub fn Plan.kind(self) -> Kind { @job.figures.kind }
 pub fn Plan.unit(self) -> Unit { @kind().unit }
 
 pub fn Plan.has_several_sizes(self) -> Bool { @job.sketch.bores().size > 1 }

@@ -1,11 +1,11 @@
 // Reads the numbers off the printed sheet and the screen, and compares them with the model's.
+import ./figures { Figures }
 import ./fittings { Fitting }
 import ./model { Drawing, Id, Line }
 import ./pipes { Bore }
-import ./stock { Stock }
 
 // What the model says about a job, in the words that she should see.
-pub data Expected { drawing: Drawing, figures: Stock, is_metric: Bool }
+pub data Expected { drawing: Drawing, figures: Figures, is_metric: Bool }
 
 const sixteenths = "0 1/16 1/8 3/16 1/4 5/16 3/8 7/16 1/2 9/16 5/8 11/16 3/4 13/16 7/8 15/16"
 

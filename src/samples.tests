@@ -1,30 +1,30 @@
 // Helpers that several files of tests share.
 import ./compass { Direction }
+import ./figures { Figures }
 import ./job { Job }
 import ./pipes { Bore, Kind }
 import ./plan { Plan }
 import ./sketch { Measurement, Sketch }
-import ./stock { Stock }
 
 // Returns copper's typical figures, except for 22 mm's elbow, tee run, tee branch, valve and
 // socket.
-pub fn copper_with(own: [u32; 5]) -> Stock {
+pub fn copper_with(own: [u32; 5]) -> Figures {
   [elbow, tee_run, tee_branch, valve, socket] = own
-  var stock = Stock.typical(:copper)
-  stock.elbows[1] = elbow
-  stock.tee_runs[1][1] = tee_run
-  stock.tee_branches[1][1] = tee_branch
-  stock.valves[1] = valve
-  stock.sockets[1] = socket
-  stock
+  var figures = Figures.typical(:copper)
+  figures.elbows[1] = elbow
+  figures.tee_runs[1][1] = tee_run
+  figures.tee_branches[1][1] = tee_branch
+  figures.valves[1] = valve
+  figures.sockets[1] = socket
+  figures
 }
 
 // No two of these figures are alike, so a test notices if the wrong one is used.
-pub const odd_stock = copper_with([110, 130, 170, 230, 150])
+pub const odd_figures = copper_with([110, 130, 170, 230, 150])
 
 // No two of these figures are alike, and none is a whole number in either unit.
-pub fn unlike_figures(kind: Kind) -> Stock {
-  Stock {
+pub fn unlike_figures(kind: Kind) -> Figures {
+  Figures {
     kind,
     elbows: [103, 111, 119],
     tee_runs: [[121, 123, 125], [127, 132, 134], [136, 138, 141]],
@@ -33,7 +33,7 @@ pub fn unlike_figures(kind: Kind) -> Stock {
     sockets: [143, 151, 159],
     couplings: [11, 13, 15],
     reducers: [51, 53, 55],
-    length: 0,
+    stock_length: 0,
   }
 }
 
@@ -80,4 +80,4 @@ pub fn sized(take sketch: Sketch, initials: Str) -> Sketch {
   sketch
 }
 
-pub fn plan_of(sketch: Sketch) -> Plan { Plan.of(Job { sketch, stock: odd_stock }) }
+pub fn plan_of(sketch: Sketch) -> Plan { Plan.of(Job { sketch, figures: odd_figures }) }

@@ -6,6 +6,7 @@ import ./app { App }
 import ./compass { Axis, Direction }
 import ./cuts { Cut }
 import ./driver { render }
+import ./figures { Figures }
 import ./job { Job }
 import ./model { Drawing, Line, Model }
 import ./pipes { Pipe }
@@ -15,7 +16,6 @@ import ./redrawn
 import ./samples { unlike_figures }
 import ./sheet
 import ./sketch { Sketch }
-import ./stock { Stock }
 
 // There are few enough distances that they often agree, and some are too short for a fitting.
 table Distance | ticks: Int | millimeters: Str | inches: Str {
@@ -62,13 +62,13 @@ table Command       | keys: Str {
   redo              | "y"
 }
 
-type Pair { state: App, session: ui.Session, model: Model, figures: Stock }
+type Pair { state: App, session: ui.Session, model: Model, figures: Figures }
 
 fn Pair.new(is_metric: Bool) -> Pair {
   pipe: Pipe = if is_metric { :copper_22 } else { :steel_inch }
   figures = unlike_figures(pipe.kind)
   Pair {
-    state: App.new(Plan.of(Job { sketch: Sketch.new(pipe.bore), stock: figures })),
+    state: App.new(Plan.of(Job { sketch: Sketch.new(pipe.bore), figures: figures })),
     session: ui.Session.new((40, 12)),
     model: Model { drawing: Drawing { first_size: pipe.bore } },
     figures,
@@ -187,7 +187,7 @@ fn check_sketch(drawn: Plan, drawing: Drawing) {
     == drawing.places.values()
 }
 
-fn check_cut(cut: Cut, piece: Line, drawing: Drawing, figures: Stock) {
+fn check_cut(cut: Cut, piece: Line, drawing: Drawing, figures: Figures) {
   centers = drawing.length_of(piece) else {
     expect cut == :unmeasured
     return
@@ -208,7 +208,7 @@ fn check_cut(cut: Cut, piece: Line, drawing: Drawing, figures: Stock) {
   }
 }
 
-fn check_plan(drawn: Plan, drawing: Drawing, figures: Stock) {
+fn check_plan(drawn: Plan, drawing: Drawing, figures: Figures) {
   ids = drawing.places.keys()
   for point, id in ids { expect drawn.run.fitting_at(point) == drawing.fitting_at(id) }
 

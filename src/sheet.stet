@@ -139,13 +139,16 @@ fn deduction(plan: Plan, point: Size, allowance: Int) -> Text {
 }
 
 fn allowances(plan: Plan) -> List<Text> {
-  (unit, stock) = (plan.unit(), plan.job.stock)
+  (unit, figures) = (plan.unit(), plan.job.figures)
   var lines = van.figure_groups(plan).map(group => {
     line =
-      group.figures.map(figure => "{figure.title()} {unit.format(stock.get(figure))}").join(", ")
+      group.figures.map(figure => "{figure.title()} {unit.format(figures.get(figure))}").join(", ")
     if plan.has_several_sizes() { "{group.sizes}: {line}" } else { line }
   })
 
-  if stock.length > 0 { lines.push("stock length {unit.format(stock.length)}") }
+  if figures.stock_length > 0 {
+    lines.push("stock length {unit.format(figures.stock_length)}")
+  }
+
   lines
 }

@@ -68,7 +68,7 @@ test "the sheet says what the sketch hides" {
 test "with several sizes, the sheet names the size of every piece, fitting and figure" {
   tape: [(Size, Size, Direction, u32); 2] = [(0, 1, :up, 800), (2, 3, :east, 500)]
   sketch = sized(measured("ueceewnvncn", tape), "llmmsss")
-  sheet = text(Plan.of(Job { sketch, stock: unlike_figures(:metric_steel) }))
+  sheet = text(Plan.of(Job { sketch, figures: unlike_figures(:metric_steel) }))
   expect sheet.starts_with("PIPE SKETCH: DN25, DN20 and DN15 threaded steel. Lengths in")
   expect sheet.ends_with("""
     CUT LIST

@@ -1,11 +1,11 @@
 // What to fetch from the van, and the figures that those fittings were allowed.
 import ./cuts { Piece }
+import ./figures { Figure, main_figures }
 import ./fittings { Fitting }
 import ./pipes { Bore, Kind, Reduction }
 import ./plan { Plan }
 import ./run { Run }
 import ./sizing { Bores }
-import ./stock { Figure }
 
 data Order { fitting: Fitting, bores: Bores }
 
@@ -94,10 +94,8 @@ pub data FigureGroup { sizes: Text, figures: List<Figure> }
 
 // Returns the main figures of each size in use, and then those of any other fitting that it has.
 pub fn figure_groups(plan: Plan) -> List<FigureGroup> {
-  var groups = plan.job.sketch.bores().map(bore => FigureGroup {
-    sizes: plan.kind().size_name(bore),
-    figures: stock.main_figures(bore),
-  })
+  var groups = plan.job.sketch.bores()
+    .map(bore => FigureGroup { sizes: plan.kind().size_name(bore), figures: main_figures(bore) })
 
   for (order, _) in orders(plan) {
     figures = extra_figures(order)
@@ -123,11 +121,11 @@ pub data NamedFigure { figure: Figure, name: Text }
 
 // Returns the same figures one by one, each with its sizes if the job has several, and then the
 // stock length.
-pub fn figures(plan: Plan) -> List<NamedFigure> {
+pub fn named_figures(plan: Plan) -> List<NamedFigure> {
   allowances = figure_groups(plan).flat_map(group => {
     sizes: Text = if plan.has_several_sizes() { ", {group.sizes}" } else { "" }
     group.figures.map(figure => NamedFigure { figure, name: "{figure.title()}{sizes}" })
   })
 
-  allowances + [NamedFigure { figure: :length, name: Figure.length.title() }]
+  allowances + [NamedFigure { figure: :stock_length, name: Figure.stock_length.title() }]
 }

@@ -3,6 +3,7 @@ import extra/term_ui as ui
 import extra/tui { Event, Key, Style }
 import ./app { App }
 import ./compass { Direction }
+import ./figures_dialog
 import ./length { Length }
 import ./notice
 import ./paper
@@ -10,7 +11,6 @@ import ./problems
 import ./questions
 import ./sheet
 import ./sidebar
-import ./stock_dialog
 import ./typing
 import ./wording
 
@@ -71,9 +71,9 @@ pub fn show(edit state: App) {
       workspace(state)
       questions.before_replacing(edit state, asked)
     }
-    :editing_stock(row, typed) => {
+    :editing_figures(row, typed) => {
       workspace(state)
-      stock_dialog.show(edit state, row, typed)
+      figures_dialog.show(edit state, row, typed)
     }
     :reading(page, first_column) => page_reader(edit state, page, first_column)
   }
@@ -214,7 +214,7 @@ fn run_command(edit state: App, key: Key) -> Bool {
     :char('c') => state.toggle_coupling()
     :char('<') => state.resize(-1)
     :char('>') => state.resize(1)
-    :char('f') => state.mode = :editing_stock(0, "")
+    :char('f') => state.mode = :editing_figures(0, "")
     :char('p') => state.mode = :reading(sheet.text(state.plan), 0)
     :char('?') => state.mode = :reading(help, 0)
     :char('q') => quit_or_ask(edit state)

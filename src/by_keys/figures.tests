@@ -1,8 +1,8 @@
 // The dialog for the pipe and its figures.
 import ../driver { down, left, odd_job, reduced_branch, right, typical_job, up }
+import ../figures { Figures }
 import ../job { Job }
 import ../samples { copper_with }
-import ../stock { Stock }
 import ../van
 
 // Each size of the main has a coupling and a branch of both other sizes, and two reducers follow.
@@ -24,10 +24,10 @@ test "a changed allowance changes the cuts" {
 test "each allowance can be changed, and the others stay" {
   at = each(0..5)
   keys = each(down.repeat(at), up.repeat(6 - at))
-  stock = odd_job("f{keys}7.5\r").app.plan.job.stock
+  figures = odd_job("f{keys}7.5\r").app.plan.job.figures
   var expected: [u32; 5] = [110, 130, 170, 230, 150]
   expected[at] = 75
-  expect stock == copper_with(expected)
+  expect figures == copper_with(expected)
 }
 
 test "an allowance that she typed isn't lost to an arrow" {
@@ -40,21 +40,21 @@ test "no key in the dialog loses a figure, unless she's told" (choices: List<u8>
   keys = ["7", "1", ".", "\r", up, down, left, right]
   var job = odd_job(each("f", "e500\rf"))
   for choice in choices.first_items(20) {
-    :editing_stock(row, typed) = copy job.app.mode else return
-    figure = van.figures(job.app.plan)[row].figure
-    (key, earlier) = (keys[choice % keys.size], copy job.app.plan.job.stock)
+    :editing_figures(row, typed) = copy job.app.mode else return
+    figure = van.named_figures(job.app.plan)[row].figure
+    (key, earlier) = (keys[choice % keys.size], copy job.app.plan.job.figures)
     screen = job.press(key)
-    stock = job.app.plan.job.stock
+    figures = job.app.plan.job.figures
 
     if typed.is_empty() {
-      is_hers = earlier != Stock.typical(earlier.kind)
-      expect screen.contains("replaced your allowances") == (is_hers and stock != earlier)
-    } else if job.app.mode is :editing_stock(still, text) and text.starts_with(typed) {
-      expect still == row and stock == earlier
+      is_hers = earlier != Figures.typical(earlier.kind)
+      expect screen.contains("replaced your allowances") == (is_hers and figures != earlier)
+    } else if job.app.mode is :editing_figures(still, text) and text.starts_with(typed) {
+      expect still == row and figures == earlier
     } else {
       var expected = copy earlier
       expected.get(figure) = earlier.kind.unit.parse(typed) else panic("it was dropped")
-      expect stock == expected
+      expect figures == expected
     }
   }
 }
@@ -76,10 +76,10 @@ test "a changed figure changes only its own fitting, and is kept while that's ou
 
 test "every figure of a job that has them all can be seen and changed, at 80 by 24" {
   var job = typical_job("f{right.repeat(3)}\r{every_fitting}f")
-  figures = van.figures(job.app.plan)
+  figures = van.named_figures(job.app.plan)
   expect Set.of(figures.map(shown => shown.figure)).size == 34 and figures.size == 34
   for at, shown in figures {
-    var expected = copy job.app.plan.job.stock
+    var expected = copy job.app.plan.job.figures
     typical = "{shown.name} {expected.get(shown.figure) / 10} mm"
     expect job.words().contains(typical)
 
@@ -88,7 +88,7 @@ test "every figure of a job that has them all can be seen and changed, at 80 by 
     expect screen.contains("{shown.name} {100 + at} mm") and screen.contains("Esc back")
     expect screen.contains("The pipe can't be changed while the job has several sizes.")
     expected.get(shown.figure) = u32(1000 + 10 * at)
-    expect job.app.plan.job.stock == expected
+    expect job.app.plan.job.figures == expected
     _ = job.press(down)
   }
 
@@ -101,14 +101,14 @@ test "another pipe brings its own allowances, keeps the sketch, and can be undon
   job = odd_job(keys + right).app.plan.job
   var sketch = odd_job(keys).sketch()
   sketch.resize_all(:large)
-  expect job == Job { sketch, stock: Stock.typical(:copper) } and job.pipes() == [:copper_28]
+  expect job == Job { sketch, figures: Figures.typical(:copper) } and job.pipes() == [:copper_28]
   expect odd_job(keys + right + "\x1bz").app.plan.job == odd_job(keys).app.plan.job
 }
 
 test "another pipe resets even the figures that are out of use, and says so" {
   var job = typical_job(reduced_branch + "f{up}{up}14\r\x1b>")
   expect job.press("f{right}").contains("replaced your allowances")
-  expect job.app.plan.job.stock == Stock.typical(:copper)
+  expect job.app.plan.job.figures == Figures.typical(:copper)
 }
 
 test "another pipe can be chosen only while the job has one size" {

@@ -1,31 +1,31 @@
 // Setting the stock length, and making up the pieces that are longer.
-import ../driver { down, left, reduced_branch, right, stock_of, typical_job, up }
+import ../driver { down, left, reduced_branch, right, with_stock_length, typical_job, up }
+import ../figures { Figures }
 import ../printed { section }
-import ../stock { Stock }
 import ../van
 
 const long_run = "u900\re7400\rd500\r"
 
 // Returns these keys, after those that set a stock length of 3000.
-fn from_stock(keys: Str) -> Text { stock_of("3000") + keys }
+fn from_stock(keys: Str) -> Text { with_stock_length("3000") + keys }
 
 fn figure_after(keys: Str) -> Text {
   job = typical_job(keys)
-  :editing_stock(row, _) = job.app.mode else panic("the dialog is open")
-  van.figures(job.app.plan)[row].name
+  :editing_figures(row, _) = job.app.mode else panic("the dialog is open")
+  van.named_figures(job.app.plan)[row].name
 }
 
 test "the stock length is the last figure, starts at 0 and has no size" {
   expect typical_job(each("", reduced_branch) + "f{up}").words().contains("stock length 0 mm")
-  job = typical_job(reduced_branch + stock_of("3000"))
-  expect van.figures(job.app.plan).last()?.name == "stock length"
-  expect job.app.plan.job.stock == Stock { ..Stock.typical(:copper), length: 30_000 }
+  job = typical_job(reduced_branch + with_stock_length("3000"))
+  expect van.named_figures(job.app.plan).last()?.name == "stock length"
+  expect job.app.plan.job.figures == Figures { ..Figures.typical(:copper), stock_length: 30_000 }
 }
 
 test "the stock length is undone and reset like the other figures" {
-  keys = "e500\r" + stock_of("3000")
-  expect typical_job(keys + each("z", "f{right}")).app.plan.job.stock == Stock.typical(:copper)
-  expect typical_job(keys + each("zy", "f{right}\x1bz")).app.plan.job.stock.length == 30_000
+  keys = "e500\r" + with_stock_length("3000")
+  expect typical_job(keys + each("z", "f{right}")).app.plan.job.figures == Figures.typical(:copper)
+  expect typical_job(keys + each("zy", "f{right}\x1bz")).app.plan.job.figures.stock_length == 30_000
 
   var job = typical_job(keys)
   expect job.press("f{right}").contains("replaced your allowances")
@@ -40,13 +40,14 @@ test "the highlight keeps to its figure as a coupling's row comes and goes" {
 
 test "the sheet's allowances end with the stock length, unless it's 0" {
   keys = each("e500\r", reduced_branch)
-  expect typical_job(keys + stock_of("3000")).sheet()
+  expect typical_job(keys + with_stock_length("3000")).sheet()
     == typical_job(keys).sheet() + "  stock length 3000\n"
-  expect typical_job(keys + stock_of("3000") + stock_of("0")).sheet() == typical_job(keys).sheet()
+  expect typical_job(keys + with_stock_length("3000") + with_stock_length("0")).sheet()
+    == typical_job(keys).sheet()
 }
 
 test "a long piece keeps its one row, and its couplings are fetched but not drawn" {
-  job = typical_job(each(from_stock(long_run), long_run + stock_of("3000")))
+  job = typical_job(each(from_stock(long_run), long_run + with_stock_length("3000")))
   (head, rest) = job.sheet().cut_text("CUT LIST\n")
   expect head == typical_job(long_run).sheet().cut_text("CUT LIST\n").0
   expect rest == """
@@ -80,8 +81,8 @@ test "the lengths follow the coupling's figure and the stock length" {
   expect typical_job(longer).printed_cuts()[1] == "6000 + 1371"
     and typical_job(longer).van_list().has("1 coupling")
   expect typical_job(longer + "z").printed_cuts()[1] == "2 × 3000 + 1366"
-  expect typical_job(longer + stock_of("0")).printed_cuts()[1] == "7376"
-  expect typical_job(longer + stock_of("0")).sheet() == typical_job(long_run).sheet()
+  expect typical_job(longer + with_stock_length("0")).printed_cuts()[1] == "7376"
+  expect typical_job(longer + with_stock_length("0")).sheet() == typical_job(long_run).sheet()
 }
 
 test "a piece takes no more lengths than it needs, and the whole ones come first" {
@@ -128,7 +129,7 @@ test "a loop's deduced side is made up like its measured one" {
 }
 
 test "a piece in inches is made up to the sixteenth" {
-  job = typical_job("f{left.repeat(3)}\r{stock_of("120")}e300\ru12\r")
+  job = typical_job("f{left.repeat(3)}\r{with_stock_length("120")}e300\ru12\r")
   expect job.printed_cuts() == ["2 × 120 + 58 1/4", "11 1/4"]
   expect job.van_list()
     == ["1 elbow", "2 couplings", "309 1/2 in of 3/4 in threaded steel pipe, plus waste"]
@@ -142,7 +143,7 @@ test "the last length fills the sockets at the piece's second letter, whichever 
 }
 
 test "a piece that no lengths of stock can make isn't ready, and its coupling can be corrected" {
-  keys = each(stock_of("3") + "e3500\r", from_stock("e3500\rf{up}{up}2000\r\x1b"))
+  keys = each(with_stock_length("3") + "e3500\r", from_stock("e3500\rf{up}{up}2000\r\x1b"))
   job = typical_job(keys)
   reason = "A-B can't be made up from stock: a length would be too short for its fittings."
   expect section(job.sheet(), "NOT READY") == [reason]

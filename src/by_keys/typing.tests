@@ -85,7 +85,7 @@ test "every key ends an entry or shows in it, apart from those that quit, suspen
     }
 
     mode = typing_12.after_event(event).app.mode
-    entry = if mode is :typing(typed) | :editing_stock(_, typed) { typed } else { "" }
+    entry = if mode is :typing(typed) | :editing_figures(_, typed) { typed } else { "" }
     expect entry == expected
   }
 }

@@ -3,7 +3,7 @@ import ./samples { copper_with }
 
 // Returns one of a pipe's five main figures in millimeters, whatever the pipe's own unit is.
 fn millimeters(pipe: Pipe, figure: Size) -> F64 {
-  ticks = F64(Stock.typical(pipe.kind).get(main_figures(pipe.bore)[figure]))
+  ticks = F64(Figures.typical(pipe.kind).get(main_figures(pipe.bore)[figure]))
   if pipe.title().contains(" in ") { ticks * 25.4 / 16.0 } else { ticks / 10.0 }
 }
 
@@ -49,26 +49,26 @@ test "a wider pipe of the same kind has larger fittings" {
 }
 
 test "each figure is read from and written to its own field" {
-  var stock = copper_with([1, 2, 3, 4, 5])
+  var figures = copper_with([1, 2, 3, 4, 5])
   expect allowances(1, 2, 3, 4, 5)
     == Allowances { elbow: 1, tee_run: 2, tee_branch: 3, valve: 4, socket: 5 }
-  expect main_figures(:medium).map(figure => stock.get(figure)) == [1, 2, 3, 4, 5]
-  stock.get(:tee_branch(:medium, :medium)) = 9
-  expect stock == copper_with([1, 2, 9, 4, 5])
+  expect main_figures(:medium).map(figure => figures.get(figure)) == [1, 2, 3, 4, 5]
+  figures.get(:tee_branch(:medium, :medium)) = 9
+  expect figures == copper_with([1, 2, 9, 4, 5])
 }
 
 test "a changed figure affects no other" (changed: Figure, other: Figure) {
-  typical = Stock.typical(each(Kind.all))
-  var stock = copy typical
-  stock.get(changed) = 1
-  expect stock.get(other) == if other == changed { 1 } else { typical.get(other) }
+  typical = Figures.typical(each(Kind.all))
+  var figures = copy typical
+  figures.get(changed) = 1
+  expect figures.get(other) == if other == changed { 1 } else { typical.get(other) }
 }
 
 test "a tee's run starts at the figure of its branch's size, and its branch at its run's" {
   (kind, run, branch) = (each(Kind.all), each(Bore.all), each(Bore.all))
-  stock = Stock.typical(kind)
-  expect stock.get(:tee_run(run, branch)) == typical_allowances(kind.pipe(branch)).tee_run
-  expect stock.get(:tee_branch(run, branch)) == typical_allowances(kind.pipe(run)).tee_branch
+  figures = Figures.typical(kind)
+  expect figures.get(:tee_run(run, branch)) == typical_allowances(kind.pipe(branch)).tee_run
+  expect figures.get(:tee_branch(run, branch)) == typical_allowances(kind.pipe(run)).tee_branch
 }
 
 test "couplings and reducers start at the same figure in every size" {
@@ -77,7 +77,7 @@ test "couplings and reducers start at the same figure in every size" {
     (Kind.metric_steel, "5 mm", "5 mm"),
     (Kind.inch_steel, "1/4 in", "1/4 in"),
   )
-  stock = Stock.typical(kind)
-  expect kind.unit.with_symbol(stock.get(:coupling(each(Bore.all)))) == coupling
-  expect kind.unit.with_symbol(stock.get(:reducer(each(Reduction.all)))) == reducer
+  figures = Figures.typical(kind)
+  expect kind.unit.with_symbol(figures.get(:coupling(each(Bore.all)))) == coupling
+  expect kind.unit.with_symbol(figures.get(:reducer(each(Reduction.all)))) == reducer
 }

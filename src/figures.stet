@@ -1,5 +1,5 @@
-// The kind of pipe that a job uses, the length that it comes in, and the room that its fittings
-// take.
+// A job's figures: the room that its fittings take, and the *stock length* that its pipe comes in.
+import json { Json }
 import ./compass { Axis }
 import ./fittings { Joint }
 import ./length { Length }
@@ -58,7 +58,7 @@ pub type Figure =
   | socket(Bore)
   | coupling(Bore)
   | reducer(Reduction)
-  | length
+  | stock_length
 
 pub table Figure.title(self) -> Str {
   :elbow(_)         => "elbow"
@@ -68,7 +68,7 @@ pub table Figure.title(self) -> Str {
   :socket(_)        => "socket depth"
   :coupling(_)      => "coupling"
   :reducer(_)       => "reducer"
-  :length           => "stock length"
+  :stock_length     => "stock length"
 }
 
 // Returns the figures that `Allowances` has, in its order.
@@ -78,7 +78,7 @@ pub fn main_figures(bore: Bore) -> List<Figure> {
 
 // This has every figure of one kind of pipe, whether or not the job uses it. Each array is in the
 // order of Bore or Reduction, and a tee's go by its run's size and then by its branch's.
-pub data Stock {
+pub data Figures {
   kind: Kind,
   elbows: [Length; 3],
   tee_runs: [[Length; 3]; 3],
@@ -87,16 +87,18 @@ pub data Stock {
   sockets: [Length; 3],
   couplings: [Length; 3],
   reducers: [Length; 3],
-  length: Length,  // Pipe of every size comes this long. 0 means no limit.
+  stock_length: Length,  // Pipe of every size comes this long. 0 means no limit.
 }
 
-pub fn Stock.typical(kind: Kind) -> Stock {
+pub Figures is Json { stock_length as "length" }
+
+pub fn Figures.typical(kind: Kind) -> Figures {
   small = typical_allowances(kind.pipe(:small))
   medium = typical_allowances(kind.pipe(:medium))
   large = typical_allowances(kind.pipe(:large))
 
   // Each socket of a tee only has to clear the pipe that it's at right angles to.
-  Stock {
+  Figures {
     kind,
     elbows: [small.elbow, medium.elbow, large.elbow],
     tee_runs: [[small.tee_run, medium.tee_run, large.tee_run]; 3],
@@ -105,11 +107,11 @@ pub fn Stock.typical(kind: Kind) -> Stock {
     sockets: [small.socket, medium.socket, large.socket],
     couplings: [typical_coupling(kind); 3],
     reducers: [typical_reducer(kind); 3],
-    length: 0,
+    stock_length: 0,
   }
 }
 
-pub fn Stock.get(self, figure: Figure) -> edit Length {
+pub fn Figures.get(self, figure: Figure) -> edit Length {
   match figure {
     :elbow(bore) => @elbows[Int(bore)]
     :tee_run(run, branch) => @tee_runs[Int(run)][Int(branch)]
@@ -118,11 +120,11 @@ pub fn Stock.get(self, figure: Figure) -> edit Length {
     :socket(bore) => @sockets[Int(bore)]
     :coupling(bore) => @couplings[Int(bore)]
     :reducer(sizes) => @reducers[Int(sizes)]
-    :length => @length
+    :stock_length => @stock_length
   }
 }
 
-pub fn Stock.set(edit self, figure: Figure, length: Length) {
+pub fn Figures.set(edit self, figure: Figure, length: Length) {
   // A changed figure affects no other.
   claim every other: Figure {
     @get(other) == if other == figure { length } else { (old self).get(other) }
@@ -134,7 +136,7 @@ pub fn Stock.set(edit self, figure: Figure, length: Length) {
 }
 
 // Returns the room that a joint takes from a piece that lies along `axis`.
-pub fn Stock.allowance(self, joint: Joint, bores: Bores, axis: Axis) -> Length {
+pub fn Figures.allowance(self, joint: Joint, bores: Bores, axis: Axis) -> Length {
   match joint {
     :open_end | :straight => 0
     :valve => @get(:valve(bores.main))

@@ -1,4 +1,4 @@
-// The dialog for choosing the pipe and correcting its fittings' allowances.
+// The dialog for choosing the pipe and correcting its figures.
 import extra/term_ui as ui
 import extra/tui { Style }
 import ./app { App }
@@ -10,7 +10,7 @@ import ./wording
 const figure_rows = 10
 
 pub fn show(edit state: App, selected: Size, typed: Str) {
-  ui.dialog("stock", "Pipe and fittings", width: :fixed(62), () => {
+  ui.dialog("figures", "Pipe and fittings", width: :fixed(62), () => {
     has_one_size = not state.plan.has_several_sizes()
     title = if has_one_size { "◂ {wording.title(state.plan)} ▸" } else { wording.title(state.plan) }
     ui.label(title, style: Style { bold: true }, align: :center)
@@ -25,15 +25,15 @@ pub fn show(edit state: App, selected: Size, typed: Str) {
       if ui.is_pressed(:right) { state.cycle_pipe(1) }
       if ui.is_pressed(:enter) { state.mode = :drawing }
     } else if ui.is_pressed(:enter) {
-      state.enter_allowance(selected, typed, move_by: 0)
+      state.enter_figure(selected, typed, move_by: 0)
     }
 
-    if ui.is_pressed(:up) { state.enter_allowance(selected, typed, move_by: -1) }
+    if ui.is_pressed(:up) { state.enter_figure(selected, typed, move_by: -1) }
 
-    if ui.is_pressed(:down) { state.enter_allowance(selected, typed, move_by: 1) }
+    if ui.is_pressed(:down) { state.enter_figure(selected, typed, move_by: 1) }
 
     if ui.is_pressed(:escape) { state.mode = :drawing }
-    if typing.edited(typed) is some(text) { state.mode = :editing_stock(selected, text) }
+    if typing.edited(typed) is some(text) { state.mode = :editing_figures(selected, text) }
   })
 }
 
@@ -41,7 +41,7 @@ const explanation = "An allowance runs from a fitting's center to the end of a p
 
 // The list scrolls just enough to show the selected figure.
 fn figure_list(state: App, selected: Size, typed: Str) {
-  figures = van.figures(state.plan)
+  figures = van.named_figures(state.plan)
   name_width = figures.map(shown => shown.name.size).max() else 0
   first = max(selected + 1 - figure_rows, 0)
   end = min(first + figure_rows, figures.size)
@@ -67,7 +67,7 @@ fn figure_line(state: App, shown: NamedFigure, name_width: Int, typed: Str?) {
   value = if typed is some(text) and not text.is_empty() {
     "{text}▏"
   } else {
-    unit.format(state.plan.job.stock.get(shown.figure))
+    unit.format(state.plan.job.figures.get(shown.figure))
   }
 
   ui.label(
