@@ -1,5 +1,6 @@
 import system { FakeDisk, FakeLog }
 import tasks
+import ./sample_files { own_figures_in_first_format, own_figures_in_second_format }
 import ./samples { draw, measured, plan_of, unlike_figures }
 
 with Fs, Disk, FileInfo, FileControl = FakeDisk.new(), Log = FakeLog.new()
@@ -78,22 +79,18 @@ test "a file is a job only if it's whole" {
   check_needs_every_part(whole)
 }
 
-const first_format_file = `{"sketch":{"point_count":2,"steps":[{"low":0,"high":1,"axis":"vertical"}],"valves":[1],"measurements":[{"low":0,"high":1,"axis":"vertical","length":160}]},"stock":{"pipe":"steel_half","allowances":{"elbow":1,"tee_run":2,"tee_branch":3,"valve":4,"socket":5}}}`
-
 test "an older file keeps its pipe and its figures, if it's whole" {
-  found = decode(first_format_file)
+  found = decode(own_figures_in_first_format)
   expect found.job.pipes() == [:steel_half] and found.pieces[0].cut == :ready(160, 156)
   expect found.job.figures.valves == [4, 13, 15]
   expect found.job.figures.tee_runs == [[2, 12, 13], [10, 12, 13], [10, 12, 13]]
-  check_needs_every_part(first_format_file)
+  check_needs_every_part(own_figures_in_first_format)
 }
 
-const second_format_file = `{"stet_version":2,"sketch":{"point_count":1,"steps":[],"valves":[],"couplings":[],"measurements":[],"blank_size":"small"},"stock":{"kind":"metric_steel","elbows":[103,111,119],"tee_runs":[[121,123,125],[127,132,134],[136,138,141]],"tee_branches":[[161,163,165],[167,173,175],[177,179,181]],"valves":[226,234,242],"sockets":[143,151,159],"couplings":[11,13,15],"reducers":[51,53,55]}}`
-
 test "a file from before there were stock lengths keeps every figure, if it's whole" {
-  figures = decode(second_format_file).job.figures
+  figures = decode(own_figures_in_second_format).job.figures
   expect figures == unlike_figures(:metric_steel) and figures.stock_length == 0
-  check_needs_every_part(second_format_file)
+  check_needs_every_part(own_figures_in_second_format)
 }
 
 test "a file that lacks one size's figure is refused" {

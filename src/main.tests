@@ -6,6 +6,7 @@ import tasks
 import unix { FakeStderr, FakeTerminal }
 import extra/tui
 import ./cuts { Cut }
+import ./sample_files { example_file, example_in_first_format, example_in_second_format }
 import ./samples { measured, plan_of }
 
 with Env = FakeEnv.new(),
@@ -16,6 +17,38 @@ with Env = FakeEnv.new(),
   Stdin = FakeStdin { input: [], stays_open: true },
   Stdout, Console = FakeStdout.new(),
   Terminal = FakeTerminal.new()
+
+// Runs main, and calls `meanwhile` after the delay. Returns the exit code.
+fn run_and_meanwhile<E>(delay: Duration, meanwhile: concurrent fn() fails E) -> u8 {
+  (code, _) = tasks.all(
+    () => main(),
+    () => {
+      _ = tasks.sleep(delay)
+      meanwhile()
+    },
+  )
+
+  code
+}
+
+// Prints job.json with --print, which has to give the sheet that was printed last. Returns it.
+fn printed_again() -> List<u8> {
+  first = copy Stdout.out
+  Env.arguments = ["--print", "job.json"]
+  expect main() == 0
+  again = Stdout.out[first.size..]
+  expect again.starts_with("PIPE SKETCH") and first.ends_with(again)
+  again
+}
+
+fn saved_cuts() -> List<Cut> { job_file.open("job.json").1.pieces.map(piece => piece.cut) }
+fn logged(words: Str) -> Bool { Log.lines.any(line => line.contains(words)) }
+
+fn screen_now() -> Text {
+  var pane = tui.Pane.new(80, 24, 0)
+  _ = pane.push(Stdout.out)
+  pane.frame(0).text()
+}
 
 test "q prints the sheet, and the terminal is put back" {
   // If the q were lost, the program would rightly keep running.
@@ -31,14 +64,11 @@ test "with no file, only Enter after q prints and quits" {
   Stdin.after(1s, "e500\r" + each("", "qn", "qq", "qq\r", "q\x1a"))
   Stdin.after(2s, "q")
   Stdin.after(4s, "\r")
-  _ = tasks.all(
-    () => { expect main() == 0 },
-    () => {
-      _ = tasks.sleep(3s)
-      expect screen_now().contains("This job isn't saved") and not Stdout.out.contains("CUT LIST")
-    },
-  )
+  code = run_and_meanwhile(3s, () => {
+    expect screen_now().contains("This job isn't saved") and not Stdout.out.contains("CUT LIST")
+  })
 
+  expect code == 0
   expect Stdout.out.contains("  A-B    east      500  0 open  0 open  500\n\nFROM THE VAN")
 }
 
@@ -72,9 +102,6 @@ test "it says so if there's no terminal" {
   Terminal.attached = false
   expect main() == 1 and Log.lines.any(line => line.contains("can't use the terminal"))
 }
-
-fn saved_cuts() -> List<Cut> { job_file.open("job.json").1.pieces.map(piece => piece.cut) }
-fn logged(words: Str) -> Bool { Log.lines.any(line => line.contains(words)) }
 
 test "a job is saved however the program ends, and carries on from there" {
   run_as_written()
@@ -123,13 +150,9 @@ test "a change is saved while the screen is still open" {
   Env.arguments = ["job.json"]
   Stdin.after(1s, "u500\r")
   Stdin.after(3s, "q")
-  _ = tasks.all(
-    () => { expect main() == 0 },
-    () => {
-      _ = tasks.sleep(2s)
-      expect saved_cuts() == [:ready(5000, 5000)]
-    },
-  )
+  code = run_and_meanwhile(2s, () => { expect saved_cuts() == [:ready(5000, 5000)] })
+
+  expect code == 0
 }
 
 test "what another program saves meanwhile isn't overwritten" {
@@ -137,14 +160,9 @@ test "what another program saves meanwhile isn't overwritten" {
   Env.arguments = ["job.json"]
   Stdin.after(2s, "u500\r")
   Stdin.after(3s, "q")
-  _ = tasks.all(
-    () => { expect main() == 1 },
-    () => {
-      _ = tasks.sleep(1s)
-      io.save("job.json", "theirs")
-    },
-  )
+  code = run_and_meanwhile(1s, () => { io.save("job.json", "theirs") })
 
+  expect code == 1
   expect io.read_text("job.json") == "theirs" and logged("another program changed")
 }
 
@@ -156,15 +174,7 @@ fn quit_after_meddling(keys: Str, quit_key: Str, meddle: concurrent fn() fails i
   Env.arguments = ["job.json"]
   Stdin.after(1s, keys)
   Stdin.after(3s, quit_key)
-  (code, _) = tasks.all(
-    () => main(),
-    () => {
-      _ = tasks.sleep(2s)
-      meddle()
-    },
-  )
-
-  code
+  run_and_meanwhile(2s, meddle)
 }
 
 test "a file that's deleted after her last change is written again when she quits" {
@@ -218,7 +228,7 @@ fn Mishap.happen(self) {
 }
 
 test "whatever happens to the file after any change, the job ends up in it or she's told" {
-  io.save("job.json", each(example_file, second_format_file))
+  io.save("job.json", each(example_file, example_in_second_format))
   keys = each("u100\r", "f14\r\r", "\x7f", "uz", "uzy")
   (mishap, (quit_key, usual_code)) = (each(Mishap.all), each(("q", 0), ("\x03", 130)))
   code = quit_after_meddling(keys, quit_key, () => {
@@ -247,25 +257,17 @@ test "a job that can't be saved is still printed" {
   expect Stdout.out.contains("Careful") and Stdout.out.contains("CUT LIST")
 }
 
-fn screen_now() -> Text {
-  var pane = tui.Pane.new(80, 24, 0)
-  _ = pane.push(Stdout.out)
-  pane.frame(0).text()
-}
-
 test "a save that's failing doesn't hide why a distance was refused" {
   run_as_written()
   Env.arguments = ["job.json"]
   Fs.free_bytes = 0
   Stdin.after(1s, "meve1000\rw300\rw650\r")
   Stdin.after(3s, "q")
-  _ = tasks.all(
-    () => { expect main() == 1 },
-    () => {
-      _ = tasks.sleep(2s)
-      expect screen_now().contains("Careful") and screen_now().contains("doesn't add up")
-    },
-  )
+  code = run_and_meanwhile(2s, () => {
+    expect screen_now().contains("Careful") and screen_now().contains("doesn't add up")
+  })
+
+  expect code == 1
 }
 
 test "the warning is on every screen until the job has been saved" {
@@ -274,16 +276,14 @@ test "the warning is on every screen until the job has been saved" {
   Fs.free_bytes = 0
   Stdin.after(1s, "u500\r" + each("", "7", "f", "p"))
   Stdin.after(4s, "\x03")
-  _ = tasks.all(
-    () => { expect main() == 130 },
-    () => {
-      _ = tasks.sleep(2s)
-      expect screen_now().contains("Careful: the job wasn't saved")
-      Fs.free_bytes = 1_000_000
-      _ = tasks.sleep(1s)
-      expect not screen_now().contains("Careful") and saved_cuts() == [:ready(5000, 5000)]
-    },
-  )
+  code = run_and_meanwhile(2s, () => {
+    expect screen_now().contains("Careful: the job wasn't saved")
+    Fs.free_bytes = 1_000_000
+    _ = tasks.sleep(1s)
+    expect not screen_now().contains("Careful") and saved_cuts() == [:ready(5000, 5000)]
+  })
+
+  expect code == 130
 }
 
 // Measures a pipe and quits. The screen has been drawn by the time that standard output fails.
@@ -291,15 +291,9 @@ fn measure_and_quit(can_print: Bool) -> u8 {
   run_as_written()
   Stdin.after(1s, "u500\r")
   Stdin.after(3s, if Env.arguments.is_empty() { "q\r" } else { "q" })
-  (code, _) = tasks.all(
-    () => main(),
-    () => {
-      _ = tasks.sleep(2s)
-      if not can_print { Stdout.write_unbuffered.answer_next(:failed(:full)) }
-    },
-  )
-
-  code
+  run_and_meanwhile(2s, () => {
+    if not can_print { Stdout.write_unbuffered.answer_next(:failed(:full)) }
+  })
 }
 
 test "a sheet that can't be printed isn't lost" {
@@ -335,12 +329,7 @@ test "--print gives the same sheet, and the saved job isn't stretched" {
   Env.arguments = ["job.json"]
   Stdin.after(1s, "e500\ru400\rs300\re200\rp\x1bq")
   expect main() == 0 and job_file.open("job.json").1.job.sketch.steps.size == 4
-
-  first = copy Stdout.out
-  Env.arguments = ["--print", "job.json"]
-  expect main() == 0
-  again = Stdout.out[first.size..]
-  expect again.starts_with("PIPE SKETCH") and first.ends_with(again)
+  _ = printed_again()
 }
 
 test "a damaged job is refused, and left as it is" {
@@ -384,38 +373,6 @@ test "a file whose job can't be built gets no sheet" {
   expect main() == 1 and logged(reason) and Stdout.out.is_empty()
 }
 
-// The parts of the sketch in the file for README.md's example, from before there were sizes.
-const example_parts = [
-  `"point_count":4`,
-  `"steps":[{"low":0,"high":1,"axis":"vertical"},{"low":1,"high":2,"axis":"east_west"},{"low":2,"high":3,"axis":"east_west"}]`,
-  `"valves":[2]`,
-  `"measurements":[{"low":0,"high":1,"axis":"vertical","length":8000},{"low":1,"high":3,"axis":"east_west","length":20000},{"low":2,"high":3,"axis":"east_west","length":4500}]`,
-]
-
-const example_stock = `{"pipe":"copper_22","allowances":{"elbow":120,"tee_run":120,"tee_branch":120,"valve":200,"socket":150}}`
-
-fn example_with(parts: [Str]) -> Text {
-  "\{\"sketch\":\{{parts.join(",")}},\"stock\":{example_stock}}\n"
-}
-
-// This is the same job from before there were stock lengths.
-const second_format_file = [
-  `{"stet_version":2,"sketch":{"point_count":4,"steps":[`,
-  `{"low":0,"high":1,"axis":"vertical","size":"medium"},`,
-  `{"low":1,"high":2,"axis":"east_west","size":"medium"},`,
-  `{"low":2,"high":3,"axis":"east_west","size":"medium"}],"valves":[2],"couplings":[],`,
-  example_parts[3],
-  `,"blank_size":"medium"},"stock":{"kind":"copper","elbows":[90,120,150],`,
-  `"tee_runs":[[90,120,150],[90,120,150],[90,120,150]],`,
-  `"tee_branches":[[90,90,90],[120,120,120],[150,150,150]],`,
-  `"valves":[150,200,240],"sockets":[110,150,180],"couplings":[10,10,10],"reducers":[50,50,50]}}`,
-  "\n",
-].join("")
-
-const example_file = second_format_file
-  .replace(`"stet_version":2`, `"stet_version":3`)
-  .replace("]}}", `],"length":0}}`)
-
 test "README.md's example is saved with all its parts, and prints from them" {
   run_as_written()
   Env.arguments = ["job.json"]
@@ -426,7 +383,7 @@ test "README.md's example is saved with all its parts, and prints from them" {
 
 test "an older file holds the same job, and isn't rewritten for nothing" {
   run_as_written()
-  older = each(example_with(example_parts), second_format_file)
+  older = each(example_in_first_format, example_in_second_format)
   io.save("new.json", example_file)
   io.save("job.json", older)
   expect job_file.open("job.json").1.job == job_file.open("new.json").1.job
@@ -439,7 +396,7 @@ test "an older file holds the same job, and isn't rewritten for nothing" {
 }
 
 test "README.md's example prints just as it did before there were sizes, from any of its files" {
-  io.save("job.json", each(example_with(example_parts), second_format_file, example_file))
+  io.save("job.json", each(example_in_first_format, example_in_second_format, example_file))
   Env.arguments = ["--print", "job.json"]
   expect main() == 0
   expect Stdout.out == """
@@ -478,8 +435,9 @@ test "README.md's example prints just as it did before there were sizes, from an
 
 test "a file without its valves or its measurements is refused, and left as it is" {
   run_as_written()
-  lost = each(`"valves"`, `"measurements"`)
-  damaged = example_with(example_parts.filter(part => not part.starts_with(lost)))
+  (before, rest) = example_in_first_format.cut_text(each(`,"valves":[`, `,"measurements":[`))
+  after = rest?.cut(']').1 else panic("the file has that list")
+  damaged = "{before}{after}"
   io.save("job.json", damaged)
   Env.arguments = if each(true, false) { ["--print", "job.json"] } else { ["job.json"] }
   Stdin.after(1s, "eq")
@@ -505,11 +463,7 @@ test "sizes, couplings and figures are saved, and a file without its sizes is re
   expect saved_cuts()
     == [:ready(6000, 5910), :ready(4000, 3910), :ready(3000, 2760), :ready(2000, 1890)]
 
-  first = copy Stdout.out
-  Env.arguments = ["--print", "job.json"]
-  expect main() == 0
-  again = Stdout.out[first.size..]
-  expect again.starts_with("PIPE SKETCH: 22 and 15 mm copper.") and first.ends_with(again)
+  expect printed_again().starts_with("PIPE SKETCH: 22 and 15 mm copper.")
 
   whole = io.read_text("job.json")
   damaged = whole.replace(`,"size":"small"`, "").replace(`,"size":"medium"`, "")
@@ -523,11 +477,7 @@ test "the stock length is saved, and a file without it is refused" {
   Stdin.after(1s, "f\x1b[A3000\r\ru900\re7400\rd500\rq")
   expect main() == 0
 
-  first = copy Stdout.out
-  Env.arguments = ["--print", "job.json"]
-  expect main() == 0
-  again = Stdout.out[first.size..]
-  expect again.starts_with("PIPE SKETCH") and first.ends_with(again)
+  again = printed_again()
   expect again.contains("2 × 3000 + 1372") and again.ends_with("stock length 3000\n")
 
   damaged = io.read_text("job.json").replace(`,"length":30000`, "")
