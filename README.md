@@ -1,91 +1,87 @@
 # Isometric Pipe Sketch
-Draw a pipe run on slanted grid paper in your terminal, type the distances you know between centers, and get the length to cut for each piece. The program chooses elbows and tees, deduces the distances it can, asks for the rest, and subtracts the room each fitting takes.
+This program turns a few tape measurements into pipes that fit. You draw a pipe run on slanted grid paper in your terminal, and type the distances that you know between centers. It chooses the elbows and tees, deduces the distances that it can, asks for the rest, and subtracts the room that each fitting takes. Then it prints a sheet with a dimensioned sketch, a cut list and the fittings to fetch from the van.
 
-`stet build` builds it as tmp/main. It needs a UTF-8 terminal, and is best at 80 by 24 or more.
+## Your first job
+You need a UTF-8 terminal, and 80 by 24 or more is best. Build the program, and start a new job:
 
-    tmp/main                             # sketch, and print the sheet when you quit
-    tmp/main boiler.json > sheet.txt     # also keep the job in a file, to carry on later
-    tmp/main --print boiler.json         # print that job's sheet again
+    stet build
+    tmp/main boiler.json
 
-Try `u` `800` Enter, then `m` `e` `v` `e` `2000` Enter, then `w` `450` Enter, and `q` Enter. That's a riser, a valved run with its overall length, and the part after the valve. The sheet includes:
+1. Press `u` to draw a riser. Type `800` and press Enter to give its length in millimeters.
+2. Press `m` to mark its top, and `e` `v` `e` to draw a run to the east with a valve in it. Type `2000` and Enter for the whole run, from the mark.
+3. Press `w` to go back to the valve. Type `450` and Enter for the part after it.
+4. Press `q` to quit, which prints this sheet.
 
-     B
-     ●⣄⡀
-     ⣿⠈(1550)
-    800   ⠈⠙⠳⋈⣄⡀
-     ⣿       C⠈⠙450⡀ D
-     ○            ⠈⠙⠳○
-     A
+```
+PIPE SKETCH: 22 mm copper. Lengths in millimeters. Not to scale.
 
-    CUT LIST
-      Piece  Runs  Centers  Less      Less       CUT
-      A-B    up        800  0 open    12 elbow   788
-      B-C    east     1550  12 elbow  20 valve  1518
-      C-D    east      450  20 valve  0 open     430
+ B
+ ●⣄⡀
+ ⣿⠈(1550)
+800   ⠈⠙⠳⋈⣄⡀
+ ⣿       C⠈⠙450⡀ D
+ ○            ⠈⠙⠳○
+ A
 
-    FROM THE VAN
-      1 elbow
-      1 valve
-      2736 mm of 22 mm copper pipe, plus waste
+North is up and to the right, and east is down and to the right.
+● elbow or tee   ⋈ valve   ○ open end   + measured to here   ( ) deduced
 
+ALSO MEASURED
+  B to D: 2000 east
+
+CUT LIST
+  Piece  Runs  Centers  Less      Less       CUT
+  A-B    up        800  0 open    12 elbow   788
+  B-C    east     1550  12 elbow  20 valve  1518
+  C-D    east      450  20 valve  0 open     430
+
+FROM THE VAN
+  1 elbow
+  1 valve
+  2736 mm of 22 mm copper pipe, plus waste
+
+ALLOWANCES USED (check them against your fittings)
+  elbow 12, tee run 12, tee branch 12, valve 20, socket depth 15
+```
+
+The job is saved in boiler.json as you work, so the same command carries on with it, and `tmp/main --print boiler.json` prints its sheet again. Add `> sheet.txt` to either one to put the sheet in a file. If you name no file, the job isn't saved.
+
+## Before you cut
+- **The built-in allowances are only typical.** Press `f` and check them against your own fittings. Choosing another pipe there resets them all, and the stock length too.
+- **Don't cut from a sheet that's headed NOT READY.** A distance is missing, a piece is too short or can't be made from stock, or two pieces would meet without being joined, as in a loop that you forgot to close with `j`.
+- **Near misses aren't checked.** Two pieces meet only if your measurements put their center lines through a common point, ends included, other than a fitting that they share. Pipes whose centers are 1 mm apart get no warning.
+- **Unions aren't on the list.** Add your own where a threaded loop needs one to be screwed together.
+- **A made-up piece can end in a length that's all socket.** With a stock length of 3000, a piece of 3010 between open ends is `2993 + 15`, and the 15 is wholly inside its coupling.
+- **Read a number in the sketch as the distance between the points on either side of it.** One that spans a `+`, which is a point that you measured to, has its letters, as in `A-D 2000`. A number stays alone where its pipe only passes behind another pipe's point, and the line is broken there.
+- **A crowded sketch can hide things.** The sheet draws pipes longer where it needs to, so that any run of up to 20 pieces without a closed loop comes out clear. Other runs get a quick try, and notes under the sketch say what's still hidden. On the screen, nothing is pulled apart for you.
+- **A number that was changed in a job's file is taken as measured.** A file is refused if it's damaged, but not if it still holds a whole job.
+
+## The keys
 | Key | What it does |
 |-|-|
-| `n` `s` `e` `w` `u` `d` | Steers the pen, as do PgUp, PgDn and the arrows. It follows pipe, or draws it if there's none |
-| Digits, Enter | Sets the highlighted distance: `1200` or `87.5` in millimeters, `14 3/8` or `2' 6 1/2` in inches. Before it replaces one that you typed, it asks, and Enter confirms |
-| `m` | Marks a point. Steer to any other, and type the distance between them |
-| Tab, `t`, `x` | Goes to the next missing distance, goes to the next typed one, erases a typed one |
-| `v`, `j` | Adds or removes a valve, joins the pipe that the pen has come back to |
-| `c` | Adds or removes a coupling. Between two sizes, it's a reducer |
-| `<`, `>` | Makes the highlighted piece's section one size smaller or larger |
-| Backspace, `+` | Erases a step, stretches a pipe on the paper. Once Backspace has emptied a distance, it erases nothing until you press another key, such as Esc |
-| `z`, `y` | Undoes, redoes |
-| `f` | Chooses the pipe, and with it the unit, and changes the allowances and the stock length. The pipe can be chosen only while the job has one size |
-| `p`, `?`, `q` | Shows the sheet, shows the keys, prints the sheet and quits. With no file, `q` asks first, and Enter confirms |
+| `n` `s` `e` `w` `u` `d` | These steer the pen, as do PgUp, PgDn and the arrows. It follows pipe, or draws it if there's none. |
+| Digits, Enter | These set the highlighted distance. Type `1200` or `87.5` in millimeters, and `14 3/8` or `2' 6 1/2` in inches. |
+| `m` | This marks a point. Steer to any other, and type the distance between them. |
+| Tab, `t`, `x` | These go to the next missing distance, go to the next typed one, and erase a typed one. |
+| `v`, `c` | These add or remove a valve or a coupling. Between two sizes, a coupling is a reducer. |
+| `j` | This joins the pipe that the pen has come back to in all three directions. |
+| `<`, `>` | These make the highlighted piece's section one size smaller or larger. |
+| Backspace, `+` | These erase a step, and stretch a pipe on the paper. Ctrl-H is Backspace too. |
+| `z`, `y` | These undo and redo. |
+| `f` | This chooses the pipe, and with it the unit, and changes the allowances and the stock length. |
+| `p`, `?` | These show the sheet and the keys. |
+| `q` | This prints the sheet and quits. If the job has no file, it asks first. |
+| Ctrl-C | This quits at once, with no sheet, so a job that has no file is lost. |
 
-While you type a distance or a figure, a key that has no use there, such as Tab, shows as `?`. The entry is refused until you remove that with Backspace. Ctrl-H is Backspace too. At the question of replacing a distance, Backspace only goes back, and the next one erases pipe.
+Before a distance replaces a different one that you typed, you're asked, and Enter confirms. **Backspace at that question only goes back, and the next one erases pipe,** so don't hold it down there. If you do, `z` brings the pipe back.
 
-If you quit after changing a job that has a file, the file is checked. One that was deleted is written again. One that another program changed is left alone, and then you're told, the sheet is printed and the exit code is 1.
+## Several sizes, and long pieces
+A job can mix the three sizes of its kind of pipe. A *section* is all the pipe that's linked through elbows, valves and the runs of tees, and it has one size. So the size changes only at a tee's branch or at a reducer, and an edit that would have two sizes meet anywhere else is refused. In a new job, `e` `600` Enter, `e` `400` Enter, `w` `d` `300` Enter, `<` gives you a 15 mm branch off a 22 mm main.
 
-A job can mix the three sizes of its kind of pipe. A *section* is all the pipe that's linked through elbows, valves and the runs of tees, and it has one size. So the size changes only at a tee's branch or at a reducer, and an edit that would have two sizes meet anywhere else is refused. Try `e` `600` Enter, `e` `400` Enter, `w` `d` `300` Enter, `<` `s` `200` Enter, for a 15 mm branch off a 22 mm main:
-
-    A
-    ○⣄⡀ Ø22
-     ⠈⠙600⡀ B
-         ⠈⠙⠳●⣄⡀
-            ⣿⠈⠙400⡀ C
-           300   ⠈⠙⠳○
-        Ø15 ⣿
-          ⣀⣤●
-    E ⣀200⠉ D
-    ○⠛⠉
-
-    FROM THE VAN
-      1 elbow, 15
-      1 tee, 22 with 15 branch
-      982 mm of 22 mm copper pipe, plus waste
-      470 mm of 15 mm copper pipe, plus waste
-
-The last figure in `f` is the *stock length*, which starts at 0 for no limit. A piece whose cut is longer is made up from as few lengths as possible, joined by couplings of its own size. Those are on the van list, but aren't drawn. Try `f` Up `3000` Enter Esc, then `u` `900` Enter, `e` `7400` Enter, `d` `500` Enter:
-
-      Piece  Runs  Centers  Less      Less                  CUT
-      A-B    up        900  0 open    12 elbow              888
-      B-C    east     7400  12 elbow  12 elbow  2 × 3000 + 1372
-      C-D    down      500  12 elbow  0 open                488
-
-The lengths go from the piece's first letter, and only the last has to be cut. **If that would leave the last too short for its fittings, it takes what it needs from the one before,** so 3010 between open ends is `2993 + 15`. If no lengths of stock would go into their fittings, the sheet is NOT READY.
-
-**The built-in allowances are only typical.** Check them against your own fittings with `f` before you cut.
-
-Once every piece has its distance, the sheet is headed NOT READY if two pieces would meet without being joined, as in a loop that you forgot to close with `j`. They meet if your measurements put their center lines through a common point, ends included, other than a fitting that they share. **Only center lines count, so near misses aren't checked.**
-
-In the sketch, a number alone is the distance between the two points on either side of it. One that spans a `+`, which is a point that you measured to, has its letters, as in `A-D 2000`. A number stays alone where its pipe only passes behind another pipe's point.
-
-The sheet draws pipes longer by itself where its sketch would otherwise hide a fitting or an end, lay one piece over another, or leave out a letter, a distance or a section's size. **Any run of up to 20 pieces without a closed loop comes out clear.** Other runs get a quick try, and notes under the sketch say what's still hidden. Your own drawing doesn't change.
-
-**Unions aren't on the list.** Add your own where a threaded loop needs one to be screwed together.
+The last figure in `f` is the *stock length* that your pipe comes in, which starts at 0 for no limit. A piece whose cut is longer is made up from as few lengths as possible, joined by couplings of its own size. Those are on the van list, but aren't drawn. In a new job, `f` Up `3000` Enter Esc, `e` `7400` Enter gives you a cut of `2 × 3000 + 1396`. The lengths go from the piece's first letter, and only the last has to be cut, unless it would then be too short for its fittings.
 
 ## What's proved
-These hold for every job that the program accepts. The proofs cover what it works out from your sketch. **Getting from your keys to that sketch, and from the answers to the screen and the sheet, is only tested.** That includes reading what you type, undo and redo, the NOT READY heading, the numbers in messages and the order of lists.
+These hold for every job that the program accepts. The proofs cover what it works out from your sketch. **Getting from your keys to that sketch, and from the answers to the screen and the sheet, is only tested.**
 
 **Cuts**
 - The cut list has every straight stretch between two fittings or ends, once and in its own size, and nothing else.
@@ -97,18 +93,18 @@ These hold for every job that the program accepts. The proofs cover what it work
 - With a stock length set, no length to cut is longer than it. Only a piece whose cut is longer is made up, and with 0, none is.
 - A made-up piece's lengths, couplings and allowances come to exactly its distance, and each length goes fully into its fittings.
 - No fewer lengths would do, and a piece gets `can't make` only if no lengths would do.
-- Only the last length has to be cut, unless it's already as short as its fittings allow. Which others are then shortened is only tested, and so is writing equal ones as `2 × 3000`.
+- Only the last length has to be cut, unless it's already as short as its fittings allow. Which others are then shortened is only tested.
 
 **Fittings**
 - Each point gets the elbow, tee, valve or coupling that has its shape, with a socket of each pipe's own size. A shape or a mix of sizes is refused only if no fitting has it.
-- On the van list, only the counting is proved: each point's item is counted once, and so is each coupling between lengths. **That each point's fitting becomes the right item, in the right sizes, is only tested.** So are the pipe totals and the screen's count.
+- On the van list, each point's item is counted once, and so is each coupling between lengths. **That each point's fitting becomes the right item, in the right sizes, is only tested.** So are the pipe totals and the screen's count.
 
 **Measurements**
 - A distance gets a number exactly when your measurements determine it, however long the pipes were drawn.
 - You're asked about a piece exactly when its distance isn't determined. Which part of it you're asked for is only tested.
 - Measurements that contradict each other are refused, and no others are called contradictory.
 - The check that your measurements leave every pipe some length never gives a wrong answer. That it's run on the right stretches of pipe, and that a job that fails it is refused, are only tested.
-- Once every piece has its distance, two pieces are reported as meeting exactly when your measurements put their center lines through a common point. Pieces that share a fitting aren't compared, and it's only tested that they meet nowhere else.
+- Once every piece has its distance, two pieces are found to meet exactly when your measurements put their center lines through a common point. Pieces that share a fitting aren't compared, and it's only tested that they meet nowhere else.
 
 **Drawing and editing**
 - Steering never joins pipes. Only `j` joins two points, and only if they're drawn at the same place in all three directions.
@@ -117,14 +113,11 @@ These hold for every job that the program accepts. The proofs cover what it work
 - New pipe has the size of a pipe that it's drawn from. Only `<`, `>` and choosing another pipe change a size, and that alters no distance. Finding the section to resize is only tested.
 - A change that's refused leaves the job as it was. Refusing one that would split the run is only tested.
 
-Two more rules are checked each time, as the program runs. Every loop has to close on the paper. And when the sheet draws pipes longer, no piece, fitting, letter or number may change.
+Two more rules are checked each time, as the program runs. Every loop has to close on the paper. And when the sheet draws pipes longer, no piece, fitting, letter or number may change. Arithmetic and indexes are also checked then, where they aren't proved.
 
 ## What's only tested
-- **The keys.** src/sessions.tests types random sessions into the program and into a slow model that keeps its own drawing, src/model.tests. It compares the sketch, the sizes, the pen, the mark, the highlighted piece, the cuts with and without a stock length, and what's refused after each command. Other tests type or paste random entries, and press random keys among the allowances, to see that nothing is dropped. All 34 figures of a job that uses every one are read and changed at 80 by 24. Each command's key is also tried as an answer to `q`'s question, and to that of replacing a distance. Every key is tried with every modifier in a distance, in a figure, and after Backspace has emptied a distance.
-- **The sheet and the sidebar.** Those sessions' cuts, totals, fittings and warnings are read back and compared with the model's, in millimeters and in inches. A number that's cut off by the screen's edge is marked with an ellipsis.
-- **The picture.** In those sessions, and in every drawing of five steps that has a crossing, lines touch only where they're joined. In the sessions, each number is also on its own pipe, and has its letters exactly if it spans a `+`. Each size is nearer to its own section than to any other. On the screen, and on a sheet that couldn't be cleared, a fitting can be hidden behind another, and pipes that are drawn along the same line can look joined. The sessions check that the sheet names just those, under the picture.
-- **Clearing the printed sketch.** Random runs of up to 20 pieces, in one size and in several, spirals and runs of five steps all have to come out clear, with no pipe shorter than it was drawn. Those of five steps may gain only two. A sketch that's already clear has to print as it was drawn. Some longer runs, which the letters on their numbers would crowd, have to come out clear too.
-- **The built-in allowances** are compared with each pipe's size, and between the two units. Nothing checks them against real fittings.
-- **Reading and writing lengths, and saving,** including a failing disk, a sheet that can't be printed, two programs that save at once, and a file that's deleted or replaced before you quit. A file is refused if any one of its parts is taken out, or if it's cut short. Files from before there were sizes or stock lengths still open. An edit that leaves a whole job, such as another number, can't be noticed.
+Reading what you type, undo and redo, and all that's written on the screen and the sheet are only tested, including the NOT READY heading. So is the picture: that lines touch only where they're joined, that each number is on its own pipe, and that a run of up to 20 pieces comes out clear. For most of these, the tests type random sessions into both the program and a slow, separate model of it, and compare the two.
 
-Arithmetic and indexes are checked at run time where they aren't proved, and a job's file is checked as it's read.
+Saving is only tested too, with failing disks, damaged files, older files and two programs that save at once. The built-in allowances are compared with each pipe's size, and nothing checks them against real fittings.
+
+`stet prove --thorough` runs the proofs, and `stet test --thorough --scripts` runs the tests. NOTES.md has the rest of the program's rules.
