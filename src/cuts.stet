@@ -73,13 +73,12 @@ pub spec fn Piece.respects_sockets(self, joints: [Joint], figures: Figures) -> B
 
 // With a stock length set, nobody is told to cut a longer one. With none, no piece is divided.
 pub spec fn Piece.respects_stock(self, figures: Figures) -> Bool {
+  longest = figures.stock_length
   match @cut {
-    :ready(_, length) => figures.stock_length == 0 or length <= figures.stock_length
-    :made_up(centers, lengths) => 0
-        < figures.stock_length
-        < centers - @low_allowance - @high_allowance
-      and every length in lengths.one_by_one() { length <= figures.stock_length }
-    :cant_make(centers) => 0 < figures.stock_length < centers - @low_allowance - @high_allowance
+    :ready(_, length) => longest == 0 or length <= longest
+    :made_up(centers, lengths) => 0 < longest < centers - @low_allowance - @high_allowance
+      and every length in lengths.one_by_one() { length <= longest }
+    :cant_make(centers) => 0 < longest < centers - @low_allowance - @high_allowance
     :unmeasured | :too_short(_, _) => true
   }
 }

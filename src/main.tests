@@ -151,7 +151,6 @@ test "a change is saved while the screen is still open" {
   Stdin.after(1s, "u500\r")
   Stdin.after(3s, "q")
   code = run_and_meanwhile(2s, () => { expect saved_cuts() == [:ready(5000, 5000)] })
-
   expect code == 0
 }
 
@@ -160,8 +159,7 @@ test "what another program saves meanwhile isn't overwritten" {
   Env.arguments = ["job.json"]
   Stdin.after(2s, "u500\r")
   Stdin.after(3s, "q")
-  code = run_and_meanwhile(1s, () => { io.save("job.json", "theirs") })
-
+  code = run_and_meanwhile(1s, () => io.save("job.json", "theirs"))
   expect code == 1
   expect io.read_text("job.json") == "theirs" and logged("another program changed")
 }

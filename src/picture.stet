@@ -2,8 +2,7 @@
 //
 // Pipes are made of braille patterns, which divide a character's cell into 2 by 4 square dots.
 //
-// Points have letters. A distance is *named* if it's written with those of its ends, as in A-D
-// 2000.
+// Points have letters. A distance is *named* if it has those of its ends, as in A-D 2000.
 import ./compass { Axis }
 import ./fittings { Joint }
 import ./grid { Spot }
@@ -45,8 +44,8 @@ fn Place.of_dot(x: Int, y: Int) -> Place { Place { column: x.floor_div(2), row: 
 
 pub data Cell { glyph: Char, ink: Ink }
 
-// The pipe that's in one cell. `dimension` is a position in the plan. It's none if the cell has
-// pipe of several, and so is `section`.
+// This is the pipe in one cell. `dimension` and `section` say whose it is, and each is none if the
+// cell has pipe of several.
 data PipeCell { pattern: u8 = 0, is_highlighted: Bool = false, dimension: Size?, section: Size? }
 
 type Labels = letters | distances | distances_without_names | sizes

@@ -50,8 +50,7 @@ pub const example_in_first_format = [
   "\n",
 ].join("")
 
-// The example's figures are typical, so it wouldn't show an upgrade that lost them. These two
-// would.
+// The example's figures are typical, so only these two would show an upgrade that lost them.
 pub const own_figures_in_first_format = [
   `{"sketch":{"point_count":2,"steps":[{"low":0,"high":1,"axis":"vertical"}],"valves":[1],`,
   `"measurements":[{"low":0,"high":1,"axis":"vertical","length":160}]},`,

@@ -6,8 +6,7 @@ import ./pipes { Bore, Kind }
 import ./plan { Plan }
 import ./sketch { Measurement, Sketch }
 
-// Returns copper's typical figures, except for 22 mm's elbow, tee run, tee branch, valve and
-// socket.
+// Returns copper's typical figures, with these five in place of 22 mm's main ones.
 pub fn copper_with(own: [u32; 5]) -> Figures {
   [elbow, tee_run, tee_branch, valve, socket] = own
   var figures = Figures.typical(:copper)
